@@ -1,0 +1,48 @@
+// The stored data, and the rules that every change to it follows.
+import tzdata
+import server/private_rows { Private }
+import server/saved_state { Tx }
+import server/store
+
+pub type Name = Text
+  where not it.is_blank() and it.char_count() <= 100, "must have 1 to 100 characters"
+
+pub type TimeZoneName = Text
+  where tzdata.load(it) is not none, "must be a time zone's name, such as Europe/London"
+
+// A building, or several that share supplies. Its time zone never changes, so its days never
+// overlap.
+pub data Site { name: Name, time_zone: Text, founder: Text }
+
+pub data SiteIndexes { founder: store.Index<Text> }
+
+pub SiteIndexes is store.Indexes<Text, Private<Site>> {
+  fn add_keys(edit self, _id: Text, stored: Private<Site>) {
+    @founder.add(stored.read_for_index(@founder).founder)
+  }
+}
+
+// Every key begins with a site's id, and that site owns the row.
+pub type State {
+  pub sites: store.Table<Text, Private<Site>, store.InMemory, SiteIndexes> = store.Table(),
+}
+
+pub State is store.Tables
+
+pub const database = saved_state.Database<State>.new()
+
+pub State is saved_state.Stored {
+  keeps_members = true
+
+  fn rules(before: State, after: State, edit tx: Tx) {
+    // A new table won't compile until it's listed here.
+    State { sites } = after
+
+    is_owned = sites.all_changes(before.sites, (site, _, row) => is_owned_by(row, site))
+    tx.guard_rule("a row belongs to the site in its key", is_owned)
+  }
+}
+
+fn is_owned_by<T>(row: Private<T>?, site: Str) -> Bool {
+  if row is some(stored) { stored.owner == site } else { true }
+}

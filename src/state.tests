@@ -1,0 +1,18 @@
+// These tests break each rule in `State.rules` on purpose. The routes never do, so nothing else
+// would notice if a rule were weakened or removed.
+
+const mill = Site { name: "Mill", time_zone: "UTC", founder: "ann" }
+
+// Returns whether the rules let `user_id` make this edit.
+fn is_allowed(user_id: Str, make_edit: fn(edit State)) -> Bool {
+  before = State {}
+  var after = copy before, tx = saved_state.fake_tx(user_id, Moment.epoch())
+  make_edit(edit after)
+  saved_state.run_rules(before, after, edit tx)
+  tx.broken_rule is none
+}
+
+test "a row belongs to the site in its key" {
+  expect is_allowed("ann", state => state.sites.put("barn", Private("barn", mill)))
+  expect not is_allowed("ann", state => state.sites.put("barn", Private("mill", mill)))
+}

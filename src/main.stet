@@ -8,10 +8,15 @@ import server/auth
 import server/config
 import server/http
 import server/members
+import server/private_rows
 import server/saved_state
+import ./access
 import ./accounts
 import ./sites
 import ./state { database }
+
+// A site's rows can only be read by someone whom access.stet has let in.
+claim never uses private_rows.read_as except [access.enter]
 
 fn add_routes(edit router: http.Router<Text>) {
   accounts.add_routes(edit router)

@@ -1,5 +1,6 @@
 // These tests run the real server on a simulated network, disk and clock. Each scene begins on
 // Monday 2027-03-01, just after 09:00 UTC.
+import json
 import server/access_test { Customer }
 import server/request_search
 import server/scenarios { Reply, TestClient, anonymous, as_user, kill, start }
@@ -17,6 +18,12 @@ fn log_in(name: Str) -> TestClient {
     .with_login(anonymous().post("/login", "name={name}&password={name}+password", :form))
 }
 
+// Returns the new site's path.
+fn add_site(manager: TestClient, time_zone: Str = "UTC") -> Text {
+  body = json.object().put("name", "{manager.name} mill").put("time_zone", time_zone).finish()
+  "/sites/{manager.post("/sites", body).text_at("id")}"
+}
+
 // ## Sites
 
 test "a site needs a name and a real time zone" {
@@ -29,11 +36,26 @@ test "a site needs a name and a real time zone" {
   })
 }
 
+test "a site outlasts a crash, and only its people see or delete it" {
+  with_server(() => {
+    (ann, bo) = (sign_up("ann"), sign_up("bo"))
+    site = add_site(ann)
+    kill()
+    start([])
+    expect ann.get("/sites").text_at("sites.0.name") == "ann mill"
+    expect bo.get("/sites").int_at("sites.size") == 0
+    expect bo.get(site).status() == 404 and bo.delete(site).status() == 404
+    expect ann.get(site).text_at("time_zone") == "UTC"
+    expect ann.delete(site).status() == 204
+    expect ann.get("/sites").int_at("sites.size") == 0
+  })
+}
+
 // ## Every route
 
 fn set_up_customer(name: Str) -> Customer {
   (owner, spare) = (sign_up(name), log_in(name))
-  _ = owner.post("/sites", `{"name":"Mill","time_zone":"UTC"}`.replace("Mill", name))
+  _ = add_site(owner)
   Customer { people: [owner], leavers: [(spare, spare.new_request("POST", "/logout", ""))] }
 }
 

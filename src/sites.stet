@@ -4,11 +4,17 @@ import json { Json }
 import server/http { Created, Reply, Request, Response, SignedIn }
 import server/private_rows { Private }
 import server/verbs { Verbs }
+import ./access
 import ./state { database, Name, Site, TimeZoneName }
 
 const max_sites_per_founder = 200
 
-pub fn add_routes(edit router: http.Router<Text>) { router.write("POST /sites", create) }
+pub fn add_routes(edit router: http.Router<Text>) {
+  router.write("POST /sites", create)
+  router.read("GET /sites", list)
+  router.read("GET /sites/:site", show)
+  router.write("DELETE /sites/:site", delete)
+}
 
 data NewSite is Json { name: Name, time_zone: TimeZoneName }
 data SiteView is Json { id: Text, name: Text, time_zone: Text }
@@ -26,6 +32,38 @@ fn create(caller: SignedIn<Text>, request: Request, new: NewSite) -> Response {
     id = tx.new_id()
     site = Site { name: new.name, time_zone: new.time_zone, founder: tx.user_id }
     state.sites.insert(id, Private(id, site))
+    state.seats.insert((id, tx.user_id), :manager)
     Created(view(id, site)).respond()
+  })
+}
+
+data Wanted is http.Query { from: Text = "" }
+data Sites is Json { sites: List<SiteView>, next: Text? }
+
+fn list(caller: SignedIn<Text>, request: Request, wanted: Wanted) -> Sites {
+  database.read(request, state => {
+    seats = state.seats.all_with_key(it => it.member, caller.id)
+    page = seats.page(wanted.from, 200, ((site, _), _) => site)
+    var sites = List<SiteView>()
+    for site in page.items {
+      sites.push(view(site, access.enter(state, caller.id, site, :see_site).site(state)))
+    }
+
+    Sites { sites, next: page.next }
+  })
+}
+
+fn show(caller: SignedIn<Text>, request: Request, site: Str) -> SiteView {
+  database.read(request, state => {
+    view(site, access.enter(state, caller.id, site, :see_site).site(state))
+  })
+}
+
+fn delete(caller: SignedIn<Text>, request: Request, site: Str) -> Response {
+  database.write(request, caller, (state, tx) => {
+    _ = access.enter(state, tx.user_id, site, :manage)
+    state.sites.remove(site)
+    _ = state.seats.remove_range(:under(site))
+    http.empty(204)
   })
 }

@@ -22,9 +22,19 @@ pub SiteIndexes is store.Indexes<Text, Private<Site>> {
   }
 }
 
+pub type Role = manager | tenant(zones: List<Text>)
+
+pub data SeatIndexes { member: store.Index<Text> }
+
+pub SeatIndexes is store.Indexes<(Text, Text), Role> {
+  fn add_keys(edit self, key: (Text, Text), _role: Role) { @member.add(key.1) }
+}
+
 // Every key begins with a site's id, and that site owns the row.
 pub type State {
   pub sites: store.Table<Text, Private<Site>, store.InMemory, SiteIndexes> = store.Table(),
+  // By site and member. These decide who may read the other rows, so they can't be Private too.
+  pub seats: store.Table<(Text, Text), Role, store.InMemory, SeatIndexes> = store.Table(),
 }
 
 pub State is store.Tables
@@ -36,11 +46,20 @@ pub State is saved_state.Stored {
 
   fn rules(before: State, after: State, edit tx: Tx) {
     // A new table won't compile until it's listed here.
-    State { sites } = after
+    State { sites, seats } = after
 
     is_owned = sites.all_changes(before.sites, (site, _, row) => is_owned_by(row, site))
     tx.guard_rule("a row belongs to the site in its key", is_owned)
+
+    by_manager = sites.all_changes(before.sites, (site, _, _) => before.lets_manage(tx, site))
+      and seats.all_changes(before.seats, ((site, _), _, _) => before.lets_manage(tx, site))
+    tx.guard_rule("only its managers set a site up", by_manager)
   }
+}
+
+// Anyone may found a site.
+fn State.lets_manage(self, tx: Tx, site: Str) -> Bool {
+  @seats.get((site, tx.user_id)) is some(:manager) or (tx.user_id != "" and not @sites.has(site))
 }
 
 fn is_owned_by<T>(row: Private<T>?, site: Str) -> Bool {

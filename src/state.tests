@@ -3,9 +3,13 @@
 
 const mill = Site { name: "Mill", time_zone: "UTC", founder: "ann" }
 
-// Returns whether the rules let `user_id` make this edit.
+// Returns whether the rules let `user_id` make this edit, in a site that Ann manages and where Tom
+// rents the shop.
 fn is_allowed(user_id: Str, make_edit: fn(edit State)) -> Bool {
-  before = State {}
+  var before = State {}
+  before.sites.put("mill", Private("mill", mill))
+  before.seats.put(("mill", "ann"), :manager)
+  before.seats.put(("mill", "tom"), :tenant(["shop"]))
   var after = copy before, tx = saved_state.fake_tx(user_id, Moment.epoch())
   make_edit(edit after)
   saved_state.run_rules(before, after, edit tx)
@@ -15,4 +19,10 @@ fn is_allowed(user_id: Str, make_edit: fn(edit State)) -> Bool {
 test "a row belongs to the site in its key" {
   expect is_allowed("ann", state => state.sites.put("barn", Private("barn", mill)))
   expect not is_allowed("ann", state => state.sites.put("barn", Private("mill", mill)))
+}
+
+test "only its managers set a site up" {
+  user = each("ann", "tom", "stranger", "")
+  expect is_allowed(user, state => state.sites.remove("mill")) == (user == "ann")
+  expect is_allowed(user, state => state.seats.put(("mill", "tom"), :manager)) == (user == "ann")
 }

@@ -1,0 +1,41 @@
+// Who may do what. Handlers look inside rows only with a Pass from here, and don't test the caller
+// themselves.
+import error
+import server/private_rows { Private, Reader }
+import ./state { Role, Site, State }
+
+// The right to read one site's rows, for one request.
+pub check Pass { reader: Reader }
+
+// What a route wants to do in a site.
+pub type Need = see_site | manage
+
+fn allows(role: Role, need: Need) -> Bool {
+  match need {
+    :see_site => true
+    :manage => role is :manager
+  }
+}
+
+// A stranger gets 404, as if the site didn't exist.
+pub fn enter(state: State, member: Str, site: Str, need: Need) -> Pass {
+  claim if succeeds {
+    result.reader.owner == site and state.seats.row((site, member)) is not none
+  }
+
+  claim if succeeds and need is :manage { state.seats.row((site, member)) is some(:manager) }
+
+  role = error.found(state.seats.get((site, member)))
+  if not allows(role, need) { fail error.forbidden(code: "not_allowed") }
+  Pass { reader: private_rows.read_as(site) }
+}
+
+pub fn Pass.site_id(self) -> Str { @reader.owner }
+
+pub fn Pass.open<T: Copy>(self, stored: Private<T>) -> T {
+  stored.read(@reader) else panic("a row was looked up under another site's id")
+}
+
+pub fn Pass.seal<T>(self, take row: T) -> Private<T> { Private(@site_id(), row) }
+
+pub fn Pass.site(self, state: State) -> Site { @open(error.found(state.sites.get(@site_id()))) }

@@ -2,7 +2,7 @@
 // themselves.
 import error
 import server/private_rows { Private, Reader }
-import ./state { Role, Site, State }
+import ./state { Role, Site, State, Supply }
 
 // The right to read one site's rows, for one request.
 pub check Pass { reader: Reader }
@@ -39,3 +39,11 @@ pub fn Pass.open<T: Copy>(self, stored: Private<T>) -> T {
 pub fn Pass.seal<T>(self, take row: T) -> Private<T> { Private(@site_id(), row) }
 
 pub fn Pass.site(self, state: State) -> Site { @open(error.found(state.sites.get(@site_id()))) }
+
+pub fn Pass.supply(self, state: State, id: Str) -> Supply {
+  @open(error.found(state.supplies.get((@site_id(), id))))
+}
+
+pub fn Pass.supplies(self, state: State) -> List<(Text, Supply)> {
+  state.supplies.all().under(@site_id()).to_list().map(((key, stored)) => (key.1, @open(stored)))
+}

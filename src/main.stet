@@ -14,6 +14,7 @@ import ./access
 import ./accounts
 import ./sites
 import ./state { database }
+import ./supplies
 
 // A site's rows can only be read by someone whom access.stet has let in.
 claim never uses private_rows.read_as except [access.enter]
@@ -21,6 +22,7 @@ claim never uses private_rows.read_as except [access.enter]
 fn add_routes(edit router: http.Router<Text>) {
   accounts.add_routes(edit router)
   sites.add_routes(edit router)
+  supplies.add_routes(edit router)
   router.health("/healthz", () => true)
 }
 

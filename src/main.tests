@@ -24,6 +24,15 @@ fn add_site(manager: TestClient, time_zone: Str = "UTC") -> Text {
   "/sites/{manager.post("/sites", body).text_at("id")}"
 }
 
+fn supply_form(manager: TestClient, limit: Int) -> Text {
+  json.object().put("name", "{manager.name} feeder").put("limit_watts", limit).finish()
+}
+
+// Returns the new supply's id.
+fn add_supply(manager: TestClient, site: Str, limit: Int) -> Text {
+  manager.post("{site}/supplies", supply_form(manager, limit)).text_at("id")
+}
+
 // ## Sites
 
 test "a site needs a name and a real time zone" {
@@ -51,11 +60,25 @@ test "a site outlasts a crash, and only its people see or delete it" {
   })
 }
 
+test "a manager adds, changes and deletes a supply" {
+  with_server(() => {
+    ann = sign_up("ann")
+    site = add_site(ann)
+    supply = "{site}/supplies/{add_supply(ann, site, 15_000)}"
+    expect ann.put(supply, supply_form(ann, -1)).status() == 400
+    expect ann.put(supply, supply_form(ann, 20_000)).status() == 200
+    expect ann.get("{site}/supplies").int_at("supplies.0.limit_watts") == 20_000
+    expect ann.delete(supply).status() == 204
+    expect ann.put(supply, supply_form(ann, 20_000)).status() == 404
+  })
+}
+
 // ## Every route
 
 fn set_up_customer(name: Str) -> Customer {
   (owner, spare) = (sign_up(name), log_in(name))
-  _ = add_site(owner)
+  site = add_site(owner)
+  _ = add_supply(owner, site, 15_000)
   Customer { people: [owner], leavers: [(spare, spare.new_request("POST", "/logout", ""))] }
 }
 

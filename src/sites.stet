@@ -64,6 +64,7 @@ fn delete(caller: SignedIn<Text>, request: Request, site: Str) -> Response {
     _ = access.enter(state, tx.user_id, site, :manage)
     state.sites.remove(site)
     _ = state.seats.remove_range(:under(site))
+    _ = state.supplies.remove_range(:under(site))
     http.empty(204)
   })
 }

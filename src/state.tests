@@ -2,6 +2,7 @@
 // would notice if a rule were weakened or removed.
 
 const mill = Site { name: "Mill", time_zone: "UTC", founder: "ann" }
+const feeder = Supply { name: "Feeder", limit: 10_000 }
 
 // Returns whether the rules let `user_id` make this edit, in a site that Ann manages and where Tom
 // rents the shop.
@@ -25,4 +26,6 @@ test "only its managers set a site up" {
   user = each("ann", "tom", "stranger", "")
   expect is_allowed(user, state => state.sites.remove("mill")) == (user == "ann")
   expect is_allowed(user, state => state.seats.put(("mill", "tom"), :manager)) == (user == "ann")
+  expect is_allowed(user, state => state.supplies.put(("mill", "b"), Private("mill", feeder)))
+    == (user == "ann")
 }

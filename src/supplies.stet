@@ -1,0 +1,71 @@
+// The routes for the electrical supplies that zones share.
+import error
+import json { Json }
+import server/http { Created, Reply, Request, Response, SignedIn }
+import server/verbs { Verbs }
+import ./access
+import ./state { database, Name, Supply }
+import ./units { Watts }
+
+const max_supplies_per_site = 200
+
+pub fn add_routes(edit router: http.Router<Text>) {
+  router.write("POST /sites/:site/supplies", create)
+  router.read("GET /sites/:site/supplies", list)
+  router.write("PUT /sites/:site/supplies/:supply", change)
+  router.write("DELETE /sites/:site/supplies/:supply", delete)
+}
+
+data SupplyForm is Json { name: Name, limit_watts: Watts }
+data SupplyView is Json { id: Text, name: Text, limit_watts: Int }
+data Supplies is Json { supplies: List<SupplyView> }
+
+fn SupplyForm.supply(self) -> Supply { Supply { name: @name, limit: @limit_watts } }
+
+fn view(id: Str, supply: Supply) -> SupplyView {
+  SupplyView { id, name: supply.name, limit_watts: supply.limit }
+}
+
+fn create(caller: SignedIn<Text>, request: Request, site: Str, form: SupplyForm) -> Response {
+  database.write(request, caller, (state, tx) => {
+    pass = access.enter(state, tx.user_id, site, :manage)
+    if state.supplies.count_under(site) >= max_supplies_per_site {
+      fail error.conflict("this site has too many supplies", code: "too_many_supplies")
+    }
+
+    id = tx.new_id()
+    state.supplies.insert((site, id), pass.seal(form.supply()))
+    Created(view(id, form.supply())).respond()
+  })
+}
+
+fn list(caller: SignedIn<Text>, request: Request, site: Str) -> Supplies {
+  database.read(request, state => {
+    pass = access.enter(state, caller.id, site, :manage)
+    Supplies { supplies: pass.supplies(state).map(((id, supply)) => view(id, supply)) }
+  })
+}
+
+fn change(
+  caller: SignedIn<Text>,
+  request: Request,
+  site: Str,
+  supply: Str,
+  form: SupplyForm,
+) -> Response {
+  database.write(request, caller, (state, tx) => {
+    pass = access.enter(state, tx.user_id, site, :manage)
+    _ = pass.supply(state, supply)
+    state.supplies.put((site, supply), pass.seal(form.supply()))
+    http.json_of(200, view(supply, form.supply()))
+  })
+}
+
+fn delete(caller: SignedIn<Text>, request: Request, site: Str, supply: Str) -> Response {
+  database.write(request, caller, (state, tx) => {
+    pass = access.enter(state, tx.user_id, site, :manage)
+    _ = pass.supply(state, supply)
+    state.supplies.remove((site, supply))
+    http.empty(204)
+  })
+}

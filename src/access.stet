@@ -2,18 +2,23 @@
 // themselves.
 import error
 import server/private_rows { Private, Reader }
-import ./state { Role, Site, State, Supply }
+import ./state { Site, State, Supply, Zone }
 
 // The right to read one site's rows, for one request.
 pub check Pass { reader: Reader }
 
 // What a route wants to do in a site.
-pub type Need = see_site | manage
+pub type Need = see_site | use_zone(Str) | manage
 
-fn allows(role: Role, need: Need) -> Bool {
-  match need {
-    :see_site => true
-    :manage => role is :manager
+pub fn may(state: State, member: Str, site: Str, need: Need) -> Bool {
+  role = state.seats.get((site, member)) else return false
+  match role {
+    :manager => true
+    :tenant(zones) => match need {
+      :see_site => true
+      :use_zone(zone) => zones.any(rented => rented == zone)
+      :manage => false
+    }
   }
 }
 
@@ -23,10 +28,12 @@ pub fn enter(state: State, member: Str, site: Str, need: Need) -> Pass {
     result.reader.owner == site and state.seats.row((site, member)) is not none
   }
 
-  claim if succeeds and need is :manage { state.seats.row((site, member)) is some(:manager) }
+  claim if succeeds and state.seats.row((site, member)) is some(:tenant(zones)) {
+    need is :see_site or (need is :use_zone(zone) and zones.any(rented => rented == zone))
+  }
 
-  role = error.found(state.seats.get((site, member)))
-  if not allows(role, need) { fail error.forbidden(code: "not_allowed") }
+  if not state.seats.has((site, member)) { fail error.not_found() }
+  if not may(state, member, site, need) { fail error.forbidden(code: "not_allowed") }
   Pass { reader: private_rows.read_as(site) }
 }
 
@@ -46,4 +53,12 @@ pub fn Pass.supply(self, state: State, id: Str) -> Supply {
 
 pub fn Pass.supplies(self, state: State) -> List<(Text, Supply)> {
   state.supplies.all().under(@site_id()).to_list().map(((key, stored)) => (key.1, @open(stored)))
+}
+
+pub fn Pass.zone(self, state: State, id: Str) -> Zone {
+  @open(error.found(state.zones.get((@site_id(), id))))
+}
+
+pub fn Pass.zones(self, state: State) -> List<(Text, Zone)> {
+  state.zones.all().under(@site_id()).to_list().map(((key, stored)) => (key.1, @open(stored)))
 }

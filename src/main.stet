@@ -15,6 +15,7 @@ import ./accounts
 import ./sites
 import ./state { database }
 import ./supplies
+import ./zones
 
 // A site's rows can only be read by someone whom access.stet has let in.
 claim never uses private_rows.read_as except [access.enter]
@@ -23,6 +24,7 @@ fn add_routes(edit router: http.Router<Text>) {
   accounts.add_routes(edit router)
   sites.add_routes(edit router)
   supplies.add_routes(edit router)
+  zones.add_routes(edit router)
   router.health("/healthz", () => true)
 }
 

@@ -33,6 +33,22 @@ fn add_supply(manager: TestClient, site: Str, limit: Int) -> Text {
   manager.post("{site}/supplies", supply_form(manager, limit)).text_at("id")
 }
 
+data ZoneForm is json.Json {
+  name: Text = "Shop",
+  target_c: Int = 20,
+  heater_watts: Int = 10_000,
+  holding_watts: Int = 2000,
+  default_warmup_minutes: Int = 180,
+  supply: Text? = none,
+}
+
+data TestZone { id: Text, path: Text }
+
+fn add_zone(manager: TestClient, site: Str, form: ZoneForm = ZoneForm {}) -> TestZone {
+  id = manager.post("{site}/zones", json.encode(form)).text_at("id")
+  TestZone { id, path: "{site}/zones/{id}" }
+}
+
 // ## Sites
 
 test "a site needs a name and a real time zone" {
@@ -73,12 +89,52 @@ test "a manager adds, changes and deletes a supply" {
   })
 }
 
+// ## Zones
+
+test "a zone's settings have to make sense" {
+  with_server(() => {
+    ann = sign_up("ann")
+    site = add_site(ann)
+    zone = add_zone(ann, site)
+    bad_forms = [
+      ZoneForm { target_c: 70 },
+      ZoneForm { heater_watts: 0, holding_watts: 0 },
+      ZoneForm { holding_watts: 10_001 },
+      ZoneForm { default_warmup_minutes: 0 },
+      ZoneForm { supply: add_supply(ann, add_site(ann), 15_000) },
+    ]
+
+    for form in bad_forms {
+      expect ann.post("{site}/zones", json.encode(form)).status() == 400
+      expect ann.put(zone.path, json.encode(form)).status() == 400
+    }
+
+    expect ann.put(zone.path, json.encode(ZoneForm { target_c: 18 })).status() == 200
+    expect ann.get("{site}/zones").json_at("zones.0.target_c") == "18.0"
+  })
+}
+
+test "a supply or a site can't be deleted while a zone uses it" {
+  with_server(() => {
+    ann = sign_up("ann")
+    site = add_site(ann)
+    supply = add_supply(ann, site, 15_000)
+    zone = add_zone(ann, site, ZoneForm { supply })
+    expect ann.delete("{site}/supplies/{supply}").status() == 409
+    expect ann.delete(site).status() == 409
+    expect ann.delete(zone.path).status() == 204
+    expect ann.delete("{site}/supplies/{supply}").status() == 204
+    expect ann.delete(site).status() == 204
+  })
+}
+
 // ## Every route
 
 fn set_up_customer(name: Str) -> Customer {
   (owner, spare) = (sign_up(name), log_in(name))
   site = add_site(owner)
-  _ = add_supply(owner, site, 15_000)
+  supply = add_supply(owner, site, 15_000)
+  _ = add_zone(owner, site, ZoneForm { name: "{name} shop", supply })
   Customer { people: [owner], leavers: [(spare, spare.new_request("POST", "/logout", ""))] }
 }
 

@@ -62,6 +62,10 @@ fn show(caller: SignedIn<Text>, request: Request, site: Str) -> SiteView {
 fn delete(caller: SignedIn<Text>, request: Request, site: Str) -> Response {
   database.write(request, caller, (state, tx) => {
     _ = access.enter(state, tx.user_id, site, :manage)
+    if state.zones.count_under(site) > 0 {
+      fail error.conflict("delete this site's zones first", code: "in_use")
+    }
+
     state.sites.remove(site)
     _ = state.seats.remove_range(:under(site))
     _ = state.supplies.remove_range(:under(site))

@@ -3,7 +3,7 @@ import tzdata
 import server/private_rows { Private }
 import server/saved_state { Tx }
 import server/store
-import ./units { Watts }
+import ./units { Celsius, Watts }
 
 pub type Name = Text
   where not it.is_blank() and it.char_count() <= 100, "must have 1 to 100 characters"
@@ -34,12 +34,27 @@ pub SeatIndexes is store.Indexes<(Text, Text), Role> {
 // `limit` is what the heaters of its zones may draw together.
 pub data Supply { name: Name, limit: Watts }
 
+pub type Target = Celsius where 5 <= it <= 35
+pub type DefaultMinutes = Int where 1 <= it <= 1440
+
+// An area with one controller. It draws `heater` as it warms up, and `holding` once it's warm.
+// Until it has a model, its warm-up is taken to need `default_minutes`.
+pub data Zone {
+  name: Name,
+  target: Target,
+  heater: Watts,
+  holding: Watts,
+  default_minutes: DefaultMinutes,
+  supply: Text?,
+}
+
 // Every key begins with a site's id, and that site owns the row.
 pub type State {
   pub sites: store.Table<Text, Private<Site>, store.InMemory, SiteIndexes> = store.Table(),
   // By site and member. These decide who may read the other rows, so they can't be Private too.
   pub seats: store.Table<(Text, Text), Role, store.InMemory, SeatIndexes> = store.Table(),
   pub supplies: store.Table<(Text, Text), Private<Supply>> = store.Table(),
+  pub zones: store.Table<(Text, Text), Private<Zone>> = store.Table(),
 }
 
 pub State is store.Tables
@@ -51,15 +66,17 @@ pub State is saved_state.Stored {
 
   fn rules(before: State, after: State, edit tx: Tx) {
     // A new table won't compile until it's listed here.
-    State { sites, seats, supplies } = after
+    State { sites, seats, supplies, zones } = after
 
     is_owned = sites.all_changes(before.sites, (site, _, row) => is_owned_by(row, site))
       and supplies.all_changes(before.supplies, ((site, _), _, row) => is_owned_by(row, site))
+      and zones.all_changes(before.zones, ((site, _), _, row) => is_owned_by(row, site))
     tx.guard_rule("a row belongs to the site in its key", is_owned)
 
     by_manager = sites.all_changes(before.sites, (site, _, _) => before.lets_manage(tx, site))
       and seats.all_changes(before.seats, ((site, _), _, _) => before.lets_manage(tx, site))
       and supplies.all_changes(before.supplies, ((site, _), _, _) => before.lets_manage(tx, site))
+      and zones.all_changes(before.zones, ((site, _), _, _) => before.lets_manage(tx, site))
     tx.guard_rule("only its managers set a site up", by_manager)
   }
 }

@@ -4,6 +4,15 @@
 const mill = Site { name: "Mill", time_zone: "UTC", founder: "ann" }
 const feeder = Supply { name: "Feeder", limit: 10_000 }
 
+const shop = Zone {
+  name: "Shop",
+  target: 20.0,
+  heater: 8000,
+  holding: 1000,
+  default_minutes: 180,
+  supply: "feeder",
+}
+
 // Returns whether the rules let `user_id` make this edit, in a site that Ann manages and where Tom
 // rents the shop.
 fn is_allowed(user_id: Str, make_edit: fn(edit State)) -> Bool {
@@ -11,6 +20,8 @@ fn is_allowed(user_id: Str, make_edit: fn(edit State)) -> Bool {
   before.sites.put("mill", Private("mill", mill))
   before.seats.put(("mill", "ann"), :manager)
   before.seats.put(("mill", "tom"), :tenant(["shop"]))
+  before.supplies.put(("mill", "feeder"), Private("mill", feeder))
+  for zone in ["shop", "loft"] { before.zones.put(("mill", zone), Private("mill", shop)) }
   var after = copy before, tx = saved_state.fake_tx(user_id, Moment.epoch())
   make_edit(edit after)
   saved_state.run_rules(before, after, edit tx)
@@ -25,6 +36,7 @@ test "a row belongs to the site in its key" {
 test "only its managers set a site up" {
   user = each("ann", "tom", "stranger", "")
   expect is_allowed(user, state => state.sites.remove("mill")) == (user == "ann")
+  expect is_allowed(user, state => state.zones.remove(("mill", "shop"))) == (user == "ann")
   expect is_allowed(user, state => state.seats.put(("mill", "tom"), :manager)) == (user == "ann")
   expect is_allowed(user, state => state.supplies.put(("mill", "b"), Private("mill", feeder)))
     == (user == "ann")

@@ -65,6 +65,10 @@ fn delete(caller: SignedIn<Text>, request: Request, site: Str, supply: Str) -> R
   database.write(request, caller, (state, tx) => {
     pass = access.enter(state, tx.user_id, site, :manage)
     _ = pass.supply(state, supply)
+    if pass.zones(state).any(((_, zone)) => zone.supply is some(id) and id == supply) {
+      fail error.conflict("a zone is on this supply", code: "in_use")
+    }
+
     state.supplies.remove((site, supply))
     http.empty(204)
   })

@@ -1,0 +1,113 @@
+// The routes for zones and their settings.
+import error
+import json { Json }
+import server/http { Created, Reply, Request, Response, SignedIn }
+import server/verbs { Verbs }
+import ./access { Pass }
+import ./state { database, DefaultMinutes, Name, State, Target, Zone }
+import ./units { Watts }
+
+const max_zones_per_site = 200
+
+pub fn add_routes(edit router: http.Router<Text>) {
+  router.write("POST /sites/:site/zones", create)
+  router.read("GET /sites/:site/zones", list)
+  router.write("PUT /sites/:site/zones/:zone", change)
+  router.write("DELETE /sites/:site/zones/:zone", delete)
+}
+
+data ZoneForm is Json {
+  name: Name,
+  target_c: Target,
+  heater_watts: Watts,
+  holding_watts: Watts,
+  default_warmup_minutes: DefaultMinutes,
+  supply: Text?,
+}
+
+data ZoneView is Json {
+  id: Text,
+  name: Text,
+  target_c: Target,
+  heater_watts: Int,
+  holding_watts: Int,
+  default_warmup_minutes: Int,
+  supply: Text?,
+}
+
+data Zones is Json { zones: List<ZoneView> }
+
+fn ZoneForm.zone(self, state: State, pass: Pass) -> Zone {
+  error.check(@heater_watts > 0, "heater_watts must be more than 0")
+  error.check(@holding_watts <= @heater_watts, "holding_watts can't be more than heater_watts")
+  if @supply is some(id) {
+    error.check(state.supplies.has((pass.site_id(), id)), "this site has no such supply")
+  }
+
+  Zone {
+    name: @name,
+    target: @target_c,
+    heater: @heater_watts,
+    holding: @holding_watts,
+    default_minutes: @default_warmup_minutes,
+    supply: @supply,
+  }
+}
+
+fn view(id: Str, zone: Zone) -> ZoneView {
+  ZoneView {
+    id,
+    name: zone.name,
+    target_c: zone.target,
+    heater_watts: zone.heater,
+    holding_watts: zone.holding,
+    default_warmup_minutes: zone.default_minutes,
+    supply: zone.supply,
+  }
+}
+
+fn create(caller: SignedIn<Text>, request: Request, site: Str, form: ZoneForm) -> Response {
+  database.write(request, caller, (state, tx) => {
+    pass = access.enter(state, tx.user_id, site, :manage)
+    if state.zones.count_under(site) >= max_zones_per_site {
+      fail error.conflict("this site has too many zones", code: "too_many_zones")
+    }
+
+    (id, settings) = (tx.new_id(), form.zone(state, pass))
+    state.zones.insert((site, id), pass.seal(settings))
+    Created(view(id, settings)).respond()
+  })
+}
+
+fn list(caller: SignedIn<Text>, request: Request, site: Str) -> Zones {
+  database.read(request, state => {
+    pass = access.enter(state, caller.id, site, :see_site)
+    seen = pass.zones(state).filter(((id, _)) => access.may(state, caller.id, site, :use_zone(id)))
+    Zones { zones: seen.map(((id, zone)) => view(id, zone)) }
+  })
+}
+
+fn change(
+  caller: SignedIn<Text>,
+  request: Request,
+  site: Str,
+  zone: Str,
+  form: ZoneForm,
+) -> Response {
+  database.write(request, caller, (state, tx) => {
+    pass = access.enter(state, tx.user_id, site, :manage)
+    _ = pass.zone(state, zone)
+    settings = form.zone(state, pass)
+    state.zones.put((site, zone), pass.seal(settings))
+    http.json_of(200, view(zone, settings))
+  })
+}
+
+fn delete(caller: SignedIn<Text>, request: Request, site: Str, zone: Str) -> Response {
+  database.write(request, caller, (state, tx) => {
+    pass = access.enter(state, tx.user_id, site, :manage)
+    _ = pass.zone(state, zone)
+    state.zones.remove((site, zone))
+    http.empty(204)
+  })
+}

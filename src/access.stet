@@ -8,7 +8,7 @@ import ./state { Site, State, Supply, Zone }
 pub check Pass { reader: Reader }
 
 // What a route wants to do in a site.
-pub type Need = see_site | use_zone(Str) | manage
+pub type Need = see_site | use_zone(Str) | remove_person(Str) | manage
 
 pub fn may(state: State, member: Str, site: Str, need: Need) -> Bool {
   role = state.seats.get((site, member)) else return false
@@ -17,6 +17,7 @@ pub fn may(state: State, member: Str, site: Str, need: Need) -> Bool {
     :tenant(zones) => match need {
       :see_site => true
       :use_zone(zone) => zones.any(rented => rented == zone)
+      :remove_person(person) => person == member
       :manage => false
     }
   }
@@ -29,7 +30,9 @@ pub fn enter(state: State, member: Str, site: Str, need: Need) -> Pass {
   }
 
   claim if succeeds and state.seats.row((site, member)) is some(:tenant(zones)) {
-    need is :see_site or (need is :use_zone(zone) and zones.any(rented => rented == zone))
+    need is :see_site
+      or (need is :remove_person(person) and person == member)
+      or (need is :use_zone(zone) and zones.any(rented => rented == zone))
   }
 
   if not state.seats.has((site, member)) { fail error.not_found() }

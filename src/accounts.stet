@@ -1,11 +1,15 @@
 // Signing up, and logging in and out.
+import json { Json }
 import server/http { Anyone, NoLimit, Request, Response, SignedIn }
 import server/members
 import server/verbs { Verbs }
 import ./state { database }
 
+data Me is Json { id: Text }
+
 pub fn add_routes(edit router: http.Router<Text>) {
   router.write("POST /logout", log_out)
+  router.read("GET /me", (caller: SignedIn<Text>) => Me { id: caller.id })
 
   // These hash a password, so they get a longer time limit.
   router.with(members.slow, group => {

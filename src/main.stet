@@ -12,6 +12,7 @@ import server/private_rows
 import server/saved_state
 import ./access
 import ./accounts
+import ./people
 import ./sites
 import ./state { database }
 import ./supplies
@@ -25,6 +26,7 @@ fn add_routes(edit router: http.Router<Text>) {
   sites.add_routes(edit router)
   supplies.add_routes(edit router)
   zones.add_routes(edit router)
+  people.add_routes(edit router)
   router.health("/healthz", () => true)
 }
 

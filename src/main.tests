@@ -1,6 +1,7 @@
 // These tests run the real server on a simulated network, disk and clock. Each scene begins on
 // Monday 2027-03-01, just after 09:00 UTC.
 import json
+import tasks
 import server/access_test { Customer }
 import server/request_search
 import server/scenarios { Reply, TestClient, anonymous, as_user, kill, start }
@@ -47,6 +48,18 @@ data TestZone { id: Text, path: Text }
 fn add_zone(manager: TestClient, site: Str, form: ZoneForm = ZoneForm {}) -> TestZone {
   id = manager.post("{site}/zones", json.encode(form)).text_at("id")
   TestZone { id, path: "{site}/zones/{id}" }
+}
+
+fn seat_of(person: TestClient, site: Str) -> Text {
+  "{site}/people/{person.get("/me").text_at("id")}"
+}
+
+// Makes this person a tenant of one zone, and returns the path that removes them.
+fn let_to(manager: TestClient, site: Str, person: TestClient, zone: TestZone) -> Text {
+  seat = seat_of(person, site)
+  form = json.object().put("role", "tenant").put("zones", [zone.id]).finish()
+  expect manager.put(seat, form).status() == 200
+  seat
 }
 
 // ## Sites
@@ -128,19 +141,74 @@ test "a supply or a site can't be deleted while a zone uses it" {
   })
 }
 
+// ## People
+
+test "a tenant sees only their own zones, manages nothing, and can be removed" {
+  with_server(() => {
+    (ann, tom) = (sign_up("ann"), sign_up("tom"))
+    site = add_site(ann)
+    (shop, _) = (add_zone(ann, site), add_zone(ann, site))
+    seat = let_to(ann, site, tom, shop)
+    expect tom.get("{site}/zones").int_at("zones.size") == 1
+    expect tom.get("{site}/zones").text_at("zones.0.id") == shop.id
+    expect tom.put(shop.path, json.encode(ZoneForm {})).status() == 403
+    expect tom.put(seat, `{"role":"manager"}`).status() == 403
+
+    expect tom.delete(seat_of(ann, site)).status() == 403
+
+    expect ann.delete(shop.path).status() == 204
+    expect not ann.get("{site}/people").contains(shop.id)
+    expect ann.delete(seat).status() == 204
+    expect tom.get("{site}/zones").status() == 404
+  })
+}
+
+test "a tenant can leave" {
+  with_server(() => {
+    (ann, tom) = (sign_up("ann"), sign_up("tom"))
+    site = add_site(ann)
+    expect tom.delete(let_to(ann, site, tom, add_zone(ann, site))).status() == 204
+    expect tom.get(site).status() == 404
+  })
+}
+
+test "when both managers step down at once, one of them has to stay" {
+  with_server(() => {
+    managers = [sign_up("ann"), sign_up("bo")]
+    site = add_site(managers[0])
+    seats = managers.map(manager => seat_of(manager, site))
+    expect managers[0].put(seats[1], `{"role":"manager"}`).status() == 200
+    statuses = simulate(only: [], () => tasks.map_index(2, i => {
+      managers[i].put(seats[i], `{"role":"tenant"}`).status()
+    }))
+
+    expect statuses.has(200) and statuses.has(409)
+  })
+}
+
 // ## Every route
 
 fn set_up_customer(name: Str) -> Customer {
   (owner, spare) = (sign_up(name), log_in(name))
   site = add_site(owner)
   supply = add_supply(owner, site, 15_000)
-  _ = add_zone(owner, site, ZoneForm { name: "{name} shop", supply })
-  Customer { people: [owner], leavers: [(spare, spare.new_request("POST", "/logout", ""))] }
+  zone = add_zone(owner, site, ZoneForm { name: "{name} shop", supply })
+  (tenant, leaver) = (sign_up("{name}-tenant"), sign_up("{name}-leaver"))
+  _ = let_to(owner, site, tenant, zone)
+  removal = owner.new_request("DELETE", let_to(owner, site, leaver, zone), "")
+  Customer {
+    people: [owner, tenant],
+    leavers: [(spare, spare.new_request("POST", "/logout", "")), (leaver, removal)],
+  }
 }
 
 test "each route keeps customers apart" {
   set_time_limit(10m)
-  access_test.run(with_server, set_up_customer)
+
+  // A member hands their id to a manager in order to be added, so it works for whoever has it.
+  access_test.run(with_server, set_up_customer, [
+    :shared_input("PUT /sites/:site/people/:person", "person"),
+  ])
 }
 
 test "no sequence of requests breaks a rule" (seed: request_search.Seed) {

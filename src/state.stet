@@ -74,10 +74,20 @@ pub State is saved_state.Stored {
     tx.guard_rule("a row belongs to the site in its key", is_owned)
 
     by_manager = sites.all_changes(before.sites, (site, _, _) => before.lets_manage(tx, site))
-      and seats.all_changes(before.seats, ((site, _), _, _) => before.lets_manage(tx, site))
+      and seats.all_changes(before.seats, ((site, member), _, role) => {
+        before.lets_manage(tx, site) or (member == tx.user_id and role is none)
+      })
       and supplies.all_changes(before.supplies, ((site, _), _, _) => before.lets_manage(tx, site))
       and zones.all_changes(before.zones, ((site, _), _, _) => before.lets_manage(tx, site))
     tx.guard_rule("only its managers set a site up", by_manager)
+
+    has_manager = seats.all_changes(before.seats, ((site, _), old_role, _) => {
+      old_role is not some(:manager)
+        or not sites.has(site)
+        or seats.all().under(site).values().has(:manager)
+    })
+
+    tx.guard_rule("a site has a manager", has_manager, message: "a site has to keep a manager")
   }
 }
 

@@ -41,3 +41,13 @@ test "only its managers set a site up" {
   expect is_allowed(user, state => state.supplies.put(("mill", "b"), Private("mill", feeder)))
     == (user == "ann")
 }
+
+test "a tenant may leave, but not take another zone" {
+  expect is_allowed("tom", state => state.seats.remove(("mill", "tom")))
+  expect not is_allowed("tom", state => state.seats.put(("mill", "tom"), :tenant(["loft"])))
+}
+
+test "a site has a manager" {
+  expect not is_allowed("ann", state => state.seats.remove(("mill", "ann")))
+  expect is_allowed("ann", state => state.seats.remove(("mill", "tom")))
+}

@@ -108,6 +108,12 @@ fn delete(caller: SignedIn<Text>, request: Request, site: Str, zone: Str) -> Res
     pass = access.enter(state, tx.user_id, site, :manage)
     _ = pass.zone(state, zone)
     state.zones.remove((site, zone))
+    for (key, role) in state.seats.all().under(site).to_list() {
+      if role is :tenant(rented) and rented.has(zone) {
+        state.seats.put(key, :tenant(rented.filter(other => other != zone)))
+      }
+    }
+
     http.empty(204)
   })
 }

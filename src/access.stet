@@ -2,6 +2,7 @@
 // themselves.
 import error
 import server/private_rows { Private, Reader }
+import ./calendar { Hours }
 import ./state { Site, State, Supply, Zone }
 
 // The right to read one site's rows, for one request.
@@ -64,4 +65,9 @@ pub fn Pass.zone(self, state: State, id: Str) -> Zone {
 
 pub fn Pass.zones(self, state: State) -> List<(Text, Zone)> {
   state.zones.all().under(@site_id()).to_list().map(((key, stored)) => (key.1, @open(stored)))
+}
+
+// A zone is always closed until someone enters its hours.
+pub fn Pass.hours(self, state: State, zone: Str) -> Hours {
+  @open(state.hours.get((@site_id(), zone)) else return Hours {})
 }

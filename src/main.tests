@@ -50,6 +50,16 @@ fn add_zone(manager: TestClient, site: Str, form: ZoneForm = ZoneForm {}) -> Tes
   TestZone { id, path: "{site}/zones/{id}" }
 }
 
+// The same hours from Monday to Friday.
+fn weekdays(opens: Str, closes: Str = "18:00") -> Text {
+  var hours = json.object()
+  for name in ["monday", "tuesday", "wednesday", "thursday", "friday"] {
+    hours = hours.object(name, json.object().put("opens", opens).put("closes", closes))
+  }
+
+  hours.finish()
+}
+
 fn seat_of(person: TestClient, site: Str) -> Text {
   "{site}/people/{person.get("/me").text_at("id")}"
 }
@@ -186,6 +196,25 @@ test "when both managers step down at once, one of them has to stay" {
   })
 }
 
+// ## Opening hours
+
+test "a tenant enters the hours of their own zone" {
+  with_server(() => {
+    (ann, tom) = (sign_up("ann"), sign_up("tom"))
+    site = add_site(ann)
+    (shop, loft) = (add_zone(ann, site), add_zone(ann, site))
+    _ = let_to(ann, site, tom, shop)
+    expect tom.put("{shop.path}/hours", weekdays("08:00")).status() == 200
+    expect ann.get("{shop.path}/hours").text_at("friday.opens") == "08:00:00"
+    expect tom.put("{loft.path}/hours", weekdays("08:00")).status() == 403
+    expect tom.get("{loft.path}/hours").status() == 403
+
+    expect tom.put("{shop.path}/hours", weekdays("18:00", "02:00")).status() == 400
+    twice = `{"special_days":[{"date":"2027-03-08"},{"date":"2027-03-08"}]}`
+    expect tom.put("{shop.path}/hours", twice).status() == 400
+  })
+}
+
 // ## Every route
 
 fn set_up_customer(name: Str) -> Customer {
@@ -194,7 +223,12 @@ fn set_up_customer(name: Str) -> Customer {
   supply = add_supply(owner, site, 15_000)
   zone = add_zone(owner, site, ZoneForm { name: "{name} shop", supply })
   (tenant, leaver) = (sign_up("{name}-tenant"), sign_up("{name}-leaver"))
-  _ = let_to(owner, site, tenant, zone)
+  loft = add_zone(owner, site, ZoneForm { name: "{name} loft", supply })
+  both = json.object().put("role", "tenant").put("zones", [zone.id, loft.id]).finish()
+  _ = owner.put(seat_of(tenant, site), both)
+  holidays = `{"special_days":[{"date":"2027-03-08"},{"date":"2027-03-09"}]}`
+  _ = tenant.put("{loft.path}/hours", holidays)
+  _ = tenant.put("{zone.path}/hours", weekdays("08:00"))
   removal = owner.new_request("DELETE", let_to(owner, site, leaver, zone), "")
   Customer {
     people: [owner, tenant],

@@ -3,6 +3,7 @@ import tzdata
 import server/private_rows { Private }
 import server/saved_state { Tx }
 import server/store
+import ./calendar { Hours }
 import ./units { Celsius, Watts }
 
 pub type Name = Text
@@ -55,6 +56,7 @@ pub type State {
   pub seats: store.Table<(Text, Text), Role, store.InMemory, SeatIndexes> = store.Table(),
   pub supplies: store.Table<(Text, Text), Private<Supply>> = store.Table(),
   pub zones: store.Table<(Text, Text), Private<Zone>> = store.Table(),
+  pub hours: store.Table<(Text, Text), Private<Hours>> = store.Table(),  // by site and zone
 }
 
 pub State is store.Tables
@@ -66,11 +68,12 @@ pub State is saved_state.Stored {
 
   fn rules(before: State, after: State, edit tx: Tx) {
     // A new table won't compile until it's listed here.
-    State { sites, seats, supplies, zones } = after
+    State { sites, seats, supplies, zones, hours } = after
 
     is_owned = sites.all_changes(before.sites, (site, _, row) => is_owned_by(row, site))
       and supplies.all_changes(before.supplies, ((site, _), _, row) => is_owned_by(row, site))
       and zones.all_changes(before.zones, ((site, _), _, row) => is_owned_by(row, site))
+      and hours.all_changes(before.hours, ((site, _), _, row) => is_owned_by(row, site))
     tx.guard_rule("a row belongs to the site in its key", is_owned)
 
     by_manager = sites.all_changes(before.sites, (site, _, _) => before.lets_manage(tx, site))
@@ -80,6 +83,13 @@ pub State is saved_state.Stored {
       and supplies.all_changes(before.supplies, ((site, _), _, _) => before.lets_manage(tx, site))
       and zones.all_changes(before.zones, ((site, _), _, _) => before.lets_manage(tx, site))
     tx.guard_rule("only its managers set a site up", by_manager)
+
+    by_tenant = hours.all_changes(before.hours, ((site, zone), _, _) => {
+      before.lets_manage(tx, site)
+        or (before.seats.get((site, tx.user_id)) is some(:tenant(rented)) and rented.has(zone))
+    })
+
+    tx.guard_rule("only a zone's tenants and managers set its hours", by_tenant)
 
     has_manager = seats.all_changes(before.seats, ((site, _), old_role, _) => {
       old_role is not some(:manager)

@@ -51,3 +51,9 @@ test "a site has a manager" {
   expect not is_allowed("ann", state => state.seats.remove(("mill", "ann")))
   expect is_allowed("ann", state => state.seats.remove(("mill", "tom")))
 }
+
+test "only a zone's tenants and managers set its hours" {
+  (user, zone) = (each("ann", "tom", "stranger"), each("shop", "loft"))
+  expect is_allowed(user, state => state.hours.put(("mill", zone), Private("mill", Hours {})))
+    == (user == "ann" or (user == "tom" and zone == "shop"))
+}

@@ -1,9 +1,10 @@
-// The routes for zones and their settings.
+// The routes for zones, their settings and their opening hours.
 import error
 import json { Json }
 import server/http { Created, Reply, Request, Response, SignedIn }
 import server/verbs { Verbs }
 import ./access { Pass }
+import ./calendar { Hours }
 import ./state { database, DefaultMinutes, Name, State, Target, Zone }
 import ./units { Watts }
 
@@ -14,6 +15,10 @@ pub fn add_routes(edit router: http.Router<Text>) {
   router.read("GET /sites/:site/zones", list)
   router.write("PUT /sites/:site/zones/:zone", change)
   router.write("DELETE /sites/:site/zones/:zone", delete)
+  router.read("GET /sites/:site/zones/:zone/hours", show_hours)
+
+  // allow(mass-assignment): every field of Hours is the tenant's to set.
+  router.write("PUT /sites/:site/zones/:zone/hours", set_hours)
 }
 
 data ZoneForm is Json {
@@ -108,6 +113,7 @@ fn delete(caller: SignedIn<Text>, request: Request, site: Str, zone: Str) -> Res
     pass = access.enter(state, tx.user_id, site, :manage)
     _ = pass.zone(state, zone)
     state.zones.remove((site, zone))
+    state.hours.remove((site, zone))
     for (key, role) in state.seats.all().under(site).to_list() {
       if role is :tenant(rented) and rented.has(zone) {
         state.seats.put(key, :tenant(rented.filter(other => other != zone)))
@@ -115,5 +121,28 @@ fn delete(caller: SignedIn<Text>, request: Request, site: Str, zone: Str) -> Res
     }
 
     http.empty(204)
+  })
+}
+
+fn show_hours(caller: SignedIn<Text>, request: Request, site: Str, zone: Str) -> Hours {
+  database.read(request, state => {
+    pass = access.enter(state, caller.id, site, :use_zone(zone))
+    _ = pass.zone(state, zone)
+    pass.hours(state, zone)
+  })
+}
+
+fn set_hours(
+  caller: SignedIn<Text>,
+  request: Request,
+  site: Str,
+  zone: Str,
+  hours: Hours,
+) -> Response {
+  database.write(request, caller, (state, tx) => {
+    pass = access.enter(state, tx.user_id, site, :use_zone(zone))
+    _ = pass.zone(state, zone)
+    state.hours.put((site, zone), pass.seal(hours))
+    http.json_of(200, hours)
   })
 }

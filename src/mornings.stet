@@ -1,0 +1,150 @@
+// Judges one morning's readings: whether the zone was warm in time, and whether its warm-up can be
+// learned from. A morning runs from local midnight to the first reading at or after opening.
+import server/store
+import ./units { Celsius, Degrees }
+
+// Controllers report at least every quarter hour, and this allows for one that runs a little late.
+pub const max_gap = 20m
+
+// A zone counts as warm this close to its target, since a thermostat may settle just below it.
+const tolerance: Degrees = 0.5
+
+// A smaller rise is mostly the sensor's noise.
+const min_rise: Degrees = 1.0
+
+// A temperature is none if its sensor failed.
+pub data Reading {
+  at: Moment,
+  indoor: Celsius?,
+  outdoor: Celsius?,
+  is_heating: Bool,
+  is_overridden: Bool,
+}
+
+pub data Goal { opens: Moment, target: Celsius, follows_day_off: Bool }
+
+// The only thing that a model is fitted to. Other modules can't make one, so it always comes from
+// `judge`.
+pub type Warmup {
+  pub readonly started: Moment,
+  pub readonly ended: Moment,
+  pub readonly first_indoor: Celsius,
+  pub readonly last_indoor: Celsius,
+  pub readonly outdoor: Celsius,  // the average while it lasted
+  pub readonly follows_day_off: Bool,
+}
+
+pub Warmup is store.Row, Equal
+
+pub fn Warmup.rise(self) -> Degrees { @last_indoor - @first_indoor }
+
+pub fn Warmup.minutes(self) -> F64 { (@ended - @started).float_seconds() / 60.0 }
+
+pub fn Warmup.minutes_per_degree(self) -> F64 { @minutes() / to_float(@rise()) }
+
+pub fn to_float(degrees: Degrees) -> F64 { F64(degrees.units) / 10.0 }
+
+pub type Verdict = usable(Warmup) | overridden | missing_readings | no_warmup
+
+pub data Morning { goal: Goal, indoor_at_opening: Celsius?, verdict: Verdict }
+
+// This is false if nobody knows how warm the zone was.
+pub fn Morning.missed_comfort(self) -> Bool {
+  @indoor_at_opening is some(indoor) and not is_warm(indoor, @goal)
+}
+
+fn is_warm(indoor: Celsius, goal: Goal) -> Bool { indoor + tolerance >= goal.target }
+
+// `readings` are the day's, in order of time.
+pub fn judge(midnight: Moment, goal: Goal, readings: [Reading]) -> Morning {
+  // Nothing is learned if anyone had taken over, or a sensor had failed, by opening time.
+  claim if result.verdict is :usable(_) {
+    every reading in readings {
+      if reading.at <= goal.opens {
+        not reading.is_overridden and reading.indoor is not none and reading.outdoor is not none
+      }
+    }
+  }
+
+  // Nor if the controller was ever silent for over 20 minutes, from midnight until opening time.
+  claim if result.verdict is :usable(_) {
+    readings.size > 0
+      and readings[0].at - midnight <= 20m
+      and readings.any(reading => reading.at >= goal.opens)
+      and every i in 1..readings.size {
+        if readings[..i].all(reading => reading.at < goal.opens) {
+          readings[i].at - readings[i - 1].at <= 20m
+        }
+      }
+  }
+
+  Morning {
+    goal,
+    indoor_at_opening: indoor_near(goal.opens, readings),
+    verdict: verdict_on(midnight, goal, readings),
+  }
+}
+
+fn indoor_near(moment: Moment, readings: [Reading]) -> Celsius? {
+  distance = readings.filter_map(
+    reading => (max(reading.at - moment, moment - reading.at), try reading.indoor)
+  )
+  (gap, indoor) = try distance.min()
+  if gap <= max_gap { indoor } else { none }
+}
+
+fn verdict_on(midnight: Moment, goal: Goal, readings: [Reading]) -> Verdict {
+  last = readings.find_where(reading => reading.at >= goal.opens)
+  until = if last is some(i) { readings[i].at } else { goal.opens }
+  if readings.any(reading => reading.at <= until and reading.is_overridden) { return :overridden }
+  if readings.any(reading => reading.at <= until and has_failed_sensor(reading)) {
+    return :missing_readings
+  }
+
+  morning = readings[..(last else return :missing_readings) + 1]
+  if has_gap(midnight, morning) { return :missing_readings }
+  :usable(main_warmup(goal, morning) else return :no_warmup)
+}
+
+fn has_failed_sensor(reading: Reading) -> Bool { reading.indoor is none or reading.outdoor is none }
+
+fn has_gap(midnight: Moment, morning: [Reading]) -> Bool {
+  if morning[0].at - midnight > max_gap { return true }
+  for i in 1..morning.size {
+    if morning[i].at - morning[i - 1].at > max_gap { return true }
+  }
+
+  false
+}
+
+// The heater may also have run briefly in the night, as against frost, so this finds the spell that
+// raised the temperature most. One that fell short of the target counts too, or the model would
+// never learn from the mornings that it got wrong.
+fn main_warmup(goal: Goal, morning: [Reading]) -> Warmup? {
+  var spells = List<Warmup>(), first = 0
+  for i, reading in morning {
+    goes_on = reading.is_heating and not is_warm(known(reading.indoor), goal)
+    if goes_on and i + 1 < morning.size { continue }
+    if i > first { spells.push(warmup_over(morning[first..i + 1], goal)) }
+    first = i + 1
+  }
+
+  spells.filter(spell => spell.rise() >= min_rise).max_by(spell => spell.rise())
+}
+
+fn warmup_over(spell: [Reading], goal: Goal) -> Warmup {
+  (first, last) = (spell[0], spell[spell.size - 1])
+  total: Degrees = spell.sum(reading => known(reading.outdoor))
+  Warmup {
+    started: first.at,
+    ended: last.at,
+    first_indoor: known(first.indoor),
+    last_indoor: known(last.indoor),
+    outdoor: total.div(spell.size, :half_even),
+    follows_day_off: goal.follows_day_off,
+  }
+}
+
+fn known(temperature: Celsius?) -> Celsius {
+  temperature else panic("a morning with a failed sensor has no warm-up")
+}

@@ -1,0 +1,61 @@
+import ./samples { Sample }
+
+const usual = Sample {}
+
+fn judged(readings: [Reading]) -> Morning { judge(usual.midnight, usual.goal(), readings) }
+
+fn warmup_in(readings: [Reading]) -> Warmup {
+  :usable(warmup) = judged(readings).verdict else panic("the morning isn't usable")
+  warmup
+}
+
+test "a warm-up runs from the heater's start until the zone is warm" {
+  warmup = warmup_in(usual.readings())
+  expect warmup.started == usual.midnight + 4h and warmup.ended == usual.midnight + 6h
+  expect warmup.minutes_per_degree() == 20.0 and warmup.outdoor == 5.0
+  expect not judged(usual.readings()).missed_comfort()
+}
+
+test "a warm-up that falls short misses comfort, and is learned from" {
+  readings = Sample { heats_from: 7h }.readings()
+  expect judged(readings).missed_comfort() and judged(readings).indoor_at_opening == 17.0
+  expect warmup_in(readings).minutes_per_degree() == 20.0
+}
+
+test "half a degree short is warm enough" {
+  var readings = usual.readings()
+  readings[32].indoor = 19.5
+  expect not judged(readings).missed_comfort()
+  readings[32].indoor = 19.4
+  expect judged(readings).missed_comfort()
+}
+
+test "a short spell in the night isn't the warm-up" {
+  var readings = usual.readings()
+  readings[4] = Reading { ..readings[4], indoor: 12.5, is_heating: true }
+  expect warmup_in(readings).started == usual.midnight + 4h
+}
+
+test "an override, a failed sensor or a lost reading spoils a morning only up to opening time" {
+  at = each(0..37)
+  var overridden = usual.readings(), blind = usual.readings(), silent = usual.readings()
+  overridden[at].is_overridden = true
+  if each(true, false) { blind[at].indoor = none } else { blind[at].outdoor = none }
+  _ = silent.remove(at)
+  expect (judged(overridden).verdict is :overridden) == (at <= 32)
+  expect (judged(blind).verdict is :missing_readings) == (at <= 32)
+  expect (judged(silent).verdict is :missing_readings) == (1 <= at <= 32)
+}
+
+test "readings that start late, stop early or never come are missing" {
+  expect judged(usual.readings()[2..]).verdict is :missing_readings
+  expect judged(usual.readings()[..32]).verdict is :missing_readings
+  expect judged([]).verdict is :missing_readings
+  expect judged(usual.readings()[..30]).indoor_at_opening is none
+}
+
+test "there's nothing to learn if the zone stayed warm, or never warmed" {
+  expect judged(Sample { indoor: 19.8 }.readings()).verdict is :no_warmup
+  broken = judged(Sample { minutes_per_degree: 1000.0 }.readings())
+  expect broken.verdict is :no_warmup and broken.missed_comfort()
+}

@@ -1,6 +1,9 @@
 // Who may do what. Handlers look inside rows only with a Pass from here, and don't test the caller
 // themselves.
 import error
+import server/api_keys
+import server/http
+import server/members
 import server/private_rows { Private, Reader }
 import ./calendar { Hours }
 import ./state { Site, State, Supply, Zone }
@@ -39,6 +42,17 @@ pub fn enter(state: State, member: Str, site: Str, need: Need) -> Pass {
   if not state.seats.has((site, member)) { fail error.not_found() }
   if not may(state, member, site, need) { fail error.forbidden(code: "not_allowed") }
   Pass { reader: private_rows.read_as(site) }
+}
+
+// What the library calls the owner of a zone's key. Ids are generated, and have no slash.
+pub fn key_team(site: Str, zone: Str) -> Text { "{site}/{zone}" }
+
+// Returns a Pass for the controller's site, and the id of its zone. Both come from its key, so it
+// can't name another.
+pub fn enter_by_key(everyone: members.Members, caller: http.SignedIn<Text>) -> (Pass, Text) {
+  team = api_keys.team_of(everyone, caller) else fail error.new(401, code: "key_revoked")
+  (site, zone) = team.cut('/')
+  (Pass { reader: private_rows.read_as(site) }, zone else panic("a key names its zone"))
 }
 
 pub fn Pass.site_id(self) -> Str { @reader.owner }

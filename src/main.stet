@@ -12,6 +12,7 @@ import server/private_rows
 import server/saved_state
 import ./access
 import ./accounts
+import ./controllers
 import ./people
 import ./sites
 import ./state { database }
@@ -19,7 +20,7 @@ import ./supplies
 import ./zones
 
 // A site's rows can only be read by someone whom access.stet has let in.
-claim never uses private_rows.read_as except [access.enter]
+claim never uses private_rows.read_as except [access.enter, access.enter_by_key]
 
 fn add_routes(edit router: http.Router<Text>) {
   accounts.add_routes(edit router)
@@ -27,6 +28,7 @@ fn add_routes(edit router: http.Router<Text>) {
   supplies.add_routes(edit router)
   zones.add_routes(edit router)
   people.add_routes(edit router)
+  controllers.add_routes(edit router)
   router.health("/healthz", () => true)
 }
 

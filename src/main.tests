@@ -50,6 +50,12 @@ fn add_zone(manager: TestClient, site: Str, form: ZoneForm = ZoneForm {}) -> Tes
   TestZone { id, path: "{site}/zones/{id}" }
 }
 
+fn add_controller(manager: TestClient, zone: TestZone) -> TestClient {
+  password = json.object().put("password", "{manager.name} password").finish()
+  key = manager.post("{zone.path}/key", password).text_at("key")
+  as_user("{manager.name}-controller").with_header("authorization", "Bearer {key}")
+}
+
 // The same hours from Monday to Friday.
 fn weekdays(opens: Str, closes: Str = "18:00") -> Text {
   var hours = json.object()
@@ -215,6 +221,29 @@ test "a tenant enters the hours of their own zone" {
   })
 }
 
+// ## Controllers
+
+test "a key works only on a controller's routes, until it's replaced, revoked or its zone goes" {
+  with_server(() => {
+    (ann, tom) = (sign_up("ann"), sign_up("tom"))
+    site = add_site(ann)
+    zone = add_zone(ann, site)
+    _ = let_to(ann, site, tom, zone)
+    first = add_controller(ann, zone)
+    expect first.get("/controller/zone").text_at("id") == zone.id
+    expect first.get("{site}/zones").status() == 401
+    expect ann.get("/controller/zone").status() == 401
+    expect tom.post("{zone.path}/key", "\{}").status() == 403
+
+    second = add_controller(ann, zone)
+    expect first.get("/controller/zone").status() == 401
+    expect second.get("/controller/zone").status() == 200
+    ending = each("{zone.path}/key", zone.path)
+    expect ann.delete(ending).status() == 204
+    expect second.get("/controller/zone").status() == 401
+  })
+}
+
 // ## Every route
 
 fn set_up_customer(name: Str) -> Customer {
@@ -229,9 +258,10 @@ fn set_up_customer(name: Str) -> Customer {
   holidays = `{"special_days":[{"date":"2027-03-08"},{"date":"2027-03-09"}]}`
   _ = tenant.put("{loft.path}/hours", holidays)
   _ = tenant.put("{zone.path}/hours", weekdays("08:00"))
+  controller = add_controller(owner, zone)
   removal = owner.new_request("DELETE", let_to(owner, site, leaver, zone), "")
   Customer {
-    people: [owner, tenant],
+    people: [owner, tenant, controller],
     leavers: [(spare, spare.new_request("POST", "/logout", "")), (leaver, removal)],
   }
 }

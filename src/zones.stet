@@ -1,10 +1,12 @@
 // The routes for zones, their settings and their opening hours.
 import error
 import json { Json }
+import server/api_keys
 import server/http { Created, Reply, Request, Response, SignedIn }
 import server/verbs { Verbs }
 import ./access { Pass }
 import ./calendar { Hours }
+import ./controllers
 import ./state { database, DefaultMinutes, Name, State, Target, Zone }
 import ./units { Watts }
 
@@ -19,6 +21,7 @@ pub fn add_routes(edit router: http.Router<Text>) {
 
   // allow(mass-assignment): every field of Hours is the tenant's to set.
   router.write("PUT /sites/:site/zones/:zone/hours", set_hours)
+  router.with(controllers.only, group => group.read("GET /controller/zone", show_own))
 }
 
 data ZoneForm is Json {
@@ -92,6 +95,14 @@ fn list(caller: SignedIn<Text>, request: Request, site: Str) -> Zones {
   })
 }
 
+fn show_own(caller: SignedIn<Text>, request: Request) -> ZoneView {
+  everyone = database.members()
+  database.read(request, state => {
+    (pass, zone) = access.enter_by_key(everyone, caller)
+    view(zone, pass.zone(state, zone))
+  })
+}
+
 fn change(
   caller: SignedIn<Text>,
   request: Request,
@@ -114,6 +125,7 @@ fn delete(caller: SignedIn<Text>, request: Request, site: Str, zone: Str) -> Res
     _ = pass.zone(state, zone)
     state.zones.remove((site, zone))
     state.hours.remove((site, zone))
+    api_keys.revoke_team_keys(edit tx, access.key_team(site, zone))
     for (key, role) in state.seats.all().under(site).to_list() {
       if role is :tenant(rented) and rented.has(zone) {
         state.seats.put(key, :tenant(rented.filter(other => other != zone)))

@@ -1,11 +1,13 @@
 // Who may do what. Handlers look inside rows only with a Pass from here, and don't test the caller
 // themselves.
 import error
+import time { Date }
 import server/api_keys
 import server/http
 import server/members
 import server/private_rows { Private, Reader }
 import ./calendar { Hours }
+import ./mornings { Morning }
 import ./state { Site, State, Supply, Zone }
 
 // The right to read one site's rows, for one request.
@@ -84,4 +86,9 @@ pub fn Pass.zones(self, state: State) -> List<(Text, Zone)> {
 // A zone is always closed until someone enters its hours.
 pub fn Pass.hours(self, state: State, zone: Str) -> Hours {
   @open(state.hours.get((@site_id(), zone)) else return Hours {})
+}
+
+// Oldest first.
+pub fn Pass.mornings(self, state: State, zone: Str) -> List<(Date, Morning)> {
+  state.mornings.all().under((@site_id(), zone)).map(row => (row.key().2, @open(row.value())))
 }

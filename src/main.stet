@@ -14,6 +14,7 @@ import ./access
 import ./accounts
 import ./controllers
 import ./people
+import ./readings
 import ./sites
 import ./state { database }
 import ./supplies
@@ -29,6 +30,7 @@ fn add_routes(edit router: http.Router<Text>) {
   zones.add_routes(edit router)
   people.add_routes(edit router)
   controllers.add_routes(edit router)
+  readings.add_routes(edit router)
   router.health("/healthz", () => true)
 }
 

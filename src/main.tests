@@ -2,9 +2,12 @@
 // Monday 2027-03-01, just after 09:00 UTC.
 import json
 import tasks
+import time
 import server/access_test { Customer }
 import server/request_search
-import server/scenarios { Reply, TestClient, anonymous, as_user, kill, start }
+import server/scenarios { Reply, TestClient, anonymous, as_user, kill, move_clock, start }
+import ./mornings { Reading }
+import ./samples { Sample }
 
 with scenarios
 
@@ -54,6 +57,36 @@ fn add_controller(manager: TestClient, zone: TestZone) -> TestClient {
   password = json.object().put("password", "{manager.name} password").finish()
   key = manager.post("{zone.path}/key", password).text_at("key")
   as_user("{manager.name}-controller").with_header("authorization", "Bearer {key}")
+}
+
+fn report(controller: TestClient, readings: [Reading]) -> Reply {
+  forms = readings.map(reading => {
+    json.object()
+      .put("at", reading.at)
+      .put("indoor_c", reading.indoor)
+      .put("outdoor_c", reading.outdoor)
+      .put("heating", reading.is_heating)
+      .put("override", reading.is_overridden)
+      .finish()
+  })
+
+  controller.post("/controller/readings", `{"readings":[` + forms.join(",") + "]}")
+}
+
+// Midnight UTC, this many days after the scene's first.
+fn midnight(days: Int) -> Moment {
+  (time.parse("2027-03-01T00:00:00Z") else panic("that's a time")) + 24h * days
+}
+
+// A zone that opens at 08:00 on weekdays, and its controller.
+fn add_shop(
+  manager: TestClient,
+  site: Str,
+  form: ZoneForm = ZoneForm {},
+) -> (TestZone, TestClient) {
+  zone = add_zone(manager, site, form)
+  expect manager.put("{zone.path}/hours", weekdays("08:00")).status() == 200
+  (zone, add_controller(manager, zone))
 }
 
 // The same hours from Monday to Friday.
@@ -244,6 +277,81 @@ test "a key works only on a controller's routes, until it's replaced, revoked or
   })
 }
 
+// ## Readings
+
+test "a morning is judged again as its late readings arrive" {
+  with_server(() => {
+    ann = sign_up("ann")
+    (zone, controller) = add_shop(ann, add_site(ann))
+    readings = Sample { midnight: midnight(0) }.readings()
+    expect report(controller, readings[10..]).status() == 204
+    expect ann.get("{zone.path}/mornings").text_at("mornings.0.verdict") == "missing_readings"
+    expect report(controller, readings).status() == 204
+    expect ann.get("{zone.path}/mornings").text_at("mornings.0.verdict") == "learned"
+
+    override = Reading { ..readings[20], at: readings[20].at + 1m, is_overridden: true }
+    expect report(controller, [override]).status() == 204
+    expect report(controller, [Reading { ..override, is_overridden: false }]).status() == 409
+    expect ann.get("{zone.path}/mornings").text_at("mornings.0.verdict") == "overridden"
+  })
+}
+
+test "a report with one bad reading saves none of them" {
+  with_server(() => {
+    ann = sign_up("ann")
+    (zone, controller) = add_shop(ann, add_site(ann))
+    readings = Sample { midnight: midnight(0) }.readings()
+    for at in [midnight(-30) - 1s, midnight(0) + 10h, midnight(2_900_000)] {
+      expect report(controller, readings + [Reading { ..readings[0], at }]).status() == 400
+    }
+
+    too_hot =
+      `{"readings":[{"at":"2027-03-01T08:00:00Z","indoor_c":850,"heating":true,"override":false}]}`
+    expect controller.post("/controller/readings", too_hot).status() == 400
+    expect ann.get("{zone.path}/mornings").int_at("mornings.size") == 0
+  })
+}
+
+test "a morning is the site's local one, and a day off has none" {
+  with_server(() => {
+    ann = sign_up("ann")
+    (zone, controller) = add_shop(ann, add_site(ann, "Asia/Tokyo"))
+    for days in -1..=0 {
+      _ = report(controller, Sample { midnight: midnight(days) - 9h }.readings())
+    }
+
+    listed = ann.get("{zone.path}/mornings")
+    expect listed.int_at("mornings.size") == 1 and listed.text_at("mornings.0.date") == "2027-03-01"
+    expect listed.text_at("mornings.0.verdict") == "learned"
+  })
+}
+
+test "a morning outlasts its readings, and is forgotten after 400 days" {
+  with_server(() => {
+    ann = sign_up("ann")
+    (zone, controller) = add_shop(ann, add_site(ann))
+    _ = report(controller, Sample { midnight: midnight(0) }.readings())
+    days = each(400, 401)
+    move_clock(24h * days)
+    expect report(controller, []).status() == 204
+    expect log_in("ann").get("{zone.path}/mornings").int_at("mornings.size") == 401 - days
+  })
+}
+
+test "whatever fails, reports that are sent at once and retried make one whole morning" {
+  with_server(() => {
+    ann = sign_up("ann")
+    (zone, controller) = add_shop(ann, add_site(ann))
+    parts = Sample { midnight: midnight(0) }.readings().chunks(13).map(part => copy part)
+    replies = simulate(() => tasks.map_index(3, i => report(controller, parts[i])))
+    for i, reply in replies {
+      if reply.end is not :status(204) { expect report(controller, parts[i]).status() == 204 }
+    }
+
+    expect ann.get("{zone.path}/mornings").text_at("mornings.0.verdict") == "learned"
+  })
+}
+
 // ## Every route
 
 fn set_up_customer(name: Str) -> Customer {
@@ -259,6 +367,7 @@ fn set_up_customer(name: Str) -> Customer {
   _ = tenant.put("{loft.path}/hours", holidays)
   _ = tenant.put("{zone.path}/hours", weekdays("08:00"))
   controller = add_controller(owner, zone)
+  _ = report(controller, Sample { midnight: midnight(0), heats_from: 8h }.readings()[31..33])
   removal = owner.new_request("DELETE", let_to(owner, site, leaver, zone), "")
   Customer {
     people: [owner, tenant, controller],

@@ -1,9 +1,13 @@
 // The stored data, and the rules that every change to it follows.
+import time { Date }
 import tzdata
+import zone as time_zones
 import server/private_rows { Private }
 import server/saved_state { Tx }
 import server/store
 import ./calendar { Hours }
+import ./logs { DayLog }
+import ./mornings { Morning }
 import ./units { Celsius, Watts }
 
 pub type Name = Text
@@ -15,6 +19,10 @@ pub type TimeZoneName = Text
 // A building, or several that share supplies. Its time zone never changes, so its days never
 // overlap.
 pub data Site { name: Name, time_zone: Text, founder: Text }
+
+pub fn Site.clocks(self) -> time_zones.Zone {
+  tzdata.load(@time_zone) else panic("a site's time zone was checked when it was made")
+}
 
 pub data SiteIndexes { founder: store.Index<Text> }
 
@@ -57,6 +65,9 @@ pub type State {
   pub supplies: store.Table<(Text, Text), Private<Supply>> = store.Table(),
   pub zones: store.Table<(Text, Text), Private<Zone>> = store.Table(),
   pub hours: store.Table<(Text, Text), Private<Hours>> = store.Table(),  // by site and zone
+  // These two are by site, zone and local date.
+  pub logs: store.Table<(Text, Text, Date), Private<DayLog>> = store.Table(),
+  pub mornings: store.Table<(Text, Text, Date), Private<Morning>> = store.Table(),
 }
 
 pub State is store.Tables
@@ -68,12 +79,14 @@ pub State is saved_state.Stored {
 
   fn rules(before: State, after: State, edit tx: Tx) {
     // A new table won't compile until it's listed here.
-    State { sites, seats, supplies, zones, hours } = after
+    State { sites, seats, supplies, zones, hours, logs, mornings } = after
 
     is_owned = sites.all_changes(before.sites, (site, _, row) => is_owned_by(row, site))
       and supplies.all_changes(before.supplies, ((site, _), _, row) => is_owned_by(row, site))
       and zones.all_changes(before.zones, ((site, _), _, row) => is_owned_by(row, site))
       and hours.all_changes(before.hours, ((site, _), _, row) => is_owned_by(row, site))
+      and logs.all_changes(before.logs, ((site, _, _), _, row) => is_owned_by(row, site))
+      and mornings.all_changes(before.mornings, ((site, _, _), _, row) => is_owned_by(row, site))
     tx.guard_rule("a row belongs to the site in its key", is_owned)
 
     by_manager = sites.all_changes(before.sites, (site, _, _) => before.lets_manage(tx, site))
@@ -91,6 +104,14 @@ pub State is saved_state.Stored {
 
     tx.guard_rule("only a zone's tenants and managers set its hours", by_tenant)
 
+    by_controller = is_controller(tx)
+      or (logs.all_changes(before.logs, ((site, zone, _), _, _) => not zones.has((site, zone)))
+        and mornings.all_changes(
+          before.mornings,
+          ((site, zone, _), _, _) => not zones.has((site, zone)),
+        ))
+    tx.guard_rule("only a controller changes a zone's history", by_controller)
+
     has_manager = seats.all_changes(before.seats, ((site, _), old_role, _) => {
       old_role is not some(:manager)
         or not sites.has(site)
@@ -100,6 +121,9 @@ pub State is saved_state.Stored {
     tx.guard_rule("a site has a manager", has_manager, message: "a site has to keep a manager")
   }
 }
+
+// The library gives every key, and nobody else, an id that begins this way.
+fn is_controller(tx: Tx) -> Bool { tx.user_id.starts_with("key:") }
 
 // Anyone may found a site.
 fn State.lets_manage(self, tx: Tx, site: Str) -> Bool {

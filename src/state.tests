@@ -57,3 +57,10 @@ test "only a zone's tenants and managers set its hours" {
   expect is_allowed(user, state => state.hours.put(("mill", zone), Private("mill", Hours {})))
     == (user == "ann" or (user == "tom" and zone == "shop"))
 }
+
+test "only a controller changes a zone's history" {
+  user = each("ann", "tom", "key:1")
+  key: (Text, Text, Date) = ("mill", "shop", time.date(Moment.epoch()))
+  expect is_allowed(user, state => state.logs.put(key, Private("mill", DayLog { goal: none })))
+    == (user == "key:1")
+}

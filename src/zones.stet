@@ -125,6 +125,8 @@ fn delete(caller: SignedIn<Text>, request: Request, site: Str, zone: Str) -> Res
     _ = pass.zone(state, zone)
     state.zones.remove((site, zone))
     state.hours.remove((site, zone))
+    _ = state.logs.remove_range(:under((site, zone)))
+    _ = state.mornings.remove_range(:under((site, zone)))
     api_keys.revoke_team_keys(edit tx, access.key_team(site, zone))
     for (key, role) in state.seats.all().under(site).to_list() {
       if role is :tenant(rented) and rented.has(zone) {

@@ -1,0 +1,33 @@
+// One zone's readings for one local day. They may arrive late, twice or out of order.
+import ./mornings { Goal, Reading }
+
+// Enough for one a minute on the longest day.
+const max_readings = 1600
+
+// `goal` is none on a day when the zone is closed. The readings are in order of time.
+pub data DayLog { goal: Goal?, readings: List<Reading> = [] }
+
+pub type Refusal = contradicts(Moment) | too_many
+
+// A reading is never replaced, so that an override can't be written out of a morning.
+pub fn DayLog.add(edit self, new: [Reading]) {
+  var all = copy @readings
+  all.extend(new)
+  all.sort_by(reading => reading.at)
+  all.dedup()
+  for i in 1..all.size {
+    if all[i].at == all[i - 1].at { fail Refusal.contradicts(all[i].at) }
+  }
+
+  if all.size > max_readings { fail Refusal.too_many }
+  @readings = all
+}
+
+// Takes up a change of hours or target, unless the morning is already over by either account.
+pub fn DayLog.aim_at(edit self, goal: Goal?, now: Moment) {
+  if is_ahead(@goal, now) and is_ahead(goal, now) { @goal = goal }
+}
+
+fn is_ahead(goal: Goal?, now: Moment) -> Bool {
+  if goal is some(open) { now < open.opens } else { true }
+}

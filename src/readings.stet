@@ -1,0 +1,156 @@
+// The route by which controllers report, and the mornings that come of it.
+import error
+import json { Json }
+import time { Date }
+import server/http { Request, Response, SignedIn }
+import server/verbs { Verbs }
+import ./access { Pass }
+import ./calendar { Day }
+import ./controllers
+import ./logs { DayLog }
+import ./mornings { Goal, Morning, Reading }
+import ./state { database, State }
+import ./units { Celsius, Degrees }
+
+// A reading is accepted only while the rest of its day is kept, so that its morning is always
+// judged on all that was sent.
+const days_of_readings = 30
+
+// Over a year, so that a winter can be compared with the one before.
+const days_of_mornings = 400
+
+const max_clock_error = 5m
+
+pub fn add_routes(edit router: http.Router<Text>) {
+  router.with(http.Options { ..controllers.only, max_body: 1 << 20 }, group => {
+    group.write("POST /controller/readings", report)
+  })
+
+  router.read("GET /sites/:site/zones/:zone/mornings", list_mornings)
+}
+
+type Measured = F64 where -100.0 <= it <= 100.0
+
+data ReadingForm is Json {
+  at: Moment,
+  indoor_c: Measured?,
+  outdoor_c: Measured?,
+  heating: Bool,
+  override: Bool,
+}
+
+data Report is Json { readings: List<ReadingForm> }
+
+fn ReadingForm.reading(self) -> Reading {
+  Reading {
+    at: @at,
+    indoor: @indoor_c.map(value => rounded(value)),
+    outdoor: @outdoor_c.map(value => rounded(value)),
+    is_heating: @heating,
+    is_overridden: @override,
+  }
+}
+
+fn rounded(value: Measured) -> Celsius {
+  Degrees.from_float(value, :half_even) else panic("a measurement is in range")
+}
+
+fn report(caller: SignedIn<Text>, request: Request, sent: Report) -> Response {
+  readings = sent.readings.map(form => form.reading())
+  database.write(request, caller, (state, tx) => {
+    (pass, zone) = access.enter_by_key(tx.members, caller)
+    clocks = pass.site(state).clocks()
+    today = clocks.to_local(tx.now).date
+    oldest = calendar.shifted(today, -days_of_readings)
+    since = clocks.start_of_day(oldest)
+    error.check(
+      readings.all(reading => reading.at >= since),
+      "a reading is over 30 days old",
+      code: "too_old",
+    )
+    error.check(
+      readings.all(reading => reading.at <= tx.now + max_clock_error),
+      "a reading is in the future",
+      code: "in_future",
+    )
+
+    for date, of_day in readings.group_by(reading => clocks.to_local(reading.at).date) {
+      record(edit state, pass, zone, calendar.day_of(clocks, date), of_day, tx.now)
+    }
+
+    site = pass.site_id()
+    for key in state.logs.all().under((site, zone)).before((site, zone, oldest)).keys() {
+      state.logs.remove(key)
+    }
+
+    forgotten = (site, zone, calendar.shifted(today, -days_of_mornings))
+    for key in state.mornings.all().under((site, zone)).before(forgotten).keys() {
+      state.mornings.remove(key)
+    }
+
+    http.empty(204)
+  })
+}
+
+// The morning is judged again each time, since a late reading may complete it or spoil it.
+fn record(edit state: State, pass: Pass, zone: Str, day: Day, new: [Reading], now: Moment) {
+  target = pass.zone(state, zone).target
+  opening = pass.hours(state, zone).opening(pass.site(state).clocks(), day)
+  goal = opening.map(it => Goal { opens: it.opens, target, follows_day_off: it.follows_day_off })
+  key: (Text, Text, Date) = (pass.site_id(), zone, day.date)
+  var log = state.logs.get(key).map(stored => pass.open(stored)) else DayLog { goal }
+  log.aim_at(goal, now)
+  log.add(new) catch e {
+    fail match e {
+      :contradicts(at) => error.conflict("two readings at {at} differ", code: "contradiction")
+      :too_many => error.conflict("a day has too many readings", code: "too_many_readings")
+    }
+  }
+
+  if log.goal is some(aim) {
+    state.mornings.put(key, pass.seal(mornings.judge(day.begins, aim, log.readings)))
+  } else {
+    state.mornings.remove(key)
+  }
+
+  state.logs.put(key, pass.seal(log))
+}
+
+type Use = learned | overridden | missing_readings | no_warmup
+
+data MorningView is Json {
+  date: Date,
+  opened_at: Moment,
+  target_c: Celsius,
+  indoor_at_opening_c: Celsius?,
+  missed_comfort: Bool?,
+  verdict: Use,
+}
+
+data Mornings is Json { mornings: List<MorningView> }
+
+fn view(date: Date, morning: Morning) -> MorningView {
+  MorningView {
+    date,
+    opened_at: morning.goal.opens,
+    target_c: morning.goal.target,
+    indoor_at_opening_c: morning.indoor_at_opening,
+    missed_comfort: morning.indoor_at_opening.map(_ => morning.missed_comfort()),
+    verdict: match morning.verdict {
+      :usable(_) => :learned
+      :overridden => :overridden
+      :missing_readings => :missing_readings
+      :no_warmup => :no_warmup
+    },
+  }
+}
+
+fn list_mornings(caller: SignedIn<Text>, request: Request, site: Str, zone: Str) -> Mornings {
+  now = Clock.now()
+  database.read(request, state => {
+    pass = access.enter(state, caller.id, site, :use_zone(zone))
+    _ = pass.zone(state, zone)
+    past = pass.mornings(state, zone).filter(((_, morning)) => morning.goal.opens <= now)
+    Mornings { mornings: past.reversed().map(((date, morning)) => view(date, morning)) }
+  })
+}

@@ -31,7 +31,7 @@ pub type Warmup {
   pub readonly first_indoor: Celsius,
   pub readonly last_indoor: Celsius,
   pub readonly outdoor: Celsius,  // the average while it lasted
-  pub readonly follows_day_off: Bool,
+  pub readonly goal: Goal,
 }
 
 pub Warmup is store.Row, Equal
@@ -141,7 +141,7 @@ fn warmup_over(spell: [Reading], goal: Goal) -> Warmup {
     first_indoor: known(first.indoor),
     last_indoor: known(last.indoor),
     outdoor: total.div(spell.size, :half_even),
-    follows_day_off: goal.follows_day_off,
+    goal,
   }
 }
 

@@ -1,5 +1,5 @@
 // Made-up mornings, for the tests of several modules.
-import ./mornings { Goal, Reading }
+import ./mornings { Goal, Reading, Warmup }
 import ./units { Celsius, Degrees }
 
 // A night at one indoor temperature, and then a steady warm-up to 20 °C, for opening at 08:00.
@@ -32,4 +32,10 @@ pub fn Sample.readings(self) -> List<Reading> {
       is_overridden: false,
     }
   })
+}
+
+pub fn Sample.warmup(self) -> Warmup {
+  verdict = mornings.judge(@midnight, @goal(), @readings()).verdict
+  :usable(warmup) = verdict else panic("the sample isn't usable")
+  warmup
 }

@@ -1,0 +1,101 @@
+// The warming model. It fits two straight lines against the outdoor temperature: how cold the zone
+// is when its heating starts, and how many minutes each degree then takes.
+import json { Json }
+import ./mornings { to_float, Goal, Warmup }
+import ./units { Celsius }
+
+const min_warmups = 5
+
+// Older ones are left out, so that the model follows the building as it changes.
+pub const max_warmups = 20
+
+const safety_margin = 1.1
+
+// No plan can fit in more than a day, so beyond two it's enough to know that the zone will be late.
+const max_minutes = 2880
+
+pub type Minutes = Int where 1 <= it <= max_minutes
+
+// The latest indoor temperature, and the outdoor one that's expected for the morning.
+pub data Outlook { indoor: Celsius, outdoor: Celsius }
+
+pub type Basis = learned | too_little_history | no_recent_readings
+pub Basis is Json
+
+pub data Estimate { minutes: Minutes, basis: Basis }
+
+// Returns how long the zone needs to reach its goal. `history` is oldest first.
+pub fn estimate(
+  history: [Warmup],
+  outlook: Outlook?,
+  goal: Goal,
+  default_minutes: Minutes,
+) -> Estimate {
+  claim if history.size < 5 { result.basis is :too_little_history }
+  claim if outlook is none { result.basis is not :learned }
+  claim if result.basis is not :learned { result.minutes == default_minutes }
+
+  // A Monday can't be guessed from Tuesdays, since the zone has cooled for longer.
+  recent = history.last_items(max_warmups)
+  alike = recent.filter(warmup => warmup.goal.follows_day_off == goal.follows_day_off)
+  if recent.size < min_warmups or alike.is_empty() {
+    return Estimate { minutes: default_minutes, basis: :too_little_history }
+  }
+
+  expected = outlook else return Estimate { minutes: default_minutes, basis: :no_recent_readings }
+  rise = to_float(goal.target) - starting_indoor(alike, expected, goal)
+  minutes = rise * cautious_pace(recent, to_float(expected.outdoor))
+  Estimate { minutes: minutes.ceil().to_int_clamped(1, max_minutes), basis: :learned }
+}
+
+fn starting_indoor(alike: [Warmup], outlook: Outlook, goal: Goal) -> F64 {
+  points = alike.map(warmup => (to_float(warmup.outdoor), indoor_if_on_time(warmup)))
+  line = fit(points, Slopes { lowest: 0.0, usual: 0.3, highest: 1.0 })
+  indoor = line.at(to_float(outlook.outdoor))
+
+  // After a long holiday, it may already be colder than after any weekend.
+  if goal.follows_day_off { min(indoor, to_float(outlook.indoor)) } else { indoor }
+}
+
+// A warm-up that began early, as a default one does, caught the zone before it had finished
+// cooling. This takes its drop to have built up over eight hours, and carries that on through the
+// time that it had to spare. After a day off, most of the cooling is long over.
+fn indoor_if_on_time(warmup: Warmup) -> F64 {
+  spare_hours = max((warmup.goal.opens - warmup.ended).float_seconds(), 0.0) / 3600.0
+  further = if warmup.goal.follows_day_off { 0.0 } else { spare_hours / 8.0 }
+  to_float(warmup.first_indoor) - to_float(warmup.rise()) * further
+}
+
+// Returns minutes per degree.
+fn cautious_pace(recent: [Warmup], outdoor: F64) -> F64 {
+  points = recent.map(warmup => (to_float(warmup.outdoor), warmup.minutes_per_degree()))
+
+  // Cold never speeds a zone up, and no mild spell is trusted to beat its best morning.
+  line = fit(points, Slopes { lowest: -F64.infinity(), usual: 0.0, highest: 0.0 })
+  (_, fastest) = points.min_by(((_, pace)) => pace) else panic("there are warm-ups")
+
+  // One slow morning may be an open window, but two of the last five are believed at once.
+  var overruns = points.last_items(5).map(((x, pace)) => pace / max(line.at(x), fastest))
+  overruns.sort_by(overrun => -overrun)
+  max(line.at(outdoor), fastest) * max(overruns[1], 1.0) * safety_margin
+}
+
+data Line { x: F64, y: F64, slope: F64 }
+
+fn Line.at(self, x: F64) -> F64 { @y + @slope * (x - @x) }
+
+data Slopes { lowest: F64, usual: F64, highest: F64 }
+
+// How strongly a slope is pulled toward the usual one, in squared degrees. Mornings that all had
+// much the same weather say little about a slope.
+const pull = 10.0
+
+// Least squares, through the points' mean.
+fn fit(points: [(F64, F64)], slopes: Slopes) -> Line {
+  mean_x = points.sum(((x, _)) => x) / F64(points.size)
+  mean_y = points.sum(((_, y)) => y) / F64(points.size)
+  spread = points.sum(((x, _)) => (x - mean_x) * (x - mean_x))
+  covariance = points.sum(((x, y)) => (x - mean_x) * (y - mean_y))
+  slope = (covariance + pull * slopes.usual) / (spread + pull)
+  Line { x: mean_x, y: mean_y, slope: slope.clamp(slopes.lowest, slopes.highest) }
+}

@@ -1,0 +1,109 @@
+import random
+import ./mornings { Reading }
+import ./samples { celsius, Sample }
+
+const usual = Sample { heats_from: 6h }
+const mild = Outlook { indoor: 20.0, outdoor: 5.0 }
+
+fn repeated(count: Size, sample: Sample) -> List<Warmup> { List.filled(count, sample.warmup()) }
+
+fn minutes(history: [Warmup], outlook: Outlook = mild, like: Sample = usual) -> Int {
+  learned = estimate(history, outlook, like.goal(), 600)
+  expect learned.basis is :learned
+  learned.minutes
+}
+
+test "it takes five mornings to leave the default" {
+  expect estimate(repeated(each(0..5), usual), mild, usual.goal(), 600)
+    == Estimate { minutes: 600, basis: :too_little_history }
+  expect minutes(repeated(5, usual)) == 132  // 6 degrees at 20 minutes each, and a tenth more
+}
+
+test "a zone that was started early would have been colder by the right time" {
+  expect minutes(repeated(5, Sample { heats_from: 2h })) == 198  // half as far again
+}
+
+test "a zone that has gone quiet gets its default" {
+  expect estimate(repeated(5, usual), none, usual.goal(), 600)
+    == Estimate { minutes: 600, basis: :no_recent_readings }
+}
+
+test "a morning after a day off is learned from others like it" {
+  monday = Sample { indoor: 11.0, follows_day_off: true }
+  expect estimate(repeated(9, usual), mild, monday.goal(), 600).basis is :too_little_history
+  history = repeated(19, usual) + [monday.warmup()]
+  expect 190 <= minutes(history, mild, monday) <= 205 and 128 <= minutes(history) <= 136
+  expect 255 <= minutes(history, Outlook { ..mild, indoor: 8.0 }, monday) <= 270
+}
+
+test "one slow morning moves the estimate a little, and two move it all the way" {
+  slow = Sample { minutes_per_degree: 30.0, heats_from: 5h }
+  expect minutes(repeated(19, usual) + repeated(1, slow)) < 140
+  expect minutes(repeated(18, usual) + repeated(2, slow)) >= 198
+  expect minutes(repeated(30, slow) + repeated(20, usual)) == 132
+}
+
+type Seen = Int where -30 <= it <= 18
+
+test "colder weather never shortens a warm-up" (
+  days: [(Seen, Seen, u8); 6],
+  a: Celsius,
+  b: Celsius,
+) {
+  history = days.map(((indoor, outdoor, pace)) => {
+    Sample {
+      indoor: F64(indoor),
+      outdoor: F64(outdoor),
+      minutes_per_degree: F64(pace / 2) + 1.0,
+    }.warmup()
+  })
+
+  expect minutes(history, Outlook { ..mild, outdoor: min(a, b) })
+    >= minutes(history, Outlook { ..mild, outdoor: max(a, b) })
+}
+
+// A building that obeys Newton's law of cooling, which the model knows nothing of. Each morning it
+// starts when the model says, from the day before's weather.
+test "through a simulated winter, a building is nearly always warm in time, and seldom much early" {
+  (cooling_hours, degrees_per_hour) = each((20.0, 3.5), (40.0, 2.5), (90.0, 2.0))
+  var rng = random.new(each(1, 2, 3)), history = List<Warmup>(), indoor = 18.0, outdoor = 6.0
+  default_minutes = each(300, 480)
+  var learned = 0, missed = 0, minutes_early = 0.0
+  for day in 0..140 {
+    midnight = Moment.epoch() + 24h * day
+    goal = Goal { opens: midnight + 8h, target: 20.0, follows_day_off: day % 7 == 0 }
+    outlook = Outlook { indoor: celsius(indoor), outdoor: celsius(outdoor) }
+    planned = estimate(history, outlook, goal, default_minutes)
+    outdoor += 0.1 * (4.0 - outdoor) + 4.0 * (rng.float() - 0.5)
+    starts = max(480 - planned.minutes, 0) / 15 * 15
+    var readings = List<Reading>()
+    for minute in 0..1440 by 5 {
+      is_heating = day % 7 < 5 and starts <= minute < 1080 and indoor < 20.0
+      readings.push(Reading {
+        at: midnight + 1m * minute,
+        indoor: celsius(indoor),
+        outdoor: celsius(outdoor),
+        is_heating,
+        is_overridden: false,
+      })
+
+      heat = if is_heating { degrees_per_hour } else { 0.0 }
+      indoor += (heat - (indoor - outdoor) / cooling_hours) / 12.0
+    }
+
+    if day % 7 >= 5 { continue }
+    morning = mornings.judge(midnight, goal, readings)
+    :usable(warmup) = morning.verdict else continue
+    history.push(warmup)
+    if planned.basis is :learned {
+      learned += 1
+      if morning.missed_comfort() { missed += 1 }
+      minutes_early += (goal.opens - warmup.ended).float_seconds() / 60.0
+    }
+  }
+
+  // Heated from midnight, the best insulated one seldom cools enough to be learned from.
+  expect learned >= 80 or (cooling_hours == 90.0 and default_minutes == 480)
+  expect missed <= 1
+  expect minutes_early / F64(learned) <= 60.0
+}

@@ -7,7 +7,7 @@ import server/http
 import server/members
 import server/private_rows { Private, Reader }
 import ./calendar { Hours }
-import ./mornings { Morning }
+import ./mornings { Morning, Reading, Warmup }
 import ./state { Site, State, Supply, Zone }
 
 // The right to read one site's rows, for one request.
@@ -91,4 +91,25 @@ pub fn Pass.hours(self, state: State, zone: Str) -> Hours {
 // Oldest first.
 pub fn Pass.mornings(self, state: State, zone: Str) -> List<(Date, Morning)> {
   state.mornings.all().under((@site_id(), zone)).map(row => (row.key().2, @open(row.value())))
+}
+
+// The warm-ups of the zone's last `count` usable mornings, oldest first.
+pub fn Pass.latest_warmups(self, state: State, zone: Str, count: Size) -> List<Warmup> {
+  var found = List<Warmup>()
+  for row in state.mornings.all().under((@site_id(), zone)).reversed() {
+    if found.size == count { break }
+    if @open(row.value()).verdict is :usable(warmup) { found.push(warmup) }
+  }
+
+  found.reversed()
+}
+
+// Oldest first.
+pub fn Pass.readings_since(self, state: State, zone: Str, first: Date) -> List<Reading> {
+  var found = List<Reading>()
+  for row in state.logs.all().under((@site_id(), zone)).from((@site_id(), zone, first)) {
+    found.append(@open(row.value()).readings)
+  }
+
+  found
 }

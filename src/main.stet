@@ -16,6 +16,7 @@ import ./controllers
 import ./people
 import ./readings
 import ./sites
+import ./starts
 import ./state { database }
 import ./supplies
 import ./zones
@@ -31,6 +32,7 @@ fn add_routes(edit router: http.Router<Text>) {
   people.add_routes(edit router)
   controllers.add_routes(edit router)
   readings.add_routes(edit router)
+  starts.add_routes(edit router)
   router.health("/healthz", () => true)
 }
 

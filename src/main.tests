@@ -5,7 +5,7 @@ import tasks
 import time
 import server/access_test { Customer }
 import server/request_search
-import server/scenarios { Reply, TestClient, anonymous, as_user, kill, move_clock, start }
+import server/scenarios { Reply, TestClient, anonymous, as_user, kill, move_clock, start, wait }
 import ./mornings { Reading }
 import ./samples { Sample }
 
@@ -349,6 +349,97 @@ test "whatever fails, reports that are sent at once and retried make one whole m
     }
 
     expect ann.get("{zone.path}/mornings").text_at("mornings.0.verdict") == "learned"
+  })
+}
+
+// ## Start times
+
+// Each weekday from last Tuesday to today, the zone takes two hours to warm.
+const past_week = [-6, -5, -4, -3, 0]
+
+fn sample_on(days: Int) -> Sample { Sample { midnight: midnight(days), heats_from: 6h } }
+
+fn teach(controller: TestClient) {
+  for days in past_week {
+    expect report(controller, sample_on(days).readings()).status() == 204
+  }
+}
+
+test "a zone has its default start until five mornings have taught it a later one" {
+  with_server(() => {
+    ann = sign_up("ann")
+    (zone, controller) = add_shop(ann, add_site(ann))
+    for days in past_week {
+      default = ann.get("{zone.path}/start")
+      expect default.text_at("heating.start_at") == "2027-03-02T05:00:00.000Z"
+      expect default.text_at("heating.basis") == "too_little_history"
+      _ = report(controller, sample_on(days).readings())
+    }
+
+    learned = ann.get("{zone.path}/start")
+    expect learned.text_at("local_start") == "05:45" and learned.json_at("late") == "false"
+    expect learned.text_at("heating.basis") == "learned"
+
+    wait(24h)
+    expect ann.get("{zone.path}/start").text_at("heating.basis") == "no_recent_readings"
+  })
+}
+
+test "a spoiled morning changes nothing, however slow it was, and doesn't count as history" {
+  with_server(() => {
+    ann = sign_up("ann")
+    (zone, controller) = add_shop(ann, add_site(ann))
+    teach(controller)
+    before = ann.get("{zone.path}/start").body
+    for days in [-13, -12, -11, -10] {
+      var slow =
+        Sample { midnight: midnight(days), indoor: 2.0, minutes_per_degree: 90.0 }.readings()
+      if days % 2 == 0 { slow[3].is_overridden = true } else { _ = slow.remove(20) }
+      expect report(controller, slow).status() == 204
+    }
+
+    expect ann.get("{zone.path}/start").body == before
+
+    first = sample_on(-6).readings()[0]
+    _ = report(controller, [Reading { ..first, at: first.at + 1m, is_overridden: true }])
+    expect ann.get("{zone.path}/start").text_at("heating.basis") == "too_little_history"
+  })
+}
+
+test "zones that share a supply take turns, and one that has no room is reported late" {
+  with_server(() => {
+    ann = sign_up("ann")
+    site = add_site(ann)
+    supply = add_supply(ann, site, 12_000)
+    forms = [
+      ZoneForm { supply },
+      ZoneForm { supply },
+      ZoneForm { supply, heater_watts: 13_000 },
+      ZoneForm {},
+    ]
+    for form in forms { _ = add_shop(ann, site, form) }
+    _ = add_zone(ann, site, ZoneForm { supply })
+
+    plan = ann.get("{site}/plan")
+    expect [0, 1].map(i => plan.text_at("starts.{i}.local_start")).sorted() == ["02:00", "05:00"]
+    expect plan.text_at("starts.2.status") == "no_room" and plan.json_at("starts.2.late") == "true"
+    expect plan.text_at("starts.3.local_start") == "05:00"
+    expect plan.text_at("starts.4.status") == "closed" and plan.json_at("starts.4.late") == "false"
+    expect plan.int_at("supplies.size") == 1 and plan.int_at("supplies.0.peak_watts") == 12_000
+  })
+}
+
+test "on the night that the clocks go forward, a warm-up keeps its length" {
+  with_server(() => {
+    move_clock(24h * 26)
+    ann = sign_up("ann")
+    site = add_site(ann, "Europe/London")
+    zone = add_zone(ann, site, ZoneForm { supply: add_supply(ann, site, 10_000) })
+    _ = ann.put("{zone.path}/hours", `{"sunday":{"opens":"04:00","closes":"23:59"}}`)
+    plan = ann.get("{site}/plan")
+    expect plan.text_at("starts.0.local_start") == "00:00"
+      and plan.json_at("starts.0.late") == "false"
+    expect plan.int_at("supplies.0.demand_watts.size") == 92
   })
 }
 

@@ -1,7 +1,8 @@
 // The warming model. It fits two straight lines against the outdoor temperature: how cold the zone
 // is when its heating starts, and how many minutes each degree then takes.
 import json { Json }
-import ./mornings { to_float, Goal, Warmup }
+import zone
+import ./mornings { to_float, Goal, Reading, Warmup }
 import ./units { Celsius }
 
 const min_warmups = 5
@@ -18,6 +19,19 @@ pub type Minutes = Int where 1 <= it <= max_minutes
 
 // The latest indoor temperature, and the outdoor one that's expected for the morning.
 pub data Outlook { indoor: Celsius, outdoor: Celsius }
+
+// Expects the morning to be as cold as the last 24 hours were at their coldest. Returns none unless
+// they include a night's reading, since an afternoon's would be too mild. `readings` are in order.
+pub fn Outlook.of(readings: [Reading], clocks: zone.Zone, now: Moment) -> Outlook? {
+  recent = readings.filter(reading => reading.at >= now - 24h)
+  has_night =
+    recent.any(reading => reading.outdoor is not none and clocks.to_local(reading.at).time.hour < 9)
+  if not has_night { return none }
+  Outlook {
+    indoor: try recent.filter_map(reading => reading.indoor).last(),
+    outdoor: try recent.filter_map(reading => reading.outdoor).min(),
+  }
+}
 
 pub type Basis = learned | too_little_history | no_recent_readings
 pub Basis is Json

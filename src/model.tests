@@ -1,5 +1,4 @@
 import random
-import ./mornings { Reading }
 import ./samples { celsius, Sample }
 
 const usual = Sample { heats_from: 6h }
@@ -41,6 +40,15 @@ test "one slow morning moves the estimate a little, and two move it all the way"
   expect minutes(repeated(19, usual) + repeated(1, slow)) < 140
   expect minutes(repeated(18, usual) + repeated(2, slow)) >= 198
   expect minutes(repeated(30, slow) + repeated(20, usual)) == 132
+}
+
+test "the outlook takes the last day's coldest reading, and needs one from its night" {
+  var readings = usual.readings()
+  readings[4].outdoor = -3.0
+  utc = zone.Zone.new_utc()
+  expect Outlook.of(readings, utc, usual.midnight + 25h) == some(Outlook { ..mild, outdoor: -3.0 })
+  expect Outlook.of(readings, utc, usual.midnight + 26h) == some(mild)
+  expect Outlook.of(readings, utc, usual.midnight + 33h) is none
 }
 
 type Seen = Int where -30 <= it <= 18

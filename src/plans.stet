@@ -1,4 +1,5 @@
 // One supply's plan for one day, and what it means for each zone.
+import json { Json }
 import server/store
 import ./calendar { Day, Opening }
 import ./model { Basis, Estimate }
@@ -101,7 +102,7 @@ fn quarters_until(day: Day, moment: Moment) -> Quarter {
 pub fn time_of(day: Day, quarter: Int) -> Moment { day.begins + 15m * quarter }
 
 // What a zone's controller is told, and what's expected to come of it.
-pub data Heating {
+pub data Heating is Json {
   start_at: Moment,
   full_power_until: Moment,
   hold_until: Moment,

@@ -1,0 +1,131 @@
+// Works out a day's plans from what a site has stored.
+import json { Json }
+import time { Date }
+import ./access { Pass }
+import ./calendar { Day, Opening }
+import ./model { Outlook }
+import ./mornings { Goal }
+import ./plans { Booking, Heating, Plan, Wish }
+import ./state { State, Zone }
+import ./units
+
+pub type Which = today | tomorrow
+
+pub fn day_of(state: State, pass: Pass, which: Which, now: Moment) -> Day {
+  clocks = pass.site(state).clocks()
+  today = clocks.to_local(now).date
+  calendar.day_of(clocks, if which is :today { today } else { calendar.shifted(today, 1) })
+}
+
+// Zones that share no supply are planned together under this id, with a limit that they can't
+// reach.
+pub const no_supply = ""
+
+fn supply_of(zone: Zone) -> Text { zone.supply else no_supply }
+
+fn limit_of(state: State, pass: Pass, supply: Str) -> Size {
+  if supply == no_supply { return units.max_watts * 1_000_000 }
+  pass.supply(state, supply).limit
+}
+
+// Returns the supply's plan for the day.
+fn draft(state: State, pass: Pass, day: Day, supply: Str, now: Moment) -> Plan {
+  clocks = pass.site(state).clocks()
+  var wishes = List<Wish>()
+  for (id, zone) in pass.zones(state) {
+    if supply_of(zone) != supply { continue }
+    opening = pass.hours(state, id).opening(clocks, day) else continue
+    goal = Goal {
+      opens: opening.opens,
+      target: zone.target,
+      follows_day_off: opening.follows_day_off,
+    }
+
+    history = pass.latest_warmups(state, id, model.max_warmups)
+    outlook =
+      Outlook.of(pass.readings_since(state, id, clocks.to_local(now - 24h).date), clocks, now)
+    estimate = model.estimate(history, outlook, goal, zone.default_minutes)
+    wishes.push(Wish { zone: id, opening, estimate, heater: zone.heater, holding: zone.holding })
+  }
+
+  limit = limit_of(state, pass, supply)
+  var plan = Plan(day, limit)
+  plan.extend(limit, wishes, [], now)
+  plan
+}
+
+pub type Status = planned | closed | no_room
+
+// A zone's start, as every route shows it.
+pub data Start is Json {
+  zone: Text,
+  name: Text,
+  date: Date,
+  status: Status,
+  late: Bool,
+  opens_at: Moment?,
+  local_start: Text?,
+  heating: Heating?,
+}
+
+// The plans that some zones are in, by supply, and those zones' starts.
+pub data DayPlans { by_supply: Map<Text, Plan>, starts: List<Start> }
+
+pub fn plans_for(
+  state: State,
+  pass: Pass,
+  day: Day,
+  zones: [(Text, Zone)],
+  now: Moment,
+) -> DayPlans {
+  clocks = pass.site(state).clocks()
+  var by_supply = Map<Text, Plan>(), starts = List<Start>()
+  for (id, zone) in zones {
+    opening = pass.hours(state, id).opening(clocks, day)
+    supply = supply_of(zone)
+    if opening is not none and not by_supply.has(supply) {
+      by_supply[supply] = draft(state, pass, day, supply, now)
+    }
+
+    booking = booking_in(by_supply, id)
+    var start = start_for(id, zone, day, opening, booking)
+    start.local_start = start.heating.map(heating => clocks.format("%H:%M", heating.start_at))
+    starts.push(start)
+  }
+
+  DayPlans { by_supply, starts }
+}
+
+fn booking_in(by_supply: Map<Text, Plan>, zone: Str) -> Booking? {
+  for _, plan in by_supply {
+    if plan.bookings.first_where(booking => booking.zone == zone) is some(found) { return found }
+  }
+
+  none
+}
+
+fn start_for(id: Str, zone: Zone, day: Day, opening: Opening?, booking: Booking?) -> Start {
+  // A zone that opens is called late unless it has a start that leaves its whole warm-up time.
+  claim result.late
+    == (opening is some(open)
+      and not (booking is some(booked)
+        and day.begins + 15m * booked.run.start + 1m * booked.estimate.minutes <= open.opens))
+
+  heating = booking.map(booked => booked.heating(day, opening))
+  Start {
+    zone: id,
+    name: zone.name,
+    date: day.date,
+    status: if booking is not none {
+      :planned
+    } else if opening is none {
+      :closed
+    } else {
+      :no_room
+    },
+    late: if heating is some(booked) { booked.late_minutes > 0 } else { opening is not none },
+    opens_at: opening?.opens,
+    local_start: none,
+    heating,
+  }
+}

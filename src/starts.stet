@@ -1,0 +1,65 @@
+// The routes that give out start times.
+import json { Json }
+import time { Date }
+import server/http { Request, SignedIn }
+import server/verbs { Verbs }
+import ./access
+import ./planning { Start, Which }
+import ./plans { Plan }
+import ./state { database }
+
+pub fn add_routes(edit router: http.Router<Text>) {
+  router.read("GET /sites/:site/plan", show_plan)
+  router.read("GET /sites/:site/zones/:zone/start", show_start)
+}
+
+data Wanted is http.Query { day: Which = :tomorrow }
+
+fn show_start(
+  caller: SignedIn<Text>,
+  request: Request,
+  site: Str,
+  zone: Str,
+  wanted: Wanted,
+) -> Start {
+  now = Clock.now()
+  database.read(request, state => {
+    pass = access.enter(state, caller.id, site, :use_zone(zone))
+    day = planning.day_of(state, pass, wanted.day, now)
+    planning.plans_for(state, pass, day, [(zone, pass.zone(state, zone))], now).starts[0]
+  })
+}
+
+// `demand_watts` has a number for each quarter hour from `PlanView.begins_at`.
+data SupplyLoad is Json { supply: Text, limit_watts: Int, peak_watts: Int, demand_watts: List<Int> }
+
+data PlanView is Json {
+  date: Date,
+  begins_at: Moment,
+  starts: List<Start>,
+  supplies: List<SupplyLoad>,
+}
+
+fn load_on(supply: Str, plan: Plan) -> SupplyLoad {
+  demand_watts = plan.demand()
+  SupplyLoad {
+    supply,
+    limit_watts: plan.limit,
+    peak_watts: demand_watts.max() else 0,
+    demand_watts,
+  }
+}
+
+fn show_plan(caller: SignedIn<Text>, request: Request, site: Str, wanted: Wanted) -> PlanView {
+  now = Clock.now()
+  database.read(request, state => {
+    pass = access.enter(state, caller.id, site, :manage)
+    day = planning.day_of(state, pass, wanted.day, now)
+    planned = planning.plans_for(state, pass, day, pass.zones(state), now)
+    supplies = planned.by_supply.filter_map((supply, plan) => {
+      if supply == planning.no_supply { none } else { load_on(supply, plan) }
+    })
+
+    PlanView { date: day.date, begins_at: day.begins, starts: planned.starts, supplies }
+  })
+}

@@ -8,6 +8,7 @@ import server/members
 import server/private_rows { Private, Reader }
 import ./calendar { Hours }
 import ./mornings { Morning, Reading, Warmup }
+import ./plans { Plan }
 import ./state { Site, State, Supply, Zone }
 
 // The right to read one site's rows, for one request.
@@ -112,4 +113,10 @@ pub fn Pass.readings_since(self, state: State, zone: Str, first: Date) -> List<R
   }
 
   found
+}
+
+// The starts that are final on this date, by supply.
+pub fn Pass.saved_plans(self, state: State, date: Date) -> Map<Text, Plan> {
+  rows = state.plans.all().under((@site_id(), date))
+  Map.of_pairs(rows.map(row => (row.key().2, @open(row.value()))))
 }

@@ -21,8 +21,8 @@ import ./state { database }
 import ./supplies
 import ./zones
 
-// A site's rows can only be read by someone whom access.stet has let in.
-claim never uses private_rows.read_as except [access.enter, access.enter_by_key]
+// A site's rows can only be read by someone whom access.stet has let in, or by the store's rules.
+claim never uses private_rows.read_as except [access.enter, access.enter_by_key, state.State.rules]
 
 fn add_routes(edit router: http.Router<Text>) {
   accounts.add_routes(edit router)

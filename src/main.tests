@@ -5,7 +5,9 @@ import tasks
 import time
 import server/access_test { Customer }
 import server/request_search
-import server/scenarios { Reply, TestClient, anonymous, as_user, kill, move_clock, start, wait }
+import server/scenarios {
+  Reply, TestClient, anonymous, as_user, kill, move_clock, power_loss, start, wait,
+}
 import ./mornings { Reading }
 import ./samples { Sample }
 
@@ -443,6 +445,106 @@ test "on the night that the clocks go forward, a warm-up keeps its length" {
   })
 }
 
+// ## Final starts
+
+fn collect(controller: TestClient, day: Str = "tomorrow") -> Reply {
+  controller.post("/controller/start?day={day}", "")
+}
+
+test "a start is final from six in the evening, and later changes don't move it" {
+  with_server(() => {
+    ann = sign_up("ann")
+    site = add_site(ann)
+    supply = add_supply(ann, site, 12_000)
+    (shop, controller) = add_shop(ann, site, ZoneForm { supply })
+    wait(8h + 59m)
+    expect collect(controller).json_at("final") == "false"
+    wait(1m)
+    expect collect(controller).json_at("final") == "true"
+
+    _ = ann.put("{shop.path}/hours", weekdays("07:00"))
+    expect collect(controller).text_at("local_start") == "05:00"
+    expect collect(controller).int_at("heating.late_minutes") == 60
+
+    (_, latecomer) = add_shop(ann, site, ZoneForm { supply })
+    expect collect(latecomer).text_at("local_start") == "02:00"
+
+    power_loss()
+    start([])
+    wait(7h)
+    expect collect(controller, "today").text_at("local_start") == "05:00"
+    expect collect(controller).json_at("late") == "false"  // The next day has the new hours.
+    wait(48h)
+    expect collect(controller, "today").json_at("final") == "true"
+  })
+}
+
+test "a controller that missed the evening starts as soon as it can, and is told it's late" {
+  with_server(() => {
+    ann = sign_up("ann")
+    (_, controller) = add_shop(ann, add_site(ann))
+    wait(21h)
+    given = collect(controller, "today")
+    expect given.text_at("local_start") == "06:15" and given.json_at("final") == "true"
+    expect given.int_at("heating.late_minutes") == 75 and given.json_at("late") == "true"
+  })
+}
+
+test "a zone that's moved keeps its final start, and its new supply leaves room for it" {
+  with_server(() => {
+    ann = sign_up("ann")
+    site = add_site(ann)
+    supply = add_supply(ann, site, 12_000)
+    (moved, first) = add_shop(ann, site)
+    (_, second) = add_shop(ann, site, ZoneForm { supply })
+    wait(9h)
+    _ = collect(first)
+    expect ann.put(moved.path, json.encode(ZoneForm { supply })).status() == 200
+    expect collect(second).text_at("local_start") == "02:00"
+    expect collect(first).text_at("local_start") == "05:00"
+  })
+}
+
+// What the controllers would draw together at this moment, going only by what they were told.
+fn drawn_at(moment: Moment, told: [Reply]) -> Int {
+  now = time.format(moment)
+  told.sum(reply => {
+    if now < reply.text_at("heating.start_at") or now >= reply.text_at("heating.hold_until") {
+      return 0
+    }
+
+    is_warming = now < reply.text_at("heating.full_power_until")
+    reply.int_at(if is_warming { "heating.heater_watts" } else { "heating.holding_watts" })
+  })
+}
+
+test "whatever fails, controllers that ask while the hours change never overload their supply" {
+  with_server(() => {
+    ann = sign_up("ann")
+    site = add_site(ann)
+    form = ZoneForm { supply: add_supply(ann, site, 14_000), default_warmup_minutes: 60 }
+    shops = List.filled_by(3, _ => add_shop(ann, site, form))
+    wait(9h)
+    replies = simulate(() => tasks.map_index(4, i => {
+      if i == 3 {
+        ann.put("{shops[0].0.path}/hours", weekdays("07:00"))
+      } else {
+        collect(shops[i].1)
+      }
+    }))
+
+    told = shops.map(((_, controller)) => collect(controller))
+    for i, reply in told {
+      expect reply.json_at("final") == "true"
+      if replies[i].end is :status(200) {
+        expect replies[i].text_at("heating.start_at") == reply.text_at("heating.start_at")
+      }
+    }
+
+    for quarter in 0..96 { expect drawn_at(midnight(1) + 15m * quarter, told) <= 14_000 }
+  })
+}
+
 // ## Every route
 
 fn set_up_customer(name: Str) -> Customer {
@@ -459,6 +561,7 @@ fn set_up_customer(name: Str) -> Customer {
   _ = tenant.put("{zone.path}/hours", weekdays("08:00"))
   controller = add_controller(owner, zone)
   _ = report(controller, Sample { midnight: midnight(0), heats_from: 8h }.readings()[31..33])
+  _ = controller.post("/controller/start?day=today", "")
   removal = owner.new_request("DELETE", let_to(owner, site, leaver, zone), "")
   Customer {
     people: [owner, tenant, controller],

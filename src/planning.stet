@@ -6,7 +6,8 @@ import ./calendar { Day, Opening }
 import ./model { Outlook }
 import ./mornings { Goal }
 import ./plans { Booking, Heating, Plan, Wish }
-import ./state { State, Zone }
+import ./schedule { Run }
+import ./state { no_supply, State, Zone }
 import ./units
 
 pub type Which = today | tomorrow
@@ -17,23 +18,32 @@ pub fn day_of(state: State, pass: Pass, which: Which, now: Moment) -> Day {
   calendar.day_of(clocks, if which is :today { today } else { calendar.shifted(today, 1) })
 }
 
-// Zones that share no supply are planned together under this id, with a limit that they can't
-// reach.
-pub const no_supply = ""
-
 fn supply_of(zone: Zone) -> Text { zone.supply else no_supply }
 
 fn limit_of(state: State, pass: Pass, supply: Str) -> Size {
-  if supply == no_supply { return units.max_watts * 1_000_000 }
+  if supply == no_supply { return units.max_watts * 1_000_000 }  // more than any site can draw
   pass.supply(state, supply).limit
 }
 
-// Returns the supply's plan for the day.
-fn draft(state: State, pass: Pass, day: Day, supply: Str, now: Moment) -> Plan {
+// Returns the supply's plan for the day: the starts that are final, and the best for its other
+// zones.
+fn draft(
+  state: State,
+  pass: Pass,
+  saved: Map<Text, Plan>,
+  day: Day,
+  supply: Str,
+  now: Moment,
+) -> Plan {
   clocks = pass.site(state).clocks()
-  var wishes = List<Wish>()
+  var wishes = List<Wish>(), moved_here = List<Run>()
   for (id, zone) in pass.zones(state) {
     if supply_of(zone) != supply { continue }
+    if booking_in(saved, id) is some((booked_on, booking)) {
+      if booked_on != supply { moved_here.push(booking.run) }
+      continue
+    }
+
     opening = pass.hours(state, id).opening(clocks, day) else continue
     goal = Goal {
       opens: opening.opens,
@@ -49,8 +59,8 @@ fn draft(state: State, pass: Pass, day: Day, supply: Str, now: Moment) -> Plan {
   }
 
   limit = limit_of(state, pass, supply)
-  var plan = Plan(day, limit)
-  plan.extend(limit, wishes, [], now)
+  var plan = saved.get(supply) else Plan(day, limit)
+  plan.extend(limit, wishes, moved_here, now)
   plan
 }
 
@@ -62,6 +72,7 @@ pub data Start is Json {
   name: Text,
   date: Date,
   status: Status,
+  final: Bool,
   late: Bool,
   opens_at: Moment?,
   local_start: Text?,
@@ -79,16 +90,19 @@ pub fn plans_for(
   now: Moment,
 ) -> DayPlans {
   clocks = pass.site(state).clocks()
-  var by_supply = Map<Text, Plan>(), starts = List<Start>()
+  saved = pass.saved_plans(state, day.date)
+  var by_supply = copy saved, drafted = Set<Text>(), starts = List<Start>()
   for (id, zone) in zones {
     opening = pass.hours(state, id).opening(clocks, day)
     supply = supply_of(zone)
-    if opening is not none and not by_supply.has(supply) {
-      by_supply[supply] = draft(state, pass, day, supply, now)
+    if opening is not none and not drafted.has(supply) {
+      drafted.add(supply)
+      by_supply[supply] = draft(state, pass, saved, day, supply, now)
     }
 
-    booking = booking_in(by_supply, id)
+    booking = booking_in(by_supply, id)?.1
     var start = start_for(id, zone, day, opening, booking)
+    start.final = booking_in(saved, id) is not none
     start.local_start = start.heating.map(heating => clocks.format("%H:%M", heating.start_at))
     starts.push(start)
   }
@@ -96,9 +110,36 @@ pub fn plans_for(
   DayPlans { by_supply, starts }
 }
 
-fn booking_in(by_supply: Map<Text, Plan>, zone: Str) -> Booking? {
-  for _, plan in by_supply {
-    if plan.bookings.first_where(booking => booking.zone == zone) is some(found) { return found }
+pub fn start_of(state: State, pass: Pass, day: Day, zone: Str, now: Moment) -> Start {
+  plans_for(state, pass, day, [(zone, pass.zone(state, zone))], now).starts[0]
+}
+
+// Until then, a tenant's new hours and the day's weather can still be taken in.
+pub fn is_time_to_settle(state: State, pass: Pass, day: Day, now: Moment) -> Bool {
+  site = pass.site(state)
+  now >= day.begins or site.clocks().to_local(now).time >= site.starts_final_at
+}
+
+// Makes final the starts of all the zones on this zone's supply. Their controllers ask at different
+// times, and would overload it if each acted on a different draft.
+pub fn settle(edit state: State, pass: Pass, day: Day, zone: Str, now: Moment) {
+  (site, supply) = (pass.site_id(), supply_of(pass.zone(state, zone)))
+  saved = pass.saved_plans(state, day.date)
+  plan = draft(state, pass, saved, day, supply, now)
+  if plan.bookings.size > (saved.get(supply)?.bookings.size else 0) {
+    state.plans.put((site, day.date, supply), pass.seal(plan))
+  }
+
+  today = day_of(state, pass, :today, now).date
+  for key in state.plans.all().under(site).before((site, today)).keys() { state.plans.remove(key) }
+}
+
+// Returns the zone's booking, and the supply that it's on.
+fn booking_in(by_supply: Map<Text, Plan>, zone: Str) -> (Text, Booking)? {
+  for supply, plan in by_supply {
+    if plan.bookings.first_where(booking => booking.zone == zone) is some(found) {
+      return (supply, found)
+    }
   }
 
   none
@@ -123,6 +164,7 @@ fn start_for(id: Str, zone: Zone, day: Day, opening: Opening?, booking: Booking?
     } else {
       :no_room
     },
+    final: false,
     late: if heating is some(booked) { booked.late_minutes > 0 } else { opening is not none },
     opens_at: opening?.opens,
     local_start: none,

@@ -1,6 +1,7 @@
 // The routes for sites.
 import error
 import json { Json }
+import time { TimeOfDay }
 import server/http { Created, Reply, Request, Response, SignedIn }
 import server/private_rows { Private }
 import server/verbs { Verbs }
@@ -8,6 +9,7 @@ import ./access
 import ./state { database, Name, Site, TimeZoneName }
 
 const max_sites_per_founder = 200
+const six_pm = TimeOfDay { hour: 18, minute: 0, second: 0, ms: 0 }
 
 pub fn add_routes(edit router: http.Router<Text>) {
   router.write("POST /sites", create)
@@ -16,11 +18,11 @@ pub fn add_routes(edit router: http.Router<Text>) {
   router.write("DELETE /sites/:site", delete)
 }
 
-data NewSite is Json { name: Name, time_zone: TimeZoneName }
-data SiteView is Json { id: Text, name: Text, time_zone: Text }
+data NewSite is Json { name: Name, time_zone: TimeZoneName, starts_final_at: TimeOfDay = six_pm }
+data SiteView is Json { id: Text, name: Text, time_zone: Text, starts_final_at: TimeOfDay }
 
 fn view(id: Str, site: Site) -> SiteView {
-  SiteView { id, name: site.name, time_zone: site.time_zone }
+  SiteView { id, name: site.name, time_zone: site.time_zone, starts_final_at: site.starts_final_at }
 }
 
 fn create(caller: SignedIn<Text>, request: Request, new: NewSite) -> Response {
@@ -30,7 +32,13 @@ fn create(caller: SignedIn<Text>, request: Request, new: NewSite) -> Response {
     }
 
     id = tx.new_id()
-    site = Site { name: new.name, time_zone: new.time_zone, founder: tx.user_id }
+    site = Site {
+      name: new.name,
+      time_zone: new.time_zone,
+      founder: tx.user_id,
+      starts_final_at: new.starts_final_at,
+    }
+
     state.sites.insert(id, Private(id, site))
     state.seats.insert((id, tx.user_id), :manager)
     Created(view(id, site)).respond()
@@ -69,6 +77,7 @@ fn delete(caller: SignedIn<Text>, request: Request, site: Str) -> Response {
     state.sites.remove(site)
     _ = state.seats.remove_range(:under(site))
     _ = state.supplies.remove_range(:under(site))
+    _ = state.plans.remove_range(:under(site))
     http.empty(204)
   })
 }

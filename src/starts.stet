@@ -1,16 +1,18 @@
 // The routes that give out start times.
 import json { Json }
 import time { Date }
-import server/http { Request, SignedIn }
+import server/http { Request, Response, SignedIn }
 import server/verbs { Verbs }
 import ./access
+import ./controllers
 import ./planning { Start, Which }
 import ./plans { Plan }
-import ./state { database }
+import ./state { database, no_supply }
 
 pub fn add_routes(edit router: http.Router<Text>) {
   router.read("GET /sites/:site/plan", show_plan)
   router.read("GET /sites/:site/zones/:zone/start", show_start)
+  router.with(controllers.only, group => group.write("POST /controller/start", collect))
 }
 
 data Wanted is http.Query { day: Which = :tomorrow }
@@ -26,7 +28,31 @@ fn show_start(
   database.read(request, state => {
     pass = access.enter(state, caller.id, site, :use_zone(zone))
     day = planning.day_of(state, pass, wanted.day, now)
-    planning.plans_for(state, pass, day, [(zone, pass.zone(state, zone))], now).starts[0]
+    planning.start_of(state, pass, day, zone, now)
+  })
+}
+
+// Most calls have nothing to save, so this looks first, without holding up other writers.
+fn collect(caller: SignedIn<Text>, request: Request, wanted: Wanted) -> Response {
+  (everyone, now) = (database.members(), Clock.now())
+  (start, is_due) = database.read(request, state => {
+    (pass, zone) = access.enter_by_key(everyone, caller)
+    day = planning.day_of(state, pass, wanted.day, now)
+    (
+      planning.start_of(state, pass, day, zone, now),
+      planning.is_time_to_settle(state, pass, day, now),
+    )
+  })
+
+  if start.final or start.status is not :planned or not is_due { return http.json_of(200, start) }
+  database.write(request, caller, (state, tx) => {
+    (pass, zone) = access.enter_by_key(tx.members, caller)
+    day = planning.day_of(state, pass, wanted.day, tx.now)
+    if planning.is_time_to_settle(state, pass, day, tx.now) {
+      planning.settle(edit state, pass, day, zone, tx.now)
+    }
+
+    http.json_of(200, planning.start_of(state, pass, day, zone, tx.now))
   })
 }
 
@@ -57,7 +83,7 @@ fn show_plan(caller: SignedIn<Text>, request: Request, site: Str, wanted: Wanted
     day = planning.day_of(state, pass, wanted.day, now)
     planned = planning.plans_for(state, pass, day, pass.zones(state), now)
     supplies = planned.by_supply.filter_map((supply, plan) => {
-      if supply == planning.no_supply { none } else { load_on(supply, plan) }
+      if supply == no_supply { none } else { load_on(supply, plan) }
     })
 
     PlanView { date: day.date, begins_at: day.begins, starts: planned.starts, supplies }

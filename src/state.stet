@@ -1,5 +1,5 @@
 // The stored data, and the rules that every change to it follows.
-import time { Date }
+import time { Date, TimeOfDay }
 import tzdata
 import zone as time_zones
 import server/private_rows { Private }
@@ -8,6 +8,7 @@ import server/store
 import ./calendar { Hours }
 import ./logs { DayLog }
 import ./mornings { Morning }
+import ./plans { Plan }
 import ./units { Celsius, Watts }
 
 pub type Name = Text
@@ -17,8 +18,8 @@ pub type TimeZoneName = Text
   where tzdata.load(it) is not none, "must be a time zone's name, such as Europe/London"
 
 // A building, or several that share supplies. Its time zone never changes, so its days never
-// overlap.
-pub data Site { name: Name, time_zone: Text, founder: Text }
+// overlap. From `starts_final_at` each day, controllers are given tomorrow's starts for good.
+pub data Site { name: Name, time_zone: Text, founder: Text, starts_final_at: TimeOfDay }
 
 pub fn Site.clocks(self) -> time_zones.Zone {
   tzdata.load(@time_zone) else panic("a site's time zone was checked when it was made")
@@ -42,6 +43,9 @@ pub SeatIndexes is store.Indexes<(Text, Text), Role> {
 
 // `limit` is what the heaters of its zones may draw together.
 pub data Supply { name: Name, limit: Watts }
+
+// Zones that share no supply are planned together under this id.
+pub const no_supply = ""
 
 pub type Target = Celsius where 5 <= it <= 35
 pub type DefaultMinutes = Int where 1 <= it <= 1440
@@ -68,6 +72,8 @@ pub type State {
   // These two are by site, zone and local date.
   pub logs: store.Table<(Text, Text, Date), Private<DayLog>> = store.Table(),
   pub mornings: store.Table<(Text, Text, Date), Private<Morning>> = store.Table(),
+  // The starts that are final, by site, local date and supply.
+  pub plans: store.Table<(Text, Date, Text), Private<Plan>> = store.Table(),
 }
 
 pub State is store.Tables
@@ -79,7 +85,7 @@ pub State is saved_state.Stored {
 
   fn rules(before: State, after: State, edit tx: Tx) {
     // A new table won't compile until it's listed here.
-    State { sites, seats, supplies, zones, hours, logs, mornings } = after
+    State { sites, seats, supplies, zones, hours, logs, mornings, plans } = after
 
     is_owned = sites.all_changes(before.sites, (site, _, row) => is_owned_by(row, site))
       and supplies.all_changes(before.supplies, ((site, _), _, row) => is_owned_by(row, site))
@@ -87,6 +93,7 @@ pub State is saved_state.Stored {
       and hours.all_changes(before.hours, ((site, _), _, row) => is_owned_by(row, site))
       and logs.all_changes(before.logs, ((site, _, _), _, row) => is_owned_by(row, site))
       and mornings.all_changes(before.mornings, ((site, _, _), _, row) => is_owned_by(row, site))
+      and plans.all_changes(before.plans, ((site, _, _), _, row) => is_owned_by(row, site))
     tx.guard_rule("a row belongs to the site in its key", is_owned)
 
     by_manager = sites.all_changes(before.sites, (site, _, _) => before.lets_manage(tx, site))
@@ -111,6 +118,26 @@ pub State is saved_state.Stored {
           ((site, zone, _), _, _) => not zones.has((site, zone)),
         ))
     tx.guard_rule("only a controller changes a zone's history", by_controller)
+
+    // A Plan is always within its own limit, so it's enough that this is the supply's.
+    has_true_limit = plans.all_changes(before.plans, ((site, _, supply), _, row) => {
+      plan = row?.read(private_rows.read_as(site)) else return true
+      stored = supplies.get((site, supply)) else return supply == no_supply
+      stored.read(private_rows.read_as(site))?.limit == some(plan.limit)
+    })
+
+    tx.guard_rule("a plan is made under its supply's limit", has_true_limit)
+
+    is_final = plans.all_changes(before.plans, ((site, _, _), old_row, new_row) => {
+      was = old_row?.read(private_rows.read_as(site)) else return true
+      match new_row?.read(private_rows.read_as(site)) {
+        some(plan) =>
+          plan.day == was.day and plan.bookings.first_items(was.bookings.size) == was.bookings
+        none => was.day.ends <= tx.now or not sites.has(site)
+      }
+    })
+
+    tx.guard_rule("a final start never changes", is_final)
 
     has_manager = seats.all_changes(before.seats, ((site, _), old_role, _) => {
       old_role is not some(:manager)

@@ -1,7 +1,15 @@
 // These tests break each rule in `State.rules` on purpose. The routes never do, so nothing else
 // would notice if a rule were weakened or removed.
 
-const mill = Site { name: "Mill", time_zone: "UTC", founder: "ann" }
+import ./model
+
+const mill = Site {
+  name: "Mill",
+  time_zone: "UTC",
+  founder: "ann",
+  starts_final_at: time.time_of_day(Moment.epoch()),
+}
+
 const feeder = Supply { name: "Feeder", limit: 10_000 }
 
 const shop = Zone {
@@ -13,6 +21,31 @@ const shop = Zone {
   supply: "feeder",
 }
 
+const today = calendar.day_of(time_zones.Zone.new_utc(), time.date(Moment.epoch()))
+const plan_key: (Text, Date, Text) = ("mill", today.date, "feeder")
+
+// Books these zones one after another.
+fn plan_of(limit: Size, zones: [Text]) -> Private<Plan> {
+  opening = calendar.Opening {
+    opens: today.begins + 8h,
+    closes: today.ends,
+    follows_day_off: false,
+  }
+
+  estimate = model.Estimate { minutes: 60, basis: :learned }
+  var plan = Plan(today, limit)
+  for zone in zones {
+    plan.extend(
+      limit,
+      [plans.Wish { zone, opening, estimate, heater: 8000, holding: 1000 }],
+      [],
+      today.begins,
+    )
+  }
+
+  Private("mill", plan)
+}
+
 // Returns whether the rules let `user_id` make this edit, in a site that Ann manages and where Tom
 // rents the shop.
 fn is_allowed(user_id: Str, make_edit: fn(edit State)) -> Bool {
@@ -22,6 +55,7 @@ fn is_allowed(user_id: Str, make_edit: fn(edit State)) -> Bool {
   before.seats.put(("mill", "tom"), :tenant(["shop"]))
   before.supplies.put(("mill", "feeder"), Private("mill", feeder))
   for zone in ["shop", "loft"] { before.zones.put(("mill", zone), Private("mill", shop)) }
+  before.plans.put(plan_key, plan_of(10_000, ["shop"]))
   var after = copy before, tx = saved_state.fake_tx(user_id, Moment.epoch())
   make_edit(edit after)
   saved_state.run_rules(before, after, edit tx)
@@ -63,4 +97,18 @@ test "only a controller changes a zone's history" {
   key: (Text, Text, Date) = ("mill", "shop", time.date(Moment.epoch()))
   expect is_allowed(user, state => state.logs.put(key, Private("mill", DayLog { goal: none })))
     == (user == "key:1")
+}
+
+test "a plan is made under its supply's limit" {
+  limit = each(10_000, 10_001)
+  expect is_allowed("key:1", state => state.plans.put(plan_key, plan_of(limit, ["shop", "loft"])))
+    == (limit == 10_000)
+}
+
+test "a final start never changes" {
+  expect not is_allowed("key:1", state => state.plans.put(plan_key, plan_of(10_000, [
+    "loft", "shop",
+  ])))
+  expect not is_allowed("key:1", state => state.plans.put(plan_key, plan_of(10_000, [])))
+  expect not is_allowed("ann", state => state.plans.remove(plan_key))
 }

@@ -505,6 +505,37 @@ test "a zone that's moved keeps its final start, and its new supply leaves room 
   })
 }
 
+test "a manager chooses when starts become final" {
+  with_server(() => {
+    ann = sign_up("ann")
+    site = add_site(ann, "Asia/Kathmandu")  // where it's 14:45
+    (_, controller) = add_shop(ann, site)
+    expect collect(controller).json_at("final") == "false"
+    expect ann.put(site, `{"name":"Mill","starts_final_at":"14:30"}`).status() == 200
+    expect collect(controller).json_at("final") == "true"
+  })
+}
+
+test "a lower limit says when it applies, if final starts need the old one" {
+  with_server(() => {
+    ann = sign_up("ann")
+    site = add_site(ann)
+    supply = add_supply(ann, site, 30_000)
+    (_, controller) = add_shop(ann, site, ZoneForm { supply })
+    _ = add_shop(ann, site, ZoneForm { supply })
+    wait(9h)
+    _ = collect(controller)
+    path = "{site}/supplies/{supply}"
+    expect not ann.put(path, supply_form(ann, 20_000)).contains("applies_from")
+    expect ann.get("{site}/plan").int_at("supplies.0.limit_watts") == 20_000
+    expect ann.put(path, supply_form(ann, 12_000)).text_at("applies_from") == "2027-03-03"
+
+    wait(24h)
+    expect collect(controller).text_at("date") == "2027-03-03"
+    expect ann.get("{site}/plan").int_at("supplies.0.peak_watts") == 12_000
+  })
+}
+
 // What the controllers would draw together at this moment, going only by what they were told.
 fn drawn_at(moment: Moment, told: [Reply]) -> Int {
   now = time.format(moment)

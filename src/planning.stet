@@ -134,6 +134,20 @@ pub fn settle(edit state: State, pass: Pass, day: Day, zone: Str, now: Moment) {
   for key in state.plans.all().under(site).before((site, today)).keys() { state.plans.remove(key) }
 }
 
+// Returns none if the supply's limit is in force already. It isn't while controllers hold final
+// starts that were made under a higher one and need it.
+pub fn limit_applies_from(state: State, pass: Pass, supply: Str, now: Moment) -> Date? {
+  for which in [Which.tomorrow, Which.today] {
+    date = day_of(state, pass, which, now).date
+    stored = state.plans.get((pass.site_id(), date, supply)) else continue
+    if not pass.open(stored).is_within(limit_of(state, pass, supply)) {
+      return calendar.shifted(date, 1)
+    }
+  }
+
+  none
+}
+
 // Returns the zone's booking, and the supply that it's on.
 fn booking_in(by_supply: Map<Text, Plan>, zone: Str) -> (Text, Booking)? {
   for supply, plan in by_supply {

@@ -15,6 +15,7 @@ pub fn add_routes(edit router: http.Router<Text>) {
   router.write("POST /sites", create)
   router.read("GET /sites", list)
   router.read("GET /sites/:site", show)
+  router.write("PUT /sites/:site", change)
   router.write("DELETE /sites/:site", delete)
 }
 
@@ -64,6 +65,17 @@ fn list(caller: SignedIn<Text>, request: Request, wanted: Wanted) -> Sites {
 fn show(caller: SignedIn<Text>, request: Request, site: Str) -> SiteView {
   database.read(request, state => {
     view(site, access.enter(state, caller.id, site, :see_site).site(state))
+  })
+}
+
+data SiteChange is Json { name: Name, starts_final_at: TimeOfDay }
+
+fn change(caller: SignedIn<Text>, request: Request, site: Str, form: SiteChange) -> Response {
+  database.write(request, caller, (state, tx) => {
+    pass = access.enter(state, tx.user_id, site, :manage)
+    changed = Site { ..pass.site(state), name: form.name, starts_final_at: form.starts_final_at }
+    state.sites.put(site, pass.seal(changed))
+    http.json_of(200, view(site, changed))
   })
 }
 

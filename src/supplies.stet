@@ -1,10 +1,12 @@
 // The routes for the electrical supplies that zones share.
 import error
 import json { Json }
+import time { Date }
 import server/http { Created, Reply, Request, Response, SignedIn }
 import server/verbs { Verbs }
-import ./access
-import ./state { database, Name, Supply }
+import ./access { Pass }
+import ./planning
+import ./state { database, Name, State, Supply }
 import ./units { Watts }
 
 const max_supplies_per_site = 200
@@ -17,13 +19,15 @@ pub fn add_routes(edit router: http.Router<Text>) {
 }
 
 data SupplyForm is Json { name: Name, limit_watts: Watts }
-data SupplyView is Json { id: Text, name: Text, limit_watts: Int }
+data SupplyView is Json { id: Text, name: Text, limit_watts: Int, applies_from: Date? }
 data Supplies is Json { supplies: List<SupplyView> }
 
 fn SupplyForm.supply(self) -> Supply { Supply { name: @name, limit: @limit_watts } }
 
-fn view(id: Str, supply: Supply) -> SupplyView {
-  SupplyView { id, name: supply.name, limit_watts: supply.limit }
+fn view(state: State, pass: Pass, id: Str, now: Moment) -> SupplyView {
+  supply = pass.supply(state, id)
+  applies_from = planning.limit_applies_from(state, pass, id, now)
+  SupplyView { id, name: supply.name, limit_watts: supply.limit, applies_from }
 }
 
 fn create(caller: SignedIn<Text>, request: Request, site: Str, form: SupplyForm) -> Response {
@@ -35,14 +39,15 @@ fn create(caller: SignedIn<Text>, request: Request, site: Str, form: SupplyForm)
 
     id = tx.new_id()
     state.supplies.insert((site, id), pass.seal(form.supply()))
-    Created(view(id, form.supply())).respond()
+    Created(view(state, pass, id, tx.now)).respond()
   })
 }
 
 fn list(caller: SignedIn<Text>, request: Request, site: Str) -> Supplies {
+  now = Clock.now()
   database.read(request, state => {
     pass = access.enter(state, caller.id, site, :manage)
-    Supplies { supplies: pass.supplies(state).map(((id, supply)) => view(id, supply)) }
+    Supplies { supplies: pass.supplies(state).map(((id, _)) => view(state, pass, id, now)) }
   })
 }
 
@@ -57,7 +62,7 @@ fn change(
     pass = access.enter(state, tx.user_id, site, :manage)
     _ = pass.supply(state, supply)
     state.supplies.put((site, supply), pass.seal(form.supply()))
-    http.json_of(200, view(supply, form.supply()))
+    http.json_of(200, view(state, pass, supply, tx.now))
   })
 }
 

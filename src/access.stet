@@ -7,6 +7,7 @@ import server/http
 import server/members
 import server/private_rows { Private, Reader }
 import ./calendar { Hours }
+import ./logs { DayLog }
 import ./mornings { Morning, Reading, Warmup }
 import ./plans { Plan }
 import ./state { Site, State, Supply, Zone }
@@ -119,4 +120,8 @@ pub fn Pass.readings_since(self, state: State, zone: Str, first: Date) -> List<R
 pub fn Pass.saved_plans(self, state: State, date: Date) -> Map<Text, Plan> {
   rows = state.plans.all().under((@site_id(), date))
   Map.of_pairs(rows.map(row => (row.key().2, @open(row.value()))))
+}
+
+pub fn Pass.latest_log(self, state: State, zone: Str) -> DayLog? {
+  @open(try state.logs.all().under((@site_id(), zone)).reversed().limit(1).values().first())
 }

@@ -12,6 +12,7 @@ import server/private_rows
 import server/saved_state
 import ./access
 import ./accounts
+import ./alerts
 import ./controllers
 import ./people
 import ./readings
@@ -33,6 +34,7 @@ fn add_routes(edit router: http.Router<Text>) {
   controllers.add_routes(edit router)
   readings.add_routes(edit router)
   starts.add_routes(edit router)
+  alerts.add_routes(edit router)
   router.health("/healthz", () => true)
 }
 

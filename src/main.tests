@@ -576,6 +576,85 @@ test "whatever fails, controllers that ask while the hours change never overload
   })
 }
 
+// ## Alerts
+
+test "a zone that's doing well has no alerts, until its controller goes quiet" {
+  with_server(() => {
+    ann = sign_up("ann")
+    site = add_site(ann)
+    teach(add_shop(ann, site).1)
+    for kind in [
+      "predicted_late", "missed_comfort", "forgotten_overrides", "slower_zones",
+      "silent_controllers",
+    ] {
+      expect ann.get("{site}/alerts").int_at("{kind}.size") == 0
+    }
+
+    wait(1h)
+    expect ann.get("{site}/alerts").int_at("silent_controllers.size") == 1
+  })
+}
+
+test "managers see missed comfort and slower warming, and tenants don't see alerts" {
+  with_server(() => {
+    (ann, tom) = (sign_up("ann"), sign_up("tom"))
+    site = add_site(ann)
+    (zone, controller) = add_shop(ann, site)
+    _ = let_to(ann, site, tom, zone)
+    for days in [-20, -19, -18] { _ = report(controller, sample_on(days).readings()) }
+    for days in [-11, -10, -7, -6, 0] {
+      _ = report(controller, Sample { ..sample_on(days), minutes_per_degree: 30.0 }.readings())
+    }
+
+    alerts = ann.get("{site}/alerts")
+    expect alerts.int_at("slower_zones.0.percent_slower") == 50
+    expect alerts.int_at("missed_comfort.size") == 2
+    expect alerts.text_at("missed_comfort.1.date") == "2027-03-01"
+    expect alerts.json_at("missed_comfort.1.indoor_c") == "18.0"
+    expect ann.get("{site}/alerts?days=31").int_at("missed_comfort.size") == 5
+    expect tom.get("{site}/alerts").status() == 403
+  })
+}
+
+test "an override is forgotten once the zone closes, and until it's switched off" {
+  with_server(() => {
+    ann = sign_up("ann")
+    site = add_site(ann)
+    (_, controller) = add_shop(ann, site)
+    on = Reading { ..sample_on(0).readings()[36], is_overridden: true }
+    _ = report(controller, [on])
+    wait(8h)
+    expect ann.get("{site}/alerts").int_at("forgotten_overrides.size") == 0
+    wait(1h)
+    expect ann.get("{site}/alerts").int_at("forgotten_overrides.size") == 1
+
+    wait(15h)
+    _ = report(controller, [Reading { ..on, at: on.at + 23h }])
+    expect ann.get("{site}/alerts").text_at("forgotten_overrides.0.since") == time.format(on.at)
+    _ = report(controller, [Reading { ..on, at: on.at + 24h, is_overridden: false }])
+    expect ann.get("{site}/alerts").int_at("forgotten_overrides.size") == 0
+  })
+}
+
+test "predicted lateness is an alert until the zone opens" {
+  with_server(() => {
+    ann = sign_up("ann")
+    site = add_site(ann)
+    (_, controller) = add_shop(ann, site, ZoneForm { default_warmup_minutes: 500 })
+    _ = add_shop(ann, site, ZoneForm { supply: add_supply(ann, site, 9000) })
+    alerts = ann.get("{site}/alerts")
+    expect alerts.int_at("predicted_late.size") == 2
+    expect alerts.int_at("predicted_late.0.late_minutes") == 20
+
+    wait(9h)
+    _ = collect(controller)
+    wait(13h)
+    expect ann.get("{site}/alerts").int_at("predicted_late.size") == 4
+    wait(1h)
+    expect ann.get("{site}/alerts").int_at("predicted_late.size") == 2
+  })
+}
+
 // ## Every route
 
 fn set_up_customer(name: Str) -> Customer {

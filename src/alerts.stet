@@ -1,0 +1,144 @@
+// The route that tells managers what needs their attention. Alerts aren't stored, so each goes by
+// itself once its cause has.
+import json { Json }
+import time { Date }
+import server/http { Request, SignedIn }
+import server/verbs { Verbs }
+import ./access { Pass }
+import ./calendar
+import ./planning { Which }
+import ./state { database, State }
+import ./symptoms
+import ./units { Celsius }
+
+pub fn add_routes(edit router: http.Router<Text>) { router.read("GET /sites/:site/alerts", list) }
+
+// `late_minutes` is none if the zone has no start at all.
+data Late { zone: Text, name: Text, date: Date, late_minutes: Int? }
+
+data Missed {
+  zone: Text,
+  name: Text,
+  date: Date,
+  target_c: Celsius,
+  indoor_c: Celsius?,
+  overridden: Bool,
+}
+
+data Override { zone: Text, name: Text, since: Moment }
+data Slower { zone: Text, name: Text, percent_slower: Int }
+data Silent { zone: Text, name: Text, last_reading_at: Moment? }
+
+data Alerts is Json {
+  predicted_late: List<Late> = [],
+  missed_comfort: List<Missed> = [],
+  forgotten_overrides: List<Override> = [],
+  slower_zones: List<Slower> = [],
+  silent_controllers: List<Silent> = [],
+}
+
+type Days = Int where 1 <= it <= 31
+
+// How many days of missed comfort to show, counting today.
+data Wanted is http.Query { days: Days = 7 }
+
+// Otherwise a zone whose controller had died would look like one that's fine.
+const max_silence = 1h
+
+fn list(caller: SignedIn<Text>, request: Request, site: Str, wanted: Wanted) -> Alerts {
+  now = Clock.now()
+  database.read(request, state => {
+    pass = access.enter(state, caller.id, site, :manage)
+    since = calendar.shifted(planning.day_of(state, pass, :today, now).date, 1 - wanted.days)
+    var alerts = Alerts { predicted_late: predicted_late(state, pass, now) }
+    for (zone, settings) in pass.zones(state) {
+      alerts.add_from_mornings(state, pass, zone, settings.name, since)
+      alerts.add_from_readings(state, pass, zone, settings.name, now)
+    }
+
+    alerts
+  })
+}
+
+// Once a zone has opened, its readings say how it went.
+fn predicted_late(state: State, pass: Pass, now: Moment) -> List<Late> {
+  var found = List<Late>()
+  for which in Which.all {
+    day = planning.day_of(state, pass, which, now)
+    for start in planning.plans_for(state, pass, day, pass.zones(state), now).starts {
+      if start.late and start.opens_at is some(opens) and now < opens {
+        late_minutes = start.heating?.late_minutes
+        found.push(Late { zone: start.zone, name: start.name, date: day.date, late_minutes })
+      }
+    }
+  }
+
+  found
+}
+
+fn Alerts.add_from_mornings(
+  edit self,
+  state: State,
+  pass: Pass,
+  zone: Str,
+  name: Str,
+  since: Date,
+) {
+  history = pass.mornings(state, zone)
+  for (date, morning) in history {
+    if date >= since and morning.missed_comfort() {
+      @missed_comfort.push(Missed {
+        zone,
+        name,
+        date,
+        target_c: morning.goal.target,
+        indoor_c: morning.indoor_at_opening,
+        overridden: morning.verdict is :overridden,
+      })
+    }
+  }
+
+  warmups = history.filter_map(((_, morning)) => if morning.verdict is :usable(warmup) {
+    warmup
+  } else {
+    none
+  })
+
+  if symptoms.slowdown_percent(warmups) is some(percent_slower) {
+    @slower_zones.push(Slower { zone, name, percent_slower })
+  }
+}
+
+fn Alerts.add_from_readings(
+  edit self,
+  state: State,
+  pass: Pass,
+  zone: Str,
+  name: Str,
+  now: Moment,
+) {
+  last_reading_at = pass.latest_log(state, zone)?.readings.last()?.at
+  if not (last_reading_at is some(at) and now - at <= max_silence) {
+    @silent_controllers.push(Silent { zone, name, last_reading_at })
+  }
+
+  since = override_since(state, pass, zone) else return
+  today = planning.day_of(state, pass, :today, now)
+  opening = pass.hours(state, zone).opening(pass.site(state).clocks(), today)
+  is_open = opening is some(open) and open.opens <= now < open.closes
+  if symptoms.is_forgotten(now - since, is_open) {
+    @forgotten_overrides.push(Override { zone, name, since })
+  }
+}
+
+// Follows the zone's present override back through as many days as it has lasted.
+fn override_since(state: State, pass: Pass, zone: Str) -> Moment? {
+  var since: Moment? = none
+  for row in state.logs.all().under((pass.site_id(), zone)).reversed() {
+    readings = pass.open(row.value()).readings
+    since = symptoms.override_since(readings) else break
+    if since != readings.first()?.at { break }
+  }
+
+  since
+}

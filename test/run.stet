@@ -1,13 +1,23 @@
-// Runs the built server on real sockets and files. PROGRAM is its path, and URL is its address.
+// Runs the built server on real sockets and files, with the largest site that it allows: 200 zones
+// on one tight supply, each with a month of readings sent in one report. PROGRAM is its path, and
+// URL is its address.
 import exec
 import json { Json }
 import settings
+import time
 import unix
 import web
 
-data Login is Json { name: Text, password: Text }
 data Joined is Json { token: Text }
 data Made is Json { id: Text }
+data Issued is Json { key: Text }
+data Heating is Json { start_at: Moment, basis: Text, brought_forward_minutes: Int }
+data Start is Json { final: Bool, late: Bool, heating: Heating }
+data Load is Json { peak_watts: Int }
+data Plan is Json { starts: List<Start>, supplies: List<Load> }
+
+const limit = 900_000
+const login = `{"name":"ann","password":"a long password"}`
 
 // Starts the server, and waits until it says that it's ready.
 fn start() -> exec.Child {
@@ -18,13 +28,99 @@ fn start() -> exec.Child {
   server
 }
 
+// One every five minutes. Each day the zone warms by 6 degrees from 06:00 to 08:00.
+fn month_of_readings(now: Moment) -> Text {
+  var readings = List<Text>(), at = time.date(now).start_of_day() - 24h * 29
+  while at <= now {
+    heated = time.time_of_day(at).ms_since_midnight() / 60_000 - 360
+    reading = json.object()
+      .put("at", at)
+      .put("indoor_c", 14.0 + F64(heated.clamp(0, 120)) / 20.0)
+      .put("outdoor_c", 5)
+      .put("heating", heated >= 0)
+      .put("override", false)
+    readings.push(reading.finish())
+    at += 5m
+  }
+
+  `{"readings":[` + readings.join(",") + "]}"
+}
+
+fn every_day() -> Text {
+  var hours = json.object()
+  for day in "monday tuesday wednesday thursday friday saturday sunday".words() {
+    hours = hours.object(day, json.object().put("opens", "08:00").put("closes", "18:00"))
+  }
+
+  hours.finish()
+}
+
+fn zone_form(number: Int, supply: Str) -> Text {
+  json.object()
+    .put("name", "Zone {number}")
+    .put("target_c", 20)
+    .put("heater_watts", 3000 + 50 * number)
+    .put("holding_watts", 500)
+    .put("default_warmup_minutes", 240)
+    .put("supply", supply)
+    .finish()
+}
+
 fn main() {
   url = settings.url("URL") else panic("URL isn't set")
-  var api = web.Client { site: web.site(url) }, server = start()
-  login = Login { name: "ann", password: "a long password" }
-  token = api.post_json<Joined>("/join", json.encode(login)).token
-  api.auth = web.bearer_from_secret(copy token, url)
-  _ = api.post_json<Made>("/sites", `{"name":"Mill","time_zone":"UTC"}`)
+  var ann = web.Client { site: web.site(url) }, server = start()
+  ann.auth = web.bearer_from_secret(ann.post_json<Joined>("/join", login).token, url)
+  new_site = `{"name":"Campus","time_zone":"UTC","starts_final_at":"00:00"}`
+  site = ann.post_json<Made>("/sites", new_site).id
+  new_supply = json.object().put("name", "Feeder").put("limit_watts", limit).finish()
+  supply = ann.post_json<Made>("/sites/{site}/supplies", new_supply).id
+
+  began = Clock.now()
+  readings = month_of_readings(began)
+  var controllers = List<web.Client>()
+  for number in 0..200 {
+    zone = ann.post_json<Made>("/sites/{site}/zones", zone_form(number, supply)).id
+    hours = web.Request { method: "PUT", body: :json(every_day()) }
+    _ = ann.request("/sites/{site}/zones/{zone}/hours", hours)
+    var controller = web.Client { site: web.site(url) }
+    key = ann.post_json<Issued>("/sites/{site}/zones/{zone}/key", "\{}").key
+    controller.auth = web.bearer_from_secret(key, url)
+    _ = controller.request("/controller/readings", web.Request {
+      method: "POST",
+      body: :json(readings),
+    })
+
+    controllers.push(controller)
+  }
+
+  one_more = web.Request { method: "POST", body: :json(zone_form(200, supply)) }
+  if ann.send("/sites/{site}/zones", one_more).status() != some(409) {
+    panic("the site took a 201st zone")
+  }
+
+  var told = List<Start>()
+  for controller in controllers {
+    told.push(controller.post_json<Start>("/controller/start", "\{}"))
+  }
+
+  if not told.all(it => it.final and not it.late and it.heating.basis == "learned") {
+    panic("a zone has no learned start that's in time")
+  }
+
+  if not told.any(it => it.heating.brought_forward_minutes > 0) { panic("the supply wasn't tight") }
+
+  // The starts are really on the disk.
+  _ = exec.stop(server, :kill, 0s)
+  server = start()
+  plan = ann.get_json<Plan>("/sites/{site}/plan")
+  if plan.supplies[0].peak_watts > limit { panic("the plan is over the limit") }
+
+  // If midnight has passed meanwhile, "tomorrow" is another day.
+  if time.date(Clock.now()) == time.date(began) and plan.starts != told {
+    panic("a start was lost")
+  }
+
+  _ = ann.request("/sites/{site}/alerts?days=31", web.Request {})
 
   // On Windows, :term is a kill.
   stopped = exec.stop(server, :term, 10s)

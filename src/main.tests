@@ -679,6 +679,22 @@ fn set_up_customer(name: Str) -> Customer {
   }
 }
 
+// The next test can't recognize a leak of hours or mornings, since they hold no names.
+test "a zone's hours, mornings and start are hidden from strangers and from other tenants" {
+  with_server(() => {
+    (ann, bo, tom) = (sign_up("ann"), sign_up("bo"), sign_up("tom"))
+    (site, other_site) = (add_site(ann), add_site(bo))
+    (shop, _) = add_shop(ann, site)
+    _ = let_to(ann, site, tom, add_zone(ann, site))
+    for page in ["hours", "mornings", "start"] {
+      expect ann.get("{shop.path}/{page}").status() == 200
+      expect tom.get("{shop.path}/{page}").status() == 403
+      expect bo.get("{shop.path}/{page}").status() == 404
+      expect bo.get("{other_site}/zones/{shop.id}/{page}").status() == 404
+    }
+  })
+}
+
 test "each route keeps customers apart" {
   set_time_limit(10m)
 

@@ -21,3 +21,51 @@
 5. A zone doesn't start earlier than its warm-up and its supply call for.
 6. Once my controller has been given a final start, that start never changes.
 7. Nobody outside my site sees or changes it. A tenant or a controller reaches only its own zones.
+
+## Other rules
+
+**Learning**
+- A morning runs from local midnight to the first reading at or after opening. An override outside
+  that, even late the evening before, doesn't spoil it.
+- A morning teaches something only if one spell of heating raised the temperature by 1 °C or more.
+- Too little history is fewer than five usable mornings. A morning after a day off also needs one
+  like it among the last 20, and so does a morning after an open day.
+- A zone also gets its default if the last 24 hours have no indoor reading, or no outdoor one from
+  before 09:00.
+- Two slow mornings among the last five lengthen the warm-up at once.
+- A morning keeps the hours and target that it was judged by. So enter a zone's hours before sending
+  its past readings.
+
+**Starts**
+- Starts fall on quarter hours, and never before local midnight or in the past. A zone that needs
+  longer is reported late.
+- A zone opens and closes once a day at most, and can't stay open past midnight. Where the clocks
+  change, a doubtful opening is the earlier time, and a doubtful closing the later.
+- The first controller to ask after the cutoff makes final the starts of all zones on its supply.
+  Zones that open or are added later are fitted around those.
+- New hours, settings, supplies and readings don't alter a final start or its predicted warm-up.
+  Lateness is still reported against the new hours.
+- While final starts exceed a lowered limit, the supply shows `applies_from`, and no more zones are
+  booked on that day.
+- When a supply is short, schedules are ranked by zones left unheated, then total lateness, then
+  default starts moved, then energy spent holding.
+
+**Alerts**
+- Comfort is missed if the reading nearest opening is over 0.5 °C below target. With none within 20
+  minutes it's unknown, and isn't listed as missed.
+- An override is forgotten after 2 hours if the zone is closed now, and after 12 if it's open.
+- A zone is slower if three of its last five usable mornings took at least a quarter longer per
+  degree than its oldest mornings in weather within 3 °C. It takes three such to compare with.
+- A controller is silent after an hour. Predicted lateness is listed until the zone opens.
+
+**Readings and limits**
+- A report is saved whole or not at all. It's refused if it's over 1 MiB, or a reading is over 30
+  days old, over 5 minutes ahead, beyond ±100 °C, or differs from another at the same instant.
+- Temperatures are kept to 0.1 °C. Readings are kept for 30 days, and mornings for 400.
+- A member may found 200 sites. A site may have 200 zones, 200 supplies and 1,000 people. A zone may
+  have 1,600 readings a day and 400 special days. Targets are 5 to 35 °C.
+
+**People**
+- A site always keeps a manager. Anyone else may leave it. Accounts can't be deleted.
+- A controller's key belongs to its zone, and outlasts the manager who made it.
+- A site's time zone can't change. A site or a supply can't be deleted while it has zones.

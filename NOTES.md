@@ -2,15 +2,7 @@
 
 ## Open questions about the spec
 
-- **What does a zone draw once it's warm?** Starting early only lowers a peak if an early zone then
-  draws less. The spec doesn't say, so the manager gives each zone a `holding_watts`, which is
-  counted from the end of its warm-up until it closes. Controllers are trusted to keep to it.
-- **Which wins, a default start or a supply's limit?** The limit. A zone with too little history
-  gets its default start if the supply has room then. Otherwise it's moved like any other zone.
-- **What if a limit is lowered after controllers were given their starts?** A controller may not ask
-  again, so those starts stand, and the new limit applies from the first day that they allow.
-- **Where does tomorrow's weather come from?** The spec names no forecast, so tomorrow morning is
-  taken to be as cold as the coldest outdoor reading of the last day. A sudden frost isn't foreseen.
+None.
 
 ## Rules that must always hold
 
@@ -30,6 +22,8 @@
 - A morning teaches something only if one spell of heating raised the temperature by 1 °C or more.
 - Too little history is fewer than five usable mornings. A morning after a day off also needs one
   like it among the last 20, and so does a morning after an open day.
+- There's no forecast. Tomorrow morning is taken to be as cold as the coldest outdoor reading of the
+  last day, so a sudden frost isn't foreseen.
 - A zone also gets its default if the last 24 hours have no indoor reading, or no outdoor one from
   before 09:00.
 - Two slow mornings among the last five lengthen the warm-up at once.
@@ -41,12 +35,16 @@
   longer is reported late.
 - A zone opens and closes once a day at most, and can't stay open past midnight. Where the clocks
   change, a doubtful opening is the earlier time, and a doubtful closing the later.
+- A zone's `holding_watts` is counted from the end of its warm-up until it closes. Controllers are
+  trusted to keep to it.
+- A supply's limit wins over a default start. A zone with too little history gets its default start
+  if the supply has room then, and is otherwise moved like any other zone.
 - The first controller to ask after the cutoff makes final the starts of all zones on its supply.
   Zones that open or are added later are fitted around those.
 - New hours, settings, supplies and readings don't alter a final start or its predicted warm-up.
   Lateness is still reported against the new hours.
-- While final starts exceed a lowered limit, the supply shows `applies_from`, and no more zones are
-  booked on that day.
+- Final starts stand when a limit is lowered, and it applies from the first day that they allow.
+  Until then the supply shows `applies_from`, and no more zones are booked on a day that exceeds it.
 - When a supply is short, schedules are ranked by zones left unheated, then total lateness, then
   default starts moved, then energy spent holding.
 

@@ -445,6 +445,101 @@ test "on the night that the clocks go forward, a warm-up keeps its length" {
   })
 }
 
+// ## Mondays
+
+// An office with heavy walls, which takes 320 minutes to warm on Mondays and 80 on other weekdays.
+fn office_on(days: Int) -> Sample {
+  day = Sample { midnight: midnight(days), indoor: 12.0 }
+  match days.floor_mod(7) {
+    0 => Sample { ..day, minutes_per_degree: 40.0, heats_from: 2h + 40m }
+    1..=4 => Sample { ..day, indoor: 16.0, minutes_per_degree: 20.0, heats_from: 6h + 40m }
+    else => Sample { ..day, heats_from: 24h }
+  }
+}
+
+// A reading every five minutes, all day.
+fn whole_day(sample: Sample) -> List<Reading> {
+  List.filled_by(288, i => sample.reading_at(5m * i))
+}
+
+data Office { manager: TestClient, site: Text, zone: TestZone }
+
+// Moves on to 19:00 on the day `today`, and reports the office's last 28 days.
+fn add_office(today: Int, readings_on: fn(Int) -> List<Reading>) -> Office {
+  move_clock(24h * today + 10h)
+  manager = sign_up("ann")
+  site = add_site(manager)
+  (zone, controller) = add_shop(manager, site, ZoneForm { default_warmup_minutes: 420 })
+  for days in today - 27..=today {
+    past = readings_on(days).filter(reading => reading.at <= midnight(today) + 19h)
+    expect report(controller, past).status() == 204
+  }
+
+  Office { manager, site, zone }
+}
+
+fn Office.next_start(self) -> Reply { @manager.get("{@zone.path}/start") }
+
+fn moment_at(reply: Reply, path: Str) -> Moment {
+  time.parse(reply.text_at(path)) else panic("that's a time")
+}
+
+fn warmup_minutes(given: Reply) -> Int {
+  (moment_at(given, "heating.warm_at") - moment_at(given, "heating.start_at")).seconds() / 60
+}
+
+const sunday = 6
+
+test "a Monday is given as long as Mondays take, and is reported late if that doesn't fit" {
+  with_server(() => {
+    office = add_office(sunday, days => whole_day(office_on(days)))
+    usual = office.next_start()
+    expect usual.text_at("heating.basis") == "learned" and usual.json_at("late") == "false"
+    expect 320 <= warmup_minutes(usual) <= 380
+
+    hours = weekdays("08:00").replace(`"monday":{"opens":"08:00"`, `"monday":{"opens":"05:00"`)
+    expect office.manager.put("{office.zone.path}/hours", hours).status() == 200
+    early = office.next_start()
+    expect early.text_at("local_start") == "00:00" and early.json_at("late") == "true"
+    expect early.int_at("heating.late_minutes") == warmup_minutes(early) - 300
+    alerts = office.manager.get("{office.site}/alerts")
+    expect alerts.text_at("predicted_late.0.zone") == office.zone.id
+  })
+}
+
+test "other mornings don't pay for slow Mondays" {
+  with_server(() => {
+    given = add_office(each(0, 2), days => whole_day(office_on(days))).next_start()
+    expect given.text_at("heating.basis") == "learned" and 80 <= warmup_minutes(given) <= 100
+  })
+}
+
+test "a slow Thursday and Friday lengthen Monday's warm-up" {
+  with_server(() => {
+    office = add_office(sunday, days => {
+      usual = office_on(days)
+      slow = Sample { ..usual, minutes_per_degree: 30.0, heats_from: 6h }
+      whole_day(if days is 3 | 4 { slow } else { usual })
+    })
+
+    expect warmup_minutes(office.next_start()) > 380  // the most that a usual Monday may get
+  })
+}
+
+test "a zone whose Mondays were all overridden has its default on Monday" {
+  with_server(() => {
+    office = add_office(sunday, days => {
+      var readings = whole_day(office_on(days))
+      readings[12].is_overridden = days.floor_mod(7) == 0
+      readings
+    })
+
+    given = office.next_start()
+    expect given.text_at("heating.basis") == "too_little_history"
+    expect given.text_at("local_start") == "01:00"
+  })
+}
+
 // ## Final starts
 
 fn collect(controller: TestClient, day: Str = "tomorrow") -> Reply {

@@ -20,19 +20,19 @@ pub fn Sample.goal(self) -> Goal {
   Goal { opens: @midnight + 8h, target: 20.0, follows_day_off: @follows_day_off }
 }
 
-// One every quarter hour, from midnight to 09:00.
-pub fn Sample.readings(self) -> List<Reading> {
-  List.filled_by(37, i => {
-    heated = max((15m * i - @heats_from).float_seconds(), 0.0) / 60.0
-    Reading {
-      at: @midnight + 15m * i,
-      indoor: celsius(min(@indoor + heated / @minutes_per_degree, 20.0)),
-      outdoor: celsius(@outdoor),
-      is_heating: 15m * i >= @heats_from,
-      is_overridden: false,
-    }
-  })
+pub fn Sample.reading_at(self, since_midnight: Duration) -> Reading {
+  heated = max((since_midnight - @heats_from).float_seconds(), 0.0) / 60.0
+  Reading {
+    at: @midnight + since_midnight,
+    indoor: celsius(min(@indoor + heated / @minutes_per_degree, 20.0)),
+    outdoor: celsius(@outdoor),
+    is_heating: since_midnight >= @heats_from,
+    is_overridden: false,
+  }
 }
+
+// One every quarter hour, from midnight to 09:00.
+pub fn Sample.readings(self) -> List<Reading> { List.filled_by(37, i => @reading_at(15m * i)) }
 
 pub fn Sample.warmup(self) -> Warmup {
   verdict = mornings.judge(@midnight, @goal(), @readings()).verdict

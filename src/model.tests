@@ -70,13 +70,62 @@ test "colder weather never shortens a warm-up" (
     >= minutes(history, Outlook { ..mild, outdoor: max(a, b) })
 }
 
-// A building that obeys Newton's law of cooling, which the model knows nothing of. Each morning it
-// starts when the model says, from the day before's weather.
-test "through a simulated winter, a building is nearly always warm in time, and seldom much early" {
-  (cooling_hours, degrees_per_hour) = each((20.0, 3.5), (40.0, 2.5), (90.0, 2.0))
-  var rng = random.new(each(1, 2, 3)), history = List<Warmup>(), indoor = 18.0, outdoor = 6.0
-  default_minutes = each(300, 480)
-  var learned = 0, missed = 0, minutes_early = 0.0
+type Pace = Int where 10 <= it <= 100  // minutes per degree
+type Mornings = List<(Bool, Seen, Seen, Pace)> where 4 <= it.size <= 24
+
+// Its heating starts just in time for 08:00, or at midnight if it needs longer.
+fn timely(follows_day_off: Bool, indoor: Seen, outdoor: Seen, pace: Pace) -> Sample {
+  Sample {
+    indoor: F64(indoor),
+    outdoor: F64(outdoor),
+    minutes_per_degree: F64(pace),
+    heats_from: max(8h - 1m * (20 - indoor) * pace, 0s),
+    follows_day_off,
+  }
+}
+
+fn in_weather_of(sample: Sample) -> Outlook { Outlook { ..mild, outdoor: celsius(sample.outdoor) } }
+
+test "mornings of a kind that all went alike get the time they took, however the others went" (
+  is_monday: Bool,
+  indoor: Seen,
+  outdoor: Seen,
+  pace: Pace,
+  earlier: Mornings,
+) {
+  steady = timely(is_monday, indoor, outdoor, pace)
+  history = earlier.map(((kind, other_indoor, other_outdoor, other_pace)) => {
+    other = timely(kind, other_indoor, other_outdoor, other_pace)
+    if kind == is_monday { steady.warmup() } else { other.warmup() }
+  })
+
+  expect minutes(history + [steady.warmup()], in_weather_of(steady), steady) >= (20 - indoor) * pace
+}
+
+test "steady Mondays cost the other mornings nothing, however slow or frequent they are" (
+  indoors: (Seen, Seen),
+  paces: (Pace, Pace),
+  outdoor: Seen,
+  are_mondays: [Bool; 12],
+) {
+  monday = timely(true, indoors.0, outdoor, paces.0)
+  other = timely(false, indoors.1, outdoor, paces.1)
+  history = are_mondays.map(is_monday => if is_monday { monday.warmup() } else { other.warmup() })
+  without_mondays = minutes(repeated(5, other), in_weather_of(other))
+  expect (minutes(repeated(1, other) + history, in_weather_of(other)) - without_mondays).abs() <= 1
+}
+
+// A building that obeys Newton's law of cooling, which the model knows nothing of. Its air may also
+// trade heat with heavy walls, which take `wall_hours` to follow it.
+data Building { cooling_hours: F64, degrees_per_hour: F64, wall_hours: F64? = none }
+
+// How a morning with a learned start went.
+data Outcome { is_monday: Bool, was_cold: Bool, was_warned: Bool, minutes_early: F64 }
+
+// Each morning the heating starts when the model says, from the day before's weather.
+fn winter(building: Building, seed: u64, default_minutes: Minutes) -> List<Outcome> {
+  var rng = random.new(seed), history = List<Warmup>(), outcomes = List<Outcome>()
+  var indoor = 18.0, walls = 18.0, outdoor = 6.0
   for day in 0..140 {
     midnight = Moment.epoch() + 24h * day
     goal = Goal { opens: midnight + 8h, target: 20.0, follows_day_off: day % 7 == 0 }
@@ -95,8 +144,13 @@ test "through a simulated winter, a building is nearly always warm in time, and 
         is_overridden: false,
       })
 
-      heat = if is_heating { degrees_per_hour } else { 0.0 }
-      indoor += (heat - (indoor - outdoor) / cooling_hours) / 12.0
+      var heat = if is_heating { building.degrees_per_hour } else { 0.0 }
+      if building.wall_hours is some(hours) {
+        heat -= indoor - walls
+        walls += (indoor - walls) / hours / 12.0
+      }
+
+      indoor += (heat - (indoor - outdoor) / building.cooling_hours) / 12.0
     }
 
     if day % 7 >= 5 { continue }
@@ -104,14 +158,41 @@ test "through a simulated winter, a building is nearly always warm in time, and 
     :usable(warmup) = morning.verdict else continue
     history.push(warmup)
     if planned.basis is :learned {
-      learned += 1
-      if morning.missed_comfort() { missed += 1 }
-      minutes_early += (goal.opens - warmup.ended).float_seconds() / 60.0
+      outcomes.push(Outcome {
+        is_monday: goal.follows_day_off,
+        was_cold: morning.missed_comfort(),
+        was_warned: planned.minutes > 480,
+        minutes_early: (goal.opens - warmup.ended).float_seconds() / 60.0,
+      })
     }
   }
 
+  outcomes
+}
+
+fn mean_minutes_early(outcomes: [Outcome]) -> F64 {
+  outcomes.sum(outcome => outcome.minutes_early) / F64(outcomes.size)
+}
+
+test "through a simulated winter, a building is nearly always warm in time, and seldom much early" {
+  (cooling_hours, degrees_per_hour) = each((20.0, 3.5), (40.0, 2.5), (90.0, 2.0))
+  default_minutes = each(300, 480)
+  learned = winter(Building { cooling_hours, degrees_per_hour }, each(1, 2, 3), default_minutes)
+
   // Heated from midnight, the best insulated one seldom cools enough to be learned from.
-  expect learned >= 80 or (cooling_hours == 90.0 and default_minutes == 480)
-  expect missed <= 1
-  expect minutes_early / F64(learned) <= 60.0
+  expect learned.size >= 80 or (cooling_hours == 90.0 and default_minutes == 480)
+  expect learned.count(outcome => outcome.was_cold) <= 1
+  expect mean_minutes_early(learned) <= 60.0
+}
+
+// The weather isn't forecast, and such a building's pace depends on it a lot, so some are missed.
+test "with heavy walls, four Mondays in five are warm in time or known to be late" {
+  heavy = Building { cooling_hours: 15.0, degrees_per_hour: 5.0, wall_hours: 8.0 }
+  learned = [1, 2, 3, 4, 5, 6].flat_map(seed => winter(heavy, u64(seed), 420))
+  mondays = learned.filter(outcome => outcome.is_monday)
+  others = learned.filter(outcome => not outcome.is_monday)
+  expect mondays.size >= 100 and mean_minutes_early(mondays) <= 120.0
+  expect mondays.count(outcome => outcome.was_cold and not outcome.was_warned) <= mondays.size / 5
+  expect others.count(outcome => outcome.was_cold) <= others.size / 50
+  expect mean_minutes_early(others) <= 30.0
 }

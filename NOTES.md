@@ -13,6 +13,9 @@ None.
 5. A zone doesn't start earlier than its warm-up and its supply call for.
 6. Once my controller has been given a final start, that start never changes.
 7. Nobody outside my site sees or changes it. A tenant or a controller reaches only its own zones.
+8. If my zone's usable mornings of one kind, after a day off or after an open day, have all gone
+   alike, then in the same weather it's given at least the time that they took, or I'm told it's
+   late.
 
 ## Other rules
 
@@ -26,7 +29,9 @@ None.
   last day, so a sudden frost isn't foreseen.
 - A zone also gets its default if the last 24 hours have no indoor reading, or no outdoor one from
   before 09:00.
-- Two slow mornings among the last five lengthen the warm-up at once.
+- Two slow mornings among the last five lengthen the next warm-up at once, whichever kind it is.
+  Each is judged against its own kind, so the only Monday among the last 20 never counts as slow.
+- A Monday is never allowed less time per degree than the other mornings.
 - A morning keeps the hours and target that it was judged by. So enter a zone's hours before sending
   its past readings.
 

@@ -1,5 +1,6 @@
 // The warming model. It fits two straight lines against the outdoor temperature: how cold the zone
-// is when its heating starts, and how many minutes each degree then takes.
+// is when its heating starts, and how many minutes each degree then takes. A Monday, which here is
+// any morning after a day off, has lines of its own, since the zone's walls have cooled too.
 import json { Json }
 import zone
 import ./mornings { to_float, Goal, Reading, Warmup }
@@ -51,15 +52,19 @@ pub fn estimate(
 
   // A Monday can't be guessed from Tuesdays, since the zone has cooled for longer.
   recent = history.last_items(max_warmups)
-  alike = recent.filter(warmup => warmup.goal.follows_day_off == goal.follows_day_off)
+  alike = of_kind(recent, goal.follows_day_off)
   if recent.size < min_warmups or alike.is_empty() {
     return Estimate { minutes: default_minutes, basis: :too_little_history }
   }
 
   expected = outlook else return Estimate { minutes: default_minutes, basis: :no_recent_readings }
   rise = to_float(goal.target) - starting_indoor(alike, expected, goal)
-  minutes = rise * cautious_pace(recent, to_float(expected.outdoor))
+  minutes = rise * cautious_pace(recent, goal.follows_day_off, expected.outdoor)
   Estimate { minutes: minutes.ceil().to_int_clamped(1, max_minutes), basis: :learned }
+}
+
+fn of_kind(warmups: [Warmup], is_monday: Bool) -> List<Warmup> {
+  warmups.filter(warmup => warmup.goal.follows_day_off == is_monday)
 }
 
 fn starting_indoor(alike: [Warmup], outlook: Outlook, goal: Goal) -> F64 {
@@ -81,17 +86,45 @@ fn indoor_if_on_time(warmup: Warmup) -> F64 {
 }
 
 // Returns minutes per degree.
-fn cautious_pace(recent: [Warmup], outdoor: F64) -> F64 {
-  points = recent.map(warmup => (to_float(warmup.outdoor), warmup.minutes_per_degree()))
+fn cautious_pace(recent: [Warmup], is_monday: Bool, outdoor: Celsius) -> F64 {
+  (mondays, others) = (of_kind(recent, true), of_kind(recent, false))
+  pace = if is_monday { monday_pace(mondays, others, outdoor) } else { usual_pace(others, outdoor) }
+
+  // One slow morning may be an open window, but two of the last five are believed at once.
+  var overruns = recent.last_items(5).map(warmup => overrun(warmup, mondays, others))
+  overruns.sort_by(ratio => -ratio)
+  pace * max(overruns[1], 1.0) * safety_margin
+}
+
+// A few Mondays say little about the weather, so this also takes the other mornings' pace, and
+// stretches it by as much as the worst Monday did.
+fn monday_pace(mondays: [Warmup], others: [Warmup], outdoor: Celsius) -> F64 {
+  own = usual_pace(mondays, outdoor)
+  if others.is_empty() { return own }
+  worst = mondays.map(monday => slowness(monday, others)).max() else panic("there are Mondays")
+  max(own, usual_pace(others, outdoor) * max(worst, 1.0))
+}
+
+// How slow a morning was for its kind. Mondays are so few that a slow one would drag their pace
+// along, so each is measured against the rest.
+fn overrun(warmup: Warmup, mondays: [Warmup], others: [Warmup]) -> F64 {
+  if not warmup.goal.follows_day_off { return slowness(warmup, others) }
+  rest = mondays.filter(monday => monday != warmup)
+  if rest.is_empty() { 1.0 } else { slowness(warmup, rest) }
+}
+
+// How many times as long each degree took as it would for `peers` in the same weather.
+fn slowness(warmup: Warmup, peers: [Warmup]) -> F64 {
+  warmup.minutes_per_degree() / usual_pace(peers, warmup.outdoor)
+}
+
+fn usual_pace(warmups: [Warmup], outdoor: Celsius) -> F64 {
+  points = warmups.map(warmup => (to_float(warmup.outdoor), warmup.minutes_per_degree()))
 
   // Cold never speeds a zone up, and no mild spell is trusted to beat its best morning.
   line = fit(points, Slopes { lowest: -F64.infinity(), usual: 0.0, highest: 0.0 })
   (_, fastest) = points.min_by(((_, pace)) => pace) else panic("there are warm-ups")
-
-  // One slow morning may be an open window, but two of the last five are believed at once.
-  var overruns = points.last_items(5).map(((x, pace)) => pace / max(line.at(x), fastest))
-  overruns.sort_by(overrun => -overrun)
-  max(line.at(outdoor), fastest) * max(overruns[1], 1.0) * safety_margin
+  max(line.at(to_float(outdoor)), fastest)
 }
 
 data Line { x: F64, y: F64, slope: F64 }

@@ -2,6 +2,7 @@ import random
 import ./samples { celsius, Sample }
 
 const usual = Sample { heats_from: 6h }
+const slow_monday = Sample { minutes_per_degree: 40.0, heats_from: 2h, follows_day_off: true }
 const mild = Outlook { indoor: 20.0, outdoor: 5.0 }
 
 fn repeated(count: Size, sample: Sample) -> List<Warmup> { List.filled(count, sample.warmup()) }
@@ -42,6 +43,37 @@ test "one slow morning moves the estimate a little, and two move it all the way"
   expect minutes(repeated(30, slow) + repeated(20, usual)) == 132
 }
 
+// Four weeks that end on a Friday, each with a Monday at one of these paces.
+fn four_weeks(monday_paces: [F64; 4]) -> List<Warmup> {
+  var history = List<Warmup>()
+  for week, pace in monday_paces {
+    midnight = Moment.epoch() + 24h * 7 * week
+    history.push(Sample { ..slow_monday, midnight, minutes_per_degree: pace }.warmup())
+    history.append(repeated(4, usual))
+  }
+
+  history
+}
+
+test "a Monday counts as a slow morning only if it's slow for a Monday" {
+  slow = Sample { minutes_per_degree: 30.0, heats_from: 5h }
+  expect minutes(four_weeks([40.0; 4])[..19] + repeated(1, slow)) < 140
+  expect minutes(four_weeks([40.0, 40.0, 40.0, 60.0])) == 132
+  expect minutes(four_weeks([40.0, 40.0, 40.0, 60.0])[..19] + repeated(1, slow)) >= 198
+}
+
+test "a Monday is allowed the slowest recent Monday's pace, and at least the other mornings'" {
+  expect 390 <= minutes(four_weeks([60.0, 40.0, 40.0, 40.0]), mild, slow_monday) <= 405
+  expect minutes(four_weeks([10.0; 4]), mild, slow_monday) == 132
+}
+
+test "a Monday in a frost is slowed as the other mornings are, though no Monday has seen one" {
+  frosty = Sample { outdoor: -5.0, minutes_per_degree: 30.0, heats_from: 5h }
+  history = repeated(8, frosty) + repeated(8, usual) + repeated(4, slow_monday)
+  frost = Outlook { ..mild, outdoor: -5.0 }
+  expect minutes(history, frost, slow_monday) >= 9 * 60  // from 11 degrees, at 60 minutes each
+}
+
 test "the outlook takes the last day's coldest reading, and needs one from its night" {
   var readings = usual.readings()
   readings[4].outdoor = -3.0
@@ -54,20 +86,22 @@ test "the outlook takes the last day's coldest reading, and needs one from its n
 type Seen = Int where -30 <= it <= 18
 
 test "colder weather never shortens a warm-up" (
-  days: [(Seen, Seen, u8); 6],
+  days: [(Seen, Seen, u8, Bool); 6],
   a: Celsius,
   b: Celsius,
 ) {
-  history = days.map(((indoor, outdoor, pace)) => {
+  history = days.map(((indoor, outdoor, pace, follows_day_off)) => {
     Sample {
       indoor: F64(indoor),
       outdoor: F64(outdoor),
       minutes_per_degree: F64(pace / 2) + 1.0,
+      follows_day_off,
     }.warmup()
   })
 
-  expect minutes(history, Outlook { ..mild, outdoor: min(a, b) })
-    >= minutes(history, Outlook { ..mild, outdoor: max(a, b) })
+  like = Sample { follows_day_off: days[0].3 }
+  expect minutes(history, Outlook { ..mild, outdoor: min(a, b) }, like)
+    >= minutes(history, Outlook { ..mild, outdoor: max(a, b) }, like)
 }
 
 type Pace = Int where 10 <= it <= 100  // minutes per degree
@@ -119,8 +153,8 @@ test "steady Mondays cost the other mornings nothing, however slow or frequent t
 // trade heat with heavy walls, which take `wall_hours` to follow it.
 data Building { cooling_hours: F64, degrees_per_hour: F64, wall_hours: F64? = none }
 
-// How a morning with a learned start went.
-data Outcome { is_monday: Bool, was_cold: Bool, was_warned: Bool, minutes_early: F64 }
+// How a morning with a learned start went. One that hardly needed heating has no `minutes_early`.
+data Outcome { is_monday: Bool, was_cold: Bool, was_warned: Bool, minutes_early: F64? }
 
 // Each morning the heating starts when the model says, from the day before's weather.
 fn winter(building: Building, seed: u64, default_minutes: Minutes) -> List<Outcome> {
@@ -155,14 +189,14 @@ fn winter(building: Building, seed: u64, default_minutes: Minutes) -> List<Outco
 
     if day % 7 >= 5 { continue }
     morning = mornings.judge(midnight, goal, readings)
-    :usable(warmup) = morning.verdict else continue
-    history.push(warmup)
+    warmup = if morning.verdict is :usable(it) { some(it) } else { none }
+    if warmup is some(usable) { history.push(usable) }
     if planned.basis is :learned {
       outcomes.push(Outcome {
         is_monday: goal.follows_day_off,
         was_cold: morning.missed_comfort(),
         was_warned: planned.minutes > 480,
-        minutes_early: (goal.opens - warmup.ended).float_seconds() / 60.0,
+        minutes_early: warmup.map(it => (goal.opens - it.ended).float_seconds() / 60.0),
       })
     }
   }
@@ -171,7 +205,8 @@ fn winter(building: Building, seed: u64, default_minutes: Minutes) -> List<Outco
 }
 
 fn mean_minutes_early(outcomes: [Outcome]) -> F64 {
-  outcomes.sum(outcome => outcome.minutes_early) / F64(outcomes.size)
+  known = outcomes.filter_map(outcome => outcome.minutes_early)
+  known.sum() / F64(known.size)
 }
 
 test "through a simulated winter, a building is nearly always warm in time, and seldom much early" {
@@ -180,7 +215,7 @@ test "through a simulated winter, a building is nearly always warm in time, and 
   learned = winter(Building { cooling_hours, degrees_per_hour }, each(1, 2, 3), default_minutes)
 
   // Heated from midnight, the best insulated one seldom cools enough to be learned from.
-  expect learned.size >= 80 or (cooling_hours == 90.0 and default_minutes == 480)
+  expect learned.size >= 84 or (cooling_hours == 90.0 and default_minutes == 480)
   expect learned.count(outcome => outcome.was_cold) <= 1
   expect mean_minutes_early(learned) <= 60.0
 }

@@ -16,6 +16,13 @@ test "a warm-up runs from the heater's start until the zone is warm" {
   expect not judged(usual.readings()).missed_comfort()
 }
 
+test "a warm-up that began between two readings is counted from then" {
+  sample = Sample { indoor: 16.0, minutes_per_degree: 10.0, heats_from: 7h + 5m }
+  warmup = warmup_in(sample.readings())
+  expect warmup.first_indoor == 16.0 and warmup.started == sample.midnight + 7h + 5m
+  expect warmup.minutes_per_degree() == 10.0
+}
+
 test "a warm-up that falls short misses comfort, and is learned from" {
   readings = Sample { heats_from: 7h }.readings()
   expect judged(readings).missed_comfort() and judged(readings).indoor_at_opening == 17.0

@@ -23,6 +23,7 @@ None.
 - A morning runs from local midnight to the first reading at or after opening. An override outside
   that, even late the evening before, doesn't spoil it.
 - A morning teaches something only if one spell of heating raised the temperature by 1 °C or more.
+  What the zone gained just before its first reading with the heating on is then counted too.
 - Too little history is fewer than five usable mornings. A morning after a day off also needs one
   like it among the last 20, and so does a morning after an open day.
 - There's no forecast. Tomorrow morning is taken to be as cold as the coldest outdoor reading of the

@@ -133,7 +133,8 @@ test "mornings of a kind that all went alike get the time they took, however the
     if kind == is_monday { steady.warmup() } else { other.warmup() }
   })
 
-  expect minutes(history + [steady.warmup()], in_weather_of(steady), steady) >= (20 - indoor) * pace
+  given = minutes(history + [steady.warmup()], in_weather_of(steady), steady)
+  expect given >= min((20 - indoor) * pace, 2880)  // Two days is reported late, whatever the hours.
 }
 
 test "steady Mondays cost the other mornings nothing, however slow or frequent they are" (

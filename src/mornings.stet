@@ -129,7 +129,16 @@ fn main_warmup(goal: Goal, morning: [Reading]) -> Warmup? {
     first = i + 1
   }
 
-  spells.filter(spell => spell.rise() >= min_rise).max_by(spell => spell.rise())
+  best = try spells.filter(spell => spell.rise() >= min_rise).max_by(spell => spell.rise())
+  best.with_lead_in(morning.last_where(reading => reading.at < best.started) else return best)
+}
+
+// The heater may have come on at any time since the reading `before`. What the zone had gained by
+// the next is counted too, at the pace of the rest.
+fn Warmup.with_lead_in(self, before: Reading) -> Warmup {
+  first_indoor = min(known(before.indoor), @first_indoor)
+  lead_in = (@ended - @started) * (@first_indoor - first_indoor).units / @rise().units
+  Warmup { ..self, started: max(@started - lead_in, before.at), first_indoor }
 }
 
 fn warmup_over(spell: [Reading], goal: Goal) -> Warmup {

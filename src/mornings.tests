@@ -23,6 +23,12 @@ test "a warm-up that began between two readings is counted from then" {
   expect warmup.minutes_per_degree() == 10.0
 }
 
+test "a warm-up never begins before the last reading that had the heating off" {
+  var readings = usual.readings()
+  readings[15].indoor = 11.0
+  expect warmup_in(readings).started == readings[15].at
+}
+
 test "a warm-up that falls short misses comfort, and is learned from" {
   readings = Sample { heats_from: 7h }.readings()
   expect judged(readings).missed_comfort() and judged(readings).indoor_at_opening == 17.0

@@ -671,6 +671,88 @@ test "whatever fails, controllers that ask while the hours change never overload
   })
 }
 
+// ## Moving a zone
+
+// Two shops on these supplies, whose controllers are both told at 19:00 to start at 05:00.
+fn add_settled_shops(manager: TestClient, site: Str, supplies: [Text?; 2]) -> List<TestZone> {
+  shops = supplies.map(supply => add_shop(manager, site, ZoneForm { supply }))
+  wait(10h)
+  for (_, controller) in shops {
+    given = collect(controller)
+    expect given.text_at("local_start") == "05:00" and given.json_at("final") == "true"
+  }
+
+  shops.map(((zone, _)) => zone)
+}
+
+fn put_on(manager: TestClient, zone: TestZone, supply: Text?) -> Reply {
+  manager.put(zone.path, json.encode(ZoneForm { supply }))
+}
+
+test "a zone can't be put on a supply that its final start would overload, until that's over" {
+  with_server(() => {
+    ann = sign_up("ann")
+    site = add_site(ann)
+    supply = add_supply(ann, site, 12_000)
+    b = add_settled_shops(ann, site, [supply, none])[1]
+    renamed = json.encode(ZoneForm { name: "Loft", supply })
+    refused = ann.put(b.path, renamed)
+    expect refused.status() == 409 and refused.text_at("error") == "over_limit"
+    expect refused.text_at("message").contains("2027-03-02")
+    kept = ann.get("{site}/zones")
+    expect kept.text_at("zones.1.name") == "Shop" and not kept.json_at("zones.1").contains(supply)
+
+    wait(12h + 59m)
+    expect ann.put(b.path, renamed).status() == 409
+    wait(each(1m, 2h + 1m))
+    expect ann.put(b.path, renamed).status() == 200
+    today = ann.get("{site}/plan?day=today")
+    for quarter in 40..72 {
+      expect today.int_at("supplies.0.demand_watts.{quarter}") == 4000
+    }
+
+    expect today.int_at("supplies.0.peak_watts") <= today.int_at("supplies.0.limit_watts")
+    tomorrow = ann.get("{site}/plan")
+    expect [0, 1].map(i => tomorrow.text_at("starts.{i}.local_start")).sorted()
+      == ["02:00", "05:00"]
+  })
+}
+
+test "a zone that just fits is counted once on its new supply, and holds back a lower limit" {
+  with_server(() => {
+    ann = sign_up("ann")
+    site = add_site(ann)
+    supply = add_supply(ann, site, 20_000)
+    shops = add_settled_shops(ann, site, [supply, none])
+    expect put_on(ann, shops[1], supply).status() == 200
+    plan = ann.get("{site}/plan")
+    expect [0, 1].all(i => plan.text_at("starts.{i}.local_start") == "05:00")
+    expect plan.int_at("supplies.0.peak_watts") == 20_000
+
+    expect put_on(ann, shops[0], none).status() == 200
+    expect put_on(ann, shops[0], supply).status() == 200
+    expect ann.get("{site}/plan").int_at("supplies.0.peak_watts") == 20_000
+
+    lowered = ann.put("{site}/supplies/{supply}", supply_form(ann, 12_000))
+    expect lowered.text_at("applies_from") == "2027-03-03"
+    expect ann.get("{site}/plan").int_at("supplies.0.limit_watts") == 20_000
+    expect put_on(ann, shops[1], supply).status() == 200  // It's there already.
+  })
+}
+
+test "a new supply counts the zones that are put on it" {
+  with_server(() => {
+    ann = sign_up("ann")
+    site = add_site(ann)
+    shops = add_settled_shops(ann, site, [none, none])
+    supply = add_supply(ann, site, 12_000)
+    expect put_on(ann, shops[0], supply).status() == 200
+    expect ann.get("{site}/plan").int_at("supplies.0.peak_watts") == 10_000
+    refused = put_on(ann, shops[1], supply)
+    expect refused.status() == 409 and refused.text_at("error") == "over_limit"
+  })
+}
+
 // ## Alerts
 
 test "a zone that's doing well has no alerts, until its controller goes quiet" {

@@ -631,17 +631,22 @@ test "a lower limit says when it applies, if final starts need the old one" {
   })
 }
 
+data Told is json.Json {
+  start_at: Moment,
+  full_power_until: Moment,
+  hold_until: Moment,
+  heater_watts: Int,
+  holding_watts: Int,
+}
+
+fn Told.drawn_at(self, moment: Moment) -> Int {
+  if moment < @start_at or moment >= @hold_until { return 0 }
+  if moment < @full_power_until { @heater_watts } else { @holding_watts }
+}
+
 // What the controllers would draw together at this moment, going only by what they were told.
 fn drawn_at(moment: Moment, told: [Reply]) -> Int {
-  now = time.format(moment)
-  told.sum(reply => {
-    if now < reply.text_at("heating.start_at") or now >= reply.text_at("heating.hold_until") {
-      return 0
-    }
-
-    is_warming = now < reply.text_at("heating.full_power_until")
-    reply.int_at(if is_warming { "heating.heater_watts" } else { "heating.holding_watts" })
-  })
+  told.sum(reply => json.decode<Told>(reply.json_at("heating")).drawn_at(moment))
 }
 
 test "whatever fails, controllers that ask while the hours change never overload their supply" {
@@ -750,6 +755,176 @@ test "a new supply counts the zones that are put on it" {
     expect ann.get("{site}/plan").int_at("supplies.0.peak_watts") == 10_000
     refused = put_on(ann, shops[1], supply)
     expect refused.status() == 409 and refused.text_at("error") == "over_limit"
+  })
+}
+
+data ShownStart is json.Json { zone: Text, final: Bool, heating: Told? }
+
+data ShownLoad is json.Json {
+  supply: Text,
+  limit_watts: Int,
+  peak_watts: Int,
+  demand_watts: List<Int>,
+}
+
+data ShownPlan is json.Json {
+  begins_at: Moment,
+  starts: List<ShownStart>,
+  supplies: List<ShownLoad>,
+}
+
+data ShownSupply is json.Json { applies_from: time.Date? }
+
+type ShopNumber = Int where 0 <= it <= 2
+type SupplyNumber = Int where 0 <= it <= 1
+
+table Rating | watts: Int {
+  for_one    | 10_000
+  in_turns   | 12_000
+  for_two    | 20_000
+  for_all    | 30_000
+}
+
+table Pause | length: Duration {
+  minutes   | 10m
+  hours     | 3h
+  overnight | 13h
+}
+
+// A final start, and the supply that its zone was on when it was made.
+data Held { shop: ShopNumber, told: Told, booked_on: SupplyNumber? }
+
+// A site with three shops and two supplies, and what a manager could write down about it.
+type Ledger {
+  manager: TestClient,
+  site: Text,
+  supplies: List<Text>,
+  limits: List<Int>,
+  shops: List<(TestZone, TestClient)>,
+  wiring: List<SupplyNumber?>,
+  held: List<Held> = [],
+  now: Moment = midnight(0) + 9h,
+}
+
+// The final starts of the zones that are on the supply, or were booked on it.
+fn Ledger.counted_at(self, supply: SupplyNumber, moment: Moment) -> Int {
+  @held
+    .filter(start => @wiring[start.shop] == some(supply) or start.booked_on == some(supply))
+    .sum(start => start.told.drawn_at(moment))
+}
+
+// When each quarter hour of this day begins, if it isn't over.
+fn Ledger.quarters_left(self, day_begins: Moment) -> List<Moment> {
+  List.filled_by(96, i => day_begins + 15m * i).filter(begins => begins + 15m > @now)
+}
+
+fn Ledger.move(edit self, shop: ShopNumber, to: SupplyNumber?) {
+  reply = put_on(@manager, @shops[shop].0, to.map(supply => @supplies[supply]))
+  from = replace(edit @wiring[shop], to)
+  today = time.date(@now).start_of_day()
+  if to != from and to is some(supply) {
+    for moment in @quarters_left(today) + @quarters_left(today + 24h) {
+      heats = @held.any(start => start.shop == shop and start.told.drawn_at(moment) > 0)
+      if heats and @counted_at(supply, moment) > @limits[supply] {
+        expect reply.status() == 409 and reply.text_at("message").contains("{time.date(moment)}")
+        @wiring[shop] = from
+        return
+      }
+    }
+  }
+
+  expect reply.status() == 200
+}
+
+// Takes note of new final starts, and expects the plan to show all that will be drawn.
+fn Ledger.check_plan(edit self, day: Str) {
+  plan = json.decode<ShownPlan>(@manager.get("{@site}/plan?day={day}").body)
+  var drafts = List<(SupplyNumber?, Told)>()
+  for shop, start in plan.starts {
+    known = @held.find_where(it => {
+      it.shop == shop and time.date(it.told.start_at) == time.date(plan.begins_at)
+    })
+
+    if known is some(i) {
+      expect start.final and start.heating == some(@held[i].told)
+    } else if start.heating is some(told) {
+      if start.final {
+        @held.push(Held { shop, told, booked_on: @wiring[shop] })
+      } else {
+        drafts.push((@wiring[shop], told))
+      }
+    }
+  }
+
+  listed = json.decode<List<ShownSupply>>(@manager.get("{@site}/supplies").json_at("supplies"))
+  for supply, id in @supplies {
+    load = plan.supplies.first_where(it => it.supply == id)
+    if load is some(shown) {
+      expect shown.demand_watts.max() == some(shown.peak_watts)
+      expect shown.peak_watts <= shown.limit_watts
+    }
+
+    is_warned = listed[supply].applies_from is some(date) and date > time.date(plan.begins_at)
+    for moment in @quarters_left(plan.begins_at) {
+      drafted = drafts.filter(((on, _)) => on == some(supply)).sum(((_, it)) => it.drawn_at(moment))
+      watts = @counted_at(supply, moment) + drafted
+      quarter = (moment - plan.begins_at).seconds() / 900
+      expect (load.map(shown => shown.demand_watts[quarter]) else 0) == watts
+      expect watts <= @limits[supply] or is_warned
+    }
+  }
+}
+
+type Step =
+  | move(ShopNumber, SupplyNumber?)
+  | ask(ShopNumber, is_for_today: Bool)
+  | set_limit(SupplyNumber, Rating)
+  | set_hours(ShopNumber, is_open: Bool)
+  | pause(Pause)
+
+type Steps = List<Step> where it.size <= 12
+
+fn Ledger.take_step(edit self, step: Step) {
+  match step {
+    :move(shop, to) => @move(shop, to)
+    :ask(shop, is_for_today) => expect collect(
+      @shops[shop].1,
+      if is_for_today { "today" } else { "tomorrow" },
+    ).status() == 200
+    :set_limit(supply, rating) => {
+      form = supply_form(@manager, rating.watts)
+      expect @manager.put("{@site}/supplies/{@supplies[supply]}", form).status() == 200
+      @limits[supply] = rating.watts
+    }
+    :set_hours(shop, is_open) => {
+      hours = if is_open { weekdays("12:00", "23:00") } else { "\{}" }
+      expect @manager.put("{@shops[shop].0.path}/hours", hours).status() == 200
+    }
+    :pause(pause) => {
+      wait(pause.length)
+      @now += pause.length
+    }
+  }
+
+  for day in ["today", "tomorrow"] { @check_plan(day) }
+}
+
+test "however zones are moved, only an overload is refused, and the plan shows all that's drawn" (
+  ratings: [Rating; 2],
+  wiring: [SupplyNumber?; 3],
+  steps: Steps,
+) {
+  set_time_limit(120s)
+  with_server(() => {
+    manager = sign_up("ann")
+    site = add_site(manager)
+    limits = ratings.map(rating => rating.watts)
+    supplies = limits.map(limit => add_supply(manager, site, limit))
+    shops = wiring.map(on => add_shop(manager, site, ZoneForm { supply: on.map(i => supplies[i]) }))
+    var ledger = Ledger { manager, site, supplies, limits, shops, wiring: wiring.list() }
+    ledger.take_step(:pause(:overnight))
+    for shop in 0..2 { ledger.take_step(:ask(shop, false)) }
+    for step in steps { ledger.take_step(step) }
   })
 }
 

@@ -2,7 +2,11 @@
 
 ## Open questions about the spec
 
-None.
+- **Does a deleted zone still draw its final start?** Deleting one is treated like taking it off its
+  supply. Its start still counts on the supply that it was booked on, but not on one that it was
+  moved to afterward, though its controller may go on heating there that day.
+- **Should the alert for a slower zone tell Mondays apart too?** It doesn't, so in a building with
+  heavy walls a usual Monday can be one of its three slow mornings.
 
 ## Rules that must always hold
 
@@ -16,6 +20,8 @@ None.
 8. If my zone's usable mornings of one kind, after a day off or after an open day, have all gone
    alike, then in the same weather it's given at least the time that they took, or I'm told it's
    late.
+9. No change of a zone's supply makes the starts that controllers hold exceed a supply's limit, and
+   the plan never shows less than they were told to draw from now on.
 
 ## Other rules
 
@@ -51,6 +57,10 @@ None.
   Lateness is still reported against the new hours.
 - Final starts stand when a limit is lowered, and it applies from the first day that they allow.
   Until then the supply shows `applies_from`, and no more zones are booked on a day that exceeds it.
+- On such a day, the plan shows the limit that the starts were accepted under, or what they need if
+  that's more. A zone that's put on the supply is judged against the lowered limit.
+- A final start keeps counting on the supply that it was booked on, even once its zone is taken off.
+  On a supply that the zone is put on later, it counts only in quarter hours that aren't over.
 - When a supply is short, schedules are ranked by zones left unheated, then total lateness, then
   default starts moved, then energy spent holding.
 

@@ -758,6 +758,44 @@ test "a new supply counts the zones that are put on it" {
   })
 }
 
+test "after a limit is lowered, the plan shows the one that moved zones were let in under" {
+  with_server(() => {
+    ann = sign_up("ann")
+    site = add_site(ann)
+    shops = add_settled_shops(ann, site, [none, none])
+    supply = add_supply(ann, site, 30_000)
+    for shop in shops { expect put_on(ann, shop, supply).status() == 200 }
+    lowered = ann.put("{site}/supplies/{supply}", supply_form(ann, 12_000))
+    expect lowered.text_at("applies_from") == "2027-03-03"
+    plan = ann.get("{site}/plan")
+    expect plan.int_at("supplies.0.peak_watts") == 20_000
+    expect plan.int_at("supplies.0.limit_watts") == 30_000
+  })
+}
+
+test "whatever fails, moves and a start that race for a supply's room never overload it" {
+  with_server(() => {
+    ann = sign_up("ann")
+    site = add_site(ann)
+    moved = add_settled_shops(ann, site, [none, none])
+    supply = add_supply(ann, site, 12_000)
+    (resident, controller) = add_shop(ann, site, ZoneForm { supply })
+    replies = simulate(() => tasks.map_index(3, i => {
+      if i == 2 { collect(controller) } else { put_on(ann, moved[i], supply) }
+    }))
+
+    expect replies[..2].count(reply => reply.end is :status(200)) <= 1
+    expect collect(controller).json_at("final") == "true"
+    zones = ann.get("{site}/zones")
+    var told = List<Reply>()
+    for i, zone in moved + [resident] {
+      if zones.json_at("zones.{i}").contains(supply) { told.push(ann.get("{zone.path}/start")) }
+    }
+
+    for quarter in 0..96 { expect drawn_at(midnight(1) + 15m * quarter, told) <= 12_000 }
+  })
+}
+
 data ShownStart is json.Json { zone: Text, final: Bool, heating: Told? }
 
 data ShownLoad is json.Json {

@@ -1,11 +1,12 @@
 // Works out a day's plans from what a site has stored.
+import error
 import json { Json }
 import time { Date }
 import ./access { Pass }
 import ./calendar { Day, Opening }
 import ./model { Outlook }
 import ./mornings { Goal }
-import ./plans { Booking, Heating, Plan, Wish }
+import ./plans { Booking, Heating, Load, Plan, Wish }
 import ./schedule { Run }
 import ./state { no_supply, State, Zone }
 import ./units
@@ -25,25 +26,41 @@ fn limit_of(state: State, pass: Pass, supply: Str) -> Size {
   pass.supply(state, supply).limit
 }
 
-// Returns the supply's plan for the day: the starts that are final, and the best for its other
+// Returns the load of each supply that has final starts on this day. A start counts on the supply
+// that it was booked on, and on the one that its zone is on now.
+fn final_loads(state: State, pass: Pass, day: Day, now: Moment) -> Map<Text, Load> {
+  saved = pass.saved_plans(state, day.date)
+  var loads = Map<Text, Load>(), moved = Map<Text, List<Run>>()
+  for supply, plan in saved {
+    if not plan.bookings.is_empty() { loads[supply] = Load(plan, [], now) }
+  }
+
+  for (id, zone) in pass.zones(state) {
+    (booked_on, booking) = booking_in(loads, id) else continue
+    if booked_on != supply_of(zone) { moved.get_or_insert(supply_of(zone), []).push(booking.run) }
+  }
+
+  for supply, runs in moved {
+    loads[supply] = Load(saved.get(supply) else Plan(day, limit_of(state, pass, supply)), runs, now)
+  }
+
+  loads
+}
+
+// Returns the supply's load for the day: the starts that are final, and the best for its other
 // zones.
 fn draft(
   state: State,
   pass: Pass,
-  saved: Map<Text, Plan>,
+  finals: Map<Text, Load>,
   day: Day,
   supply: Str,
   now: Moment,
-) -> Plan {
+) -> Load {
   clocks = pass.site(state).clocks()
-  var wishes = List<Wish>(), moved_here = List<Run>()
+  var wishes = List<Wish>()
   for (id, zone) in pass.zones(state) {
-    if supply_of(zone) != supply { continue }
-    if booking_in(saved, id) is some((booked_on, booking)) {
-      if booked_on != supply { moved_here.push(booking.run) }
-      continue
-    }
-
+    if supply_of(zone) != supply or booking_in(finals, id) is not none { continue }
     opening = pass.hours(state, id).opening(clocks, day) else continue
     goal = Goal {
       opens: opening.opens,
@@ -59,9 +76,9 @@ fn draft(
   }
 
   limit = limit_of(state, pass, supply)
-  var plan = saved.get(supply) else Plan(day, limit)
-  plan.extend(limit, wishes, moved_here, now)
-  plan
+  var load = finals.get(supply) else Load(Plan(day, limit), [], now)
+  load.extend(limit, wishes, now)
+  load
 }
 
 pub type Status = planned | closed | no_room
@@ -79,8 +96,8 @@ pub data Start is Json {
   heating: Heating?,
 }
 
-// The plans that some zones are in, by supply, and those zones' starts.
-pub data DayPlans { by_supply: Map<Text, Plan>, starts: List<Start> }
+// The loads that some zones are part of, by supply, and those zones' starts.
+pub data DayPlans { by_supply: Map<Text, Load>, starts: List<Start> }
 
 pub fn plans_for(
   state: State,
@@ -90,19 +107,19 @@ pub fn plans_for(
   now: Moment,
 ) -> DayPlans {
   clocks = pass.site(state).clocks()
-  saved = pass.saved_plans(state, day.date)
-  var by_supply = copy saved, drafted = Set<Text>(), starts = List<Start>()
+  finals = final_loads(state, pass, day, now)
+  var by_supply = copy finals, drafted = Set<Text>(), starts = List<Start>()
   for (id, zone) in zones {
     opening = pass.hours(state, id).opening(clocks, day)
     supply = supply_of(zone)
     if opening is not none and not drafted.has(supply) {
       drafted.add(supply)
-      by_supply[supply] = draft(state, pass, saved, day, supply, now)
+      by_supply[supply] = draft(state, pass, finals, day, supply, now)
     }
 
     booking = booking_in(by_supply, id)?.1
     var start = start_for(id, zone, day, opening, booking)
-    start.final = booking_in(saved, id) is not none
+    start.final = booking_in(finals, id) is not none
     start.local_start = start.heating.map(heating => clocks.format("%H:%M", heating.start_at))
     starts.push(start)
   }
@@ -124,9 +141,9 @@ pub fn is_time_to_settle(state: State, pass: Pass, day: Day, now: Moment) -> Boo
 // times, and would overload it if each acted on a different draft.
 pub fn settle(edit state: State, pass: Pass, day: Day, zone: Str, now: Moment) {
   (site, supply) = (pass.site_id(), supply_of(pass.zone(state, zone)))
-  saved = pass.saved_plans(state, day.date)
-  plan = draft(state, pass, saved, day, supply, now)
-  if plan.bookings.size > (saved.get(supply)?.bookings.size else 0) {
+  finals = final_loads(state, pass, day, now)
+  plan = draft(state, pass, finals, day, supply, now).plan
+  if plan.bookings.size > (finals.get(supply)?.plan.bookings.size else 0) {
     state.plans.put((site, day.date, supply), pass.seal(plan))
   }
 
@@ -134,24 +151,50 @@ pub fn settle(edit state: State, pass: Pass, day: Day, zone: Str, now: Moment) {
   for key in state.plans.all().under(site).before((site, today)).keys() { state.plans.remove(key) }
 }
 
-// Returns none if the supply's limit is in force already. It isn't while controllers hold final
-// starts that were made under a higher one and need it.
-pub fn limit_applies_from(state: State, pass: Pass, supply: Str, now: Moment) -> Date? {
-  for which in [Which.tomorrow, Which.today] {
-    date = day_of(state, pass, which, now).date
-    stored = state.plans.get((pass.site_id(), date, supply)) else continue
-    if not pass.open(stored).is_within(limit_of(state, pass, supply)) {
-      return calendar.shifted(date, 1)
+// Call this in the change that puts a zone on a supply. It fails if there's no room there for the
+// zone's final starts.
+pub fn admit(edit state: State, pass: Pass, zone: Str, supply: Str, now: Moment) {
+  limit = limit_of(state, pass, supply)
+  for which in Which.all {
+    day = day_of(state, pass, which, now)
+    finals = final_loads(state, pass, day, now)
+    (_, booking) = booking_in(finals, zone) else continue
+    var load = copy finals.get(supply) else panic("a final start counts on its zone's supply")
+    if load.is_over_during(booking.run, limit, now) {
+      // A Sentence takes no Date, though this one is the server's own.
+      reason =
+        error.any_text("the zone's final start on {day.date} would exceed the supply's limit")
+      fail error.conflict(reason, code: "over_limit")
+    }
+
+    // The plan records the limit that the start was let in under, in case it's lowered later.
+    if load.adopt(limit) {
+      state.plans.put((pass.site_id(), day.date, supply), pass.seal(load.plan))
+    }
+  }
+}
+
+// Returns the first date of each supply's limit that isn't in force yet. It isn't while controllers
+// hold final starts that were made under a higher one and need it.
+pub fn limits_apply_from(state: State, pass: Pass, now: Moment) -> Map<Text, Date> {
+  var dates = Map<Text, Date>()
+  for which in Which.all {
+    day = day_of(state, pass, which, now)
+    finals = final_loads(state, pass, day, now)
+    for (id, supply) in pass.supplies(state) {
+      if finals.get(id) is some(load) and not load.is_within(supply.limit) {
+        dates[id] = calendar.shifted(day.date, 1)
+      }
     }
   }
 
-  none
+  dates
 }
 
-// Returns the zone's booking, and the supply that it's on.
-fn booking_in(by_supply: Map<Text, Plan>, zone: Str) -> (Text, Booking)? {
-  for supply, plan in by_supply {
-    if plan.bookings.first_where(booking => booking.zone == zone) is some(found) {
+// Returns the zone's booking, and the supply that it was made on.
+fn booking_in(by_supply: Map<Text, Load>, zone: Str) -> (Text, Booking)? {
+  for supply, load in by_supply {
+    if load.plan.bookings.first_where(booking => booking.zone == zone) is some(found) {
       return (supply, found)
     }
   }

@@ -26,17 +26,60 @@ pub Plan is store.Row, Equal
 
 pub fn Plan.new(day: Day, limit: Size) -> Plan { Plan { day, limit, bookings: [] } }
 
-// The watts drawn in each quarter hour of the day.
-pub fn Plan.demand(self) -> List<Int> {
-  List.filled_by(quarters_until(@day, @day.ends), quarter => @demand_in(quarter))
-}
-
 fn Plan.demand_in(self, quarter: Int) -> Int { @bookings.sum(booking => booking.run.draw(quarter)) }
 
-pub fn Plan.is_within(self, limit: Size) -> Bool {
-  claim result == every quarter in 0..max_quarters {
-    @bookings.sum(booking => booking.run.draw(quarter)) <= limit
+// All that's counted on a supply for one day: its plan, and what's left of the final starts of
+// zones that were booked elsewhere before they were put on it. Those stay in their own plans.
+pub type Load { pub readonly plan: Plan, moved_here: List<Run> }
+  claim every quarter in 0..max_quarters { total_draw(@plan, @moved_here, quarter) <= @plan.limit }
+
+spec fn total_draw(plan: Plan, moved_here: [Run], quarter: Int) -> Int {
+  plan.bookings.sum(booking => booking.run.draw(quarter)) + moved_here.sum(run => run.draw(quarter))
+}
+
+// Final starts stand even if they need more than the plan's limit, as those of a move that was
+// never checked may. The limit is then what they need, as if it had been lowered since.
+pub fn Load.new(take plan: Plan, moved_here: [Run], now: Moment) -> Load {
+  claim result.plan.bookings == plan.bookings
+  claim result.plan.limit == plan.limit
+    or any quarter in 0..max_quarters { total_draw(plan, result.moved_here, quarter) > plan.limit }
+
+  left = moved_here.map(run => left_of(run, plan.day, now))
+  var limit = plan.limit
+  for quarter in 0..max_quarters {
+    invariant limit == plan.limit
+      or any earlier in 0..quarter { total_draw(plan, left, earlier) > plan.limit }
+
+    limit = max(limit, plan.demand_in(quarter) + left.sum(run => run.draw(quarter)))
   }
+
+  Load { plan: Plan { ..plan, limit }, moved_here: left }
+}
+
+// The part of a run that's in quarter hours that aren't over.
+fn left_of(run: Run, day: Day, now: Moment) -> Run {
+  claim every quarter in 0..max_quarters {
+    result.draw(quarter)
+      == if now - day.begins < 15m * (quarter + 1) { run.draw(quarter) } else { 0 }
+  }
+
+  Run { ..run, start: max(run.start, (now - day.begins).micros().floor_div(15m.micros())) }
+}
+
+// The watts drawn in each quarter hour of the day.
+pub fn Load.demand(self) -> List<Int> {
+  claim result.all(watts => watts <= @plan.limit)
+
+  List.filled_by(quarters_until(@plan.day, @plan.day.ends), quarter => @demand_in(quarter))
+}
+
+fn Load.demand_in(self, quarter: Int) -> Int {
+  @plan.demand_in(quarter) + @moved_here.sum(run => run.draw(quarter))
+}
+
+pub fn Load.is_within(self, limit: Size) -> Bool {
+  claim result
+    == every quarter in 0..max_quarters { total_draw(@plan, @moved_here, quarter) <= limit }
 
   for quarter in 0..max_quarters {
     if @demand_in(quarter) > limit { return false }
@@ -45,23 +88,43 @@ pub fn Plan.is_within(self, limit: Size) -> Bool {
   true
 }
 
-// Books as many of the wishes as there's room for under the supply's present `limit`, around the
-// bookings that it has. `moved_here` is the heating of zones that were booked on another supply
-// before they were put on this one.
-pub fn Plan.extend(edit self, limit: Size, wishes: [Wish], moved_here: [Run], now: Moment) {
-  claim @limit == limit or identical(self, old self)
-  claim @bookings.size >= (old @bookings).size
-    and @bookings[..(old @bookings).size] == old @bookings
-
-  if not @is_within(limit) { return }
-  @limit = limit
-  var room = List<Int>()
-  for quarter, demand in @demand() {
-    room.push(max(limit - demand - moved_here.sum(run => run.draw(quarter)), 0))
+// Whether the load is over `limit` in a quarter hour that `run` has yet to heat in.
+pub fn Load.is_over_during(self, run: Run, limit: Size, now: Moment) -> Bool {
+  claim result == any quarter in 0..max_quarters {
+    now - @plan.day.begins < 15m * (quarter + 1)
+      and run.draw(quarter) > 0
+      and total_draw(@plan, @moved_here, quarter) > limit
   }
 
-  jobs = wishes.map(wish => wish.job(@day))
-  for i, chosen in schedule.arrange(jobs, quarters_until(@day, now), room) {
+  left = left_of(run, @plan.day, now)
+  for quarter in 0..max_quarters {
+    if left.draw(quarter) > 0 and @demand_in(quarter) > limit { return true }
+  }
+
+  false
+}
+
+// Takes on the supply's present `limit`, and returns false if the final starts need more.
+pub fn Load.adopt(edit self, limit: Size) -> Bool {
+  claim if result { @plan.limit == limit } else { identical(self, old self) }
+  claim @plan.bookings == old @plan.bookings
+
+  if not @is_within(limit) { return false }
+  @plan.limit = limit
+  true
+}
+
+// Books as many of the wishes as there's room for under the supply's present `limit`, around the
+// starts that are counted already.
+pub fn Load.extend(edit self, limit: Size, wishes: [Wish], now: Moment) {
+  claim @plan.limit == limit or identical(self, old self)
+  claim @plan.bookings.size >= (old @plan.bookings).size
+    and @plan.bookings[..(old @plan.bookings).size] == old @plan.bookings
+
+  if not @adopt(limit) { return }
+  room = @demand().map(demand => limit - demand)
+  jobs = wishes.map(wish => wish.job(@plan.day))
+  for i, chosen in schedule.arrange(jobs, quarters_until(@plan.day, now), room) {
     start = chosen else continue
     Wish { zone, estimate, .. } = wishes[i]
     @book(Booking { zone, run: jobs[i].run(start), estimate, ideal: jobs[i].ideal })
@@ -69,16 +132,16 @@ pub fn Plan.extend(edit self, limit: Size, wishes: [Wish], moved_here: [Run], no
 }
 
 // The scheduler only proposes, and this is what holds it to the limit.
-fn Plan.book(edit self, booking: Booking) {
-  claim @bookings == old @bookings + [booking] and @limit == old @limit
+fn Load.book(edit self, booking: Booking) {
+  claim @plan.bookings == old @plan.bookings + [booking] and @plan.limit == old @plan.limit
 
   for quarter in 0..max_quarters {
-    if @demand_in(quarter) + booking.run.draw(quarter) > @limit {
+    if @demand_in(quarter) + booking.run.draw(quarter) > @plan.limit {
       panic("the scheduler went over a supply's limit")
     }
   }
 
-  @bookings.push(booking)
+  @plan.bookings.push(booking)
 }
 
 fn Wish.job(self, day: Day) -> Job {

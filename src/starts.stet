@@ -6,7 +6,7 @@ import server/verbs { Verbs }
 import ./access
 import ./controllers
 import ./planning { Start, Which }
-import ./plans { Plan }
+import ./plans { Load }
 import ./state { database, no_supply }
 
 pub fn add_routes(edit router: http.Router<Text>) {
@@ -66,11 +66,13 @@ data PlanView is Json {
   supplies: List<SupplyLoad>,
 }
 
-fn load_on(supply: Str, plan: Plan) -> SupplyLoad {
-  demand_watts = plan.demand()
+fn load_on(supply: Str, load: Load) -> SupplyLoad {
+  claim result.peak_watts <= result.limit_watts
+
+  demand_watts = load.demand()
   SupplyLoad {
     supply,
-    limit_watts: plan.limit,
+    limit_watts: load.plan.limit,
     peak_watts: demand_watts.max() else 0,
     demand_watts,
   }
@@ -82,8 +84,8 @@ fn show_plan(caller: SignedIn<Text>, request: Request, site: Str, wanted: Wanted
     pass = access.enter(state, caller.id, site, :manage)
     day = planning.day_of(state, pass, wanted.day, now)
     planned = planning.plans_for(state, pass, day, pass.zones(state), now)
-    supplies = planned.by_supply.filter_map((supply, plan) => {
-      if supply == no_supply { none } else { load_on(supply, plan) }
+    supplies = planned.by_supply.filter_map((supply, load) => {
+      if supply == no_supply { none } else { load_on(supply, load) }
     })
 
     PlanView { date: day.date, begins_at: day.begins, starts: planned.starts, supplies }

@@ -33,17 +33,13 @@ fn plan_of(limit: Size, zones: [Text]) -> Private<Plan> {
   }
 
   estimate = model.Estimate { minutes: 60, basis: :learned }
-  var plan = Plan(today, limit)
+  var load = plans.Load(Plan(today, limit), [], today.begins)
   for zone in zones {
-    plan.extend(
-      limit,
-      [plans.Wish { zone, opening, estimate, heater: 8000, holding: 1000 }],
-      [],
-      today.begins,
-    )
+    wish = plans.Wish { zone, opening, estimate, heater: 8000, holding: 1000 }
+    load.extend(limit, [wish], today.begins)
   }
 
-  Private("mill", plan)
+  Private("mill", load.plan)
 }
 
 // Returns whether the rules let `user_id` make this edit, in a site that Ann manages and where Tom

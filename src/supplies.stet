@@ -4,9 +4,9 @@ import json { Json }
 import time { Date }
 import server/http { Created, Reply, Request, Response, SignedIn }
 import server/verbs { Verbs }
-import ./access { Pass }
+import ./access
 import ./planning
-import ./state { database, Name, State, Supply }
+import ./state { database, Name, Supply }
 import ./units { Watts }
 
 const max_supplies_per_site = 200
@@ -24,9 +24,7 @@ data Supplies is Json { supplies: List<SupplyView> }
 
 fn SupplyForm.supply(self) -> Supply { Supply { name: @name, limit: @limit_watts } }
 
-fn view(state: State, pass: Pass, id: Str, now: Moment) -> SupplyView {
-  supply = pass.supply(state, id)
-  applies_from = planning.limit_applies_from(state, pass, id, now)
+fn view(id: Str, supply: Supply, applies_from: Date?) -> SupplyView {
   SupplyView { id, name: supply.name, limit_watts: supply.limit, applies_from }
 }
 
@@ -39,7 +37,7 @@ fn create(caller: SignedIn<Text>, request: Request, site: Str, form: SupplyForm)
 
     id = tx.new_id()
     state.supplies.insert((site, id), pass.seal(form.supply()))
-    Created(view(state, pass, id, tx.now)).respond()
+    Created(view(id, form.supply(), none)).respond()
   })
 }
 
@@ -47,7 +45,8 @@ fn list(caller: SignedIn<Text>, request: Request, site: Str) -> Supplies {
   now = Clock.now()
   database.read(request, state => {
     pass = access.enter(state, caller.id, site, :manage)
-    Supplies { supplies: pass.supplies(state).map(((id, _)) => view(state, pass, id, now)) }
+    dates = planning.limits_apply_from(state, pass, now)
+    Supplies { supplies: pass.supplies(state).map(((id, it)) => view(id, it, dates.get(id))) }
   })
 }
 
@@ -62,7 +61,8 @@ fn change(
     pass = access.enter(state, tx.user_id, site, :manage)
     _ = pass.supply(state, supply)
     state.supplies.put((site, supply), pass.seal(form.supply()))
-    http.json_of(200, view(state, pass, supply, tx.now))
+    dates = planning.limits_apply_from(state, pass, tx.now)
+    http.json_of(200, view(supply, form.supply(), dates.get(supply)))
   })
 }
 

@@ -7,6 +7,7 @@ import server/verbs { Verbs }
 import ./access { Pass }
 import ./calendar { Hours }
 import ./controllers
+import ./planning
 import ./state { database, DefaultMinutes, Name, State, Target, Zone }
 import ./units { Watts }
 
@@ -112,9 +113,13 @@ fn change(
 ) -> Response {
   database.write(request, caller, (state, tx) => {
     pass = access.enter(state, tx.user_id, site, :manage)
-    _ = pass.zone(state, zone)
+    before = pass.zone(state, zone)
     settings = form.zone(state, pass)
     state.zones.put((site, zone), pass.seal(settings))
+    if settings.supply != before.supply and settings.supply is some(supply) {
+      planning.admit(edit state, pass, zone, supply, tx.now)
+    }
+
     http.json_of(200, view(zone, settings))
   })
 }

@@ -77,7 +77,7 @@ fn main() {
 
   began = Clock.now()
   readings = month_of_readings(began)
-  var controllers = List<web.Client>()
+  var zones = List<Text>(), controllers = List<web.Client>()
   for number in 0..200 {
     zone = ann.post_json<Made>("/sites/{site}/zones", zone_form(number, supply)).id
     hours = web.Request { method: "PUT", body: :json(every_day()) }
@@ -90,6 +90,7 @@ fn main() {
       body: :json(readings),
     })
 
+    zones.push(zone)
     controllers.push(controller)
   }
 
@@ -109,15 +110,23 @@ fn main() {
 
   if not told.any(it => it.heating.brought_forward_minutes > 0) { panic("the supply wasn't tight") }
 
+  // A second supply of the same size has just the room for all of those starts.
+  spare = ann.post_json<Made>("/sites/{site}/supplies", new_supply).id
+  for number, zone in zones {
+    move = web.Request { method: "PUT", body: :json(zone_form(number, spare)) }
+    _ = ann.request("/sites/{site}/zones/{zone}", move)
+  }
+
   // The starts are really on the disk.
   _ = exec.stop(server, :kill, 0s)
   server = start()
   plan = ann.get_json<Plan>("/sites/{site}/plan")
-  if plan.supplies[0].peak_watts > limit { panic("the plan is over the limit") }
+  if plan.supplies.any(it => it.peak_watts > limit) { panic("the plan is over the limit") }
 
   // If midnight has passed meanwhile, "tomorrow" is another day.
-  if time.date(Clock.now()) == time.date(began) and plan.starts != told {
-    panic("a start was lost")
+  if time.date(Clock.now()) == time.date(began) {
+    if plan.starts != told { panic("a start was lost") }
+    if plan.supplies[1] != plan.supplies[0] { panic("a moved zone wasn't counted") }
   }
 
   _ = ann.request("/sites/{site}/alerts?days=31", web.Request {})

@@ -160,18 +160,20 @@ pub fn admit(edit state: State, pass: Pass, zone: Str, supply: Str, now: Moment)
     finals = final_loads(state, pass, day, now)
     (_, booking) = booking_in(finals, zone) else continue
     var load = copy finals.get(supply) else panic("a final start counts on its zone's supply")
-    if load.is_over_during(booking.run, limit, now) {
-      // A Sentence takes no Date, though this one is the server's own.
-      reason =
-        error.any_text("the zone's final start on {day.date} would exceed the supply's limit")
-      fail error.conflict(reason, code: "over_limit")
-    }
+    if load.is_over_during(booking.run, limit, now) { fail over_limit(day.date) }
 
     // The plan records the limit that the start was let in under, in case it's lowered later.
     if load.adopt(limit) {
       state.plans.put((pass.site_id(), day.date, supply), pass.seal(load.plan))
     }
   }
+}
+
+// A message may hold numbers but no Date or text, so this pads the month and the day by digit.
+fn over_limit(date: Date) -> error.Error {
+  Date { year, month, day } = date
+  on: error.Sentence = "{year}-{month / 10}{month % 10}-{day / 10}{day % 10}"
+  error.conflict("the zone's final start on {on} would overload the supply", code: "over_limit")
 }
 
 // Returns the first date of each supply's limit that isn't in force yet. It isn't while controllers

@@ -19,7 +19,7 @@
 7. Nobody outside my site sees or changes it. A tenant or a controller reaches only its own zones.
 8. If my zone's usable mornings of one kind, after a day off or after an open day, have all gone
    alike, then in the same weather it's given at least the time that they took, or I'm told it's
-   late.
+   late. A zone that gets its default, as by rule 3, is the exception.
 9. No change of a zone's supply makes the starts that controllers hold exceed a supply's limit, and
    the plan never shows less than they were told to draw from now on.
 

@@ -631,6 +631,26 @@ test "a lower limit says when it applies, if final starts need the old one" {
   })
 }
 
+test "the plan shows a supply's new limit, though no zone is left on it" {
+  with_server(() => {
+    ann = sign_up("ann")
+    site = add_site(ann)
+    supply = add_supply(ann, site, 30_000)
+    (shop, controller) = add_shop(ann, site, ZoneForm { supply })
+    wait(9h)
+    _ = collect(controller)
+    expect put_on(ann, shop, none).status() == 200
+    (path, limit) = ("{site}/supplies/{supply}", each(10_000, 12_000, 40_000))
+    expect not ann.put(path, supply_form(ann, limit)).contains("applies_from")
+    expect ann.get("{site}/plan").int_at("supplies.0.limit_watts") == limit
+
+    // The start is still shown once the supply has gone.
+    expect ann.delete(path).status() == 204
+    expect ann.get("{site}/plan").int_at("supplies.0.peak_watts") == 10_000
+    expect collect(controller).text_at("local_start") == "05:00"
+  })
+}
+
 data Told is json.Json {
   start_at: Moment,
   full_power_until: Moment,
@@ -900,6 +920,7 @@ fn Ledger.check_plan(edit self, day: Str) {
     if load is some(shown) {
       expect shown.demand_watts.max() == some(shown.peak_watts)
       expect shown.peak_watts <= shown.limit_watts
+      expect (shown.limit_watts == @limits[supply]) == (shown.peak_watts <= @limits[supply])
     }
 
     is_warned = listed[supply].applies_from is some(date) and date > time.date(plan.begins_at)

@@ -44,6 +44,11 @@ fn final_loads(state: State, pass: Pass, day: Day, now: Moment) -> Map<Text, Loa
     loads[supply] = Load(saved.get(supply) else Plan(day, limit_of(state, pass, supply)), runs, now)
   }
 
+  // A limit may have changed since its plan was saved. A deleted supply keeps the one that it had.
+  for (id, supply) in pass.supplies(state) {
+    if edit loads.get(id) is some(load) { _ = load.adopt(supply.limit) }
+  }
+
   loads
 }
 

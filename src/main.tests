@@ -833,7 +833,7 @@ data ShownPlan is json.Json {
 
 data ShownSupply is json.Json { applies_from: time.Date? }
 
-type ShopNumber = Int where 0 <= it <= 2
+type ShopNumber = Int where 0 <= it <= 3
 type SupplyNumber = Int where 0 <= it <= 1
 
 table Rating | watts: Int {
@@ -843,31 +843,42 @@ table Rating | watts: Int {
   for_all    | 30_000
 }
 
+table Heater | watts: Int | holding: Int {
+  usual      | 10_000     | 2000
+  small      | 4000       | 0
+  large      | 18_000     | 6000
+}
+
 table Pause | length: Duration {
   minutes   | 10m
   hours     | 3h
   overnight | 13h
 }
 
-// A final start, and the supply that its zone was on when it was made.
-data Held { shop: ShopNumber, told: Told, booked_on: SupplyNumber? }
+data Shop { zone: TestZone, controller: TestClient, supply: SupplyNumber?, heater: Heater = :usual }
 
-// A site with three shops and two supplies, and what a manager could write down about it.
+// A final start, and the supply that its zone was on when it was made.
+data Held { zone: Text, told: Told, booked_on: SupplyNumber? }
+
+// A site with two supplies and up to four shops, and what a manager could write down about it.
 type Ledger {
   manager: TestClient,
   site: Text,
   supplies: List<Text>,
   limits: List<Int>,
-  shops: List<(TestZone, TestClient)>,
-  wiring: List<SupplyNumber?>,
+  shops: List<Shop> = [],
   held: List<Held> = [],
   now: Moment = midnight(0) + 9h,
+}
+
+fn Ledger.is_on(self, zone: Str, supply: SupplyNumber) -> Bool {
+  @shops.any(shop => shop.zone.id == zone and shop.supply == some(supply))
 }
 
 // The final starts of the zones that are on the supply, or were booked on it.
 fn Ledger.counted_at(self, supply: SupplyNumber, moment: Moment) -> Int {
   @held
-    .filter(start => @wiring[start.shop] == some(supply) or start.booked_on == some(supply))
+    .filter(start => @is_on(start.zone, supply) or start.booked_on == some(supply))
     .sum(start => start.told.drawn_at(moment))
 }
 
@@ -876,16 +887,30 @@ fn Ledger.quarters_left(self, day_begins: Moment) -> List<Moment> {
   List.filled_by(96, i => day_begins + 15m * i).filter(begins => begins + 15m > @now)
 }
 
-fn Ledger.move(edit self, shop: ShopNumber, to: SupplyNumber?) {
-  reply = put_on(@manager, @shops[shop].0, to.map(supply => @supplies[supply]))
-  from = replace(edit @wiring[shop], to)
+fn Ledger.form(self, supply: SupplyNumber?, heater: Heater) -> ZoneForm {
+  ZoneForm {
+    supply: supply.map(number => @supplies[number]),
+    heater_watts: heater.watts,
+    holding_watts: heater.holding,
+  }
+}
+
+fn Ledger.add(edit self, supply: SupplyNumber?, heater: Heater) {
+  (zone, controller) = add_shop(@manager, @site, @form(supply, heater))
+  @shops.push(Shop { zone, controller, supply, heater })
+}
+
+fn Ledger.change(edit self, shop: Int, to: SupplyNumber?, heater: Heater) {
+  before = @shops[shop]
+  reply = @manager.put(before.zone.path, json.encode(@form(to, heater)))
+  @shops[shop] = Shop { ..before, supply: to, heater }
   today = time.date(@now).start_of_day()
-  if to != from and to is some(supply) {
+  if to != before.supply and to is some(supply) {
     for moment in @quarters_left(today) + @quarters_left(today + 24h) {
-      heats = @held.any(start => start.shop == shop and start.told.drawn_at(moment) > 0)
+      heats = @held.any(start => start.zone == before.zone.id and start.told.drawn_at(moment) > 0)
       if heats and @counted_at(supply, moment) > @limits[supply] {
         expect reply.status() == 409 and reply.text_at("message").contains("{time.date(moment)}")
-        @wiring[shop] = from
+        @shops[shop] = before
         return
       }
     }
@@ -894,70 +919,106 @@ fn Ledger.move(edit self, shop: ShopNumber, to: SupplyNumber?) {
   expect reply.status() == 200
 }
 
-// Takes note of new final starts, and expects the plan to show all that will be drawn.
-fn Ledger.check_plan(edit self, day: Str) {
-  plan = json.decode<ShownPlan>(@manager.get("{@site}/plan?day={day}").body)
+// The controller is told just what the plan then shows.
+fn Ledger.ask(self, shop: Int, day: Str) {
+  told = collect(@shops[shop].controller, day)
+  expect told.status() == 200
+  expect told.body == @manager.get("{@site}/plan?day={day}").json_at("starts.{shop}")
+}
+
+// Takes note of new final starts, and returns the drafts with their supplies.
+fn Ledger.note_starts(edit self, plan: ShownPlan) -> List<(SupplyNumber?, Told)> {
+  expect plan.starts.map(start => start.zone) == @shops.map(shop => shop.zone.id)
   var drafts = List<(SupplyNumber?, Told)>()
-  for shop, start in plan.starts {
+  for i, start in plan.starts {
     known = @held.find_where(it => {
-      it.shop == shop and time.date(it.told.start_at) == time.date(plan.begins_at)
+      it.zone == start.zone and time.date(it.told.start_at) == time.date(plan.begins_at)
     })
 
-    if known is some(i) {
-      expect start.final and start.heating == some(@held[i].told)
+    if known is some(at) {
+      expect start.final and start.heating == some(@held[at].told)
     } else if start.heating is some(told) {
+      Shop { supply, heater, .. } = @shops[i]
+      expect told.heater_watts == heater.watts and told.holding_watts == heater.holding
       if start.final {
-        @held.push(Held { shop, told, booked_on: @wiring[shop] })
+        @held.push(Held { zone: start.zone, told, booked_on: supply })
       } else {
-        drafts.push((@wiring[shop], told))
+        drafts.push((supply, told))
+      }
+    }
+  }
+
+  drafts
+}
+
+// Expects the plan to show all that will be drawn, and a limit to be put off only for an overload.
+fn Ledger.check_plans(edit self) {
+  var applies_from: [time.Date?; 2] = [none, none]
+  for day in ["today", "tomorrow"] {
+    plan = json.decode<ShownPlan>(@manager.get("{@site}/plan?day={day}").body)
+    drafts = @note_starts(plan)
+    for supply, id in @supplies {
+      load = plan.supplies.first_where(it => it.supply == id)
+      if load is some(shown) {
+        expect shown.demand_watts.max() == some(shown.peak_watts)
+        expect shown.peak_watts <= shown.limit_watts
+        if shown.peak_watts <= @limits[supply] {
+          expect shown.limit_watts == @limits[supply]
+        } else {
+          expect not drafts.any(((on, _)) => on == some(supply))
+          applies_from[supply] = time.date(plan.begins_at + 24h)
+        }
+      }
+
+      drafted = drafts.filter(((on, _)) => on == some(supply))
+      for moment in @quarters_left(plan.begins_at) {
+        watts = @counted_at(supply, moment) + drafted.sum(((_, it)) => it.drawn_at(moment))
+        quarter = (moment - plan.begins_at).seconds() / 900
+        expect (load.map(shown => shown.demand_watts[quarter]) else 0) == watts
       }
     }
   }
 
   listed = json.decode<List<ShownSupply>>(@manager.get("{@site}/supplies").json_at("supplies"))
-  for supply, id in @supplies {
-    load = plan.supplies.first_where(it => it.supply == id)
-    if load is some(shown) {
-      expect shown.demand_watts.max() == some(shown.peak_watts)
-      expect shown.peak_watts <= shown.limit_watts
-      expect (shown.limit_watts == @limits[supply]) == (shown.peak_watts <= @limits[supply])
-    }
-
-    is_warned = listed[supply].applies_from is some(date) and date > time.date(plan.begins_at)
-    for moment in @quarters_left(plan.begins_at) {
-      drafted = drafts.filter(((on, _)) => on == some(supply)).sum(((_, it)) => it.drawn_at(moment))
-      watts = @counted_at(supply, moment) + drafted
-      quarter = (moment - plan.begins_at).seconds() / 900
-      expect (load.map(shown => shown.demand_watts[quarter]) else 0) == watts
-      expect watts <= @limits[supply] or is_warned
-    }
-  }
+  expect listed.map(supply => supply.applies_from) == applies_from.list()
 }
 
 type Step =
+  | add(SupplyNumber?, Heater)
+  | delete(ShopNumber)
   | move(ShopNumber, SupplyNumber?)
+  | set_heater(ShopNumber, Heater)
+  | move_with_heater(ShopNumber, SupplyNumber?, Heater)
   | ask(ShopNumber, is_for_today: Bool)
   | set_limit(SupplyNumber, Rating)
   | set_hours(ShopNumber, is_open: Bool)
   | pause(Pause)
 
-type Steps = List<Step> where it.size <= 12
+type Steps = List<Step> where it.size <= 20
 
+// A step for a shop that the site doesn't have is left out.
 fn Ledger.take_step(edit self, step: Step) {
   match step {
-    :move(shop, to) => @move(shop, to)
-    :ask(shop, is_for_today) => expect collect(
-      @shops[shop].1,
-      if is_for_today { "today" } else { "tomorrow" },
-    ).status() == 200
+    :add(supply, heater) => if @shops.size < 4 { @add(supply, heater) }
+    :delete(shop) => {
+      expect @manager.delete((@shops.get(shop) else return).zone.path).status() == 204
+      _ = @shops.remove(shop)
+    }
+    :move(shop, to) => @change(shop, to, (@shops.get(shop) else return).heater)
+    :set_heater(shop, heater) => @change(shop, (@shops.get(shop) else return).supply, heater)
+    :move_with_heater(shop, to, heater) => if shop < @shops.size { @change(shop, to, heater) }
+    :ask(shop, is_for_today) => if shop < @shops.size {
+      @ask(shop, if is_for_today { "today" } else { "tomorrow" })
+    }
     :set_limit(supply, rating) => {
       form = supply_form(@manager, rating.watts)
       expect @manager.put("{@site}/supplies/{@supplies[supply]}", form).status() == 200
       @limits[supply] = rating.watts
     }
     :set_hours(shop, is_open) => {
+      zone = (@shops.get(shop) else return).zone
       hours = if is_open { weekdays("12:00", "23:00") } else { "\{}" }
-      expect @manager.put("{@shops[shop].0.path}/hours", hours).status() == 200
+      expect @manager.put("{zone.path}/hours", hours).status() == 200
     }
     :pause(pause) => {
       wait(pause.length)
@@ -965,10 +1026,10 @@ fn Ledger.take_step(edit self, step: Step) {
     }
   }
 
-  for day in ["today", "tomorrow"] { @check_plan(day) }
+  @check_plans()
 }
 
-test "however zones are moved, only an overload is refused, and the plan shows all that's drawn" (
+test "however zones come, go and move, only an overload is refused, and the plan shows all of it" (
   ratings: [Rating; 2],
   wiring: [SupplyNumber?; 3],
   steps: Steps,
@@ -979,8 +1040,8 @@ test "however zones are moved, only an overload is refused, and the plan shows a
     site = add_site(manager)
     limits = ratings.map(rating => rating.watts)
     supplies = limits.map(limit => add_supply(manager, site, limit))
-    shops = wiring.map(on => add_shop(manager, site, ZoneForm { supply: on.map(i => supplies[i]) }))
-    var ledger = Ledger { manager, site, supplies, limits, shops, wiring: wiring.list() }
+    var ledger = Ledger { manager, site, supplies, limits }
+    for supply in wiring { ledger.add(supply, :usual) }
     ledger.take_step(:pause(:overnight))
     for shop in 0..2 { ledger.take_step(:ask(shop, false)) }
     for step in steps { ledger.take_step(step) }

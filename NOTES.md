@@ -54,7 +54,8 @@
 - The first controller to ask after the cutoff makes final the starts of all zones on its supply.
   Zones that open or are added later are fitted around those.
 - New hours, settings, supplies and readings don't alter a final start or its predicted warm-up.
-  Lateness is still reported against the new hours.
+  Lateness is still reported against the new hours. If those begin after its heating has ended, the
+  zone is `late` too. Its start's `late_minutes` is then 0, and its alert has none.
 - Final starts stand when a limit is lowered, and it applies from the first day that they allow.
   Until then the supply shows `applies_from`, and no more zones are booked on a day that exceeds it.
 - On such a day, the plan shows the limit that the starts were accepted under, or what they need if

@@ -13,7 +13,7 @@ import ./units { Celsius }
 
 pub fn add_routes(edit router: http.Router<Text>) { router.read("GET /sites/:site/alerts", list) }
 
-// `late_minutes` is none if the zone has no start at all.
+// `late_minutes` is none if the zone has no start at all, or its heating ends before it opens.
 data Late { zone: Text, name: Text, date: Date, late_minutes: Int? }
 
 data Missed {
@@ -67,7 +67,12 @@ fn predicted_late(state: State, pass: Pass, now: Moment) -> List<Late> {
     day = planning.day_of(state, pass, which, now)
     for start in planning.plans_for(state, pass, day, pass.zones(state), now).starts {
       if start.late and start.opens_at is some(opens) and now < opens {
-        late_minutes = start.heating?.late_minutes
+        late_minutes = if start.heating is some(told) and told.late_minutes > 0 {
+          some(told.late_minutes)
+        } else {
+          none
+        }
+
         found.push(Late { zone: start.zone, name: start.name, date: day.date, late_minutes })
       }
     }

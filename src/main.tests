@@ -585,6 +585,23 @@ test "a controller that missed the evening starts as soon as it can, and is told
   })
 }
 
+test "a zone is late if its new hours begin after its final heating has ended" {
+  with_server(() => {
+    ann = sign_up("ann")
+    site = add_site(ann)
+    (shop, controller) = add_shop(ann, site)
+    wait(9h)
+    expect collect(controller).text_at("heating.hold_until") == "2027-03-02T18:00:00.000Z"
+    _ = ann.put("{shop.path}/hours", weekdays("18:00", "23:00"))
+    expect collect(controller).json_at("late") == "false"
+
+    _ = ann.put("{shop.path}/hours", weekdays("21:00", "23:00"))
+    expect collect(controller).json_at("late") == "true"
+    alert = ann.get("{site}/alerts").json_at("predicted_late.1")  // The first is for tonight.
+    expect alert.contains("2027-03-02") and not alert.contains("late_minutes")
+  })
+}
+
 test "a zone that's moved keeps its final start, and its new supply leaves room for it" {
   with_server(() => {
     ann = sign_up("ann")

@@ -210,11 +210,13 @@ fn booking_in(by_supply: Map<Text, Load>, zone: Str) -> (Text, Booking)? {
 }
 
 fn start_for(id: Str, zone: Zone, day: Day, opening: Opening?, booking: Booking?) -> Start {
-  // A zone that opens is called late unless it has a start that leaves its whole warm-up time.
+  // A zone that opens is called late unless it has a start that leaves its whole warm-up time, and
+  // is kept warm from then until it opens.
   claim result.late
     == (opening is some(open)
       and not (booking is some(booked)
-        and day.begins + 15m * booked.run.start + 1m * booked.estimate.minutes <= open.opens))
+        and day.begins + 15m * booked.run.start + 1m * booked.estimate.minutes <= open.opens
+        and open.opens <= day.begins + 15m * booked.run.ends))
 
   heating = booking.map(booked => booked.heating(day, opening))
   Start {
@@ -229,7 +231,7 @@ fn start_for(id: Str, zone: Zone, day: Day, opening: Opening?, booking: Booking?
       :no_room
     },
     final: false,
-    late: if heating is some(booked) { booked.late_minutes > 0 } else { opening is not none },
+    late: opening is some(open) and not (heating is some(told) and told.is_warm_at(open.opens)),
     opens_at: opening?.opens,
     local_start: none,
     heating,

@@ -200,3 +200,6 @@ pub fn Booking.heating(self, day: Day, opening: Opening?) -> Heating {
     brought_forward_minutes: 15 * max(@ideal - @run.start, 0),
   }
 }
+
+// New hours may begin after a final start's heating has ended, and the zone has cooled again.
+pub fn Heating.is_warm_at(self, moment: Moment) -> Bool { @warm_at <= moment <= @hold_until }

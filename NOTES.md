@@ -52,7 +52,8 @@
 - A supply's limit wins over a default start. A zone with too little history gets its default start
   if the supply has room then, and is otherwise moved like any other zone.
 - The first controller to ask after the cutoff makes final the starts of all zones on its supply.
-  Zones that open or are added later are fitted around those.
+  Zones that open or are added later are fitted around those. A zone on no supply is made final only
+  by its own controller.
 - New hours, settings, supplies and readings don't alter a final start or its predicted warm-up.
   Lateness is still reported against the new hours. If those begin after its heating has ended, the
   zone is `late` too. Its start's `late_minutes` is then 0, and its alert has none.

@@ -8,6 +8,7 @@ import server/request_search
 import server/scenarios {
   Reply, TestClient, anonymous, as_user, kill, move_clock, power_loss, start, wait,
 }
+import server/two_worlds
 import ./mornings { Reading }
 import ./samples { Sample }
 
@@ -617,6 +618,21 @@ test "a zone that's moved keeps its final start, and its new supply leaves room 
   })
 }
 
+test "a controller makes final the starts on its own supply, and no others" {
+  with_server(() => {
+    ann = sign_up("ann")
+    site = add_site(ann)
+    supply = add_supply(ann, site, 20_000)
+    supplies: [Text?; 4] = [supply, supply, none, none]
+    shops = supplies.map(on => add_shop(ann, site, ZoneForm { supply: on }))
+    wait(9h)
+    for i in [0, 2] { _ = collect(shops[i].1) }
+    plan = ann.get("{site}/plan")
+    expect [0, 1, 2, 3].map(i => plan.json_at("starts.{i}.final"))
+      == ["true", "true", "true", "false"]
+  })
+}
+
 test "a manager chooses when starts become final" {
   with_server(() => {
     ann = sign_up("ann")
@@ -1141,6 +1157,88 @@ test "predicted lateness is an alert until the zone opens" {
     expect ann.get("{site}/alerts").int_at("predicted_late.size") == 4
     wait(1h)
     expect ann.get("{site}/alerts").int_at("predicted_late.size") == 2
+  })
+}
+
+// ## What a tenant can tell of other zones
+
+// Tom rents a shop in Ann's site. The loft is someone else's.
+data Neighbors {
+  ann: TestClient,
+  site: Text,
+  tom: TestClient,
+  controller: TestClient,
+  loft: TestZone,
+  loft_controller: TestClient,
+}
+
+fn add_neighbors(
+  ann: TestClient,
+  site: Str,
+  shop_form: ZoneForm,
+  loft_form: ZoneForm,
+) -> Neighbors {
+  tom = sign_up("tom")
+  (shop, controller) = add_shop(ann, site, shop_form)
+  (loft, loft_controller) = add_shop(ann, site, loft_form)
+  _ = let_to(ann, site, tom, shop)
+  Neighbors { ann, site, tom, controller, loft, loft_controller }
+}
+
+// Changes all that can be changed about the loft, and makes its start final.
+fn Neighbors.upset_loft(self, supply: Text?) -> Reply {
+  form = ZoneForm { name: "Attic", target_c: 22, heater_watts: 11_000, supply }
+  expect @ann.put(@loft.path, json.encode(form)).status() == 200
+  expect @ann.put("{@loft.path}/hours", weekdays("01:00")).status() == 200
+  expect report(@loft_controller, sample_on(0).readings()[32..33]).status() == 204
+  collect(@loft_controller)
+}
+
+test "a tenant and their controller learn nothing of a zone that shares no supply with theirs" {
+  set_time_limit(120s)
+  are_on_supplies = each(true, false)
+  two_worlds.run(with_server, worlds => {
+    ann = sign_up("ann")
+    site = add_site(ann)
+    supplies: List<Text?> =
+      List.filled_by(2, _ => if are_on_supplies { add_supply(ann, site, 12_000) } else { none })
+    it = add_neighbors(
+      ann,
+      site,
+      ZoneForm { supply: supplies[0] },
+      ZoneForm { supply: supplies[1] },
+    )
+    wait(9h)
+    _ = worlds.secretly(
+      owner: ann,
+      outsiders: [it.tom, it.controller],
+      () => it.upset_loft(supplies[1]),
+    )
+  })
+}
+
+// Both lofts draw 10 kW from 05:00 to 08:00, and then 3 kW until 18:00, so the shop goes first.
+test "of a zone on the same supply, they learn only the room that it leaves" {
+  set_time_limit(120s)
+  two_worlds.run(with_server, worlds => {
+    ann = sign_up("ann")
+    site = add_site(ann)
+    supply = add_supply(ann, site, 12_000)
+    loft = ZoneForm { supply, holding_watts: 3000 }
+    it = add_neighbors(ann, site, ZoneForm { supply }, loft)
+    _ = worlds.secretly_either(
+      owner: ann,
+      outsiders: [it.tom, it.controller],
+      () => ann.get(site),
+      () => {
+        form = ZoneForm { ..loft, name: "Attic", target_c: 22, default_warmup_minutes: 170 }
+        _ = ann.put(it.loft.path, json.encode(form))
+        _ = ann.put("{it.loft.path}/hours", weekdays("07:55", "17:50"))
+        report(it.loft_controller, [Reading { ..sample_on(0).readings()[9], is_overridden: true }])
+      },
+    )
+
+    expect collect(it.controller).int_at("heating.brought_forward_minutes") == 180
   })
 }
 

@@ -53,18 +53,20 @@ fn final_loads(state: State, pass: Pass, day: Day, now: Moment) -> Map<Text, Loa
 }
 
 // Returns the supply's load for the day: the starts that are final, and the best for its other
-// zones.
+// zones. Zones on no supply have nothing to do with each other, so just the `wanted` are planned.
 fn draft(
   state: State,
   pass: Pass,
   finals: Map<Text, Load>,
   day: Day,
   supply: Str,
+  wanted: [(Text, Zone)],
   now: Moment,
 ) -> Load {
   clocks = pass.site(state).clocks()
   var wishes = List<Wish>()
-  for (id, zone) in pass.zones(state) {
+  zones = if supply == no_supply { copy wanted } else { pass.zones(state) }
+  for (id, zone) in zones {
     if supply_of(zone) != supply or booking_in(finals, id) is not none { continue }
     opening = pass.hours(state, id).opening(clocks, day) else continue
     goal = Goal {
@@ -119,7 +121,7 @@ pub fn plans_for(
     supply = supply_of(zone)
     if opening is not none and not drafted.has(supply) {
       drafted.add(supply)
-      by_supply[supply] = draft(state, pass, finals, day, supply, now)
+      by_supply[supply] = draft(state, pass, finals, day, supply, zones, now)
     }
 
     booking = booking_in(by_supply, id)?.1
@@ -145,9 +147,10 @@ pub fn is_time_to_settle(state: State, pass: Pass, day: Day, now: Moment) -> Boo
 // Makes final the starts of all the zones on this zone's supply. Their controllers ask at different
 // times, and would overload it if each acted on a different draft.
 pub fn settle(edit state: State, pass: Pass, day: Day, zone: Str, now: Moment) {
-  (site, supply) = (pass.site_id(), supply_of(pass.zone(state, zone)))
+  settings = pass.zone(state, zone)
+  (site, supply) = (pass.site_id(), supply_of(settings))
   finals = final_loads(state, pass, day, now)
-  plan = draft(state, pass, finals, day, supply, now).plan
+  plan = draft(state, pass, finals, day, supply, [(zone, settings)], now).plan
   if plan.bookings.size > (finals.get(supply)?.plan.bookings.size else 0) {
     state.plans.put((site, day.date, supply), pass.seal(plan))
   }

@@ -44,7 +44,7 @@ pub SeatIndexes is store.Indexes<(Text, Text), Role> {
 // `limit` is what the heaters of its zones may draw together.
 pub data Supply { name: Name, limit: Watts }
 
-// Zones that share no supply are planned together under this id.
+// The starts of zones that are on no supply are saved together under this id.
 pub const no_supply = ""
 
 pub type Target = Celsius where 5 <= it <= 35

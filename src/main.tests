@@ -1167,6 +1167,7 @@ data Neighbors {
   ann: TestClient,
   site: Text,
   tom: TestClient,
+  shop: TestZone,
   controller: TestClient,
   loft: TestZone,
   loft_controller: TestClient,
@@ -1182,7 +1183,7 @@ fn add_neighbors(
   (shop, controller) = add_shop(ann, site, shop_form)
   (loft, loft_controller) = add_shop(ann, site, loft_form)
   _ = let_to(ann, site, tom, shop)
-  Neighbors { ann, site, tom, controller, loft, loft_controller }
+  Neighbors { ann, site, tom, shop, controller, loft, loft_controller }
 }
 
 // Changes all that can be changed about the loft, and makes its start final.
@@ -1214,6 +1215,8 @@ test "a tenant and their controller learn nothing of a zone that shares no suppl
       outsiders: [it.tom, it.controller],
       () => it.upset_loft(supplies[1]),
     )
+
+    worlds.also_get(["{it.shop.path}/start?day=today"])
   })
 }
 
@@ -1244,6 +1247,15 @@ test "of a zone on the same supply, they learn only the room that it leaves" {
 
 // ## Every route
 
+// A tenant has to be refused by every other route of their site, including any that's added later.
+const for_tenants: List<Text> = [
+  "/sites/:site",
+  "/sites/:site/zones",
+  "/sites/:site/zones/:zone/hours",
+  "/sites/:site/zones/:zone/mornings",
+  "/sites/:site/zones/:zone/start",
+]
+
 fn set_up_customer(name: Str) -> Customer {
   (owner, spare) = (sign_up(name), log_in(name))
   site = add_site(owner)
@@ -1262,6 +1274,11 @@ fn set_up_customer(name: Str) -> Customer {
   removal = owner.new_request("DELETE", let_to(owner, site, leaver, zone), "")
   Customer {
     people: [owner, tenant, controller],
+    refused: [
+      (tenant, "/sites/:site/* except {for_tenants.join(" ")}"),
+      (tenant, "POST PUT DELETE /sites/:site"),
+      (tenant, "POST PUT DELETE /sites/:site/zones"),
+    ],
     leavers: [(spare, spare.new_request("POST", "/logout", "")), (leaver, removal)],
   }
 }

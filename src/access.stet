@@ -10,31 +10,43 @@ import ./calendar { Hours }
 import ./logs { DayLog }
 import ./mornings { Morning, Reading, Warmup }
 import ./plans { Plan }
-import ./state { Site, State, Supply, Zone }
+import ./state { Role, Site, State, Supply, Zone }
 
-// The right to read one site's rows, for one request.
-pub check Pass { reader: Reader }
+// The right to read some of one site's rows, for one request. Each way to read says below what it
+// takes, and every route is proved to have that.
+pub check Pass { reader: Reader, role: Role }
+
+pub spec fn Pass.reaches_all(self) -> Bool { @role is :manager }
+
+pub spec fn Pass.reaches(self, zone: Str) -> Bool { lets_use(@role, zone) }
+
+spec fn lets_use(role: Role, zone: Str) -> Bool {
+  if role is :tenant(zones) { zones.any(rented => rented == zone) } else { true }
+}
 
 // What a route wants to do in a site.
 pub type Need = see_site | use_zone(Str) | remove_person(Str) | manage
 
-pub fn may(state: State, member: Str, site: Str, need: Need) -> Bool {
-  role = state.seats.get((site, member)) else return false
+fn may(role: Role, member: Str, need: Need) -> Bool {
+  match need {
+    :see_site => true
+    :use_zone(zone) => may_use(role, zone)
+    :remove_person(person) => role is :manager or person == member
+    :manage => role is :manager
+  }
+}
+
+fn may_use(role: Role, zone: Str) -> Bool {
   match role {
     :manager => true
-    :tenant(zones) => match need {
-      :see_site => true
-      :use_zone(zone) => zones.any(rented => rented == zone)
-      :remove_person(person) => person == member
-      :manage => false
-    }
+    :tenant(zones) => zones.any(rented => rented == zone)
   }
 }
 
 // A stranger gets 404, as if the site didn't exist.
 pub fn enter(state: State, member: Str, site: Str, need: Need) -> Pass {
   claim if succeeds {
-    result.reader.owner == site and state.seats.row((site, member)) is not none
+    result.site_id() == site and state.seats.row((site, member)) == some(result.role)
   }
 
   claim if succeeds and state.seats.row((site, member)) is some(:tenant(zones)) {
@@ -43,9 +55,9 @@ pub fn enter(state: State, member: Str, site: Str, need: Need) -> Pass {
       or (need is :use_zone(zone) and zones.any(rented => rented == zone))
   }
 
-  if not state.seats.has((site, member)) { fail error.not_found() }
-  if not may(state, member, site, need) { fail error.forbidden(code: "not_allowed") }
-  Pass { reader: private_rows.read_as(site) }
+  role = state.seats.get((site, member)) else fail error.not_found()
+  if not may(role, member, need) { fail error.forbidden(code: "not_allowed") }
+  Pass { reader: private_rows.read_as(site), role }
 }
 
 // What the library calls the owner of a zone's key. Ids are generated, and have no slash.
@@ -54,14 +66,27 @@ pub fn key_team(site: Str, zone: Str) -> Text { "{site}/{zone}" }
 // Returns a Pass for the controller's site, and the id of its zone. Both come from its key, so it
 // can't name another.
 pub fn enter_by_key(everyone: members.Members, caller: http.SignedIn<Text>) -> (Pass, Text) {
+  claim if succeeds {
+    api_keys.team_of(everyone, caller) is some(team)
+      and team.bytes == result.0.site_id().bytes + ['/'] + result.1.bytes
+      and result.0.role is :tenant(zones)
+      and zones == [result.1]
+  }
+
   team = api_keys.team_of(everyone, caller) else fail error.new(401, code: "key_revoked")
-  (site, zone) = team.cut('/')
-  (Pass { reader: private_rows.read_as(site) }, zone else panic("a key names its zone"))
+  (site, rest) = team.cut('/')
+  zone: Text = rest else panic("a key names its zone")
+  (Pass { reader: private_rows.read_as(site), role: :tenant([zone]) }, zone)
+}
+
+// One zone's start depends on the others on its supply. main.stet lists who may look at those.
+pub fn Pass.for_planning(self) -> Pass {
+  Pass { reader: private_rows.read_as(@site_id()), role: :manager }
 }
 
 pub fn Pass.site_id(self) -> Str { @reader.owner }
 
-pub fn Pass.open<T: Copy>(self, stored: Private<T>) -> T {
+fn Pass.open<T: Copy>(self, stored: Private<T>) -> T {
   stored.read(@reader) else panic("a row was looked up under another site's id")
 }
 
@@ -70,33 +95,61 @@ pub fn Pass.seal<T>(self, take row: T) -> Private<T> { Private(@site_id(), row) 
 pub fn Pass.site(self, state: State) -> Site { @open(error.found(state.sites.get(@site_id()))) }
 
 pub fn Pass.supply(self, state: State, id: Str) -> Supply {
+  proved require @reaches_all()
+
   @open(error.found(state.supplies.get((@site_id(), id))))
 }
 
 pub fn Pass.supplies(self, state: State) -> List<(Text, Supply)> {
+  proved require @reaches_all()
+
   state.supplies.all().under(@site_id()).to_list().map(((key, stored)) => (key.1, @open(stored)))
 }
 
 pub fn Pass.zone(self, state: State, id: Str) -> Zone {
+  proved require @reaches(id)
+
   @open(error.found(state.zones.get((@site_id(), id))))
 }
 
 pub fn Pass.zones(self, state: State) -> List<(Text, Zone)> {
+  proved require @reaches_all()
+
   state.zones.all().under(@site_id()).to_list().map(((key, stored)) => (key.1, @open(stored)))
+}
+
+pub fn Pass.own_zones(self, state: State) -> List<(Text, Zone)> {
+  claim every (id, _) in result { @reaches(id) }
+
+  rows = state.zones.all().under(@site_id()).to_list()
+  rows.filter(((key, _)) => may_use(@role, key.1)).map(((key, stored)) => (key.1, @open(stored)))
+}
+
+// Each member's id and role.
+pub fn Pass.people(self, state: State) -> List<(Text, Role)> {
+  proved require @reaches_all()
+
+  state.seats.all().under(@site_id()).to_list().map(((key, role)) => (key.1, role))
 }
 
 // A zone is always closed until someone enters its hours.
 pub fn Pass.hours(self, state: State, zone: Str) -> Hours {
+  proved require @reaches(zone)
+
   @open(state.hours.get((@site_id(), zone)) else return Hours {})
 }
 
 // Oldest first.
 pub fn Pass.mornings(self, state: State, zone: Str) -> List<(Date, Morning)> {
+  proved require @reaches(zone)
+
   state.mornings.all().under((@site_id(), zone)).map(row => (row.key().2, @open(row.value())))
 }
 
 // The warm-ups of the zone's last `count` usable mornings, oldest first.
 pub fn Pass.latest_warmups(self, state: State, zone: Str, count: Size) -> List<Warmup> {
+  proved require @reaches(zone)
+
   var found = List<Warmup>()
   for row in state.mornings.all().under((@site_id(), zone)).reversed() {
     if found.size == count { break }
@@ -108,6 +161,8 @@ pub fn Pass.latest_warmups(self, state: State, zone: Str, count: Size) -> List<W
 
 // Oldest first.
 pub fn Pass.readings_since(self, state: State, zone: Str, first: Date) -> List<Reading> {
+  proved require @reaches(zone)
+
   var found = List<Reading>()
   for row in state.logs.all().under((@site_id(), zone)).from((@site_id(), zone, first)) {
     found.append(@open(row.value()).readings)
@@ -118,10 +173,29 @@ pub fn Pass.readings_since(self, state: State, zone: Str, first: Date) -> List<R
 
 // The starts that are final on this date, by supply.
 pub fn Pass.saved_plans(self, state: State, date: Date) -> Map<Text, Plan> {
+  proved require @reaches_all()
+
   rows = state.plans.all().under((@site_id(), date))
   Map.of_pairs(rows.map(row => (row.key().2, @open(row.value()))))
 }
 
+pub fn Pass.log(self, state: State, zone: Str, date: Date) -> DayLog? {
+  proved require @reaches(zone)
+
+  @open(try state.logs.get((@site_id(), zone, date)))
+}
+
 pub fn Pass.latest_log(self, state: State, zone: Str) -> DayLog? {
+  proved require @reaches(zone)
+
   @open(try state.logs.all().under((@site_id(), zone)).reversed().limit(1).values().first())
+}
+
+// Visits the zone's logs from the latest back, until `visit` returns false.
+pub fn Pass.each_log_back(self, state: State, zone: Str, visit: fn(DayLog) -> Bool) {
+  proved require @reaches(zone)
+
+  for row in state.logs.all().under((@site_id(), zone)).reversed() {
+    if not visit(@open(row.value())) { return }
+  }
 }

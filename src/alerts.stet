@@ -62,6 +62,8 @@ fn list(caller: SignedIn<Text>, request: Request, site: Str, wanted: Wanted) -> 
 
 // Once a zone has opened, its readings say how it went.
 fn predicted_late(state: State, pass: Pass, now: Moment) -> List<Late> {
+  proved require pass.reaches_all()
+
   var found = List<Late>()
   for which in Which.all {
     day = planning.day_of(state, pass, which, now)
@@ -89,6 +91,8 @@ fn Alerts.add_from_mornings(
   name: Str,
   since: Date,
 ) {
+  proved require pass.reaches(zone)
+
   history = pass.mornings(state, zone)
   for (date, morning) in history {
     if date >= since and morning.missed_comfort() {
@@ -122,6 +126,8 @@ fn Alerts.add_from_readings(
   name: Str,
   now: Moment,
 ) {
+  proved require pass.reaches(zone)
+
   last_reading_at = pass.latest_log(state, zone)?.readings.last()?.at
   if not (last_reading_at is some(at) and now - at <= max_silence) {
     @silent_controllers.push(Silent { zone, name, last_reading_at })
@@ -138,12 +144,13 @@ fn Alerts.add_from_readings(
 
 // Follows the zone's present override back through as many days as it has lasted.
 fn override_since(state: State, pass: Pass, zone: Str) -> Moment? {
+  proved require pass.reaches(zone)
+
   var since: Moment? = none
-  for row in state.logs.all().under((pass.site_id(), zone)).reversed() {
-    readings = pass.open(row.value()).readings
-    since = symptoms.override_since(readings) else break
-    if since != readings.first()?.at { break }
-  }
+  pass.each_log_back(state, zone, log => {
+    since = symptoms.override_since(log.readings) else return false
+    since == log.readings.first()?.at
+  })
 
   since
 }

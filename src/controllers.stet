@@ -29,6 +29,8 @@ fn issue_key(caller: SignedIn<Text>, request: Request, site: Str, zone: Str) -> 
     database,
     password_grace: 10m,
     (state, tx, key) => {
+      claim if succeeds { state.seats.row((site, tx.user_id)) is some(:manager) }
+
       _ = access.enter(state, tx.user_id, site, :manage).zone(state, zone)
       for other in api_keys.list(tx.members, :team(team)) {
         if other.id != key.id { api_keys.revoke(edit tx, :team(team), other.id) }
@@ -42,6 +44,8 @@ fn issue_key(caller: SignedIn<Text>, request: Request, site: Str, zone: Str) -> 
 
 fn revoke_key(caller: SignedIn<Text>, request: Request, site: Str, zone: Str) -> Response {
   database.write(request, caller, (state, tx) => {
+    claim if succeeds { state.seats.row((site, tx.user_id)) is some(:manager) }
+
     _ = access.enter(state, tx.user_id, site, :manage).zone(state, zone)
     api_keys.revoke_team_keys(edit tx, access.key_team(site, zone))
     http.empty(204)

@@ -15,6 +15,7 @@ import ./accounts
 import ./alerts
 import ./controllers
 import ./people
+import ./planning
 import ./readings
 import ./sites
 import ./starts
@@ -23,7 +24,15 @@ import ./supplies
 import ./zones
 
 // A site's rows can only be read by someone whom access.stet has let in, or by the store's rules.
-claim never uses private_rows.read_as except [access.enter, access.enter_by_key, state.State.rules]
+claim never uses private_rows.read_as except [
+  access.enter,
+  access.enter_by_key,
+  access.Pass.for_planning,
+  state.State.rules,
+]
+
+// A tenant's or a controller's request looks at other zones only to work out its own start.
+claim never uses access.Pass.for_planning except [planning.start_of, planning.settle]
 
 fn add_routes(edit router: http.Router<Text>) {
   accounts.add_routes(edit router)

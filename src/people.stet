@@ -55,12 +55,8 @@ fn give_role(
 fn list(caller: SignedIn<Text>, request: Request, site: Str) -> People {
   everyone = database.members()
   database.read(request, state => {
-    _ = access.enter(state, caller.id, site, :manage)
-    people = state.seats.all()
-      .under(site)
-      .to_list()
-      .filter_map((((_, id), role)) => { view(id, (try everyone.get(id)).name, role) })
-
+    seated = access.enter(state, caller.id, site, :manage).people(state)
+    people = seated.filter_map(((id, role)) => view(id, (try everyone.get(id)).name, role))
     People { people }
   })
 }

@@ -22,6 +22,8 @@ pub fn day_of(state: State, pass: Pass, which: Which, now: Moment) -> Day {
 fn supply_of(zone: Zone) -> Text { zone.supply else no_supply }
 
 fn limit_of(state: State, pass: Pass, supply: Str) -> Size {
+  proved require pass.reaches_all()
+
   if supply == no_supply { return units.max_watts * 1_000_000 }  // more than any site can draw
   pass.supply(state, supply).limit
 }
@@ -29,6 +31,8 @@ fn limit_of(state: State, pass: Pass, supply: Str) -> Size {
 // Returns the load of each supply that has final starts on this day. A start counts on the supply
 // that it was booked on, and on the one that its zone is on now.
 fn final_loads(state: State, pass: Pass, day: Day, now: Moment) -> Map<Text, Load> {
+  proved require pass.reaches_all()
+
   saved = pass.saved_plans(state, day.date)
   var loads = Map<Text, Load>(), moved = Map<Text, List<Run>>()
   for supply, plan in saved {
@@ -63,6 +67,8 @@ fn draft(
   wanted: [(Text, Zone)],
   now: Moment,
 ) -> Load {
+  proved require pass.reaches_all()
+
   clocks = pass.site(state).clocks()
   var wishes = List<Wish>()
   zones = if supply == no_supply { copy wanted } else { pass.zones(state) }
@@ -113,6 +119,8 @@ pub fn plans_for(
   zones: [(Text, Zone)],
   now: Moment,
 ) -> DayPlans {
+  proved require pass.reaches_all()
+
   clocks = pass.site(state).clocks()
   finals = final_loads(state, pass, day, now)
   var by_supply = copy finals, drafted = Set<Text>(), starts = List<Start>()
@@ -135,7 +143,9 @@ pub fn plans_for(
 }
 
 pub fn start_of(state: State, pass: Pass, day: Day, zone: Str, now: Moment) -> Start {
-  plans_for(state, pass, day, [(zone, pass.zone(state, zone))], now).starts[0]
+  proved require pass.reaches(zone)
+
+  plans_for(state, pass.for_planning(), day, [(zone, pass.zone(state, zone))], now).starts[0]
 }
 
 // Until then, a tenant's new hours and the day's weather can still be taken in.
@@ -146,7 +156,10 @@ pub fn is_time_to_settle(state: State, pass: Pass, day: Day, now: Moment) -> Boo
 
 // Makes final the starts of all the zones on this zone's supply. Their controllers ask at different
 // times, and would overload it if each acted on a different draft.
-pub fn settle(edit state: State, pass: Pass, day: Day, zone: Str, now: Moment) {
+pub fn settle(edit state: State, own: Pass, day: Day, zone: Str, now: Moment) {
+  proved require own.reaches(zone)
+
+  pass = own.for_planning()
   settings = pass.zone(state, zone)
   (site, supply) = (pass.site_id(), supply_of(settings))
   finals = final_loads(state, pass, day, now)
@@ -162,6 +175,8 @@ pub fn settle(edit state: State, pass: Pass, day: Day, zone: Str, now: Moment) {
 // Call this in the change that puts a zone on a supply. It fails if there's no room there for the
 // zone's final starts.
 pub fn admit(edit state: State, pass: Pass, zone: Str, supply: Str, now: Moment) {
+  proved require pass.reaches_all()
+
   limit = limit_of(state, pass, supply)
   for which in Which.all {
     day = day_of(state, pass, which, now)
@@ -187,6 +202,8 @@ fn over_limit(date: Date) -> error.Error {
 // Returns the first date of each supply's limit that isn't in force yet. It isn't while controllers
 // hold final starts that were made under a higher one and need it.
 pub fn limits_apply_from(state: State, pass: Pass, now: Moment) -> Map<Text, Date> {
+  proved require pass.reaches_all()
+
   var dates = Map<Text, Date>()
   for which in Which.all {
     day = day_of(state, pass, which, now)

@@ -94,11 +94,13 @@ fn report(caller: SignedIn<Text>, request: Request, sent: Report) -> Response {
 
 // The morning is judged again each time, since a late reading may complete it or spoil it.
 fn record(edit state: State, pass: Pass, zone: Str, day: Day, new: [Reading], now: Moment) {
+  proved require pass.reaches(zone)
+
   target = pass.zone(state, zone).target
   opening = pass.hours(state, zone).opening(pass.site(state).clocks(), day)
   goal = opening.map(it => Goal { opens: it.opens, target, follows_day_off: it.follows_day_off })
   key: (Text, Text, Date) = (pass.site_id(), zone, day.date)
-  var log = state.logs.get(key).map(stored => pass.open(stored)) else DayLog { goal }
+  var log = pass.log(state, zone, day.date) else DayLog { goal }
   log.aim_at(goal, now)
   log.add(new) catch e {
     fail match e {

@@ -91,8 +91,7 @@ fn create(caller: SignedIn<Text>, request: Request, site: Str, form: ZoneForm) -
 fn list(caller: SignedIn<Text>, request: Request, site: Str) -> Zones {
   database.read(request, state => {
     pass = access.enter(state, caller.id, site, :see_site)
-    seen = pass.zones(state).filter(((id, _)) => access.may(state, caller.id, site, :use_zone(id)))
-    Zones { zones: seen.map(((id, zone)) => view(id, zone)) }
+    Zones { zones: pass.own_zones(state).map(((id, zone)) => view(id, zone)) }
   })
 }
 

@@ -94,16 +94,70 @@ fn Job.first_start(self, from: Quarter, earliest: Quarter, room: [Int]) -> Quart
   none
 }
 
+pub spec fn Job.draw_from(self, start: Quarter?, quarter: Int) -> Int {
+  if start is some(at) { @run(at).draw(quarter) } else { 0 }
+}
+
+// What the first `count` jobs draw together.
+pub spec fn demand(jobs: [Job], starts: [Quarter?], count: Int, quarter: Int) -> Int {
+  require 0 <= count <= jobs.size and jobs.size == starts.size
+
+  range_list(0, count).sum(i => jobs[i].draw_from(starts[i], quarter))
+}
+
+pub spec fn room_left(jobs: [Job], starts: [Quarter?], room: [Int]) -> [Int] {
+  require jobs.size == starts.size
+
+  range_list(0, room.size).map(quarter => room[quarter] - demand(jobs, starts, jobs.size, quarter))
+}
+
+// Whether the job could give up `start` for `other`, where all the starts together leave `left`.
+pub spec fn Job.could_move(
+  self,
+  start: Quarter?,
+  other: Quarter,
+  earliest: Quarter,
+  left: [Int],
+) -> Bool {
+  earliest <= other < @closes
+    and @closes <= left.size
+    and (other == earliest or other + @length <= @closes)
+    and every quarter in other..@closes {
+      @run(other).draw(quarter) <= left[quarter] + @draw_from(start, quarter)
+    }
+}
+
+// Of two starts that are in time the later is better, and otherwise the earlier.
+pub spec fn Job.cannot_do_better(self, start: Quarter?, earliest: Quarter, left: [Int]) -> Bool {
+  every other in 0..max_quarters {
+    if @could_move(start, other, earliest, left) {
+      start is some(at) and if other <= @ideal { other <= at <= @ideal } else { at <= other }
+    }
+  }
+}
+
 // Returns each job's start, or none for one that has no room at all.
 pub fn arrange(jobs: [Job], earliest: Quarter, room: [Int]) -> List<Quarter?> {
   require jobs.all(job => job.closes <= room.size)
+  claim result.size == jobs.size and every start in result { (start else earliest) >= earliest }
+
+  // No job could do better by moving alone.
+  claim every i, job in jobs {
+    job.cannot_do_better(result[i], earliest, room_left(jobs, result, room))
+  }
 
   everyone = List.filled_by(jobs.size, i => i)
-  empty = Draft { starts: List.filled(jobs.size, none), room: copy room }
+  empty = Draft {
+    jobs,
+    earliest,
+    whole: room,
+    starts: List.filled(jobs.size, none),
+    room: copy room,
+  }
 
   // Letting each take its best start is enough where the supply is roomy.
   var best = copy empty
-  best.settle(jobs, everyone, earliest)
+  best.settle(everyone)
   if everyone.all(i => best.starts[i] == Quarter.of(jobs[i].ideal) and best.starts[i] is not none) {
     return best.starts
   }
@@ -117,13 +171,17 @@ pub fn arrange(jobs: [Job], earliest: Quarter, room: [Int]) -> List<Quarter?> {
   ]
 
   for order in orders {
+    invariant best.is_like(empty) and best.is_settled()
+
     var draft = copy empty
     for i in order {
-      draft.place(jobs, i, jobs[i].first_start(earliest, earliest, draft.room))
+      invariant draft.is_like(empty)
+
+      draft.place(i, jobs[i].first_start(earliest, earliest, draft.room))
     }
 
-    draft.settle(jobs, order.reversed(), earliest)
-    if draft.cost(jobs) < best.cost(jobs) { best = draft }
+    draft.settle(order.reversed())
+    if draft.cost() < best.cost() { best = draft }
   }
 
   best.starts
@@ -134,40 +192,108 @@ fn Job.due(self) -> Int { @ideal + @length }
 // A big surge is easiest to fit in before the others are holding.
 fn Job.surge(self) -> Int { @heater - @holding }
 
-// `room` is what's left by the jobs that have a start.
-type Draft { starts: List<Quarter?>, room: List<Int> }
+// `room` is what's left of `whole` by the jobs that have a start.
+type Draft { jobs: [Job], earliest: Quarter, whole: [Int], starts: List<Quarter?>, room: List<Int> }
+  claim @starts.size == @jobs.size and @room == room_left(@jobs, @starts, @whole)
+  claim every start in @starts { (start else @earliest) >= @earliest }
 
-fn Draft.place(edit self, jobs: [Job], i: Int, start: Quarter?) {
-  if @starts[i] is some(before) { add_draw(edit @room, jobs[i].run(before), 1) }
-  if start is some(after) { add_draw(edit @room, jobs[i].run(after), -1) }
+spec fn Draft.is_like(self, other: Draft) -> Bool {
+  @jobs == other.jobs and @earliest == other.earliest and @whole == other.whole
+}
+
+spec fn Draft.is_settled_at(self, i: Int) -> Bool {
+  0 <= i < @jobs.size and @jobs[i].cannot_do_better(@starts[i], @earliest, @room)
+}
+
+spec fn Draft.is_settled(self) -> Bool {
+  every i in 0..@jobs.size { @is_settled_at(i) }
+}
+
+fn Draft.place(edit self, i: Int, start: Quarter?) {
+  require 0 <= i < @jobs.size
+  proved require (start else @earliest) >= @earliest
+  claim @is_like(old self) and @starts == (old @starts).with_item_at(i, start)
+  claim every quarter in 0..@room.size {
+    @room[quarter] + @jobs[i].draw_from(start, quarter)
+      == (old @room)[quarter] + @jobs[i].draw_from((old @starts)[i], quarter)
+  }
+
+  prove every quarter in 0..@room.size {
+    demand(@jobs, @starts.with_item_at(i, start), @jobs.size, quarter)
+      == demand(@jobs, @starts, @jobs.size, quarter)
+        - @jobs[i].draw_from(@starts[i], quarter)
+        + @jobs[i].draw_from(start, quarter)
+  } by {
+    one_start_moves(@jobs, @starts, i, start, quarter)
+  }
+
+  if @starts[i] is some(before) { add_draw(edit @room, @jobs[i].run(before), 1) }
+  if start is some(after) { add_draw(edit @room, @jobs[i].run(after), -1) }
   @starts[i] = start
 }
 
+proof fn one_start_moves(jobs: [Job], starts: [Quarter?], i: Int, start: Quarter?, quarter: Int) {
+  require 0 <= i < jobs.size and jobs.size == starts.size
+  claim every count in 0..=jobs.size {
+    demand(jobs, starts.with_item_at(i, start), count, quarter)
+      == demand(jobs, starts, count, quarter)
+        + if i < count {
+          jobs[i].draw_from(start, quarter) - jobs[i].draw_from(starts[i], quarter)
+        } else {
+          0
+        }
+  }
+}
+
 fn add_draw(edit room: [Int], run: Run, sign: Int) {
+  claim every quarter in 0..room.size {
+    room[quarter] == (old room)[quarter] + sign * run.draw(quarter)
+  }
+
   for quarter in run.start..run.ends { room[quarter] += sign * run.draw(quarter) }
 }
 
 // Moves each job to its best start until none can do better. That ends, since a job can always stay
 // where it is, and so only ever moves to a start that it prefers.
-fn Draft.settle(edit self, jobs: [Job], order: [Int], earliest: Quarter) {
-  turns = order.sorted_by(i => not jobs[i].first_pick)
+fn Draft.settle(edit self, order: [Int]) {
+  proved require every i in 0..@jobs.size { order.has(i) }
+  claim @is_like(old self) and @is_settled()
+
+  turns = order.sorted_by(i => not @jobs[i].first_pick)
   loop {
-    before = copy @starts
-    for i in turns {
-      if @starts[i] is some(start) and start == jobs[i].ideal { continue }
-      @place(jobs, i, none)
-      @place(jobs, i, jobs[i].best_start(earliest, @room))
+    invariant @is_like(old self)
+
+    var has_moved = false
+    for done, i in turns {
+      invariant @is_like(old self)
+      invariant has_moved or every earlier in turns[..done] { @is_settled_at(earlier) }
+
+      if @improve(i) { has_moved = true }
     }
 
-    if @starts == before { return }
+    if not has_moved { return }
   }
+}
+
+// Moves one job to its best start, and returns false if it was there already.
+fn Draft.improve(edit self, i: Int) -> Bool {
+  require 0 <= i < @jobs.size
+  claim @is_like(old self) and @is_settled_at(i)
+  claim result or (@starts == old @starts and @room == old @room)
+
+  before = @starts[i]
+  if before is some(start) and start == @jobs[i].ideal { return false }
+  @place(i, none)
+  best = @jobs[i].best_start(@earliest, @room)
+  @place(i, best)
+  best != before
 }
 
 // What matters most comes first: zones left unheated, lateness, default starts that were moved, and
 // energy spent on holding a zone that was warm early.
-fn Draft.cost(self, jobs: [Job]) -> (Int, Int, Int, Int) {
+fn Draft.cost(self) -> (Int, Int, Int, Int) {
   var unheated = 0, late = 0, moved = 0, wasted = 0
-  for i, job in jobs {
+  for i, job in @jobs {
     start = @starts[i] else {
       unheated += 1
       continue

@@ -37,6 +37,8 @@ spec fn total_draw(plan: Plan, moved_here: [Run], quarter: Int) -> Int {
   plan.bookings.sum(booking => booking.run.draw(quarter)) + moved_here.sum(run => run.draw(quarter))
 }
 
+pub spec fn Load.draw(self, quarter: Int) -> Int { total_draw(@plan, @moved_here, quarter) }
+
 // Final starts stand even if they need more than the plan's limit, as those of a move that was
 // never checked may. The limit is then what they need, as if it had been lowered since.
 pub fn Load.new(take plan: Plan, moved_here: [Run], now: Moment) -> Load {
@@ -69,6 +71,8 @@ fn left_of(run: Run, day: Day, now: Moment) -> Run {
 // The watts drawn in each quarter hour of the day.
 pub fn Load.demand(self) -> List<Int> {
   claim result.all(watts => watts <= @plan.limit)
+  claim 15m * result.size >= @plan.day.ends - @plan.day.begins and result.size <= max_quarters
+  claim every quarter, watts in result { watts == @draw(quarter) }
 
   List.filled_by(quarters_until(@plan.day, @plan.day.ends), quarter => @demand_in(quarter))
 }
@@ -108,32 +112,155 @@ pub fn Load.is_over_during(self, run: Run, limit: Size, now: Moment) -> Bool {
 pub fn Load.adopt(edit self, limit: Size) -> Bool {
   claim if result { @plan.limit == limit } else { identical(self, old self) }
   claim @plan.bookings == old @plan.bookings
+  claim result == (old self).is_within(limit)
+    and @plan.day == old @plan.day
+    and @moved_here == old @moved_here
 
   if not @is_within(limit) { return false }
   @plan.limit = limit
   true
 }
 
+// What the zone would draw in `quarter`, if it began in `start`.
+spec fn Wish.draw(self, day: Day, start: Quarter, quarter: Int) -> Int {
+  if quarter < start or 15m * quarter >= @opening.closes - day.begins { return 0 }
+  if 15 * (quarter - start) < @estimate.minutes { @heater } else { @holding }
+}
+
+spec fn Wish.is_in_time(self, day: Day, start: Quarter) -> Bool {
+  15m * start + 1m * @estimate.minutes <= @opening.opens - day.begins
+    and @opening.opens < @opening.closes
+}
+
+// Whether the booking heats the zone for its whole warm-up and holds it until closing.
+pub spec fn Booking.grants(self, wish: Wish, day: Day, now: Moment) -> Bool {
+  @zone == wish.zone
+    and @estimate == wish.estimate
+    and 15m * @run.start >= now - day.begins
+    and every quarter in 0..max_quarters {
+      @run.draw(quarter) == wish.draw(day, @run.start, quarter)
+    }
+}
+
+// Whether the zone could begin in `start` in place of its `own` run, and leave the rest as they
+// are.
+spec fn Load.has_room(self, wish: Wish, own: Run?, start: Quarter, now: Moment) -> Bool {
+  15m * start >= now - @plan.day.begins and every quarter in 0..max_quarters {
+    @draw(quarter)
+        - (if own is some(run) { run.draw(quarter) } else { 0 })
+        + wish.draw(@plan.day, start, quarter)
+      <= @plan.limit
+  }
+}
+
+// If there's room for a start that's in time, then the zone has one, and there's none for a later.
+pub spec fn Load.is_latest(self, wish: Wish, own: Run?, now: Moment) -> Bool {
+  every start in 0..max_quarters {
+    if wish.is_in_time(@plan.day, start) and @has_room(wish, own, start, now) {
+      own is some(run) and run.start >= start and wish.is_in_time(@plan.day, run.start)
+    }
+  }
+}
+
 // Books as many of the wishes as there's room for under the supply's present `limit`, around the
 // starts that are counted already.
 pub fn Load.extend(edit self, limit: Size, wishes: [Wish], now: Moment) {
-  claim @plan.limit == limit or identical(self, old self)
+  claim if (old self).is_within(limit) { @plan.limit == limit } else { identical(self, old self) }
+  claim @plan.day == old @plan.day
   claim @plan.bookings.size >= (old @plan.bookings).size
     and @plan.bookings[..(old @plan.bookings).size] == old @plan.bookings
+
+  // Each new start is the latest that's in time for its zone's estimate, among those that have
+  // room.
+  claim every booking in @plan.bookings[(old @plan.bookings).size..] {
+    any wish in wishes {
+      booking.grants(wish, @plan.day, now) and @is_latest(wish, booking.run, now)
+    }
+  }
+
+  // A zone is left out only if there's no room for it to be in time.
+  claim every wish in wishes {
+    not (old self).is_within(limit)
+      or @is_latest(wish, none, now)
+      or any booking in @plan.bookings { booking.zone == wish.zone }
+  }
 
   if not @adopt(limit) { return }
   room = @demand().map(demand => limit - demand)
   jobs = wishes.map(wish => wish.job(@plan.day))
-  for i, chosen in schedule.arrange(jobs, quarters_until(@plan.day, now), room) {
+  earliest = quarters_until(@plan.day, now)
+  starts = schedule.arrange(jobs, earliest, room)
+  spec before = self
+  spec count = @plan.bookings.size
+  for i, chosen in starts {
+    invariant @plan.day == before.plan.day and @plan.limit == limit
+    invariant @plan.bookings.size >= count and @plan.bookings[..count] == before.plan.bookings
+    invariant every quarter in 0..max_quarters {
+      @draw(quarter) == before.draw(quarter) + schedule.demand(jobs, starts, i, quarter)
+    }
+
+    invariant every booking in @plan.bookings[count..] {
+      any j in 0..i {
+        starts[j] is some(start)
+          and booking.run == jobs[j].run(start)
+          and booking.zone == wishes[j].zone
+          and booking.estimate == wishes[j].estimate
+      }
+    }
+
+    invariant every j in 0..i {
+      starts[j] is none or any booking in @plan.bookings { booking.zone == wishes[j].zone }
+    }
+
     start = chosen else continue
     Wish { zone, estimate, .. } = wishes[i]
     @book(Booking { zone, run: jobs[i].run(start), estimate, ideal: jobs[i].ideal })
+  }
+
+  spec left = schedule.room_left(jobs, starts, room)
+  prove every quarter, free in left { free == limit - @draw(quarter) }
+  prove every i, wish in wishes {
+    if starts[i] is some(start) {
+      @is_latest(wish, jobs[i].run(start), now)
+    } else {
+      @is_latest(wish, none, now)
+    }
+  } by {
+    best_is_latest(self, wish, jobs[i], starts[i], earliest, left, now)
+  }
+}
+
+// Turns the scheduler's quarter hours back into times.
+proof fn best_is_latest(
+  load: Load,
+  wish: Wish,
+  job: Job,
+  start: Quarter?,
+  earliest: Quarter,
+  left: [Int],
+  now: Moment,
+) {
+  require stands_for(job, wish, load.plan.day) and is_first_from(load.plan.day, now, earliest)
+  require job.closes <= left.size <= max_quarters and job.cannot_do_better(start, earliest, left)
+  require every quarter, free in left { free == load.plan.limit - load.draw(quarter) }
+  claim if start is some(at) {
+    load.is_latest(wish, job.run(at), now)
+  } else {
+    load.is_latest(wish, none, now)
+  }
+
+  own: Run? = if start is some(at) { job.run(at) } else { none }
+  prove every other in 0..max_quarters {
+    if wish.is_in_time(load.plan.day, other) and load.has_room(wish, own, other, now) {
+      other <= job.ideal and job.could_move(start, other, earliest, left)
+    }
   }
 }
 
 // The scheduler only proposes, and this is what holds it to the limit.
 fn Load.book(edit self, booking: Booking) {
   claim @plan.bookings == old @plan.bookings + [booking] and @plan.limit == old @plan.limit
+  claim @plan.day == old @plan.day and @moved_here == old @moved_here
 
   for quarter in 0..max_quarters {
     if @demand_in(quarter) + booking.run.draw(quarter) > @plan.limit {
@@ -144,9 +271,25 @@ fn Load.book(edit self, booking: Booking) {
   @plan.bookings.push(booking)
 }
 
+spec fn stands_for(job: Job, wish: Wish, day: Day) -> Bool {
+  job.ideal == (wish.opening.opens - day.begins - 1m * wish.estimate.minutes).micros()
+      .floor_div(15m.micros())
+    and 15 * (job.length - 1) < wish.estimate.minutes <= 15 * job.length
+    and is_first_from(day, wish.opening.closes, job.closes)
+    and job.heater == wish.heater
+    and job.holding == wish.holding
+}
+
+spec fn is_first_from(day: Day, moment: Moment, quarter: Quarter) -> Bool {
+  15m * quarter >= moment - day.begins
+    and (quarter == 0 or 15m * (quarter - 1) < moment - day.begins)
+}
+
 fn Wish.job(self, day: Day) -> Job {
+  claim stands_for(result, self, day)
+
   Job {
-    ideal: (@opening.opens - 1m * @estimate.minutes - day.begins).micros().floor_div(15m.micros()),
+    ideal: (@opening.opens - day.begins - 1m * @estimate.minutes).micros().floor_div(15m.micros()),
     length: @estimate.minutes.ceil_div(15),
     closes: quarters_until(day, @opening.closes),
     heater: @heater,
@@ -158,6 +301,7 @@ fn Wish.job(self, day: Day) -> Job {
 // Returns the first quarter hour of the day that begins at or after `moment`.
 fn quarters_until(day: Day, moment: Moment) -> Quarter {
   require moment <= day.ends
+  claim is_first_from(day, moment, result)
 
   max(moment - day.begins, 0s).micros().ceil_div(15m.micros())
 }

@@ -92,16 +92,42 @@ fn Pass.open<T: Copy>(self, stored: Private<T>) -> T {
 
 pub fn Pass.seal<T>(self, take row: T) -> Private<T> { Private(@site_id(), row) }
 
+// These are for claims, which may speak of any row.
+spec fn Pass.inside<T: Copy>(self, stored: Private<T>?) -> T? { (try stored).read(@reader) }
+
+pub spec fn Pass.supply_at(self, state: State, id: Str) -> Supply? {
+  @inside(state.supplies.row((@reader.owner, id)))
+}
+
+pub spec fn Pass.zone_at(self, state: State, id: Str) -> Zone? {
+  @inside(state.zones.row((@reader.owner, id)))
+}
+
+pub spec fn Pass.plan_at(self, state: State, date: Date, supply: Str) -> Plan? {
+  @inside(state.plans.row((@reader.owner, date, supply)))
+}
+
 pub fn Pass.site(self, state: State) -> Site { @open(error.found(state.sites.get(@site_id()))) }
 
 pub fn Pass.supply(self, state: State, id: Str) -> Supply {
   proved require @reaches_all()
 
-  @open(error.found(state.supplies.get((@site_id(), id))))
+  error.found(@find_supply(state, id))
+}
+
+pub fn Pass.find_supply(self, state: State, id: Str) -> Supply? {
+  proved require @reaches_all()
+  claim result == @supply_at(state, id)
+
+  @open(try state.supplies.get((@site_id(), id)))
 }
 
 pub fn Pass.supplies(self, state: State) -> List<(Text, Supply)> {
   proved require @reaches_all()
+  claim every (id, supply) in result { @supply_at(state, id) == some(supply) }
+  claim every id: Text {
+    if @supply_at(state, id) is some(supply) { result.has((id, supply)) }
+  }
 
   state.supplies.all().under(@site_id()).to_list().map(((key, stored)) => (key.1, @open(stored)))
 }
@@ -114,6 +140,12 @@ pub fn Pass.zone(self, state: State, id: Str) -> Zone {
 
 pub fn Pass.zones(self, state: State) -> List<(Text, Zone)> {
   proved require @reaches_all()
+  claim every (id, zone) in result { @zone_at(state, id) == some(zone) }
+  claim every id: Text {
+    if @zone_at(state, id) is some(zone) { result.has((id, zone)) }
+  }
+
+  claim result.all_distinct(((id, _)) => id)
 
   state.zones.all().under(@site_id()).to_list().map(((key, stored)) => (key.1, @open(stored)))
 }
@@ -174,9 +206,18 @@ pub fn Pass.readings_since(self, state: State, zone: Str, first: Date) -> List<R
 // The starts that are final on this date, by supply.
 pub fn Pass.saved_plans(self, state: State, date: Date) -> Map<Text, Plan> {
   proved require @reaches_all()
+  claim every supply: Text { result.get(supply) == @plan_at(state, date, supply) }
 
-  rows = state.plans.all().under((@site_id(), date))
-  Map.of_pairs(rows.map(row => (row.key().2, @open(row.value()))))
+  var found = Map<Text, Plan>()
+  keys = state.plans.keys_in(:under(@site_id()))
+  for done, key in keys {
+    invariant every supply, plan in found { @plan_at(state, date, supply) == some(plan) }
+    invariant every earlier in keys[..done] { earlier.1 != date or found.has(earlier.2) }
+
+    if key.1 == date and state.plans.get(key) is some(stored) { found[key.2] = @open(stored) }
+  }
+
+  found
 }
 
 pub fn Pass.log(self, state: State, zone: Str, date: Date) -> DayLog? {

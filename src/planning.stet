@@ -4,10 +4,10 @@ import json { Json }
 import time { Date }
 import ./access { Pass }
 import ./calendar { Day, Opening }
+import ./finals { booking_in, Finals }
 import ./model { Outlook }
 import ./mornings { Goal }
 import ./plans { Booking, Heating, Load, Plan, Wish }
-import ./schedule { Run }
 import ./state { no_supply, State, Zone }
 import ./units
 
@@ -19,41 +19,17 @@ pub fn day_of(state: State, pass: Pass, which: Which, now: Moment) -> Day {
   calendar.day_of(clocks, if which is :today { today } else { calendar.shifted(today, 1) })
 }
 
-fn supply_of(zone: Zone) -> Text { zone.supply else no_supply }
+const unlimited = units.max_watts * 1_000_000  // more than any site can draw
 
-fn limit_of(state: State, pass: Pass, supply: Str) -> Size {
+// Returns none if the supply has been deleted.
+fn limit_of(state: State, pass: Pass, supply: Str) -> Size? {
   proved require pass.reaches_all()
 
-  if supply == no_supply { return units.max_watts * 1_000_000 }  // more than any site can draw
-  pass.supply(state, supply).limit
+  if supply == no_supply { unlimited } else { (try pass.find_supply(state, supply)).limit }
 }
 
-// Returns the load of each supply that has final starts on this day. A start counts on the supply
-// that it was booked on, and on the one that its zone is on now.
-fn final_loads(state: State, pass: Pass, day: Day, now: Moment) -> Map<Text, Load> {
-  proved require pass.reaches_all()
-
-  saved = pass.saved_plans(state, day.date)
-  var loads = Map<Text, Load>(), moved = Map<Text, List<Run>>()
-  for supply, plan in saved {
-    if not plan.bookings.is_empty() { loads[supply] = Load(plan, [], now) }
-  }
-
-  for (id, zone) in pass.zones(state) {
-    (booked_on, booking) = booking_in(loads, id) else continue
-    if booked_on != supply_of(zone) { moved.get_or_insert(supply_of(zone), []).push(booking.run) }
-  }
-
-  for supply, runs in moved {
-    loads[supply] = Load(saved.get(supply) else Plan(day, limit_of(state, pass, supply)), runs, now)
-  }
-
-  // A limit may have changed since its plan was saved. A deleted supply keeps the one that it had.
-  for (id, supply) in pass.supplies(state) {
-    if edit loads.get(id) is some(load) { _ = load.adopt(supply.limit) }
-  }
-
-  loads
+fn known(limit: Size?) -> Size {
+  limit else panic("a supply can't be deleted while it has zones")
 }
 
 // Returns the supply's load for the day: the starts that are final, and the best for its other
@@ -61,19 +37,18 @@ fn final_loads(state: State, pass: Pass, day: Day, now: Moment) -> Map<Text, Loa
 fn draft(
   state: State,
   pass: Pass,
-  finals: Map<Text, Load>,
-  day: Day,
+  finals: Finals,
   supply: Str,
   wanted: [(Text, Zone)],
   now: Moment,
 ) -> Load {
   proved require pass.reaches_all()
 
-  clocks = pass.site(state).clocks()
+  (clocks, day) = (pass.site(state).clocks(), finals.day)
   var wishes = List<Wish>()
   zones = if supply == no_supply { copy wanted } else { pass.zones(state) }
   for (id, zone) in zones {
-    if supply_of(zone) != supply or booking_in(finals, id) is not none { continue }
+    if zone.supply_id() != supply or booking_in(finals.plans, id) is not none { continue }
     opening = pass.hours(state, id).opening(clocks, day) else continue
     goal = Goal {
       opens: opening.opens,
@@ -88,8 +63,8 @@ fn draft(
     wishes.push(Wish { zone: id, opening, estimate, heater: zone.heater, holding: zone.holding })
   }
 
-  limit = limit_of(state, pass, supply)
-  var load = finals.get(supply) else Load(Plan(day, limit), [], now)
+  limit = known(limit_of(state, pass, supply))
+  var load = finals.load(supply, limit, now)
   load.extend(limit, wishes, now)
   load
 }
@@ -122,19 +97,26 @@ pub fn plans_for(
   proved require pass.reaches_all()
 
   clocks = pass.site(state).clocks()
-  finals = final_loads(state, pass, day, now)
-  var by_supply = copy finals, drafted = Set<Text>(), starts = List<Start>()
+  finals = Finals.of(state, pass, day)
+  var by_supply = Map<Text, Load>(), drafted = Set<Text>(), starts = List<Start>()
+  for supply in finals.supplies() {
+    // A deleted supply keeps the limit that its plan has.
+    limit = known(limit_of(state, pass, supply) else finals.plans.get(supply)?.limit)
+    by_supply[supply] = finals.load(supply, limit, now)
+  }
+
   for (id, zone) in zones {
     opening = pass.hours(state, id).opening(clocks, day)
-    supply = supply_of(zone)
+    supply = zone.supply_id()
     if opening is not none and not drafted.has(supply) {
       drafted.add(supply)
-      by_supply[supply] = draft(state, pass, finals, day, supply, zones, now)
+      by_supply[supply] = draft(state, pass, finals, supply, zones, now)
     }
 
-    booking = booking_in(by_supply, id)?.1
-    var start = start_for(id, zone, day, opening, booking)
-    start.final = booking_in(finals, id) is not none
+    final = booking_in(finals.plans, id)?.1
+    var start =
+      start_for(id, zone, day, opening, final else by_supply.get(supply)?.plan.booking_for(id))
+    start.final = final is not none
     start.local_start = start.heating.map(heating => clocks.format("%H:%M", heating.start_at))
     starts.push(start)
   }
@@ -161,10 +143,10 @@ pub fn settle(edit state: State, own: Pass, day: Day, zone: Str, now: Moment) {
 
   pass = own.for_planning()
   settings = pass.zone(state, zone)
-  (site, supply) = (pass.site_id(), supply_of(settings))
-  finals = final_loads(state, pass, day, now)
-  plan = draft(state, pass, finals, day, supply, [(zone, settings)], now).plan
-  if plan.bookings.size > (finals.get(supply)?.plan.bookings.size else 0) {
+  (site, supply) = (pass.site_id(), settings.supply_id())
+  finals = Finals.of(state, pass, day)
+  plan = draft(state, pass, finals, supply, [(zone, settings)], now).plan
+  if plan.bookings.size > (finals.plans.get(supply)?.bookings.size else 0) {
     state.plans.put((site, day.date, supply), pass.seal(plan))
   }
 
@@ -172,23 +154,42 @@ pub fn settle(edit state: State, own: Pass, day: Day, zone: Str, now: Moment) {
   for key in state.plans.all().under(site).before((site, today)).keys() { state.plans.remove(key) }
 }
 
-// Call this in the change that puts a zone on a supply. It fails if there's no room there for the
-// zone's final starts.
-pub fn admit(edit state: State, pass: Pass, zone: Str, supply: Str, now: Moment) {
+// Saves a zone's new settings, and fails if they put it on a supply that has no room for its final
+// starts.
+pub fn change_zone(edit state: State, pass: Pass, id: Str, settings: Zone, now: Moment) {
+  proved require pass.reaches_all()
+  claim if succeeds { pass.zone_at(state, id) == some(settings) }
+  claim if succeeds
+      and settings.supply is some(supply)
+      and pass.zone_at(old state, id)?.supply != settings.supply {
+    limit_of(state, pass, supply) is some(limit)
+      and Held.of(state, pass, now).overload_by(id, supply, limit, now) is none
+  }
+
+  before = pass.zone(state, id)
+  state.zones.put((pass.site_id(), id), pass.seal(settings))
+  if settings.supply == before.supply { return }
+  supply = settings.supply else return
+  for which in Which.all {
+    note_limit(edit state, pass, day_of(state, pass, which, now), id, supply, now)
+  }
+
+  limit = known(limit_of(state, pass, supply))
+  if Held.of(state, pass, now).overload_by(id, supply, limit, now) is some(date) {
+    fail over_limit(date)
+  }
+}
+
+// A plan records the limit that a moved start was let in under, in case it's lowered later.
+fn note_limit(edit state: State, pass: Pass, day: Day, zone: Str, supply: Str, now: Moment) {
   proved require pass.reaches_all()
 
-  limit = limit_of(state, pass, supply)
-  for which in Which.all {
-    day = day_of(state, pass, which, now)
-    finals = final_loads(state, pass, day, now)
-    (_, booking) = booking_in(finals, zone) else continue
-    var load = copy finals.get(supply) else panic("a final start counts on its zone's supply")
-    if load.is_over_during(booking.run, limit, now) { fail over_limit(day.date) }
-
-    // The plan records the limit that the start was let in under, in case it's lowered later.
-    if load.adopt(limit) {
-      state.plans.put((pass.site_id(), day.date, supply), pass.seal(load.plan))
-    }
+  finals = Finals.of(state, pass, day)
+  if booking_in(finals.plans, zone) is none { return }
+  limit = known(limit_of(state, pass, supply))
+  plan = finals.load(supply, limit, now).plan
+  if plan.limit == limit {
+    state.plans.put((pass.site_id(), day.date, supply), pass.seal(plan))
   }
 }
 
@@ -199,31 +200,46 @@ fn over_limit(date: Date) -> error.Error {
   error.conflict("the zone's final start on {on} would overload the supply", code: "over_limit")
 }
 
-// Returns the first date of each supply's limit that isn't in force yet. It isn't while controllers
-// hold final starts that were made under a higher one and need it.
-pub fn limits_apply_from(state: State, pass: Pass, now: Moment) -> Map<Text, Date> {
+// The starts that are final, for the two days that can have any.
+pub data Held { today: Finals, tomorrow: Finals }
+
+pub fn Held.of(state: State, pass: Pass, now: Moment) -> Held {
   proved require pass.reaches_all()
 
-  var dates = Map<Text, Date>()
-  for which in Which.all {
-    day = day_of(state, pass, which, now)
-    finals = final_loads(state, pass, day, now)
-    for (id, supply) in pass.supplies(state) {
-      if finals.get(id) is some(load) and not load.is_within(supply.limit) {
-        dates[id] = calendar.shifted(day.date, 1)
-      }
-    }
+  Held {
+    today: Finals.of(state, pass, day_of(state, pass, :today, now)),
+    tomorrow: Finals.of(state, pass, day_of(state, pass, :tomorrow, now)),
   }
-
-  dates
 }
 
-// Returns the zone's booking, and the supply that it was made on.
-fn booking_in(by_supply: Map<Text, Load>, zone: Str) -> (Text, Booking)? {
-  for supply, load in by_supply {
-    if load.plan.bookings.first_where(booking => booking.zone == zone) is some(found) {
-      return (supply, found)
-    }
+// Returns the first date on which the zone's final start is too much for the supply.
+fn Held.overload_by(self, zone: Str, supply: Str, limit: Size, now: Moment) -> Date? {
+  claim (result is none)
+    == not (@today.is_overloaded_by(zone, supply, limit, now)
+      or @tomorrow.is_overloaded_by(zone, supply, limit, now))
+
+  if @today.is_overloaded_by(zone, supply, limit, now) { return @today.day.date }
+  if @tomorrow.is_overloaded_by(zone, supply, limit, now) { return @tomorrow.day.date }
+  none
+}
+
+// Returns the first date of a supply's limit, if it isn't in force yet. It isn't while controllers
+// hold final starts that need a higher one.
+pub fn Held.applies_from(self, supply: Str, limit: Size, now: Moment) -> Date? {
+  claim if not @tomorrow.fit(supply, limit, now) {
+    result == some(calendar.shifted(@tomorrow.day.date, 1))
+  } else if not @today.fit(supply, limit, now) {
+    result == some(calendar.shifted(@today.day.date, 1))
+  } else {
+    result is none
+  }
+
+  if not @tomorrow.load(supply, limit, now).is_within(limit) {
+    return calendar.shifted(@tomorrow.day.date, 1)
+  }
+
+  if not @today.load(supply, limit, now).is_within(limit) {
+    return calendar.shifted(@today.day.date, 1)
   }
 
   none

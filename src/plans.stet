@@ -26,6 +26,14 @@ pub Plan is store.Row, Equal
 
 pub fn Plan.new(day: Day, limit: Size) -> Plan { Plan { day, limit, bookings: [] } }
 
+pub spec fn Plan.has_booking_for(self, zone: Str) -> Bool {
+  any booking in @bookings { booking.zone == zone }
+}
+
+pub fn Plan.booking_for(self, zone: Str) -> Booking? {
+  @bookings.first_where(booking => booking.zone == zone)
+}
+
 fn Plan.demand_in(self, quarter: Int) -> Int { @bookings.sum(booking => booking.run.draw(quarter)) }
 
 // All that's counted on a supply for one day: its plan, and what's left of the final starts of
@@ -42,7 +50,17 @@ pub spec fn Load.draw(self, quarter: Int) -> Int { total_draw(@plan, @moved_here
 // Final starts stand even if they need more than the plan's limit, as those of a move that was
 // never checked may. The limit is then what they need, as if it had been lowered since.
 pub fn Load.new(take plan: Plan, moved_here: [Run], now: Moment) -> Load {
-  claim result.plan.bookings == plan.bookings
+  claim result.plan.bookings == plan.bookings and result.plan.day == plan.day
+  claim every quarter in 0..max_quarters {
+    result.draw(quarter)
+      == plan.bookings.sum(booking => booking.run.draw(quarter))
+        + if now - plan.day.begins < 15m * (quarter + 1) {
+          moved_here.sum(run => run.draw(quarter))
+        } else {
+          0
+        }
+  }
+
   claim result.plan.limit == plan.limit
     or any quarter in 0..max_quarters { total_draw(plan, result.moved_here, quarter) > plan.limit }
 

@@ -61,6 +61,8 @@ pub data Zone {
   supply: Text?,
 }
 
+pub fn Zone.supply_id(self) -> Text { @supply else no_supply }
+
 // Every key begins with a site's id, and that site owns the row.
 pub type State {
   pub sites: store.Table<Text, Private<Site>, store.InMemory, SiteIndexes> = store.Table(),

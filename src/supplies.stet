@@ -45,8 +45,11 @@ fn list(caller: SignedIn<Text>, request: Request, site: Str) -> Supplies {
   now = Clock.now()
   database.read(request, state => {
     pass = access.enter(state, caller.id, site, :manage)
-    dates = planning.limits_apply_from(state, pass, now)
-    Supplies { supplies: pass.supplies(state).map(((id, it)) => view(id, it, dates.get(id))) }
+    held = planning.Held.of(state, pass, now)
+    Supplies {
+      supplies: pass.supplies(state)
+        .map(((id, it)) => view(id, it, held.applies_from(id, it.limit, now))),
+    }
   })
 }
 
@@ -61,8 +64,9 @@ fn change(
     pass = access.enter(state, tx.user_id, site, :manage)
     _ = pass.supply(state, supply)
     state.supplies.put((site, supply), pass.seal(form.supply()))
-    dates = planning.limits_apply_from(state, pass, tx.now)
-    http.json_of(200, view(supply, form.supply(), dates.get(supply)))
+    applies_from =
+      planning.Held.of(state, pass, tx.now).applies_from(supply, form.limit_watts, tx.now)
+    http.json_of(200, view(supply, form.supply(), applies_from))
   })
 }
 

@@ -112,13 +112,9 @@ fn change(
 ) -> Response {
   database.write(request, caller, (state, tx) => {
     pass = access.enter(state, tx.user_id, site, :manage)
-    before = pass.zone(state, zone)
+    _ = pass.zone(state, zone)
     settings = form.zone(state, pass)
-    state.zones.put((site, zone), pass.seal(settings))
-    if settings.supply != before.supply and settings.supply is some(supply) {
-      planning.admit(edit state, pass, zone, supply, tx.now)
-    }
-
+    planning.change_zone(edit state, pass, zone, settings, tx.now)
     http.json_of(200, view(zone, settings))
   })
 }

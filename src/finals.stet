@@ -1,0 +1,134 @@
+// The starts that are final on one day, and what they draw from each supply. A start counts on the
+// supply that it was booked on, and on the one that its zone is on now.
+import ./access { Pass }
+import ./calendar { Day }
+import ./plans { Booking, Load, Plan }
+import ./schedule { max_quarters, Run }
+import ./state { State }
+
+// The final start of a zone that has since been put on another supply.
+pub data Move { zone: Text, onto: Text, run: Run }
+
+// `plans` is by supply.
+pub type Finals {
+  pub readonly day: Day,
+  pub readonly plans: Map<Text, Plan>,
+  pub readonly moves: List<Move>,
+}
+
+pub fn Finals.of(state: State, pass: Pass, day: Day) -> Finals {
+  proved require pass.reaches_all()
+  claim result.day == day
+  claim every supply: Text {
+    result.plans.get(supply) == pass.plan_at(state, day.date, supply)
+  }
+
+  // Every zone that's been moved is counted, on its present supply, and only once.
+  claim every id: Text {
+    if pass.zone_at(state, id) is some(zone)
+        and booking_in(result.plans, id) is some((on, booking))
+        and on != zone.supply_id() {
+      result.moves.has(Move { zone: id, onto: zone.supply_id(), run: booking.run })
+    }
+  }
+
+  claim every move in result.moves {
+    pass.zone_at(state, move.zone) is some(zone)
+      and zone.supply_id() == move.onto
+      and booking_in(result.plans, move.zone) is some((on, booking))
+      and on != move.onto
+      and booking.run == move.run
+  }
+
+  claim result.moves.all_distinct(move => move.zone)
+
+  plans = pass.saved_plans(state, day.date)
+  moves = pass.zones(state).filter_map(((id, zone)) => {
+    (booked_on, booking) = try booking_in(plans, id)
+    if booked_on == zone.supply_id() { return none }
+    Move { zone: id, onto: zone.supply_id(), run: booking.run }
+  })
+
+  Finals { day, plans, moves }
+}
+
+// Returns the zone's booking, and the supply that it was made on.
+pub fn booking_in(plans: Map<Text, Plan>, zone: Str) -> (Text, Booking)? {
+  claim if result is some((supply, booking)) {
+    booking.zone == zone and plans.get(supply) is some(plan) and plan.bookings.has(booking)
+  } else {
+    every _, plan in plans { not plan.has_booking_for(zone) }
+  }
+
+  for supply, plan in plans {
+    if plan.booking_for(zone) is some(found) { return (supply, found) }
+  }
+
+  none
+}
+
+// What's drawn from a supply in a quarter hour. A moved start counts only in those that aren't
+// over.
+pub spec fn Finals.draw(self, supply: Str, quarter: Int, now: Moment) -> Int {
+  saved = @plans.get(supply)
+  booked = if saved is some(plan) {
+    plan.bookings.sum(booking => booking.run.draw(quarter))
+  } else {
+    0
+  }
+
+  if @is_past(supply, quarter, now) { return booked }
+  booked + @moves.filter(move => move.onto == supply).sum(move => move.run.draw(quarter))
+}
+
+pub spec fn Finals.is_past(self, supply: Str, quarter: Int, now: Moment) -> Bool {
+  now - (@plans.get(supply)?.day else @day).begins >= 15m * (quarter + 1)
+}
+
+pub spec fn Finals.fit(self, supply: Str, limit: Int, now: Moment) -> Bool {
+  every quarter in 0..max_quarters { @draw(supply, quarter, now) <= limit }
+}
+
+// The load has the supply's present `limit`, unless the final starts need more.
+pub fn Finals.load(self, supply: Str, limit: Size, now: Moment) -> Load {
+  claim every quarter in 0..max_quarters { result.draw(quarter) == @draw(supply, quarter, now) }
+  claim (result.plan.limit == limit) == @fit(supply, limit, now)
+  claim if @plans.get(supply) is some(saved) {
+    result.plan.day == saved.day and result.plan.bookings == saved.bookings
+  } else {
+    result.plan.day == @day and result.plan.bookings.is_empty()
+  }
+
+  moved_here = @moves.filter(move => move.onto == supply).map(move => move.run)
+  var load = Load(@plans.get(supply) else Plan(@day, limit), moved_here, now)
+  _ = load.adopt(limit)
+  load
+}
+
+// The supplies that a final start counts on.
+pub fn Finals.supplies(self) -> Set<Text> {
+  claim every supply, plan in @plans { plan.bookings.is_empty() or result.has(supply) }
+  claim every move in @moves { result.has(move.onto) }
+
+  var found = Set<Text>()
+  for supply, plan in @plans {
+    if not plan.bookings.is_empty() { found.add(supply) }
+  }
+
+  for move in @moves { found.add(move.onto) }
+
+  found
+}
+
+// Whether the supply is over `limit` in a quarter hour that the zone has yet to heat in.
+pub fn Finals.is_overloaded_by(self, zone: Str, supply: Str, limit: Size, now: Moment) -> Bool {
+  claim result
+    == (booking_in(@plans, zone) is some((_, booking)) and any quarter in 0..max_quarters {
+      not @is_past(supply, quarter, now)
+        and booking.run.draw(quarter) > 0
+        and @draw(supply, quarter, now) > limit
+    })
+
+  (_, booking) = booking_in(@plans, zone) else return false
+  @load(supply, limit, now).is_over_during(booking.run, limit, now)
+}

@@ -103,6 +103,16 @@ pub spec fn Pass.zone_at(self, state: State, id: Str) -> Zone? {
   @inside(state.zones.row((@reader.owner, id)))
 }
 
+pub spec fn Pass.log_at(self, state: State, zone: Str, date: Date) -> DayLog? {
+  @inside(state.logs.row((@reader.owner, zone, date)))
+}
+
+// What may be learned from the zone's morning on this date.
+pub spec fn Pass.warmup_at(self, state: State, zone: Str, date: Date) -> Warmup? {
+  morning = try @inside(state.mornings.row((@reader.owner, zone, date)))
+  if morning.verdict is :usable(warmup) { warmup } else { none }
+}
+
 pub spec fn Pass.plan_at(self, state: State, date: Date, supply: Str) -> Plan? {
   @inside(state.plans.row((@reader.owner, date, supply)))
 }
@@ -178,17 +188,28 @@ pub fn Pass.mornings(self, state: State, zone: Str) -> List<(Date, Morning)> {
   state.mornings.all().under((@site_id(), zone)).map(row => (row.key().2, @open(row.value())))
 }
 
-// The warm-ups of the zone's last `count` usable mornings, oldest first.
-pub fn Pass.latest_warmups(self, state: State, zone: Str, count: Size) -> List<Warmup> {
+// The zone's last `count` usable mornings, newest first.
+pub fn Pass.latest_warmups(self, state: State, zone: Str, count: Size) -> List<(Date, Warmup)> {
   proved require @reaches(zone)
+  claim every (date, warmup) in result { @warmup_at(state, zone, date) == some(warmup) }
+  claim result.all_distinct(((date, _)) => date)
 
-  var found = List<Warmup>()
+  var found = List<(Date, Warmup)>()
   for row in state.mornings.all().under((@site_id(), zone)).reversed() {
+    invariant every (date, warmup) in found {
+      @warmup_at(state, zone, date) == some(warmup)
+        and not _rest.rows_left().has((@reader.owner, zone, date))
+    }
+
+    invariant found.all_distinct(((date, _)) => date)
+
     if found.size == count { break }
-    if @open(row.value()).verdict is :usable(warmup) { found.push(warmup) }
+    (_, of_zone, date) = row.key()
+    if of_zone != zone { panic("the walk is of one zone's mornings") }
+    if @open(row.value()).verdict is :usable(warmup) { found.push((date, warmup)) }
   }
 
-  found.reversed()
+  found
 }
 
 // Oldest first.
@@ -222,6 +243,7 @@ pub fn Pass.saved_plans(self, state: State, date: Date) -> Map<Text, Plan> {
 
 pub fn Pass.log(self, state: State, zone: Str, date: Date) -> DayLog? {
   proved require @reaches(zone)
+  claim result == @log_at(state, zone, date)
 
   @open(try state.logs.get((@site_id(), zone, date)))
 }

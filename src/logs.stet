@@ -11,6 +11,17 @@ pub type Refusal = contradicts(Moment) | too_many
 
 // A reading is never replaced, so that an override can't be written out of a morning.
 pub fn DayLog.add(edit self, new: [Reading]) {
+  claim @goal == old @goal
+  claim if succeeds {
+    every reading: Reading {
+      @readings.has(reading) == ((old @readings).has(reading) or new.has(reading))
+    }
+  }
+
+  claim if succeeds {
+    every i in 1..@readings.size { @readings[i - 1].at < @readings[i].at }
+  }
+
   var all = copy @readings
   all.extend(new)
   all.sort_by(reading => reading.at)

@@ -56,7 +56,8 @@ fn draft(
       follows_day_off: opening.follows_day_off,
     }
 
-    history = pass.latest_warmups(state, id, model.max_warmups)
+    history =
+      pass.latest_warmups(state, id, model.max_warmups).reversed().map(((_, warmup)) => warmup)
     outlook =
       Outlook.of(pass.readings_since(state, id, clocks.to_local(now - 24h).date), clocks, now)
     estimate = model.estimate(history, outlook, goal, zone.default_minutes)

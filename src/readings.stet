@@ -5,7 +5,7 @@ import time { Date }
 import server/http { Request, Response, SignedIn }
 import server/verbs { Verbs }
 import ./access { Pass }
-import ./calendar { Day }
+import ./calendar
 import ./controllers
 import ./logs { DayLog }
 import ./mornings { Goal, Morning, Reading }
@@ -61,8 +61,7 @@ fn report(caller: SignedIn<Text>, request: Request, sent: Report) -> Response {
     (pass, zone) = access.enter_by_key(tx.members, caller)
     clocks = pass.site(state).clocks()
     today = clocks.to_local(tx.now).date
-    oldest = calendar.shifted(today, -days_of_readings)
-    since = clocks.start_of_day(oldest)
+    since = clocks.start_of_day(calendar.shifted(today, -days_of_readings))
     error.check(
       readings.all(reading => reading.at >= since),
       "a reading is over 30 days old",
@@ -74,33 +73,81 @@ fn report(caller: SignedIn<Text>, request: Request, sent: Report) -> Response {
       code: "in_future",
     )
 
-    for date, of_day in readings.group_by(reading => clocks.to_local(reading.at).date) {
-      record(edit state, pass, zone, calendar.day_of(clocks, date), of_day, tx.now)
-    }
-
-    site = pass.site_id()
-    for key in state.logs.all().under((site, zone)).before((site, zone, oldest)).keys() {
-      state.logs.remove(key)
-    }
-
-    forgotten = (site, zone, calendar.shifted(today, -days_of_mornings))
-    for key in state.mornings.all().under((site, zone)).before(forgotten).keys() {
-      state.mornings.remove(key)
-    }
-
+    forget_old(edit state, pass.site_id(), zone, today)
+    file(edit state, pass, zone, readings, tx.now)
     http.empty(204)
   })
 }
 
-// The morning is judged again each time, since a late reading may complete it or spoil it.
-fn record(edit state: State, pass: Pass, zone: Str, day: Day, new: [Reading], now: Moment) {
+fn forget_old(edit state: State, site: Str, zone: Str, today: Date) {
+  oldest = (site, zone, calendar.shifted(today, -days_of_readings))
+  for key in state.logs.all().under((site, zone)).before(oldest).keys() { state.logs.remove(key) }
+
+  forgotten = (site, zone, calendar.shifted(today, -days_of_mornings))
+  for key in state.mornings.all().under((site, zone)).before(forgotten).keys() {
+    state.mornings.remove(key)
+  }
+}
+
+spec fn is_filed(state: State, pass: Pass, zone: Str, date: Date, reading: Reading) -> Bool {
+  pass.log_at(state, zone, date) is some(log) and log.readings.has(reading)
+}
+
+fn file(edit state: State, pass: Pass, zone: Str, readings: [Reading], now: Moment) {
   proved require pass.reaches(zone)
 
+  // Each reading goes under its local date, and none that was there is lost.
+  claim if succeeds {
+    every reading in readings {
+      is_filed(state, pass, zone, pass.site(old state).clocks().to_local(reading.at).date, reading)
+    }
+  }
+
+  claim every date: Date {
+    every reading: Reading {
+      if is_filed(old state, pass, zone, date, reading) {
+        is_filed(state, pass, zone, date, reading)
+      }
+    }
+  }
+
+  clocks = pass.site(state).clocks()
+  by_date = readings.group_by(reading => clocks.to_local(reading.at).date)
+  prove every reading in readings {
+    by_date.get(clocks.to_local(reading.at).date) is some(group) and group.has(reading)
+  }
+
+  for date, of_day in by_date {
+    invariant every done, group in by_date {
+      _rest.has(done) or every reading in group { is_filed(state, pass, zone, done, reading) }
+    }
+
+    record(edit state, pass, zone, date, of_day, now)
+  }
+}
+
+// The morning is judged again each time, since a late reading may complete it or spoil it.
+fn record(edit state: State, pass: Pass, zone: Str, date: Date, new: [Reading], now: Moment) {
+  proved require pass.reaches(zone)
+  claim if succeeds {
+    every reading in new { is_filed(state, pass, zone, date, reading) }
+  }
+
+  claim every other: Date {
+    every reading: Reading {
+      if is_filed(old state, pass, zone, other, reading) {
+        is_filed(state, pass, zone, other, reading)
+      }
+    }
+  }
+
+  clocks = pass.site(state).clocks()
+  day = calendar.day_of(clocks, date)
   target = pass.zone(state, zone).target
-  opening = pass.hours(state, zone).opening(pass.site(state).clocks(), day)
+  opening = pass.hours(state, zone).opening(clocks, day)
   goal = opening.map(it => Goal { opens: it.opens, target, follows_day_off: it.follows_day_off })
-  key: (Text, Text, Date) = (pass.site_id(), zone, day.date)
-  var log = pass.log(state, zone, day.date) else DayLog { goal }
+  key: (Text, Text, Date) = (pass.site_id(), zone, date)
+  var log = pass.log(state, zone, date) else DayLog { goal }
   log.aim_at(goal, now)
   log.add(new) catch e {
     fail match e {

@@ -103,6 +103,10 @@ pub spec fn Pass.zone_at(self, state: State, id: Str) -> Zone? {
   @inside(state.zones.row((@reader.owner, id)))
 }
 
+pub spec fn Pass.are_stored(self, state: State, zones: [(Text, Zone)]) -> Bool {
+  every (id, zone) in zones { @zone_at(state, id) == some(zone) }
+}
+
 pub spec fn Pass.log_at(self, state: State, zone: Str, date: Date) -> DayLog? {
   @inside(state.logs.row((@reader.owner, zone, date)))
 }
@@ -144,13 +148,14 @@ pub fn Pass.supplies(self, state: State) -> List<(Text, Supply)> {
 
 pub fn Pass.zone(self, state: State, id: Str) -> Zone {
   proved require @reaches(id)
+  claim if succeeds { @zone_at(state, id) == some(result) }
 
   @open(error.found(state.zones.get((@site_id(), id))))
 }
 
 pub fn Pass.zones(self, state: State) -> List<(Text, Zone)> {
   proved require @reaches_all()
-  claim every (id, zone) in result { @zone_at(state, id) == some(zone) }
+  claim @are_stored(state, result)
   claim every id: Text {
     if @zone_at(state, id) is some(zone) { result.has((id, zone)) }
   }

@@ -67,22 +67,26 @@ pub fn booking_in(plans: Map<Text, Plan>, zone: Str) -> (Text, Booking)? {
   none
 }
 
+pub spec fn Finals.has_start_for(self, zone: Str) -> Bool {
+  any _, plan in @plans { plan.has_booking_for(zone) }
+}
+
+pub spec fn Finals.bookings_on(self, supply: Str) -> [Booking] {
+  if @plans.get(supply) is some(plan) { plan.bookings } else { [] }
+}
+
+pub spec fn Finals.day_on(self, supply: Str) -> Day { @plans.get(supply)?.day else @day }
+
 // What's drawn from a supply in a quarter hour. A moved start counts only in those that aren't
 // over.
 pub spec fn Finals.draw(self, supply: Str, quarter: Int, now: Moment) -> Int {
-  saved = @plans.get(supply)
-  booked = if saved is some(plan) {
-    plan.bookings.sum(booking => booking.run.draw(quarter))
-  } else {
-    0
-  }
-
+  booked = @bookings_on(supply).sum(booking => booking.run.draw(quarter))
   if @is_past(supply, quarter, now) { return booked }
   booked + @moves.filter(move => move.onto == supply).sum(move => move.run.draw(quarter))
 }
 
 pub spec fn Finals.is_past(self, supply: Str, quarter: Int, now: Moment) -> Bool {
-  now - (@plans.get(supply)?.day else @day).begins >= 15m * (quarter + 1)
+  now - @day_on(supply).begins >= 15m * (quarter + 1)
 }
 
 pub spec fn Finals.fit(self, supply: Str, limit: Int, now: Moment) -> Bool {
@@ -93,11 +97,7 @@ pub spec fn Finals.fit(self, supply: Str, limit: Int, now: Moment) -> Bool {
 pub fn Finals.load(self, supply: Str, limit: Size, now: Moment) -> Load {
   claim every quarter in 0..max_quarters { result.draw(quarter) == @draw(supply, quarter, now) }
   claim (result.plan.limit == limit) == @fit(supply, limit, now)
-  claim if @plans.get(supply) is some(saved) {
-    result.plan.day == saved.day and result.plan.bookings == saved.bookings
-  } else {
-    result.plan.day == @day and result.plan.bookings.is_empty()
-  }
+  claim result.plan.day == @day_on(supply) and result.plan.bookings == @bookings_on(supply)
 
   moved_here = @moves.filter(move => move.onto == supply).map(move => move.run)
   var load = Load(@plans.get(supply) else Plan(@day, limit), moved_here, now)

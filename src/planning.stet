@@ -4,12 +4,10 @@ import json { Json }
 import time { Date }
 import ./access { Pass }
 import ./calendar { Day, Opening }
+import ./drafts { known, limit_of }
 import ./finals { booking_in, Finals }
-import ./model { Outlook }
-import ./mornings { Goal }
 import ./plans { Booking, Heating, Load, Plan, Wish }
 import ./state { no_supply, State, Zone }
-import ./units
 
 pub type Which = today | tomorrow
 
@@ -19,70 +17,53 @@ pub fn day_of(state: State, pass: Pass, which: Which, now: Moment) -> Day {
   calendar.day_of(clocks, if which is :today { today } else { calendar.shifted(today, 1) })
 }
 
-const unlimited = units.max_watts * 1_000_000  // more than any site can draw
-
-// Returns none if the supply has been deleted.
-fn limit_of(state: State, pass: Pass, supply: Str) -> Size? {
-  proved require pass.reaches_all()
-
-  if supply == no_supply { unlimited } else { (try pass.find_supply(state, supply)).limit }
-}
-
-fn known(limit: Size?) -> Size {
-  limit else panic("a supply can't be deleted while it has zones")
-}
-
-// Returns the supply's load for the day: the starts that are final, and the best for its other
-// zones. Zones on no supply have nothing to do with each other, so just the `wanted` are planned.
-fn draft(
-  state: State,
-  pass: Pass,
-  finals: Finals,
-  supply: Str,
-  wanted: [(Text, Zone)],
-  now: Moment,
-) -> Load {
-  proved require pass.reaches_all()
-
-  (clocks, day) = (pass.site(state).clocks(), finals.day)
-  var wishes = List<Wish>()
-  zones = if supply == no_supply { copy wanted } else { pass.zones(state) }
-  for (id, zone) in zones {
-    if zone.supply_id() != supply or booking_in(finals.plans, id) is not none { continue }
-    opening = pass.hours(state, id).opening(clocks, day) else continue
-    goal = Goal {
-      opens: opening.opens,
-      target: zone.target,
-      follows_day_off: opening.follows_day_off,
-    }
-
-    history =
-      pass.latest_warmups(state, id, model.max_warmups).reversed().map(((_, warmup)) => warmup)
-    outlook =
-      Outlook.of(pass.readings_since(state, id, clocks.to_local(now - 24h).date), clocks, now)
-    estimate = model.estimate(history, outlook, goal, zone.default_minutes)
-    wishes.push(Wish { zone: id, opening, estimate, heater: zone.heater, holding: zone.holding })
-  }
-
-  limit = known(limit_of(state, pass, supply))
-  var load = finals.load(supply, limit, now)
-  load.extend(limit, wishes, now)
-  load
-}
-
 pub type Status = planned | closed | no_room
 
 // A zone's start, as every route shows it.
-pub data Start is Json {
-  zone: Text,
-  name: Text,
-  date: Date,
-  status: Status,
-  final: Bool,
-  late: Bool,
-  opens_at: Moment?,
-  local_start: Text?,
-  heating: Heating?,
+pub type Start {
+  pub readonly zone: Text,
+  pub readonly name: Text,
+  pub readonly date: Date,
+  pub readonly status: Status,
+  pub readonly final: Bool,
+  pub readonly late: Bool,
+  pub readonly opens_at: Moment?,
+  pub readonly local_start: Text?,
+  pub readonly heating: Heating?,
+}
+  // A zone that opens is called late unless it's warm by then, and is still being kept warm.
+  claim @late
+    == (@opens_at is some(opens)
+      and not (@heating is some(told) and told.warm_at <= opens <= told.hold_until))
+
+pub Start is Json
+
+// Whether the start tells a controller to draw just what was booked.
+spec fn Start.tells(self, booking: Booking, day: Day) -> Bool {
+  @heating is some(told)
+    and told.start_at == day.begins + 15m * booking.run.start
+    and told.full_power_until == day.begins + 15m * booking.run.holds
+    and told.hold_until == day.begins + 15m * booking.run.ends
+    and told.heater_watts == booking.run.heater
+    and told.holding_watts == booking.run.holding
+    and told.warm_at == told.start_at + 1m * booking.estimate.minutes
+    and told.basis == booking.estimate.basis
+}
+
+// A final start is the one that's saved. Any other allows the zone its default warm-up, unless it
+// has enough history.
+spec fn Start.is_right(self, state: State, pass: Pass, finals: Finals) -> Bool {
+  @date == finals.day.date
+    and if booking_in(finals.plans, @zone) is some((_, booking)) {
+      @final and @tells(booking, finals.day)
+    } else {
+      not @final
+        and if @heating is some(told) and not drafts.has_history(state, pass, @zone) {
+          pass.zone_at(state, @zone) is some(settings)
+            and told.warm_at == told.start_at + 1m * settings.default_minutes
+            and told.basis is :too_little_history
+        }
+    }
 }
 
 // The loads that some zones are part of, by supply, and those zones' starts.
@@ -95,28 +76,35 @@ pub fn plans_for(
   zones: [(Text, Zone)],
   now: Moment,
 ) -> DayPlans {
-  proved require pass.reaches_all()
+  proved require pass.reaches_all() and pass.are_stored(state, zones)
+  claim if succeeds {
+    result.starts.size == zones.size and every i, start in result.starts {
+      start.zone == zones[i].0
+        and start.opens_at
+          == pass.hours(state, start.zone).opening(pass.site(state).clocks(), day)?.opens
+        and start.is_right(state, pass, Finals.of(state, pass, day))
+    }
+  }
+
+  claim if succeeds {
+    drafts.are_sound(state, pass, Finals.of(state, pass, day), result.by_supply, now)
+  }
 
   clocks = pass.site(state).clocks()
   finals = Finals.of(state, pass, day)
-  var by_supply = Map<Text, Load>(), drafted = Set<Text>(), starts = List<Start>()
-  for supply in finals.supplies() {
-    // A deleted supply keeps the limit that its plan has.
-    limit = known(limit_of(state, pass, supply) else finals.plans.get(supply)?.limit)
-    by_supply[supply] = finals.load(supply, limit, now)
-  }
-
-  for (id, zone) in zones {
-    opening = pass.hours(state, id).opening(clocks, day)
-    supply = zone.supply_id()
-    if opening is not none and not drafted.has(supply) {
-      drafted.add(supply)
-      by_supply[supply] = draft(state, pass, finals, supply, zones, now)
+  by_supply = drafts.loads_for(state, pass, clocks, finals, zones, now)
+  var starts = List<Start>()
+  for done, (id, zone) in zones {
+    invariant starts.size == done and every i, start in starts {
+      start.zone == zones[i].0
+        and start.opens_at == pass.hours(state, start.zone).opening(clocks, day)?.opens
+        and start.is_right(state, pass, finals)
     }
 
+    opening = pass.hours(state, id).opening(clocks, day)
     final = booking_in(finals.plans, id)?.1
-    var start =
-      start_for(id, zone, day, opening, final else by_supply.get(supply)?.plan.booking_for(id))
+    drafted = by_supply.get(zone.supply_id())?.plan.booking_for(id)
+    var start = start_for(id, zone, day, opening, final else drafted)
     start.final = final is not none
     start.local_start = start.heating.map(heating => clocks.format("%H:%M", heating.start_at))
     starts.push(start)
@@ -125,10 +113,11 @@ pub fn plans_for(
   DayPlans { by_supply, starts }
 }
 
-pub fn start_of(state: State, pass: Pass, day: Day, zone: Str, now: Moment) -> Start {
-  proved require pass.reaches(zone)
+pub fn start_of(state: State, own: Pass, day: Day, zone: Str, now: Moment) -> Start {
+  proved require own.reaches(zone)
+  claim if succeeds { result.zone == zone }
 
-  plans_for(state, pass.for_planning(), day, [(zone, pass.zone(state, zone))], now).starts[0]
+  plans_for(state, own.for_planning(), day, [(zone, own.zone(state, zone))], now).starts[0]
 }
 
 // Until then, a tenant's new hours and the day's weather can still be taken in.
@@ -146,7 +135,15 @@ pub fn settle(edit state: State, own: Pass, day: Day, zone: Str, now: Moment) {
   settings = pass.zone(state, zone)
   (site, supply) = (pass.site_id(), settings.supply_id())
   finals = Finals.of(state, pass, day)
-  plan = draft(state, pass, finals, supply, [(zone, settings)], now).plan
+  plan = drafts.draft(
+    state,
+    pass,
+    pass.site(state).clocks(),
+    finals,
+    supply,
+    [(zone, settings)],
+    now,
+  ).plan
   if plan.bookings.size > (finals.plans.get(supply)?.bookings.size else 0) {
     state.plans.put((site, day.date, supply), pass.seal(plan))
   }
@@ -254,6 +251,9 @@ fn start_for(id: Str, zone: Zone, day: Day, opening: Opening?, booking: Booking?
       and not (booking is some(booked)
         and day.begins + 15m * booked.run.start + 1m * booked.estimate.minutes <= open.opens
         and open.opens <= day.begins + 15m * booked.run.ends))
+
+  claim result.zone == id and result.date == day.date and result.opens_at == opening?.opens
+  claim if booking is some(booked) { result.tells(booked, day) } else { result.heating is none }
 
   heating = booking.map(booked => booked.heating(day, opening))
   Start {

@@ -47,6 +47,10 @@ spec fn total_draw(plan: Plan, moved_here: [Run], quarter: Int) -> Int {
 
 pub spec fn Load.draw(self, quarter: Int) -> Int { total_draw(@plan, @moved_here, quarter) }
 
+spec fn Load.fits(self, limit: Int) -> Bool {
+  every quarter in 0..max_quarters { @draw(quarter) <= limit }
+}
+
 // Final starts stand even if they need more than the plan's limit, as those of a move that was
 // never checked may. The limit is then what they need, as if it had been lowered since.
 pub fn Load.new(take plan: Plan, moved_here: [Run], now: Moment) -> Load {
@@ -130,7 +134,7 @@ pub fn Load.is_over_during(self, run: Run, limit: Size, now: Moment) -> Bool {
 pub fn Load.adopt(edit self, limit: Size) -> Bool {
   claim if result { @plan.limit == limit } else { identical(self, old self) }
   claim @plan.bookings == old @plan.bookings
-  claim result == (old self).is_within(limit)
+  claim result == (old self).fits(limit)
     and @plan.day == old @plan.day
     and @moved_here == old @moved_here
 
@@ -183,8 +187,9 @@ pub spec fn Load.is_latest(self, wish: Wish, own: Run?, now: Moment) -> Bool {
 // Books as many of the wishes as there's room for under the supply's present `limit`, around the
 // starts that are counted already.
 pub fn Load.extend(edit self, limit: Size, wishes: [Wish], now: Moment) {
-  claim if (old self).is_within(limit) { @plan.limit == limit } else { identical(self, old self) }
+  claim if (old self).fits(limit) { @plan.limit == limit } else { identical(self, old self) }
   claim @plan.day == old @plan.day
+  claim every quarter in 0..max_quarters { @draw(quarter) >= (old self).draw(quarter) }
   claim @plan.bookings.size >= (old @plan.bookings).size
     and @plan.bookings[..(old @plan.bookings).size] == old @plan.bookings
 
@@ -198,9 +203,7 @@ pub fn Load.extend(edit self, limit: Size, wishes: [Wish], now: Moment) {
 
   // A zone is left out only if there's no room for it to be in time.
   claim every wish in wishes {
-    not (old self).is_within(limit)
-      or @is_latest(wish, none, now)
-      or any booking in @plan.bookings { booking.zone == wish.zone }
+    @plan.limit != limit or @is_latest(wish, none, now) or @plan.has_booking_for(wish.zone)
   }
 
   if not @adopt(limit) { return }

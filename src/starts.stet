@@ -3,11 +3,14 @@ import json { Json }
 import time { Date }
 import server/http { Request, Response, SignedIn }
 import server/verbs { Verbs }
-import ./access
+import ./access { Pass }
+import ./calendar { Day }
 import ./controllers
+import ./finals { Finals }
 import ./planning { Start, Which }
 import ./plans { Load }
-import ./state { database, no_supply }
+import ./schedule
+import ./state { database, no_supply, State }
 
 pub fn add_routes(edit router: http.Router<Text>) {
   router.read("GET /sites/:site/plan", show_plan)
@@ -68,6 +71,11 @@ data PlanView is Json {
 
 fn load_on(supply: Str, load: Load) -> SupplyLoad {
   claim result.peak_watts <= result.limit_watts
+  claim result.supply == supply and result.limit_watts == load.plan.limit
+  claim result.demand_watts.size <= schedule.max_quarters
+  claim every quarter, watts in result.demand_watts {
+    watts == load.draw(quarter) and watts <= result.peak_watts
+  }
 
   demand_watts = load.demand()
   SupplyLoad {
@@ -83,11 +91,38 @@ fn show_plan(caller: SignedIn<Text>, request: Request, site: Str, wanted: Wanted
   database.read(request, state => {
     pass = access.enter(state, caller.id, site, :manage)
     day = planning.day_of(state, pass, wanted.day, now)
-    planned = planning.plans_for(state, pass, day, pass.zones(state), now)
-    supplies = planned.by_supply.filter_map((supply, load) => {
-      if supply == no_supply { none } else { load_on(supply, load) }
-    })
-
-    PlanView { date: day.date, begins_at: day.begins, starts: planned.starts, supplies }
+    plan_view(state, pass, day, now)
   })
+}
+
+fn plan_view(state: State, pass: Pass, day: Day, now: Moment) -> PlanView {
+  proved require pass.reaches_all()
+
+  // A supply's peak is within the limit that's shown, which is its own unless final starts need
+  // more.
+  claim if succeeds {
+    every shown in result.supplies {
+      shown.peak_watts <= shown.limit_watts
+        and if pass.supply_at(state, shown.supply) is some(stored) {
+          (shown.limit_watts == stored.limit)
+            == Finals.of(state, pass, day).fit(shown.supply, stored.limit, now)
+        }
+    }
+  }
+
+  // Its demand is never less than the final starts draw.
+  claim if succeeds {
+    every shown in result.supplies {
+      every quarter, watts in shown.demand_watts {
+        Finals.of(state, pass, day).draw(shown.supply, quarter, now) <= watts <= shown.peak_watts
+      }
+    }
+  }
+
+  planned = planning.plans_for(state, pass, day, pass.zones(state), now)
+  supplies = planned.by_supply.filter_map((supply, load) => {
+    if supply == no_supply { none } else { load_on(supply, load) }
+  })
+
+  PlanView { date: day.date, begins_at: day.begins, starts: planned.starts, supplies }
 }

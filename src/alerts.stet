@@ -6,7 +6,7 @@ import server/http { Request, SignedIn }
 import server/verbs { Verbs }
 import ./access { Pass }
 import ./calendar
-import ./planning { Which }
+import ./planning { Start, Which }
 import ./state { database, State }
 import ./symptoms
 import ./units { Celsius }
@@ -49,38 +49,68 @@ fn list(caller: SignedIn<Text>, request: Request, site: Str, wanted: Wanted) -> 
   now = Clock.now()
   database.read(request, state => {
     pass = access.enter(state, caller.id, site, :manage)
-    since = calendar.shifted(planning.day_of(state, pass, :today, now).date, 1 - wanted.days)
-    var alerts = Alerts { predicted_late: predicted_late(state, pass, now) }
-    for (zone, settings) in pass.zones(state) {
-      alerts.add_from_mornings(state, pass, zone, settings.name, since)
-      alerts.add_from_readings(state, pass, zone, settings.name, now)
-    }
-
-    alerts
+    alerts_for(state, pass, wanted.days, now)
   })
 }
 
-// Once a zone has opened, its readings say how it went.
-fn predicted_late(state: State, pass: Pass, now: Moment) -> List<Late> {
+// Whether the alerts have each start that's late, for a zone that has yet to open.
+spec fn lists_late(alerts: [Late], starts: [Start], now: Moment) -> Bool {
+  every start in starts {
+    if start.late and start.opens_at is some(opens) and now < opens {
+      any alert in alerts { alert.zone == start.zone and alert.date == start.date }
+    }
+  }
+}
+
+fn alerts_for(state: State, pass: Pass, days: Days, now: Moment) -> Alerts {
   proved require pass.reaches_all()
+  claim if succeeds {
+    lists_late(result.predicted_late, starts_on(state, pass, :today, now), now)
+      and lists_late(result.predicted_late, starts_on(state, pass, :tomorrow, now), now)
+  }
 
-  var found = List<Late>()
-  for which in Which.all {
-    day = planning.day_of(state, pass, which, now)
-    for start in planning.plans_for(state, pass, day, pass.zones(state), now).starts {
-      if start.late and start.opens_at is some(opens) and now < opens {
-        late_minutes = if start.heating is some(told) and told.late_minutes > 0 {
-          some(told.late_minutes)
-        } else {
-          none
-        }
+  since = calendar.shifted(planning.day_of(state, pass, :today, now).date, 1 - days)
+  starts = starts_on(state, pass, :today, now) + starts_on(state, pass, :tomorrow, now)
+  var alerts = Alerts { predicted_late: predicted_late(starts, now) }
+  for (zone, settings) in pass.zones(state) {
+    alerts.add_from_mornings(state, pass, zone, settings.name, since)
+    alerts.add_from_readings(state, pass, zone, settings.name, now)
+  }
 
-        found.push(Late { zone: start.zone, name: start.name, date: day.date, late_minutes })
-      }
+  alerts
+}
+
+fn starts_on(state: State, pass: Pass, which: Which, now: Moment) -> List<Start> {
+  proved require pass.reaches_all()
+  claim if succeeds {
+    every zone: Text {
+      pass.zone_at(state, zone) is none or any start in result { start.zone == zone }
     }
   }
 
-  found
+  day = planning.day_of(state, pass, which, now)
+  planning.plans_for(state, pass, day, pass.zones(state), now).starts
+}
+
+// Once a zone has opened, its readings say how it went.
+fn predicted_late(starts: [Start], now: Moment) -> List<Late> {
+  claim lists_late(result, starts, now)
+  claim every alert in result {
+    any start in starts {
+      start.late and start.zone == alert.zone and start.date == alert.date
+    }
+  }
+
+  late = starts.filter(start => start.late and start.opens_at is some(opens) and now < opens)
+  late.map(start => {
+    minutes = start.heating?.late_minutes
+    Late {
+      zone: start.zone,
+      name: start.name,
+      date: start.date,
+      late_minutes: if minutes == some(0) { none } else { minutes },
+    }
+  })
 }
 
 fn Alerts.add_from_mornings(

@@ -246,6 +246,13 @@ pub fn Pass.saved_plans(self, state: State, date: Date) -> Map<Text, Plan> {
   found
 }
 
+pub fn Pass.plan(self, state: State, date: Date, supply: Str) -> Plan? {
+  proved require @reaches_all()
+  claim result == @plan_at(state, date, supply)
+
+  @open(try state.plans.get((@site_id(), date, supply)))
+}
+
 pub fn Pass.log(self, state: State, zone: Str, date: Date) -> DayLog? {
   proved require @reaches(zone)
   claim result == @log_at(state, zone, date)

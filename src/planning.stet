@@ -126,30 +126,77 @@ pub fn is_time_to_settle(state: State, pass: Pass, day: Day, now: Moment) -> Boo
   now >= day.begins or site.clocks().to_local(now).time >= site.starts_final_at
 }
 
+// Whether `plan` may be saved for this date and supply: it has the supply's limit, and keeps the
+// starts that are there.
+spec fn may_save(state: State, pass: Pass, date: Date, supply: Str, plan: Plan) -> Bool {
+  (supply == no_supply
+      or (pass.supply_at(state, supply) is some(stored) and stored.limit == plan.limit))
+    and if pass.plan_at(state, date, supply) is some(was) {
+      plan.day == was.day and was.bookings.is_prefix_of(plan.bookings)
+    }
+}
+
+// What `State.rules` needs to know of a change to the plans. One goes only once its day is over.
+spec fn plans_follow(before: State, after: State, pass: Pass, now: Moment) -> Bool {
+  every key: (Text, Date, Text) {
+    identical(after.plans.row(key), before.plans.row(key))
+      or (key.0 == pass.site_id()
+        and if after.plans.row(key) is none {
+          if pass.plan_at(before, key.1, key.2) is some(was) { was.day.ends <= now }
+        } else {
+          pass.plan_at(after, key.1, key.2) is some(plan)
+            and may_save(before, pass, key.1, key.2, plan)
+        })
+  }
+}
+
 // Makes final the starts of all the zones on this zone's supply. Their controllers ask at different
 // times, and would overload it if each acted on a different draft.
 pub fn settle(edit state: State, own: Pass, day: Day, zone: Str, now: Moment) {
   proved require own.reaches(zone)
+  claim plans_follow(old state, state, own, now)
 
   pass = own.for_planning()
-  settings = pass.zone(state, zone)
-  (site, supply) = (pass.site_id(), settings.supply_id())
-  finals = Finals.of(state, pass, day)
-  plan = drafts.draft(
-    state,
-    pass,
-    pass.site(state).clocks(),
-    finals,
-    supply,
-    [(zone, settings)],
-    now,
-  ).plan
-  if plan.bookings.size > (finals.plans.get(supply)?.bookings.size else 0) {
-    state.plans.put((site, day.date, supply), pass.seal(plan))
+  if settled_plan(state, pass, day, zone, now) is some((supply, plan)) {
+    state.plans.put((pass.site_id(), day.date, supply), pass.seal(plan))
   }
 
-  today = day_of(state, pass, :today, now).date
-  for key in state.plans.all().under(site).before((site, today)).keys() { state.plans.remove(key) }
+  prove plans_follow(old state, state, pass, now)
+  forget_past(edit state, pass, now)
+  prove plans_follow(old state, state, pass, now)
+}
+
+// Returns the zone's supply and its plan, unless that has no new starts.
+fn settled_plan(state: State, pass: Pass, day: Day, zone: Str, now: Moment) -> (Text, Plan)? {
+  proved require pass.reaches_all()
+  claim if succeeds and result is some((supply, plan)) {
+    may_save(state, pass, day.date, supply, plan)
+  }
+
+  settings = pass.zone(state, zone)
+  (clocks, supply) = (pass.site(state).clocks(), settings.supply_id())
+  finals = Finals.of(state, pass, day)
+  plan = drafts.draft(state, pass, clocks, finals, supply, [(zone, settings)], now).plan
+  if plan.bookings.size == (finals.plans.get(supply)?.bookings.size else 0) { return none }
+  (supply, plan)
+}
+
+fn forget_past(edit state: State, pass: Pass, now: Moment) {
+  proved require pass.reaches_all()
+  claim every key: (Text, Date, Text) {
+    identical(state.plans.row(key), (old state).plans.row(key))
+      or (key.0 == pass.site_id()
+        and state.plans.row(key) is none
+        and pass.plan_at(old state, key.1, key.2) is some(was)
+        and was.day.ends <= now)
+  }
+
+  (site, today) = (pass.site_id(), day_of(state, pass, :today, now).date)
+  for (_, date, supply) in state.plans.all().under(site).before((site, today)).keys() {
+    if pass.plan(state, date, supply) is some(past) and past.day.ends <= now {
+      state.plans.remove((site, date, supply))
+    }
+  }
 }
 
 // Saves a zone's new settings, and fails if they put it on a supply that has no room for its final
@@ -157,6 +204,8 @@ pub fn settle(edit state: State, own: Pass, day: Day, zone: Str, now: Moment) {
 pub fn change_zone(edit state: State, pass: Pass, id: Str, settings: Zone, now: Moment) {
   proved require pass.reaches_all()
   claim if succeeds { pass.zone_at(state, id) == some(settings) }
+  claim plans_follow(old state, state, pass, now)
+  claim state.zones.differs_only_at(old state.zones, (pass.site_id(), id)) or fails
   claim if succeeds
       and settings.supply is some(supply)
       and pass.zone_at(old state, id)?.supply != settings.supply {
@@ -168,10 +217,8 @@ pub fn change_zone(edit state: State, pass: Pass, id: Str, settings: Zone, now: 
   state.zones.put((pass.site_id(), id), pass.seal(settings))
   if settings.supply == before.supply { return }
   supply = settings.supply else return
-  for which in Which.all {
-    note_limit(edit state, pass, day_of(state, pass, which, now), id, supply, now)
-  }
-
+  note_limit(edit state, pass, day_of(state, pass, :today, now), id, supply, now)
+  note_limit(edit state, pass, day_of(state, pass, :tomorrow, now), id, supply, now)
   limit = known(limit_of(state, pass, supply))
   if Held.of(state, pass, now).overload_by(id, supply, limit, now) is some(date) {
     fail over_limit(date)
@@ -181,6 +228,10 @@ pub fn change_zone(edit state: State, pass: Pass, id: Str, settings: Zone, now: 
 // A plan records the limit that a moved start was let in under, in case it's lowered later.
 fn note_limit(edit state: State, pass: Pass, day: Day, zone: Str, supply: Str, now: Moment) {
   proved require pass.reaches_all()
+  claim state.plans.differs_only_at(old state.plans, (pass.site_id(), day.date, supply))
+  claim identical(state.plans, old state.plans)
+    or (pass.plan_at(state, day.date, supply) is some(plan)
+      and may_save(old state, pass, day.date, supply, plan))
 
   finals = Finals.of(state, pass, day)
   if booking_in(finals.plans, zone) is none { return }

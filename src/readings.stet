@@ -80,6 +80,12 @@ fn report(caller: SignedIn<Text>, request: Request, sent: Report) -> Response {
 }
 
 fn forget_old(edit state: State, site: Str, zone: Str, today: Date) {
+  claim every key: (Text, Text, Date) {
+    (state.logs.row(key) is none or identical(state.logs.row(key), (old state).logs.row(key)))
+      and (state.mornings.row(key) is none
+        or identical(state.mornings.row(key), (old state).mornings.row(key)))
+  }
+
   oldest = (site, zone, calendar.shifted(today, -days_of_readings))
   for key in state.logs.all().under((site, zone)).before(oldest).keys() { state.logs.remove(key) }
 
@@ -93,8 +99,25 @@ spec fn is_filed(state: State, pass: Pass, zone: Str, date: Date, reading: Readi
   pass.log_at(state, zone, date) is some(log) and log.readings.has(reading)
 }
 
+// What `State.rules` needs to know of a change to the history. It's only to this zone's.
+spec fn history_follows(before: State, after: State, pass: Pass, zone: Str) -> Bool {
+  every key: (Text, Text, Date) {
+    (identical(after.logs.row(key), before.logs.row(key))
+        and identical(after.mornings.row(key), before.mornings.row(key)))
+      or (key.0 == pass.site_id() and key.1 == zone and is_judged(after, pass, zone, key.2))
+  }
+}
+
+spec fn is_judged(state: State, pass: Pass, zone: Str, date: Date) -> Bool {
+  pass.log_at(state, zone, date) is not none
+    and if state.mornings.row((pass.site_id(), zone, date)) is some(row) {
+      row.owner == pass.site_id()
+    }
+}
+
 fn file(edit state: State, pass: Pass, zone: Str, readings: [Reading], now: Moment) {
   proved require pass.reaches(zone)
+  claim if succeeds { history_follows(old state, state, pass, zone) }
 
   // Each reading goes under its local date, and none that was there is lost.
   claim if succeeds {
@@ -118,6 +141,7 @@ fn file(edit state: State, pass: Pass, zone: Str, readings: [Reading], now: Mome
   }
 
   for date, of_day in by_date {
+    invariant history_follows(old state, state, pass, zone)
     invariant every done, group in by_date {
       _rest.has(done) or every reading in group { is_filed(state, pass, zone, done, reading) }
     }
@@ -133,6 +157,7 @@ fn record(edit state: State, pass: Pass, zone: Str, date: Date, new: [Reading], 
     every reading in new { is_filed(state, pass, zone, date, reading) }
   }
 
+  claim if succeeds { history_follows(old state, state, pass, zone) }
   claim every other: Date {
     every reading: Reading {
       if is_filed(old state, pass, zone, other, reading) {

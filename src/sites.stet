@@ -28,6 +28,7 @@ fn view(id: Str, site: Site) -> SiteView {
 
 fn create(caller: SignedIn<Text>, request: Request, new: NewSite) -> Response {
   database.write(request, caller, (state, tx) => {
+    if tx.user_id == "" { panic("a caller who is signed in has an id") }
     if state.sites.count_by(it => it.founder, tx.user_id) >= max_sites_per_founder {
       fail error.conflict("you have too many sites", code: "too_many_sites")
     }

@@ -96,7 +96,8 @@ pub State is saved_state.Stored {
       and logs.all_changes(before.logs, ((site, _, _), _, row) => is_owned_by(row, site))
       and mornings.all_changes(before.mornings, ((site, _, _), _, row) => is_owned_by(row, site))
       and plans.all_changes(before.plans, ((site, _, _), _, row) => is_owned_by(row, site))
-    tx.guard_rule("a row belongs to the site in its key", is_owned)
+    kept_is_owned = tx.keeps_rule("a row belongs to the site in its key", is_owned)
+    proved require kept_is_owned
 
     by_manager = sites.all_changes(before.sites, (site, _, _) => before.lets_manage(tx, site))
       and seats.all_changes(before.seats, ((site, member), _, role) => {
@@ -104,14 +105,16 @@ pub State is saved_state.Stored {
       })
       and supplies.all_changes(before.supplies, ((site, _), _, _) => before.lets_manage(tx, site))
       and zones.all_changes(before.zones, ((site, _), _, _) => before.lets_manage(tx, site))
-    tx.guard_rule("only its managers set a site up", by_manager)
+    kept_by_manager = tx.keeps_rule("only its managers set a site up", by_manager)
+    proved require kept_by_manager
 
     by_tenant = hours.all_changes(before.hours, ((site, zone), _, _) => {
       before.lets_manage(tx, site)
         or (before.seats.get((site, tx.user_id)) is some(:tenant(rented)) and rented.has(zone))
     })
 
-    tx.guard_rule("only a zone's tenants and managers set its hours", by_tenant)
+    kept_by_tenant = tx.keeps_rule("only a zone's tenants and managers set its hours", by_tenant)
+    proved require kept_by_tenant
 
     by_controller = is_controller(tx)
       or (logs.all_changes(before.logs, ((site, zone, _), _, _) => not zones.has((site, zone)))
@@ -124,11 +127,13 @@ pub State is saved_state.Stored {
     // A Plan is always within its own limit, so it's enough that this is the supply's.
     has_true_limit = plans.all_changes(before.plans, ((site, _, supply), _, row) => {
       plan = row?.read(private_rows.read_as(site)) else return true
-      stored = supplies.get((site, supply)) else return supply == no_supply
+      if supply == no_supply { return true }
+      stored = supplies.get((site, supply)) else return false
       stored.read(private_rows.read_as(site))?.limit == some(plan.limit)
     })
 
-    tx.guard_rule("a plan is made under its supply's limit", has_true_limit)
+    kept_has_true_limit = tx.keeps_rule("a plan is made under its supply's limit", has_true_limit)
+    proved require kept_has_true_limit
 
     is_final = plans.all_changes(before.plans, ((site, _, _), old_row, new_row) => {
       was = old_row?.read(private_rows.read_as(site)) else return true
@@ -139,7 +144,8 @@ pub State is saved_state.Stored {
       }
     })
 
-    tx.guard_rule("a final start never changes", is_final)
+    kept_is_final = tx.keeps_rule("a final start never changes", is_final)
+    proved require kept_is_final
 
     has_manager = seats.all_changes(before.seats, ((site, _), old_role, _) => {
       old_role is not some(:manager)

@@ -126,13 +126,21 @@ pub fn is_time_to_settle(state: State, pass: Pass, day: Day, now: Moment) -> Boo
   now >= day.begins or site.clocks().to_local(now).time >= site.starts_final_at
 }
 
-// Whether `plan` may be saved for this date and supply: it has the supply's limit, and keeps the
-// starts that are there.
+// Whether `plan` may be saved for this date and supply: it has the supply's limit, keeps the
+// starts that are there, and adds none for a zone that has one.
 spec fn may_save(state: State, pass: Pass, date: Date, supply: Str, plan: Plan) -> Bool {
   (supply == no_supply
       or (pass.supply_at(state, supply) is some(stored) and stored.limit == plan.limit))
     and if pass.plan_at(state, date, supply) is some(was) {
       plan.day == was.day and was.bookings.is_prefix_of(plan.bookings)
+    }
+    and every other: Text {
+      if pass.plan_at(state, date, other) is some(saved) {
+        every i, booking in plan.bookings {
+          i < (pass.plan_at(state, date, supply)?.bookings.size else 0)
+            or not saved.has_booking_for(booking.zone)
+        }
+      }
     }
 }
 
@@ -231,6 +239,7 @@ fn note_limit(edit state: State, pass: Pass, day: Day, zone: Str, supply: Str, n
   claim state.plans.differs_only_at(old state.plans, (pass.site_id(), day.date, supply))
   claim identical(state.plans, old state.plans)
     or (pass.plan_at(state, day.date, supply) is some(plan)
+      and plan.bookings.size == (pass.plan_at(old state, day.date, supply)?.bookings.size else 0)
       and may_save(old state, pass, day.date, supply, plan))
 
   finals = Finals.of(state, pass, day)

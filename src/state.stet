@@ -8,7 +8,7 @@ import server/store
 import ./calendar { Hours }
 import ./logs { DayLog }
 import ./mornings { Morning }
-import ./plans { Plan }
+import ./plans { Booking, Plan }
 import ./units { Celsius, Watts }
 
 pub type Name = Text
@@ -147,6 +147,27 @@ pub State is saved_state.Stored {
     kept_is_final = tx.keeps_rule("a final start never changes", is_final)
     proved require kept_is_final
 
+    // A second start, on another supply, could be told in place of the first.
+    is_booked_once = plans.all_changes(before.plans, ((site, date, _), old_row, new_row) => {
+      plan = new_row?.read(private_rows.read_as(site)) else return true
+      count = old_row?.read(private_rows.read_as(site))?.bookings.size else 0
+      before.has_none_of(site, date, plan.bookings[min(count, plan.bookings.size)..])
+    })
+
+    kept_is_booked_once =
+      tx.keeps_rule("a zone that has a final start gets no other", is_booked_once)
+    proved require kept_is_booked_once
+
+    // Starts are saved as quarter hours from local midnight.
+    has_same_clocks = sites.all_changes(before.sites, (id, old_row, new_row) => {
+      was = old_row?.read(private_rows.read_as(id)) else return true
+      site = new_row?.read(private_rows.read_as(id)) else return true
+      site.time_zone == was.time_zone
+    })
+
+    kept_has_same_clocks = tx.keeps_rule("a site's time zone never changes", has_same_clocks)
+    proved require kept_has_same_clocks
+
     has_manager = seats.all_changes(before.seats, ((site, _), old_role, _) => {
       old_role is not some(:manager)
         or not sites.has(site)
@@ -155,6 +176,31 @@ pub State is saved_state.Stored {
 
     tx.guard_rule("a site has a manager", has_manager, message: "a site has to keep a manager")
   }
+}
+
+// Whether none of these bookings' zones has a final start on this date.
+fn State.has_none_of(self, site: Str, date: Date, new: [Booking]) -> Bool {
+  claim result == every supply: Text {
+    if @plans.row((site, date, supply))?.read(private_rows.read_as(site)) is some(plan) {
+      every booking in new { not plan.has_booking_for(booking.zone) }
+    }
+  }
+
+  keys = @plans.keys_in(:under(site))
+  for done, key in keys {
+    invariant every earlier in keys[..done] {
+      if earlier.1 == date and @plans.row(earlier)?.read(private_rows.read_as(site)) is some(plan) {
+        every booking in new { not plan.has_booking_for(booking.zone) }
+      }
+    }
+
+    if key.1 != date { continue }
+    stored = @plans.get(key)
+    plan = stored?.read(private_rows.read_as(site)) else continue
+    if new.any(booking => plan.booking_for(booking.zone) is not none) { return false }
+  }
+
+  true
 }
 
 // The library gives every key, and nobody else, an id that begins this way.

@@ -108,3 +108,18 @@ test "a final start never changes" {
   expect not is_allowed("key:1", state => state.plans.put(plan_key, plan_of(10_000, [])))
   expect not is_allowed("ann", state => state.plans.remove(plan_key))
 }
+
+test "a zone that has a final start gets no other" {
+  zone: Text = each("shop", "loft")
+  key: (Text, Date, Text) = ("mill", today.date, no_supply)
+  expect is_allowed("key:1", state => state.plans.put(key, plan_of(10_000, [zone])))
+    == (zone == "loft")
+  expect is_allowed("key:1", state => state.plans.put(plan_key, plan_of(10_000, ["shop", zone])))
+    == (zone == "loft")
+}
+
+test "a site's time zone never changes" {
+  time_zone = each("UTC", "Asia/Tokyo")
+  renamed = Private("mill", Site { ..mill, name: "Barn", time_zone })
+  expect is_allowed("ann", state => state.sites.put("mill", renamed)) == (time_zone == "UTC")
+}

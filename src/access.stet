@@ -111,9 +111,13 @@ pub spec fn Pass.log_at(self, state: State, zone: Str, date: Date) -> DayLog? {
   @inside(state.logs.row((@reader.owner, zone, date)))
 }
 
+pub spec fn Pass.morning_at(self, state: State, zone: Str, date: Date) -> Morning? {
+  @inside(state.mornings.row((@reader.owner, zone, date)))
+}
+
 // What may be learned from the zone's morning on this date.
 pub spec fn Pass.warmup_at(self, state: State, zone: Str, date: Date) -> Warmup? {
-  morning = try @inside(state.mornings.row((@reader.owner, zone, date)))
+  morning = try @morning_at(state, zone, date)
   if morning.verdict is :usable(warmup) { warmup } else { none }
 }
 

@@ -7,6 +7,10 @@ const max_readings = 1600
 // `goal` is none on a day when the zone is closed. The readings are in order of time.
 pub data DayLog { goal: Goal?, readings: List<Reading> = [] }
 
+pub spec fn DayLog.is_in_order(self) -> Bool {
+  every i in 1..@readings.size { @readings[i - 1].at < @readings[i].at }
+}
+
 pub type Refusal = contradicts(Moment) | too_many
 
 // A reading is never replaced, so that an override can't be written out of a morning.
@@ -18,9 +22,7 @@ pub fn DayLog.add(edit self, new: [Reading]) {
     }
   }
 
-  claim if succeeds {
-    every i in 1..@readings.size { @readings[i - 1].at < @readings[i].at }
-  }
+  claim if succeeds { @is_in_order() }
 
   var all = copy @readings
   all.extend(new)

@@ -57,10 +57,21 @@ fn is_warm(indoor: Celsius, goal: Goal) -> Bool { indoor + tolerance >= goal.tar
 
 // `readings` are the day's, in order of time.
 pub fn judge(midnight: Moment, goal: Goal, readings: [Reading]) -> Morning {
+  claim result.goal == goal
+
   // Nothing is learned if anyone had taken over, or a sensor had failed, by opening time.
   claim if result.verdict is :usable(_) {
     every reading in readings {
       if reading.at <= goal.opens {
+        not reading.is_overridden and reading.indoor is not none and reading.outdoor is not none
+      }
+    }
+  }
+
+  // That goes for the first reading at or after opening too.
+  claim if result.verdict is :usable(_) {
+    every i, reading in readings {
+      if readings[..i].all(earlier => earlier.at < goal.opens) {
         not reading.is_overridden and reading.indoor is not none and reading.outdoor is not none
       }
     }

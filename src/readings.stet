@@ -2,6 +2,7 @@
 import error
 import json { Json }
 import time { Date }
+import zone as time_zones
 import server/http { Request, Response, SignedIn }
 import server/verbs { Verbs }
 import ./access { Pass }
@@ -9,7 +10,7 @@ import ./calendar
 import ./controllers
 import ./logs { DayLog }
 import ./mornings { Goal, Morning, Reading }
-import ./state { database, State }
+import ./state { database, is_unspoiled, State }
 import ./units { Celsius, Degrees }
 
 // A reading is accepted only while the rest of its day is kept, so that its morning is always
@@ -100,24 +101,40 @@ spec fn is_filed(state: State, pass: Pass, zone: Str, date: Date, reading: Readi
 }
 
 // What `State.rules` needs to know of a change to the history. It's only to this zone's.
-spec fn history_follows(before: State, after: State, pass: Pass, zone: Str) -> Bool {
+spec fn history_follows(
+  before: State,
+  after: State,
+  pass: Pass,
+  clocks: time_zones.Zone,
+  zone: Str,
+) -> Bool {
   every key: (Text, Text, Date) {
     (identical(after.logs.row(key), before.logs.row(key))
         and identical(after.mornings.row(key), before.mornings.row(key)))
-      or (key.0 == pass.site_id() and key.1 == zone and is_judged(after, pass, zone, key.2))
+      or (key.0 == pass.site_id() and key.1 == zone and is_judged(after, pass, clocks, zone, key.2))
   }
 }
 
-spec fn is_judged(state: State, pass: Pass, zone: Str, date: Date) -> Bool {
-  pass.log_at(state, zone, date) is not none
-    and if state.mornings.row((pass.site_id(), zone, date)) is some(row) {
-      row.owner == pass.site_id()
-    }
+spec fn is_judged(
+  state: State,
+  pass: Pass,
+  clocks: time_zones.Zone,
+  zone: Str,
+  date: Date,
+) -> Bool {
+  pass.log_at(state, zone, date) is some(log)
+    and (state.mornings.row((pass.site_id(), zone, date)) is none
+      or (pass.morning_at(state, zone, date) is some(morning)
+        and if morning.verdict is :usable(_) {
+          is_unspoiled(clocks.start_of_day(date), morning.goal.opens, log.readings)
+        }))
 }
 
 fn file(edit state: State, pass: Pass, zone: Str, readings: [Reading], now: Moment) {
   proved require pass.reaches(zone)
-  claim if succeeds { history_follows(old state, state, pass, zone) }
+  claim if succeeds {
+    history_follows(old state, state, pass, pass.site(old state).clocks(), zone)
+  }
 
   // Each reading goes under its local date, and none that was there is lost.
   claim if succeeds {
@@ -141,37 +158,38 @@ fn file(edit state: State, pass: Pass, zone: Str, readings: [Reading], now: Mome
   }
 
   for date, of_day in by_date {
-    invariant history_follows(old state, state, pass, zone)
+    invariant history_follows(old state, state, pass, clocks, zone)
     invariant every done, group in by_date {
       _rest.has(done) or every reading in group { is_filed(state, pass, zone, done, reading) }
     }
 
-    record(edit state, pass, zone, date, of_day, now)
+    log = extended_log(state, pass, clocks, zone, date, of_day, now)
+    save_log(edit state, pass, clocks, zone, date, log)
   }
 }
 
-// The morning is judged again each time, since a late reading may complete it or spoil it.
-fn record(edit state: State, pass: Pass, zone: Str, date: Date, new: [Reading], now: Moment) {
+// Returns the day's log with the new readings in it.
+fn extended_log(
+  state: State,
+  pass: Pass,
+  clocks: time_zones.Zone,
+  zone: Str,
+  date: Date,
+  new: [Reading],
+  now: Moment,
+) -> DayLog {
   proved require pass.reaches(zone)
+  claim if succeeds { result.is_in_order() }
   claim if succeeds {
-    every reading in new { is_filed(state, pass, zone, date, reading) }
-  }
-
-  claim if succeeds { history_follows(old state, state, pass, zone) }
-  claim every other: Date {
     every reading: Reading {
-      if is_filed(old state, pass, zone, other, reading) {
-        is_filed(state, pass, zone, other, reading)
-      }
+      result.readings.has(reading)
+        == (new.has(reading) or is_filed(state, pass, zone, date, reading))
     }
   }
 
-  clocks = pass.site(state).clocks()
-  day = calendar.day_of(clocks, date)
   target = pass.zone(state, zone).target
-  opening = pass.hours(state, zone).opening(clocks, day)
+  opening = pass.hours(state, zone).opening(clocks, calendar.day_of(clocks, date))
   goal = opening.map(it => Goal { opens: it.opens, target, follows_day_off: it.follows_day_off })
-  key: (Text, Text, Date) = (pass.site_id(), zone, date)
   var log = pass.log(state, zone, date) else DayLog { goal }
   log.aim_at(goal, now)
   log.add(new) catch e {
@@ -181,8 +199,37 @@ fn record(edit state: State, pass: Pass, zone: Str, date: Date, new: [Reading], 
     }
   }
 
-  if log.goal is some(aim) {
-    state.mornings.put(key, pass.seal(mornings.judge(day.begins, aim, log.readings)))
+  log
+}
+
+// The morning is judged again each time, since a late reading may complete it or spoil it.
+fn save_log(
+  edit state: State,
+  pass: Pass,
+  clocks: time_zones.Zone,
+  zone: Str,
+  date: Date,
+  log: DayLog,
+) {
+  proved require pass.reaches(zone) and log.is_in_order()
+  claim state.logs.differs_only_at(old state.logs, (pass.site_id(), zone, date))
+  claim state.mornings.differs_only_at(old state.mornings, (pass.site_id(), zone, date))
+  claim pass.log_at(state, zone, date) == some(log) and is_judged(state, pass, clocks, zone, date)
+  claim if log.goal is some(goal) {
+    pass.morning_at(state, zone, date)
+      == some(mornings.judge(clocks.start_of_day(date), goal, log.readings))
+  }
+
+  key: (Text, Text, Date) = (pass.site_id(), zone, date)
+  if log.goal is some(goal) {
+    midnight = clocks.start_of_day(date)
+    morning = mornings.judge(midnight, goal, log.readings)
+    prove every j in 0..log.readings.size {
+      every i in 0..j { log.readings[i].at < log.readings[j].at }
+    }
+
+    prove if morning.verdict is :usable(_) { is_unspoiled(midnight, goal.opens, log.readings) }
+    state.mornings.put(key, pass.seal(morning))
   } else {
     state.mornings.remove(key)
   }

@@ -7,7 +7,7 @@ import server/saved_state { Tx }
 import server/store
 import ./calendar { Hours }
 import ./logs { DayLog }
-import ./mornings { Morning }
+import ./mornings { Morning, Reading }
 import ./plans { Booking, Plan }
 import ./units { Celsius, Watts }
 
@@ -124,6 +124,11 @@ pub State is saved_state.Stored {
         ))
     tx.guard_rule("only a controller changes a zone's history", by_controller)
 
+    is_sound = mornings.all_changes(before.mornings, (key, _, _) => after.learns_safely(key))
+      and logs.all_changes(before.logs, (key, _, row) => row is none or after.learns_safely(key))
+    kept_is_sound = tx.keeps_rule("nothing is learned from a spoiled morning", is_sound)
+    proved require kept_is_sound
+
     // A Plan is always within its own limit, so it's enough that this is the supply's.
     has_true_limit = plans.all_changes(before.plans, ((site, _, supply), _, row) => {
       plan = row?.read(private_rows.read_as(site)) else return true
@@ -175,6 +180,30 @@ pub State is saved_state.Stored {
     })
 
     tx.guard_rule("a site has a manager", has_manager, message: "a site has to keep a manager")
+  }
+}
+
+// A morning may be usable only if all the readings that are saved for its day bear that out.
+fn State.learns_safely(self, key: (Text, Text, Date)) -> Bool {
+  (site, _, date) = key
+  reader = private_rows.read_as(site)
+  (stored_morning, stored_log, stored_site) = (@mornings.get(key), @logs.get(key), @sites.get(site))
+  morning = stored_morning?.read(reader) else return true
+  if morning.verdict is not :usable(_) { return true }
+  log = stored_log?.read(reader) else return false
+  midnight = (stored_site?.read(reader) else return false).clocks().start_of_day(date)
+  is_unspoiled(midnight, morning.goal.opens, log.readings)
+}
+
+// Whether there's no override, failed sensor or silence of over 20 minutes, from midnight through
+// the first reading at or after opening. It's written apart from `mornings.judge`, which it checks.
+pub fn is_unspoiled(midnight: Moment, opens: Moment, readings: [Reading]) -> Bool {
+  readings.any(reading => reading.at >= opens) and every i, reading in readings {
+    (i > 0 and readings[i - 1].at >= opens)
+      or (reading.at - (if i == 0 { midnight } else { readings[i - 1].at }) <= 20m
+        and not reading.is_overridden
+        and reading.indoor is not none
+        and reading.outdoor is not none)
   }
 }
 

@@ -2,6 +2,8 @@
 // would notice if a rule were weakened or removed.
 
 import ./model
+import ./mornings { judge }
+import ./samples { Sample }
 
 const mill = Site {
   name: "Mill",
@@ -42,9 +44,8 @@ fn plan_of(limit: Size, zones: [Text]) -> Private<Plan> {
   Private("mill", load.plan)
 }
 
-// Returns whether the rules let `user_id` make this edit, in a site that Ann manages and where Tom
-// rents the shop.
-fn is_allowed(user_id: Str, make_edit: fn(edit State)) -> Bool {
+// A site that Ann manages, and where Tom rents the shop.
+fn mill_state() -> State {
   var before = State {}
   before.sites.put("mill", Private("mill", mill))
   before.seats.put(("mill", "ann"), :manager)
@@ -52,6 +53,15 @@ fn is_allowed(user_id: Str, make_edit: fn(edit State)) -> Bool {
   before.supplies.put(("mill", "feeder"), Private("mill", feeder))
   for zone in ["shop", "loft"] { before.zones.put(("mill", zone), Private("mill", shop)) }
   before.plans.put(plan_key, plan_of(10_000, ["shop"]))
+  before
+}
+
+// Returns whether the rules let `user_id` make this edit.
+fn is_allowed(user_id: Str, make_edit: fn(edit State)) -> Bool {
+  is_allowed_from(mill_state(), user_id, make_edit)
+}
+
+fn is_allowed_from(before: State, user_id: Str, make_edit: fn(edit State)) -> Bool {
   var after = copy before, tx = saved_state.fake_tx(user_id, Moment.epoch())
   make_edit(edit after)
   saved_state.run_rules(before, after, edit tx)
@@ -93,6 +103,41 @@ test "only a controller changes a zone's history" {
   key: (Text, Text, Date) = ("mill", "shop", time.date(Moment.epoch()))
   expect is_allowed(user, state => state.logs.put(key, Private("mill", DayLog { goal: none })))
     == (user == "key:1")
+}
+
+test "nothing is learned from a spoiled morning" {
+  key: (Text, Text, Date) = ("mill", "shop", today.date)
+  (goal, whole) = (Sample {}.goal(), Sample {}.readings())
+  morning = Private("mill", judge(today.begins, goal, whole))
+  expect not is_allowed("key:1", state => state.mornings.put(key, morning))
+
+  at = each(1, 32, 33)  // The zone opens at reading 32.
+  var readings = copy whole
+  match each("override", "indoor", "outdoor", "silence") {
+    "override" => readings[at].is_overridden = true
+    "indoor" => readings[at].indoor = none
+    "outdoor" => readings[at].outdoor = none
+    else => _ = readings.remove(at)
+  }
+
+  is_saved = is_allowed("key:1", state => {
+    state.mornings.put(key, morning)
+    state.logs.put(key, Private("mill", DayLog { goal, readings }))
+  })
+
+  expect is_saved == (at == 33)
+}
+
+test "a late reading can't be saved without judging its morning again" {
+  key: (Text, Text, Date) = ("mill", "shop", today.date)
+  var log = DayLog { goal: Sample {}.goal(), readings: Sample {}.readings() }, before = mill_state()
+  before.mornings.put(key, Private("mill", judge(today.begins, Sample {}.goal(), log.readings)))
+  before.logs.put(key, Private("mill", log))
+  is_overridden = each(true, false)
+  log.add([Reading { ..log.readings[3], at: log.readings[3].at + 1m, is_overridden }])
+  expect is_allowed_from(before, "key:1", state => state.logs.put(key, Private("mill", log)))
+    == not is_overridden
+  expect is_allowed_from(before, "key:1", state => state.logs.remove(key))
 }
 
 test "a plan is made under its supply's limit" {

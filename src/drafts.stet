@@ -182,6 +182,8 @@ pub fn draft(
   claim result.plan.bookings.size == finals.bookings_on(supply).size
     or limit_of(state, pass, supply) == some(result.plan.limit)
 
+  claim finals.leave_room_for(supply, result.plan, now)
+
   // Each new start is for a zone on this supply that had none, and is the latest that's in time.
   claim every booking in result.plan.bookings[finals.bookings_on(supply).size..] {
     not finals.has_start_for(booking.zone)

@@ -132,3 +132,11 @@ pub fn Finals.is_overloaded_by(self, zone: Str, supply: Str, limit: Size, now: M
   (_, booking) = booking_in(@plans, zone) else return false
   @load(supply, limit, now).is_over_during(booking.run, limit, now)
 }
+
+// Whether the starts that `plan` adds fit its limit, beside all the final ones, moved or not.
+pub spec fn Finals.leave_room_for(self, supply: Str, plan: Plan, now: Moment) -> Bool {
+  count = @bookings_on(supply).size
+  count <= plan.bookings.size and every quarter in 0..max_quarters {
+    @draw(supply, quarter, now) + plan.draw_after(count, quarter) <= plan.limit
+  }
+}

@@ -179,6 +179,7 @@ fn settled_plan(state: State, pass: Pass, day: Day, zone: Str, now: Moment) -> (
   proved require pass.reaches_all()
   claim if succeeds and result is some((supply, plan)) {
     may_save(state, pass, day.date, supply, plan)
+      and Finals.of(state, pass, day).leave_room_for(supply, plan, now)
   }
 
   settings = pass.zone(state, zone)

@@ -30,6 +30,14 @@ pub spec fn Plan.has_booking_for(self, zone: Str) -> Bool {
   any booking in @bookings { booking.zone == zone }
 }
 
+// What the bookings after the first `count` draw.
+pub spec fn Plan.draw_after(self, count: Int, quarter: Int) -> Int {
+  require 0 <= count <= @bookings.size
+  claim result >= 0
+
+  @bookings[count..].sum(booking => booking.run.draw(quarter))
+}
+
 pub fn Plan.booking_for(self, zone: Str) -> Booking? {
   @bookings.first_where(booking => booking.zone == zone)
 }
@@ -189,9 +197,13 @@ pub spec fn Load.is_latest(self, wish: Wish, own: Run?, now: Moment) -> Bool {
 pub fn Load.extend(edit self, limit: Size, wishes: [Wish], now: Moment) {
   claim if (old self).fits(limit) { @plan.limit == limit } else { identical(self, old self) }
   claim @plan.day == old @plan.day
-  claim every quarter in 0..max_quarters { @draw(quarter) >= (old self).draw(quarter) }
   claim @plan.bookings.size >= (old @plan.bookings).size
     and @plan.bookings[..(old @plan.bookings).size] == old @plan.bookings
+
+  claim every quarter in 0..max_quarters {
+    @draw(quarter)
+      == (old self).draw(quarter) + @plan.draw_after((old @plan.bookings).size, quarter)
+  }
 
   // Each new start is the latest that's in time for its zone's estimate, among those that have
   // room.
@@ -214,6 +226,7 @@ pub fn Load.extend(edit self, limit: Size, wishes: [Wish], now: Moment) {
   spec before = self
   spec count = @plan.bookings.size
   for i, chosen in starts {
+    invariant @moved_here == before.moved_here
     invariant @plan.day == before.plan.day and @plan.limit == limit
     invariant @plan.bookings.size >= count and @plan.bookings[..count] == before.plan.bookings
     invariant every quarter in 0..max_quarters {
@@ -235,6 +248,13 @@ pub fn Load.extend(edit self, limit: Size, wishes: [Wish], now: Moment) {
 
     start = chosen else continue
     Wish { zone, estimate, .. } = wishes[i]
+    prove every quarter in 0..max_quarters {
+      schedule.demand(jobs, starts, i, quarter) + jobs[i].run(start).draw(quarter)
+        <= schedule.demand(jobs, starts, jobs.size, quarter)
+    } by {
+      schedule.demand_grows(jobs, starts, i + 1, quarter)
+    }
+
     @book(Booking { zone, run: jobs[i].run(start), estimate, ideal: jobs[i].ideal })
   }
 
@@ -278,8 +298,12 @@ proof fn best_is_latest(
   }
 }
 
-// The scheduler only proposes, and this is what holds it to the limit.
+// The scheduler is proved to keep to the limit, and this checks it too.
 fn Load.book(edit self, booking: Booking) {
+  proved require every quarter in 0..max_quarters {
+    @draw(quarter) + booking.run.draw(quarter) <= @plan.limit
+  }
+
   claim @plan.bookings == old @plan.bookings + [booking] and @plan.limit == old @plan.limit
   claim @plan.day == old @plan.day and @moved_here == old @moved_here
 

@@ -105,6 +105,13 @@ pub spec fn demand(jobs: [Job], starts: [Quarter?], count: Int, quarter: Int) ->
   range_list(0, count).sum(i => jobs[i].draw_from(starts[i], quarter))
 }
 
+pub proof fn demand_grows(jobs: [Job], starts: [Quarter?], count: Int, quarter: Int) {
+  require 0 <= count <= jobs.size and jobs.size == starts.size
+  claim every more in count..=jobs.size {
+    demand(jobs, starts, count, quarter) <= demand(jobs, starts, more, quarter)
+  }
+}
+
 pub spec fn room_left(jobs: [Job], starts: [Quarter?], room: [Int]) -> [Int] {
   require jobs.size == starts.size
 
@@ -140,6 +147,9 @@ pub spec fn Job.cannot_do_better(self, start: Quarter?, earliest: Quarter, left:
 pub fn arrange(jobs: [Job], earliest: Quarter, room: [Int]) -> List<Quarter?> {
   require jobs.all(job => job.closes <= room.size)
   claim result.size == jobs.size and every start in result { (start else earliest) >= earliest }
+
+  // It takes no more than the room that there is.
+  claim every quarter, free in room { demand(jobs, result, jobs.size, quarter) <= max(free, 0) }
 
   // No job could do better by moving alone.
   claim every i, job in jobs {
@@ -195,6 +205,7 @@ fn Job.surge(self) -> Int { @heater - @holding }
 // `room` is what's left of `whole` by the jobs that have a start.
 type Draft { jobs: [Job], earliest: Quarter, whole: [Int], starts: List<Quarter?>, room: List<Int> }
   claim @starts.size == @jobs.size and @room == room_left(@jobs, @starts, @whole)
+  claim every quarter, free in @whole { @room[quarter] >= min(free, 0) }
   claim every start in @starts { (start else @earliest) >= @earliest }
 
 spec fn Draft.is_like(self, other: Draft) -> Bool {
@@ -211,7 +222,7 @@ spec fn Draft.is_settled(self) -> Bool {
 
 fn Draft.place(edit self, i: Int, start: Quarter?) {
   require 0 <= i < @jobs.size
-  proved require (start else @earliest) >= @earliest
+  proved require if start is some(at) { @jobs[i].could_move(@starts[i], at, @earliest, @room) }
   claim @is_like(old self) and @starts == (old @starts).with_item_at(i, start)
   claim every quarter in 0..@room.size {
     @room[quarter] + @jobs[i].draw_from(start, quarter)

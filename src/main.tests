@@ -341,6 +341,23 @@ test "a morning outlasts its readings, and is forgotten after 400 days" {
   })
 }
 
+test "a report forgets only its own zone's old readings and mornings" {
+  with_server(() => {
+    ann = sign_up("ann")
+    site = add_site(ann)
+    shops = List.filled_by(3, _ => add_shop(ann, site))
+    for (_, controller) in shops { _ = report(controller, sample_on(0).readings()) }
+    move_clock(24h * 401)
+    expect report(shops[1].1, []).status() == 204
+    manager = log_in("ann")
+    expect shops.map(((zone, _)) => manager.get("{zone.path}/mornings").int_at("mornings.size"))
+      == [1, 0, 1]
+    alerts = manager.get("{site}/alerts")
+    expect [0, 1, 2].map(i => alerts.json_at("silent_controllers.{i}").contains("last_reading_at"))
+      == [true, false, true]
+  })
+}
+
 test "whatever fails, reports that are sent at once and retried make one whole morning" {
   with_server(() => {
     ann = sign_up("ann")
@@ -406,6 +423,22 @@ test "a spoiled morning changes nothing, however slow it was, and doesn't count 
     first = sample_on(-6).readings()[0]
     _ = report(controller, [Reading { ..first, at: first.at + 1m, is_overridden: true }])
     expect ann.get("{zone.path}/start").text_at("heating.basis") == "too_little_history"
+  })
+}
+
+test "a zone learns from its latest 20 mornings, and not from those before" {
+  with_server(() => {
+    ann = sign_up("ann")
+    (zone, controller) = add_shop(ann, add_site(ann))
+    slow = Sample { midnight: midnight(-27), minutes_per_degree: 70.0, heats_from: 1h }
+    _ = report(controller, slow.readings())
+    for days in -26..=0 { _ = report(controller, sample_on(days).readings()) }
+    expect ann.get("{zone.path}/mornings").int_at("mornings.size") == 20
+    expect warmup_minutes(ann.get("{zone.path}/start")) > 140
+
+    wait(24h)
+    _ = report(controller, sample_on(1).readings())
+    expect warmup_minutes(ann.get("{zone.path}/start")) == 132
   })
 }
 

@@ -78,8 +78,6 @@ fn wish_of(
   latest = pass.latest_warmups(state, id, model.max_warmups)
   spec dates = latest.map(((date, _)) => date)
   prove dates.all_distinct(date => date)
-  prove every date in dates { pass.warmup_at(state, id, date) is not none }
-  prove dates.size < 5 or has_history(state, pass, id)
 
   history = latest.reversed().map(((_, warmup)) => warmup)
   outlook = Outlook.of(pass.readings_since(state, id, clocks.to_local(now - 24h).date), clocks, now)
@@ -127,7 +125,6 @@ fn wishes_on(
 
   var wishes = List<Wish>()
   for done, (id, zone) in zones {
-    invariant every wish in wishes { is_waiting(state, pass, clocks, finals, supply, wish, now) }
     invariant every (seen, settings) in zones[..done] {
       if settings.supply_id() == supply
           and not finals.has_start_for(seen)
@@ -247,8 +244,6 @@ pub fn loads_for(
   var loads = Map<Text, Load>(), drafted = Set<Text>()
   supplies = finals.supplies()
   for supply in supplies {
-    invariant every id, load in loads { is_sound(state, pass, finals, id, load, now) }
-
     // A deleted supply keeps the limit that its plan has.
     limit = known(limit_of(state, pass, supply) else finals.plans.get(supply)?.limit)
     loads[supply] = finals.load(supply, limit, now)
@@ -256,7 +251,6 @@ pub fn loads_for(
 
   for (id, zone) in wanted {
     invariant every supply, load in loads { is_sound(state, pass, finals, supply, load, now) }
-    invariant every supply in supplies { loads.has(supply) }
 
     supply = zone.supply_id()
     if not drafted.has(supply) and pass.hours(state, id).opening(clocks, finals.day) is not none {

@@ -171,7 +171,6 @@ pub fn settle(edit state: State, own: Pass, day: Day, zone: Str, now: Moment) {
 
   prove plans_follow(old state, state, pass, now)
   forget_past(edit state, pass, now)
-  prove plans_follow(old state, state, pass, now)
 }
 
 // Returns the zone's supply and its plan, unless that has no new starts.

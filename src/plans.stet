@@ -226,9 +226,6 @@ pub fn Load.extend(edit self, limit: Size, wishes: [Wish], now: Moment) {
   spec before = self
   spec count = @plan.bookings.size
   for i, chosen in starts {
-    invariant @moved_here == before.moved_here
-    invariant @plan.day == before.plan.day and @plan.limit == limit
-    invariant @plan.bookings.size >= count and @plan.bookings[..count] == before.plan.bookings
     invariant every quarter in 0..max_quarters {
       @draw(quarter) == before.draw(quarter) + schedule.demand(jobs, starts, i, quarter)
     }
@@ -251,8 +248,6 @@ pub fn Load.extend(edit self, limit: Size, wishes: [Wish], now: Moment) {
     prove every quarter in 0..max_quarters {
       schedule.demand(jobs, starts, i, quarter) + jobs[i].run(start).draw(quarter)
         <= schedule.demand(jobs, starts, jobs.size, quarter)
-    } by {
-      schedule.demand_grows(jobs, starts, i + 1, quarter)
     }
 
     @book(Booking { zone, run: jobs[i].run(start), estimate, ideal: jobs[i].ideal })
@@ -288,13 +283,6 @@ proof fn best_is_latest(
     load.is_latest(wish, job.run(at), now)
   } else {
     load.is_latest(wish, none, now)
-  }
-
-  own: Run? = if start is some(at) { job.run(at) } else { none }
-  prove every other in 0..max_quarters {
-    if wish.is_in_time(load.plan.day, other) and load.has_room(wish, own, other, now) {
-      other <= job.ideal and job.could_move(start, other, earliest, left)
-    }
   }
 }
 

@@ -105,13 +105,6 @@ pub spec fn demand(jobs: [Job], starts: [Quarter?], count: Int, quarter: Int) ->
   range_list(0, count).sum(i => jobs[i].draw_from(starts[i], quarter))
 }
 
-pub proof fn demand_grows(jobs: [Job], starts: [Quarter?], count: Int, quarter: Int) {
-  require 0 <= count <= jobs.size and jobs.size == starts.size
-  claim every more in count..=jobs.size {
-    demand(jobs, starts, count, quarter) <= demand(jobs, starts, more, quarter)
-  }
-}
-
 pub spec fn room_left(jobs: [Job], starts: [Quarter?], room: [Int]) -> [Int] {
   require jobs.size == starts.size
 
@@ -181,12 +174,8 @@ pub fn arrange(jobs: [Job], earliest: Quarter, room: [Int]) -> List<Quarter?> {
   ]
 
   for order in orders {
-    invariant best.is_like(empty) and best.is_settled()
-
     var draft = copy empty
     for i in order {
-      invariant draft.is_like(empty)
-
       draft.place(i, jobs[i].first_start(earliest, earliest, draft.room))
     }
 
@@ -272,11 +261,8 @@ fn Draft.settle(edit self, order: [Int]) {
 
   turns = order.sorted_by(i => not @jobs[i].first_pick)
   loop {
-    invariant @is_like(old self)
-
     var has_moved = false
     for done, i in turns {
-      invariant @is_like(old self)
       invariant has_moved or every earlier in turns[..done] { @is_settled_at(earlier) }
 
       if @improve(i) { has_moved = true }

@@ -83,5 +83,7 @@
 
 **People**
 - A site always keeps a manager. Anyone else may leave it. Accounts can't be deleted.
+- Of the other zones on their supply, a tenant or a controller can tell how much room those leave,
+  and that one's controller has made the starts final.
 - A controller's key belongs to its zone, and outlasts the manager who made it.
 - A site's time zone can't change. A site or a supply can't be deleted while it has zones.

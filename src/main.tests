@@ -844,6 +844,26 @@ test "a new supply counts the zones that are put on it" {
   })
 }
 
+test "a moved zone that's deleted still counts on its supply, for as long as it was told to heat" {
+  with_server(() => {
+    ann = sign_up("ann")
+    site = add_site(ann)
+    moved = add_settled_shops(ann, site, [none, none])
+    supply = add_supply(ann, site, 12_000)
+    expect put_on(ann, moved[0], supply).status() == 200
+    expect ann.delete(moved[0].path).status() == 204
+    kill()
+    start([])
+    expect put_on(ann, moved[1], supply).status() == 409
+    (_, newcomer) = add_shop(ann, site, ZoneForm { supply })
+    expect collect(newcomer).text_at("local_start") == "02:00"
+    expect ann.get("{site}/plan").int_at("supplies.0.peak_watts") == 12_000
+
+    wait(24h)
+    expect collect(newcomer).text_at("local_start") == "05:00"
+  })
+}
+
 test "after a limit is lowered, the plan shows the one that moved zones were let in under" {
   with_server(() => {
     ann = sign_up("ann")

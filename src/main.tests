@@ -953,12 +953,14 @@ type Ledger {
   supplies: List<Text>,
   limits: List<Int>,
   shops: List<Shop> = [],
+  deleted: List<Shop> = [],
   held: List<Held> = [],
   now: Moment = midnight(0) + 9h,
 }
 
+// Deleting a zone neither unplugs its heater nor tells its controller to stop.
 fn Ledger.is_on(self, zone: Str, supply: SupplyNumber) -> Bool {
-  @shops.any(shop => shop.zone.id == zone and shop.supply == some(supply))
+  (@shops + @deleted).any(shop => shop.zone.id == zone and shop.supply == some(supply))
 }
 
 // The final starts of the zones that are on the supply, or were booked on it.
@@ -1088,7 +1090,7 @@ fn Ledger.take_step(edit self, step: Step) {
     :add(supply, heater) => if @shops.size < 4 { @add(supply, heater) }
     :delete(shop) => {
       expect @manager.delete((@shops.get(shop) else return).zone.path).status() == 204
-      _ = @shops.remove(shop)
+      @deleted.push(@shops.remove(shop))
     }
     :move(shop, to) => @change(shop, to, (@shops.get(shop) else return).heater)
     :set_heater(shop, heater) => @change(shop, (@shops.get(shop) else return).supply, heater)

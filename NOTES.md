@@ -2,9 +2,6 @@
 
 ## Open questions about the spec
 
-- **Does a deleted zone still draw its final start?** Deleting one is treated like taking it off its
-  supply. Its start still counts on the supply that it was booked on, but not on one that it was
-  moved to afterward, though its controller may go on heating there that day.
 - **Should the alert for a slower zone tell Mondays apart too?** It doesn't, so in a building with
   heavy walls a usual Monday can be one of its three slow mornings.
 
@@ -63,6 +60,7 @@
   that's more. A zone that's put on the supply is judged against the lowered limit.
 - A final start keeps counting on the supply that it was booked on, even once its zone is taken off.
   On a supply that the zone is put on later, it counts only in quarter hours that aren't over.
+- A deleted zone's final starts count as they did, since its controller may still follow them.
 - When a supply is short, schedules are ranked by zones left unheated, then total lateness, then
   default starts moved, then energy spent holding.
 

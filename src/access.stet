@@ -10,7 +10,7 @@ import ./calendar { Hours }
 import ./logs { DayLog }
 import ./mornings { Morning, Reading, Warmup }
 import ./plans { Plan }
-import ./state { Role, Site, State, Supply, Zone }
+import ./state { Leftover, Role, Site, State, Supply, Zone }
 
 // The right to read some of one site's rows, for one request. Each way to read says below what it
 // takes, and every route is proved to have that.
@@ -125,6 +125,10 @@ pub spec fn Pass.plan_at(self, state: State, date: Date, supply: Str) -> Plan? {
   @inside(state.plans.row((@reader.owner, date, supply)))
 }
 
+pub spec fn Pass.leftover_at(self, state: State, date: Date, zone: Str) -> Leftover? {
+  @inside(state.leftovers.row((@reader.owner, date, zone)))
+}
+
 pub fn Pass.site(self, state: State) -> Site { @open(error.found(state.sites.get(@site_id()))) }
 
 pub fn Pass.supply(self, state: State, id: Str) -> Supply {
@@ -155,6 +159,13 @@ pub fn Pass.zone(self, state: State, id: Str) -> Zone {
   claim if succeeds { @zone_at(state, id) == some(result) }
 
   @open(error.found(state.zones.get((@site_id(), id))))
+}
+
+pub fn Pass.find_zone(self, state: State, id: Str) -> Zone? {
+  proved require @reaches(id)
+  claim result == @zone_at(state, id)
+
+  @open(try state.zones.get((@site_id(), id)))
 }
 
 pub fn Pass.zones(self, state: State) -> List<(Text, Zone)> {
@@ -255,6 +266,23 @@ pub fn Pass.plan(self, state: State, date: Date, supply: Str) -> Plan? {
   claim result == @plan_at(state, date, supply)
 
   @open(try state.plans.get((@site_id(), date, supply)))
+}
+
+// The starts that deleted zones have left on this date, by zone.
+pub fn Pass.leftovers(self, state: State, date: Date) -> Map<Text, Leftover> {
+  proved require @reaches_all()
+  claim every zone: Text { result.get(zone) == @leftover_at(state, date, zone) }
+
+  var found = Map<Text, Leftover>()
+  keys = state.leftovers.keys_in(:under(@site_id()))
+  for done, key in keys {
+    invariant every zone, left in found { @leftover_at(state, date, zone) == some(left) }
+    invariant every earlier in keys[..done] { earlier.1 != date or found.has(earlier.2) }
+
+    if key.1 == date and state.leftovers.get(key) is some(stored) { found[key.2] = @open(stored) }
+  }
+
+  found
 }
 
 pub fn Pass.log(self, state: State, zone: Str, date: Date) -> DayLog? {

@@ -244,8 +244,9 @@ pub fn loads_for(
   var loads = Map<Text, Load>(), drafted = Set<Text>()
   supplies = finals.supplies()
   for supply in supplies {
-    // A deleted supply keeps the limit that its plan has.
-    limit = known(limit_of(state, pass, supply) else finals.plans.get(supply)?.limit)
+    // A deleted supply keeps the limit that its plan has. With no plan, it's shown with what the
+    // starts that were moved to it need.
+    limit = limit_of(state, pass, supply) else finals.plans.get(supply)?.limit else 0
     loads[supply] = finals.load(supply, limit, now)
   }
 

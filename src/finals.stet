@@ -1,10 +1,11 @@
 // The starts that are final on one day, and what they draw from each supply. A start counts on the
-// supply that it was booked on, and on the one that its zone is on now.
+// supply that it was booked on, and on the one that its zone is on now, or was on when it was
+// deleted.
 import ./access { Pass }
 import ./calendar { Day }
 import ./plans { Booking, Load, Plan }
 import ./schedule { max_quarters, Run }
-import ./state { State }
+import ./state { Leftover, State }
 
 // The final start of a zone that has since been put on another supply.
 pub data Move { zone: Text, onto: Text, run: Run }
@@ -32,12 +33,22 @@ pub fn Finals.of(state: State, pass: Pass, day: Day) -> Finals {
     }
   }
 
+  claim every id: Text {
+    if pass.zone_at(state, id) is none and pass.leftover_at(state, day.date, id) is some(left) {
+      result.moves.has(Move { zone: id, onto: left.supply, run: left.run })
+    }
+  }
+
   claim every move in result.moves {
-    pass.zone_at(state, move.zone) is some(zone)
-      and zone.supply_id() == move.onto
-      and booking_in(result.plans, move.zone) is some((on, booking))
-      and on != move.onto
-      and booking.run == move.run
+    if pass.zone_at(state, move.zone) is some(zone) {
+      zone.supply_id() == move.onto
+        and booking_in(result.plans, move.zone) is some((on, booking))
+        and on != move.onto
+        and booking.run == move.run
+    } else {
+      pass.leftover_at(state, day.date, move.zone)
+        == some(Leftover { supply: move.onto, run: move.run })
+    }
   }
 
   claim result.moves.all_distinct(move => move.zone)
@@ -49,7 +60,12 @@ pub fn Finals.of(state: State, pass: Pass, day: Day) -> Finals {
     Move { zone: id, onto: zone.supply_id(), run: booking.run }
   })
 
-  Finals { day, plans, moves }
+  left_behind = pass.leftovers(state, day.date).map((id, left) => {
+    if pass.find_zone(state, id) is not none { panic("a leftover's zone has been deleted") }
+    Move { zone: id, onto: left.supply, run: left.run }
+  })
+
+  Finals { day, plans, moves: moves + left_behind }
 }
 
 // Returns the zone's booking, and the supply that it was made on.

@@ -864,6 +864,20 @@ test "a moved zone that's deleted still counts on its supply, for as long as it 
   })
 }
 
+test "a deleted zone's supply and site can be deleted too" {
+  with_server(() => {
+    ann = sign_up("ann")
+    site = add_site(ann)
+    shops = add_settled_shops(ann, site, [none, none])
+    supply = add_supply(ann, site, 12_000)
+    expect put_on(ann, shops[0], supply).status() == 200
+    for shop in shops { expect ann.delete(shop.path).status() == 204 }
+    expect ann.delete("{site}/supplies/{supply}").status() == 204
+    expect ann.get("{site}/plan").int_at("supplies.0.peak_watts") == 10_000
+    expect ann.delete(site).status() == 204
+  })
+}
+
 test "after a limit is lowered, the plan shows the one that moved zones were let in under" {
   with_server(() => {
     ann = sign_up("ann")

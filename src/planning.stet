@@ -7,7 +7,7 @@ import ./calendar { Day, Opening }
 import ./drafts { known, limit_of }
 import ./finals { booking_in, Finals }
 import ./plans { Booking, Heating, Load, Plan, Wish }
-import ./state { no_supply, State, Zone }
+import ./state { no_supply, Leftover, State, Zone }
 
 pub type Which = today | tomorrow
 
@@ -248,6 +248,70 @@ fn note_limit(edit state: State, pass: Pass, day: Day, zone: Str, supply: Str, n
   plan = finals.load(supply, limit, now).plan
   if plan.limit == limit {
     state.plans.put((pass.site_id(), day.date, supply), pass.seal(plan))
+  }
+}
+
+// What `State.rules` needs to know of a change to the leftovers. It's only to this site's.
+spec fn leftovers_follow(before: State, after: State, pass: Pass) -> Bool {
+  every key: (Text, Date, Text) {
+    identical(after.leftovers.row(key), before.leftovers.row(key))
+      or (key.0 == pass.site_id()
+        and (after.leftovers.row(key) is none or pass.leftover_at(after, key.1, key.2) is not none))
+  }
+}
+
+// Removes a zone's settings. Its controller can't be told, so its final starts go on counting on
+// its supply.
+pub fn delete_zone(edit state: State, pass: Pass, id: Str, now: Moment) {
+  proved require pass.reaches_all()
+  claim leftovers_follow(old state, state, pass)
+  claim state.zones.differs_only_at(old state.zones, (pass.site_id(), id))
+  claim if succeeds { state.zones.row((pass.site_id(), id)) is none }
+  claim if succeeds {
+    is_left_over(state, pass, Held.of(old state, pass, now).today, id)
+      and is_left_over(state, pass, Held.of(old state, pass, now).tomorrow, id)
+  }
+
+  held = Held.of(state, pass, now)
+  prove held.today.day.date != held.tomorrow.day.date
+  prove held.today.moves.all_distinct(move => move.zone)
+  forget_leftovers(edit state, pass, held.today.day.date)
+  keep_move(edit state, pass, held.today, id)
+  keep_move(edit state, pass, held.tomorrow, id)
+  state.zones.remove((pass.site_id(), id))
+}
+
+// Whether the zone's final start, if it had been moved, is saved where `Finals.of` counts it.
+spec fn is_left_over(state: State, pass: Pass, finals: Finals, zone: Str) -> Bool {
+  every move in finals.moves {
+    if move.zone == zone {
+      pass.leftover_at(state, finals.day.date, zone)
+        == some(Leftover { supply: move.onto, run: move.run })
+    }
+  }
+}
+
+fn keep_move(edit state: State, pass: Pass, finals: Finals, zone: Str) {
+  claim state.leftovers.differs_only_at(
+    old state.leftovers,
+    (pass.site_id(), finals.day.date, zone),
+  )
+  claim leftovers_follow(old state, state, pass)
+  claim if finals.moves.all_distinct(move => move.zone) { is_left_over(state, pass, finals, zone) }
+
+  move = finals.moves.first_where(it => it.zone == zone) else return
+  left = Leftover { supply: move.onto, run: move.run }
+  state.leftovers.put((pass.site_id(), finals.day.date, zone), pass.seal(left))
+}
+
+fn forget_leftovers(edit state: State, pass: Pass, today: Date) {
+  claim every key: (Text, Date, Text) {
+    identical(state.leftovers.row(key), (old state).leftovers.row(key))
+      or (key.0 == pass.site_id() and key.1 < today and state.leftovers.row(key) is none)
+  }
+
+  for key in state.leftovers.keys_in(:under(pass.site_id())) {
+    if key.1 < today { state.leftovers.remove(key) }
   }
 }
 

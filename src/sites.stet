@@ -91,6 +91,7 @@ fn delete(caller: SignedIn<Text>, request: Request, site: Str) -> Response {
     _ = state.seats.remove_range(:under(site))
     _ = state.supplies.remove_range(:under(site))
     _ = state.plans.remove_range(:under(site))
+    _ = state.leftovers.remove_range(:under(site))
     http.empty(204)
   })
 }

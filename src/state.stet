@@ -9,6 +9,7 @@ import ./calendar { Hours }
 import ./logs { DayLog }
 import ./mornings { Morning, Reading }
 import ./plans { Booking, Plan }
+import ./schedule { Run }
 import ./units { Celsius, Watts }
 
 pub type Name = Text
@@ -63,6 +64,10 @@ pub data Zone {
 
 pub fn Zone.supply_id(self) -> Text { @supply else no_supply }
 
+// The final start of a zone that was put on `supply` and then deleted. Its controller may still
+// follow it.
+pub data Leftover { supply: Text, run: Run }
+
 // Every key begins with a site's id, and that site owns the row.
 pub type State {
   pub sites: store.Table<Text, Private<Site>, store.InMemory, SiteIndexes> = store.Table(),
@@ -76,6 +81,8 @@ pub type State {
   pub mornings: store.Table<(Text, Text, Date), Private<Morning>> = store.Table(),
   // The starts that are final, by site, local date and supply.
   pub plans: store.Table<(Text, Date, Text), Private<Plan>> = store.Table(),
+  // By site, local date and deleted zone.
+  pub leftovers: store.Table<(Text, Date, Text), Private<Leftover>> = store.Table(),
 }
 
 pub State is store.Tables
@@ -87,7 +94,7 @@ pub State is saved_state.Stored {
 
   fn rules(before: State, after: State, edit tx: Tx) {
     // A new table won't compile until it's listed here.
-    State { sites, seats, supplies, zones, hours, logs, mornings, plans } = after
+    State { sites, seats, supplies, zones, hours, logs, mornings, plans, leftovers } = after
 
     is_owned = sites.all_changes(before.sites, (site, _, row) => is_owned_by(row, site))
       and supplies.all_changes(before.supplies, ((site, _), _, row) => is_owned_by(row, site))
@@ -96,6 +103,7 @@ pub State is saved_state.Stored {
       and logs.all_changes(before.logs, ((site, _, _), _, row) => is_owned_by(row, site))
       and mornings.all_changes(before.mornings, ((site, _, _), _, row) => is_owned_by(row, site))
       and plans.all_changes(before.plans, ((site, _, _), _, row) => is_owned_by(row, site))
+      and leftovers.all_changes(before.leftovers, ((site, _, _), _, row) => is_owned_by(row, site))
     kept_is_owned = tx.keeps_rule("a row belongs to the site in its key", is_owned)
     proved require kept_is_owned
 
@@ -105,6 +113,10 @@ pub State is saved_state.Stored {
       })
       and supplies.all_changes(before.supplies, ((site, _), _, _) => before.lets_manage(tx, site))
       and zones.all_changes(before.zones, ((site, _), _, _) => before.lets_manage(tx, site))
+      and leftovers.all_changes(
+        before.leftovers,
+        ((site, _, _), _, _) => before.lets_manage(tx, site),
+      )
     kept_by_manager = tx.keeps_rule("only its managers set a site up", by_manager)
     proved require kept_by_manager
 

@@ -82,6 +82,14 @@ test "only its managers set a site up" {
     == (user == "ann")
 }
 
+test "only a manager records what a deleted zone still draws, and only in its own site" {
+  (user, owner) = (each("ann", "tom", "key:1"), each("mill", "barn"))
+  run = Run { start: 20, holds: 32, ends: 72, heater: 8000, holding: 1000 }
+  left = Private(owner, Leftover { supply: "feeder", run })
+  expect is_allowed(user, state => state.leftovers.put(("mill", today.date, "hut"), left))
+    == (user == "ann" and owner == "mill")
+}
+
 test "a tenant may leave, but not take another zone" {
   expect is_allowed("tom", state => state.seats.remove(("mill", "tom")))
   expect not is_allowed("tom", state => state.seats.put(("mill", "tom"), :tenant(["loft"])))

@@ -123,7 +123,7 @@ fn delete(caller: SignedIn<Text>, request: Request, site: Str, zone: Str) -> Res
   database.write(request, caller, (state, tx) => {
     pass = access.enter(state, tx.user_id, site, :manage)
     _ = pass.zone(state, zone)
-    state.zones.remove((site, zone))
+    planning.delete_zone(edit state, pass, zone, tx.now)
     state.hours.remove((site, zone))
     _ = state.logs.remove_range(:under((site, zone)))
     _ = state.mornings.remove_range(:under((site, zone)))

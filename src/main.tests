@@ -442,6 +442,31 @@ test "a zone learns from its latest 20 mornings, and not from those before" {
   })
 }
 
+test "a zone whose heater pauses as it warms is given the whole time that it takes" {
+  with_server(() => {
+    ann = sign_up("ann")
+    (zone, controller) = add_shop(ann, add_site(ann))
+
+    // It heats from 03:45, stops for a quarter of an hour at 05:15, and reaches 20 °C at 08:00.
+    for days in past_week {
+      before = Sample {
+        midnight: midnight(days),
+        indoor: 12.0,
+        minutes_per_degree: 30.0,
+        heats_from: 3h + 45m,
+      }
+
+      after = Sample { ..before, heats_from: 4h }
+      var readings = before.readings()[..22] + after.readings()[22..]
+      readings[21].is_heating = false
+      expect report(controller, readings).status() == 204
+    }
+
+    given = ann.get("{zone.path}/start")
+    expect given.text_at("heating.basis") == "learned" and 255 <= warmup_minutes(given) <= 300
+  })
+}
+
 test "zones that share a supply take turns, and one that has no room is reported late" {
   with_server(() => {
     ann = sign_up("ann")

@@ -137,6 +137,50 @@ test "mornings of a kind that all went alike get the time they took, however the
   expect given >= min((20 - indoor) * pace, 2880)  // Two days is reported late, whatever the hours.
 }
 
+type Cold = Int where 9 <= it <= 14
+type SlowPace = Int where 20 <= it <= 35
+type SpellMinutes = Int where 35 <= it <= 200  // The zone keeps over half a degree of each spell.
+type PauseMinutes = Int where 0 <= it <= 30
+
+table Reporting | minutes: Int {
+  each_minute   | 1
+  each_five     | 5
+  each_quarter  | 15
+}
+
+test "wherever the heater pauses, mornings that all went alike get the whole time they took" (
+  cold: Cold,
+  pace: SlowPace,
+  pauses: [(SpellMinutes, PauseMinutes); 2],
+  cools: Bool,
+  reporting: Reporting,
+) {
+  begins = (455 - (20 - cold) * pace - pauses.sum(((_, rest)) => rest)).clamp(0, 480) / 15 * 15
+  var is_on = List.filled(begins, false)
+  for (spell, rest) in pauses { is_on += List.filled(spell, true) + List.filled(rest, false) }
+  is_on.grow_to(541, true)
+
+  var readings = List<Reading>(), indoor = F64(cold)
+  for minute, is_heating in is_on {
+    if minute % reporting.minutes == 0 {
+      readings.push(Reading {
+        ..usual.reading_at(1m * minute),
+        indoor: celsius(indoor),
+        is_heating,
+      })
+    }
+
+    if is_heating { indoor += 1.0 / F64(pace) } else if cools { indoor -= 0.01 }
+    indoor = indoor.clamp(F64(cold), 20.0)
+  }
+
+  warm = readings.first_where(it => it.indoor is some(now) and now >= 19.5) else panic("it warms")
+  verdict = mornings.judge(usual.midnight, usual.goal(), readings).verdict
+  :usable(warmup) = verdict else panic("one of three spells gains a degree")
+  expect warmup.started == usual.midnight + 1m * begins and warmup.ended == warm.at
+  expect 1m * minutes(List.filled(5, warmup)) >= warm.at - usual.midnight - 1m * begins
+}
+
 test "steady Mondays cost the other mornings nothing, however slow or frequent they are" (
   indoors: (Seen, Seen),
   paces: (Pace, Pace),

@@ -27,6 +27,9 @@
   that, even late the evening before, doesn't spoil it.
 - A morning teaches something only if one spell of heating raised the temperature by 1 °C or more.
   What the zone gained just before its first reading with the heating on is then counted too.
+- A warm-up goes on through pauses in the heating of up to 40 minutes. What came before a longer
+  pause isn't counted, or what came after it, whichever gained less. Nor is heating that only held a
+  temperature, to within 0.5 °C, before the rise or after it.
 - Too little history is fewer than five usable mornings. A morning after a day off also needs one
   like it among the last 20, and so does a morning after an open day.
 - There's no forecast. Tomorrow morning is taken to be as cold as the coldest outdoor reading of the

@@ -12,6 +12,9 @@ const tolerance: Degrees = 0.5
 // A smaller rise is mostly the sensor's noise.
 const min_rise: Degrees = 1.0
 
+// A heater may stop on the way up, as to defrost. This is two readings, though both run late.
+const max_pause = 40m
+
 // A temperature is none if its sensor failed.
 pub data Reading {
   at: Moment,
@@ -132,16 +135,51 @@ fn has_gap(midnight: Moment, morning: [Reading]) -> Bool {
 // raised the temperature most. One that fell short of the target counts too, or the model would
 // never learn from the mornings that it got wrong.
 fn main_warmup(goal: Goal, morning: [Reading]) -> Warmup? {
+  spells = spells_in(goal, morning)
+  main = try spells.find_max_by(spell => spell.rise())
+  if spells[main].rise() < min_rise { return none }
+
+  // The spells on either side belong to it, if the heater only paused between them.
+  var first = main, last = main
+  while first > 0 and spells[first - 1].is_resumed_by(spells[first]) { first -= 1 }
+  while last + 1 < spells.size and spells[last].is_resumed_by(spells[last + 1]) { last += 1 }
+  (began, ended) = (start_of_rise(spells[first..main + 1]), end_of_rise(spells[main..last + 1]))
+  whole = warmup_over(morning.filter(reading => began <= reading.at <= ended), goal)
+  whole.with_lead_in(morning.last_where(reading => reading.at < began) else return whole)
+}
+
+// Each runs from a reading with the heating on to the first that has it off, or is warm.
+fn spells_in(goal: Goal, morning: [Reading]) -> List<Warmup> {
   var spells = List<Warmup>(), first = 0
   for i, reading in morning {
     goes_on = reading.is_heating and not is_warm(known(reading.indoor), goal)
     if goes_on and i + 1 < morning.size { continue }
-    if i > first { spells.push(warmup_over(morning[first..i + 1], goal)) }
+    if morning[first].is_heating { spells.push(warmup_over(morning[first..i + 1], goal)) }
     first = i + 1
   }
 
-  best = try spells.filter(spell => spell.rise() >= min_rise).max_by(spell => spell.rise())
-  best.with_lead_in(morning.last_where(reading => reading.at < best.started) else return best)
+  spells
+}
+
+fn Warmup.is_resumed_by(self, next: Warmup) -> Bool {
+  not is_warm(@last_indoor, @goal) and next.started - @ended <= max_pause
+}
+
+// A thermostat may have cycled all night at a setback temperature, so this is the last spell to
+// begin at about the coldest.
+fn start_of_rise(spells: [Warmup]) -> Moment {
+  coldest = spells.map(spell => spell.first_indoor).min() else panic("there's a spell")
+  opener = spells.last_where(spell => spell.first_indoor <= coldest + tolerance)
+  (opener else panic("one is the coldest")).started
+}
+
+// Or it may cycle until opening, short of the target. So unless the zone got warm, this is the
+// first spell to end at about the warmest.
+fn end_of_rise(spells: [Warmup]) -> Moment {
+  warmest = spells.max_by(spell => spell.last_indoor) else panic("there's a spell")
+  if is_warm(warmest.last_indoor, warmest.goal) { return warmest.ended }
+  closer = spells.first_where(spell => spell.last_indoor + tolerance >= warmest.last_indoor)
+  (closer else panic("one is the warmest")).ended
 }
 
 // The heater may have come on at any time since the reading `before`. What the zone had gained by

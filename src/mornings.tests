@@ -49,6 +49,41 @@ test "a short spell in the night isn't the warm-up" {
   expect warmup_in(readings).started == usual.midnight + 4h
 }
 
+test "a warm-up goes on through a short pause, but not through a long one" {
+  off = each(1, 2, 3)
+  var readings = usual.readings()[..18] + Sample { heats_from: 4h + 15m * off }.readings()[18..]
+  for i in 18..18 + off {
+    readings[i] = Reading { ..readings[i], indoor: 15.5, is_heating: false }
+  }
+
+  warmup = warmup_in(readings)
+  expect warmup.started == usual.midnight + if off < 3 { 4h } else { 5h + 15m }
+  expect warmup.ended == usual.midnight + 6h + 15m * off
+}
+
+test "a thermostat that cycles at a setback all night isn't warming the zone up" {
+  var readings = usual.readings()
+  for i in 0..16 {
+    readings[i].is_heating = i % 2 == 0
+    readings[i].indoor = if i % 2 == 0 { 13.7 } else { 14.5 }
+  }
+
+  // If it dips well below where the warm-up begins, just its last cycle is counted.
+  dips = each(true, false)
+  if dips { readings[2].indoor = 13.4 }
+  expect warmup_in(readings).started == usual.midnight + if dips { 3h + 30m } else { 4h }
+}
+
+test "nor is one that cycles short of the target until opening" {
+  var readings = usual.readings()
+  for i in 23..37 {
+    readings[i].is_heating = i % 2 == 0
+    readings[i].indoor = if i % 2 == 0 { 18.6 } else if i == 29 { 19.4 } else { 19.2 }
+  }
+
+  expect warmup_in(readings).ended == usual.midnight + 5h + 45m
+}
+
 test "an override, a failed sensor or a lost reading spoils a morning only up to opening time" {
   at = each(0..37)
   var overridden = usual.readings(), blind = usual.readings(), silent = usual.readings()

@@ -1215,6 +1215,22 @@ test "managers see missed comfort and slower warming, and tenants don't see aler
   })
 }
 
+test "a zone that's still warming hasn't missed comfort before it opens" {
+  with_server(() => {
+    ann = sign_up("ann")
+    site = add_site(ann)
+    (_, controller) = add_shop(ann, site)
+    readings = sample_on(1).readings()
+    wait(22h + 45m)
+    expect report(controller, readings[..32]).status() == 204  // It's 19.2 °C at 07:45.
+    expect ann.get("{site}/alerts").int_at("missed_comfort.size") == 0
+
+    wait(15m)
+    expect report(controller, readings[32..33]).status() == 204
+    expect ann.get("{site}/alerts").int_at("missed_comfort.size") == 0
+  })
+}
+
 test "an override is forgotten once the zone closes, and until it's switched off" {
   with_server(() => {
     ann = sign_up("ann")

@@ -62,12 +62,23 @@ spec fn lists_late(alerts: [Late], starts: [Start], now: Moment) -> Bool {
   }
 }
 
+// Whether each alert is for a morning that has opened, and was cold.
+spec fn were_missed(alerts: [Missed], state: State, pass: Pass, now: Moment) -> Bool {
+  every alert in alerts {
+    pass.morning_at(state, alert.zone, alert.date) is some(morning)
+      and morning.goal.opens <= now
+      and morning.missed_comfort()
+  }
+}
+
 fn alerts_for(state: State, pass: Pass, days: Days, now: Moment) -> Alerts {
   proved require pass.reaches_all()
   claim if succeeds {
     lists_late(result.predicted_late, starts_on(state, pass, :today, now), now)
       and lists_late(result.predicted_late, starts_on(state, pass, :tomorrow, now), now)
   }
+
+  claim if succeeds { were_missed(result.missed_comfort, state, pass, now) }
 
   since = calendar.shifted(planning.day_of(state, pass, :today, now).date, 1 - days)
   starts = starts_on(state, pass, :today, now) + starts_on(state, pass, :tomorrow, now)

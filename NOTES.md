@@ -69,7 +69,7 @@
 
 **Alerts**
 - Comfort is missed if the reading nearest opening is over 0.5 °C below target. With none within 20
-  minutes it's unknown, and isn't listed as missed.
+  minutes it's unknown, and isn't listed as missed. Nor is it before the zone opens.
 - An override is forgotten after 2 hours if the zone is closed now, and after 12 if it's open.
 - A zone is slower if three of its last five usable mornings took at least a quarter longer per
   degree than its oldest mornings in weather within 3 °C. It takes three such to compare with.

@@ -201,11 +201,27 @@ pub fn Pass.hours(self, state: State, zone: Str) -> Hours {
   @open(state.hours.get((@site_id(), zone)) else return Hours {})
 }
 
-// Oldest first.
-pub fn Pass.mornings(self, state: State, zone: Str) -> List<(Date, Morning)> {
+// Oldest first. A morning is saved from its first reading, but until the zone opens, it's too soon
+// to say how it went.
+pub fn Pass.past_mornings(self, state: State, zone: Str, now: Moment) -> List<(Date, Morning)> {
   proved require @reaches(zone)
+  claim every (date, morning) in result {
+    @morning_at(state, zone, date) == some(morning) and morning.goal.opens <= now
+  }
 
-  state.mornings.all().under((@site_id(), zone)).map(row => (row.key().2, @open(row.value())))
+  var found = List<(Date, Morning)>()
+  for row in state.mornings.all().under((@site_id(), zone)) {
+    invariant every (date, morning) in found {
+      @morning_at(state, zone, date) == some(morning) and morning.goal.opens <= now
+    }
+
+    (_, of_zone, date) = row.key()
+    if of_zone != zone { panic("the walk is of one zone's mornings") }
+    morning = @open(row.value())
+    if morning.goal.opens <= now { found.push((date, morning)) }
+  }
+
+  found
 }
 
 // The zone's last `count` usable mornings, newest first.

@@ -271,7 +271,7 @@ fn list_mornings(caller: SignedIn<Text>, request: Request, site: Str, zone: Str)
   database.read(request, state => {
     pass = access.enter(state, caller.id, site, :use_zone(zone))
     _ = pass.zone(state, zone)
-    past = pass.mornings(state, zone).filter(((_, morning)) => morning.goal.opens <= now)
+    past = pass.past_mornings(state, zone, now)
     Mornings { mornings: past.reversed().map(((date, morning)) => view(date, morning)) }
   })
 }

@@ -1215,6 +1215,23 @@ test "managers see missed comfort and slower warming, and tenants don't see aler
   })
 }
 
+test "a zone isn't called slower for mornings after a day off that are as slow as ever" {
+  with_server(() => {
+    ann = sign_up("ann")
+    site = add_site(ann)
+    (zone, controller) = add_shop(ann, site)
+    four_days = weekdays("08:00").replace(`"wednesday":{"opens":"08:00","closes":"18:00"},`, "")
+    expect ann.put("{zone.path}/hours", four_days).status() == 200
+    for days in -20..=0 {
+      like = if days.floor_mod(7) is 0 | 3 { office_on(0) } else { office_on(1) }
+      expect report(controller, Sample { ..like, midnight: midnight(days) }.readings()).status()
+        == 204
+    }
+
+    expect ann.get("{site}/alerts").int_at("slower_zones.size") == 0
+  })
+}
+
 test "a zone that's still warming hasn't missed comfort before it opens" {
   with_server(() => {
     ann = sign_up("ann")

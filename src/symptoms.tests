@@ -27,6 +27,29 @@ test "a gradual decline is noticed" {
   expect slowdown_percent(history[..60]) is none and slowdown_percent(history) is not none
 }
 
+type Pace = Int where 10 <= it <= 100  // minutes per degree
+
+test "whichever mornings follow a day off, a zone is called slower just if it has slowed" (
+  paces: (Pace, Pace),
+  earlier: List<Bool>,
+  recent: [Bool; 5],
+  has_slowed: Bool,
+) {
+  kinds = earlier + [true, true, true, false, false, false] + recent.list()
+  var history = List<Warmup>()
+  for i, follows_day_off in kinds {
+    usual = F64(if follows_day_off { paces.0 } else { paces.1 })
+    minutes_per_degree = if has_slowed and i >= kinds.size - 5 { 1.5 * usual } else { usual }
+
+    // It's still warming at opening, so the pace isn't blurred by when it stopped.
+    indoor = 19.0 - 480.0 / minutes_per_degree
+    history.push(Sample { indoor, minutes_per_degree, heats_from: 0s, follows_day_off }.warmup())
+  }
+
+  percent = slowdown_percent(history)
+  expect if has_slowed { percent is some(45..=55) } else { percent is none }
+}
+
 test "an override dates from the start of its unbroken run" {
   var readings = Sample {}.readings()
   expect override_since([]) is none and override_since(readings) is none

@@ -2,8 +2,7 @@
 
 ## Open questions about the spec
 
-- **Should the alert for a slower zone tell Mondays apart too?** It doesn't, so in a building with
-  heavy walls a usual Monday can be one of its three slow mornings.
+None.
 
 ## Rules that must always hold
 
@@ -72,7 +71,8 @@
   minutes it's unknown, and isn't listed as missed. Nor is it before the zone opens.
 - An override is forgotten after 2 hours if the zone is closed now, and after 12 if it's open.
 - A zone is slower if three of its last five usable mornings took at least a quarter longer per
-  degree than its oldest mornings in weather within 3 °C. It takes three such to compare with.
+  degree than its oldest mornings of the same kind, in weather within 3 °C. It takes three such to
+  compare with.
 - A controller is silent after an hour. Predicted lateness is listed until the zone opens.
 
 **Readings and limits**

@@ -22,10 +22,15 @@ pub fn slowdown_percent(history: [Warmup]) -> Int? {
   ((median(slow) - 1.0) * 100.0).round().to_int() else panic("a pace is finite and more than 0")
 }
 
-// Only mornings in similar weather are compared, so that winter isn't taken for a fault. And
-// they're the oldest such, so that a slow decline can't drag its own yardstick along.
+// Only mornings of the same kind and in similar weather are compared, so that neither a day off nor
+// winter is taken for a fault. And they're the oldest such, so that a slow decline can't drag its
+// own yardstick along.
 fn former_pace(earlier: [Warmup], like: Warmup) -> F64? {
-  similar = earlier.filter(warmup => (warmup.outdoor - like.outdoor).abs() <= similar_weather)
+  similar = earlier.filter(warmup => {
+    warmup.goal.follows_day_off == like.goal.follows_day_off
+      and (warmup.outdoor - like.outdoor).abs() <= similar_weather
+  })
+
   if similar.size < min_references { return none }
   median(similar.first_items(max_references).map(warmup => warmup.minutes_per_degree()))
 }

@@ -2,7 +2,26 @@
 
 ## Open questions about the spec
 
-None.
+- **Should a zone that's already cold start earlier after an open day too?** Its present temperature
+  is used only after a day off. One that usually starts from 16 °C, but is at 8 °C after a breakdown
+  or a day with no room, gets its usual warm-up and isn't called late. Using it every day would
+  mend that, but a start that's worked out at night, before that day's warm-up, would be too early.
+- **What should a zone with a dead sensor get?** It gets its default, even if it has learned that it
+  needs longer, and while its controller goes on reporting it's in no alert. It could keep its
+  learned warm-up where that's the longer, and be listed with the silent controllers.
+- **Does rule 8 cover a heater that pauses for over 40 minutes?** That's taken for a separate spell,
+  as against frost, so a zone that rests for an hour each morning is given too little time, and
+  isn't called late. Counting longer pauses would start zones with frost protection too early.
+- **Should a manager's keys end when they leave?** They don't, so that the heating goes on. But
+  whoever kept a copy can still send that zone's readings and ask for its start, until it's replaced.
+- **Should a manager be told if new hours end after a final start's heating does?** Nobody is. A zone
+  whose closing moves from 18:00 to 23:00 after the cutoff is unheated from 18:00, and isn't late.
+- **Should heating run across midnight?** It doesn't, so a zone that's open around the clock, entered
+  as 00:00 to 23:59, is late every day, and never learns. Nor does a zone learn if it opens after
+  its day's last reading.
+- **Who may sign up, and how much may they store?** Anyone may, and one member's 200 sites could
+  hold 200 times the 340 MB of the largest. Once memory is full, every site's readings and final
+  starts are refused. The cure is invitations or a smaller quota.
 
 ## Rules that must always hold
 
@@ -63,6 +82,8 @@ None.
 - A final start keeps counting on the supply that it was booked on, even once its zone is taken off.
   On a supply that the zone is put on later, it counts only in quarter hours that aren't over.
 - A deleted zone's final starts count as they did, since its controller may still follow them.
+- A late start is offered only if it's the earliest that's left, or the zone would be warm by
+  closing. Otherwise the zone has `no_room`.
 - When a supply is short, schedules are ranked by zones left unheated, then total lateness, then
   default starts moved, then energy spent holding.
 
@@ -78,7 +99,8 @@ None.
 **Readings and limits**
 - A report is saved whole or not at all. It's refused if it's over 1 MiB, or a reading is over 30
   days old, over 5 minutes ahead, beyond ±100 °C, or differs from another at the same instant.
-- Temperatures are kept to 0.1 °C. Readings are kept for 30 days, and mornings for 400.
+- Temperatures are kept to 0.1 °C. Readings are kept for 30 days, and mornings for 400. Older ones
+  go at their zone's next report.
 - A member may found 200 sites. A site may have 200 zones, 200 supplies and 1,000 people. A zone may
   have 1,600 readings a day and 400 special days. Targets are 5 to 35 °C.
 

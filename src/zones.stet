@@ -128,14 +128,21 @@ fn delete(caller: SignedIn<Text>, request: Request, site: Str, zone: Str) -> Res
     _ = state.logs.remove_range(:under((site, zone)))
     _ = state.mornings.remove_range(:under((site, zone)))
     api_keys.revoke_team_keys(edit tx, access.key_team(site, zone))
-    for (key, role) in state.seats.all().under(site).to_list() {
-      if role is :tenant(rented) and rented.has(zone) {
-        state.seats.put(key, :tenant(rented.filter(other => other != zone)))
-      }
-    }
-
+    end_tenancies(edit state, site, zone)
     http.empty(204)
   })
+}
+
+fn end_tenancies(edit state: State, site: Str, zone: Str) {
+  claim every key: (Text, Text) {
+    key.0 == site or identical(state.seats.row(key), (old state).seats.row(key))
+  }
+
+  for (key, role) in state.seats.all().under(site).to_list() {
+    if role is :tenant(rented) and rented.has(zone) {
+      state.seats.put(key, :tenant(rented.filter(other => other != zone)))
+    }
+  }
 }
 
 fn show_hours(caller: SignedIn<Text>, request: Request, site: Str, zone: Str) -> Hours {

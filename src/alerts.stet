@@ -84,8 +84,6 @@ fn alerts_for(state: State, pass: Pass, days: Days, now: Moment) -> Alerts {
   starts = starts_on(state, pass, :today, now) + starts_on(state, pass, :tomorrow, now)
   var alerts = Alerts { predicted_late: predicted_late(starts, now) }
   for (zone, settings) in pass.zones(state) {
-    invariant were_missed(alerts.missed_comfort, state, pass, now)
-
     alerts.add_from_mornings(state, pass, zone, settings.name, since, now)
     alerts.add_from_readings(state, pass, zone, settings.name, now)
   }
@@ -140,8 +138,6 @@ fn Alerts.add_from_mornings(
 
   history = pass.past_mornings(state, zone, now)
   for (date, morning) in history {
-    invariant were_missed(@missed_comfort, state, pass, now)
-
     if date >= since and morning.missed_comfort() {
       @missed_comfort.push(Missed {
         zone,

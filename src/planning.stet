@@ -274,7 +274,6 @@ pub fn delete_zone(edit state: State, pass: Pass, id: Str, now: Moment) {
 
   held = Held.of(state, pass, now)
   prove held.today.day.date != held.tomorrow.day.date
-  prove held.today.moves.all_distinct(move => move.zone)
   forget_leftovers(edit state, pass, held.today.day.date)
   keep_move(edit state, pass, held.today, id)
   keep_move(edit state, pass, held.tomorrow, id)

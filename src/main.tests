@@ -93,9 +93,14 @@ fn add_shop(
 }
 
 // The same hours from Monday to Friday.
-fn weekdays(opens: Str, closes: Str = "18:00") -> Text {
+fn weekdays(opens: Str, closes: Str = "18:00") -> Text { from_monday(5, opens, closes) }
+
+fn every_day(opens: Str, closes: Str = "18:00") -> Text { from_monday(7, opens, closes) }
+
+fn from_monday(count: Size, opens: Str, closes: Str) -> Text {
+  names = ["monday", "tuesday", "wednesday", "thursday", "friday", "saturday", "sunday"]
   var hours = json.object()
-  for name in ["monday", "tuesday", "wednesday", "thursday", "friday"] {
+  for name in names[..count] {
     hours = hours.object(name, json.object().put("opens", opens).put("closes", closes))
   }
 
@@ -596,6 +601,90 @@ test "a zone whose Mondays were all overridden has its default on Monday" {
     given = office.next_start()
     expect given.text_at("heating.basis") == "too_little_history"
     expect given.text_at("local_start") == "01:00"
+  })
+}
+
+// ## Cold zones
+
+// These reach 20 °C at 08:00, in 100 and 300 minutes.
+const shop_day = Sample { indoor: 16.0, minutes_per_degree: 25.0, heats_from: 6h + 20m }
+const hall_day = Sample { indoor: 14.0, minutes_per_degree: 50.0, heats_from: 3h }
+
+const evening = midnight(0) + 19h
+
+// A reading every five minutes, from the first of these days until `last`.
+fn days_like(usual: Sample, first_day: Int, last: Moment) -> List<Reading> {
+  days = List.filled_by((last - midnight(first_day)).seconds() / 86_400 + 1, i => Sample {
+    ..usual,
+    midnight: midnight(first_day + i),
+  })
+
+  days.flat_map(day => whole_day(day)).filter(reading => reading.at <= last)
+}
+
+// A zone that opens at 08:00 every day, and its controller, which has sent these readings.
+fn add_daily(manager: TestClient, site: Str, readings: [Reading]) -> (TestZone, TestClient) {
+  zone = add_zone(manager, site)
+  expect manager.put("{zone.path}/hours", every_day("08:00")).status() == 200
+  controller = add_controller(manager, zone)
+  expect report(controller, readings).status() == 204
+  (zone, controller)
+}
+
+fn held_at(indoor: F64, from: Moment, until: Moment) -> List<Reading> {
+  unheated = Sample { midnight: from, indoor, heats_from: 24h }
+  whole_day(unheated)
+    .filter(reading => reading.at <= until)
+    .map(reading => { Reading { ..reading, indoor: samples.celsius(indoor) } })
+}
+
+// Fifteen of the shop's days, until it has read `indoor` from 18:00 to 19:00.
+fn shop_cooled_to(indoor: F64) -> List<Reading> {
+  days_like(shop_day, -14, evening - 65m) + held_at(indoor, evening - 1h, evening)
+}
+
+test "a zone that's colder than usual is given longer, and a warmer one no less" {
+  with_server(() => {
+    wait(10h)
+    ann = sign_up("ann")
+    site = add_site(ann)
+    cold = ann.get("{add_daily(ann, site, shop_cooled_to(8.0)).0.path}/start")
+    expect 300 <= warmup_minutes(cold) <= 360
+    expect cold.text_at("heating.basis") == "learned" and cold.json_at("late") == "false"
+    for indoor in [16.0, 20.0] {
+      (shop, _) = add_daily(ann, site, shop_cooled_to(indoor))
+      expect ann.get("{shop.path}/start").text_at("local_start") == "06:00"
+    }
+  })
+}
+
+test "a zone that's too cold to be warm in time is late, unless its start was final before" {
+  with_server(() => {
+    wait(10h)
+    ann = sign_up("ann")
+    site = add_site(ann)
+    (frozen, _) = add_daily(ann, site, shop_cooled_to(-2.0))
+    given = ann.get("{frozen.path}/start")
+    expect given.text_at("local_start") == "00:00" and given.json_at("late") == "true"
+    expect given.int_at("heating.late_minutes") >= 70
+    expect ann.get("{site}/alerts").text_at("predicted_late.0.zone") == frozen.id
+
+    (_, controller) = add_daily(ann, site, shop_cooled_to(16.0))
+    expect collect(controller).json_at("final") == "true"
+    wait(1h)
+    expect report(controller, held_at(-2.0, evening + 5m, evening + 1h)).status() == 204
+    expect collect(controller).text_at("local_start") == "06:00"
+  })
+}
+
+test "a cold night lengthens today's warm-up, and not tomorrow's" {
+  with_server(() => {
+    wait(15h + 20m)
+    ann = sign_up("ann")
+    night = held_at(8.0, midnight(1), midnight(1) + 20m)
+    (shop, _) = add_daily(ann, add_site(ann), days_like(shop_day, -14, midnight(1) - 5m) + night)
+    expect 300 <= warmup_minutes(ann.get("{shop.path}/start?day=today")) <= 360
+    expect ann.get("{shop.path}/start").text_at("local_start") == "06:00"
   })
 }
 

@@ -688,6 +688,41 @@ test "a cold night lengthens today's warm-up, and not tomorrow's" {
   })
 }
 
+type Hour = Int where 0 <= it <= 23
+type Weekday = Int where 0 <= it <= 6  // from Monday
+type Indoor = Int where -10 <= it <= 25
+
+test "at any hour, a warm-up allows for the latest reading, unless the zone will open before" (
+  weekday: Weekday,
+  hour: Hour,
+  opens: Hour,
+  earlier: Indoor,
+  latest: Indoor,
+) {
+  set_time_limit(120s)
+  with_server(() => {
+    now = midnight(7 + weekday) + 1h * hour
+    move_clock(now - (midnight(0) + 9h))
+    ann = sign_up("ann")
+    (shop, controller) = add_shop(ann, add_site(ann))
+    readings = past_week.flat_map(
+      days => Sample { ..shop_day, midnight: midnight(days) }.readings()
+    )
+      + held_at(F64(earlier), now - 24h, now - 5m)
+      + held_at(F64(latest), now, now)
+    expect report(controller, readings).status() == 204
+    hours = weekdays("{opens.zero_pad(2)}:00", "23:59")
+    expect ann.put("{shop.path}/hours", hours).status() == 200
+
+    for ahead, day in ["today", "tomorrow"] {
+      if (weekday + ahead) % 7 >= 5 { continue }
+      opens_before = day == "tomorrow" and weekday < 5 and hour < opens
+      degrees = 20 - if opens_before { 16 } else { min(latest, 16) }
+      expect 25 * degrees <= warmup_minutes(ann.get("{shop.path}/start?day={day}")) <= 30 * degrees
+    }
+  })
+}
+
 // ## Final starts
 
 fn collect(controller: TestClient, day: Str = "tomorrow") -> Reply {

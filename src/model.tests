@@ -137,6 +137,21 @@ test "mornings of a kind that all went alike get the time they took, however the
   expect given >= min((20 - indoor) * pace, 2880)  // Two days is reported late, whatever the hours.
 }
 
+test "whatever its history, a zone has time to warm from its latest reading" (
+  days: Mornings,
+  last: (Bool, Seen, Seen, Pace),
+  indoor: Seen,
+  outdoor: Celsius,
+) {
+  history = (days + [last]).map(day => timely(day.0, day.1, day.2, day.3).warmup())
+  like = Sample { follows_day_off: last.0 }
+  given = minutes(history, Outlook { indoor: celsius(F64(indoor)), outdoor }, like)
+  expect given >= minutes(history, Outlook { indoor: 35.0, outdoor }, like)
+
+  paces = (days + [last]).filter(day => day.0 == last.0).map(day => day.3)
+  expect given >= min((20 - indoor) * (paces.min() else panic("one is of that kind")), 2880)
+}
+
 type Cold = Int where 9 <= it <= 14
 type SlowPace = Int where 20 <= it <= 35
 type SpellMinutes = Int where 35 <= it <= 200  // The zone keeps over half a degree of each spell.

@@ -2,10 +2,6 @@
 
 ## Open questions about the spec
 
-- **Should a zone that's already cold start earlier after an open day too?** Its present temperature
-  is used only after a day off. One that usually starts from 16 °C, but is at 8 °C after a breakdown
-  or a day with no room, gets its usual warm-up and isn't called late. Using it every day would
-  mend that, but a start that's worked out at night, before that day's warm-up, would be too early.
 - **What should a zone with a dead sensor get?** It gets its default, even if it has learned that it
   needs longer, and while its controller goes on reporting it's in no alert. It could keep its
   learned warm-up where that's the longer, and be listed with the silent controllers.
@@ -37,6 +33,8 @@
    late. A zone that gets its default, as by rule 3, is the exception.
 9. No change of a zone's supply makes the starts that controllers hold exceed a supply's limit, and
    the plan never shows less than they were told to draw from now on.
+10. A learned warm-up never assumes that my zone is warmer than it last read, unless it has yet to
+    open on an earlier day.
 
 ## Other rules
 

@@ -59,6 +59,11 @@ pub fn Hours.opening(self, clocks: zone.Zone, day: Day) -> Opening? {
   }
 }
 
+// Whether the zone has yet to open on the day before this one.
+pub fn Hours.opens_before(self, clocks: zone.Zone, day: Day, now: Moment) -> Bool {
+  @opening(clocks, day_of(clocks, shifted(day.date, -1))) is some(eve) and now < eve.opens
+}
+
 fn earliest_and_latest(clocks: zone.Zone, date: Date, shown: TimeOfDay) -> (Moment, Moment) {
   match clocks.to_moment(zone.LocalTime { date, time: shown }) {
     :unique(moment) => (moment, moment)

@@ -68,7 +68,8 @@ fn wish_of(
     is_cautious(state, pass, id, wish.estimate)
   }
 
-  opening = try pass.hours(state, id).opening(clocks, day)
+  hours = pass.hours(state, id)
+  opening = try hours.opening(clocks, day)
   goal = Goal {
     opens: opening.opens,
     target: zone.target,
@@ -80,7 +81,8 @@ fn wish_of(
   prove dates.all_distinct(date => date)
 
   history = latest.reversed().map(((_, warmup)) => warmup)
-  outlook = Outlook.of(pass.readings_since(state, id, clocks.to_local(now - 24h).date), clocks, now)
+  readings = pass.readings_since(state, id, clocks.to_local(now - 24h).date)
+  outlook = Outlook.of(readings, clocks, now, hours.opens_before(clocks, day, now))
   estimate = model.estimate(history, outlook, goal, zone.default_minutes)
   Wish { zone: id, opening, estimate, heater: zone.heater, holding: zone.holding }
 }

@@ -18,12 +18,18 @@ const max_minutes = 2880
 
 pub type Minutes = Int where 1 <= it <= max_minutes
 
-// The latest indoor temperature, and the outdoor one that's expected for the morning.
-pub data Outlook { indoor: Celsius, outdoor: Celsius }
+// The latest indoor temperature, and the outdoor one that's expected for the morning. If the zone
+// `opens_before` that morning, it will have been heated again by then.
+pub data Outlook { indoor: Celsius, outdoor: Celsius, opens_before: Bool = false }
 
 // Expects the morning to be as cold as the last 24 hours were at their coldest. Returns none unless
 // they include a night's reading, since an afternoon's would be too mild. `readings` are in order.
-pub fn Outlook.of(readings: [Reading], clocks: zone.Zone, now: Moment) -> Outlook? {
+pub fn Outlook.of(
+  readings: [Reading],
+  clocks: zone.Zone,
+  now: Moment,
+  opens_before: Bool,
+) -> Outlook? {
   recent = readings.filter(reading => reading.at >= now - 24h)
   has_night =
     recent.any(reading => reading.outdoor is not none and clocks.to_local(reading.at).time.hour < 9)
@@ -31,6 +37,7 @@ pub fn Outlook.of(readings: [Reading], clocks: zone.Zone, now: Moment) -> Outloo
   Outlook {
     indoor: try recent.filter_map(reading => reading.indoor).last(),
     outdoor: try recent.filter_map(reading => reading.outdoor).min(),
+    opens_before,
   }
 }
 
@@ -58,7 +65,7 @@ pub fn estimate(
   }
 
   expected = outlook else return Estimate { minutes: default_minutes, basis: :no_recent_readings }
-  rise = to_float(goal.target) - starting_indoor(alike, expected, goal)
+  rise = to_float(goal.target) - starting_indoor(alike, expected)
   minutes = rise * cautious_pace(recent, goal.follows_day_off, expected.outdoor)
   Estimate { minutes: minutes.ceil().to_int_clamped(1, max_minutes), basis: :learned }
 }
@@ -67,13 +74,13 @@ fn of_kind(warmups: [Warmup], is_monday: Bool) -> List<Warmup> {
   warmups.filter(warmup => warmup.goal.follows_day_off == is_monday)
 }
 
-fn starting_indoor(alike: [Warmup], outlook: Outlook, goal: Goal) -> F64 {
+fn starting_indoor(alike: [Warmup], outlook: Outlook) -> F64 {
   points = alike.map(warmup => (to_float(warmup.outdoor), indoor_if_on_time(warmup)))
   line = fit(points, Slopes { lowest: 0.0, usual: 0.3, highest: 1.0 })
   indoor = line.at(to_float(outlook.outdoor))
 
-  // After a long holiday, it may already be colder than after any weekend.
-  if goal.follows_day_off { min(indoor, to_float(outlook.indoor)) } else { indoor }
+  // After a long holiday or a day without heat, it may already be colder than it usually gets.
+  if outlook.opens_before { indoor } else { min(indoor, to_float(outlook.indoor)) }
 }
 
 // A warm-up that began early, as a default one does, caught the zone before it had finished

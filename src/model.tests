@@ -78,9 +78,10 @@ test "the outlook takes the last day's coldest reading, and needs one from its n
   var readings = usual.readings()
   readings[4].outdoor = -3.0
   utc = zone.Zone.new_utc()
-  expect Outlook.of(readings, utc, usual.midnight + 25h) == some(Outlook { ..mild, outdoor: -3.0 })
-  expect Outlook.of(readings, utc, usual.midnight + 26h) == some(mild)
-  expect Outlook.of(readings, utc, usual.midnight + 33h) is none
+  frost = Outlook { ..mild, outdoor: -3.0 }
+  expect Outlook.of(readings, utc, usual.midnight + 25h, false) == some(frost)
+  expect Outlook.of(readings, utc, usual.midnight + 26h, false) == some(mild)
+  expect Outlook.of(readings, utc, usual.midnight + 33h, false) is none
 }
 
 type Seen = Int where -30 <= it <= 18

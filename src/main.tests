@@ -723,6 +723,57 @@ test "at any hour, a warm-up allows for the latest reading, unless the zone will
   })
 }
 
+// ## Dead sensors
+
+fn without(sensor: Str, reading: Reading) -> Reading {
+  match sensor {
+    "indoor" => Reading { ..reading, indoor: none }
+    "outdoor" => Reading { ..reading, outdoor: none }
+    else => panic("there's no such sensor")
+  }
+}
+
+// Fifteen such days, and then yesterday and today without one of the temperatures.
+fn losing(sensor: Str, usual: Sample) -> List<Reading> {
+  days_like(usual, -16, midnight(-1) - 5m)
+    + days_like(usual, -1, evening).map(reading => without(sensor, reading))
+}
+
+test "a zone with a dead sensor gets the longer of its default and what its mornings needed" {
+  with_server(() => {
+    wait(10h)
+    ann = sign_up("ann")
+    (site, sensor) = (add_site(ann), each("indoor", "outdoor"))
+    given = [hall_day, shop_day].map(usual => {
+      ann.get("{add_daily(ann, site, losing(sensor, usual)).0.path}/start")
+    })
+
+    expect 300 <= warmup_minutes(given[0]) <= 360 and warmup_minutes(given[1]) == 180
+    expect given.all(reply => reply.text_at("heating.basis") == "no_recent_readings")
+    expect given.all(reply => reply.json_at("late") == "false")
+  })
+}
+
+test "a silent zone gets what its mornings needed, unless it has too few of them" {
+  with_server(() => {
+    wait(10h)
+    ann = sign_up("ann")
+    site = add_site(ann)
+    (hall, _) = add_daily(ann, site, days_like(hall_day, -16, evening - 48h))
+    given = ann.get("{hall.path}/start")
+    expect 300 <= warmup_minutes(given) <= 360
+
+    expect ann.put("{hall.path}/hours", every_day("04:00")).status() == 200
+    late = ann.get("{site}/alerts").int_at("predicted_late.0.late_minutes")
+    expect late == warmup_minutes(given) - 240
+
+    (newcomer, _) = add_daily(ann, site, days_like(hall_day, -5, evening - 48h))
+    default = ann.get("{newcomer.path}/start")
+    expect warmup_minutes(default) == 180
+    expect default.text_at("heating.basis") == "too_little_history"
+  })
+}
+
 // ## Final starts
 
 fn collect(controller: TestClient, day: Str = "tomorrow") -> Reply {

@@ -57,6 +57,16 @@ pub fn estimate(
   claim if outlook is none { result.basis is not :learned }
   claim if result.basis is not :learned { result.minutes == default_minutes }
 
+  // Losing a sensor never leaves less than the default, or than a recent morning of this kind took,
+  // unless the target has been lowered since.
+  claim if result.basis is :no_recent_readings {
+    result.minutes >= default_minutes and every warmup in history.last_items(20) {
+      if warmup.goal.follows_day_off == goal.follows_day_off and warmup.goal.target <= goal.target {
+        1m * result.minutes >= min(warmup.ended - warmup.started, 48h)
+      }
+    }
+  }
+
   // A Monday can't be guessed from Tuesdays, since the zone has cooled for longer.
   recent = history.last_items(max_warmups)
   alike = of_kind(recent, goal.follows_day_off)

@@ -153,6 +153,26 @@ test "whatever its history, a zone has time to warm from its latest reading" (
   expect given >= min((20 - indoor) * (paces.min() else panic("one is of that kind")), 2880)
 }
 
+type Target = Int where 19 <= it <= 24
+
+// Some of these mornings were still cold at opening, and the target may have changed since.
+test "with no readings, a zone gets its default or what its slowest morning of that kind needed" (
+  days: Mornings,
+  last: (Bool, Seen, Seen, Pace),
+  target: Target,
+  default_minutes: Minutes,
+) {
+  history = (days + [last]).map(day => timely(day.0, day.1, day.2, day.3).warmup())
+  goal = Goal { ..usual.goal(), target: celsius(F64(target)), follows_day_off: last.0 }
+  given = estimate(history, none, goal, default_minutes)
+  expect given.basis is :no_recent_readings
+
+  alike = (days + [last]).last_items(20).filter(day => day.0 == last.0)
+  needed = alike.map(day => (target - day.1) * day.3).max() else panic("one is of that kind")
+  expect given.minutes >= max(default_minutes, min(needed, 2880))
+  expect given.minutes <= max(default_minutes, needed * 6 / 5)
+}
+
 type Cold = Int where 9 <= it <= 14
 type SlowPace = Int where 20 <= it <= 35
 type SpellMinutes = Int where 35 <= it <= 200  // The zone keeps over half a degree of each spell.

@@ -2,9 +2,6 @@
 
 ## Open questions about the spec
 
-- **What should a zone with a dead sensor get?** It gets its default, even if it has learned that it
-  needs longer, and while its controller goes on reporting it's in no alert. It could keep its
-  learned warm-up where that's the longer, and be listed with the silent controllers.
 - **Does rule 8 cover a heater that pauses for over 40 minutes?** That's taken for a separate spell,
   as against frost, so a zone that rests for an hour each morning is given too little time, and
   isn't called late. Counting longer pauses would start zones with frost protection too early.
@@ -30,11 +27,13 @@
 7. Nobody outside my site sees or changes it. A tenant or a controller reaches only its own zones.
 8. If my zone's usable mornings of one kind, after a day off or after an open day, have all gone
    alike, then in the same weather it's given at least the time that they took, or I'm told it's
-   late. A zone that gets its default, as by rule 3, is the exception.
+   late. A zone with too little history, as in rule 3, is the only exception.
 9. No change of a zone's supply makes the starts that controllers hold exceed a supply's limit, and
    the plan never shows less than they were told to draw from now on.
 10. A learned warm-up never assumes that my zone is warmer than it last read, unless it has yet to
     open on an earlier day.
+11. Losing a sensor never gives my zone less time than its default, or than its recent mornings of
+    that kind needed. That's once its basis is `no_recent_readings`, so rule 3 comes first.
 
 ## Other rules
 
@@ -50,8 +49,9 @@
   like it among the last 20, and so does a morning after an open day.
 - There's no forecast. Tomorrow morning is taken to be as cold as the coldest outdoor reading of the
   last day, so a sudden frost isn't foreseen.
-- A zone also gets its default if the last 24 hours have no indoor reading, or no outdoor one from
-  before 09:00.
+- A zone has `no_recent_readings` if the last 24 hours have no indoor reading, or no outdoor one
+  from before 09:00. What its mornings needed is then worked out for its present target, each at its
+  own pace, even if it opened cold.
 - Two slow mornings among the last five lengthen the next warm-up at once, whichever kind it is.
   Each is judged against its own kind, so the only Monday among the last 20 never counts as slow.
 - A Monday is never allowed less time per degree than the other mornings.
@@ -66,7 +66,8 @@
 - A zone's `holding_watts` is counted from the end of its warm-up until it closes. Controllers are
   trusted to keep to it.
 - A supply's limit wins over a default start. A zone with too little history gets its default start
-  if the supply has room then, and is otherwise moved like any other zone.
+  if the supply has room then, and is otherwise moved like any other zone. A start with
+  `no_recent_readings` is ranked as a default one, even if it's longer.
 - The first controller to ask after the cutoff makes final the starts of all zones on its supply.
   Zones that open or are added later are fitted around those. A zone on no supply is made final only
   by its own controller.

@@ -55,7 +55,7 @@ pub fn estimate(
 ) -> Estimate {
   claim if history.size < 5 { result.basis is :too_little_history }
   claim if outlook is none { result.basis is not :learned }
-  claim if result.basis is not :learned { result.minutes == default_minutes }
+  claim if result.basis is :too_little_history { result.minutes == default_minutes }
 
   // Losing a sensor never leaves less than the default, or than a recent morning of this kind took,
   // unless the target has been lowered since.
@@ -74,10 +74,31 @@ pub fn estimate(
     return Estimate { minutes: default_minutes, basis: :too_little_history }
   }
 
-  expected = outlook else return Estimate { minutes: default_minutes, basis: :no_recent_readings }
+  expected = outlook else {
+    minutes = max(default_minutes, longest_needed(alike, goal.target))
+    return Estimate { minutes, basis: :no_recent_readings }
+  }
+
   rise = to_float(goal.target) - starting_indoor(alike, expected)
   minutes = rise * cautious_pace(recent, goal.follows_day_off, expected.outdoor)
-  Estimate { minutes: minutes.ceil().to_int_clamped(1, max_minutes), basis: :learned }
+  Estimate { minutes: rounded_up(minutes), basis: :learned }
+}
+
+fn rounded_up(minutes: F64) -> Minutes { minutes.ceil().to_int_clamped(1, max_minutes) }
+
+fn longest_needed(alike: [Warmup], target: Celsius) -> Minutes {
+  claim every warmup in alike {
+    if warmup.goal.target <= target { 1m * result >= min(warmup.ended - warmup.started, 48h) }
+  }
+
+  longest = alike.map(warmup => warmup.time_to_reach(target)).max() else panic("there are warm-ups")
+  with_margin(longest)
+}
+
+fn with_margin(needed: Duration) -> Minutes {
+  claim 1m * result >= min(needed, 48h)
+
+  rounded_up(needed.float_seconds() / 60.0 * safety_margin)
 }
 
 fn of_kind(warmups: [Warmup], is_monday: Bool) -> List<Warmup> {

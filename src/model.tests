@@ -23,7 +23,7 @@ test "a zone that was started early would have been colder by the right time" {
   expect minutes(repeated(5, Sample { heats_from: 2h })) == 198  // half as far again
 }
 
-test "a zone that has gone quiet gets its default" {
+test "a zone that has gone quiet gets its default, if that's enough" {
   expect estimate(repeated(5, usual), none, usual.goal(), 600)
     == Estimate { minutes: 600, basis: :no_recent_readings }
 }

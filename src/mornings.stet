@@ -45,6 +45,16 @@ pub fn Warmup.minutes(self) -> F64 { (@ended - @started).float_seconds() / 60.0 
 
 pub fn Warmup.minutes_per_degree(self) -> F64 { @minutes() / to_float(@rise()) }
 
+// A warm-up ends a little below its target, or well below if the zone opened cold, so this carries
+// it on at the same pace. It gets no credit for overshooting.
+pub fn Warmup.time_to_reach(self, target: Celsius) -> Duration {
+  claim if target >= @goal.target { result >= min(@ended - @started, 48h) }
+
+  gained = min(@last_indoor, @goal.target) - @first_indoor
+  if gained <= 0 or @ended < @started { panic("a warm-up rises from below its target") }
+  (@ended - @started) * (target - @first_indoor).units / gained.units
+}
+
 pub fn to_float(degrees: Degrees) -> F64 { F64(degrees.units) / 10.0 }
 
 pub type Verdict = usable(Warmup) | overridden | missing_readings | no_warmup

@@ -24,8 +24,8 @@ pub fn Run.draw(self, quarter: Int) -> Watts {
 
 pub type Length = Int where 1 <= it <= 192
 
-// `ideal` is the latest start that's in time, which may be before midnight. A zone on its default
-// start has `first_pick`.
+// `ideal` is the latest start that's in time, which may be before midnight. A zone whose warm-up
+// isn't learned has `first_pick`.
 pub data Job {
   ideal: Int,
   length: Length,

@@ -774,6 +774,31 @@ test "a silent zone gets what its mornings needed, unless it has too few of them
   })
 }
 
+data Listed is json.Json { zone: Text, name: Text, sensor: Text }
+
+fn failed_sensors(alerts: Reply) -> List<Listed> {
+  json.decode_strict<List<Listed>>(alerts.json_at("failed_sensors"))
+}
+
+test "a dead sensor is an alert until one reading has it, and a silent controller is only silent" {
+  with_server(() => {
+    wait(10h)
+    ann = sign_up("ann")
+    (site, sensor) = (add_site(ann), each("indoor", "outdoor"))
+    zones = [hall_day, shop_day].map(usual => add_daily(ann, site, losing(sensor, usual)))
+    (silent, _) = add_daily(ann, site, days_like(hall_day, -16, evening - 48h))
+    listed = zones.map(((zone, _)) => Listed { zone: zone.id, name: "Shop", sensor })
+    alerts = ann.get("{site}/alerts")
+    expect failed_sensors(alerts) == listed.list()
+    expect alerts.int_at("silent_controllers.size") == 1
+    expect alerts.text_at("silent_controllers.0.zone") == silent.id
+
+    wait(5m)
+    expect report(zones[0].1, held_at(20.0, evening + 5m, evening + 5m)).status() == 204
+    expect failed_sensors(ann.get("{site}/alerts")) == [listed[1]]
+  })
+}
+
 // ## Final starts
 
 fn collect(controller: TestClient, day: Str = "tomorrow") -> Reply {

@@ -799,6 +799,39 @@ test "a dead sensor is an alert until one reading has it, and a silent controlle
   })
 }
 
+data Sensors { has_indoor: Bool, has_outdoor: Bool }
+type PastMidnight = Int where 0 <= it <= 100  // minutes
+
+test "whichever temperatures the last hour lacks, a manager is told of just those, or of silence" (
+  minutes: PastMidnight,
+  sent: [Sensors?; 6],
+) {
+  set_time_limit(120s)
+  with_server(() => {
+    wait(15h + 1m * minutes)
+    ann = sign_up("ann")
+    site = add_site(ann)
+    var readings = List<Reading>()
+    for i, age in [90m, 61m, 59m, 30m, 1m, -4m] {
+      sensors = sent[i] else continue
+      var reading = Reading { ..shop_day.reading_at(0s), at: midnight(1) + 1m * minutes - age }
+      if not sensors.has_indoor { reading = without("indoor", reading) }
+      if not sensors.has_outdoor { reading = without("outdoor", reading) }
+      readings.push(reading)
+    }
+
+    _ = add_daily(ann, site, readings)
+    alerts = ann.get("{site}/alerts")
+    failed = failed_sensors(alerts).map(alert => alert.sensor)
+    last_hour = sent[2..].filter_map(sensors => sensors)
+    is_silent = last_hour.is_empty()
+    expect (alerts.int_at("silent_controllers.size") == 1) == is_silent
+    expect failed.has("indoor") == not (is_silent or last_hour.any(it => it.has_indoor))
+    expect failed.has("outdoor") == not (is_silent or last_hour.any(it => it.has_outdoor))
+    expect Set.of(failed).size == failed.size
+  })
+}
+
 // ## Final starts
 
 fn collect(controller: TestClient, day: Str = "tomorrow") -> Reply {

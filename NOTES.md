@@ -94,6 +94,8 @@
   degree than its oldest mornings of the same kind, in weather within 3 °C. It takes three such to
   compare with.
 - A controller is silent after an hour. Predicted lateness is listed until the zone opens.
+- `failed_sensors` lists a zone's `indoor` or `outdoor` sensor, or both, if none of the last hour's
+  readings has that temperature. A silent controller is listed only as silent.
 
 **Readings and limits**
 - A report is saved whole or not at all. It's refused if it's over 1 MiB, or a reading is over 30

@@ -8,7 +8,7 @@ import ./access { Pass }
 import ./calendar
 import ./planning { Start, Which }
 import ./state { database, State }
-import ./symptoms
+import ./symptoms { Sensor }
 import ./units { Celsius }
 
 pub fn add_routes(edit router: http.Router<Text>) { router.read("GET /sites/:site/alerts", list) }
@@ -28,6 +28,7 @@ data Missed {
 data Override { zone: Text, name: Text, since: Moment }
 data Slower { zone: Text, name: Text, percent_slower: Int }
 data Silent { zone: Text, name: Text, last_reading_at: Moment? }
+data Failed { zone: Text, name: Text, sensor: Sensor }
 
 data Alerts is Json {
   predicted_late: List<Late> = [],
@@ -35,6 +36,7 @@ data Alerts is Json {
   forgotten_overrides: List<Override> = [],
   slower_zones: List<Slower> = [],
   silent_controllers: List<Silent> = [],
+  failed_sensors: List<Failed> = [],
 }
 
 type Days = Int where 1 <= it <= 31
@@ -42,7 +44,7 @@ type Days = Int where 1 <= it <= 31
 // How many days of missed comfort to show, counting today.
 data Wanted is http.Query { days: Days = 7 }
 
-// Otherwise a zone whose controller had died would look like one that's fine.
+// Otherwise a zone whose controller or sensor had died would look like one that's fine.
 const max_silence = 1h
 
 fn list(caller: SignedIn<Text>, request: Request, site: Str, wanted: Wanted) -> Alerts {
@@ -176,9 +178,15 @@ fn Alerts.add_from_readings(
     @silent_controllers.push(Silent { zone, name, last_reading_at })
   }
 
+  clocks = pass.site(state).clocks()
+  readings = pass.readings_since(state, zone, clocks.to_local(now - max_silence).date)
+  for sensor in symptoms.failed_sensors(readings, now - max_silence) {
+    @failed_sensors.push(Failed { zone, name, sensor })
+  }
+
   since = override_since(state, pass, zone) else return
   today = planning.day_of(state, pass, :today, now)
-  opening = pass.hours(state, zone).opening(pass.site(state).clocks(), today)
+  opening = pass.hours(state, zone).opening(clocks, today)
   is_open = opening is some(open) and open.opens <= now < open.closes
   if symptoms.is_forgotten(now - since, is_open) {
     @forgotten_overrides.push(Override { zone, name, since })

@@ -1,6 +1,7 @@
 // Signs in a zone's history that a manager should look into.
+import json { Json }
 import ./mornings { Reading, Warmup }
-import ./units { Degrees }
+import ./units { Celsius, Degrees }
 
 // ## Slower warming
 
@@ -36,6 +37,26 @@ fn former_pace(earlier: [Warmup], like: Warmup) -> F64? {
 }
 
 fn median(values: [F64]) -> F64 { values.sorted_by(value => value)[values.size / 2] }
+
+// ## Failed sensors
+
+pub type Sensor = indoor | outdoor
+pub Sensor is Json
+
+// Returns the sensors that none of the readings from `since` on has a temperature from. If there
+// are no such readings, the fault is the controller's.
+pub fn failed_sensors(readings: [Reading], since: Moment) -> List<Sensor> {
+  recent = readings.filter(reading => reading.at >= since)
+  if recent.is_empty() { return [] }
+  Sensor.all.filter(sensor => recent.all(reading => sensor.temperature_in(reading) is none))
+}
+
+fn Sensor.temperature_in(self, reading: Reading) -> Celsius? {
+  match self {
+    :indoor => reading.indoor
+    :outdoor => reading.outdoor
+  }
+}
 
 // ## Forgotten overrides
 

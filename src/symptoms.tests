@@ -50,6 +50,12 @@ test "whichever mornings follow a day off, a zone is called slower just if it ha
   expect if has_slowed { percent is some(45..=55) } else { percent is none }
 }
 
+test "a reading that's just an hour old still speaks for its sensors" {
+  reading = Reading { ..Sample {}.reading_at(0s), outdoor: none }
+  expect failed_sensors([reading], reading.at) == [:outdoor]
+  expect failed_sensors([reading], reading.at + 1us).is_empty()
+}
+
 test "an override dates from the start of its unbroken run" {
   var readings = Sample {}.readings()
   expect override_since([]) is none and override_since(readings) is none

@@ -1020,6 +1020,66 @@ test "whatever fails, controllers that ask while the hours change never overload
   })
 }
 
+// ## Unheated hours
+
+data Gap is json.Json { zone: Text, name: Text, date: time.Date, from: Moment, until: Moment }
+
+fn unheated_hours(manager: TestClient, site: Str) -> List<Gap> {
+  json.decode_strict<List<Gap>>(manager.get("{site}/alerts").json_at("unheated_hours"))
+}
+
+fn gap(zone: TestZone, from: Moment, until: Moment) -> Gap {
+  Gap { zone: zone.id, name: "Shop", date: time.date(from), from, until }
+}
+
+test "everyone is told if new hours run past a final start's heating" {
+  with_server(() => {
+    wait(10h)
+    (ann, tom) = (sign_up("ann"), sign_up("tom"))
+    site = add_site(ann)
+    (shop, controller) = add_daily(ann, site, shop_cooled_to(20.0))
+    _ = let_to(ann, site, tom, shop)
+    heating = collect(controller).json_at("heating")
+
+    for (opens, from, late) in [
+      ("08:00", 18h, false),
+      ("18:00", 18h, false),
+      ("19:00", 19h, true),
+    ] {
+      expect tom.put("{shop.path}/hours", every_day(opens, "23:00")).status() == 200
+      given = collect(controller)
+      expect given.json_at("heating") == heating and given.json_at("late") == "{late}"
+      expect moment_at(given, "unheated_from") == midnight(1) + from
+      expect tom.get("{shop.path}/start").body == given.body
+      expect ann.get("{site}/plan").json_at("starts.0") == given.body
+      expect unheated_hours(ann, site) == [gap(shop, midnight(1) + from, midnight(1) + 23h)]
+    }
+
+    expect tom.put("{shop.path}/hours", each(every_day("08:00"), "\{}")).status() == 200
+    expect not collect(controller).contains("unheated_from")
+    expect unheated_hours(ann, site).is_empty()
+  })
+}
+
+test "today's unheated hours are an alert until closing, and a zone with no room isn't listed" {
+  with_server(() => {
+    wait(16h)
+    ann = sign_up("ann")
+    site = add_site(ann)
+    (shop, controller) = add_shop(ann, site)
+    _ = add_shop(ann, site, ZoneForm { supply: add_supply(ann, site, 9000) })
+    expect collect(controller, "today").json_at("final") == "true"
+    expect not ann.get("{site}/plan?day=today").contains("unheated_from")
+
+    expect ann.put("{shop.path}/hours", weekdays("08:00", "23:00")).status() == 200
+    wait(18h)
+    expect unheated_hours(ann, site) == [gap(shop, midnight(1) + 18h, midnight(1) + 23h)]
+    expect ann.put("{shop.path}/hours", weekdays("08:00", "18:30")).status() == 200
+    expect unheated_hours(ann, site).is_empty()
+    expect moment_at(collect(controller, "today"), "unheated_from") == midnight(1) + 18h
+  })
+}
+
 // ## Moving a zone
 
 // Two shops on these supplies, whose controllers are both told at 19:00 to start at 05:00.

@@ -1080,6 +1080,48 @@ test "today's unheated hours are an alert until closing, and a zone with no room
   })
 }
 
+type Minute = Int where 0 <= it < 1440  // of the day
+data OpenMinutes { opens: Minute, closes: Minute } where opens < closes
+
+fn OpenMinutes.on_tuesday(self) -> Text {
+  (opens, closes) = (clock_time(@opens), clock_time(@closes))
+  json.object().object("tuesday", json.object().put("opens", opens).put("closes", closes)).finish()
+}
+
+fn clock_time(minute: Minute) -> Text { "{(minute / 60).zero_pad(2)}:{(minute % 60).zero_pad(2)}" }
+
+test "however the hours change, those after the heating ends are shown, and listed until closing" (
+  booked: OpenMinutes,
+  changed: OpenMinutes,
+  asked_at: Minute?,
+) {
+  set_time_limit(120s)
+  with_server(() => {
+    wait(10h)
+    ann = sign_up("ann")
+    site = add_site(ann)
+    (shop, controller) = add_shop(ann, site)
+    expect ann.put("{shop.path}/hours", booked.on_tuesday()).status() == 200
+    given = collect(controller)
+    expect given.json_at("final") == "true" and not given.contains("unheated_from")
+    expect ann.put("{shop.path}/hours", changed.on_tuesday()).status() == 200
+
+    now = if asked_at is some(minute) { midnight(1) + 1m * minute } else { evening }
+    move_clock(now - evening)
+    shown = collect(controller, if asked_at is none { "tomorrow" } else { "today" })
+    open =
+      List.filled_by(changed.closes - changed.opens, i => midnight(1) + 1m * (changed.opens + i))
+    ends = moment_at(given, "heating.hold_until")
+    if open.first_where(moment => moment >= ends) is some(from) {
+      closes = midnight(1) + 1m * changed.closes
+      expect moment_at(shown, "unheated_from") == from
+      expect unheated_hours(ann, site) == [gap(shop, from, closes)].filter(_ => now < closes)
+    } else {
+      expect not shown.contains("unheated_from") and unheated_hours(ann, site).is_empty()
+    }
+  })
+}
+
 // ## Moving a zone
 
 // Two shops on these supplies, whose controllers are both told at 19:00 to start at 05:00.

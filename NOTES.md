@@ -7,8 +7,6 @@
   isn't called late. Counting longer pauses would start zones with frost protection too early.
 - **Should a manager's keys end when they leave?** They don't, so that the heating goes on. But
   whoever kept a copy can still send that zone's readings and ask for its start, until it's replaced.
-- **Should a manager be told if new hours end after a final start's heating does?** Nobody is. A zone
-  whose closing moves from 18:00 to 23:00 after the cutoff is unheated from 18:00, and isn't late.
 - **Should heating run across midnight?** It doesn't, so a zone that's open around the clock, entered
   as 00:00 to 23:59, is late every day, and never learns. Nor does a zone learn if it opens after
   its day's last reading.
@@ -34,6 +32,7 @@
     open on an earlier day.
 11. Losing a sensor never gives my zone less time than its default, or than its recent mornings of
     that kind needed. That's once its basis is `no_recent_readings`, so rule 3 comes first.
+12. If my zone's heating will end before it closes, I'm told.
 
 ## Other rules
 
@@ -96,6 +95,8 @@
 - A controller is silent after an hour. Predicted lateness is listed until the zone opens.
 - `failed_sensors` lists a zone's `indoor` or `outdoor` sensor, or both, if none of the last hour's
   readings has that temperature. A silent controller is listed only as silent.
+- `unheated_hours` lists each start of today and tomorrow that has `unheated_from`, until its zone
+  closes. A zone with `no_room` has no start, so it's reported only as late.
 
 **Readings and limits**
 - A report is saved whole or not at all. It's refused if it's over 1 MiB, or a reading is over 30

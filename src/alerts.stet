@@ -16,6 +16,8 @@ pub fn add_routes(edit router: http.Router<Text>) { router.read("GET /sites/:sit
 // `late_minutes` is none if the zone has no start at all, or its heating ends before it opens.
 data Late { zone: Text, name: Text, date: Date, late_minutes: Int? }
 
+data Unheated { zone: Text, name: Text, date: Date, from: Moment, until: Moment }
+
 data Missed {
   zone: Text,
   name: Text,
@@ -37,6 +39,7 @@ data Alerts is Json {
   slower_zones: List<Slower> = [],
   silent_controllers: List<Silent> = [],
   failed_sensors: List<Failed> = [],
+  unheated_hours: List<Unheated> = [],
 }
 
 type Days = Int where 1 <= it <= 31
@@ -64,6 +67,23 @@ spec fn lists_late(alerts: [Late], starts: [Start], now: Moment) -> Bool {
   }
 }
 
+// Whether the alerts have each start whose heating ends early, for a zone that has yet to close.
+spec fn lists_unheated(alerts: [Unheated], starts: [Start], now: Moment) -> Bool {
+  every start in starts {
+    if start.heating is some(told)
+        and start.closes_at is some(closes)
+        and told.hold_until < closes
+        and now < closes {
+      any alert in alerts {
+        alert.zone == start.zone
+          and alert.date == start.date
+          and some(alert.from) == start.unheated_from
+          and alert.until == closes
+      }
+    }
+  }
+}
+
 // Whether each alert is for a morning that has opened, and was cold.
 spec fn were_missed(alerts: [Missed], state: State, pass: Pass, now: Moment) -> Bool {
   every alert in alerts {
@@ -80,11 +100,20 @@ fn alerts_for(state: State, pass: Pass, days: Days, now: Moment) -> Alerts {
       and lists_late(result.predicted_late, starts_on(state, pass, :tomorrow, now), now)
   }
 
+  claim if succeeds {
+    lists_unheated(result.unheated_hours, starts_on(state, pass, :today, now), now)
+      and lists_unheated(result.unheated_hours, starts_on(state, pass, :tomorrow, now), now)
+  }
+
   claim if succeeds { were_missed(result.missed_comfort, state, pass, now) }
 
   since = calendar.shifted(planning.day_of(state, pass, :today, now).date, 1 - days)
   starts = starts_on(state, pass, :today, now) + starts_on(state, pass, :tomorrow, now)
-  var alerts = Alerts { predicted_late: predicted_late(starts, now) }
+  var alerts = Alerts {
+    predicted_late: predicted_late(starts, now),
+    unheated_hours: unheated_hours(starts, now),
+  }
+
   for (zone, settings) in pass.zones(state) {
     alerts.add_from_mornings(state, pass, zone, settings.name, since, now)
     alerts.add_from_readings(state, pass, zone, settings.name, now)
@@ -123,6 +152,16 @@ fn predicted_late(starts: [Start], now: Moment) -> List<Late> {
       date: start.date,
       late_minutes: if minutes == some(0) { none } else { minutes },
     }
+  })
+}
+
+fn unheated_hours(starts: [Start], now: Moment) -> List<Unheated> {
+  claim lists_unheated(result, starts, now)
+
+  starts.filter_map(start => {
+    (from, until) = (try start.unheated_from, try start.closes_at)
+    if now >= until { return none }
+    Unheated { zone: start.zone, name: start.name, date: start.date, from, until }
   })
 }
 

@@ -1519,7 +1519,7 @@ test "a zone that's doing well has no alerts, until its controller goes quiet" {
     teach(add_shop(ann, site).1)
     for kind in [
       "predicted_late", "missed_comfort", "forgotten_overrides", "slower_zones",
-      "silent_controllers", "failed_sensors",
+      "silent_controllers", "failed_sensors", "unheated_hours",
     ] {
       expect ann.get("{site}/alerts").int_at("{kind}.size") == 0
     }

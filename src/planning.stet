@@ -28,15 +28,27 @@ pub type Start {
   pub readonly final: Bool,
   pub readonly late: Bool,
   pub readonly opens_at: Moment?,
+  pub readonly closes_at: Moment?,
   pub readonly local_start: Text?,
   pub readonly heating: Heating?,
+  pub readonly unheated_from: Moment?,
 }
   // A zone that opens is called late unless it's warm by then, and is still being kept warm.
   claim @late
     == (@opens_at is some(opens)
       and not (@heating is some(told) and told.warm_at <= opens <= told.hold_until))
+  // If its heating ends before it closes, it says from when it's open and unheated.
+  claim if @heating is some(told) and @closes_at is some(closes) and told.hold_until < closes {
+    @opens_at is some(opens) and @unheated_from == some(max(told.hold_until, opens))
+  } else {
+    @unheated_from is none
+  }
 
-pub Start is Json
+pub Start is Json { skip closes_at }
+
+spec fn Start.has_hours(self, opening: Opening?) -> Bool {
+  @opens_at == opening?.opens and @closes_at == opening?.closes
+}
 
 // Whether the start tells a controller to draw just what was booked.
 spec fn Start.tells(self, booking: Booking, day: Day) -> Bool {
@@ -80,8 +92,7 @@ pub fn plans_for(
   claim if succeeds {
     result.starts.size == zones.size and every i, start in result.starts {
       start.zone == zones[i].0
-        and start.opens_at
-          == pass.hours(state, start.zone).opening(pass.site(state).clocks(), day)?.opens
+        and start.has_hours(pass.hours(state, start.zone).opening(pass.site(state).clocks(), day))
         and start.is_right(state, pass, Finals.of(state, pass, day))
     }
   }
@@ -97,7 +108,7 @@ pub fn plans_for(
   for done, (id, zone) in zones {
     invariant starts.size == done and every i, start in starts {
       start.zone == zones[i].0
-        and start.opens_at == pass.hours(state, start.zone).opening(clocks, day)?.opens
+        and start.has_hours(pass.hours(state, start.zone).opening(clocks, day))
         and start.is_right(state, pass, finals)
     }
 
@@ -375,7 +386,7 @@ fn start_for(id: Str, zone: Zone, day: Day, opening: Opening?, booking: Booking?
         and day.begins + 15m * booked.run.start + 1m * booked.estimate.minutes <= open.opens
         and open.opens <= day.begins + 15m * booked.run.ends))
 
-  claim result.zone == id and result.date == day.date and result.opens_at == opening?.opens
+  claim result.zone == id and result.date == day.date and result.has_hours(opening)
   claim if booking is some(booked) { result.tells(booked, day) } else { result.heating is none }
 
   heating = booking.map(booked => booked.heating(day, opening))
@@ -393,7 +404,9 @@ fn start_for(id: Str, zone: Zone, day: Day, opening: Opening?, booking: Booking?
     final: false,
     late: opening is some(open) and not (heating is some(told) and told.is_warm_at(open.opens)),
     opens_at: opening?.opens,
+    closes_at: opening?.closes,
     local_start: none,
     heating,
+    unheated_from: if opening is some(open) { heating?.unheated_from(open) } else { none },
   }
 }

@@ -380,3 +380,8 @@ pub fn Booking.heating(self, day: Day, opening: Opening?) -> Heating {
 
 // New hours may begin after a final start's heating has ended, and the zone has cooled again.
 pub fn Heating.is_warm_at(self, moment: Moment) -> Bool { @warm_at <= moment <= @hold_until }
+
+// Or they may go on after it has ended. Returns none if the zone is heated until it closes.
+pub fn Heating.unheated_from(self, opening: Opening) -> Moment? {
+  if @hold_until < opening.closes { max(@hold_until, opening.opens) } else { none }
+}

@@ -119,6 +119,38 @@ fn let_to(manager: TestClient, site: Str, person: TestClient, zone: TestZone) ->
   seat
 }
 
+// ## Joining
+
+const eve = `{"name":"eve","password":"a long password"}`
+
+fn with_code(code: Str) -> TestClient { anonymous().with_header("Join-Code", code) }
+
+fn is_bad_code(reply: Reply) -> Bool {
+  reply.status() == 403 and reply.text_at("error") == "bad_join_code"
+}
+
+test "joining needs the code if the server has one, and logging in doesn't" {
+  scenarios.run(main, settings: ["JOIN_CODE=open-sesame"], () => {
+    for stranger in [
+      anonymous(),
+      with_code("open-barley"),
+      with_code("a").with_header("join-code", "b"),
+    ] {
+      expect is_bad_code(stranger.post("/join", eve))
+      expect anonymous().post("/login", eve).status() == 401
+    }
+
+    expect with_code("open-sesame").post("/join", eve).status() == 200
+    expect as_user("eve").with_login(anonymous().post("/login", eve)).get("/me").status() == 200
+  })
+}
+
+test "anyone may join if the code is empty" {
+  scenarios.run(main, settings: ["JOIN_CODE="], () => {
+    expect each(anonymous(), with_code("open-sesame")).post("/join", eve).status() == 200
+  })
+}
+
 // ## Sites
 
 test "a site needs a name and a real time zone" {

@@ -145,6 +145,34 @@ test "joining needs the code if the server has one, and logging in doesn't" {
   })
 }
 
+type Attempt = new_name | taken_name | not_json
+
+// A guess is some of the right code, and then anything that a header can hold.
+type Kept = Int where 0 <= it <= 11
+type Printable = u8 where '!' <= it <= '~'
+
+test "no other code makes an account, or tells a stranger which names are taken" (
+  kept: Kept,
+  rest: List<Printable>,
+  attempt: Attempt,
+) {
+  scenarios.run(main, settings: ["JOIN_CODE=open-sesame"], () => {
+    ann = eve.replace("eve", "ann")
+    expect with_code("open-sesame").post("/join", ann).status() == 200
+    guess = "open-sesame"[..kept] + rest.map(byte => "{Char(byte)}").join("")
+    body = match attempt {
+      :new_name => eve
+      :taken_name => ann
+      :not_json => "eve"
+    }
+
+    is_right = guess == "open-sesame"
+    expect is_bad_code(with_code(guess).post("/join", body)) == not is_right
+    expect anonymous().post("/login", eve).status()
+      == if is_right and attempt is :new_name { 200 } else { 401 }
+  })
+}
+
 test "anyone may join if the code is empty" {
   scenarios.run(main, settings: ["JOIN_CODE="], () => {
     expect each(anonymous(), with_code("open-sesame")).post("/join", eve).status() == 200

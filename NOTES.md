@@ -10,9 +10,6 @@
 - **Should heating run across midnight?** It doesn't, so a zone that's open around the clock, entered
   as 00:00 to 23:59, is late every day, and never learns. Nor does a zone learn if it opens after
   its day's last reading.
-- **Who may sign up, and how much may they store?** Anyone may, and one member's 200 sites could
-  hold 200 times the 340 MB of the largest. Once memory is full, every site's readings and final
-  starts are refused. The cure is invitations or a smaller quota.
 
 ## Rules that must always hold
 
@@ -33,6 +30,7 @@
 11. Losing a sensor never gives my zone less time than its default, or than its recent mornings of
     that kind needed. That's once its basis is `no_recent_readings`, so rule 3 comes first.
 12. If my zone's heating will end before it closes, I'm told.
+13. If the server has a `JOIN_CODE`, nobody gets an account without it.
 
 ## Other rules
 

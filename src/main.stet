@@ -4,6 +4,7 @@
 import cores
 import settings
 import system
+import server/account
 import server/auth
 import server/config
 import server/http
@@ -34,6 +35,9 @@ claim never uses private_rows.read_as except [
 // A tenant's or a controller's request looks at other zones only to work out its own start.
 claim never uses access.Pass.for_planning except [planning.start_of, planning.settle]
 
+// Only the route that checks the join code signs anyone up with a password.
+claim never uses account.sign_up_with_rules except [accounts.join]
+
 fn add_routes(edit router: http.Router<Text>) {
   accounts.add_routes(edit router)
   sites.add_routes(edit router)
@@ -59,7 +63,8 @@ fn main() {
 
   // Check the settings first, since opening the data may upgrade it, and that can't be undone.
   http_config.validate(host)
-  with saved_state.Store = database.open() {
+  with settings.Given = settings.give(accounts.Door.from_env()),
+      saved_state.Store = database.open() {
     cores.each(config.core_count(port), _ => {
       http.serve(
         host,

@@ -2,14 +2,12 @@
 
 ## Open questions about the spec
 
-- **Does rule 8 cover a heater that pauses for over 40 minutes?** That's taken for a separate spell,
-  as against frost, so a zone that rests for an hour each morning is given too little time, and
-  isn't called late. Counting longer pauses would start zones with frost protection too early.
-- **Should a manager's keys end when they leave?** They don't, so that the heating goes on. But
-  whoever kept a copy can still send that zone's readings and ask for its start, until it's replaced.
-- **Should heating run across midnight?** It doesn't, so a zone that's open around the clock, entered
-  as 00:00 to 23:59, is late every day, and never learns. Nor does a zone learn if it opens after
-  its day's last reading.
+- **Does rule 11 cover a sensor's first day dead?** The basis stays `learned` for up to 24 hours, so
+  the zone goes by its last readings, and may get less than its default. It's in `failed_sensors`
+  after an hour. Changing the basis then would lengthen a start for any long gap in the readings.
+- **Should a cold zone start earlier if its warm-up isn't learned?** It doesn't. With only its
+  outdoor sensor dead, a zone that reads 8 °C gets what its mornings needed from 16 °C, and isn't
+  called late. The same goes for one on its default. Rule 10 could cover the first.
 
 ## Rules that must always hold
 
@@ -22,7 +20,8 @@
 7. Nobody outside my site sees or changes it. A tenant or a controller reaches only its own zones.
 8. If my zone's usable mornings of one kind, after a day off or after an open day, have all gone
    alike, then in the same weather it's given at least the time that they took, or I'm told it's
-   late. A zone with too little history, as in rule 3, is the only exception.
+   late. A zone with too little history, as in rule 3, is the only exception. The rule doesn't
+   cover mornings whose heating pauses for over 40 minutes, since that ends a warm-up.
 9. No change of a zone's supply makes the starts that controllers hold exceed a supply's limit, and
    the plan never shows less than they were told to draw from now on.
 10. A learned warm-up never assumes that my zone is warmer than it last read, unless it has yet to
@@ -60,6 +59,8 @@
   longer is reported late.
 - A zone opens and closes once a day at most, and can't stay open past midnight. Where the clocks
   change, a doubtful opening is the earlier time, and a doubtful closing the later.
+- Heating doesn't run across midnight, so a zone that never closes is late every day, and never
+  learns. Nor does a zone learn if it opens after its day's last reading.
 - A zone's `holding_watts` is counted from the end of its warm-up until it closes. Controllers are
   trusted to keep to it.
 - A supply's limit wins over a default start. A zone with too little history gets its default start
@@ -108,5 +109,6 @@
 - A site always keeps a manager. Anyone else may leave it. Accounts can't be deleted.
 - Of the other zones on their supply, a tenant or a controller can tell how much room those leave,
   and that one's controller has made the starts final.
-- A controller's key belongs to its zone, and outlasts the manager who made it.
+- A controller's key belongs to its zone, and outlasts the manager who made it. So any that a
+  departing manager saw has to be replaced.
 - A site's time zone can't change. A site or a supply can't be deleted while it has zones.

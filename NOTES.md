@@ -2,12 +2,8 @@
 
 ## Open questions about the spec
 
-- **Does rule 11 cover a sensor's first day dead?** The basis stays `learned` for up to 24 hours, so
-  the zone goes by its last readings, and may get less than its default. It's in `failed_sensors`
-  after an hour. Changing the basis then would lengthen a start for any long gap in the readings.
-- **Should a cold zone start earlier if its warm-up isn't learned?** It doesn't. With only its
-  outdoor sensor dead, a zone that reads 8 °C gets what its mornings needed from 16 °C, and isn't
-  called late. The same goes for one on its default. Rule 10 could cover the first.
+- **Is a final start with no `outdoor_c` worked out afresh when no forecast covers its morning?** It
+  isn't, so a site with no forecast never sees `forecast_late`. The ticket could be read either way.
 
 ## Rules that must always hold
 
@@ -19,9 +15,9 @@
 6. Once my controller has been given a final start, that start never changes.
 7. Nobody outside my site sees or changes it. A tenant or a controller reaches only its own zones.
 8. If my zone's usable mornings of one kind, after a day off or after an open day, have all gone
-   alike, then in the same weather it's given at least the time that they took, or I'm told it's
-   late. A zone with too little history, as in rule 3, is the only exception. The rule doesn't
-   cover mornings whose heating pauses for over 40 minutes, since that ends a warm-up.
+   alike, then when the same weather is expected it's given at least the time that they took, or I'm
+   told it's late. A zone with too little history, as in rule 3, is the only exception. The rule
+   doesn't cover mornings whose heating pauses for over 40 minutes, since that ends a warm-up.
 9. No change of a zone's supply makes the starts that controllers hold exceed a supply's limit, and
    the plan never shows less than they were told to draw from now on.
 10. A learned warm-up never assumes that my zone is warmer than it last read, unless it has yet to
@@ -30,6 +26,10 @@
     that kind needed. That's once its basis is `no_recent_readings`, so rule 3 comes first.
 12. If my zone's heating will end before it closes, I'm told.
 13. If the server has a `JOIN_CODE`, nobody gets an account without it.
+14. A colder forecast never gives my zone a shorter warm-up than a milder one.
+15. A forecast never changes what's learned or a final start, and I'm told if it makes that start
+    too late.
+16. A forecast key can do nothing but send its own site's forecast.
 
 ## Other rules
 
@@ -43,16 +43,37 @@
   temperature, to within 0.5 °C, before the rise or after it.
 - Too little history is fewer than five usable mornings. A morning after a day off also needs one
   like it among the last 20, and so does a morning after an open day.
-- There's no forecast. Tomorrow morning is taken to be as cold as the coldest outdoor reading of the
+- A morning that no forecast covers is taken to be as cold as the coldest outdoor reading of the
   last day, so a sudden frost isn't foreseen.
 - A zone has `no_recent_readings` if the last 24 hours have no indoor reading, or no outdoor one
   from before 09:00. What its mornings needed is then worked out for its present target, each at its
   own pace, even if it opened cold.
+- So a dead sensor's first 24 hours are still `learned`. The zone goes by its last readings, and may
+  get less than its default.
+- A cold indoor reading lengthens only a learned warm-up, which includes the one that a zone with
+  `no_recent_readings` is allowed on a covered morning.
 - Two slow mornings among the last five lengthen the next warm-up at once, whichever kind it is.
   Each is judged against its own kind, so the only Monday among the last 20 never counts as slow.
 - A Monday is never allowed less time per degree than the other mornings.
 - A morning keeps the hours and target that it was judged by. So enter a zone's hours before sending
   its past readings.
+
+**Forecasts**
+- A forecast covers a zone's morning if it was issued within the last 24 hours, and has a point, and
+  no gap of over three hours, from midnight, or `issued_at` if that's later, through the opening.
+  The lowest of those points is the forecast temperature.
+- A learned warm-up is for the forecast temperature if that's colder than the readings suggest, and
+  otherwise for the mean of the two, rounded down to 0.1 °C.
+- On a covered morning, a zone with `no_recent_readings` gets at least a learned warm-up for the
+  forecast temperature. That's its `outdoor_c`, even if its default or its mornings set the length.
+- A final start is worked out afresh if its morning is covered, and it has no `outdoor_c` or the
+  forecast is below that, unless its basis is `too_little_history`. That goes by the zone's present
+  readings, target and hours. It's `forecast_late` if it would then end after both the opening and
+  `warm_at`, until the zone opens.
+- `uncovered_mornings` goes by tomorrow's hours alone, so it also lists a zone whose start is final,
+  or that has too little history or no room.
+- A forecast is shown in order of time, and is kept, however old, until it's replaced or deleted.
+  Once it's deleted, one issued earlier is accepted. A body of over 64 KiB gets 413.
 
 **Starts**
 - Starts fall on quarter hours, and never before local midnight or in the past. A zone that needs
@@ -109,6 +130,8 @@
 - A site always keeps a manager. Anyone else may leave it. Accounts can't be deleted.
 - Of the other zones on their supply, a tenant or a controller can tell how much room those leave,
   and that one's controller has made the starts final.
-- A controller's key belongs to its zone, and outlasts the manager who made it. So any that a
-  departing manager saw has to be replaced.
+- A controller's key belongs to its zone, and a forecast key to its site. Each outlasts the manager
+  who made it, so any that a departing manager saw has to be replaced.
+- A key gets 401 on a route that's for the other kind. Deleting a forecast leaves its key working,
+  and revoking the key leaves the forecast.
 - A site's time zone can't change. A site or a supply can't be deleted while it has zones.

@@ -11,6 +11,7 @@ import ./logs { DayLog }
 import ./mornings { Morning, Reading, Warmup }
 import ./plans { Plan }
 import ./state { Leftover, Role, Site, State, Supply, Zone }
+import ./weather { Forecast }
 
 // The right to read some of one site's rows, for one request. Each way to read says below what it
 // takes, and every route is proved to have that.
@@ -130,6 +131,16 @@ pub spec fn Pass.leftover_at(self, state: State, date: Date, zone: Str) -> Lefto
 }
 
 pub fn Pass.site(self, state: State) -> Site { @open(error.found(state.sites.get(@site_id()))) }
+
+pub fn Pass.forecast(self, state: State) -> Forecast? {
+  proved require @reaches_all()
+
+  @open(try state.forecasts.get(@site_id()))
+}
+
+pub fn Pass.forecast_issued_at(self, state: State) -> Moment? {
+  @open(try state.forecasts.get(@site_id())).issued_at
+}
 
 pub fn Pass.supply(self, state: State, id: Str) -> Supply {
   proved require @reaches_all()

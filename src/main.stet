@@ -15,6 +15,7 @@ import ./access
 import ./accounts
 import ./alerts
 import ./controllers
+import ./forecasts
 import ./people
 import ./planning
 import ./readings
@@ -46,6 +47,7 @@ fn add_routes(edit router: http.Router<Text>) {
   people.add_routes(edit router)
   controllers.add_routes(edit router)
   readings.add_routes(edit router)
+  forecasts.add_routes(edit router)
   starts.add_routes(edit router)
   alerts.add_routes(edit router)
   router.health("/healthz", () => true)

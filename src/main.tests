@@ -1570,6 +1570,106 @@ test "however zones come, go and move, only an overload is refused, and the plan
   })
 }
 
+// ## Sending a forecast
+
+data SentPoint is json.Json { at: Moment, outdoor_c: F64 }
+data Sent is json.Json { issued_at: Moment, points: List<SentPoint> }
+
+fn Sent.json(self) -> Text { json.encode(self) }
+
+// One temperature on each of this many hours, from the scene's second midnight.
+fn forecast_of(outdoor_c: F64, issued_at: Moment = evening, hours: Size = 24) -> Sent {
+  points = List.filled_by(hours, hour => SentPoint { at: midnight(1) + 1h * hour, outdoor_c })
+  Sent { issued_at, points }
+}
+
+// Moves on to 19:00, and returns a manager and her site.
+fn evening_site() -> (TestClient, Text) {
+  wait(10h)
+  ann = sign_up("ann")
+  (ann, add_site(ann))
+}
+
+fn send(manager: TestClient, site: Str, forecast: Sent) {
+  expect manager.put("{site}/forecast", forecast.json()).status() == 200
+}
+
+fn stored_forecast(manager: TestClient, site: Str) -> Sent {
+  json.decode_strict<Sent>(manager.get("{site}/forecast").body)
+}
+
+test "a forecast is kept in order and to 0.1 °C, through a power failure, until it's deleted" {
+  with_server(() => {
+    (ann, site) = evening_site()
+    expect ann.get("{site}/forecast").status() == 404
+    send(ann, site, Sent {
+      issued_at: evening,
+      points: forecast_of(-4.46, hours: 400).points.reversed(),
+    })
+
+    power_loss()
+    start([])
+    expect stored_forecast(ann, site) == forecast_of(-4.5, hours: 400)
+    expect ann.delete("{site}/forecast").status() == 204
+    expect ann.get("{site}/forecast").status() == 404
+  })
+}
+
+test "a forecast that's malformed or older is refused, and leaves the stored one" {
+  with_server(() => {
+    (ann, site) = evening_site()
+    send(ann, site, forecast_of(-10.0))
+    mild = forecast_of(15.0)
+    for bad in [
+      forecast_of(15.0, hours: 0),
+      forecast_of(15.0, hours: 401),
+      Sent { ..mild, points: mild.points + [mild.points[3]] },
+      Sent { ..mild, points: mild.points + [SentPoint { ..mild.points[3], outdoor_c: 2.0 }] },
+      forecast_of(100.1),
+      forecast_of(-100.1),
+      forecast_of(15.0, evening + 1h),
+      forecast_of(15.0, evening + 6m),
+    ] {
+      expect ann.put("{site}/forecast", bad.json()).status() == 400
+    }
+
+    older = ann.put("{site}/forecast", forecast_of(15.0, evening - 1m).json())
+    expect older.status() == 409 and older.text_at("error") == "older_forecast"
+    expect stored_forecast(ann, site) == forecast_of(-10.0)
+
+    for newer in [forecast_of(100.0, hours: 1), forecast_of(-100.0, evening + 5m)] {
+      send(ann, site, newer)
+      expect stored_forecast(ann, site) == newer
+    }
+  })
+}
+
+test "a tenant or a stranger can't read, send or delete a forecast" {
+  with_server(() => {
+    (ann, site) = evening_site()
+    (tom, bo) = (sign_up("tom"), sign_up("bo"))
+    _ = let_to(ann, site, tom, add_zone(ann, site))
+    send(ann, site, forecast_of(-10.0))
+    for (person, refusal) in [(tom, 403), (bo, 404)] {
+      expect person.get("{site}/forecast").status() == refusal
+      expect person.put("{site}/forecast", forecast_of(15.0).json()).status() == refusal
+      expect person.delete("{site}/forecast").status() == refusal
+    }
+
+    expect stored_forecast(ann, site) == forecast_of(-10.0)
+  })
+}
+
+test "whatever fails, of forecasts that are sent at once and retried, the newest is kept" {
+  with_server(() => {
+    (ann, site) = evening_site()
+    sent = List.filled_by(3, i => forecast_of(F64(i), evening - 1m * i, 2))
+    replies = simulate(() => tasks.map_index(3, i => ann.put("{site}/forecast", sent[i].json())))
+    if replies[0].end is not :status(200) { send(ann, site, sent[0]) }
+    expect stored_forecast(ann, site) == sent[0]
+  })
+}
+
 // ## Alerts
 
 test "a zone that's doing well has no alerts, until its controller goes quiet" {
@@ -1793,6 +1893,7 @@ fn set_up_customer(name: Str) -> Customer {
   controller = add_controller(owner, zone)
   _ = report(controller, Sample { midnight: midnight(0), heats_from: 8h }.readings()[31..33])
   _ = controller.post("/controller/start?day=today", "")
+  _ = owner.put("{site}/forecast", forecast_of(-4.5, midnight(0) + 9h).json())
   removal = owner.new_request("DELETE", let_to(owner, site, leaver, zone), "")
   Customer {
     people: [owner, tenant, controller],

@@ -11,7 +11,7 @@ import ./controllers
 import ./logs { DayLog }
 import ./mornings { Goal, Morning, Reading }
 import ./state { database, is_unspoiled, State }
-import ./units { Celsius, Degrees }
+import ./units { rounded, Celsius, Measured }
 
 // A reading is accepted only while the rest of its day is kept, so that its morning is always
 // judged on all that was sent.
@@ -20,7 +20,7 @@ const days_of_readings = 30
 // Over a year, so that a winter can be compared with the one before.
 const days_of_mornings = 400
 
-const max_clock_error = 5m
+pub const max_clock_error = 5m
 
 pub fn add_routes(edit router: http.Router<Text>) {
   router.with(http.Options { ..controllers.only, max_body: 1 << 20 }, group => {
@@ -29,8 +29,6 @@ pub fn add_routes(edit router: http.Router<Text>) {
 
   router.read("GET /sites/:site/zones/:zone/mornings", list_mornings)
 }
-
-type Measured = F64 where -100.0 <= it <= 100.0
 
 data ReadingForm is Json {
   at: Moment,
@@ -50,10 +48,6 @@ fn ReadingForm.reading(self) -> Reading {
     is_heating: @heating,
     is_overridden: @override,
   }
-}
-
-fn rounded(value: Measured) -> Celsius {
-  Degrees.from_float(value, :half_even) else panic("a measurement is in range")
 }
 
 fn report(caller: SignedIn<Text>, request: Request, sent: Report) -> Response {

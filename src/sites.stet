@@ -92,6 +92,7 @@ fn delete(caller: SignedIn<Text>, request: Request, site: Str) -> Response {
     _ = state.supplies.remove_range(:under(site))
     _ = state.plans.remove_range(:under(site))
     _ = state.leftovers.remove_range(:under(site))
+    state.forecasts.remove(site)
     http.empty(204)
   })
 }

@@ -11,6 +11,7 @@ import ./mornings { Morning, Reading }
 import ./plans { Booking, Plan }
 import ./schedule { Run }
 import ./units { Celsius, Watts }
+import ./weather { Forecast }
 
 pub type Name = Text
   where not it.is_blank() and it.char_count() <= 100, "must have 1 to 100 characters"
@@ -83,6 +84,7 @@ pub type State {
   pub plans: store.Table<(Text, Date, Text), Private<Plan>> = store.Table(),
   // By site, local date and deleted zone.
   pub leftovers: store.Table<(Text, Date, Text), Private<Leftover>> = store.Table(),
+  pub forecasts: store.Table<Text, Private<Forecast>> = store.Table(),  // by site
 }
 
 pub State is store.Tables
@@ -94,7 +96,8 @@ pub State is saved_state.Stored {
 
   fn rules(before: State, after: State, edit tx: Tx) {
     // A new table won't compile until it's listed here.
-    State { sites, seats, supplies, zones, hours, logs, mornings, plans, leftovers } = after
+    State { sites, seats, supplies, zones, hours, logs, mornings, plans, leftovers, forecasts } =
+      after
 
     is_owned = sites.all_changes(before.sites, (site, _, row) => is_owned_by(row, site))
       and supplies.all_changes(before.supplies, ((site, _), _, row) => is_owned_by(row, site))
@@ -104,6 +107,7 @@ pub State is saved_state.Stored {
       and mornings.all_changes(before.mornings, ((site, _, _), _, row) => is_owned_by(row, site))
       and plans.all_changes(before.plans, ((site, _, _), _, row) => is_owned_by(row, site))
       and leftovers.all_changes(before.leftovers, ((site, _, _), _, row) => is_owned_by(row, site))
+      and forecasts.all_changes(before.forecasts, (site, _, row) => is_owned_by(row, site))
     kept_is_owned = tx.keeps_rule("a row belongs to the site in its key", is_owned)
     proved require kept_is_owned
 
@@ -135,6 +139,10 @@ pub State is saved_state.Stored {
           ((site, zone, _), _, _) => not zones.has((site, zone)),
         ))
     tx.guard_rule("only a controller changes a zone's history", by_controller)
+
+    by_forecaster =
+      forecasts.all_changes(before.forecasts, (site, _, _) => before.lets_manage(tx, site))
+    tx.guard_rule("only its managers change a site's forecast", by_forecaster)
 
     is_sound = mornings.all_changes(before.mornings, (key, _, _) => after.learns_safely(key))
       and logs.all_changes(before.logs, (key, _, row) => row is none or after.learns_safely(key))

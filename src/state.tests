@@ -90,6 +90,17 @@ test "only a manager records what a deleted zone still draws, and only in its ow
     == (user == "ann" and owner == "mill")
 }
 
+test "only its managers change a site's forecast, which belongs to that site" {
+  (user, owner) = (each("ann", "tom", "stranger", "key:1"), each("mill", "barn"))
+  frost = Forecast {
+    issued_at: today.begins,
+    points: [weather.Point { at: today.ends, outdoor: -4.5 }],
+  }
+
+  expect is_allowed(user, state => state.forecasts.put("mill", Private(owner, frost)))
+    == (user == "ann" and owner == "mill")
+}
+
 test "a tenant may leave, but not take another zone" {
   expect is_allowed("tom", state => state.seats.remove(("mill", "tom")))
   expect not is_allowed("tom", state => state.seats.put(("mill", "tom"), :tenant(["loft"])))

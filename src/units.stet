@@ -6,3 +6,10 @@ pub type Watts = Int where 0 <= it <= max_watts
 
 pub type Degrees = Decimal(1)
 pub type Celsius = Degrees where -100 <= it <= 100
+
+// A temperature as it's sent, with any number of places.
+pub type Measured = F64 where -100.0 <= it <= 100.0
+
+pub fn rounded(value: Measured) -> Celsius {
+  Degrees.from_float(value, :half_even) else panic("a measurement is in range")
+}

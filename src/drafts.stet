@@ -58,7 +58,7 @@ fn wish_of(
   zone: Zone,
   now: Moment,
 ) -> Wish? {
-  proved require pass.reaches(id)
+  proved require pass.reaches_all()
   claim result?.opening == pass.hours(state, id).opening(clocks, day)
   claim if result is some(wish) {
     wish.zone == id and wish.heater == zone.heater and wish.holding == zone.holding
@@ -83,7 +83,8 @@ fn wish_of(
   history = latest.reversed().map(((_, warmup)) => warmup)
   readings = pass.readings_since(state, id, clocks.to_local(now - 24h).date)
   outlook = Outlook.of(readings, clocks, now, hours.opens_before(clocks, day, now))
-  estimate = model.estimate(history, outlook, goal, zone.default_minutes)
+  forecast = pass.forecast(state)?.temperature_for(day.begins, opening.opens, now)
+  estimate = model.estimate(history, outlook, goal, zone.default_minutes, forecast)
   Wish { zone: id, opening, estimate, heater: zone.heater, holding: zone.holding }
 }
 

@@ -1670,6 +1670,134 @@ test "whatever fails, of forecasts that are sent at once and retried, the newest
   })
 }
 
+// ## Planning for a forecast
+
+fn start_of(manager: TestClient, zone: TestZone) -> Reply { manager.get("{zone.path}/start") }
+
+// As in "06:00 learned 5.0 readings".
+fn summary(given: Reply) -> Text {
+  heating = json.parse(given.json_at("heating"))
+  outdoor = heating.at("outdoor_c").opt_float().map(degrees => degrees.to_fixed(1)) else "-"
+  weather = heating.at("weather").opt_text() else "-"
+  "{given.text_at("local_start")} {given.text_at("heating.basis")} {outdoor} {weather}"
+}
+
+test "a frost that's forecast is planned for like one that was read, until it's deleted" {
+  with_server(() => {
+    (ann, site) = evening_site()
+    (shop, _) = add_daily(ann, site, shop_cooled_to(16.0))
+    (hall, _) = add_daily(
+      ann,
+      site,
+      days_like(hall_day, -14, evening - 65m) + held_at(14.0, evening - 1h, evening),
+    )
+    (newcomer, _) = add_daily(ann, site, days_like(shop_day, -3, evening))
+    var frosty = shop_cooled_to(16.0)
+    for edit reading in frosty {
+      if reading.at == evening - 2h { reading.outdoor = -10.0 }
+    }
+
+    (twin, _) = add_daily(ann, add_site(ann), frosty)
+    learned = ann.get("{shop.path}/mornings").body
+    expect summary(start_of(ann, shop)) == "06:00 learned 5.0 readings"
+
+    send(ann, site, forecast_of(-10.0))
+    for _ in 0..2 {
+      expect summary(start_of(ann, shop)) == "04:00 learned -10.0 forecast"
+      expect summary(start_of(ann, twin)) == "04:00 learned -10.0 readings"
+      expect warmup_minutes(start_of(ann, shop)) == warmup_minutes(start_of(ann, twin))
+      expect start_of(ann, hall).text_at("local_start") == "00:00"
+      expect start_of(ann, hall).int_at("heating.late_minutes") > 90
+      expect ann.get("{site}/alerts").text_at("predicted_late.0.zone") == hall.id
+      expect summary(start_of(ann, newcomer)) == "05:00 too_little_history - -"
+      expect warmup_minutes(start_of(ann, newcomer)) == 180
+      expect ann.get("{shop.path}/mornings").body == learned
+      kill()
+      start([])
+    }
+
+    expect ann.delete("{site}/forecast").status() == 204
+    expect summary(start_of(ann, shop)) == "06:00 learned 5.0 readings"
+    expect ann.get("{shop.path}/mornings").body == learned
+  })
+}
+
+test "a mild forecast is trusted halfway, and a cold reading still counts" {
+  with_server(() => {
+    (ann, site) = evening_site()
+    (warm, _) = add_daily(ann, site, shop_cooled_to(20.0))
+    (cold, _) = add_daily(ann, site, shop_cooled_to(8.0))
+    send(ann, site, forecast_of(15.0))
+    expect summary(start_of(ann, warm)) == "06:45 learned 10.0 forecast"
+    expect 300 <= warmup_minutes(start_of(ann, cold)) <= 360
+    send(ann, site, forecast_of(5.1))
+    expect summary(start_of(ann, warm)) == "06:00 learned 5.0 forecast"
+  })
+}
+
+// It's 0 °C at `first`, -10 °C at 06:00 and -20 °C at 09:00.
+fn deepening_frost(first: Duration, issued_at: Moment) -> Sent {
+  points = [(first, 0.0), (6h, -10.0), (9h, -20.0)]
+  Sent {
+    issued_at,
+    points: points.list()
+      .map(((after, outdoor_c)) => SentPoint { at: midnight(1) + after, outdoor_c }),
+  }
+}
+
+test "each zone goes by the forecast up to its own opening, if that's covered" {
+  with_server(() => {
+    (ann, site) = evening_site()
+    shops = ["08:00", "09:00", "12:01"].map(opens => {
+      (shop, _) = add_daily(ann, site, shop_cooled_to(16.0))
+      expect ann.put("{shop.path}/hours", every_day(opens)).status() == 200
+      shop
+    })
+
+    for stale in [deepening_frost(3h, evening - 25h), deepening_frost(3h + 1m, evening)] {
+      send(ann, site, stale)
+      expect shops.all(shop => summary(start_of(ann, shop)).ends_with(" 5.0 readings"))
+    }
+
+    send(ann, site, deepening_frost(3h, evening))
+    expect summary(start_of(ann, shops[0])).ends_with(" -10.0 forecast")
+    expect summary(start_of(ann, shops[1])).ends_with(" -20.0 forecast")
+    expect summary(start_of(ann, shops[2])).ends_with(" 5.0 readings")
+  })
+}
+
+test "the stretch that counts begins at the site's own midnight" {
+  with_server(() => {
+    (ann, _) = evening_site()
+    site = add_site(ann, "Europe/Berlin")
+    (shop, _) =
+      add_daily(ann, site, shop_cooled_to(16.0).map(it => Reading { ..it, at: it.at - 1h }))
+    var sent = forecast_of(0.0)
+    sent.points.push(SentPoint { at: midnight(1) - 1h, outdoor_c: -10.0 })
+    sent.points.push(SentPoint { at: midnight(1) - 61m, outdoor_c: -20.0 })
+    send(ann, site, sent)
+    expect summary(start_of(ann, shop)) == "04:00 learned -10.0 forecast"
+  })
+}
+
+test "in a frost, zones that share a supply still take turns" {
+  with_server(() => {
+    (ann, site) = evening_site()
+    supply = add_supply(ann, site, 12_000)
+    for _ in 0..2 {
+      expect put_on(ann, add_daily(ann, site, shop_cooled_to(16.0)).0, supply).status() == 200
+    }
+
+    usual = ann.get("{site}/plan")
+    expect [0, 1].map(i => usual.text_at("starts.{i}.local_start")).sorted() == ["04:00", "06:00"]
+    send(ann, site, forecast_of(-10.0))
+    plan = ann.get("{site}/plan")
+    expect [0, 1].map(i => plan.text_at("starts.{i}.local_start")).sorted() == ["00:00", "04:00"]
+    expect [0, 1].all(i => plan.json_at("starts.{i}.late") == "false")
+    expect plan.int_at("supplies.0.peak_watts") == 12_000
+  })
+}
+
 // ## Alerts
 
 test "a zone that's doing well has no alerts, until its controller goes quiet" {

@@ -44,18 +44,39 @@ pub fn Outlook.of(
 pub type Basis = learned | too_little_history | no_recent_readings
 pub Basis is Json
 
-pub data Estimate { minutes: Minutes, basis: Basis }
+pub type Source = readings | forecast
+pub Source is Json
 
-// Returns how long the zone needs to reach its goal. `history` is oldest first.
+// The outdoor temperature that a warm-up is planned for.
+pub data Weather { outdoor: Celsius, source: Source }
+
+// `weather` is none if the warm-up doesn't depend on it, or was saved before there were forecasts.
+pub data Estimate { minutes: Minutes, basis: Basis, weather: Weather? = none }
+
+// Returns how long the zone needs to reach its goal. `history` is oldest first, and `forecast` is
+// the morning's forecast temperature, if it's covered.
 pub fn estimate(
   history: [Warmup],
   outlook: Outlook?,
   goal: Goal,
   default_minutes: Minutes,
+  forecast: Celsius? = none,
 ) -> Estimate {
   claim if history.size < 5 { result.basis is :too_little_history }
   claim if outlook is none { result.basis is not :learned }
-  claim if result.basis is :too_little_history { result.minutes == default_minutes }
+  claim if result.basis is :too_little_history {
+    result.minutes == default_minutes and result.weather is none
+  }
+
+  // A learned warm-up is never planned for milder weather than is forecast.
+  claim if result.basis is :learned {
+    result.weather is some(planned)
+      and if forecast is some(outdoor) {
+        planned.source is :forecast and planned.outdoor <= outdoor
+      } else {
+        planned.source is :readings and some(planned.outdoor) == outlook?.outdoor
+      }
+  }
 
   // Losing a sensor never leaves less than the default, or than a recent morning of this kind took,
   // unless the target has been lowered since.
@@ -79,9 +100,17 @@ pub fn estimate(
     return Estimate { minutes, basis: :no_recent_readings }
   }
 
-  rise = to_float(goal.target) - starting_indoor(alike, expected)
-  minutes = rise * cautious_pace(recent, goal.follows_day_off, expected.outdoor)
-  Estimate { minutes: rounded_up(minutes), basis: :learned }
+  weather = expected_weather(expected.outdoor, forecast)
+  rise =
+    to_float(goal.target) - starting_indoor(alike, Outlook { ..expected, outdoor: weather.outdoor })
+  minutes = rise * cautious_pace(recent, goal.follows_day_off, weather.outdoor)
+  Estimate { minutes: rounded_up(minutes), basis: :learned, weather }
+}
+
+// A frost is believed at once, and a mild spell only halfway.
+fn expected_weather(from_readings: Celsius, forecast: Celsius?) -> Weather {
+  outdoor = forecast else return Weather { outdoor: from_readings, source: :readings }
+  Weather { outdoor: min(outdoor, (from_readings + outdoor).div(2, :floor)), source: :forecast }
 }
 
 fn rounded_up(minutes: F64) -> Minutes { minutes.ceil().to_int_clamped(1, max_minutes) }

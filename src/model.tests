@@ -84,6 +84,23 @@ test "the outlook takes the last day's coldest reading, and needs one from its n
   expect Outlook.of(readings, utc, usual.midnight + 33h, false) is none
 }
 
+test "a colder forecast is believed, and a milder one halfway, rounded down" {
+  cases: [(Celsius, Celsius, Celsius); 6] = [
+    (5.0, -10.0, -10.0),
+    (5.0, 4.9, 4.9),
+    (5.0, 5.1, 5.0),
+    (5.0, 15.0, 10.0),
+    (-5.0, -4.9, -5.0),
+    (100.0, 100.0, 100.0),
+  ]
+
+  for (outdoor, forecast, planned) in cases {
+    given = estimate(repeated(5, usual), Outlook { ..mild, outdoor }, usual.goal(), 600, forecast)
+    expect given.weather == some(Weather { outdoor: planned, source: :forecast })
+    expect given.minutes == minutes(repeated(5, usual), Outlook { ..mild, outdoor: planned })
+  }
+}
+
 type Seen = Int where -30 <= it <= 18
 
 test "colder weather never shortens a warm-up" (

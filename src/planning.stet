@@ -60,6 +60,8 @@ spec fn Start.tells(self, booking: Booking, day: Day) -> Bool {
     and told.holding_watts == booking.run.holding
     and told.warm_at == told.start_at + 1m * booking.estimate.minutes
     and told.basis == booking.estimate.basis
+    and told.outdoor_c == booking.estimate.weather?.outdoor
+    and told.weather == booking.estimate.weather?.source
 }
 
 // A final start is the one that's saved. Any other allows the zone its default warm-up, unless it

@@ -2,9 +2,9 @@
 import json { Json }
 import server/store
 import ./calendar { Day, Opening }
-import ./model { Basis, Estimate }
+import ./model { Basis, Estimate, Source }
 import ./schedule { max_quarters, Job, Quarter, Run }
-import ./units { Watts }
+import ./units { Celsius, Watts }
 
 // A zone that's open on the plan's day, and needs a start.
 pub data Wish { zone: Text, opening: Opening, estimate: Estimate, heater: Watts, holding: Watts }
@@ -349,6 +349,8 @@ pub data Heating is Json {
   heater_watts: Int,
   holding_watts: Int,
   basis: Basis,
+  outdoor_c: Celsius?,
+  weather: Source?,
   warm_at: Moment,
   late_minutes: Int,
   brought_forward_minutes: Int,
@@ -372,6 +374,8 @@ pub fn Booking.heating(self, day: Day, opening: Opening?) -> Heating {
     heater_watts: @run.heater,
     holding_watts: @run.holding,
     basis: @estimate.basis,
+    outdoor_c: @estimate.weather?.outdoor,
+    weather: @estimate.weather?.source,
     warm_at,
     late_minutes: lateness.micros().ceil_div(1m.micros()),
     brought_forward_minutes: 15 * max(@ideal - @run.start, 0),

@@ -1798,6 +1798,41 @@ test "in a frost, zones that share a supply still take turns" {
   })
 }
 
+test "a zone with a dead sensor gets longer if the forecast calls for it, and never less" {
+  with_server(() => {
+    (ann, site) = evening_site()
+    sensor = each("indoor", "outdoor")
+    (shop, _) = add_daily(ann, site, losing(sensor, shop_day))
+    expect summary(start_of(ann, shop)) == "05:00 no_recent_readings - -"
+    expect warmup_minutes(start_of(ann, shop)) == 180
+
+    send(ann, site, forecast_of(15.0))
+    expect summary(start_of(ann, shop)) == "05:00 no_recent_readings 15.0 forecast"
+    expect warmup_minutes(start_of(ann, shop)) == 180
+
+    send(ann, site, forecast_of(-10.0))
+    expect summary(start_of(ann, shop)) == "04:00 no_recent_readings -10.0 forecast"
+    expect 230 <= warmup_minutes(start_of(ann, shop)) <= 240
+    expect failed_sensors(ann.get("{site}/alerts"))
+      == [Listed { zone: shop.id, name: "Shop", sensor }]
+  })
+}
+
+test "with no outdoor sensor, a cold reading counts only on a covered morning" {
+  with_server(() => {
+    (ann, site) = evening_site()
+    readings = losing("outdoor", shop_day).filter(reading => reading.at < evening - 1h)
+      + held_at(8.0, evening - 1h, evening).map(reading => without("outdoor", reading))
+    (shop, _) = add_daily(ann, site, readings)
+    expect warmup_minutes(start_of(ann, shop)) == 180
+
+    send(ann, site, forecast_of(5.0))
+    expect 300 <= warmup_minutes(start_of(ann, shop)) <= 360
+    expect start_of(ann, shop).text_at("heating.basis") == "no_recent_readings"
+    expect ann.get("{site}/alerts").text_at("failed_sensors.0.zone") == shop.id
+  })
+}
+
 // ## Alerts
 
 test "a zone that's doing well has no alerts, until its controller goes quiet" {

@@ -18,25 +18,25 @@ const max_minutes = 2880
 
 pub type Minutes = Int where 1 <= it <= max_minutes
 
-// The latest indoor temperature, and the outdoor one that's expected for the morning. If the zone
-// `opens_before` that morning, it will have been heated again by then.
-pub data Outlook { indoor: Celsius, outdoor: Celsius, opens_before: Bool = false }
+// The latest indoor temperature, and the outdoor one that the readings suggest for the morning.
+// Each is none if the last 24 hours don't say. If the zone `opens_before` that morning, it will
+// have been heated again by then.
+pub data Outlook { indoor: Celsius? = none, outdoor: Celsius? = none, opens_before: Bool = false }
 
-// Expects the morning to be as cold as the last 24 hours were at their coldest. Returns none unless
-// they include a night's reading, since an afternoon's would be too mild. `readings` are in order.
+// Expects the morning to be as cold as the last 24 hours were at their coldest. That takes a
+// night's reading, since an afternoon's would be too mild. `readings` are in order.
 pub fn Outlook.of(
   readings: [Reading],
   clocks: zone.Zone,
   now: Moment,
   opens_before: Bool,
-) -> Outlook? {
+) -> Outlook {
   recent = readings.filter(reading => reading.at >= now - 24h)
   has_night =
     recent.any(reading => reading.outdoor is not none and clocks.to_local(reading.at).time.hour < 9)
-  if not has_night { return none }
   Outlook {
-    indoor: try recent.filter_map(reading => reading.indoor).last(),
-    outdoor: try recent.filter_map(reading => reading.outdoor).min(),
+    indoor: recent.filter_map(reading => reading.indoor).last(),
+    outdoor: if has_night { recent.filter_map(reading => reading.outdoor).min() } else { none },
     opens_before,
   }
 }
@@ -57,13 +57,13 @@ pub data Estimate { minutes: Minutes, basis: Basis, weather: Weather? = none }
 // the morning's forecast temperature, if it's covered.
 pub fn estimate(
   history: [Warmup],
-  outlook: Outlook?,
+  outlook: Outlook,
   goal: Goal,
   default_minutes: Minutes,
   forecast: Celsius? = none,
 ) -> Estimate {
   claim if history.size < 5 { result.basis is :too_little_history }
-  claim if outlook is none { result.basis is not :learned }
+  claim if outlook.indoor is none or outlook.outdoor is none { result.basis is not :learned }
   claim if result.basis is :too_little_history {
     result.minutes == default_minutes and result.weather is none
   }
@@ -74,8 +74,12 @@ pub fn estimate(
       and if forecast is some(outdoor) {
         planned.source is :forecast and planned.outdoor <= outdoor
       } else {
-        planned.source is :readings and some(planned.outdoor) == outlook?.outdoor
+        planned.source is :readings and some(planned.outdoor) == outlook.outdoor
       }
+  }
+
+  claim if result.basis is :no_recent_readings {
+    result.weather == forecast.map(outdoor => Weather { outdoor, source: :forecast })
   }
 
   // Losing a sensor never leaves less than the default, or than a recent morning of this kind took,
@@ -95,16 +99,25 @@ pub fn estimate(
     return Estimate { minutes: default_minutes, basis: :too_little_history }
   }
 
-  expected = outlook else {
-    minutes = max(default_minutes, longest_needed(alike, goal.target))
-    return Estimate { minutes, basis: :no_recent_readings }
+  if outlook.indoor is not none and outlook.outdoor is some(from_readings) {
+    weather = expected_weather(from_readings, forecast)
+    minutes = learned_minutes(recent, outlook, goal, weather.outdoor)
+    return Estimate { minutes, basis: :learned, weather }
   }
 
-  weather = expected_weather(expected.outdoor, forecast)
-  rise =
-    to_float(goal.target) - starting_indoor(alike, Outlook { ..expected, outdoor: weather.outdoor })
-  minutes = rise * cautious_pace(recent, goal.follows_day_off, weather.outdoor)
-  Estimate { minutes: rounded_up(minutes), basis: :learned, weather }
+  blind = max(default_minutes, longest_needed(alike, goal.target))
+  outdoor = forecast else return Estimate { minutes: blind, basis: :no_recent_readings }
+  Estimate {
+    minutes: max(blind, learned_minutes(recent, outlook, goal, outdoor)),
+    basis: :no_recent_readings,
+    weather: Weather { outdoor, source: :forecast },
+  }
+}
+
+fn learned_minutes(recent: [Warmup], outlook: Outlook, goal: Goal, outdoor: Celsius) -> Minutes {
+  alike = of_kind(recent, goal.follows_day_off)
+  rise = to_float(goal.target) - starting_indoor(alike, outlook, outdoor)
+  rounded_up(rise * cautious_pace(recent, goal.follows_day_off, outdoor))
 }
 
 // A frost is believed at once, and a mild spell only halfway.
@@ -134,13 +147,17 @@ fn of_kind(warmups: [Warmup], is_monday: Bool) -> List<Warmup> {
   warmups.filter(warmup => warmup.goal.follows_day_off == is_monday)
 }
 
-fn starting_indoor(alike: [Warmup], outlook: Outlook) -> F64 {
+fn starting_indoor(alike: [Warmup], outlook: Outlook, outdoor: Celsius) -> F64 {
   points = alike.map(warmup => (to_float(warmup.outdoor), indoor_if_on_time(warmup)))
   line = fit(points, Slopes { lowest: 0.0, usual: 0.3, highest: 1.0 })
-  indoor = line.at(to_float(outlook.outdoor))
+  indoor = line.at(to_float(outdoor))
 
   // After a long holiday or a day without heat, it may already be colder than it usually gets.
-  if outlook.opens_before { indoor } else { min(indoor, to_float(outlook.indoor)) }
+  if not outlook.opens_before and outlook.indoor is some(latest) {
+    min(indoor, to_float(latest))
+  } else {
+    indoor
+  }
 }
 
 // A warm-up that began early, as a default one does, caught the zone before it had finished

@@ -24,7 +24,7 @@ test "a zone that was started early would have been colder by the right time" {
 }
 
 test "a zone that has gone quiet gets its default, if that's enough" {
-  expect estimate(repeated(5, usual), none, usual.goal(), 600)
+  expect estimate(repeated(5, usual), Outlook {}, usual.goal(), 600)
     == Estimate { minutes: 600, basis: :no_recent_readings }
 }
 
@@ -79,9 +79,9 @@ test "the outlook takes the last day's coldest reading, and needs one from its n
   readings[4].outdoor = -3.0
   utc = zone.Zone.new_utc()
   frost = Outlook { ..mild, outdoor: -3.0 }
-  expect Outlook.of(readings, utc, usual.midnight + 25h, false) == some(frost)
-  expect Outlook.of(readings, utc, usual.midnight + 26h, false) == some(mild)
-  expect Outlook.of(readings, utc, usual.midnight + 33h, false) is none
+  expect Outlook.of(readings, utc, usual.midnight + 25h, false) == frost
+  expect Outlook.of(readings, utc, usual.midnight + 26h, false) == mild
+  expect Outlook.of(readings, utc, usual.midnight + 33h, false) == Outlook { indoor: 20.0 }
 }
 
 test "a colder forecast is believed, and a milder one halfway, rounded down" {
@@ -181,13 +181,54 @@ test "with no readings, a zone gets its default or what its slowest morning of t
 ) {
   history = (days + [last]).map(day => timely(day.0, day.1, day.2, day.3).warmup())
   goal = Goal { ..usual.goal(), target: celsius(F64(target)), follows_day_off: last.0 }
-  given = estimate(history, none, goal, default_minutes)
+  given = estimate(history, Outlook {}, goal, default_minutes)
   expect given.basis is :no_recent_readings
 
   alike = (days + [last]).last_items(20).filter(day => day.0 == last.0)
   needed = alike.map(day => (target - day.1) * day.3).max() else panic("one is of that kind")
   expect given.minutes >= max(default_minutes, min(needed, 2880))
   expect given.minutes <= max(default_minutes, needed * 6 / 5)
+}
+
+type Forecasted = Int where -400 <= it <= 400  // tenths of a degree
+type Colder = Int where 1 <= it <= 200
+
+test "whatever the history and the sensors, a colder forecast never shortens a warm-up" (
+  days: Mornings,
+  is_monday: Bool,
+  outlook: Outlook,
+  target: Target,
+  default_minutes: Minutes,
+  tenths: Forecasted,
+  colder_by: Colder,
+) {
+  history = days.map(day => timely(day.0, day.1, day.2, day.3).warmup())
+  goal = Goal { ..usual.goal(), target: celsius(F64(target)), follows_day_off: is_monday }
+  given = [tenths, tenths - 1, tenths - colder_by].map(forecast => {
+    estimate(history, outlook, goal, default_minutes, celsius(F64(forecast) / 10.0))
+  })
+
+  expect given[0].minutes <= given[1].minutes <= given[2].minutes
+  expect given.all(it => it.basis == estimate(history, outlook, goal, default_minutes).basis)
+}
+
+test "without a sensor, a zone gets the longer of what it would, and a learned warm-up for the forecast" (
+  days: Mornings,
+  last: (Bool, Seen, Seen, Pace),
+  outlook: Outlook,
+  default_minutes: Minutes,
+  forecast: Celsius,
+) {
+  history = (days + [last]).map(day => timely(day.0, day.1, day.2, day.3).warmup())
+  like = Sample { follows_day_off: last.0 }
+  for partial in [Outlook { ..outlook, indoor: none }, Outlook { ..outlook, outdoor: none }] {
+    blind = estimate(history, partial, like.goal(), default_minutes)
+    twin = Outlook { ..partial, indoor: partial.indoor else 100.0, outdoor: forecast }
+    given = estimate(history, partial, like.goal(), default_minutes, forecast)
+    expect given.basis is :no_recent_readings
+
+    expect given.minutes == max(blind.minutes, minutes(history, twin, like))
+  }
 }
 
 type Cold = Int where 9 <= it <= 14

@@ -76,9 +76,26 @@ pub fn enter_by_key(everyone: members.Members, caller: http.SignedIn<Text>) -> (
 
   team = api_keys.team_of(everyone, caller) else fail error.new(401, code: "key_revoked")
   (site, rest) = team.cut('/')
-  zone: Text = rest else panic("a key names its zone")
+  zone: Text = rest else fail wrong_kind_of_key()
   (Pass { reader: private_rows.read_as(site), role: :tenant([zone]) }, zone)
 }
+
+// A forecast key's owner is just its site's id. Its Pass reaches no zone.
+pub fn enter_by_forecast_key(everyone: members.Members, caller: http.SignedIn<Text>) -> Pass {
+  claim if succeeds {
+    api_keys.team_of(everyone, caller) is some(team)
+      and team == result.site_id()
+      and not team.bytes.has('/')
+      and result.role is :tenant(zones)
+      and zones.is_empty()
+  }
+
+  team = api_keys.team_of(everyone, caller) else fail error.new(401, code: "key_revoked")
+  if team.has('/') { fail wrong_kind_of_key() }
+  Pass { reader: private_rows.read_as(team), role: :tenant([]) }
+}
+
+fn wrong_kind_of_key() -> error.Error { error.new(401, code: "wrong_kind_of_key") }
 
 // One zone's start depends on the others on its supply. main.stet lists who may look at those.
 pub fn Pass.for_planning(self) -> Pass {

@@ -4,11 +4,13 @@ import server/account
 import server/api_keys
 import server/http { Request, Response, SignedIn }
 import server/members
+import server/saved_state { Tx }
 import server/verbs { Verbs }
 import ./access
 import ./state { database }
 
-// Routes that are added with these options take a controller's key, and no other routes do.
+// Routes that are added with these options take a key, and no other routes do. access.stet tells a
+// controller's from a forecast key.
 pub const only = http.Options { caller_kinds: ["team_key"] }
 
 pub fn add_routes(edit router: http.Router<Text>) {
@@ -32,14 +34,17 @@ fn issue_key(caller: SignedIn<Text>, request: Request, site: Str, zone: Str) -> 
       claim if succeeds { state.seats.row((site, tx.user_id)) is some(:manager) }
 
       _ = access.enter(state, tx.user_id, site, :manage).zone(state, zone)
-      for other in api_keys.list(tx.members, :team(team)) {
-        if other.id != key.id { api_keys.revoke(edit tx, :team(team), other.id) }
-      }
-
+      revoke_others(edit tx, team, key)
       http.json_of(201, Issued { zone })
     },
     rights: :team(team),
   )
+}
+
+pub fn revoke_others(edit tx: Tx, team: Str, kept: api_keys.Key) {
+  for other in api_keys.list(tx.members, :team(team)) {
+    if other.id != kept.id { api_keys.revoke(edit tx, :team(team), other.id) }
+  }
 }
 
 fn revoke_key(caller: SignedIn<Text>, request: Request, site: Str, zone: Str) -> Response {

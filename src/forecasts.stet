@@ -1,9 +1,13 @@
-// The routes for a site's weather forecast.
+// The routes for a site's weather forecast, and for the one key that a script may send it with.
 import error
 import json { Json }
+import server/account
+import server/api_keys
 import server/http { Request, Response, SignedIn }
+import server/members
 import server/verbs { Verbs }
 import ./access { Pass }
+import ./controllers
 import ./readings { max_clock_error }
 import ./state { database, State }
 import ./units { rounded, Celsius, Measured }
@@ -13,6 +17,9 @@ pub fn add_routes(edit router: http.Router<Text>) {
   router.write("PUT /sites/:site/forecast", send)
   router.read("GET /sites/:site/forecast", show)
   router.write("DELETE /sites/:site/forecast", delete)
+  router.with(members.slow, group => group.write("POST /sites/:site/forecast/key", issue_key))
+  router.write("DELETE /sites/:site/forecast/key", revoke_key)
+  router.with(controllers.only, group => group.write("PUT /forecast", send_by_key))
 }
 
 data PointForm is Json { at: Moment, outdoor_c: Measured }
@@ -46,7 +53,19 @@ fn send(caller: SignedIn<Text>, request: Request, site: Str, form: ForecastForm)
   })
 }
 
+pub fn send_by_key(caller: SignedIn<Text>, request: Request, form: ForecastForm) -> Response {
+  forecast = form.forecast()
+  database.write(request, caller, (state, tx) => {
+    save(edit state, access.enter_by_forecast_key(tx.members, caller), forecast, tx.now)
+    http.json_of(200, view(forecast))
+  })
+}
+
 fn save(edit state: State, pass: Pass, forecast: Forecast, now: Moment) {
+  // No morning or start changes, and no other site's forecast.
+  claim identical(state, State { ..old state, forecasts: state.forecasts })
+  claim state.forecasts.differs_only_at(old state.forecasts, pass.site_id())
+
   error.check(
     forecast.issued_at <= now + max_clock_error,
     "issued_at is in the future",
@@ -70,6 +89,38 @@ fn delete(caller: SignedIn<Text>, request: Request, site: Str) -> Response {
   database.write(request, caller, (state, tx) => {
     _ = access.enter(state, tx.user_id, site, :manage)
     state.forecasts.remove(site)
+    http.empty(204)
+  })
+}
+
+data Issued is Json { site: Text }
+
+// As for a controller's key, this needs the password again ten minutes after logging in.
+fn issue_key(caller: SignedIn<Text>, request: Request, site: Str) -> Response {
+  api_keys.create(
+    request,
+    caller,
+    account.password_if_sent(request),
+    "forecast",
+    database,
+    password_grace: 10m,
+    (state, tx, key) => {
+      claim if succeeds { state.seats.row((site, tx.user_id)) is some(:manager) }
+
+      _ = access.enter(state, tx.user_id, site, :manage)
+      controllers.revoke_others(edit tx, site, key)
+      http.json_of(201, Issued { site })
+    },
+    rights: :team(site),
+  )
+}
+
+fn revoke_key(caller: SignedIn<Text>, request: Request, site: Str) -> Response {
+  database.write(request, caller, (state, tx) => {
+    claim if succeeds { state.seats.row((site, tx.user_id)) is some(:manager) }
+
+    _ = access.enter(state, tx.user_id, site, :manage)
+    api_keys.revoke_team_keys(edit tx, site)
     http.empty(204)
   })
 }

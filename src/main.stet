@@ -29,12 +29,16 @@ import ./zones
 claim never uses private_rows.read_as except [
   access.enter,
   access.enter_by_key,
+  access.enter_by_forecast_key,
   access.Pass.for_planning,
   state.State.rules,
 ]
 
 // A tenant's or a controller's request looks at other zones only to work out its own start.
 claim never uses access.Pass.for_planning except [planning.start_of, planning.settle]
+
+// A forecast key is let in by just one route.
+claim never uses access.enter_by_forecast_key except [forecasts.send_by_key]
 
 // Only the route that checks the join code signs anyone up with a password.
 claim never uses account.sign_up_with_rules except [accounts.join]

@@ -4,6 +4,7 @@ import json
 import tasks
 import time
 import server/access_test { Customer }
+import server/api_keys
 import server/request_search
 import server/scenarios {
   Reply, TestClient, anonymous, as_user, kill, move_clock, power_loss, start, wait,
@@ -11,6 +12,7 @@ import server/scenarios {
 import server/two_worlds
 import ./mornings { Reading }
 import ./samples { Sample }
+import ./weather
 
 with scenarios
 
@@ -1644,7 +1646,7 @@ test "a forecast that's malformed or older is refused, and leaves the stored one
   })
 }
 
-test "a tenant or a stranger can't read, send or delete a forecast" {
+test "a tenant or a stranger can't read, send or delete a forecast, or touch its key" {
   with_server(() => {
     (ann, site) = evening_site()
     (tom, bo) = (sign_up("tom"), sign_up("bo"))
@@ -1654,6 +1656,8 @@ test "a tenant or a stranger can't read, send or delete a forecast" {
       expect person.get("{site}/forecast").status() == refusal
       expect person.put("{site}/forecast", forecast_of(15.0).json()).status() == refusal
       expect person.delete("{site}/forecast").status() == refusal
+      expect person.post("{site}/forecast/key", "\{}").status() == refusal
+      expect person.delete("{site}/forecast/key").status() == refusal
     }
 
     expect stored_forecast(ann, site) == forecast_of(-10.0)
@@ -1830,6 +1834,107 @@ test "with no outdoor sensor, a cold reading counts only on a covered morning" {
     expect 300 <= warmup_minutes(start_of(ann, shop)) <= 360
     expect start_of(ann, shop).text_at("heating.basis") == "no_recent_readings"
     expect ann.get("{site}/alerts").text_at("failed_sensors.0.zone") == shop.id
+  })
+}
+
+// ## Forecast keys
+
+fn add_script(manager: TestClient, site: Str) -> TestClient {
+  password = json.object().put("password", "{manager.name} password").finish()
+  key = manager.post("{site}/forecast/key", password).text_at("key")
+  as_user("{manager.name}-script").with_header("authorization", "Bearer {key}")
+}
+
+test "a forecast key sends its own site's forecast, and can do nothing else" {
+  with_server(() => {
+    (ann, site) = evening_site()
+    other_site = add_site(ann)
+    (shop, controller) = add_daily(ann, site, shop_cooled_to(16.0))
+    (other_shop, _) = add_daily(ann, other_site, shop_cooled_to(16.0))
+    script = add_script(ann, site)
+    expect script.put("/forecast", forecast_of(-10.0).json()).status() == 200
+    expect script.put("/forecast", forecast_of(15.0, evening - 1m).json()).status() == 409
+    expect script.put("/forecast", forecast_of(15.0, evening + 1h).json()).status() == 400
+
+    for path in ["{site}/plan", "{site}/alerts", "{site}/forecast", "/me", "/controller/zone"] {
+      expect script.get(path).status() == 401
+    }
+
+    expect collect(script).status() == 401 and report(script, []).status() == 401
+    expect script.put("{site}/forecast", forecast_of(15.0).json()).status() == 401
+    expect script.delete("{site}/forecast").status() == 401
+    for sender in [controller, ann, anonymous()] {
+      expect sender.put("/forecast", forecast_of(15.0).json()).status() == 401
+    }
+
+    expect start_of(ann, shop).text_at("local_start") == "04:00"
+    expect start_of(ann, other_shop).text_at("local_start") == "06:00"
+    expect ann.get("{other_site}/forecast").status() == 404
+  })
+}
+
+test "a forecast key works until it's replaced, revoked or its site goes, whatever other keys do" {
+  with_server(() => {
+    (ann, site) = evening_site()
+    (shop, controller) = add_shop(ann, site)
+    frost = forecast_of(-10.0).json()
+    (first, second) = (add_script(ann, site), add_script(ann, site))
+    expect first.put("/forecast", frost).status() == 401
+    expect controller.get("/controller/zone").status() == 200
+
+    for gone in ["{shop.path}/key", shop.path, "{site}/forecast"] {
+      expect ann.delete(gone).status() == 204
+      expect second.put("/forecast", frost).status() == 200
+    }
+
+    expect ann.delete(each("{site}/forecast/key", site)).status() == 204
+    expect second.put("/forecast", frost).status() == 401
+  })
+}
+
+test "whatever fails, a forecast that's sent as its key is revoked is saved only if it came first" {
+  with_server(() => {
+    (ann, site) = evening_site()
+    (_, controller) = add_shop(ann, site)
+    script = add_script(ann, site)
+    frost = forecast_of(-10.0, hours: 2).json()
+    replies = simulate(() => tasks.map_index(2, i => {
+      if i == 0 { script.put("/forecast", frost) } else { ann.delete("{site}/forecast/key") }
+    }))
+
+    if replies[0].end is :status(200) { expect ann.get("{site}/forecast").status() == 200 }
+    if replies[0].end is :status(401) { expect ann.get("{site}/forecast").status() == 404 }
+    if replies[1].end is :status(204) { expect script.put("/forecast", frost).status() == 401 }
+    expect controller.get("/controller/zone").status() == 200
+  })
+}
+
+// state.tests can't make a real key, so this takes one from the stopped server's store.
+test "the store's rules let a forecast key save its site's forecast, and no history" {
+  with_server(() => {
+    (ann, path) = evening_site()
+    (shop, _) = add_daily(ann, path, [shop_day.reading_at(evening - Moment.epoch())])
+    expect add_script(ann, path).put("/forecast", forecast_of(-10.0).json()).status() == 200
+    other: Text = add_site(ann).trim_prefix("/sites/")
+    site: Text = path.trim_prefix("/sites/")
+    kill()
+    with saved_state.Store = database.open() {
+      before = database.state().into_owned()
+      key = api_keys.list(database.members(), :team(site))[0]
+      attempt = each("send", "send elsewhere", "delete", "forget readings")
+      var after = copy before, tx = saved_state.fake_tx("key:{key.id}", evening)
+      tx.members = database.members().into_owned()
+      empty = weather.Forecast { issued_at: evening, points: [] }
+      match attempt {
+        "send" => after.forecasts.put(site, private_rows.Private(site, empty))
+        "send elsewhere" => after.forecasts.put(other, private_rows.Private(other, empty))
+        "delete" => after.forecasts.remove(site)
+        else => after.logs.remove((site, shop.id, time.date(evening)))
+      }
+
+      saved_state.run_rules(before, after, edit tx)
+      expect (tx.broken_rule is none) == (attempt == "send")
+    }
   })
 }
 
@@ -2056,14 +2161,18 @@ fn set_up_customer(name: Str) -> Customer {
   controller = add_controller(owner, zone)
   _ = report(controller, Sample { midnight: midnight(0), heats_from: 8h }.readings()[31..33])
   _ = controller.post("/controller/start?day=today", "")
-  _ = owner.put("{site}/forecast", forecast_of(-4.5, midnight(0) + 9h).json())
+  (script, frost) = (add_script(owner, site), forecast_of(-4.5, midnight(0) + 9h, 2).json())
+  _ = owner.put("{site}/forecast", frost)
+  _ = script.put("/forecast", frost)
   removal = owner.new_request("DELETE", let_to(owner, site, leaver, zone), "")
   Customer {
-    people: [owner, tenant, controller],
+    people: [owner, tenant, controller, script],
     refused: [
       (tenant, "/sites/:site/* except {for_tenants.join(" ")}"),
       (tenant, "POST PUT DELETE /sites/:site"),
       (tenant, "POST PUT DELETE /sites/:site/zones"),
+      (script, "/* except /forecast /join /login /healthz"),
+      (controller, "/forecast"),
     ],
     leavers: [(spare, spare.new_request("POST", "/logout", "")), (leaver, removal)],
   }

@@ -2,6 +2,7 @@
 import error
 import json { Json }
 import time { TimeOfDay }
+import server/api_keys
 import server/http { Created, Reply, Request, Response, SignedIn }
 import server/private_rows { Private }
 import server/verbs { Verbs }
@@ -93,6 +94,7 @@ fn delete(caller: SignedIn<Text>, request: Request, site: Str) -> Response {
     _ = state.plans.remove_range(:under(site))
     _ = state.leftovers.remove_range(:under(site))
     state.forecasts.remove(site)
+    api_keys.revoke_team_keys(edit tx, site)
     http.empty(204)
   })
 }

@@ -2,6 +2,7 @@
 import time { Date, TimeOfDay }
 import tzdata
 import zone as time_zones
+import server/api_keys
 import server/private_rows { Private }
 import server/saved_state { Tx }
 import server/store
@@ -132,17 +133,15 @@ pub State is saved_state.Stored {
     kept_by_tenant = tx.keeps_rule("only a zone's tenants and managers set its hours", by_tenant)
     proved require kept_by_tenant
 
-    by_controller = is_controller(tx)
-      or (logs.all_changes(before.logs, ((site, zone, _), _, _) => not zones.has((site, zone)))
-        and mornings.all_changes(
-          before.mornings,
-          ((site, zone, _), _, _) => not zones.has((site, zone)),
-        ))
+    by_controller = logs.all_changes(before.logs, (key, _, _) => after.lets_record(tx, key))
+      and mornings.all_changes(before.mornings, (key, _, _) => after.lets_record(tx, key))
     tx.guard_rule("only a controller changes a zone's history", by_controller)
 
-    by_forecaster =
-      forecasts.all_changes(before.forecasts, (site, _, _) => before.lets_manage(tx, site))
-    tx.guard_rule("only its managers change a site's forecast", by_forecaster)
+    by_forecaster = forecasts.all_changes(before.forecasts, (site, _, row) => {
+      before.lets_manage(tx, site) or (is_forecast_key(tx, site) and row is not none)
+    })
+
+    tx.guard_rule("only a site's managers and its key change its forecast", by_forecaster)
 
     is_sound = mornings.all_changes(before.mornings, (key, _, _) => after.learns_safely(key))
       and logs.all_changes(before.logs, (key, _, row) => row is none or after.learns_safely(key))
@@ -253,7 +252,18 @@ fn State.has_none_of(self, site: Str, date: Date, new: [Booking]) -> Bool {
 }
 
 // The library gives every key, and nobody else, an id that begins this way.
-fn is_controller(tx: Tx) -> Bool { tx.user_id.starts_with("key:") }
+const key_prefix = "key:"
+
+fn is_forecast_key(tx: Tx, site: Str) -> Bool {
+  api_keys.list(tx.members, :team(site)).any(key => tx.user_id == key_prefix + key.id)
+}
+
+// A deleted zone's history goes with it.
+fn State.lets_record(self, tx: Tx, key: (Text, Text, Date)) -> Bool {
+  (site, zone, _) = key
+  (tx.user_id.starts_with(key_prefix) and not is_forecast_key(tx, site))
+    or not @zones.has((site, zone))
+}
 
 // Anyone may found a site.
 fn State.lets_manage(self, tx: Tx, site: Str) -> Bool {

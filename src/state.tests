@@ -90,7 +90,7 @@ test "only a manager records what a deleted zone still draws, and only in its ow
     == (user == "ann" and owner == "mill")
 }
 
-test "only its managers change a site's forecast, which belongs to that site" {
+test "a forecast belongs to its site, and no tenant, stranger or other key changes it" {
   (user, owner) = (each("ann", "tom", "stranger", "key:1"), each("mill", "barn"))
   frost = Forecast {
     issued_at: today.begins,

@@ -16,6 +16,7 @@ pub fn add_routes(edit router: http.Router<Text>) { router.read("GET /sites/:sit
 // `late_minutes` is none if the zone has no start at all, or its heating ends before it opens.
 data Late { zone: Text, name: Text, date: Date, late_minutes: Int? }
 
+data ForecastLate { zone: Text, name: Text, date: Date, late_minutes: Int }
 data Unheated { zone: Text, name: Text, date: Date, from: Moment, until: Moment }
 
 data Missed {
@@ -40,6 +41,7 @@ data Alerts is Json {
   silent_controllers: List<Silent> = [],
   failed_sensors: List<Failed> = [],
   unheated_hours: List<Unheated> = [],
+  forecast_late: List<ForecastLate> = [],
 }
 
 type Days = Int where 1 <= it <= 31
@@ -84,6 +86,17 @@ spec fn lists_unheated(alerts: [Unheated], starts: [Start], now: Moment) -> Bool
   }
 }
 
+// Whether the alerts have each final start that the forecast makes late.
+spec fn lists_forecast_late(alerts: [ForecastLate], starts: [Start]) -> Bool {
+  every start in starts {
+    if start.forecast_late_minutes is some(minutes) {
+      any alert in alerts {
+        alert.zone == start.zone and alert.date == start.date and alert.late_minutes == minutes
+      }
+    }
+  }
+}
+
 // Whether each alert is for a morning that has opened, and was cold.
 spec fn were_missed(alerts: [Missed], state: State, pass: Pass, now: Moment) -> Bool {
   every alert in alerts {
@@ -105,6 +118,11 @@ fn alerts_for(state: State, pass: Pass, days: Days, now: Moment) -> Alerts {
       and lists_unheated(result.unheated_hours, starts_on(state, pass, :tomorrow, now), now)
   }
 
+  claim if succeeds {
+    lists_forecast_late(result.forecast_late, starts_on(state, pass, :today, now))
+      and lists_forecast_late(result.forecast_late, starts_on(state, pass, :tomorrow, now))
+  }
+
   claim if succeeds { were_missed(result.missed_comfort, state, pass, now) }
 
   since = calendar.shifted(planning.day_of(state, pass, :today, now).date, 1 - days)
@@ -112,6 +130,7 @@ fn alerts_for(state: State, pass: Pass, days: Days, now: Moment) -> Alerts {
   var alerts = Alerts {
     predicted_late: predicted_late(starts, now),
     unheated_hours: unheated_hours(starts, now),
+    forecast_late: forecast_late(starts),
   }
 
   for (zone, settings) in pass.zones(state) {
@@ -162,6 +181,15 @@ fn unheated_hours(starts: [Start], now: Moment) -> List<Unheated> {
     (from, until) = (try start.unheated_from, try start.closes_at)
     if now >= until { return none }
     Unheated { zone: start.zone, name: start.name, date: start.date, from, until }
+  })
+}
+
+fn forecast_late(starts: [Start]) -> List<ForecastLate> {
+  claim lists_forecast_late(result, starts)
+
+  starts.filter_map(start => {
+    late_minutes = try start.forecast_late_minutes
+    ForecastLate { zone: start.zone, name: start.name, date: start.date, late_minutes }
   })
 }
 

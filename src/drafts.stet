@@ -49,7 +49,7 @@ pub spec fn is_cautious(state: State, pass: Pass, id: Str, estimate: Estimate) -
 }
 
 // Returns none if the zone is closed that day.
-fn wish_of(
+pub fn wish_of(
   state: State,
   pass: Pass,
   clocks: time_zones.Zone,

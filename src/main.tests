@@ -1938,6 +1938,187 @@ test "the store's rules let a forecast key save its site's forecast, and no hist
   })
 }
 
+// ## Final starts and forecasts
+
+data Warning is json.Json { zone: Text, name: Text, date: time.Date, late_minutes: Int }
+data Warned is json.Json { forecast_late_minutes: Int? }
+
+// Returns the `forecast_late_minutes` of a site's only zone, which every route has to agree on.
+fn warning(
+  manager: TestClient,
+  site: Str,
+  zone: TestZone,
+  controller: TestClient,
+  day: Str = "tomorrow",
+) -> Int? {
+  given = collect(controller, day)
+  expect manager.get("{zone.path}/start?day={day}").body == given.body
+  expect manager.get("{site}/plan?day={day}").json_at("starts.0") == given.body
+  minutes = json.decode<Warned>(given.body).forecast_late_minutes
+  listed = json.decode_strict<List<Warning>>(manager.get("{site}/alerts").json_at("forecast_late"))
+  expect listed == [minutes].filter_map(late => {
+    Warning { zone: zone.id, name: "Shop", date: time.date(midnight(1)), late_minutes: try late }
+  })
+
+  minutes
+}
+
+test "a final start stands in a frost, and everyone is told how late that makes it" {
+  with_server(() => {
+    (ann, site) = evening_site()
+    tom = sign_up("tom")
+    (shop, controller) = add_daily(ann, site, shop_cooled_to(16.0))
+    _ = let_to(ann, site, tom, shop)
+    before = collect(controller)
+    expect summary(before) == "06:00 learned 5.0 readings" and before.json_at("final") == "true"
+    expect warning(ann, site, shop, controller) is none
+
+    send(ann, site, forecast_of(-10.0))
+    given = collect(controller)
+    expect given.json_at("heating") == before.json_at("heating")
+      and given.json_at("late") == "false"
+    expect warning(ann, site, shop, controller) is some(minutes) and 110 <= minutes <= 120
+    expect start_of(tom, shop).body == given.body
+
+    send(ann, site, forecast_of(each(4.5, 15.0), evening + 1m))
+    expect warning(ann, site, shop, controller) is none and collect(controller).body == before.body
+  })
+}
+
+test "a start that was made final for a frost stays early if it turns mild" {
+  with_server(() => {
+    (ann, site) = evening_site()
+    (shop, controller) = add_daily(ann, site, shop_cooled_to(16.0))
+    send(ann, site, forecast_of(-10.0))
+    expect collect(controller).json_at("final") == "true"
+    send(ann, site, forecast_of(15.0, evening + 1m))
+    kill()
+    start([])
+    expect summary(collect(controller)) == "04:00 learned -10.0 forecast"
+    expect warning(ann, site, shop, controller) is none
+  })
+}
+
+test "the warning goes on after midnight, until the zone opens or is closed for the day" {
+  with_server(() => {
+    (ann, site) = evening_site()
+    (shop, controller) = add_daily(ann, site, shop_cooled_to(16.0))
+    _ = collect(controller)
+    send(ann, site, forecast_of(-10.0))
+    wait(12h + 59m)
+    expect report(controller, held_at(16.0, midnight(1), midnight(1) + 6h)).status() == 204
+    expect warning(ann, site, shop, controller, "today") == some(116)
+    if each(true, false) { wait(1m) } else { _ = ann.put("{shop.path}/hours", "\{}") }
+    expect warning(ann, site, shop, controller, "today") is none
+  })
+}
+
+test "only a forecast that's colder than was planned for has a start worked out afresh" {
+  with_server(() => {
+    (ann, site) = evening_site()
+    (shop, controller) = add_daily(ann, site, shop_cooled_to(16.0))
+    _ = collect(controller)
+    wait(5m)
+    expect report(controller, held_at(8.0, evening + 5m, evening + 5m)).status() == 204
+    for quiet in [deepening_frost(3h + 1m, evening), forecast_of(5.0)] {
+      send(ann, site, quiet)
+      expect warning(ann, site, shop, controller) is none
+    }
+
+    send(ann, site, forecast_of(4.9))
+    expect warning(ann, site, shop, controller) is some(minutes) and 180 <= minutes <= 240
+  })
+}
+
+test "a start that's late already is warned of only if it will be later still" {
+  with_server(() => {
+    (ann, site) = evening_site()
+    (shop, controller) = add_daily(ann, site, shop_cooled_to(-2.0))
+    late = collect(controller).int_at("heating.late_minutes")
+    send(ann, site, forecast_of(-10.0))  // It has read colder than even that would leave it.
+    expect late > 0 and warning(ann, site, shop, controller) is none
+    send(ann, site, forecast_of(-60.0))
+    expect warning(ann, site, shop, controller) is some(minutes) and minutes > late
+  })
+}
+
+test "a final start with no outdoor_c is warned of too, unless it had too little history" {
+  with_server(() => {
+    (ann, site) = evening_site()
+    has_history = each(true, false)
+    (shop, controller) =
+      add_daily(ann, site, days_like(shop_day, if has_history { -16 } else { -5 }, evening - 48h))
+    expect summary(collect(controller)).ends_with(" - -")
+    send(ann, site, forecast_of(15.0))
+    expect warning(ann, site, shop, controller) is none
+
+    // The missing mornings arrive, so that both zones could now be planned for the frost.
+    expect report(controller, days_like(shop_day, -16, evening - 48h)).status() == 204
+    send(ann, site, forecast_of(-10.0))
+    expect warning(ann, site, shop, controller) == if has_history { some(56) } else { none }
+    expect summary(collect(controller)).ends_with(" - -")
+  })
+}
+
+type Outdoor = Int where -30 <= it <= 30
+
+// The twin's start isn't final, so it shows what the shop's would be if it were planned now.
+test "whatever forecast follows another, a final start stands, and is warned of if it's too late" (
+  first: Outdoor?,
+  second: Outdoor,
+  indoor: Indoor,
+) {
+  set_time_limit(120s)
+  with_server(() => {
+    (ann, site) = evening_site()
+    readings = [-4, -3, -2, -1, 0].flat_map(
+      days => Sample { ..shop_day, midnight: midnight(days) }.readings()
+    ) + held_at(F64(indoor), evening, evening)
+    (shop, controller) = add_daily(ann, site, readings)
+    (twin, _) = add_daily(ann, site, readings)
+    if first is some(outdoor) { send(ann, site, forecast_of(F64(outdoor))) }
+    before = collect(controller)
+    send(ann, site, forecast_of(F64(second)))
+    expect collect(controller).json_at("heating") == before.json_at("heating")
+
+    ends = moment_at(before, "heating.start_at") + 1m * warmup_minutes(start_of(ann, twin))
+    is_too_late = ends > max(midnight(1) + 8h, moment_at(before, "heating.warm_at"))
+    is_colder = F64(second) < json.decode<F64>(before.json_at("heating.outdoor_c"))
+    expect warning(ann, site, shop, controller)
+      == if is_too_late and is_colder {
+        some((ends - (midnight(1) + 8h)).seconds() / 60)
+      } else {
+        none
+      }
+  })
+}
+
+test "whatever fails, a frost that's sent as a start is made final is planned for or warned of" {
+  with_server(() => {
+    (ann, site) = evening_site()
+    readings = [-4, -3, -2, -1, 0].flat_map(
+      days => Sample { ..shop_day, midnight: midnight(days) }.readings()
+    )
+    (shop, controller) = add_daily(ann, site, readings)
+    script = add_script(ann, site)
+    frost = forecast_of(-10.0, hours: 9).json()
+    replies = simulate(() => tasks.map_index(2, i => {
+      if i == 0 { script.put("/forecast", frost) } else { collect(controller) }
+    }))
+
+    if replies[0].end is not :status(200) { expect script.put("/forecast", frost).status() == 200 }
+    given = collect(controller)
+    if replies[1].end is :status(200) {
+      expect given.json_at("heating") == replies[1].json_at("heating")
+    }
+
+    expect match warning(ann, site, shop, controller) {
+      some(minutes) => minutes == 114 and summary(given) == "06:00 learned 5.0 readings"
+      none => summary(given) == "04:00 learned -10.0 forecast"
+    }
+  })
+}
+
 // ## Alerts
 
 test "a zone that's doing well has no alerts, until its controller goes quiet" {
@@ -1947,7 +2128,7 @@ test "a zone that's doing well has no alerts, until its controller goes quiet" {
     teach(add_shop(ann, site).1)
     for kind in [
       "predicted_late", "missed_comfort", "forgotten_overrides", "slower_zones",
-      "silent_controllers", "failed_sensors", "unheated_hours",
+      "silent_controllers", "failed_sensors", "unheated_hours", "forecast_late",
     ] {
       expect ann.get("{site}/alerts").int_at("{kind}.size") == 0
     }

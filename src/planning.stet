@@ -2,6 +2,7 @@
 import error
 import json { Json }
 import time { Date }
+import zone as time_zones
 import ./access { Pass }
 import ./calendar { Day, Opening }
 import ./drafts { known, limit_of }
@@ -32,6 +33,7 @@ pub type Start {
   pub readonly local_start: Text?,
   pub readonly heating: Heating?,
   pub readonly unheated_from: Moment?,
+  pub readonly forecast_late_minutes: Int?,
 }
   // A zone that opens is called late unless it's warm by then, and is still being kept warm.
   claim @late
@@ -80,6 +82,25 @@ spec fn Start.is_right(self, state: State, pass: Pass, finals: Finals) -> Bool {
     }
 }
 
+// Only a final start is made late by a forecast, since any other is planned again.
+spec fn Start.is_warned(
+  self,
+  state: State,
+  pass: Pass,
+  clocks: time_zones.Zone,
+  finals: Finals,
+  zone: Zone,
+  now: Moment,
+) -> Bool {
+  require pass.reaches_all()
+
+  if booking_in(finals.plans, @zone) is some((_, booking)) {
+    @forecast_late_minutes == forecast_lateness(state, pass, clocks, finals.day, zone, booking, now)
+  } else {
+    @forecast_late_minutes is none
+  }
+}
+
 // The loads that some zones are part of, by supply, and those zones' starts.
 pub data DayPlans { by_supply: Map<Text, Load>, starts: List<Start> }
 
@@ -96,6 +117,14 @@ pub fn plans_for(
       start.zone == zones[i].0
         and start.has_hours(pass.hours(state, start.zone).opening(pass.site(state).clocks(), day))
         and start.is_right(state, pass, Finals.of(state, pass, day))
+        and start.is_warned(
+          state,
+          pass,
+          pass.site(state).clocks(),
+          Finals.of(state, pass, day),
+          zones[i].1,
+          now,
+        )
     }
   }
 
@@ -112,6 +141,7 @@ pub fn plans_for(
       start.zone == zones[i].0
         and start.has_hours(pass.hours(state, start.zone).opening(clocks, day))
         and start.is_right(state, pass, finals)
+        and start.is_warned(state, pass, clocks, finals, zones[i].1, now)
     }
 
     opening = pass.hours(state, id).opening(clocks, day)
@@ -120,10 +150,54 @@ pub fn plans_for(
     var start = start_for(id, zone, day, opening, final else drafted)
     start.final = final is not none
     start.local_start = start.heating.map(heating => clocks.format("%H:%M", heating.start_at))
+    if final is some(booking) {
+      start.forecast_late_minutes = forecast_lateness(state, pass, clocks, day, zone, booking, now)
+    }
+
     starts.push(start)
   }
 
   DayPlans { by_supply, starts }
+}
+
+// Returns how long after opening a final start's zone will be warm, if the forecast is colder than
+// it allowed for, and that makes it late, or later than it was.
+fn forecast_lateness(
+  state: State,
+  pass: Pass,
+  clocks: time_zones.Zone,
+  day: Day,
+  zone: Zone,
+  booking: Booking,
+  now: Moment,
+) -> Int? {
+  proved require pass.reaches_all()
+  claim if drafts.wish_of(state, pass, clocks, day, booking.zone, zone, now) is some(fresh)
+      and now < fresh.opening.opens
+      and pass.forecast(state)?.temperature_for(day.begins, fresh.opening.opens, now)
+        is some(outdoor)
+      and booking.estimate.basis is not :too_little_history
+      and not (booking.estimate.weather is some(planned) and planned.outdoor <= outdoor)
+      and fresh.estimate.minutes > booking.estimate.minutes
+      and 15m * booking.run.start + 1m * fresh.estimate.minutes > fresh.opening.opens - day.begins {
+    result is some(minutes)
+      and 1m * (minutes - 1)
+        < 15m * booking.run.start + 1m * fresh.estimate.minutes - (fresh.opening.opens - day.begins)
+        <= 1m * minutes
+  } else {
+    result is none
+  }
+
+  forecast = try pass.forecast(state)
+  opens = (try pass.hours(state, booking.zone).opening(clocks, day)).opens
+  if now >= opens or booking.estimate.basis is :too_little_history { return none }
+  outdoor = try forecast.temperature_for(day.begins, opens, now)
+  if booking.estimate.weather is some(planned) and outdoor >= planned.outdoor { return none }
+
+  fresh = drafts.wish_of(state, pass, clocks, day, booking.zone, zone, now) else panic("it opens")
+  lateness = plans.time_of(day, booking.run.start) + 1m * fresh.estimate.minutes - opens
+  if lateness <= 0s or fresh.estimate.minutes <= booking.estimate.minutes { return none }
+  lateness.micros().ceil_div(1m.micros())
 }
 
 pub fn start_of(state: State, own: Pass, day: Day, zone: Str, now: Moment) -> Start {
@@ -410,5 +484,6 @@ fn start_for(id: Str, zone: Zone, day: Day, opening: Opening?, booking: Booking?
     local_start: none,
     heating,
     unheated_from: if opening is some(open) { heating?.unheated_from(open) } else { none },
+    forecast_late_minutes: none,
   }
 }

@@ -10,6 +10,7 @@ import ./planning { Start, Which }
 import ./state { database, State }
 import ./symptoms { Sensor }
 import ./units { Celsius }
+import ./weather { Forecast }
 
 pub fn add_routes(edit router: http.Router<Text>) { router.read("GET /sites/:site/alerts", list) }
 
@@ -17,6 +18,7 @@ pub fn add_routes(edit router: http.Router<Text>) { router.read("GET /sites/:sit
 data Late { zone: Text, name: Text, date: Date, late_minutes: Int? }
 
 data ForecastLate { zone: Text, name: Text, date: Date, late_minutes: Int }
+data Uncovered { zone: Text, name: Text, date: Date }
 data Unheated { zone: Text, name: Text, date: Date, from: Moment, until: Moment }
 
 data Missed {
@@ -42,6 +44,7 @@ data Alerts is Json {
   failed_sensors: List<Failed> = [],
   unheated_hours: List<Unheated> = [],
   forecast_late: List<ForecastLate> = [],
+  uncovered_mornings: List<Uncovered> = [],
 }
 
 type Days = Int where 1 <= it <= 31
@@ -126,11 +129,17 @@ fn alerts_for(state: State, pass: Pass, days: Days, now: Moment) -> Alerts {
   claim if succeeds { were_missed(result.missed_comfort, state, pass, now) }
 
   since = calendar.shifted(planning.day_of(state, pass, :today, now).date, 1 - days)
-  starts = starts_on(state, pass, :today, now) + starts_on(state, pass, :tomorrow, now)
+  tomorrow = starts_on(state, pass, :tomorrow, now)
+  starts = starts_on(state, pass, :today, now) + tomorrow
   var alerts = Alerts {
     predicted_late: predicted_late(starts, now),
     unheated_hours: unheated_hours(starts, now),
     forecast_late: forecast_late(starts),
+  }
+
+  if pass.forecast(state) is some(forecast) {
+    midnight = planning.day_of(state, pass, :tomorrow, now).begins
+    alerts.uncovered_mornings = uncovered_mornings(tomorrow, forecast, midnight, now)
   }
 
   for (zone, settings) in pass.zones(state) {
@@ -190,6 +199,19 @@ fn forecast_late(starts: [Start]) -> List<ForecastLate> {
   starts.filter_map(start => {
     late_minutes = try start.forecast_late_minutes
     ForecastLate { zone: start.zone, name: start.name, date: start.date, late_minutes }
+  })
+}
+
+// Otherwise a forecast script could die unnoticed. `starts` are for the day from `midnight`.
+fn uncovered_mornings(
+  starts: [Start],
+  forecast: Forecast,
+  midnight: Moment,
+  now: Moment,
+) -> List<Uncovered> {
+  starts.filter_map(start => {
+    if forecast.temperature_for(midnight, try start.opens_at, now) is not none { return none }
+    Uncovered { zone: start.zone, name: start.name, date: start.date }
   })
 }
 

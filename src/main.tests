@@ -1749,7 +1749,15 @@ fn deepening_frost(first: Duration, issued_at: Moment) -> Sent {
   }
 }
 
-test "each zone goes by the forecast up to its own opening, if that's covered" {
+data Uncovered is json.Json { zone: Text, name: Text, date: time.Date }
+
+fn are_uncovered(manager: TestClient, site: Str, zones: [TestZone], days: Int = 1) -> Bool {
+  listed = manager.get("{site}/alerts").json_at("uncovered_mornings")
+  json.decode_strict<List<Uncovered>>(listed)
+    == zones.map(zone => Uncovered { zone: zone.id, name: "Shop", date: time.date(midnight(days)) })
+}
+
+test "each zone goes by the forecast up to its own opening, or is listed as uncovered" {
   with_server(() => {
     (ann, site) = evening_site()
     shops = ["08:00", "09:00", "12:01"].map(opens => {
@@ -1758,15 +1766,35 @@ test "each zone goes by the forecast up to its own opening, if that's covered" {
       shop
     })
 
+    closed_tomorrow = add_zone(ann, site)
+    expect ann.put("{closed_tomorrow.path}/hours", from_monday(1, "20:00", "23:00")).status() == 200
+    expect are_uncovered(ann, site, [])
+
     for stale in [deepening_frost(3h, evening - 25h), deepening_frost(3h + 1m, evening)] {
       send(ann, site, stale)
       expect shops.all(shop => summary(start_of(ann, shop)).ends_with(" 5.0 readings"))
+      expect are_uncovered(ann, site, shops)
     }
 
     send(ann, site, deepening_frost(3h, evening))
     expect summary(start_of(ann, shops[0])).ends_with(" -10.0 forecast")
     expect summary(start_of(ann, shops[1])).ends_with(" -20.0 forecast")
     expect summary(start_of(ann, shops[2])).ends_with(" 5.0 readings")
+    expect are_uncovered(ann, site, [shops[2]])
+  })
+}
+
+test "a day after the script dies, tomorrow is uncovered, however far its last forecast ran" {
+  with_server(() => {
+    (ann, site) = evening_site()
+    (shop, _) = add_shop(ann, site)
+    send(ann, site, forecast_of(-10.0, hours: 400))
+    wait(23h + 59m)
+    expect are_uncovered(ann, site, [])
+    wait(2m)
+    expect are_uncovered(ann, site, [shop], days: 2)
+    expect ann.delete("{site}/forecast").status() == 204
+    expect are_uncovered(ann, site, [])
   })
 }
 
@@ -2129,6 +2157,7 @@ test "a zone that's doing well has no alerts, until its controller goes quiet" {
     for kind in [
       "predicted_late", "missed_comfort", "forgotten_overrides", "slower_zones",
       "silent_controllers", "failed_sensors", "unheated_hours", "forecast_late",
+      "uncovered_mornings",
     ] {
       expect ann.get("{site}/alerts").int_at("{kind}.size") == 0
     }

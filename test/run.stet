@@ -1,6 +1,6 @@
 // Runs the built server on real sockets and files, with the largest site that it allows: 200 zones
-// on one tight supply, each with a month of readings sent in one report. PROGRAM is its path, and
-// URL is its address.
+// on one tight supply, each with a month of readings sent in one report, and the longest forecast.
+// PROGRAM is its path, and URL is its address.
 import exec
 import json { Json }
 import settings
@@ -15,6 +15,8 @@ data Heating is Json { start_at: Moment, basis: Text, brought_forward_minutes: I
 data Start is Json { final: Bool, late: Bool, heating: Heating }
 data Load is Json { peak_watts: Int }
 data Plan is Json { starts: List<Start>, supplies: List<Load> }
+data Alert is Json { zone: Text }
+data Alerts is Json { forecast_late: List<Alert>, uncovered_mornings: List<Alert> }
 
 const limit = 900_000
 const login = `{"name":"ann","password":"a long password"}`
@@ -44,6 +46,16 @@ fn month_of_readings(now: Moment) -> Text {
   }
 
   `{"readings":[` + readings.join(",") + "]}"
+}
+
+// It has 400 points, a minute apart from tomorrow's midnight.
+fn forecast(now: Moment, outdoor_c: Int) -> Text {
+  midnight = time.date(now).start_of_day() + 24h
+  points = List.filled_by(400, i => {
+    json.object().put("at", midnight + 1m * i).put("outdoor_c", outdoor_c).finish()
+  })
+
+  `{"issued_at":"` + time.format(now) + `","points":[` + points.join(",") + "]}"
 }
 
 fn every_day() -> Text {
@@ -99,6 +111,11 @@ fn main() {
     panic("the site took a 201st zone")
   }
 
+  var script = web.Client { site: web.site(url) }
+  forecast_key = ann.post_json<Issued>("/sites/{site}/forecast/key", "\{}").key
+  script.auth = web.bearer_from_secret(forecast_key, url)
+  _ = script.request("/forecast", web.Request { method: "PUT", body: :json(forecast(began, 5)) })
+
   var told = List<Start>()
   for controller in controllers {
     told.push(controller.post_json<Start>("/controller/start", "\{}"))
@@ -117,19 +134,22 @@ fn main() {
     _ = ann.request("/sites/{site}/zones/{zone}", move)
   }
 
-  // The starts are really on the disk.
+  _ = script.request("/forecast", web.Request { method: "PUT", body: :json(forecast(began, -60)) })
+
+  // The starts and the forecast are really on the disk.
   _ = exec.stop(server, :kill, 0s)
   server = start()
   plan = ann.get_json<Plan>("/sites/{site}/plan")
+  alerts = ann.get_json<Alerts>("/sites/{site}/alerts?days=31")
   if plan.supplies.any(it => it.peak_watts > limit) { panic("the plan is over the limit") }
 
   // If midnight has passed meanwhile, "tomorrow" is another day.
   if time.date(Clock.now()) == time.date(began) {
     if plan.starts != told { panic("a start was lost") }
     if plan.supplies[1] != plan.supplies[0] { panic("a moved zone wasn't counted") }
+    if alerts.forecast_late.size != 200 { panic("a zone wasn't warned of the frost") }
+    if not alerts.uncovered_mornings.is_empty() { panic("a morning wasn't covered") }
   }
-
-  _ = ann.request("/sites/{site}/alerts?days=31", web.Request {})
 
   // On Windows, :term is a kill.
   stopped = exec.stop(server, :term, 10s)

@@ -177,13 +177,8 @@ fn forecast_lateness(
       and pass.forecast(state)?.temperature_for(day.begins, fresh.opening.opens, now)
         is some(outdoor)
       and booking.estimate.basis is not :too_little_history
-      and not (booking.estimate.weather is some(planned) and planned.outdoor <= outdoor)
-      and fresh.estimate.minutes > booking.estimate.minutes
-      and 15m * booking.run.start + 1m * fresh.estimate.minutes > fresh.opening.opens - day.begins {
-    result is some(minutes)
-      and 1m * (minutes - 1)
-        < 15m * booking.run.start + 1m * fresh.estimate.minutes - (fresh.opening.opens - day.begins)
-        <= 1m * minutes
+      and not (booking.estimate.weather is some(planned) and planned.outdoor <= outdoor) {
+    result == booking.later_for(fresh, day)
   } else {
     result is none
   }
@@ -195,9 +190,7 @@ fn forecast_lateness(
   if booking.estimate.weather is some(planned) and outdoor >= planned.outdoor { return none }
 
   fresh = drafts.wish_of(state, pass, clocks, day, booking.zone, zone, now) else panic("it opens")
-  lateness = plans.time_of(day, booking.run.start) + 1m * fresh.estimate.minutes - opens
-  if lateness <= 0s or fresh.estimate.minutes <= booking.estimate.minutes { return none }
-  lateness.micros().ceil_div(1m.micros())
+  booking.later_for(fresh, day)
 }
 
 pub fn start_of(state: State, own: Pass, day: Day, zone: Str, now: Moment) -> Start {

@@ -382,6 +382,19 @@ pub fn Booking.heating(self, day: Day, opening: Opening?) -> Heating {
   }
 }
 
+// Returns how many minutes after opening the `fresh` warm-up would end, from this booking's start.
+// It's none if that's in time, or no later than the booking's own.
+pub fn Booking.later_for(self, fresh: Wish, day: Day) -> Int? {
+  spec overrun = 15m * @run.start + 1m * fresh.estimate.minutes - (fresh.opening.opens - day.begins)
+  claim (result is not none) == (overrun > 0s and fresh.estimate.minutes > @estimate.minutes)
+  claim if result is some(minutes) { 1m * (minutes - 1) < overrun <= 1m * minutes }
+
+  time_left = fresh.opening.opens - day.begins - 15m * @run.start
+  lateness = 1m * fresh.estimate.minutes - time_left
+  if lateness <= 0s or fresh.estimate.minutes <= @estimate.minutes { return none }
+  lateness.micros().ceil_div(1m.micros())
+}
+
 // New hours may begin after a final start's heating has ended, and the zone has cooled again.
 pub fn Heating.is_warm_at(self, moment: Moment) -> Bool { @warm_at <= moment <= @hold_until }
 

@@ -2,8 +2,10 @@
 
 ## Open questions about the spec
 
-- **Is a final start with no `outdoor_c` worked out afresh when no forecast covers its morning?** It
-  isn't, so a site with no forecast never sees `forecast_late`. The ticket could be read either way.
+- **Should `{"counts": true}` make an `overridden` or `missing_readings` morning `learned`?** The
+  ticket's words say so, but rule 1 and SPEC.md forbid it, so it doesn't. The call gets 200 and ends
+  any leaving out, and the morning shows the verdict of its readings. A late override also still
+  spoils a morning that was chosen to count.
 
 ## Rules that must always hold
 
@@ -23,13 +25,16 @@
 10. A learned warm-up never assumes that my zone is warmer than it last read, unless it has yet to
     open on an earlier day.
 11. Losing a sensor never gives my zone less time than its default, or than its recent mornings of
-    that kind needed. That's once its basis is `no_recent_readings`, so rule 3 comes first.
+    that kind needed. That's once its basis is `no_recent_readings`, so rule 3 comes first. So does
+    rule 17.
 12. If my zone's heating will end before it closes, I'm told.
 13. If the server has a `JOIN_CODE`, nobody gets an account without it.
 14. A colder forecast never gives my zone a shorter warm-up than a milder one.
 15. A forecast never changes what's learned or a final start, and I'm told if it makes that start
     too late.
 16. A forecast key can do nothing but send its own site's forecast.
+17. Nothing is learned from a morning while I've left it out.
+18. Only a manager of my site chooses which of its mornings count.
 
 ## Other rules
 
@@ -58,6 +63,16 @@
 - A morning keeps the hours and target that it was judged by. So enter a zone's hours before sending
   its past readings.
 
+**Choosing mornings**
+- The last choice stands for as long as its morning is kept. Today's morning can be chosen once the
+  zone has opened, since it isn't in the list until then.
+- A morning that's left out shows `left_out`, whatever its readings say or come to say. So it can
+  always be chosen again, even if late readings have left it with no warm-up. If it was overridden,
+  its missed comfort still says so.
+- A `missing_readings` morning that's chosen to count is `learned` once late readings complete it,
+  if they show a warm-up.
+- A left-out morning's readings still count as the zone's latest temperatures, for their 24 hours.
+
 **Forecasts**
 - A forecast covers a zone's morning if it was issued within the last 24 hours, and has a point, and
   no gap of over three hours, from midnight, or `issued_at` if that's later, through the opening.
@@ -66,10 +81,11 @@
   otherwise for the mean of the two, rounded down to 0.1 °C.
 - On a covered morning, a zone with `no_recent_readings` gets at least a learned warm-up for the
   forecast temperature. That's its `outdoor_c`, even if its default or its mornings set the length.
+- Only a forecast that covers its morning makes a final start `forecast_late`.
 - A final start is worked out afresh if its morning is covered, and it has no `outdoor_c` or the
   forecast is below that, unless its basis is `too_little_history`. That goes by the zone's present
-  readings, target and hours. It's `forecast_late` if it would then end after both the opening and
-  `warm_at`, until the zone opens.
+  readings, target and hours, and the mornings that count now. It's `forecast_late` if it would then
+  end after both the opening and `warm_at`, until the zone opens.
 - `uncovered_mornings` goes by tomorrow's hours alone, so it also lists a zone whose start is final,
   or that has too little history or no room.
 - A forecast is shown in order of time, and is kept, however old, until it's replaced or deleted.
@@ -90,9 +106,10 @@
 - The first controller to ask after the cutoff makes final the starts of all zones on its supply.
   Zones that open or are added later are fitted around those. A zone on no supply is made final only
   by its own controller.
-- New hours, settings, supplies and readings don't alter a final start or its predicted warm-up.
-  Lateness is still reported against the new hours. If those begin after its heating has ended, the
-  zone is `late` too. Its start's `late_minutes` is then 0, and its alert has none.
+- New hours, settings, supplies, readings and choices of mornings don't alter a final start or its
+  predicted warm-up. Lateness is still reported against the new hours. If those begin after its
+  heating has ended, the zone is `late` too. Its start's `late_minutes` is then 0, and its alert has
+  none.
 - Final starts stand when a limit is lowered, and it applies from the first day that they allow.
   Until then the supply shows `applies_from`, and no more zones are booked on a day that exceeds it.
 - On such a day, the plan shows the limit that the starts were accepted under, or what they need if

@@ -10,7 +10,7 @@ import ./calendar { Hours }
 import ./logs { DayLog }
 import ./mornings { Morning, Reading, Warmup }
 import ./plans { Plan }
-import ./state { Leftover, Role, Site, State, Supply, Zone }
+import ./state { Choice, Leftover, Role, Site, State, Supply, Zone }
 import ./weather { Forecast }
 
 // The right to read some of one site's rows, for one request. Each way to read says below what it
@@ -133,6 +133,10 @@ pub spec fn Pass.morning_at(self, state: State, zone: Str, date: Date) -> Mornin
   @inside(state.mornings.row((@reader.owner, zone, date)))
 }
 
+pub spec fn Pass.choice_at(self, state: State, zone: Str, date: Date) -> Choice? {
+  @inside(state.choices.row((@reader.owner, zone, date)))
+}
+
 // What may be learned from the zone's morning on this date.
 pub spec fn Pass.warmup_at(self, state: State, zone: Str, date: Date) -> Warmup? {
   morning = try @morning_at(state, zone, date)
@@ -250,6 +254,13 @@ pub fn Pass.past_mornings(self, state: State, zone: Str, now: Moment) -> List<(D
   }
 
   found
+}
+
+pub fn Pass.is_left_out(self, state: State, zone: Str, date: Date) -> Bool {
+  proved require @reaches(zone)
+  claim result == (@choice_at(state, zone, date) is some(choice) and not choice.counts)
+
+  not @open(state.choices.get((@site_id(), zone, date)) else return false).counts
 }
 
 // The zone's last `count` usable mornings, newest first.

@@ -2147,6 +2147,136 @@ test "whatever fails, a frost that's sent as a start is made final is planned fo
   })
 }
 
+// ## Choosing mornings
+
+fn date_of(day: Int) -> time.Date { time.date(midnight(day)) }
+
+fn choose(person: TestClient, zone: TestZone, day: Int, counts: Bool) -> Reply {
+  person.put("{zone.path}/mornings/{date_of(day)}", json.object().put("counts", counts).finish())
+}
+
+// Returns the morning as the zone's list shows it.
+fn morning_of(person: TestClient, zone: TestZone, day: Int) -> Text {
+  listed = person.get("{zone.path}/mornings")
+  all = List.filled_by(listed.int_at("mornings.size"), i => listed.json_at("mornings.{i}"))
+  all.first_where(it => it.contains(`"date":"` + "{date_of(day)}")) else panic("it isn't listed")
+}
+
+fn verdict_of(person: TestClient, zone: TestZone, day: Int) -> Text {
+  json.parse(morning_of(person, zone, day)).at("verdict").text()
+}
+
+// Makes a choice, and returns the morning's verdict, which the reply and the list have to agree on.
+fn verdict_after(manager: TestClient, zone: TestZone, day: Int, counts: Bool) -> Text {
+  reply = choose(manager, zone, day, counts)
+  expect reply.status() == 200 and reply.body == morning_of(manager, zone, day)
+  reply.text_at("verdict")
+}
+
+fn is_on(reading: Reading, day: Int) -> Bool { midnight(day) <= reading.at < midnight(day + 1) }
+
+// It holds 20 °C all day, and so has no warm-up.
+const warm_day = Sample { indoor: 20.0 }
+
+// The shop's fifteen days, of which some went another way.
+fn shop_with(odd: Sample, days: [Int]) -> List<Reading> {
+  usual = shop_cooled_to(16.0).filter(reading => not days.any(day => is_on(reading, day)))
+  usual + days.flat_map(day => whole_day(Sample { ..odd, midnight: midnight(day) }))
+}
+
+test "a choice that's refused saves nothing" {
+  with_server(() => {
+    (ann, site) = evening_site()
+    (shop, controller) = add_shop(ann, site)  // It's closed at weekends.
+    expect report(controller, shop_with(warm_day, [-3])).status() == 204
+    before = ann.get("{shop.path}/mornings").body
+    for counts in [false, true] {
+      refusal = choose(ann, shop, -3, counts)
+      expect refusal.status() == 409 and refusal.text_at("error") == "no_warmup"
+      for day in [1, -1, -17] { expect choose(ann, shop, day, counts).status() == 404 }
+    }
+
+    for date in ["2027-02-30", "0000-01-01", "9999-12-31", "today"] {
+      expect ann.put("{shop.path}/mornings/{date}", `{"counts":false}`).status() == 404
+    }
+
+    for body in [`{}`, `{"counts":"no"}`, `{"counts":null}`, `{"counts":0}`, ""] {
+      expect ann.put("{shop.path}/mornings/{date_of(0)}", body).status() == 400
+    }
+
+    expect ann.get("{shop.path}/mornings").body == before
+  })
+}
+
+test "a morning can't be chosen until its zone has opened" {
+  with_server(() => {
+    ann = sign_up("ann")
+    (shop, controller) = add_shop(ann, add_site(ann))
+    wait(22h + 45m)
+    expect report(controller, sample_on(1).readings()[..32]).status() == 204
+    expect choose(ann, shop, 1, counts: false).status() == 404
+    wait(15m)
+    expect verdict_of(ann, shop, 1) == "missing_readings"
+    expect verdict_after(ann, shop, 1, counts: false) == "left_out"
+  })
+}
+
+test "a tenant sees a choice, only a manager makes one, and it's of just that zone's morning" {
+  with_server(() => {
+    (ann, site) = evening_site()
+    (tom, bo) = (sign_up("tom"), sign_up("bo"))
+    (shop, controller) = add_daily(ann, site, days_like(shop_day, -2, evening))
+    (loft, _) = add_daily(ann, site, days_like(shop_day, -2, evening))
+    _ = let_to(ann, site, tom, shop)
+    (script, via_own_site) =
+      (add_script(ann, site), TestZone { ..shop, path: "{add_site(bo)}/zones/{shop.id}" })
+    expect verdict_after(ann, shop, -1, counts: false) == "left_out"
+    for (day, counts) in [(-1, true), (-1, false), (-2, true), (-2, false)] {
+      statuses = [tom, bo, controller, script, anonymous()].map(
+        caller => choose(caller, shop, day, counts).status()
+      )
+      expect statuses == [403, 404, 401, 401, 401]
+      expect choose(bo, via_own_site, day, counts).status() == 404
+      expect [-2, -1, 0].map(it => verdict_of(tom, shop, it)) == ["learned", "left_out", "learned"]
+    }
+
+    expect verdict_of(ann, loft, -1) == "learned"
+  })
+}
+
+test "a spoiled morning can be left out, and is as spoiled once it counts again" {
+  with_server(() => {
+    (ann, site) = evening_site()
+    spoiled = each("overridden", "missing_readings")
+    var readings = days_like(shop_day, -4, evening)
+    if spoiled == "overridden" {
+      readings[3].is_overridden = true
+    } else {
+      readings[3].indoor = none
+    }
+
+    (zone, _) = add_daily(ann, site, readings)
+    for counts in [true, false, true] {
+      expect verdict_after(ann, zone, -4, counts) == if counts { spoiled } else { "left_out" }
+      expect start_of(ann, zone).text_at("heating.basis") == "too_little_history"
+    }
+  })
+}
+
+test "a morning stays left out though late readings show no warm-up, until it's chosen again" {
+  with_server(() => {
+    (ann, site) = evening_site()
+    readings = days_like(warm_day, 0, evening)
+    (zone, controller) = add_daily(ann, site, readings[10..])
+    expect verdict_after(ann, zone, 0, counts: false) == "left_out"
+    expect report(controller, readings).status() == 204
+    expect verdict_of(ann, zone, 0) == "left_out"
+    expect verdict_after(ann, zone, 0, counts: false) == "left_out"
+    expect verdict_after(ann, zone, 0, counts: true) == "no_warmup"
+    expect choose(ann, zone, 0, counts: false).status() == 409
+  })
+}
+
 // ## Alerts
 
 test "a zone that's doing well has no alerts, until its controller goes quiet" {
@@ -2292,7 +2422,20 @@ fn Neighbors.upset_loft(self, supply: Text?) -> Reply {
   expect @ann.put(@loft.path, json.encode(form)).status() == 200
   expect @ann.put("{@loft.path}/hours", weekdays("01:00")).status() == 200
   expect report(@loft_controller, sample_on(0).readings()[32..33]).status() == 204
+  expect choose(@ann, @loft, 0, counts: false).status() == 200
   collect(@loft_controller)
+}
+
+// What two_worlds makes up for a path with three inputs is more than one test can hold, so the
+// outsiders send this write in the scene, where their replies are compared too.
+const sent_by_hand: List<Text> = ["PUT /sites/:site/zones/:zone/mornings/:date"]
+
+fn Neighbors.try_choosing(self) {
+  for outsider in [@tom, @controller] {
+    for (zone, day) in [(@shop, 0), (@shop, -1), (@loft, 0), (@loft, -1)] {
+      for counts in [true, false] { _ = choose(outsider, zone, day, counts) }
+    }
+  }
 }
 
 test "a tenant and their controller learn nothing of a zone that shares no supply with theirs" {
@@ -2316,8 +2459,9 @@ test "a tenant and their controller learn nothing of a zone that shares no suppl
       () => it.upset_loft(supplies[1]),
     )
 
+    it.try_choosing()
     worlds.also_get(["{it.shop.path}/start?day=today"])
-  })
+  }, except: sent_by_hand)
 }
 
 // Both lofts draw 10 kW from 05:00 to 08:00, and then 3 kW until 18:00, so the shop goes first.
@@ -2341,8 +2485,9 @@ test "of a zone on the same supply, they learn only the room that it leaves" {
       },
     )
 
+    it.try_choosing()
     expect collect(it.controller).int_at("heating.brought_forward_minutes") == 180
-  })
+  }, except: sent_by_hand)
 }
 
 // ## Every route
@@ -2370,6 +2515,7 @@ fn set_up_customer(name: Str) -> Customer {
   _ = tenant.put("{zone.path}/hours", weekdays("08:00"))
   controller = add_controller(owner, zone)
   _ = report(controller, Sample { midnight: midnight(0), heats_from: 8h }.readings()[31..33])
+  _ = choose(owner, zone, 0, counts: false)
   _ = controller.post("/controller/start?day=today", "")
   (script, frost) = (add_script(owner, site), forecast_of(-4.5, midnight(0) + 9h, 2).json())
   _ = owner.put("{site}/forecast", frost)

@@ -1,4 +1,4 @@
-// The route by which controllers report, and the mornings that come of it.
+// The route by which controllers report, and those for the mornings that come of it.
 import error
 import json { Json }
 import time { Date }
@@ -10,7 +10,7 @@ import ./calendar
 import ./controllers
 import ./logs { DayLog }
 import ./mornings { Goal, Morning, Reading }
-import ./state { database, is_unspoiled, State }
+import ./state { database, is_unspoiled, Choice, State }
 import ./units { rounded, Celsius, Measured }
 
 // A reading is accepted only while the rest of its day is kept, so that its morning is always
@@ -28,6 +28,7 @@ pub fn add_routes(edit router: http.Router<Text>) {
   })
 
   router.read("GET /sites/:site/zones/:zone/mornings", list_mornings)
+  router.write("PUT /sites/:site/zones/:zone/mornings/:date", choose)
 }
 
 data ReadingForm is Json {
@@ -231,7 +232,7 @@ fn save_log(
   state.logs.put(key, pass.seal(log))
 }
 
-type Use = learned | overridden | missing_readings | no_warmup
+type Use = learned | overridden | missing_readings | no_warmup | left_out
 
 data MorningView is Json {
   date: Date,
@@ -244,7 +245,7 @@ data MorningView is Json {
 
 data Mornings is Json { mornings: List<MorningView> }
 
-fn view(date: Date, morning: Morning) -> MorningView {
+fn view(date: Date, morning: Morning, is_left_out: Bool) -> MorningView {
   MorningView {
     date,
     opened_at: morning.goal.opens,
@@ -252,6 +253,7 @@ fn view(date: Date, morning: Morning) -> MorningView {
     indoor_at_opening_c: morning.indoor_at_opening,
     missed_comfort: morning.indoor_at_opening.map(_ => morning.missed_comfort()),
     verdict: match morning.verdict {
+      _ if is_left_out => :left_out
       :usable(_) => :learned
       :overridden => :overridden
       :missing_readings => :missing_readings
@@ -265,7 +267,35 @@ fn list_mornings(caller: SignedIn<Text>, request: Request, site: Str, zone: Str)
   database.read(request, state => {
     pass = access.enter(state, caller.id, site, :use_zone(zone))
     _ = pass.zone(state, zone)
-    past = pass.past_mornings(state, zone, now)
-    Mornings { mornings: past.reversed().map(((date, morning)) => view(date, morning)) }
+    past = pass.past_mornings(state, zone, now).reversed()
+    Mornings {
+      mornings: past.map(
+        ((date, morning)) => view(date, morning, pass.is_left_out(state, zone, date))
+      ),
+    }
+  })
+}
+
+data ChoiceForm is Json { counts: Bool }
+
+// No choice makes a spoiled morning usable, so one that counts goes by its readings like any other.
+fn choose(
+  caller: SignedIn<Text>,
+  request: Request,
+  site: Str,
+  zone: Str,
+  date: Date,
+  form: ChoiceForm,
+) -> Response {
+  database.write(request, caller, (state, tx) => {
+    pass = access.enter(state, tx.user_id, site, :manage)
+    past = pass.past_mornings(state, zone, tx.now)
+    (_, morning) = error.found(past.first_where(((listed, _)) => listed == date))
+    if morning.verdict is :no_warmup and not pass.is_left_out(state, zone, date) {
+      fail error.conflict("this morning has no warm-up to learn from", code: "no_warmup")
+    }
+
+    state.choices.put((site, zone, date), pass.seal(Choice { counts: form.counts }))
+    http.json_of(200, view(date, morning, pass.is_left_out(state, zone, date)))
   })
 }

@@ -70,6 +70,10 @@ pub fn Zone.supply_id(self) -> Text { @supply else no_supply }
 // follow it.
 pub data Leftover { supply: Text, run: Run }
 
+// What a manager last said of a morning. It's kept apart from the morning, which each late reading
+// has judged again.
+pub data Choice { counts: Bool }
+
 // Every key begins with a site's id, and that site owns the row.
 pub type State {
   pub sites: store.Table<Text, Private<Site>, store.InMemory, SiteIndexes> = store.Table(),
@@ -78,9 +82,10 @@ pub type State {
   pub supplies: store.Table<(Text, Text), Private<Supply>> = store.Table(),
   pub zones: store.Table<(Text, Text), Private<Zone>> = store.Table(),
   pub hours: store.Table<(Text, Text), Private<Hours>> = store.Table(),  // by site and zone
-  // These two are by site, zone and local date.
+  // These three are by site, zone and local date.
   pub logs: store.Table<(Text, Text, Date), Private<DayLog>> = store.Table(),
   pub mornings: store.Table<(Text, Text, Date), Private<Morning>> = store.Table(),
+  pub choices: store.Table<(Text, Text, Date), Private<Choice>> = store.Table(),
   // The starts that are final, by site, local date and supply.
   pub plans: store.Table<(Text, Date, Text), Private<Plan>> = store.Table(),
   // By site, local date and deleted zone.
@@ -97,8 +102,19 @@ pub State is saved_state.Stored {
 
   fn rules(before: State, after: State, edit tx: Tx) {
     // A new table won't compile until it's listed here.
-    State { sites, seats, supplies, zones, hours, logs, mornings, plans, leftovers, forecasts } =
-      after
+    State {
+      sites,
+      seats,
+      supplies,
+      zones,
+      hours,
+      logs,
+      mornings,
+      choices,
+      plans,
+      leftovers,
+      forecasts,
+    } = after
 
     is_owned = sites.all_changes(before.sites, (site, _, row) => is_owned_by(row, site))
       and supplies.all_changes(before.supplies, ((site, _), _, row) => is_owned_by(row, site))
@@ -106,6 +122,7 @@ pub State is saved_state.Stored {
       and hours.all_changes(before.hours, ((site, _), _, row) => is_owned_by(row, site))
       and logs.all_changes(before.logs, ((site, _, _), _, row) => is_owned_by(row, site))
       and mornings.all_changes(before.mornings, ((site, _, _), _, row) => is_owned_by(row, site))
+      and choices.all_changes(before.choices, ((site, _, _), _, row) => is_owned_by(row, site))
       and plans.all_changes(before.plans, ((site, _, _), _, row) => is_owned_by(row, site))
       and leftovers.all_changes(before.leftovers, ((site, _, _), _, row) => is_owned_by(row, site))
       and forecasts.all_changes(before.forecasts, (site, _, row) => is_owned_by(row, site))
@@ -136,6 +153,11 @@ pub State is saved_state.Stored {
     by_controller = logs.all_changes(before.logs, (key, _, _) => after.lets_record(tx, key))
       and mornings.all_changes(before.mornings, (key, _, _) => after.lets_record(tx, key))
     tx.guard_rule("only a controller changes a zone's history", by_controller)
+
+    by_chooser =
+      choices.all_changes(before.choices, ((site, _, _), _, _) => before.lets_manage(tx, site))
+    kept_by_chooser = tx.keeps_rule("only its managers choose a site's mornings", by_chooser)
+    proved require kept_by_chooser
 
     by_forecaster = forecasts.all_changes(before.forecasts, (site, _, row) => {
       before.lets_manage(tx, site) or (is_forecast_key(tx, site) and row is not none)

@@ -124,6 +124,20 @@ test "only a controller changes a zone's history" {
     == (user == "key:1")
 }
 
+test "only its managers make, change or remove a choice of a site's mornings" {
+  (user, owner) = (each("ann", "tom", "stranger", "key:1", ""), each("mill", "barn"))
+  key: (Text, Text, Date) = ("mill", "shop", today.date)
+  choice = Private(owner, Choice { counts: true })
+  var chosen = mill_state()
+  chosen.choices.put(key, Private("mill", Choice { counts: false }))
+  for before in [mill_state(), copy chosen] {
+    expect is_allowed_from(before, user, state => state.choices.put(key, choice))
+      == (user == "ann" and owner == "mill")
+  }
+
+  expect is_allowed_from(chosen, user, state => state.choices.remove(key)) == (user == "ann")
+}
+
 test "nothing is learned from a spoiled morning" {
   key: (Text, Text, Date) = ("mill", "shop", today.date)
   (goal, whole) = (Sample {}.goal(), Sample {}.readings())

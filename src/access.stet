@@ -140,6 +140,7 @@ pub spec fn Pass.choice_at(self, state: State, zone: Str, date: Date) -> Choice?
 // What may be learned from the zone's morning on this date.
 pub spec fn Pass.warmup_at(self, state: State, zone: Str, date: Date) -> Warmup? {
   morning = try @morning_at(state, zone, date)
+  if @choice_at(state, zone, date) is some(choice) and not choice.counts { return none }
   if morning.verdict is :usable(warmup) { warmup } else { none }
 }
 
@@ -263,6 +264,17 @@ pub fn Pass.is_left_out(self, state: State, zone: Str, date: Date) -> Bool {
   not @open(state.choices.get((@site_id(), zone, date)) else return false).counts
 }
 
+// Returns what may be learned from `morning`, which is the zone's on this date.
+pub fn Pass.usable_warmup(self, state: State, zone: Str, date: Date, morning: Morning) -> Warmup? {
+  proved require @reaches(zone)
+  claim if @morning_at(state, zone, date) == some(morning) {
+    result == @warmup_at(state, zone, date)
+  }
+
+  :usable(warmup) = morning.verdict else return none
+  if @is_left_out(state, zone, date) { none } else { warmup }
+}
+
 // The zone's last `count` usable mornings, newest first.
 pub fn Pass.latest_warmups(self, state: State, zone: Str, count: Size) -> List<(Date, Warmup)> {
   proved require @reaches(zone)
@@ -281,7 +293,8 @@ pub fn Pass.latest_warmups(self, state: State, zone: Str, count: Size) -> List<(
     if found.size == count { break }
     (_, of_zone, date) = row.key()
     if of_zone != zone { panic("the walk is of one zone's mornings") }
-    if @open(row.value()).verdict is :usable(warmup) { found.push((date, warmup)) }
+    warmup = @usable_warmup(state, zone, date, @open(row.value())) else continue
+    found.push((date, warmup))
   }
 
   found

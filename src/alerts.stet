@@ -241,12 +241,7 @@ fn Alerts.add_from_mornings(
     }
   }
 
-  warmups = history.filter_map(((_, morning)) => if morning.verdict is :usable(warmup) {
-    warmup
-  } else {
-    none
-  })
-
+  warmups = history.filter_map(((date, morning)) => pass.usable_warmup(state, zone, date, morning))
   if symptoms.slowdown_percent(warmups) is some(percent_slower) {
     @slower_zones.push(Slower { zone, name, percent_slower })
   }

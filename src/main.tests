@@ -2277,6 +2277,161 @@ test "a morning stays left out though late readings show no warm-up, until it's 
   })
 }
 
+// ## Learning from the mornings that count
+
+// It reaches 20 °C at 08:00, in 300 minutes.
+const slow_day = Sample { indoor: 16.0, minutes_per_degree: 75.0, heats_from: 3h }
+
+const slow_days = [-2, -3, -4]
+
+data Named is json.Json { zone: Text }
+
+// As in "02:15 slower", for a zone that's in `slower_zones`.
+fn standing(manager: TestClient, site: Str, zone: TestZone) -> Text {
+  slower = json.decode<List<Named>>(manager.get("{site}/alerts").json_at("slower_zones"))
+  begins = start_of(manager, zone).text_at("local_start")
+  if slower.has(Named { zone: zone.id }) { "{begins} slower" } else { begins }
+}
+
+fn leave_out(manager: TestClient, zone: TestZone, days: [Int]) {
+  for day in days {
+    expect verdict_after(manager, zone, day, counts: false) == "left_out"
+  }
+}
+
+test "as slow mornings are left out, a zone is planned like a twin that never had them" {
+  with_server(() => {
+    (ann, site) = evening_site()
+    var readings = shop_with(slow_day, slow_days)
+    (shop, _) = add_daily(ann, site, readings)
+    expect standing(ann, site, shop) == "02:15 slower"
+    for (day, expected) in [(-2, "02:15"), (-3, "05:45"), (-4, "06:00")] {
+      leave_out(ann, shop, [day])
+      expect standing(ann, site, shop) == expected
+      readings.retain(reading => not is_on(reading, day))
+      (twin, _) = add_daily(ann, site, readings)
+      expect start_of(ann, shop).json_at("heating") == start_of(ann, twin).json_at("heating")
+    }
+
+    listed = ann.get("{shop.path}/mornings")
+    expect listed.int_at("mornings.size") == 15 and listed.body.count("left_out") == 3
+  })
+}
+
+test "a choice outlasts a restart and late readings, until it's taken back" {
+  with_server(() => {
+    (ann, site) = evening_site()
+    readings = shop_with(slow_day, slow_days)
+    (shop, controller) = add_daily(ann, site, readings)
+    leave_out(ann, shop, slow_days)
+    power_loss()
+    start([])
+    for day in slow_days {
+      again = readings.filter(reading => is_on(reading, day))
+      new = Reading { ..again[0], at: midnight(day) + 2m }
+      expect report(controller, again + [new]).status() == 204
+    }
+
+    expect slow_days.all(day => verdict_of(ann, shop, day) == "left_out")
+    expect standing(ann, site, shop) == "06:00"
+    for day in slow_days {
+      for _ in 0..2 {
+        expect verdict_after(ann, shop, day, counts: true) == "learned"
+      }
+    }
+
+    expect standing(ann, site, shop) == "02:15 slower"
+  })
+}
+
+test "a morning that's left out isn't one of the five that a zone needs" {
+  with_server(() => {
+    (ann, site) = evening_site()
+    (zone, _) = add_daily(ann, site, days_like(shop_day, -4, evening))
+    expect summary(start_of(ann, zone)) == "06:00 learned 5.0 readings"
+    leave_out(ann, zone, [-1])
+    default = start_of(ann, zone)
+    expect warmup_minutes(default) == 180 and summary(default) == "05:00 too_little_history - -"
+    expect verdict_after(ann, zone, -1, counts: true) == "learned"
+    expect summary(start_of(ann, zone)) == "06:00 learned 5.0 readings"
+  })
+}
+
+test "nor is it one of the last 20, so an older one takes its place" {
+  with_server(() => {
+    (ann, site) = evening_site()
+    oldest = whole_day(Sample { ..slow_day, midnight: midnight(-20) })
+    (zone, _) = add_daily(ann, site, oldest + days_like(shop_day, -19, evening))
+    expect standing(ann, site, zone) == "06:00"
+    leave_out(ann, zone, [-7])
+    expect standing(ann, site, zone) == "05:45"
+  })
+}
+
+test "once a slow Monday is left out, Mondays start as they used to" {
+  with_server(() => {
+    (ann, site) = evening_site()
+    (shop, controller) = add_shop(ann, site)
+    wait(24h * sunday)
+    door_open = whole_day(Sample { ..slow_day, midnight: midnight(-7) })
+    usual = days_like(shop_day, -21, evening + 24h * sunday).filter(it => not is_on(it, -7))
+    expect report(controller, usual + door_open).status() == 204
+    expect standing(ann, site, shop) == "02:30"
+    leave_out(ann, shop, [-7])
+    expect standing(ann, site, shop) == "06:00"
+  })
+}
+
+test "a zone with a dead sensor isn't given what a morning that's left out needed" {
+  with_server(() => {
+    (ann, site) = evening_site()
+    readings = shop_with(slow_day, [-3]).filter(reading => reading.at < midnight(-1))
+    (zone, _) = add_daily(ann, site, readings)
+    expect summary(start_of(ann, zone)) == "02:30 no_recent_readings - -"
+    leave_out(ann, zone, [-3])
+    expect summary(start_of(ann, zone)) == "05:00 no_recent_readings - -"
+  })
+}
+
+test "a final start stands when mornings are left out, but a frost is judged without them" {
+  with_server(() => {
+    (ann, site) = evening_site()
+    (shop, controller) = add_daily(ann, site, shop_with(slow_day, slow_days))
+    before = collect(controller)
+    expect before.text_at("local_start") == "02:15" and before.json_at("final") == "true"
+    leave_out(ann, shop, slow_days)
+    expect collect(controller).body == before.body
+
+    send(ann, site, forecast_of(-10.0))
+    expect warning(ann, site, shop, controller) is none
+    for day in slow_days {
+      expect verdict_after(ann, shop, day, counts: true) == "learned"
+    }
+
+    expect warning(ann, site, shop, controller) is not none
+  })
+}
+
+test "a morning that's left out keeps its other fields, and its missed comfort" {
+  with_server(() => {
+    (ann, site) = evening_site()
+    var readings = shop_with(Sample { ..slow_day, minutes_per_degree: 150.0 }, [-2])
+    is_overridden = each(false, true)
+    readings[readings.size - 288].is_overridden = is_overridden  // That's at the day's midnight.
+    (zone, _) = add_daily(ann, site, readings)
+    before = morning_of(ann, zone, -2)
+    expect before.contains(`"indoor_at_opening_c":18.0,"missed_comfort":true`)
+
+    leave_out(ann, zone, [-2])
+    expect standing(ann, site, zone) == "06:00"
+    expect morning_of(ann, zone, -2)
+      == before.replace(if is_overridden { "overridden" } else { "learned" }, "left_out")
+    alerts = ann.get("{site}/alerts")
+    expect alerts.text_at("missed_comfort.0.date") == "{date_of(-2)}"
+    expect alerts.json_at("missed_comfort.0.overridden") == "{is_overridden}"
+  })
+}
+
 // ## Alerts
 
 test "a zone that's doing well has no alerts, until its controller goes quiet" {

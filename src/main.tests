@@ -2277,6 +2277,44 @@ test "a morning stays left out though late readings show no warm-up, until it's 
   })
 }
 
+test "a choice outlasts its morning's readings, and can still be changed" {
+  with_server(() => {
+    (ann, site) = evening_site()
+    (zone, controller) = add_daily(ann, site, days_like(shop_day, -27, evening))
+    leave_out(ann, zone, [-27])
+    for week in 0..5 {
+      move_clock(24h * 7)
+      readings = days_like(shop_day, 7 * week, evening + 24h * 7 * (week + 1))
+      expect report(controller, readings).status() == 204
+    }
+
+    manager = log_in("ann")
+    leave_out(manager, zone, [35])
+    expect verdict_of(manager, zone, -27) == "left_out"
+    expect verdict_after(manager, zone, -27, counts: true) == "learned"
+  })
+}
+
+test "the choices of forgotten mornings and deleted zones don't stay in the store" {
+  with_server(() => {
+    (ann, site) = evening_site()
+    shops = List.filled_by(2, _ => add_daily(ann, site, days_like(shop_day, -1, evening)))
+    for (zone, _) in shops { leave_out(ann, zone, [-1, 0]) }
+    expect ann.delete(shops[0].0.path).status() == 204
+
+    move_clock(24h * 400)
+    (manager, (zone, controller)) = (log_in("ann"), shops[1])
+    expect report(controller, days_like(shop_day, 400, evening + 24h * 400)).status() == 204
+    expect choose(manager, zone, -1, counts: true).status() == 404
+    leave_out(manager, zone, [400])
+    kill()
+    with saved_state.Store = database.open() {
+      kept = database.state().choices.all().keys().map(key => (key.1, key.2))
+      expect kept == [(zone.id, date_of(0)), (zone.id, date_of(400))]
+    }
+  })
+}
+
 // ## Learning from the mornings that count
 
 // It reaches 20 °C at 08:00, in 300 minutes.

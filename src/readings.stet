@@ -295,7 +295,17 @@ fn choose(
       fail error.conflict("this morning has no warm-up to learn from", code: "no_warmup")
     }
 
-    state.choices.put((site, zone, date), pass.seal(Choice { counts: form.counts }))
+    save_choice(edit state, pass, zone, date, Choice { counts: form.counts })
     http.json_of(200, view(date, morning, pass.is_left_out(state, zone, date)))
   })
+}
+
+// Only a manager may change the choices, so those of forgotten mornings go here, and not at the
+// report that forgets them.
+fn save_choice(edit state: State, pass: Pass, zone: Str, date: Date, choice: Choice) {
+  for key in state.choices.keys_in(:under((pass.site_id(), zone))) {
+    if not state.mornings.has(key) { state.choices.remove(key) }
+  }
+
+  state.choices.put((pass.site_id(), zone, date), pass.seal(choice))
 }

@@ -127,6 +127,7 @@ fn delete(caller: SignedIn<Text>, request: Request, site: Str, zone: Str) -> Res
     state.hours.remove((site, zone))
     _ = state.logs.remove_range(:under((site, zone)))
     _ = state.mornings.remove_range(:under((site, zone)))
+    _ = state.choices.remove_range(:under((site, zone)))
     api_keys.revoke_team_keys(edit tx, access.key_team(site, zone))
     end_tenancies(edit state, site, zone)
     http.empty(204)

@@ -2470,6 +2470,88 @@ test "a morning that's left out keeps its other fields, and its missed comfort" 
   })
 }
 
+type PastDay = Int where -8 <= it <= -1
+type Event = chosen(PastDay, Bool) | late_reading(PastDay) | late_override(PastDay) | restart
+
+test "whatever is chosen or sent late, a zone is like a twin with just the mornings that count" (
+  events: List<Event>,
+) {
+  set_time_limit(120s)
+  with_server(() => {
+    (ann, site) = evening_site()
+    readings = shop_with(slow_day, slow_days).filter(reading => {
+      reading.at >= midnight(-8) and (reading.at - midnight(-8)).seconds() % 900 == 0
+    })
+
+    (shop, controller) = add_daily(ann, site, readings)
+    var left_out = Set<Int>(), overridden = Set<Int>()
+    for event in events {
+      match event {
+        :chosen(day, counts) => {
+          expect choose(ann, shop, day, counts).status() == 200
+          if counts { _ = left_out.swap_remove(day) } else { left_out.add(day) }
+        }
+        :late_reading(day) => {
+          late = Reading { ..readings[0], at: midnight(day) + 2m }
+          expect report(controller, [late]).status() == 204
+        }
+        :late_override(day) => {
+          late = Reading { ..readings[0], at: midnight(day) + 3m, is_overridden: true }
+          expect report(controller, [late]).status() == 204
+          overridden.add(day)
+        }
+        :restart => {
+          power_loss()
+          start([])
+        }
+      }
+    }
+
+    var counted = copy readings
+    for day in -8..=0 {
+      verdict = if left_out.has(day) {
+        "left_out"
+      } else if overridden.has(day) {
+        "overridden"
+      } else {
+        "learned"
+      }
+
+      expect verdict_of(ann, shop, day) == verdict
+      if verdict != "learned" { counted.retain(reading => not is_on(reading, day)) }
+    }
+
+    (twin, _) = add_daily(ann, site, counted)
+    expect start_of(ann, shop).json_at("heating") == start_of(ann, twin).json_at("heating")
+    expect standing(ann, site, shop) == standing(ann, site, twin)
+  })
+}
+
+test "whatever fails, a choice that races a late reading and a final start undoes neither" {
+  with_server(() => {
+    (ann, site) = evening_site()
+    readings =
+      [-4, -3, -2, -1, 0].flat_map(day => Sample { ..shop_day, midnight: midnight(day) }.readings())
+    (zone, controller) = add_daily(ann, site, readings)
+    late = Reading { ..readings[0], at: midnight(-4) + 2m }
+    replies = simulate(() => tasks.map_index(3, i => match i {
+      0 => choose(ann, zone, -4, counts: false)
+      1 => report(controller, [late])
+      else => collect(controller)
+    }))
+
+    is_left_out = verdict_of(ann, zone, -4) == "left_out"
+    if replies[0].end is :status(200) { expect is_left_out }
+    if replies[1].end is :status(204) {
+      expect report(controller, [Reading { ..late, is_overridden: true }]).status() == 409
+    }
+
+    given = collect(controller)
+    if replies[2].end is :status(200) { expect given.body == replies[2].body }
+    if not is_left_out { expect given.text_at("heating.basis") == "learned" }
+  })
+}
+
 // ## Alerts
 
 test "a zone that's doing well has no alerts, until its controller goes quiet" {

@@ -144,6 +144,13 @@ pub spec fn Pass.warmup_at(self, state: State, zone: Str, date: Date) -> Warmup?
   if morning.verdict is :usable(warmup) { warmup } else { none }
 }
 
+// Whether each of these is the warm-up of one of the zone's usable mornings.
+pub spec fn Pass.are_usable(self, state: State, zone: Str, warmups: [Warmup]) -> Bool {
+  every warmup in warmups {
+    any date: Date { @warmup_at(state, zone, date) == some(warmup) }
+  }
+}
+
 pub spec fn Pass.plan_at(self, state: State, date: Date, supply: Str) -> Plan? {
   @inside(state.plans.row((@reader.owner, date, supply)))
 }
@@ -280,6 +287,9 @@ pub fn Pass.latest_warmups(self, state: State, zone: Str, count: Size) -> List<(
   proved require @reaches(zone)
   claim every (date, warmup) in result { @warmup_at(state, zone, date) == some(warmup) }
   claim result.all_distinct(((date, _)) => date)
+
+  // Nothing is learned from a morning while it's left out.
+  claim every (date, _) in result { @choice_at(state, zone, date)?.counts != some(false) }
 
   var found = List<(Date, Warmup)>()
   for row in state.mornings.all().under((@site_id(), zone)).reversed() {

@@ -226,6 +226,7 @@ fn Alerts.add_from_mornings(
 ) {
   proved require pass.reaches(zone) and were_missed(@missed_comfort, state, pass, now)
   claim were_missed(@missed_comfort, state, pass, now)
+  claim before symptoms.slowdown_percent(judged) { pass.are_usable(state, zone, judged) }
 
   history = pass.past_mornings(state, zone, now)
   for (date, morning) in history {

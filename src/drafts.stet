@@ -68,6 +68,8 @@ pub fn wish_of(
     is_cautious(state, pass, id, wish.estimate)
   }
 
+  claim before model.estimate(taught, _, _, _, _) { pass.are_usable(state, id, taught) }
+
   hours = pass.hours(state, id)
   opening = try hours.opening(clocks, day)
   goal = Goal {

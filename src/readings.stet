@@ -303,6 +303,16 @@ fn choose(
 // Only a manager may change the choices, so those of forgotten mornings go here, and not at the
 // report that forgets them.
 fn save_choice(edit state: State, pass: Pass, zone: Str, date: Date, choice: Choice) {
+  // No morning, reading or start changes, and no choice of another morning that's kept.
+  claim identical(state, State { ..old state, choices: state.choices })
+  claim pass.choice_at(state, zone, date) == some(choice)
+  claim every key: (Text, Text, Date) {
+    identical(state.choices.row(key), (old state).choices.row(key))
+      or (key.0 == pass.site_id()
+        and key.1 == zone
+        and (key.2 == date or (state.choices.row(key) is none and state.mornings.row(key) is none)))
+  }
+
   for key in state.choices.keys_in(:under((pass.site_id(), zone))) {
     if not state.mornings.has(key) { state.choices.remove(key) }
   }

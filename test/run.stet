@@ -1,6 +1,6 @@
 // Runs the built server on real sockets and files, with the largest site that it allows: 200 zones
-// on one tight supply, each with a month of readings sent in one report, and the longest forecast.
-// PROGRAM is its path, and URL is its address.
+// on one tight supply, each with a month of readings sent in one report and a choice of each
+// morning, and the longest forecast. PROGRAM is its path, and URL is its address.
 import exec
 import json { Json }
 import settings
@@ -15,6 +15,8 @@ data Heating is Json { start_at: Moment, basis: Text, brought_forward_minutes: I
 data Start is Json { final: Bool, late: Bool, heating: Heating }
 data Load is Json { peak_watts: Int }
 data Plan is Json { starts: List<Start>, supplies: List<Load> }
+data Morning is Json { date: time.Date, verdict: Text }
+data Mornings is Json { mornings: List<Morning> }
 data Alert is Json { zone: Text }
 data Alerts is Json { forecast_late: List<Alert>, uncovered_mornings: List<Alert> }
 
@@ -78,6 +80,15 @@ fn zone_form(number: Int, supply: Str) -> Text {
     .finish()
 }
 
+// Makes a choice of each of the zone's mornings, and leaves out those of odd dates.
+fn choose_mornings(manager: web.Client, site: Str, zone: Str) {
+  for morning in manager.get_json<Mornings>("/sites/{site}/zones/{zone}/mornings").mornings {
+    choice = json.object().put("counts", morning.date.day % 2 == 0).finish()
+    request = web.Request { method: "PUT", body: :json(choice) }
+    _ = manager.request("/sites/{site}/zones/{zone}/mornings/{morning.date}", request)
+  }
+}
+
 fn main() {
   url = settings.url("URL") else panic("URL isn't set")
   var ann = web.Client { site: web.site(url) }, server = start()
@@ -102,6 +113,7 @@ fn main() {
       body: :json(readings),
     })
 
+    choose_mornings(ann, site, zone)
     zones.push(zone)
     controllers.push(controller)
   }
@@ -136,12 +148,20 @@ fn main() {
 
   _ = script.request("/forecast", web.Request { method: "PUT", body: :json(forecast(began, -60)) })
 
-  // The starts and the forecast are really on the disk.
+  // The starts, the choices and the forecast are really on the disk.
   _ = exec.stop(server, :kill, 0s)
   server = start()
   plan = ann.get_json<Plan>("/sites/{site}/plan")
   alerts = ann.get_json<Alerts>("/sites/{site}/alerts?days=31")
   if plan.supplies.any(it => it.peak_watts > limit) { panic("the plan is over the limit") }
+
+  for zone in zones {
+    // The newest may have opened since the choices were made.
+    chosen = ann.get_json<Mornings>("/sites/{site}/zones/{zone}/mornings").mornings[1..]
+    if chosen.size < 28 or chosen.any(it => (it.verdict == "learned") != (it.date.day % 2 == 0)) {
+      panic("a choice was lost")
+    }
+  }
 
   // If midnight has passed meanwhile, "tomorrow" is another day.
   if time.date(Clock.now()) == time.date(began) {

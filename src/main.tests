@@ -2088,6 +2088,20 @@ test "a final start with no outdoor_c is warned of too, unless it had too little
   })
 }
 
+test "only a forecast that covers its morning has such a start worked out afresh" {
+  with_server(() => {
+    (ann, site) = evening_site()
+    (shop, controller) = add_daily(ann, site, days_like(shop_day, -16, evening - 48h))
+    expect summary(collect(controller)) == "05:00 no_recent_readings - -"
+    expect report(controller, held_at(8.0, midnight(0), evening)).status() == 204
+    expect warning(ann, site, shop, controller) is none
+    send(ann, site, deepening_frost(3h + 1m, evening))
+    expect warning(ann, site, shop, controller) is none
+    send(ann, site, forecast_of(5.0))
+    expect warning(ann, site, shop, controller) is not none
+  })
+}
+
 type Outdoor = Int where -30 <= it <= 30
 
 // The twin's start isn't final, so it shows what the shop's would be if it were planned now.

@@ -264,22 +264,28 @@ pub fn Pass.past_mornings(self, state: State, zone: Str, now: Moment) -> List<(D
   found
 }
 
-pub fn Pass.is_left_out(self, state: State, zone: Str, date: Date) -> Bool {
+// The dates of the zone's mornings that a manager has left out.
+pub fn Pass.left_out(self, state: State, zone: Str) -> Set<Date> {
   proved require @reaches(zone)
-  claim result == (@choice_at(state, zone, date) is some(choice) and not choice.counts)
-
-  not @open(state.choices.get((@site_id(), zone, date)) else return false).counts
-}
-
-// Returns what may be learned from `morning`, which is the zone's on this date.
-pub fn Pass.usable_warmup(self, state: State, zone: Str, date: Date, morning: Morning) -> Warmup? {
-  proved require @reaches(zone)
-  claim if @morning_at(state, zone, date) == some(morning) {
-    result == @warmup_at(state, zone, date)
+  claim every date: Date {
+    result.has(date) == (@choice_at(state, zone, date) is some(choice) and not choice.counts)
   }
 
-  :usable(warmup) = morning.verdict else return none
-  if @is_left_out(state, zone, date) { none } else { warmup }
+  var found = Set<Date>()
+  for row in state.choices.all().under((@site_id(), zone)) {
+    invariant every date: Date {
+      found.has(date)
+        == (@choice_at(state, zone, date) is some(choice)
+          and not choice.counts
+          and not _rest.rows_left().has((@reader.owner, zone, date)))
+    }
+
+    (_, of_zone, date) = row.key()
+    if of_zone != zone { panic("the walk is of one zone's choices") }
+    if not @open(row.value()).counts { found.add(date) }
+  }
+
+  found
 }
 
 // The zone's last `count` usable mornings, newest first.
@@ -291,6 +297,7 @@ pub fn Pass.latest_warmups(self, state: State, zone: Str, count: Size) -> List<(
   // Nothing is learned from a morning while it's left out.
   claim every (date, _) in result { @choice_at(state, zone, date)?.counts != some(false) }
 
+  left_out = @left_out(state, zone)
   var found = List<(Date, Warmup)>()
   for row in state.mornings.all().under((@site_id(), zone)).reversed() {
     invariant every (date, warmup) in found {
@@ -303,8 +310,8 @@ pub fn Pass.latest_warmups(self, state: State, zone: Str, count: Size) -> List<(
     if found.size == count { break }
     (_, of_zone, date) = row.key()
     if of_zone != zone { panic("the walk is of one zone's mornings") }
-    warmup = @usable_warmup(state, zone, date, @open(row.value())) else continue
-    found.push((date, warmup))
+    if left_out.has(date) { continue }
+    if @open(row.value()).verdict is :usable(warmup) { found.push((date, warmup)) }
   }
 
   found

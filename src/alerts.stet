@@ -242,7 +242,11 @@ fn Alerts.add_from_mornings(
     }
   }
 
-  warmups = history.filter_map(((date, morning)) => pass.usable_warmup(state, zone, date, morning))
+  left_out = pass.left_out(state, zone)
+  warmups = history.filter_map(((date, morning)) => {
+    if morning.verdict is :usable(warmup) and not left_out.has(date) { warmup } else { none }
+  })
+
   if symptoms.slowdown_percent(warmups) is some(percent_slower) {
     @slower_zones.push(Slower { zone, name, percent_slower })
   }

@@ -268,11 +268,8 @@ fn list_mornings(caller: SignedIn<Text>, request: Request, site: Str, zone: Str)
     pass = access.enter(state, caller.id, site, :use_zone(zone))
     _ = pass.zone(state, zone)
     past = pass.past_mornings(state, zone, now).reversed()
-    Mornings {
-      mornings: past.map(
-        ((date, morning)) => view(date, morning, pass.is_left_out(state, zone, date))
-      ),
-    }
+    left_out = pass.left_out(state, zone)
+    Mornings { mornings: past.map(((date, morning)) => view(date, morning, left_out.has(date))) }
   })
 }
 
@@ -291,12 +288,12 @@ fn choose(
     pass = access.enter(state, tx.user_id, site, :manage)
     past = pass.past_mornings(state, zone, tx.now)
     (_, morning) = error.found(past.first_where(((listed, _)) => listed == date))
-    if morning.verdict is :no_warmup and not pass.is_left_out(state, zone, date) {
+    if morning.verdict is :no_warmup and not pass.left_out(state, zone).has(date) {
       fail error.conflict("this morning has no warm-up to learn from", code: "no_warmup")
     }
 
     save_choice(edit state, pass, zone, date, Choice { counts: form.counts })
-    http.json_of(200, view(date, morning, pass.is_left_out(state, zone, date)))
+    http.json_of(200, view(date, morning, is_left_out: not form.counts))
   })
 }
 

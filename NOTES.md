@@ -25,8 +25,8 @@
 10. A learned warm-up never assumes that my zone is warmer than it last read, unless it has yet to
     open on an earlier day.
 11. Losing a sensor never gives my zone less time than its default, or than its recent mornings of
-    that kind needed. That's once its basis is `no_recent_readings`, so rule 3 comes first. So does
-    rule 17.
+    that kind needed. Those are among its last 20 usable ones, so none is spoiled or left out. That's
+    once its basis is `no_recent_readings`, so rule 3 comes first.
 12. If my zone's heating will end before it closes, I'm told.
 13. If the server has a `JOIN_CODE`, nobody gets an account without it.
 14. A colder forecast never gives my zone a shorter warm-up than a milder one.

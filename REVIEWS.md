@@ -73,3 +73,76 @@ tickets accepted aren't repeated.
 - **An override from 20:00 to midnight doesn't spoil the next morning,** whatever heat it leaves.
 - **`{"counts": true}` leaves an overridden morning `overridden`.** That's the open question in
   NOTES.md. I think that it's right, since SPEC.md says that such mornings never shape the model.
+
+## 2027-01-07, of a8b7bd8
+
+This one looked where the last didn't: at what happens over weeks when controllers follow their
+starts, on a shared supply and after a change of target. I ran that on the built server with past
+readings, and again for 70 days on a simulated clock, with each start made final the evening before.
+
+I found no fault in the rest. That was upgrading data from each of the three older layouts, a journal
+cut short, a second server on the same data, repeats with an `Idempotency-Key`, misspelt fields, 130
+replacements of a key, paging through 254 sites, override and sensor alerts in six time zones, and
+200 unlike zones on one supply under seven limits. Starts on 11 days when the clocks change, in six
+time zones, matched times that I worked out separately.
+
+Zones are as in the last review, unless it says otherwise. `heating` is true only while the
+temperature rises, and never pauses, so these aren't that review's bugs.
+
+### Bugs
+
+**1. After its target is lowered, a zone can open cold every day, and never learn better.**
+- *Input:* it cools by 2 °C each night, and warms from 18 °C at 06:50 to 20 °C at 08:00, so it
+  starts at 06:30. It reads 20 °C now. The manager lowers its target to 18 °C. From then on it cools
+  to 16 °C each night, warms at its old pace, and its controller follows each start.
+- *Right:* about 06:30 again, at least after a few cold mornings, or else `late`. A twin that always
+  had 18 °C gets 78 minutes, from 06:30. SPEC.md promises a sensible start that's learned, and a
+  careful default where there's too little to go on.
+- *Seen:* 2 minutes, from 07:45, as `learned` and not late. It opens at 16.4 °C, and the morning is
+  `no_warmup`, so the next day is the same. On the simulated clock it was still told 07:45 after 60
+  days. Only `missed_comfort` shows it. `{"counts": true}` gets 409 for those mornings. Leaving out
+  every older morning does bring back its default.
+- It needs no sharp corners. A simulated building that cools with a time constant of 90 hours, and
+  whose heater adds 2 °C an hour, went from 21 °C to 19 °C. It got 8 minutes on all 19 days that
+  followed, and opened at 17.5 °C from the second. Lowered by just 1 °C, it recovered.
+
+**2. A zone that's started early is taken to need longer, so it's started earlier still.** This
+hits zones that stay at one temperature overnight, as on a setback thermostat. It can leave one cold.
+- *Input, on a supply:* three new zones share 14 kW. Each draws 10 kW, holds on 2 kW, and has a
+  default of 135 minutes. Each stays at 16 °C until its start, and then takes two hours to reach
+  20 °C. Their controllers follow their starts.
+- *Right:* 01:15, 03:30 and 05:45, as on their first five days, when all were warm in time. By
+  README.md's model each needs two hours and a tenth, which is 132 minutes, and that still fits.
+- *Seen:* on the sixth day they get 140, 172 and 205 minutes, from 00:00, 02:30 and 05:30, and the
+  last is called 55 minutes late. On the 70th the first gets 223 minutes, and the last starts at
+  06:45 and opens at 18.5 °C, though the supply has room for all three.
+- *Input, alone:* such a zone takes six hours from 16 °C to 20 °C, and has a default of 360.
+- *Right:* about 396 minutes, from 01:15, and not late. Rule 5 forbids an earlier start.
+- *Seen:* 429 minutes on the sixth day, and 515 on the 30th. By the 13th it starts at 00:00 and is
+  at 20 °C by 06:00, yet on the 30th it's called 35 minutes late. A hall that opens at
+  18:00, takes seven hours and has a default of 480 was started at 06:15 on the 30th day.
+- *Shortest input:* ten mornings that rose from 16 °C to 20 °C in 100 minutes get 113 minutes if
+  they began at 06:20, and 179 if they began at 01:00. A test in src/model.tests expects some such
+  allowance, for a zone that would have gone on cooling, but neither README.md nor NOTES.md has it.
+  These zones' readings show that they weren't cooling.
+
+### For the owner to decide
+
+I saw each of these, and none is in the last review's list.
+
+- **A heater that has nearly failed is never called slower or late.** A zone that took 100 minutes
+  now takes 600, so it gains under 1 °C from its start, and each morning is `no_warmup`. After two
+  weeks it still gets 113 minutes, and opens at 16.8 °C. Only `missed_comfort` shows it.
+- **`slower_zones` can drop a zone that's as slow as ever.** After five mornings of 100 minutes, all
+  take 300. It's listed after the third slow one, and no longer after the tenth, since slow ones are
+  by then half of the "oldest mornings" that it's compared with.
+- **Colder nights indoors take weeks to learn.** A zone's night setback is lowered from 18 °C to
+  14 °C, and it still reads 20 °C each evening. It opens at 16.4 °C, and misses comfort on 15
+  mornings in a row. Two slow mornings are believed at once. Should two cold ones be?
+- **One wild reading is believed.** A single -40 °C outdoors, last night, moves a 06:00 start to
+  00:00, and the zone is called late. A single 0 °C indoors, as one of its ten warm-ups began, adds
+  44 minutes.
+- **A zone with `holding_watts` of 0 is still brought forward.** One was to be warm at 05:00, get no
+  power after that, and open at 08:00. It wasn't late, or in `unheated_hours`.
+- **The first controller to ask after the cutoff makes nothing final if its zone is `closed` or has
+  `no_room`.** NOTES.md says that it does. I saw no harm in it, so I'd reword the note.

@@ -11,6 +11,7 @@ import server/scenarios {
 }
 import server/two_worlds
 import ./mornings { Reading }
+import ./rooms { Followed, Room }
 import ./samples { Sample }
 import ./weather
 
@@ -2563,6 +2564,51 @@ test "whatever fails, a choice that races a late reading and a final start undoe
     given = collect(controller)
     if replies[2].end is :status(200) { expect given.body == replies[2].body }
     if not is_left_out { expect given.text_at("heating.basis") == "learned" }
+  })
+}
+
+// ## Following starts for weeks
+
+// A zone that opens at 08:00 every day, and has gone like `room` for ten mornings.
+fn add_room(manager: TestClient, site: Str, room: Room, starts: Int) -> (TestZone, TestClient) {
+  add_daily(manager, site, List.filled_by(10, i => room.day(midnight(i - 9), starts)).join([]))
+}
+
+fn minute_of(given: Reply, day: Int) -> Int {
+  (moment_at(given, "heating.start_at") - midnight(day)).seconds() / 60
+}
+
+// From the scene's first evening, each controller asks for its start, and heats from then. Returns
+// how all of their mornings went, day by day.
+fn follow(zones: [(TestZone, TestClient)], room: Room, days: Size) -> List<Followed> {
+  var followed = List<Followed>()
+  for day in 1..=days {
+    starts = zones.map(((_, controller)) => collect(controller))
+    move_clock(24h)
+    for i, (_, controller) in zones {
+      readings = room.day(midnight(day), minute_of(starts[i], day))
+      expect report(controller, readings).status() == 204
+      followed.push(Followed {
+        minutes: warmup_minutes(starts[i]),
+        missed_comfort: room.opens_cold(minute_of(starts[i], day)),
+      })
+    }
+  }
+
+  followed
+}
+
+test "an office whose target is lowered is soon warm in time again" {
+  with_server(() => {
+    (ann, site) = evening_site()
+    before = Room { evening: 20.0, night: 18.0, minutes_per_degree: 35.0 }
+    (office, controller) = add_room(ann, site, before, 6 * 60 + 50)
+    expect ann.put(office.path, json.encode(ZoneForm { target_c: 18 })).status() == 200
+
+    after = Room { ..before, target: 18, evening: 18.0, night: 16.0 }
+    followed = follow([(office, controller)], after, 30)
+    expect followed.count(morning => morning.missed_comfort) <= 2
+    expect 70 <= followed[29].minutes <= 90
   })
 }
 

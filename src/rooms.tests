@@ -1,0 +1,42 @@
+// A made-up zone that cools and warms the same way every day, for tests that follow its starts.
+import ./mornings { Reading }
+import ./samples { celsius }
+
+// It's open from 08:00 to 18:00, and it's always 5 °C outside. Times are minutes from midnight.
+pub data Room {
+  target: Int = 20,
+  evening: F64 = 16.0,  // from closing until midnight
+  night: F64 = 16.0,    // from midnight until its heating starts
+  minutes_per_degree: F64 = 25.0,
+}
+
+// Its readings for the 24 hours until 19:00, if its controller begins to heat at `starts`.
+pub fn Room.day(self, midnight: Moment, starts: Int) -> List<Reading> {
+  List.filled_by(288, i => {
+    minute = 5 * i - 295
+    (indoor, is_heating) = @state_at(minute, starts)
+    Reading {
+      at: midnight + 1m * minute,
+      indoor: celsius(indoor),
+      outdoor: 5.0,
+      is_heating,
+      is_overridden: false,
+    }
+  })
+}
+
+// Returns its temperature, and whether its heating is on.
+fn Room.state_at(self, minute: Int, starts: Int) -> (F64, Bool) {
+  if minute < 0 or minute >= 18 * 60 { return (@evening, false) }
+  if minute < starts { return (@night, false) }
+  heated = @night + F64(minute - starts) / @minutes_per_degree
+  top = max(F64(@target), @night)
+  (min(heated, top), heated < top)
+}
+
+pub fn Room.opens_cold(self, starts: Int) -> Bool {
+  celsius(@state_at(8 * 60, starts).0) < celsius(F64(@target) - 0.5)
+}
+
+// How a morning went, for a controller that followed its start.
+pub data Followed { minutes: Int, missed_comfort: Bool }

@@ -1,0 +1,82 @@
+// What zones are given over weeks, when each start shapes the morning that the next is learned
+// from.
+import zone
+import ./model { Estimate, Outlook }
+import ./mornings { Goal, Morning, Reading }
+import ./rooms { Followed, Room }
+import ./samples { celsius }
+
+// A zone and its controller, without the server around them. `readings` are the last day's.
+type Follower {
+  default_minutes: model.Minutes = 480,
+  past: List<Morning> = [],
+  readings: List<Reading> = [],
+}
+
+fn Follower.next_midnight(self) -> Moment { Moment.epoch() + 24h * @past.size }
+
+fn Follower.goal(self, room: Room) -> Goal {
+  Goal { opens: @next_midnight() + 8h, target: celsius(F64(room.target)), follows_day_off: false }
+}
+
+fn Follower.estimate(self, room: Room, readings: [Reading]) -> Estimate {
+  history = @past.filter_map(morning => if morning.verdict is :usable(it) { it } else { none })
+  outlook = Outlook.of(readings, zone.Zone.new_utc(), @next_midnight() - 5h, false)
+  model.estimate(history, outlook, @goal(room), @default_minutes)
+}
+
+fn Follower.follow(edit self, room: Room, days: Size) -> List<Followed> {
+  var followed = List<Followed>()
+  for _ in 0..days {
+    minutes = @estimate(room, @readings).minutes
+    starts = max(480 - minutes, 0) / 15 * 15
+    midnight = @next_midnight()
+    @readings = room.day(midnight, starts)
+    of_day = @readings.filter(reading => reading.at >= midnight)
+    @past.push(mornings.judge(midnight, @goal(room), of_day))
+    followed.push(Followed { minutes, missed_comfort: room.opens_cold(starts) })
+  }
+
+  followed
+}
+
+// The model adds a tenth, and readings are only to 0.1 °C.
+fn is_near_need(given: Followed, room: Room) -> Bool {
+  needed = max(F64(room.target) - room.night, 0.0) * room.minutes_per_degree
+  needed <= F64(given.minutes) <= needed * 1.2 + 5.0
+}
+
+type Pace = Int where 15 <= it <= 70  // minutes per degree
+type Drop = Int where 20 <= it <= 60  // tenths of a degree
+type Lowering = Int where 1 <= it <= 8
+
+// It cools by `drop` each night, but a setback may stop it at the temperature that it used to
+// reach.
+test "however far its target is lowered, a zone misses two mornings at most, and then settles" (
+  pace: Pace,
+  drop: Drop,
+  lowering: Lowering,
+  has_setback: Bool,
+) {
+  before = Room { evening: 20.0, night: 20.0 - F64(drop) / 10.0, minutes_per_degree: F64(pace) }
+  night = if has_setback { before.night } else { before.night - F64(lowering) }
+  after = Room { ..before, target: 20 - lowering, evening: max(20.0 - F64(lowering), night), night }
+
+  var follower = Follower {}
+  _ = follower.follow(before, 10)
+  followed = follower.follow(after, 30)
+  expect followed.count(morning => morning.missed_comfort) <= 2
+  expect is_near_need(followed[29], after)
+}
+
+test "a zone whose target is lowered once its sensors have died still has the time that it needs" (
+  pace: Pace,
+  drop: Drop,
+  lowering: Lowering,
+) {
+  before = Room { evening: 20.0, night: 20.0 - F64(drop) / 10.0, minutes_per_degree: F64(pace) }
+  var follower = Follower {}
+  _ = follower.follow(before, 10)
+  follower.default_minutes = 1
+  expect follower.estimate(Room { ..before, target: 20 - lowering }, []).minutes >= drop * pace / 10
+}

@@ -35,6 +35,9 @@
 16. A forecast key can do nothing but send its own site's forecast.
 17. Nothing is learned from a morning while I've left it out.
 18. Only a manager of my site chooses which of its mornings count.
+19. If my zone cools and warms the same way every day, and its controller follows each start, its
+    learned warm-up settles near the time that it needs. After its target is lowered, it misses
+    comfort on two mornings at most.
 
 ## Other rules
 
@@ -51,8 +54,8 @@
 - A morning that no forecast covers is taken to be as cold as the coldest outdoor reading of the
   last day, so a sudden frost isn't foreseen.
 - A zone has `no_recent_readings` if the last 24 hours have no indoor reading, or no outdoor one
-  from before 09:00. What its mornings needed is then worked out for its present target, each at its
-  own pace, even if it opened cold.
+  from before 09:00. What its mornings needed is then worked out for its present target, or their own
+  if that was higher, each at its own pace, even if it opened cold.
 - So a dead sensor's first 24 hours are still `learned`. The zone goes by its last readings, and may
   get less than its default.
 - A cold indoor reading lengthens only a learned warm-up, which includes the one that a zone with

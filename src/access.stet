@@ -151,6 +151,14 @@ pub spec fn Pass.are_usable(self, state: State, zone: Str, warmups: [Warmup]) ->
   }
 }
 
+// Whether this is one of the zone's mornings, and is neither spoiled nor left out.
+pub spec fn Pass.is_trusted(self, state: State, zone: Str, morning: Morning) -> Bool {
+  morning.is_unspoiled() and any date: Date {
+    @morning_at(state, zone, date) == some(morning)
+      and @choice_at(state, zone, date)?.counts != some(false)
+  }
+}
+
 pub spec fn Pass.plan_at(self, state: State, date: Date, supply: Str) -> Plan? {
   @inside(state.plans.row((@reader.owner, date, supply)))
 }
@@ -315,6 +323,23 @@ pub fn Pass.latest_warmups(self, state: State, zone: Str, count: Size) -> List<(
   }
 
   found
+}
+
+// The zone's last morning of this kind that's neither spoiled nor left out.
+pub fn Pass.last_morning(self, state: State, zone: Str, follows_day_off: Bool) -> Morning? {
+  proved require @reaches(zone)
+  claim if result is some(morning) { @is_trusted(state, zone, morning) }
+
+  left_out = @left_out(state, zone)
+  for row in state.mornings.all().under((@site_id(), zone)).reversed() {
+    (_, of_zone, date) = row.key()
+    if of_zone != zone { panic("the walk is of one zone's mornings") }
+    if left_out.has(date) { continue }
+    morning = @open(row.value())
+    if morning.is_unspoiled() and morning.goal.follows_day_off == follows_day_off { return morning }
+  }
+
+  none
 }
 
 // Oldest first.

@@ -68,7 +68,10 @@ pub fn wish_of(
     is_cautious(state, pass, id, wish.estimate)
   }
 
-  claim before model.estimate(taught, _, _, _, _) { pass.are_usable(state, id, taught) }
+  claim before model.estimate(taught, shown, _, _, _) {
+    pass.are_usable(state, id, taught)
+      and if shown.last_morning is some(morning) { pass.is_trusted(state, id, morning) }
+  }
 
   hours = pass.hours(state, id)
   opening = try hours.opening(clocks, day)
@@ -84,7 +87,16 @@ pub fn wish_of(
 
   history = latest.reversed().map(((_, warmup)) => warmup)
   readings = pass.readings_since(state, id, clocks.to_local(now - 24h).date)
-  outlook = Outlook.of(readings, clocks, now, hours.opens_before(clocks, day, now))
+  was_lowered = history.any(warmup => warmup.goal.target > goal.target)
+  outlook = Outlook {
+    ..Outlook.of(readings, clocks, now, hours.opens_before(clocks, day, now)),
+    last_morning: if was_lowered {
+      pass.last_morning(state, id, goal.follows_day_off)
+    } else {
+      none
+    },
+  }
+
   forecast = pass.forecast(state)?.temperature_for(day.begins, opening.opens, now)
   estimate = model.estimate(history, outlook, goal, zone.default_minutes, forecast)
   Wish { zone: id, opening, estimate, heater: zone.heater, holding: zone.holding }

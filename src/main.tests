@@ -2612,6 +2612,31 @@ test "an office whose target is lowered is soon warm in time again" {
   })
 }
 
+test "a morning with no warm-up shows how cold a lowered zone gets, unless it's spoiled or left out" {
+  with_server(() => {
+    (ann, site) = evening_site()
+    (shop, controller) = add_room(ann, site, Room {}, 6 * 60 + 20)
+    expect ann.put(shop.path, json.encode(ZoneForm { target_c: 17 })).status() == 200
+    guessed = warmup_minutes(start_of(ann, shop))
+    expect 100 <= guessed <= 120
+
+    move_clock(24h)
+    var readings = Room { target: 17 }.day(midnight(1), 6 * 60)
+    verdict = each("no_warmup", "overridden", "missing_readings", "left_out")
+    if verdict == "overridden" { readings[70].is_overridden = true }
+    if verdict == "missing_readings" { readings[70].indoor = none }
+    if verdict == "left_out" {
+      expect report(controller, readings[100..]).status() == 204
+      leave_out(ann, shop, [1])
+    }
+
+    expect report(controller, readings).status() == 204
+    expect verdict_of(ann, shop, 1) == verdict
+    given = warmup_minutes(start_of(ann, shop))
+    expect if verdict == "no_warmup" { 25 <= given <= 30 } else { given == guessed }
+  })
+}
+
 // ## Alerts
 
 test "a zone that's doing well has no alerts, until its controller goes quiet" {

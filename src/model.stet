@@ -3,7 +3,7 @@
 // any morning after a day off, has lines of its own, since the zone's walls have cooled too.
 import json { Json }
 import zone
-import ./mornings { to_float, Goal, Reading, Warmup }
+import ./mornings { to_float, Goal, Morning, Reading, Warmup }
 import ./units { Celsius }
 
 const min_warmups = 5
@@ -20,8 +20,14 @@ pub type Minutes = Int where 1 <= it <= max_minutes
 
 // The latest indoor temperature, and the outdoor one that the readings suggest for the morning.
 // Each is none if the last 24 hours don't say. If the zone `opens_before` that morning, it will
-// have been heated again by then.
-pub data Outlook { indoor: Celsius? = none, outdoor: Celsius? = none, opens_before: Bool = false }
+// have been heated again by then. `last_morning` is its latest unspoiled one of the same kind,
+// which matters only once its target has been lowered.
+pub data Outlook {
+  indoor: Celsius? = none,
+  outdoor: Celsius? = none,
+  opens_before: Bool = false,
+  last_morning: Morning? = none,
+}
 
 // Expects the morning to be as cold as the last 24 hours were at their coldest. That takes a
 // night's reading, since an afternoon's would be too mild. `readings` are in order.
@@ -82,11 +88,10 @@ pub fn estimate(
     result.weather == forecast.map(outdoor => Weather { outdoor, source: :forecast })
   }
 
-  // Losing a sensor never leaves less than the default, or than a recent morning of this kind took,
-  // unless the target has been lowered since.
+  // Losing a sensor never leaves less than the default, or than a recent morning of this kind took.
   claim if result.basis is :no_recent_readings {
     result.minutes >= default_minutes and every warmup in history.last_items(20) {
-      if warmup.goal.follows_day_off == goal.follows_day_off and warmup.goal.target <= goal.target {
+      if warmup.goal.follows_day_off == goal.follows_day_off {
         1m * result.minutes >= min(warmup.ended - warmup.started, 48h)
       }
     }
@@ -116,7 +121,7 @@ pub fn estimate(
 
 fn learned_minutes(recent: [Warmup], outlook: Outlook, goal: Goal, outdoor: Celsius) -> Minutes {
   alike = of_kind(recent, goal.follows_day_off)
-  rise = to_float(goal.target) - starting_indoor(alike, outlook, outdoor)
+  rise = to_float(goal.target) - starting_indoor(alike, outlook, goal.target, outdoor)
   rounded_up(rise * cautious_pace(recent, goal.follows_day_off, outdoor))
 }
 
@@ -129,9 +134,7 @@ fn expected_weather(from_readings: Celsius, forecast: Celsius?) -> Weather {
 fn rounded_up(minutes: F64) -> Minutes { minutes.ceil().to_int_clamped(1, max_minutes) }
 
 fn longest_needed(alike: [Warmup], target: Celsius) -> Minutes {
-  claim every warmup in alike {
-    if warmup.goal.target <= target { 1m * result >= min(warmup.ended - warmup.started, 48h) }
-  }
+  claim every warmup in alike { 1m * result >= min(warmup.ended - warmup.started, 48h) }
 
   longest = alike.map(warmup => warmup.time_to_reach(target)).max() else panic("there are warm-ups")
   with_margin(longest)
@@ -147,10 +150,21 @@ fn of_kind(warmups: [Warmup], is_monday: Bool) -> List<Warmup> {
   warmups.filter(warmup => warmup.goal.follows_day_off == is_monday)
 }
 
-fn starting_indoor(alike: [Warmup], outlook: Outlook, outdoor: Celsius) -> F64 {
-  points = alike.map(warmup => (to_float(warmup.outdoor), indoor_if_on_time(warmup)))
-  line = fit(points, Slopes { lowest: 0.0, usual: 0.3, highest: 1.0 })
-  indoor = line.at(to_float(outdoor))
+fn starting_indoor(alike: [Warmup], outlook: Outlook, target: Celsius, outdoor: Celsius) -> F64 {
+  // The zone is taken to cool as far below a lowered target as it did below the old one.
+  var indoor = fitted_indoor(alike, outdoor, warmup => {
+    indoor_if_on_time(warmup) - to_float(max(warmup.goal.target - target, 0))
+  })
+
+  // If it doesn't, it may never again warm by enough to be learned from. So a morning with no
+  // warm-up can take that guess back.
+  if outlook.last_morning is some(last)
+      and last.verdict is :no_warmup
+      and last.goal.target <= target
+      and last.coldest is some(coldest) {
+    as_before = fitted_indoor(alike, outdoor, indoor_if_on_time)
+    indoor = max(indoor, min(as_before, to_float(coldest)))
+  }
 
   // After a long holiday or a day without heat, it may already be colder than it usually gets.
   if not outlook.opens_before and outlook.indoor is some(latest) {
@@ -158,6 +172,11 @@ fn starting_indoor(alike: [Warmup], outlook: Outlook, outdoor: Celsius) -> F64 {
   } else {
     indoor
   }
+}
+
+fn fitted_indoor(alike: [Warmup], outdoor: Celsius, indoor_of: fn(Warmup) -> F64) -> F64 {
+  points = alike.map(warmup => (to_float(warmup.outdoor), indoor_of(warmup)))
+  fit(points, Slopes { lowest: 0.0, usual: 0.3, highest: 1.0 }).at(to_float(outdoor))
 }
 
 // A warm-up that began early, as a default one does, caught the zone before it had finished

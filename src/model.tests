@@ -185,7 +185,8 @@ test "with no readings, a zone gets its default or what its slowest morning of t
   expect given.basis is :no_recent_readings
 
   alike = (days + [last]).last_items(20).filter(day => day.0 == last.0)
-  needed = alike.map(day => (target - day.1) * day.3).max() else panic("one is of that kind")
+  needed =
+    alike.map(day => (max(target, 20) - day.1) * day.3).max() else panic("one is of that kind")
   expect given.minutes >= max(default_minutes, min(needed, 2880))
   expect given.minutes <= max(default_minutes, needed * 6 / 5)
 }

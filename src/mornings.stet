@@ -46,20 +46,30 @@ pub fn Warmup.minutes(self) -> F64 { (@ended - @started).float_seconds() / 60.0 
 pub fn Warmup.minutes_per_degree(self) -> F64 { @minutes() / to_float(@rise()) }
 
 // A warm-up ends a little below its target, or well below if the zone opened cold, so this carries
-// it on at the same pace. It gets no credit for overshooting.
+// it on at the same pace. It gets no credit for overshooting, or for a lower target, which may only
+// let the zone begin that much colder.
 pub fn Warmup.time_to_reach(self, target: Celsius) -> Duration {
-  claim if target >= @goal.target { result >= min(@ended - @started, 48h) }
+  claim result >= min(@ended - @started, 48h)
 
   gained = min(@last_indoor, @goal.target) - @first_indoor
   if gained <= 0 or @ended < @started { panic("a warm-up rises from below its target") }
-  (@ended - @started) * (target - @first_indoor).units / gained.units
+  (@ended - @started) * (max(target, @goal.target) - @first_indoor).units / gained.units
 }
 
 pub fn to_float(degrees: Degrees) -> F64 { F64(degrees.units) / 10.0 }
 
 pub type Verdict = usable(Warmup) | overridden | missing_readings | no_warmup
 
-pub data Morning { goal: Goal, indoor_at_opening: Celsius?, verdict: Verdict }
+// `coldest` is its lowest indoor reading before opening. Older builds didn't save that.
+pub data Morning {
+  goal: Goal,
+  indoor_at_opening: Celsius?,
+  verdict: Verdict,
+  coldest: Celsius? = none,
+}
+
+// Whether it had neither an override nor missing readings.
+pub fn Morning.is_unspoiled(self) -> Bool { @verdict is :usable(_) | :no_warmup }
 
 // This is false if nobody knows how warm the zone was.
 pub fn Morning.missed_comfort(self) -> Bool {
@@ -73,7 +83,7 @@ pub fn judge(midnight: Moment, goal: Goal, readings: [Reading]) -> Morning {
   claim result.goal == goal
 
   // Nothing is learned if anyone had taken over, or a sensor had failed, by opening time.
-  claim if result.verdict is :usable(_) {
+  claim if result.is_unspoiled() {
     every reading in readings {
       if reading.at <= goal.opens {
         not reading.is_overridden and reading.indoor is not none and reading.outdoor is not none
@@ -82,7 +92,7 @@ pub fn judge(midnight: Moment, goal: Goal, readings: [Reading]) -> Morning {
   }
 
   // That goes for the first reading at or after opening too.
-  claim if result.verdict is :usable(_) {
+  claim if result.is_unspoiled() {
     every i, reading in readings {
       if readings[..i].all(earlier => earlier.at < goal.opens) {
         not reading.is_overridden and reading.indoor is not none and reading.outdoor is not none
@@ -91,7 +101,7 @@ pub fn judge(midnight: Moment, goal: Goal, readings: [Reading]) -> Morning {
   }
 
   // Nor if the controller was ever silent for over 20 minutes, from midnight until opening time.
-  claim if result.verdict is :usable(_) {
+  claim if result.is_unspoiled() {
     readings.size > 0
       and readings[0].at - midnight <= 20m
       and readings.any(reading => reading.at >= goal.opens)
@@ -106,6 +116,7 @@ pub fn judge(midnight: Moment, goal: Goal, readings: [Reading]) -> Morning {
     goal,
     indoor_at_opening: indoor_near(goal.opens, readings),
     verdict: verdict_on(midnight, goal, readings),
+    coldest: readings.filter(it => it.at <= goal.opens).filter_map(it => it.indoor).min(),
   }
 }
 

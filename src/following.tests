@@ -35,7 +35,11 @@ fn Follower.follow(edit self, room: Room, days: Size) -> List<Followed> {
     @readings = room.day(midnight, starts)
     of_day = @readings.filter(reading => reading.at >= midnight)
     @past.push(mornings.judge(midnight, @goal(room), of_day))
-    followed.push(Followed { minutes, missed_comfort: room.opens_cold(starts) })
+    followed.push(Followed {
+      minutes,
+      is_late: minutes > 480,
+      missed_comfort: room.opens_cold(starts),
+    })
   }
 
   followed

@@ -686,8 +686,13 @@ fn days_like(usual: Sample, first_day: Int, last: Moment) -> List<Reading> {
 }
 
 // A zone that opens at 08:00 every day, and its controller, which has sent these readings.
-fn add_daily(manager: TestClient, site: Str, readings: [Reading]) -> (TestZone, TestClient) {
-  zone = add_zone(manager, site)
+fn add_daily(
+  manager: TestClient,
+  site: Str,
+  readings: [Reading],
+  form: ZoneForm = ZoneForm {},
+) -> (TestZone, TestClient) {
+  zone = add_zone(manager, site, form)
   expect manager.put("{zone.path}/hours", every_day("08:00")).status() == 200
   controller = add_controller(manager, zone)
   expect report(controller, readings).status() == 204
@@ -2590,6 +2595,7 @@ fn follow(zones: [(TestZone, TestClient)], room: Room, days: Size) -> List<Follo
       expect report(controller, readings).status() == 204
       followed.push(Followed {
         minutes: warmup_minutes(starts[i]),
+        is_late: starts[i].json_at("late") == "true",
         missed_comfort: room.opens_cold(minute_of(starts[i], day)),
       })
     }
@@ -2634,6 +2640,40 @@ test "a morning with no warm-up shows how cold a lowered zone gets, unless it's 
     expect verdict_of(ann, shop, 1) == verdict
     given = warmup_minutes(start_of(ann, shop))
     expect if verdict == "no_warmup" { 25 <= given <= 30 } else { given == guessed }
+  })
+}
+
+fn minutes_after_ten(manager: TestClient, site: Str, room: Room, starts: Int) -> Int {
+  given = start_of(manager, add_room(manager, site, room, starts).0)
+  expect given.text_at("heating.basis") == "learned" and given.json_at("late") == "false"
+  warmup_minutes(given)
+}
+
+test "an early start lengthens a warm-up only if the zone was still cooling" {
+  with_server(() => {
+    (ann, site) = evening_site()
+    expect 100 <= minutes_after_ten(ann, site, Room {}, each(6 * 60 + 20, 60)) <= 120
+    falling = Room { evening: 16.5, night: 16.5, cools_per_hour: 0.5 }
+    expect 150 <= minutes_after_ten(ann, site, falling, 60) <= 210
+  })
+}
+
+test "a six-hour zone doesn't creep back to midnight" {
+  with_server(() => {
+    (ann, site) = evening_site()
+    hall = add_daily(ann, site, [], ZoneForm { default_warmup_minutes: 360 })
+    followed = follow([hall], Room { minutes_per_degree: 90.0 }, 30)
+    expect followed.all(morning => 360 <= morning.minutes <= 420 and not morning.is_late)
+  })
+}
+
+test "three zones that fit their supply go on fitting it" {
+  with_server(() => {
+    (ann, site) = evening_site()
+    form = ZoneForm { default_warmup_minutes: 135, supply: add_supply(ann, site, 14_000) }
+    shops = List.filled_by(3, _ => add_daily(ann, site, [], form))
+    followed = follow(shops, Room { minutes_per_degree: 30.0 }, 30)
+    expect followed.all(it => it.minutes <= 150 and not it.is_late and not it.missed_comfort)
   })
 }
 

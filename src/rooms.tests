@@ -5,8 +5,9 @@ import ./samples { celsius }
 // It's open from 08:00 to 18:00, and it's always 5 °C outside. Times are minutes from midnight.
 pub data Room {
   target: Int = 20,
-  evening: F64 = 16.0,  // from closing until midnight
-  night: F64 = 16.0,    // from midnight until its heating starts
+  evening: F64 = 16.0,        // from closing until midnight
+  night: F64 = 16.0,          // from midnight until its heating starts
+  cools_per_hour: F64 = 0.0,  // If it's still cooling, those two are what it reads at midnight.
   minutes_per_degree: F64 = 25.0,
 }
 
@@ -27,11 +28,15 @@ pub fn Room.day(self, midnight: Moment, starts: Int) -> List<Reading> {
 
 // Returns its temperature, and whether its heating is on.
 fn Room.state_at(self, minute: Int, starts: Int) -> (F64, Bool) {
-  if minute < 0 or minute >= 18 * 60 { return (@evening, false) }
-  if minute < starts { return (@night, false) }
-  heated = @night + F64(minute - starts) / @minutes_per_degree
+  if minute >= 18 * 60 { return @state_at(minute - 24 * 60, starts) }
+  if minute < starts { return (@unheated_at(minute), false) }
+  heated = @unheated_at(starts) + F64(minute - starts) / @minutes_per_degree
   top = max(F64(@target), @night)
   (min(heated, top), heated < top)
+}
+
+fn Room.unheated_at(self, minute: Int) -> F64 {
+  (if minute < 0 { @evening } else { @night }) - @cools_per_hour * F64(minute) / 60.0
 }
 
 pub fn Room.opens_cold(self, starts: Int) -> Bool {
@@ -39,4 +44,4 @@ pub fn Room.opens_cold(self, starts: Int) -> Bool {
 }
 
 // How a morning went, for a controller that followed its start.
-pub data Followed { minutes: Int, missed_comfort: Bool }
+pub data Followed { minutes: Int, is_late: Bool, missed_comfort: Bool }

@@ -26,11 +26,12 @@ fn Follower.estimate(self, room: Room, readings: [Reading]) -> Estimate {
   model.estimate(history, Outlook { ..outlook, last_morning }, @goal(room), @default_minutes)
 }
 
-fn Follower.follow(edit self, room: Room, days: Size) -> List<Followed> {
+// A shared supply may have each start brought forward by some minutes.
+fn Follower.follow(edit self, room: Room, days: Size, forward: Int = 0) -> List<Followed> {
   var followed = List<Followed>()
   for _ in 0..days {
     minutes = @estimate(room, @readings).minutes
-    starts = max(480 - minutes, 0) / 15 * 15
+    starts = max(480 - minutes - forward, 0) / 15 * 15
     midnight = @next_midnight()
     @readings = room.day(midnight, starts)
     of_day = @readings.filter(reading => reading.at >= midnight)
@@ -46,9 +47,9 @@ fn Follower.follow(edit self, room: Room, days: Size) -> List<Followed> {
 }
 
 // The model adds a tenth, and readings are only to 0.1 °C.
-fn is_near_need(given: Followed, room: Room, excess: Int) -> Bool {
-  needed = max(F64(room.target) - room.night, 0.0) * room.minutes_per_degree
-  needed <= F64(given.minutes) <= needed * 1.2 + 5.0 + F64(excess)
+fn is_near_need(given: Followed, room: Room) -> Bool {
+  needed = F64(room.minutes_needed())
+  needed <= F64(given.minutes) <= needed * 1.2 + 5.0
 }
 
 type Pace = Int where 15 <= it <= 70  // minutes per degree
@@ -68,10 +69,10 @@ test "however far its target is lowered, a zone misses two mornings at most, and
   after = Room { ..before, target: 20 - lowering, evening: max(20.0 - F64(lowering), night), night }
 
   var follower = Follower {}
-  excess = follower.follow(before, 10).last_items(5).map(it => it.minutes - drop * pace / 10).max()
+  _ = follower.follow(before, 10)
   followed = follower.follow(after, 30)
   expect followed.count(morning => morning.missed_comfort) <= 2
-  expect is_near_need(followed[29], after, excess else 0)
+  expect is_near_need(followed[29], after)
 }
 
 test "a zone whose target is lowered once its sensors have died still has the time that it needs" (
@@ -84,4 +85,33 @@ test "a zone whose target is lowered once its sensors have died still has the ti
   _ = follower.follow(before, 10)
   follower.default_minutes = 1
   expect follower.estimate(Room { ..before, target: 20 - lowering }, []).minutes >= drop * pace / 10
+}
+
+type Forward = Int where 0 <= it <= 480  // minutes
+
+test "however early it's started, a zone that has stopped cooling is given just what it needs" (
+  pace: Pace,
+  drop: Drop,
+  weeks: [Forward; 4],
+) {
+  night = 20.0 - F64(drop) / 10.0
+  room = Room { evening: night, night, minutes_per_degree: F64(pace) }
+  var follower = Follower {}
+  _ = follower.follow(room, 5)
+  for forward in weeks {
+    expect follower.follow(room, 7, forward).all(morning => is_near_need(morning, room))
+  }
+}
+
+type Cooling = Int where 1 <= it <= 40  // hundredths of a degree an hour
+type QuickPace = Int where 15 <= it <= 45
+
+test "a zone that's still cooling is warm in time from its first early starts on, and settles" (
+  pace: QuickPace,
+  cooling: Cooling,
+) {
+  room = Room { minutes_per_degree: F64(pace), cools_per_hour: F64(cooling) / 100.0 }
+  var follower = Follower {}
+  followed = follower.follow(room, 30)
+  expect followed.all(morning => not morning.missed_comfort) and is_near_need(followed[29], room)
 }

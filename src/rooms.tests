@@ -43,5 +43,12 @@ pub fn Room.opens_cold(self, starts: Int) -> Bool {
   celsius(@state_at(8 * 60, starts).0) < celsius(F64(@target) - 0.5)
 }
 
+// How long before opening its heating has to start, for it to be at its target by then.
+pub fn Room.minutes_needed(self) -> Int {
+  var minutes = 0
+  while @state_at(8 * 60, 8 * 60 - minutes).0 < F64(@target) { minutes += 1 }
+  minutes
+}
+
 // How a morning went, for a controller that followed its start.
 pub data Followed { minutes: Int, is_late: Bool, missed_comfort: Bool }

@@ -49,6 +49,9 @@
 - A warm-up goes on through pauses in the heating of up to 40 minutes. What came before a longer
   pause isn't counted, or what came after it, whichever gained less. Nor is heating that only held a
   temperature, to within 0.5 °C, before the rise or after it.
+- Whether a zone was still cooling goes by the hour before its warm-up, even if that's before
+  midnight. It isn't known if those readings are missing, or the last three hours have an override.
+  A fall of over 0.5 °C in that hour had stopped if there was none in its last 15 minutes.
 - Too little history is fewer than five usable mornings. A morning after a day off also needs one
   like it among the last 20, and so does a morning after an open day.
 - A morning that no forecast covers is taken to be as cold as the coldest outdoor reading of the

@@ -35,7 +35,8 @@ fn Follower.follow(edit self, room: Room, days: Size, forward: Int = 0) -> List<
     midnight = @next_midnight()
     @readings = room.day(midnight, starts)
     of_day = @readings.filter(reading => reading.at >= midnight)
-    @past.push(mornings.judge(midnight, @goal(room), of_day))
+    evening = @readings.filter(reading => reading.at < midnight)
+    @past.push(mornings.judge(midnight, @goal(room), of_day, evening))
     followed.push(Followed {
       minutes,
       is_late: minutes > 480,
@@ -68,7 +69,7 @@ test "however far its target is lowered, a zone misses two mornings at most, and
   night = if has_setback { before.night } else { before.night - F64(lowering) }
   after = Room { ..before, target: 20 - lowering, evening: max(20.0 - F64(lowering), night), night }
 
-  var follower = Follower {}
+  var follower = Follower { default_minutes: before.minutes_needed() }
   _ = follower.follow(before, 10)
   followed = follower.follow(after, 30)
   expect followed.count(morning => morning.missed_comfort) <= 2

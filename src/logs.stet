@@ -36,6 +36,13 @@ pub fn DayLog.add(edit self, new: [Reading]) {
   @readings = all
 }
 
+// The readings that follow its morning, which may be spoiled or left out.
+pub fn DayLog.after_morning(self) -> [Reading] {
+  goal = @goal else return @readings
+  last = @readings.find_where(reading => reading.at >= goal.opens) else return []
+  @readings[last + 1..]
+}
+
 // Takes up a change of hours or target, unless the morning is already over by either account.
 pub fn DayLog.aim_at(edit self, goal: Goal?, now: Moment) {
   if is_ahead(@goal, now) and is_ahead(goal, now) { @goal = goal }

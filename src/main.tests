@@ -2041,7 +2041,7 @@ test "the warning goes on after midnight, until the zone opens or is closed for 
     send(ann, site, forecast_of(-10.0))
     wait(12h + 59m)
     expect report(controller, held_at(16.0, midnight(1), midnight(1) + 6h)).status() == 204
-    expect warning(ann, site, shop, controller, "today") == some(116)
+    expect warning(ann, site, shop, controller, "today") == some(114)
     if each(true, false) { wait(1m) } else { _ = ann.put("{shop.path}/hours", "\{}") }
     expect warning(ann, site, shop, controller, "today") is none
   })
@@ -2089,7 +2089,7 @@ test "a final start with no outdoor_c is warned of too, unless it had too little
     // The missing mornings arrive, so that both zones could now be planned for the frost.
     expect report(controller, days_like(shop_day, -16, evening - 48h)).status() == 204
     send(ann, site, forecast_of(-10.0))
-    expect warning(ann, site, shop, controller) == if has_history { some(56) } else { none }
+    expect warning(ann, site, shop, controller) == if has_history { some(54) } else { none }
     expect summary(collect(controller)).ends_with(" - -")
   })
 }
@@ -2344,7 +2344,7 @@ const slow_days = [-2, -3, -4]
 
 data Named is json.Json { zone: Text }
 
-// As in "02:15 slower", for a zone that's in `slower_zones`.
+// As in "02:30 slower", for a zone that's in `slower_zones`.
 fn standing(manager: TestClient, site: Str, zone: TestZone) -> Text {
   slower = json.decode<List<Named>>(manager.get("{site}/alerts").json_at("slower_zones"))
   begins = start_of(manager, zone).text_at("local_start")
@@ -2362,8 +2362,8 @@ test "as slow mornings are left out, a zone is planned like a twin that never ha
     (ann, site) = evening_site()
     var readings = shop_with(slow_day, slow_days)
     (shop, _) = add_daily(ann, site, readings)
-    expect standing(ann, site, shop) == "02:15 slower"
-    for (day, expected) in [(-2, "02:15"), (-3, "05:45"), (-4, "06:00")] {
+    expect standing(ann, site, shop) == "02:30 slower"
+    for (day, expected) in [(-2, "02:30"), (-3, "05:45"), (-4, "06:00")] {
       leave_out(ann, shop, [day])
       expect standing(ann, site, shop) == expected
       readings.retain(reading => not is_on(reading, day))
@@ -2398,7 +2398,7 @@ test "a choice outlasts a restart and late readings, until it's taken back" {
       }
     }
 
-    expect standing(ann, site, shop) == "02:15 slower"
+    expect standing(ann, site, shop) == "02:30 slower"
   })
 }
 
@@ -2456,7 +2456,7 @@ test "a final start stands when mornings are left out, but a frost is judged wit
     (ann, site) = evening_site()
     (shop, controller) = add_daily(ann, site, shop_with(slow_day, slow_days))
     before = collect(controller)
-    expect before.text_at("local_start") == "02:15" and before.json_at("final") == "true"
+    expect before.text_at("local_start") == "02:30" and before.json_at("final") == "true"
     leave_out(ann, shop, slow_days)
     expect collect(controller).body == before.body
 
@@ -2664,6 +2664,16 @@ test "a six-hour zone doesn't creep back to midnight" {
     hall = add_daily(ann, site, [], ZoneForm { default_warmup_minutes: 360 })
     followed = follow([hall], Room { minutes_per_degree: 90.0 }, 30)
     expect followed.all(morning => 360 <= morning.minutes <= 420 and not morning.is_late)
+  })
+}
+
+test "a zone that's started at midnight goes by the evening before, in whatever order that comes" {
+  with_server(() => {
+    (ann, site) = evening_site()
+    days = List.filled_by(10, i => Room { minutes_per_degree: 90.0 }.day(midnight(i - 9), 0))
+    readings = days.join([])
+    (hall, _) = add_daily(ann, site, each(readings, readings.reversed()))
+    expect 360 <= warmup_minutes(start_of(ann, hall)) <= 420
   })
 }
 

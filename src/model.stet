@@ -179,13 +179,14 @@ fn fitted_indoor(alike: [Warmup], outdoor: Celsius, indoor_of: fn(Warmup) -> F64
   fit(points, Slopes { lowest: 0.0, usual: 0.3, highest: 1.0 }).at(to_float(outdoor))
 }
 
-// A warm-up that began early, as a default one does, caught the zone before it had finished
-// cooling. This takes its drop to have built up over eight hours, and carries that on through the
-// time that it had to spare. After a day off, most of the cooling is long over.
+// A warm-up that began early, as a default one does, may have caught the zone before it had
+// finished cooling. This carries that on through the time that it had to spare, no faster than if
+// its drop had built up over eight hours. After a day off, most of the cooling is long over.
 fn indoor_if_on_time(warmup: Warmup) -> F64 {
   spare_hours = max((warmup.goal.opens - warmup.ended).float_seconds(), 0.0) / 3600.0
-  further = if warmup.goal.follows_day_off { 0.0 } else { spare_hours / 8.0 }
-  to_float(warmup.first_indoor) - to_float(warmup.rise()) * further
+  fastest = if warmup.goal.follows_day_off { 0.0 } else { to_float(warmup.rise()) / 8.0 }
+  per_hour = if warmup.hourly_fall is some(fall) { min(to_float(fall), fastest) } else { fastest }
+  to_float(warmup.first_indoor) - per_hour * spare_hours
 }
 
 // Returns minutes per degree.

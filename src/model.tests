@@ -19,8 +19,21 @@ test "it takes five mornings to leave the default" {
   expect minutes(repeated(5, usual)) == 132  // 6 degrees at 20 minutes each, and a tenth more
 }
 
-test "a zone that was started early would have been colder by the right time" {
-  expect minutes(repeated(5, Sample { heats_from: 2h })) == 198  // half as far again
+test "a zone that was started early would have been colder by the right time, if it was cooling" {
+  early = Sample { heats_from: 2h }
+  for (at_one, expected) in [(14.0, 132), (14.5, 176), (17.0, 198)] {  // at most half as far again
+    var readings = early.readings()
+    for i in 4..8 {
+      readings[i].indoor = celsius(14.0 + (at_one - 14.0) * F64(8 - i) / 4.0)
+    }
+
+    :usable(warmup) =
+      mornings.judge(early.midnight, early.goal(), readings).verdict else panic("it's usable")
+    expect minutes(List.filled(5, warmup)) == expected
+  }
+
+  // With no readings from an hour before, it's taken to have been cooling.
+  expect minutes(repeated(5, Sample { heats_from: 0s })) == 231
 }
 
 test "a zone that has gone quiet gets its default, if that's enough" {

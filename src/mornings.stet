@@ -35,6 +35,9 @@ pub type Warmup {
   pub readonly last_indoor: Celsius,
   pub readonly outdoor: Celsius,  // the average while it lasted
   pub readonly goal: Goal,
+  // How far the zone fell in the hour before. It's none if the readings don't say, or an older
+  // build judged them.
+  pub readonly hourly_fall: Degrees? = none,
 }
 
 pub Warmup is store.Row, Equal
@@ -78,8 +81,14 @@ pub fn Morning.missed_comfort(self) -> Bool {
 
 fn is_warm(indoor: Celsius, goal: Goal) -> Bool { indoor + tolerance >= goal.target }
 
-// `readings` are the day's, in order of time.
-pub fn judge(midnight: Moment, goal: Goal, readings: [Reading]) -> Morning {
+// `readings` are the day's, in order of time. Those of the `evening` before only show whether the
+// zone was still cooling.
+pub fn judge(
+  midnight: Moment,
+  goal: Goal,
+  readings: [Reading],
+  evening: [Reading] = [],
+) -> Morning {
   claim result.goal == goal
 
   // Nothing is learned if anyone had taken over, or a sensor had failed, by opening time.
@@ -115,7 +124,7 @@ pub fn judge(midnight: Moment, goal: Goal, readings: [Reading]) -> Morning {
   Morning {
     goal,
     indoor_at_opening: indoor_near(goal.opens, readings),
-    verdict: verdict_on(midnight, goal, readings),
+    verdict: verdict_on(midnight, goal, readings, evening),
     coldest: readings.filter(it => it.at <= goal.opens).filter_map(it => it.indoor).min(),
   }
 }
@@ -128,7 +137,7 @@ fn indoor_near(moment: Moment, readings: [Reading]) -> Celsius? {
   if gap <= max_gap { indoor } else { none }
 }
 
-fn verdict_on(midnight: Moment, goal: Goal, readings: [Reading]) -> Verdict {
+fn verdict_on(midnight: Moment, goal: Goal, readings: [Reading], evening: [Reading]) -> Verdict {
   last = readings.find_where(reading => reading.at >= goal.opens)
   until = if last is some(i) { readings[i].at } else { goal.opens }
   if readings.any(reading => reading.at <= until and reading.is_overridden) { return :overridden }
@@ -138,7 +147,8 @@ fn verdict_on(midnight: Moment, goal: Goal, readings: [Reading]) -> Verdict {
 
   morning = readings[..(last else return :missing_readings) + 1]
   if has_gap(midnight, morning) { return :missing_readings }
-  :usable(main_warmup(goal, morning) else return :no_warmup)
+  warmup = main_warmup(goal, morning) else return :no_warmup
+  :usable(Warmup { ..warmup, hourly_fall: warmup.fall_before(evening + morning) })
 }
 
 fn has_failed_sensor(reading: Reading) -> Bool { reading.indoor is none or reading.outdoor is none }
@@ -209,6 +219,24 @@ fn Warmup.with_lead_in(self, before: Reading) -> Warmup {
   first_indoor = min(known(before.indoor), @first_indoor)
   lead_in = (@ended - @started) * (@first_indoor - first_indoor).units / @rise().units
   Warmup { ..self, started: max(@started - lead_in, before.at), first_indoor }
+}
+
+fn Warmup.fall_before(self, readings: [Reading]) -> Degrees? {
+  earlier = readings.filter(reading => @started - 3h <= reading.at < @started)
+  if earlier.any(reading => reading.is_overridden) { return none }
+  fall = try @fall_over(1h, earlier)
+
+  // A fall as quick as that would show in the last quarter hour, if it was still going on.
+  if fall > tolerance and @fall_over(15m, earlier) == some(0) { return 0 }
+  fall
+}
+
+// A thermostat that cycles lets the zone fall too, so this counts only what went below where the
+// heating was on.
+fn Warmup.fall_over(self, span: Duration, earlier: [Reading]) -> Degrees? {
+  from = try earlier.last_where(reading => reading.at <= @started - span)?.indoor
+  heated_at = earlier.filter(reading => reading.is_heating).filter_map(reading => reading.indoor)
+  max(min(from, heated_at.min() else from) - @first_indoor, 0)
 }
 
 fn warmup_over(spell: [Reading], goal: Goal) -> Warmup {

@@ -107,3 +107,24 @@ test "there's nothing to learn if the zone stayed warm, or never warmed" {
   broken = judged(Sample { minutes_per_degree: 1000.0 }.readings())
   expect broken.verdict is :no_warmup and broken.missed_comfort()
 }
+
+test "the fall before a warm-up is its last hour's, unless it had stopped or a thermostat held it" {
+  var readings = usual.readings()
+  expect warmup_in(readings).hourly_fall == some(0.0)
+  readings[12].indoor = 14.6
+  expect warmup_in(readings).hourly_fall == some(0.0)
+  readings[15].indoor = 14.1
+  expect warmup_in(readings).hourly_fall == some(0.6)
+  readings[8].is_heating = true
+  expect warmup_in(readings).hourly_fall == some(0.0)
+}
+
+test "a warm-up from midnight goes by the evening before, unless that has an override" {
+  var evening = [Reading { ..usual.reading_at(-1h), indoor: 14.2 }, usual.reading_at(-15m)]
+  is_overridden = each(true, false)
+  evening[1].is_overridden = is_overridden
+  verdict =
+    judge(usual.midnight, usual.goal(), Sample { heats_from: 0s }.readings(), evening).verdict
+  :usable(warmup) = verdict else panic("the evening doesn't spoil it")
+  expect warmup.hourly_fall == if is_overridden { none } else { some(0.2) }
+}

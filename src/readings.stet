@@ -160,6 +160,13 @@ fn file(edit state: State, pass: Pass, zone: Str, readings: [Reading], now: Mome
 
     log = extended_log(state, pass, clocks, zone, date, of_day, now)
     save_log(edit state, pass, clocks, zone, date, log)
+
+    // The next morning looks back at this evening, and its readings may have come first.
+    next = calendar.shifted(date, 1)
+    if pass.log(state, zone, next) is not none {
+      next_log = extended_log(state, pass, clocks, zone, next, [], now)
+      save_log(edit state, pass, clocks, zone, next, next_log)
+    }
   }
 }
 
@@ -211,14 +218,20 @@ fn save_log(
   claim state.mornings.differs_only_at(old state.mornings, (pass.site_id(), zone, date))
   claim pass.log_at(state, zone, date) == some(log) and is_judged(state, pass, clocks, zone, date)
   claim if log.goal is some(goal) {
-    pass.morning_at(state, zone, date)
-      == some(mornings.judge(clocks.start_of_day(date), goal, log.readings))
+    pass.morning_at(state, zone, date) == some(
+      mornings.judge(
+        clocks.start_of_day(date),
+        goal,
+        log.readings,
+        evening_before(old state, pass, zone, date),
+      )
+    )
   }
 
   key: (Text, Text, Date) = (pass.site_id(), zone, date)
   if log.goal is some(goal) {
     midnight = clocks.start_of_day(date)
-    morning = mornings.judge(midnight, goal, log.readings)
+    morning = mornings.judge(midnight, goal, log.readings, evening_before(state, pass, zone, date))
     prove every j in 0..log.readings.size {
       every i in 0..j { log.readings[i].at < log.readings[j].at }
     }
@@ -230,6 +243,13 @@ fn save_log(
   }
 
   state.logs.put(key, pass.seal(log))
+}
+
+fn evening_before(state: State, pass: Pass, zone: Str, date: Date) -> List<Reading> {
+  proved require pass.reaches(zone)
+
+  log = pass.log(state, zone, calendar.shifted(date, -1)) else return []
+  copy log.after_morning()
 }
 
 type Use = learned | overridden | missing_readings | no_warmup | left_out

@@ -11,7 +11,7 @@ import server/scenarios {
 }
 import server/two_worlds
 import ./mornings { Reading }
-import ./rooms { Followed, Room }
+import ./rooms { traced, Followed, Room }
 import ./samples { Sample }
 import ./weather
 
@@ -2644,9 +2644,7 @@ test "a morning with no warm-up shows how cold a lowered zone gets, unless it's 
 }
 
 fn minutes_after_ten(manager: TestClient, site: Str, room: Room, starts: Int) -> Int {
-  given = start_of(manager, add_room(manager, site, room, starts).0)
-  expect given.text_at("heating.basis") == "learned" and given.json_at("late") == "false"
-  warmup_minutes(given)
+  minutes_in_time(manager, add_room(manager, site, room, starts).0)
 }
 
 test "an early start lengthens a warm-up only if the zone was still cooling" {
@@ -2684,6 +2682,42 @@ test "three zones that fit their supply go on fitting it" {
     shops = List.filled_by(3, _ => add_daily(ann, site, [], form))
     followed = follow(shops, Room { minutes_per_degree: 30.0 }, 30)
     expect followed.all(it => it.minutes <= 150 and not it.is_late and not it.missed_comfort)
+  })
+}
+
+// ## Pauses and holds
+
+// Ten mornings that each went through these minutes and temperatures.
+fn ten_through(points: [(Int, F64)], last_day: Int = 0) -> List<Reading> {
+  List.filled_by(10, i => traced(midnight(last_day + i - 9), points)).join([])
+}
+
+fn minutes_in_time(manager: TestClient, zone: TestZone, basis: Str = "learned") -> Int {
+  given = start_of(manager, zone)
+  expect given.text_at("heating.basis") == basis and given.json_at("late") == "false"
+  warmup_minutes(given)
+}
+
+test "a zone that cools in a pause is given the whole time that it takes, with or without readings" {
+  with_server(() => {
+    (ann, site) = evening_site()
+    points = [(360, 16.0), (390, 18.0), (420, each(16.5, 16.0)), (480, 20.0)]
+    (shop, _) = add_daily(ann, site, ten_through(points))
+    expect 120 <= minutes_in_time(ann, shop) <= 150
+
+    form = ZoneForm { default_warmup_minutes: 60 }
+    (silent, _) = add_daily(ann, site, ten_through(points, last_day: -2), form)
+    expect 120 <= minutes_in_time(ann, silent, "no_recent_readings") <= 150
+  })
+}
+
+test "of a thermostat that cycles all night, just the last cycle may be counted" {
+  with_server(() => {
+    (ann, site) = evening_site()
+    (low, high) = each((15.5, 16.5), (15.0, 17.0))
+    cycles = List.filled_by(13, i => (30 * i, if i % 2 == 0 { low } else { high }))
+    (shop, _) = add_daily(ann, site, ten_through(cycles + [(480, 20.0)]))
+    expect 120 <= minutes_in_time(ann, shop) <= 215
   })
 }
 

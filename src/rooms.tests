@@ -50,5 +50,27 @@ pub fn Room.minutes_needed(self) -> Int {
   minutes
 }
 
+// A reading every five minutes from midnight to 19:00, along straight lines through these minutes
+// and temperatures. The heating is on just while it rises, and from 18:00 it's back where it began.
+pub fn traced(midnight: Moment, points: [(Int, F64)]) -> List<Reading> {
+  List.filled_by(229, i => {
+    indoor = if 5 * i >= 18 * 60 { points[0].1 } else { along(points, 5 * i) }
+    Reading {
+      at: midnight + 5m * i,
+      indoor: celsius(indoor),
+      outdoor: 5.0,
+      is_heating: along(points, 5 * i + 1) > along(points, 5 * i),
+      is_overridden: false,
+    }
+  })
+}
+
+fn along(points: [(Int, F64)], minute: Int) -> F64 {
+  next = points.find_where(((at, _)) => at > minute) else return points[points.size - 1].1
+  if next == 0 { return points[0].1 }
+  ((from, first), (until, last)) = (points[next - 1], points[next])
+  first + (last - first) * F64(minute - from) / F64(until - from)
+}
+
 // How a morning went, for a controller that followed its start.
 pub data Followed { minutes: Int, is_late: Bool, missed_comfort: Bool }

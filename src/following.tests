@@ -3,7 +3,7 @@
 import zone
 import ./model { Estimate, Outlook }
 import ./mornings { Goal, Morning, Reading }
-import ./rooms { Followed, Room }
+import ./rooms { Followed, Pause, Room }
 import ./samples { celsius }
 
 // A zone and its controller, without the server around them. `readings` are the last day's.
@@ -115,4 +115,48 @@ test "a zone that's still cooling is warm in time from its first early starts on
   var follower = Follower {}
   followed = follower.follow(room, 30)
   expect followed.all(morning => not morning.missed_comfort) and is_near_need(followed[29], room)
+}
+
+type Gain = Int where 12 <= it <= 20  // tenths of a degree
+type Fall = Int where 0 <= it <= 25   // tenths of a degree
+type Rest = Int where 1 <= it <= 7    // readings, five minutes apart
+type Pauses = List<(Gain, Rest, Fall)> where 1 <= it.size <= 2
+type DefaultMinutes = Int where 60 <= it <= 480
+
+fn pausing(pace: Int, pauses: Pauses) -> Room {
+  Room {
+    evening: 14.0,
+    night: 14.0,
+    minutes_per_degree: F64(pace),
+    pauses: pauses.map(((gain, rest, fall)) => Pause {
+      after: (gain * pace).ceil_div(50) * 5,
+      minutes: 5 * rest,
+      falls: F64(fall) / 10.0,
+    }),
+  }
+}
+
+type BriskPace = Int where 15 <= it <= 25
+
+test "however far a zone falls in its pauses, it settles near the whole time that it takes" (
+  pace: BriskPace,
+  pauses: Pauses,
+  default_minutes: DefaultMinutes,
+) {
+  room = pausing(pace, pauses)
+  var follower = Follower { default_minutes }
+  expect follower.follow(room, 50).last_items(10).all(morning => is_near_need(morning, room))
+}
+
+type Swing = Int where 1 <= it <= 20  // tenths of a degree
+
+test "however far a thermostat swings all night, a zone is warm in time, and one cycle early at most" (
+  pace: BriskPace,
+  swing: Swing,
+) {
+  room = Room { minutes_per_degree: F64(pace), swing: F64(swing) / 10.0 }
+  var follower = Follower { default_minutes: 180 }
+  for morning in follower.follow(room, 40)[5..] {
+    expect not morning.missed_comfort and morning.minutes <= (4 * pace + 60) * 5 / 4
+  }
 }

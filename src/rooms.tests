@@ -9,7 +9,12 @@ pub data Room {
   night: F64 = 16.0,          // from midnight until its heating starts
   cools_per_hour: F64 = 0.0,  // If it's still cooling, those two are what it reads at midnight.
   minutes_per_degree: F64 = 25.0,
+  pauses: List<Pause> = [],
+  swing: F64 = 0.0,  // From midnight, a thermostat takes it up by this much and back, each hour.
 }
+
+// The heater stops `after` this many minutes of heating.
+pub data Pause { after: Int, minutes: Int, falls: F64 }
 
 // Its readings for the 24 hours until 19:00, if its controller begins to heat at `starts`.
 pub fn Room.day(self, midnight: Moment, starts: Int) -> List<Reading> {
@@ -29,14 +34,28 @@ pub fn Room.day(self, midnight: Moment, starts: Int) -> List<Reading> {
 // Returns its temperature, and whether its heating is on.
 fn Room.state_at(self, minute: Int, starts: Int) -> (F64, Bool) {
   if minute >= 18 * 60 { return @state_at(minute - 24 * 60, starts) }
-  if minute < starts { return (@unheated_at(minute), false) }
-  heated = @unheated_at(starts) + F64(minute - starts) / @minutes_per_degree
+  if minute < starts {
+    return (@unheated_at(minute), minute >= 0 and @swing > 0.0 and minute % 60 < 30)
+  }
+
+  var indoor = @unheated_at(starts), left = minute - starts
+  for pause in @pauses {
+    if left < pause.after { break }
+    indoor += F64(pause.after) / @minutes_per_degree
+    left -= pause.after
+    if left < pause.minutes { return (indoor - pause.falls * F64(left) / F64(pause.minutes), false) }
+    indoor -= pause.falls
+    left -= pause.minutes
+  }
+
+  heated = indoor + F64(left) / @minutes_per_degree
   top = max(F64(@target), @night)
   (min(heated, top), heated < top)
 }
 
 fn Room.unheated_at(self, minute: Int) -> F64 {
-  (if minute < 0 { @evening } else { @night }) - @cools_per_hour * F64(minute) / 60.0
+  cycling = @swing * F64(30 - (minute % 60 - 30).abs()) / 30.0
+  (if minute < 0 { @evening } else { @night + cycling }) - @cools_per_hour * F64(minute) / 60.0
 }
 
 pub fn Room.opens_cold(self, starts: Int) -> Bool {

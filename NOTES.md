@@ -49,9 +49,17 @@
 - A warm-up goes on through pauses in the heating of up to 40 minutes. What came before a longer
   pause isn't counted, or what came after it, whichever gained less. Nor is heating that only held a
   temperature, to within 0.5 °C, before the rise or after it.
+- A pause runs from the first reading with the heating off to the next with it on.
+- Heating that gained over 1 °C just before a pause counts, however far the zone then fell. But
+  three spells in a row, or two from midnight that went alike, are a thermostat's cycles if the
+  last ends before opening, no more than 0.5 °C further than the first. Only that one may be counted.
+- If a zone never got warm, its warm-up ends with the first spell to get within 0.5 °C of its
+  warmest. If just one or two follow, and the last began 2 °C or more below the target, they count.
 - Whether a zone was still cooling goes by the hour before its warm-up, even if that's before
   midnight. It isn't known if those readings are missing, or the last three hours have an override.
-  A fall of over 0.5 °C in that hour had stopped if there was none in its last 15 minutes.
+  A fall of over 0.5 °C in that hour had stopped if there was none in its last 15 minutes. A
+  thermostat was holding the zone if, in those three hours, the heating was on within 0.5 °C of
+  where the warm-up began, or below.
 - Too little history is fewer than five usable mornings. A morning after a day off also needs one
   like it among the last 20, and so does a morning after an open day.
 - A morning that no forecast covers is taken to be as cold as the coldest outdoor reading of the

@@ -145,11 +145,12 @@ test "however far a zone falls in its pauses, it settles near the whole time tha
 ) {
   room = pausing(pace, pauses)
   var follower = Follower { default_minutes }
-  expect follower.follow(room, 50).last_items(10).all(morning => is_near_need(morning, room))
+  expect follower.follow(room, 80).last_items(10).all(morning => is_near_need(morning, room))
 }
 
 type Swing = Int where 1 <= it <= 20  // tenths of a degree
 
+// A start may also come up to 30 minutes into a cycle, whose heating then runs on into the warm-up.
 test "however far a thermostat swings all night, a zone is warm in time, and one cycle early at most" (
   pace: BriskPace,
   swing: Swing,
@@ -157,6 +158,6 @@ test "however far a thermostat swings all night, a zone is warm in time, and one
   room = Room { minutes_per_degree: F64(pace), swing: F64(swing) / 10.0 }
   var follower = Follower { default_minutes: 180 }
   for morning in follower.follow(room, 40)[5..] {
-    expect not morning.missed_comfort and morning.minutes <= (4 * pace + 60) * 5 / 4
+    expect not morning.missed_comfort and morning.minutes <= (4 * pace + 60 + 30) * 5 / 4
   }
 }

@@ -15,6 +15,9 @@ const min_rise: Degrees = 1.0
 // A heater may stop on the way up, as to defrost. This is two readings, though both run late.
 const max_pause = 40m
 
+// A zone that's this far below its target isn't being held there by its thermostat.
+const far_to_go: Degrees = 2.0
+
 // A temperature is none if its sensor failed.
 pub data Reading {
   at: Moment,
@@ -32,8 +35,8 @@ pub type Warmup {
   pub readonly started: Moment,
   pub readonly ended: Moment,
   pub readonly first_indoor: Celsius,
-  pub readonly last_indoor: Celsius,
-  pub readonly outdoor: Celsius,  // the average while it lasted
+  pub readonly last_indoor: Celsius,  // the warmest that it got
+  pub readonly outdoor: Celsius,      // the average while it lasted
   pub readonly goal: Goal,
   // How far the zone fell in the hour before. It's none if the readings don't say, or an older
   // build judged them.
@@ -174,9 +177,9 @@ fn main_warmup(goal: Goal, morning: [Reading]) -> Warmup? {
   var first = main, last = main
   while first > 0 and spells[first - 1].is_resumed_by(spells[first]) { first -= 1 }
   while last + 1 < spells.size and spells[last].is_resumed_by(spells[last + 1]) { last += 1 }
-  (began, ended) = (start_of_rise(spells[first..main + 1]), end_of_rise(spells[main..last + 1]))
-  whole = warmup_over(morning.filter(reading => began <= reading.at <= ended), goal)
-  whole.with_lead_in(morning.last_where(reading => reading.at < began) else return whole)
+  began = start_of_rise(spells[first..main + 1], morning)
+  ended = end_of_rise(spells[main..last + 1])
+  warmup_over(morning.filter(reading => began <= reading.at <= ended), goal).with_lead_in(morning)
 }
 
 // Each runs from a reading with the heating on to the first that has it off, or is warm.
@@ -197,25 +200,48 @@ fn Warmup.is_resumed_by(self, next: Warmup) -> Bool {
 }
 
 // A thermostat may have cycled all night at a setback temperature, so this is the last spell to
-// begin at about the coldest.
-fn start_of_rise(spells: [Warmup]) -> Moment {
+// begin at about the coldest, unless the zone had only fallen back there in a pause.
+fn start_of_rise(spells: [Warmup], morning: [Reading]) -> Moment {
   coldest = spells.map(spell => spell.first_indoor).min() else panic("there's a spell")
-  opener = spells.last_where(spell => spell.first_indoor <= coldest + tolerance)
-  (opener else panic("one is the coldest")).started
+  var opener = spells.find_last_where(spell => spell.first_indoor <= coldest + tolerance)
+    else panic("one is the coldest")
+  while opener > 0 {
+    earlier = spells[opener - 1]
+    has_gained = earlier.rise() > 0 and earlier.with_lead_in(morning).rise() > min_rise
+    if not has_gained or ends_in_cycles(spells[..opener + 1], morning[0].at) { break }
+    opener -= 1
+  }
+
+  spells[opener].started
+}
+
+// Whether the last of these spells got no further than those before it. One that ran until opening
+// might have. It takes three to show a cycle, or two from midnight that went alike.
+fn ends_in_cycles(spells: [Warmup], midnight: Moment) -> Bool {
+  (first, last) = (spells.last_items(3)[0], spells[spells.size - 1])
+  went_alike = (last.first_indoor - first.first_indoor).abs() <= tolerance
+    and (last.last_indoor - first.last_indoor).abs() <= tolerance
+  (spells.size >= 3 or (went_alike and first.started - midnight <= max_pause))
+    and last.ended < last.goal.opens
+    and last.last_indoor <= first.last_indoor + tolerance
 }
 
 // Or it may cycle until opening, short of the target. So unless the zone got warm, this is the
-// first spell to end at about the warmest.
+// first spell to end at about the warmest, unless just one or two follow, with far to go.
 fn end_of_rise(spells: [Warmup]) -> Moment {
   warmest = spells.max_by(spell => spell.last_indoor) else panic("there's a spell")
   if is_warm(warmest.last_indoor, warmest.goal) { return warmest.ended }
-  closer = spells.first_where(spell => spell.last_indoor + tolerance >= warmest.last_indoor)
-  (closer else panic("one is the warmest")).ended
+  closer = spells.find_where(spell => spell.last_indoor + tolerance >= warmest.last_indoor)
+    else panic("one is the warmest")
+  last = spells[spells.size - 1]
+  was_interrupted = spells.size - closer <= 3 and last.first_indoor + far_to_go <= last.goal.target
+  if was_interrupted { last.ended } else { spells[closer].ended }
 }
 
-// The heater may have come on at any time since the reading `before`. What the zone had gained by
+// The heater may have come on at any time since the reading before. What the zone had gained by
 // the next is counted too, at the pace of the rest.
-fn Warmup.with_lead_in(self, before: Reading) -> Warmup {
+fn Warmup.with_lead_in(self, morning: [Reading]) -> Warmup {
+  before = morning.last_where(reading => reading.at < @started) else return self
   first_indoor = min(known(before.indoor), @first_indoor)
   lead_in = (@ended - @started) * (@first_indoor - first_indoor).units / @rise().units
   Warmup { ..self, started: max(@started - lead_in, before.at), first_indoor }
@@ -224,19 +250,19 @@ fn Warmup.with_lead_in(self, before: Reading) -> Warmup {
 fn Warmup.fall_before(self, readings: [Reading]) -> Degrees? {
   earlier = readings.filter(reading => @started - 3h <= reading.at < @started)
   if earlier.any(reading => reading.is_overridden) { return none }
-  fall = try @fall_over(1h, earlier)
 
-  // A fall as quick as that would show in the last quarter hour, if it was still going on.
-  if fall > tolerance and @fall_over(15m, earlier) == some(0) { return 0 }
-  fall
+  // A thermostat that holds the zone here lets it fall too, between its cycles.
+  heated_at = earlier.filter(reading => reading.is_heating).filter_map(reading => reading.indoor)
+  if heated_at.any(indoor => indoor <= @first_indoor + tolerance) { return 0 }
+
+  // A quick fall would show in the last quarter hour, if it was still going on.
+  fall = try @fall_over(1h, earlier)
+  if fall > tolerance and @fall_over(15m, earlier) == some(0) { 0 } else { fall }
 }
 
-// A thermostat that cycles lets the zone fall too, so this counts only what went below where the
-// heating was on.
 fn Warmup.fall_over(self, span: Duration, earlier: [Reading]) -> Degrees? {
   from = try earlier.last_where(reading => reading.at <= @started - span)?.indoor
-  heated_at = earlier.filter(reading => reading.is_heating).filter_map(reading => reading.indoor)
-  max(min(from, heated_at.min() else from) - @first_indoor, 0)
+  max(from - @first_indoor, 0)
 }
 
 fn warmup_over(spell: [Reading], goal: Goal) -> Warmup {
@@ -246,7 +272,7 @@ fn warmup_over(spell: [Reading], goal: Goal) -> Warmup {
     started: first.at,
     ended: last.at,
     first_indoor: known(first.indoor),
-    last_indoor: known(last.indoor),
+    last_indoor: spell.map(reading => known(reading.indoor)).max() else panic("it has readings"),
     outdoor: total.div(spell.size, :half_even),
     goal,
   }

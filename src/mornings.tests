@@ -1,3 +1,4 @@
+import ./rooms { traced }
 import ./samples { Sample }
 
 const usual = Sample {}
@@ -127,4 +128,31 @@ test "a warm-up from midnight goes by the evening before, unless that has an ove
     judge(usual.midnight, usual.goal(), Sample { heats_from: 0s }.readings(), evening).verdict
   :usable(warmup) = verdict else panic("the evening doesn't spoil it")
   expect warmup.hourly_fall == if is_overridden { none } else { some(0.2) }
+}
+
+test "a warm-up that's cut short after a pause counts the pause, though it hasn't made up the fall" {
+  warmup = warmup_in(traced(usual.midnight, [(405, 16.0), (435, 18.0), (465, 16.5), (480, 17.5)]))
+  expect warmup.minutes() == 75.0 and warmup.rise() == 2.0
+}
+
+test "so does one that's cut short after two" {
+  points = [(375, 14.0), (405, 16.0), (420, 13.6), (440, 14.9), (450, 14.5), (480, 16.5)]
+  expect warmup_in(traced(usual.midnight, points)).minutes() == 105.0
+}
+
+test "spells that get further each time aren't a thermostat's, though the zone falls back" {
+  points = [(300, 14.0), (330, 15.2), (335, 15.2), (380, 17.0), (405, 14.5), (480, 17.5)]
+  expect warmup_in(traced(usual.midnight, points)).minutes() == 180.0
+}
+
+test "nor are they if the last is still under way at opening" {
+  points = [(315, 14.0), (350, 15.5), (385, 14.4), (425, 16.0), (430, 13.9), (480, 16.0)]
+  expect warmup_in(traced(usual.midnight, points)).minutes() == 165.0
+}
+
+test "two spells that get no further both count, unless they go back to midnight" {
+  (from, minutes) = each((0, 180.0), (60, 240.0))
+  points = [(0, 15.0), (30, 17.0), (60, 15.0), (90, 17.0), (120, 15.0), (240, 19.5)]
+  readings = traced(usual.midnight, points.map(((minute, indoor)) => (from + minute, indoor)))
+  expect warmup_in(readings).minutes() == minutes
 }

@@ -43,7 +43,10 @@ fn Room.state_at(self, minute: Int, starts: Int) -> (F64, Bool) {
     if left < pause.after { break }
     indoor += F64(pause.after) / @minutes_per_degree
     left -= pause.after
-    if left < pause.minutes { return (indoor - pause.falls * F64(left) / F64(pause.minutes), false) }
+    if left < pause.minutes {
+      return (indoor - pause.falls * F64(left) / F64(pause.minutes), false)
+    }
+
     indoor -= pause.falls
     left -= pause.minutes
   }

@@ -2721,6 +2721,24 @@ test "of a thermostat that cycles all night, just the last cycle may be counted"
   })
 }
 
+const levelling = Room { levels_off_at: 19.4 }
+
+test "holding a temperature isn't warm-up, though the heating never goes off" {
+  with_server(() => {
+    (ann, site) = evening_site()
+    (room, starts) = each((Room { has_valve: true }, 6 * 60 + 20), (levelling, 5 * 60))
+    expect 100 <= minutes_after_ten(ann, site, room, starts) <= 135
+  })
+}
+
+test "a zone that levels off short of its target doesn't creep back to midnight" {
+  with_server(() => {
+    (ann, site) = evening_site()
+    followed = follow([add_daily(ann, site, [])], levelling, 30)
+    expect followed[5..].all(morning => 100 <= morning.minutes <= 135)
+  })
+}
+
 // ## Alerts
 
 test "a zone that's doing well has no alerts, until its controller goes quiet" {

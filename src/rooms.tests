@@ -9,6 +9,8 @@ pub data Room {
   night: F64 = 16.0,          // from midnight until its heating starts
   cools_per_hour: F64 = 0.0,  // If it's still cooling, those two are what it reads at midnight.
   minutes_per_degree: F64 = 25.0,
+  levels_off_at: F64? = none,  // short of its target, with the heating still on
+  has_valve: Bool = false,     // If so, its heating is on from midnight, just to hold it.
   pauses: List<Pause> = [],
   swing: F64 = 0.0,  // From midnight, a thermostat takes it up by this much and back, each hour.
 }
@@ -35,7 +37,10 @@ pub fn Room.day(self, midnight: Moment, starts: Int) -> List<Reading> {
 fn Room.state_at(self, minute: Int, starts: Int) -> (F64, Bool) {
   if minute >= 18 * 60 { return @state_at(minute - 24 * 60, starts) }
   if minute < starts {
-    return (@unheated_at(minute), minute >= 0 and @swing > 0.0 and minute % 60 < 30)
+    return (
+      @unheated_at(minute),
+      minute >= 0 and (@has_valve or (@swing > 0.0 and minute % 60 < 30)),
+    )
   }
 
   var indoor = @unheated_at(starts), left = minute - starts
@@ -53,7 +58,11 @@ fn Room.state_at(self, minute: Int, starts: Int) -> (F64, Bool) {
 
   heated = indoor + F64(left) / @minutes_per_degree
   top = max(F64(@target), @night)
-  (min(heated, top), heated < top)
+  if @levels_off_at is some(level) {
+    (min(heated, level), true)
+  } else {
+    (min(heated, top), heated < top)
+  }
 }
 
 fn Room.unheated_at(self, minute: Int) -> F64 {

@@ -3,7 +3,7 @@
 import zone
 import ./model { Estimate, Outlook }
 import ./mornings { Goal, Morning, Reading }
-import ./rooms { Followed, Pause, Room }
+import ./rooms { Followed, Noise, Pause, Room }
 import ./samples { celsius }
 
 // A zone and its controller, without the server around them. `readings` are the last day's.
@@ -160,4 +160,50 @@ test "however far a thermostat swings all night, a zone is warm in time, and one
   for morning in follower.follow(room, 40)[5..] {
     expect not morning.missed_comfort and morning.minutes <= (4 * pace + 60 + 30) * 5 / 4
   }
+}
+
+type Level = Int where 180 <= it <= 193  // tenths of a degree
+type Creep = Int where -30 <= it <= 5    // hundredths of a degree an hour
+
+// It needs what it would if it went on to its target. Noise blurs where its rise begins and ends.
+test "however a zone is held before its rise or after it, it settles near the time of the rise" (
+  pace: QuickPace,
+  valve: Creep?,
+  level: Level?,
+  noise: [Noise; 7],
+  forward: Forward,
+) {
+  rising = Room { minutes_per_degree: F64(pace), cools_per_hour: F64(-(valve else 0)) / 100.0 }
+  room = Room {
+    ..rising,
+    has_valve: valve is not none,
+    levels_off_at: level.map(tenths => F64(tenths) / 10.0),
+    noise,
+  }
+
+  var follower = Follower { default_minutes: 300 }
+  _ = follower.follow(room, 5, forward: min(forward, 120))
+  needed = rising.minutes_needed()
+  for morning in follower.follow(room, 30).last_items(10) {
+    expect needed <= morning.minutes <= needed * 3 / 2
+  }
+}
+
+test "a thermostat's cycles are no warm-up either, if it says that the heating is always on" (
+  pace: BriskPace,
+  swing: Swing,
+) {
+  room = Room { minutes_per_degree: F64(pace), swing: F64(swing) / 10.0, has_valve: true }
+  var follower = Follower { default_minutes: 180 }
+  for morning in follower.follow(room, 40)[5..] {
+    expect not morning.missed_comfort and morning.minutes <= (4 * pace + 60 + 30) * 5 / 4
+  }
+}
+
+type Lag = Int where 0 <= it <= 30  // minutes
+
+test "a heater that's slow to get going isn't taken to be holding" (pace: Pace, lag: Lag) {
+  room = Room { evening: 14.0, night: 14.0, minutes_per_degree: F64(pace), lag }
+  var follower = Follower {}
+  expect follower.follow(room, 30)[5..].all(morning => is_near_need(morning, room))
 }

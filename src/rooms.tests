@@ -11,9 +11,13 @@ pub data Room {
   minutes_per_degree: F64 = 25.0,
   levels_off_at: F64? = none,  // short of its target, with the heating still on
   has_valve: Bool = false,     // If so, its heating is on from midnight, just to hold it.
+  lag: Int = 0,  // how long its heating is on before it begins to warm
   pauses: List<Pause> = [],
+  noise: [Noise; 7] = [0; 7],  // what its sensor adds, in turn
   swing: F64 = 0.0,  // From midnight, a thermostat takes it up by this much and back, each hour.
 }
+
+pub type Noise = Int where -1 <= it <= 1  // tenths of a degree
 
 // The heater stops `after` this many minutes of heating.
 pub data Pause { after: Int, minutes: Int, falls: F64 }
@@ -25,7 +29,7 @@ pub fn Room.day(self, midnight: Moment, starts: Int) -> List<Reading> {
     (indoor, is_heating) = @state_at(minute, starts)
     Reading {
       at: midnight + 1m * minute,
-      indoor: celsius(indoor),
+      indoor: celsius(indoor + F64(@noise[i % 7]) / 10.0),
       outdoor: 5.0,
       is_heating,
       is_overridden: false,
@@ -43,7 +47,7 @@ fn Room.state_at(self, minute: Int, starts: Int) -> (F64, Bool) {
     )
   }
 
-  var indoor = @unheated_at(starts), left = minute - starts
+  var indoor = @unheated_at(starts), left = max(minute - starts - @lag, 0)
   for pause in @pauses {
     if left < pause.after { break }
     indoor += F64(pause.after) / @minutes_per_degree

@@ -19,7 +19,8 @@
 8. If my zone's usable mornings of one kind, after a day off or after an open day, have all gone
    alike, then when the same weather is expected it's given at least the time that they took, or I'm
    told it's late. A zone with too little history, as in rule 3, is the only exception. The rule
-   doesn't cover mornings whose heating pauses for over 40 minutes, since that ends a warm-up.
+   doesn't cover mornings whose heating pauses, or gains nothing, for over 40 minutes, since that
+   ends a warm-up.
 9. No change of a zone's supply makes the starts that controllers hold exceed a supply's limit, and
    the plan never shows less than they were told to draw from now on.
 10. A learned warm-up never assumes that my zone is warmer than it last read, unless it has yet to
@@ -50,11 +51,15 @@
   pause isn't counted, or what came after it, whichever gained less. Nor is heating that only held a
   temperature, to within 0.5 °C, before the rise or after it.
 - A pause runs from the first reading with the heating off to the next with it on.
+- A zone that's heated without a break was only held if it ends a stretch as cold as at any time in
+  it, give or take 0.2 °C in the lower half of its rise. The stretch has to last over 40 minutes, and
+  longer than half a degree took on average. From its warmest reading on, it counts as a pause.
 - Heating that gained over 1 °C just before a pause counts, however far the zone then fell. But
   three spells in a row, or two from midnight that went alike, are a thermostat's cycles if the
   last ends before opening, no more than 0.5 °C further than the first. Only that one may be counted.
 - If a zone never got warm, its warm-up ends with the first spell to get within 0.5 °C of its
-  warmest. If just one or two follow, and the last began 2 °C or more below the target, they count.
+  warmest. That's once it has made all but a twentieth of its rise. If the heating then went off, and
+  just one or two spells follow, they count too, so long as the last began 2 °C below the target.
 - Whether a zone was still cooling goes by the hour before its warm-up, even if that's before
   midnight. It isn't known if those readings are missing, or the last three hours have an override.
   A fall of over 0.5 °C in that hour had stopped if there was none in its last 15 minutes. A

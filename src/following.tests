@@ -165,7 +165,9 @@ test "however far a thermostat swings all night, a zone is warm in time, and one
 type Level = Int where 180 <= it <= 193  // tenths of a degree
 type Creep = Int where -30 <= it <= 5    // hundredths of a degree an hour
 
-// It needs what it would if it went on to its target. Noise blurs where its rise begins and ends.
+// It needs what it would if it went on to its target. The end of its rise may be read 5 minutes
+// late, and noise may hide 35 of holding at each end. That's doubled for a zone that only gets
+// halfway. Noise may also cost it the half degree that still counts as warm.
 test "however a zone is held before its rise or after it, it settles near the time of the rise" (
   pace: QuickPace,
   valve: Creep?,
@@ -173,7 +175,12 @@ test "however a zone is held before its rise or after it, it settles near the ti
   noise: [Noise; 7],
   forward: Forward,
 ) {
-  rising = Room { minutes_per_degree: F64(pace), cools_per_hour: F64(-(valve else 0)) / 100.0 }
+  rising = Room {
+    evening: if valve is some(1..=5) { 16.5 } else { 16.0 },  // so that its night is the coldest
+    minutes_per_degree: F64(pace),
+    cools_per_hour: F64(-(valve else 0)) / 100.0,
+  }
+
   room = Room {
     ..rising,
     has_valve: valve is not none,
@@ -184,8 +191,9 @@ test "however a zone is held before its rise or after it, it settles near the ti
   var follower = Follower { default_minutes: 300 }
   _ = follower.follow(room, 5, forward: min(forward, 120))
   needed = rising.minutes_needed()
+  (short, long) = if noise == [0; 7] { (0, 10) } else { (pace / 2, 150) }
   for morning in follower.follow(room, 30).last_items(10) {
-    expect needed <= morning.minutes <= needed * 3 / 2
+    expect needed - short <= morning.minutes <= needed * 5 / 4 + long
   }
 }
 

@@ -9,6 +9,9 @@ pub const max_gap = 20m
 // A zone counts as warm this close to its target, since a thermostat may settle just below it.
 const tolerance: Degrees = 0.5
 
+// Two readings of a steady temperature may be this far apart.
+const noise: Degrees = 0.2
+
 // A smaller rise is mostly the sensor's noise.
 const min_rise: Degrees = 1.0
 
@@ -178,21 +181,60 @@ fn main_warmup(goal: Goal, morning: [Reading]) -> Warmup? {
   while first > 0 and spells[first - 1].is_resumed_by(spells[first]) { first -= 1 }
   while last + 1 < spells.size and spells[last].is_resumed_by(spells[last + 1]) { last += 1 }
   began = start_of_rise(spells[first..main + 1], morning)
-  ended = end_of_rise(spells[main..last + 1])
+  ended = end_of_rise(spells[main..last + 1], morning)
   warmup_over(morning.filter(reading => began <= reading.at <= ended), goal).with_lead_in(morning)
 }
 
-// Each runs from a reading with the heating on to the first that has it off, or is warm.
+// Each runs from a reading with the heating on to the first that has it off, or is warm, or from
+// which the zone was only held.
 fn spells_in(goal: Goal, morning: [Reading]) -> List<Warmup> {
   var spells = List<Warmup>(), first = 0
   for i, reading in morning {
     goes_on = reading.is_heating and not is_warm(known(reading.indoor), goal)
     if goes_on and i + 1 < morning.size { continue }
-    if morning[first].is_heating { spells.push(warmup_over(morning[first..i + 1], goal)) }
+    if morning[first].is_heating {
+      // A long hold makes the zone look slow, and so may hide a shorter one until a second look.
+      parts = between_holds(morning[first..i + 1]).flat_map(part => between_holds(part))
+      spells += parts.map(part => warmup_over(part, goal))
+    }
+
     first = i + 1
   }
 
   spells
+}
+
+// A valve may stay open just to hold a temperature, and that counts as a pause. It shows once the
+// zone has been heated for a while, and is as cold as at any time in that while. The hold began
+// when it was warmest.
+fn between_holds(heated: [Reading]) -> List<List<Reading>> {
+  indoors = heated.map(reading => known(reading.indoor))
+  coldest = indoors.min() else panic("it has readings")
+  range = (indoors.max() else panic("it has readings")) - coldest
+
+  // A weak heater's readings stand still for long stretches, so it has the time that half a degree
+  // took it on average.
+  half_degree =
+    (heated[heated.size - 1].at - heated[0].at) * tolerance.units / max(range, tolerance).units
+  patience = max(half_degree, max_pause)
+
+  var parts = List<List<Reading>>(), first = 0, since = 0
+  for i in 1..heated.size - 1 {
+    while heated[i].at - heated[since + 1].at > patience { since += 1 }
+    if heated[i].at - heated[since].at <= patience { continue }
+
+    // A zone slows as it warms, so in the upper half of its rise, any gain at all may be real.
+    slack = if 2 * (indoors[i] - coldest) <= range { noise } else { 0 }
+    stretch = indoors[since..i + 1]
+    if stretch.any(indoor => indoor + slack < indoors[i]) { continue }
+    held_from = since + (stretch.find_max_by(indoor => indoor) else panic("it has readings"))
+    if held_from == i { continue }
+    if held_from > first { parts.push(copy heated[first..held_from + 1]) }
+    first = i
+  }
+
+  parts.push(copy heated[first..])
+  parts
 }
 
 fn Warmup.is_resumed_by(self, next: Warmup) -> Bool {
@@ -226,16 +268,26 @@ fn ends_in_cycles(spells: [Warmup], midnight: Moment) -> Bool {
     and last.last_indoor <= first.last_indoor + tolerance
 }
 
-// Or it may cycle until opening, short of the target. So unless the zone got warm, this is the
-// first spell to end at about the warmest, unless just one or two follow, with far to go.
-fn end_of_rise(spells: [Warmup]) -> Moment {
+// Or it may cycle until opening, short of the target. So unless the zone got warm, this is when the
+// first spell to end at about the warmest levelled off. But if the heater then stopped just once or
+// twice, with far to go, it was only interrupted.
+fn end_of_rise(spells: [Warmup], morning: [Reading]) -> Moment {
   warmest = spells.max_by(spell => spell.last_indoor) else panic("there's a spell")
   if is_warm(warmest.last_indoor, warmest.goal) { return warmest.ended }
-  closer = spells.find_where(spell => spell.last_indoor + tolerance >= warmest.last_indoor)
+  at = spells.find_where(spell => spell.last_indoor + tolerance >= warmest.last_indoor)
     else panic("one is the warmest")
-  last = spells[spells.size - 1]
-  was_interrupted = spells.size - closer <= 3 and last.first_indoor + far_to_go <= last.goal.target
-  if was_interrupted { last.ended } else { spells[closer].ended }
+  (closer, last) = (spells[at], spells[spells.size - 1])
+  was_interrupted = spells[at + 1..].size <= 2
+    and last.first_indoor + far_to_go <= last.goal.target
+    and morning.any(reading => closer.ended <= reading.at < last.started and not reading.is_heating)
+  if was_interrupted { last.ended } else { closer.levelled_off(morning) }
+}
+
+// When it had made all but a twentieth of its rise. The rest may be the sensor's noise.
+fn Warmup.levelled_off(self, morning: [Reading]) -> Moment {
+  level = @last_indoor - @rise().div(20, :floor)
+  peak = morning.first_where(reading => reading.at >= @started and known(reading.indoor) >= level)
+  (peak else panic("one of its readings is the warmest")).at
 }
 
 // The heater may have come on at any time since the reading before. What the zone had gained by

@@ -156,3 +156,25 @@ test "two spells that get no further both count, unless they go back to midnight
   readings = traced(usual.midnight, points.map(((minute, indoor)) => (from + minute, indoor)))
   expect warmup_in(readings).minutes() == minutes
 }
+
+fn with_heating_on(readings: [Reading]) -> List<Reading> {
+  readings.map(reading => Reading { ..reading, is_heating: true })
+}
+
+test "with the heating always on, a hold ends a warm-up as a pause would, and a short dip doesn't" {
+  stepped = [(0, 14.0), (50, 16.0), (380, 16.0), (480, 20.0)]
+  expect warmup_in(with_heating_on(traced(usual.midnight, stepped))).minutes() == 90.0
+  dipping = [(360, 16.0), (390, 18.0), (420, each(16.5, 16.0)), (480, 20.0)]
+  expect warmup_in(with_heating_on(traced(usual.midnight, dipping))).minutes() == 115.0
+}
+
+test "one wild reading in a warm-up isn't where it began" {
+  var readings = traced(usual.midnight, [(380, 16.0), (480, 20.0)])
+  readings[each(77..93)].indoor = 0.0
+  expect warmup_in(readings).first_indoor == 16.0 and warmup_in(readings).minutes() == 90.0
+}
+
+test "a heater that only just reaches its target isn't taken to be holding as it slows" {
+  points = List.filled_by(61, i => (180 + 5 * i, 19.8 - 3.8 * (-F64(5 * i) / 130.0).exp()))
+  expect warmup_in(traced(usual.midnight, points)).minutes() >= 250.0
+}

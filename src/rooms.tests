@@ -11,7 +11,7 @@ pub data Room {
   minutes_per_degree: F64 = 25.0,
   levels_off_at: F64? = none,  // short of its target, with the heating still on
   has_valve: Bool = false,     // If so, its heating is on from midnight, just to hold it.
-  lag: Int = 0,  // how long its heating is on before it begins to warm
+  lag: Int = 0,                // how long its heating is on before it begins to warm
   pauses: List<Pause> = [],
   noise: [Noise; 7] = [0; 7],  // what its sensor adds, in turn
   swing: F64 = 0.0,  // From midnight, a thermostat takes it up by this much and back, each hour.

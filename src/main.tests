@@ -2739,6 +2739,53 @@ test "a zone that levels off short of its target doesn't creep back to midnight"
   })
 }
 
+// ## Failing heaters
+
+// The zones that an alert lists.
+fn listed_in(manager: TestClient, site: Str, alert: Str) -> Set<Text> {
+  Set.of(json.decode<List<Named>>(manager.get("{site}/alerts").json_at(alert)).map(it => it.zone))
+}
+
+const failing = Room { minutes_per_degree: 150.0 }
+
+test "a failing heater is given longer within a week, and is called slower and late" {
+  with_server(() => {
+    (ann, site) = evening_site()
+    (shop, controller) = add_room(ann, site, Room {}, 6 * 60 + 20)
+    _ = follow([(shop, controller)], failing, 7)
+    expect start_of(ann, shop).text_at("local_start") == "00:00"
+    expect listed_in(ann, site, "slower_zones").has(shop.id)
+    expect listed_in(ann, site, "predicted_late").has(shop.id)
+  })
+}
+
+test "but not if each of those mornings had an override" {
+  with_server(() => {
+    (ann, site) = evening_site()
+    (shop, controller) = add_room(ann, site, Room {}, 6 * 60 + 20)
+    for day in 1..=7 {
+      var readings = failing.day(midnight(day), minute_of(collect(controller), day))
+      for edit reading in readings { reading.is_overridden = reading.at == midnight(day) + 1h }
+      move_clock(24h)
+      expect report(controller, readings).status() == 204
+    }
+
+    expect 100 <= minutes_in_time(ann, shop) <= 120
+    expect listed_in(ann, site, "slower_zones").is_empty()
+    expect listed_in(ann, site, "predicted_late").is_empty()
+  })
+}
+
+test "one morning with a dead heater doesn't lengthen starts" {
+  with_server(() => {
+    (ann, site) = evening_site()
+    var dead = traced(midnight(-2), [(0, 16.0)])
+    for edit reading in dead { reading.is_heating = reading.at >= midnight(-2) + 6h }
+    usual = days_like(shop_day, -12, evening).filter(reading => not is_on(reading, -2))
+    expect 100 <= minutes_in_time(ann, add_daily(ann, site, usual + dead).0) <= 120
+  })
+}
+
 // ## Alerts
 
 test "a zone that's doing well has no alerts, until its controller goes quiet" {

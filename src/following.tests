@@ -2,9 +2,10 @@
 // from.
 import zone
 import ./model { Estimate, Outlook }
-import ./mornings { Goal, Morning, Reading }
+import ./mornings { Goal, Morning, Reading, Warmup }
 import ./rooms { Followed, Noise, Pause, Room }
 import ./samples { celsius }
+import ./symptoms
 
 // A zone and its controller, without the server around them. `readings` are the last day's.
 type Follower {
@@ -19,11 +20,14 @@ fn Follower.goal(self, room: Room) -> Goal {
   Goal { opens: @next_midnight() + 8h, target: celsius(F64(room.target)), follows_day_off: false }
 }
 
+fn Follower.history(self) -> List<Warmup> {
+  @past.filter_map(morning => if morning.verdict is :usable(it) { it } else { none })
+}
+
 fn Follower.estimate(self, room: Room, readings: [Reading]) -> Estimate {
-  history = @past.filter_map(morning => if morning.verdict is :usable(it) { it } else { none })
   outlook = Outlook.of(readings, zone.Zone.new_utc(), @next_midnight() - 5h, false)
   last_morning = @past.last()
-  model.estimate(history, Outlook { ..outlook, last_morning }, @goal(room), @default_minutes)
+  model.estimate(@history(), Outlook { ..outlook, last_morning }, @goal(room), @default_minutes)
 }
 
 // A shared supply may have each start brought forward by some minutes.
@@ -214,4 +218,43 @@ test "a heater that's slow to get going isn't taken to be holding" (pace: Pace, 
   room = Room { evening: 14.0, night: 14.0, minutes_per_degree: F64(pace), lag }
   var follower = Follower {}
   expect follower.follow(room, 30)[5..].all(morning => is_near_need(morning, room))
+}
+
+type Weak = Int where 6 <= it <= 12  // tenths of a degree that it gains in the time allowed
+type Habit = plain | valve | pausing
+
+test "a heater that gains over half a degree is given what it needs within a week, and called slower" (
+  pace: Pace,
+  weak: Weak,
+  habit: Habit,
+) {
+  sound = Room { minutes_per_degree: F64(pace), has_valve: habit is :valve }
+  var follower = Follower { default_minutes: 4 * pace }
+  allowed = follower.follow(sound, 10)[9].minutes.round_up(15)
+  pauses = if habit is :pausing {
+    [Pause { after: 30, minutes: 10, falls: 0.0 }].list()
+  } else {
+    []
+  }
+
+  heating = allowed - pauses.sum(pause => pause.minutes)
+  failing = Room { ..sound, minutes_per_degree: F64(heating) * 10.0 / F64(weak), pauses }
+
+  eighth = follower.follow(failing, 8)[7]
+  expect eighth.minutes >= min(failing.minutes_needed(), 481)
+  expect symptoms.slowdown_percent(follower.history()) is not none
+}
+
+type Drift = Int where 0 <= it <= 9  // tenths of a degree
+
+// The sun, or the rooms around it, may warm the zone a little all the same.
+test "one morning with a dead heater leaves the next starts as they were" (
+  pace: Pace,
+  drift: Drift,
+) {
+  room = Room { minutes_per_degree: F64(pace) }
+  var follower = Follower {}
+  allowed = follower.follow(room, 10)[9].minutes.round_up(15)
+  _ = follower.follow(Room { minutes_per_degree: F64(allowed) * 10.0 / (F64(drift) + 0.01) }, 1)
+  expect follower.follow(room, 25).all(morning => is_near_need(morning, room))
 }

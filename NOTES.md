@@ -45,8 +45,11 @@
 **Learning**
 - A morning runs from local midnight to the first reading at or after opening. An override outside
   that, even late the evening before, doesn't spoil it.
-- A morning teaches something only if one spell of heating raised the temperature by 1 °C or more.
-  What the zone gained just before its first reading with the heating on is then counted too.
+- A morning teaches something only if one spell of heating raised the temperature by 1 °C or more, or
+  if it missed comfort and its warm-up gained over 0.5 °C. What the zone gained just before its first
+  reading with the heating on is then counted too.
+- A rise of under 1 °C that stalls 2 °C or more below the target, with the heating still on, is timed
+  until opening. It isn't taken for holding.
 - A warm-up goes on through pauses in the heating of up to 40 minutes. What came before a longer
   pause isn't counted, or what came after it, whichever gained less. Nor is heating that only held a
   temperature, to within 0.5 °C, before the rise or after it.

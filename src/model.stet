@@ -119,10 +119,23 @@ pub fn estimate(
   }
 }
 
-fn learned_minutes(recent: [Warmup], outlook: Outlook, goal: Goal, outdoor: Celsius) -> Minutes {
+fn learned_minutes(usable: [Warmup], outlook: Outlook, goal: Goal, outdoor: Celsius) -> Minutes {
+  recent = believed(usable)
   alike = of_kind(recent, goal.follows_day_off)
   rise = to_float(goal.target) - starting_indoor(alike, outlook, goal.target, outdoor)
   rounded_up(rise * cautious_pace(recent, goal.follows_day_off, outdoor))
+}
+
+// A zone whose heater was dead for a morning may still have drifted up a little, at a pace that
+// would swamp the rest. So a faint warm-up waits for a second, unless it's the only one of its
+// kind.
+fn believed(warmups: [Warmup]) -> List<Warmup> {
+  if warmups.filter(warmup => warmup.is_faint()) is [lone]
+      and of_kind(warmups, lone.goal.follows_day_off).size > 1 {
+    warmups.filter(warmup => not warmup.is_faint())
+  } else {
+    copy warmups
+  }
 }
 
 // A frost is believed at once, and a mild spell only halfway.

@@ -12,7 +12,7 @@ const tolerance: Degrees = 0.5
 // Two readings of a steady temperature may be this far apart.
 const noise: Degrees = 0.2
 
-// A smaller rise is mostly the sensor's noise.
+// A smaller rise is largely the sensor's noise, so it counts only if the zone opened cold.
 const min_rise: Degrees = 1.0
 
 // A heater may stop on the way up, as to defrost. This is two readings, though both run late.
@@ -49,6 +49,8 @@ pub type Warmup {
 pub Warmup is store.Row, Equal
 
 pub fn Warmup.rise(self) -> Degrees { @last_indoor - @first_indoor }
+
+pub fn Warmup.is_faint(self) -> Bool { @rise() < min_rise }
 
 pub fn Warmup.minutes(self) -> F64 { (@ended - @started).float_seconds() / 60.0 }
 
@@ -174,15 +176,25 @@ fn has_gap(midnight: Moment, morning: [Reading]) -> Bool {
 fn main_warmup(goal: Goal, morning: [Reading]) -> Warmup? {
   spells = spells_in(goal, morning)
   main = try spells.find_max_by(spell => spell.rise())
-  if spells[main].rise() < min_rise { return none }
+  is_faint = spells[main].is_faint()
+  opened_cold = indoor_near(goal.opens, morning) is some(indoor) and not is_warm(indoor, goal)
+  if is_faint and not opened_cold { return none }
 
   // The spells on either side belong to it, if the heater only paused between them.
   var first = main, last = main
   while first > 0 and spells[first - 1].is_resumed_by(spells[first]) { first -= 1 }
   while last + 1 < spells.size and spells[last].is_resumed_by(spells[last + 1]) { last += 1 }
-  began = start_of_rise(spells[first..main + 1], morning)
-  ended = end_of_rise(spells[main..last + 1], morning)
-  warmup_over(morning.filter(reading => began <= reading.at <= ended), goal).with_lead_in(morning)
+
+  // A failing heater's whole rise may be within a thermostat's swing, but it doesn't keep falling.
+  swing = if is_faint and count_falls(spells[first..last + 1]) < 3 { 0 } else { tolerance }
+  began = start_of_rise(spells[first..main + 1], morning, swing)
+  var ended = end_of_rise(spells[main..last + 1], morning, swing)
+  if is_faint and has_stalled(goal, morning.filter(reading => reading.at >= ended)) {
+    ended = morning[morning.size - 1].at
+  }
+
+  whole = warmup_over(morning.filter(reading => began <= reading.at <= ended), goal)
+  if whole.gained_over(tolerance, morning) { whole.with_lead_in(morning) } else { none }
 }
 
 // Each runs from a reading with the heating on to the first that has it off, or is warm, or from
@@ -241,15 +253,28 @@ fn Warmup.is_resumed_by(self, next: Warmup) -> Bool {
   not is_warm(@last_indoor, @goal) and next.started - @ended <= max_pause
 }
 
+fn count_falls(spells: [Warmup]) -> Int {
+  var falls = 0
+  for i in 1..spells.size {
+    if spells[i].first_indoor + noise < spells[i - 1].last_indoor { falls += 1 }
+  }
+
+  falls
+}
+
+// A heater that runs on with this far to go isn't holding the zone there. It can do no more.
+fn has_stalled(goal: Goal, readings: [Reading]) -> Bool {
+  readings.all(reading => reading.is_heating and known(reading.indoor) + far_to_go <= goal.target)
+}
+
 // A thermostat may have cycled all night at a setback temperature, so this is the last spell to
 // begin at about the coldest, unless the zone had only fallen back there in a pause.
-fn start_of_rise(spells: [Warmup], morning: [Reading]) -> Moment {
+fn start_of_rise(spells: [Warmup], morning: [Reading], swing: Degrees) -> Moment {
   coldest = spells.map(spell => spell.first_indoor).min() else panic("there's a spell")
-  var opener = spells.find_last_where(spell => spell.first_indoor <= coldest + tolerance)
+  var opener = spells.find_last_where(spell => spell.first_indoor <= coldest + swing)
     else panic("one is the coldest")
   while opener > 0 {
-    earlier = spells[opener - 1]
-    has_gained = earlier.rise() > 0 and earlier.with_lead_in(morning).rise() > min_rise
+    has_gained = spells[opener - 1].gained_over(min_rise, morning)
     if not has_gained or ends_in_cycles(spells[..opener + 1], morning[0].at) { break }
     opener -= 1
   }
@@ -271,10 +296,10 @@ fn ends_in_cycles(spells: [Warmup], midnight: Moment) -> Bool {
 // Or it may cycle until opening, short of the target. So unless the zone got warm, this is when the
 // first spell to end at about the warmest levelled off. But if the heater then stopped just once or
 // twice, with far to go, it was only interrupted.
-fn end_of_rise(spells: [Warmup], morning: [Reading]) -> Moment {
+fn end_of_rise(spells: [Warmup], morning: [Reading], swing: Degrees) -> Moment {
   warmest = spells.max_by(spell => spell.last_indoor) else panic("there's a spell")
   if is_warm(warmest.last_indoor, warmest.goal) { return warmest.ended }
-  at = spells.find_where(spell => spell.last_indoor + tolerance >= warmest.last_indoor)
+  at = spells.find_where(spell => spell.last_indoor + swing >= warmest.last_indoor)
     else panic("one is the warmest")
   (closer, last) = (spells[at], spells[spells.size - 1])
   was_interrupted = spells[at + 1..].size <= 2
@@ -288,6 +313,10 @@ fn Warmup.levelled_off(self, morning: [Reading]) -> Moment {
   level = @last_indoor - @rise().div(20, :floor)
   peak = morning.first_where(reading => reading.at >= @started and known(reading.indoor) >= level)
   (peak else panic("one of its readings is the warmest")).at
+}
+
+fn Warmup.gained_over(self, least: Degrees, morning: [Reading]) -> Bool {
+  @rise() > 0 and @with_lead_in(morning).rise() > least
 }
 
 // The heater may have come on at any time since the reading before. What the zone had gained by

@@ -178,3 +178,22 @@ test "a heater that only just reaches its target isn't taken to be holding as it
   points = List.filled_by(61, i => (180 + 5 * i, 19.8 - 3.8 * (-F64(5 * i) / 130.0).exp()))
   expect warmup_in(traced(usual.midnight, points)).minutes() >= 250.0
 }
+
+test "a rise of under a degree counts only if it's over half of one, and the zone opened cold" {
+  for (from, until, counts) in [(16.0, 16.6, true), (16.0, 16.5, false), (18.9, 19.6, false)] {
+    verdict = judged(traced(usual.midnight, [(360, from), (480, until)])).verdict
+    expect if counts { verdict is :usable(_) } else { verdict is :no_warmup }
+  }
+}
+
+test "a faint rise that stalls far short of the target took all the time that it had" {
+  (from, minutes) = each((16.0, 120.0), (18.6, 20.0))
+  readings = with_heating_on(traced(usual.midnight, [(360, from), (380, from + 0.8)]))
+  expect warmup_in(readings).minutes() == minutes
+}
+
+test "a night of faint, uneven cycles isn't taken for a failing heater" {
+  var cycles = List.filled_by(17, i => (30 * i, if i % 2 == 0 { 15.7 } else { 16.4 }))
+  (cycles[2].1, cycles[9].1) = (15.6, 16.6)
+  expect warmup_in(traced(usual.midnight, cycles)).minutes() == 30.0
+}

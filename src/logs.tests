@@ -33,3 +33,10 @@ test "new hours don't rewrite a morning that's over" {
   expect log.goal == some(if hour == 7 { later } else { usual.goal() })
   expect (day_off.goal is none) == (hour == 9)
 }
+
+test "what the next morning may look back at has none of this morning's readings" {
+  (goal, readings) = (Sample {}.goal(), Sample {}.readings())
+  expect DayLog { goal, readings }.after_morning() == readings[33..]
+  expect DayLog { goal, readings: readings[..32] }.after_morning().is_empty()
+  expect DayLog { goal: none, readings }.after_morning() == readings
+}

@@ -1,5 +1,5 @@
 import ./rooms { traced }
-import ./samples { Sample }
+import ./samples { celsius, Sample }
 
 const usual = Sample {}
 
@@ -196,4 +196,24 @@ test "a night of faint, uneven cycles isn't taken for a failing heater" {
   var cycles = List.filled_by(17, i => (30 * i, if i % 2 == 0 { 15.7 } else { 16.4 }))
   (cycles[2].1, cycles[9].1) = (15.6, 16.6)
   expect warmup_in(traced(usual.midnight, cycles)).minutes() == 30.0
+}
+
+type Step = Int where -15 <= it <= 15   // tenths of a degree
+type Stretch = Int where 1 <= it <= 12  // readings
+
+test "however the temperature and the heating go, a warm-up takes time and gains over half a degree" (
+  stretches: List<(Step, Stretch, Bool)>,
+) {
+  var steps = stretches.flat_map(((step, count, is_on)) => List.filled(count, (step, is_on)))
+  steps.grow_to(97, (0, true))
+  var readings = List<Reading>(), indoor = 16.0
+  for i, (step, is_heating) in steps[..97] {
+    indoor = (indoor + F64(step) / 10.0).clamp(10.0, 22.0)
+    readings.push(Reading { ..usual.reading_at(5m * i), indoor: celsius(indoor), is_heating })
+  }
+
+  if judged(readings).verdict is :usable(warmup) {
+    expect usual.midnight <= warmup.started < warmup.ended <= warmup.goal.opens
+    expect warmup.rise() > 0.5 and warmup.time_to_reach(20.0) >= warmup.ended - warmup.started
+  }
 }

@@ -2,10 +2,9 @@
 
 ## Open questions about the spec
 
-- **Should `{"counts": true}` make an `overridden` or `missing_readings` morning `learned`?** The
-  ticket's words say so, but rule 1 and SPEC.md forbid it, so it doesn't. The call gets 200 and ends
-  any leaving out, and the morning shows the verdict of its readings. A late override also still
-  spoils a morning that was chosen to count.
+- **Should a zone that levels off well short of its target be called late?** Holding after a rise
+  isn't warm-up, so one that gains 1 °C or more and then sticks at 18 °C is timed as if it went on,
+  and shows only as missed comfort. One that gains less is taken for a failing heater, and is late.
 
 ## Rules that must always hold
 
@@ -35,7 +34,8 @@
     too late.
 16. A forecast key can do nothing but send its own site's forecast.
 17. Nothing is learned from a morning while I've left it out.
-18. Only a manager of my site chooses which of its mornings count.
+18. Only a manager of my site chooses which of its mornings count. No choice makes an overridden or
+    incomplete morning `learned`, and a late override still spoils one that was chosen to count.
 19. If my zone cools and warms the same way every day, and its controller follows each start, its
     learned warm-up settles near the time that it needs. After its target is lowered, it misses
     comfort on two mornings at most.
@@ -45,24 +45,26 @@
 **Learning**
 - A morning runs from local midnight to the first reading at or after opening. An override outside
   that, even late the evening before, doesn't spoil it.
-- A morning teaches something only if one spell of heating raised the temperature by 1 °C or more, or
-  if it missed comfort and its warm-up gained over 0.5 °C. What the zone gained just before its first
-  reading with the heating on is then counted too.
-- A rise of under 1 °C that stalls 2 °C or more below the target, with the heating still on, is timed
-  until opening. It isn't taken for holding.
+- A morning teaches something only if one spell of heating raised the temperature by 1 °C or more,
+  or if it missed comfort and its warm-up gained over 0.5 °C. What the zone gained just before its
+  first reading with the heating on is then counted too.
+- A rise of under 1 °C that stalls 2 °C or more below the target, with the heating still on, is
+  timed until opening. It isn't taken for holding. If no spell gained 1 °C, the warm-up runs from
+  the coldest to the warmest, unless the zone fell back three times, as under a thermostat.
 - A warm-up goes on through pauses in the heating of up to 40 minutes. What came before a longer
   pause isn't counted, or what came after it, whichever gained less. Nor is heating that only held a
   temperature, to within 0.5 °C, before the rise or after it.
 - A pause runs from the first reading with the heating off to the next with it on.
 - A zone that's heated without a break was only held if it ends a stretch as cold as at any time in
-  it, give or take 0.2 °C in the lower half of its rise. The stretch has to last over 40 minutes, and
-  longer than half a degree took on average. From its warmest reading on, it counts as a pause.
+  it, give or take 0.2 °C in the lower half of its rise. The stretch has to last over 40 minutes,
+  and longer than half a degree took on average. From its warmest reading on, it counts as a pause.
 - Heating that gained over 1 °C just before a pause counts, however far the zone then fell. But
-  three spells in a row, or two from midnight that went alike, are a thermostat's cycles if the
-  last ends before opening, no more than 0.5 °C further than the first. Only that one may be counted.
+  three spells in a row, or two from midnight that went alike, are a thermostat's cycles if the last
+  ends before opening, no more than 0.5 °C further than the first. Only that one may be counted.
 - If a zone never got warm, its warm-up ends with the first spell to get within 0.5 °C of its
-  warmest. That's once it has made all but a twentieth of its rise. If the heating then went off, and
-  just one or two spells follow, they count too, so long as the last began 2 °C below the target.
+  warmest. It's timed until that spell has made all but a twentieth of its rise. If the heating then
+  went off, and just one or two spells follow, they count too, so long as the last began 2 °C or
+  more below the target.
 - Whether a zone was still cooling goes by the hour before its warm-up, even if that's before
   midnight. It isn't known if those readings are missing, or the last three hours have an override.
   A fall of over 0.5 °C in that hour had stopped if there was none in its last 15 minutes. A

@@ -2283,6 +2283,19 @@ test "a spoiled morning can be left out, and is as spoiled once it counts again"
   })
 }
 
+test "a late override spoils a morning that was chosen to count" {
+  with_server(() => {
+    (ann, site) = evening_site()
+    readings = days_like(shop_day, -4, evening)
+    (zone, controller) = add_daily(ann, site, readings)
+    expect verdict_after(ann, zone, -4, counts: true) == "learned"
+    late = Reading { ..readings[0], at: midnight(-4) + 2m, is_overridden: true }
+    expect report(controller, [late]).status() == 204
+    expect verdict_of(ann, zone, -4) == "overridden"
+    expect start_of(ann, zone).text_at("heating.basis") == "too_little_history"
+  })
+}
+
 test "a morning stays left out though late readings show no warm-up, until it's chosen again" {
   with_server(() => {
     (ann, site) = evening_site()

@@ -7,120 +7,31 @@ import server/access_test { Customer }
 import server/api_keys
 import server/request_search
 import server/scenarios {
-  Reply, TestClient, anonymous, as_user, kill, move_clock, power_loss, start, wait,
+  anonymous, as_user, kill, move_clock, power_loss, start, wait, Reply, TestClient,
 }
 import server/two_worlds
 import ./mornings { Reading }
 import ./rooms { traced, Followed, Room }
 import ./samples { Sample }
+import ./scenes/actions {
+  add_controller, add_daily, add_script, add_shop, add_site, add_supply, add_zone, choose, collect,
+  evening_site, every_day, forecast_of, from_monday, leave_out, let_to, log_in, put_on, report,
+  seat_of, send, sign_up, supply_form, teach, verdict_after, weekdays, Sent, SentPoint, TestZone,
+  ZoneForm,
+}
+import ./scenes/days {
+  date_of, days_like, evening, hall_day, held_at, is_on, losing, midnight, office_on, past_week,
+  sample_on, shop_cooled_to, shop_day, sunday, whole_day, without, Indoor,
+}
+import ./scenes/replies {
+  drawn_at, failed_sensors, listed_in, minutes_in_time, moment_at, morning_of, start_of, summary,
+  verdict_of, warmup_minutes, warning, Listed, Named, Told,
+}
 import ./weather
 
 with scenarios
 
-fn with_server(scene: fn()) { scenarios.run(main, scene) }
-
-fn sign_up(name: Str) -> TestClient {
-  as_user(name).with_login(anonymous().post("/join", "name={name}&password={name}+password", :form))
-}
-
-fn log_in(name: Str) -> TestClient {
-  as_user(name)
-    .with_login(anonymous().post("/login", "name={name}&password={name}+password", :form))
-}
-
-// Returns the new site's path.
-fn add_site(manager: TestClient, time_zone: Str = "UTC") -> Text {
-  body = json.object().put("name", "{manager.name} mill").put("time_zone", time_zone).finish()
-  "/sites/{manager.post("/sites", body).text_at("id")}"
-}
-
-fn supply_form(manager: TestClient, limit: Int) -> Text {
-  json.object().put("name", "{manager.name} feeder").put("limit_watts", limit).finish()
-}
-
-// Returns the new supply's id.
-fn add_supply(manager: TestClient, site: Str, limit: Int) -> Text {
-  manager.post("{site}/supplies", supply_form(manager, limit)).text_at("id")
-}
-
-data ZoneForm is json.Json {
-  name: Text = "Shop",
-  target_c: Int = 20,
-  heater_watts: Int = 10_000,
-  holding_watts: Int = 2000,
-  default_warmup_minutes: Int = 180,
-  supply: Text? = none,
-}
-
-data TestZone { id: Text, path: Text }
-
-fn add_zone(manager: TestClient, site: Str, form: ZoneForm = ZoneForm {}) -> TestZone {
-  id = manager.post("{site}/zones", json.encode(form)).text_at("id")
-  TestZone { id, path: "{site}/zones/{id}" }
-}
-
-fn add_controller(manager: TestClient, zone: TestZone) -> TestClient {
-  password = json.object().put("password", "{manager.name} password").finish()
-  key = manager.post("{zone.path}/key", password).text_at("key")
-  as_user("{manager.name}-controller").with_header("authorization", "Bearer {key}")
-}
-
-fn report(controller: TestClient, readings: [Reading]) -> Reply {
-  forms = readings.map(reading => {
-    json.object()
-      .put("at", reading.at)
-      .put("indoor_c", reading.indoor)
-      .put("outdoor_c", reading.outdoor)
-      .put("heating", reading.is_heating)
-      .put("override", reading.is_overridden)
-      .finish()
-  })
-
-  controller.post("/controller/readings", `{"readings":[` + forms.join(",") + "]}")
-}
-
-// Midnight UTC, this many days after the scene's first.
-fn midnight(days: Int) -> Moment {
-  (time.parse("2027-03-01T00:00:00Z") else panic("that's a time")) + 24h * days
-}
-
-// A zone that opens at 08:00 on weekdays, and its controller.
-fn add_shop(
-  manager: TestClient,
-  site: Str,
-  form: ZoneForm = ZoneForm {},
-) -> (TestZone, TestClient) {
-  zone = add_zone(manager, site, form)
-  expect manager.put("{zone.path}/hours", weekdays("08:00")).status() == 200
-  (zone, add_controller(manager, zone))
-}
-
-// The same hours from Monday to Friday.
-fn weekdays(opens: Str, closes: Str = "18:00") -> Text { from_monday(5, opens, closes) }
-
-fn every_day(opens: Str, closes: Str = "18:00") -> Text { from_monday(7, opens, closes) }
-
-fn from_monday(count: Size, opens: Str, closes: Str) -> Text {
-  names = ["monday", "tuesday", "wednesday", "thursday", "friday", "saturday", "sunday"]
-  var hours = json.object()
-  for name in names[..count] {
-    hours = hours.object(name, json.object().put("opens", opens).put("closes", closes))
-  }
-
-  hours.finish()
-}
-
-fn seat_of(person: TestClient, site: Str) -> Text {
-  "{site}/people/{person.get("/me").text_at("id")}"
-}
-
-// Makes this person a tenant of one zone, and returns the path that removes them.
-fn let_to(manager: TestClient, site: Str, person: TestClient, zone: TestZone) -> Text {
-  seat = seat_of(person, site)
-  form = json.object().put("role", "tenant").put("zones", [zone.id]).finish()
-  expect manager.put(seat, form).status() == 200
-  seat
-}
+pub fn with_server(scene: fn()) { scenarios.run(main, scene) }
 
 // ## Joining
 
@@ -442,17 +353,6 @@ test "whatever fails, reports that are sent at once and retried make one whole m
 
 // ## Start times
 
-// Each weekday from last Tuesday to today, the zone takes two hours to warm.
-const past_week = [-6, -5, -4, -3, 0]
-
-fn sample_on(days: Int) -> Sample { Sample { midnight: midnight(days), heats_from: 6h } }
-
-fn teach(controller: TestClient) {
-  for days in past_week {
-    expect report(controller, sample_on(days).readings()).status() == 204
-  }
-}
-
 test "a zone has its default start until five mornings have taught it a later one" {
   with_server(() => {
     ann = sign_up("ann")
@@ -574,21 +474,6 @@ test "on the night that the clocks go forward, a warm-up keeps its length" {
 
 // ## Mondays
 
-// An office with heavy walls, which takes 320 minutes to warm on Mondays and 80 on other weekdays.
-fn office_on(days: Int) -> Sample {
-  day = Sample { midnight: midnight(days), indoor: 12.0 }
-  match days.floor_mod(7) {
-    0 => Sample { ..day, minutes_per_degree: 40.0, heats_from: 2h + 40m }
-    1..=4 => Sample { ..day, indoor: 16.0, minutes_per_degree: 20.0, heats_from: 6h + 40m }
-    else => Sample { ..day, heats_from: 24h }
-  }
-}
-
-// A reading every five minutes, all day.
-fn whole_day(sample: Sample) -> List<Reading> {
-  List.filled_by(288, i => sample.reading_at(5m * i))
-}
-
 data Office { manager: TestClient, site: Text, zone: TestZone }
 
 // Moves on to 19:00 on the day `today`, and reports the office's last 28 days.
@@ -606,16 +491,6 @@ fn add_office(today: Int, readings_on: fn(Int) -> List<Reading>) -> Office {
 }
 
 fn Office.next_start(self) -> Reply { @manager.get("{@zone.path}/start") }
-
-fn moment_at(reply: Reply, path: Str) -> Moment {
-  time.parse(reply.text_at(path)) else panic("that's a time")
-}
-
-fn warmup_minutes(given: Reply) -> Int {
-  (moment_at(given, "heating.warm_at") - moment_at(given, "heating.start_at")).seconds() / 60
-}
-
-const sunday = 6
 
 test "a Monday is given as long as Mondays take, and is reported late if that doesn't fit" {
   with_server(() => {
@@ -669,48 +544,6 @@ test "a zone whose Mondays were all overridden has its default on Monday" {
 
 // ## Cold zones
 
-// These reach 20 °C at 08:00, in 100 and 300 minutes.
-const shop_day = Sample { indoor: 16.0, minutes_per_degree: 25.0, heats_from: 6h + 20m }
-const hall_day = Sample { indoor: 14.0, minutes_per_degree: 50.0, heats_from: 3h }
-
-const evening = midnight(0) + 19h
-
-// A reading every five minutes, from the first of these days until `last`.
-fn days_like(usual: Sample, first_day: Int, last: Moment) -> List<Reading> {
-  days = List.filled_by((last - midnight(first_day)).seconds() / 86_400 + 1, i => Sample {
-    ..usual,
-    midnight: midnight(first_day + i),
-  })
-
-  days.flat_map(day => whole_day(day)).filter(reading => reading.at <= last)
-}
-
-// A zone that opens at 08:00 every day, and its controller, which has sent these readings.
-fn add_daily(
-  manager: TestClient,
-  site: Str,
-  readings: [Reading],
-  form: ZoneForm = ZoneForm {},
-) -> (TestZone, TestClient) {
-  zone = add_zone(manager, site, form)
-  expect manager.put("{zone.path}/hours", every_day("08:00")).status() == 200
-  controller = add_controller(manager, zone)
-  expect report(controller, readings).status() == 204
-  (zone, controller)
-}
-
-fn held_at(indoor: F64, from: Moment, until: Moment) -> List<Reading> {
-  unheated = Sample { midnight: from, indoor, heats_from: 24h }
-  whole_day(unheated)
-    .filter(reading => reading.at <= until)
-    .map(reading => { Reading { ..reading, indoor: samples.celsius(indoor) } })
-}
-
-// Fifteen of the shop's days, until it has read `indoor` from 18:00 to 19:00.
-fn shop_cooled_to(indoor: F64) -> List<Reading> {
-  days_like(shop_day, -14, evening - 65m) + held_at(indoor, evening - 1h, evening)
-}
-
 test "a zone that's colder than usual is given longer, and a warmer one no less" {
   with_server(() => {
     wait(10h)
@@ -758,7 +591,6 @@ test "a cold night lengthens today's warm-up, and not tomorrow's" {
 
 type Hour = Int where 0 <= it <= 23
 type Weekday = Int where 0 <= it <= 6  // from Monday
-type Indoor = Int where -10 <= it <= 25
 
 test "at any hour, a warm-up allows for the latest reading, unless the zone will open before" (
   weekday: Weekday,
@@ -793,20 +625,6 @@ test "at any hour, a warm-up allows for the latest reading, unless the zone will
 
 // ## Dead sensors
 
-fn without(sensor: Str, reading: Reading) -> Reading {
-  match sensor {
-    "indoor" => Reading { ..reading, indoor: none }
-    "outdoor" => Reading { ..reading, outdoor: none }
-    else => panic("there's no such sensor")
-  }
-}
-
-// Fifteen such days, and then yesterday and today without one of the temperatures.
-fn losing(sensor: Str, usual: Sample) -> List<Reading> {
-  days_like(usual, -16, midnight(-1) - 5m)
-    + days_like(usual, -1, evening).map(reading => without(sensor, reading))
-}
-
 test "a zone with a dead sensor gets the longer of its default and what its mornings needed" {
   with_server(() => {
     wait(10h)
@@ -840,12 +658,6 @@ test "a silent zone gets what its mornings needed, unless it has too few of them
     expect warmup_minutes(default) == 180
     expect default.text_at("heating.basis") == "too_little_history"
   })
-}
-
-data Listed is json.Json { zone: Text, name: Text, sensor: Text }
-
-fn failed_sensors(alerts: Reply) -> List<Listed> {
-  json.decode_strict<List<Listed>>(alerts.json_at("failed_sensors"))
 }
 
 test "a dead sensor is an alert until one reading has it, and a silent controller is only silent" {
@@ -901,10 +713,6 @@ test "whichever temperatures the last hour lacks, a manager is told of just thos
 }
 
 // ## Final starts
-
-fn collect(controller: TestClient, day: Str = "tomorrow") -> Reply {
-  controller.post("/controller/start?day={day}", "")
-}
 
 test "a start is final from six in the evening, and later changes don't move it" {
   with_server(() => {
@@ -1041,24 +849,6 @@ test "the plan shows a supply's new limit, though no zone is left on it" {
     expect ann.get("{site}/plan").int_at("supplies.0.peak_watts") == 10_000
     expect collect(controller).text_at("local_start") == "05:00"
   })
-}
-
-data Told is json.Json {
-  start_at: Moment,
-  full_power_until: Moment,
-  hold_until: Moment,
-  heater_watts: Int,
-  holding_watts: Int,
-}
-
-fn Told.drawn_at(self, moment: Moment) -> Int {
-  if moment < @start_at or moment >= @hold_until { return 0 }
-  if moment < @full_power_until { @heater_watts } else { @holding_watts }
-}
-
-// What the controllers would draw together at this moment, going only by what they were told.
-fn drawn_at(moment: Moment, told: [Reply]) -> Int {
-  told.sum(reply => json.decode<Told>(reply.json_at("heating")).drawn_at(moment))
 }
 
 test "whatever fails, controllers that ask while the hours change never overload their supply" {
@@ -1202,10 +992,6 @@ fn add_settled_shops(manager: TestClient, site: Str, supplies: [Text?; 2]) -> Li
   }
 
   shops.map(((zone, _)) => zone)
-}
-
-fn put_on(manager: TestClient, zone: TestZone, supply: Text?) -> Reply {
-  manager.put(zone.path, json.encode(ZoneForm { supply }))
 }
 
 test "a zone can't be put on a supply that its final start would overload, until that's over" {
@@ -1580,28 +1366,6 @@ test "however zones come, go and move, only an overload is refused, and the plan
 
 // ## Sending a forecast
 
-data SentPoint is json.Json { at: Moment, outdoor_c: F64 }
-data Sent is json.Json { issued_at: Moment, points: List<SentPoint> }
-
-fn Sent.json(self) -> Text { json.encode(self) }
-
-// One temperature on each of this many hours, from the scene's second midnight.
-fn forecast_of(outdoor_c: F64, issued_at: Moment = evening, hours: Size = 24) -> Sent {
-  points = List.filled_by(hours, hour => SentPoint { at: midnight(1) + 1h * hour, outdoor_c })
-  Sent { issued_at, points }
-}
-
-// Moves on to 19:00, and returns a manager and her site.
-fn evening_site() -> (TestClient, Text) {
-  wait(10h)
-  ann = sign_up("ann")
-  (ann, add_site(ann))
-}
-
-fn send(manager: TestClient, site: Str, forecast: Sent) {
-  expect manager.put("{site}/forecast", forecast.json()).status() == 200
-}
-
 fn stored_forecast(manager: TestClient, site: Str) -> Sent {
   json.decode_strict<Sent>(manager.get("{site}/forecast").body)
 }
@@ -1681,16 +1445,6 @@ test "whatever fails, of forecasts that are sent at once and retried, the newest
 }
 
 // ## Planning for a forecast
-
-fn start_of(manager: TestClient, zone: TestZone) -> Reply { manager.get("{zone.path}/start") }
-
-// As in "06:00 learned 5.0 readings".
-fn summary(given: Reply) -> Text {
-  heating = json.parse(given.json_at("heating"))
-  outdoor = heating.at("outdoor_c").opt_float().map(degrees => degrees.to_fixed(1)) else "-"
-  weather = heating.at("weather").opt_text() else "-"
-  "{given.text_at("local_start")} {given.text_at("heating.basis")} {outdoor} {weather}"
-}
 
 test "a frost that's forecast is planned for like one that was read, until it's deleted" {
   with_server(() => {
@@ -1873,12 +1627,6 @@ test "with no outdoor sensor, a cold reading counts only on a covered morning" {
 
 // ## Forecast keys
 
-fn add_script(manager: TestClient, site: Str) -> TestClient {
-  password = json.object().put("password", "{manager.name} password").finish()
-  key = manager.post("{site}/forecast/key", password).text_at("key")
-  as_user("{manager.name}-script").with_header("authorization", "Bearer {key}")
-}
-
 test "a forecast key sends its own site's forecast, and can do nothing else" {
   with_server(() => {
     (ann, site) = evening_site()
@@ -1973,29 +1721,6 @@ test "the store's rules let a forecast key save its site's forecast, and no hist
 }
 
 // ## Final starts and forecasts
-
-data Warning is json.Json { zone: Text, name: Text, date: time.Date, late_minutes: Int }
-data Warned is json.Json { forecast_late_minutes: Int? }
-
-// Returns the `forecast_late_minutes` of a site's only zone, which every route has to agree on.
-fn warning(
-  manager: TestClient,
-  site: Str,
-  zone: TestZone,
-  controller: TestClient,
-  day: Str = "tomorrow",
-) -> Int? {
-  given = collect(controller, day)
-  expect manager.get("{zone.path}/start?day={day}").body == given.body
-  expect manager.get("{site}/plan?day={day}").json_at("starts.0") == given.body
-  minutes = json.decode<Warned>(given.body).forecast_late_minutes
-  listed = json.decode_strict<List<Warning>>(manager.get("{site}/alerts").json_at("forecast_late"))
-  expect listed == [minutes].filter_map(late => {
-    Warning { zone: zone.id, name: "Shop", date: time.date(midnight(1)), late_minutes: try late }
-  })
-
-  minutes
-}
 
 test "a final start stands in a frost, and everyone is told how late that makes it" {
   with_server(() => {
@@ -2169,32 +1894,6 @@ test "whatever fails, a frost that's sent as a start is made final is planned fo
 
 // ## Choosing mornings
 
-fn date_of(day: Int) -> time.Date { time.date(midnight(day)) }
-
-fn choose(person: TestClient, zone: TestZone, day: Int, counts: Bool) -> Reply {
-  person.put("{zone.path}/mornings/{date_of(day)}", json.object().put("counts", counts).finish())
-}
-
-// Returns the morning as the zone's list shows it.
-fn morning_of(person: TestClient, zone: TestZone, day: Int) -> Text {
-  listed = person.get("{zone.path}/mornings")
-  all = List.filled_by(listed.int_at("mornings.size"), i => listed.json_at("mornings.{i}"))
-  all.first_where(it => it.contains(`"date":"` + "{date_of(day)}")) else panic("it isn't listed")
-}
-
-fn verdict_of(person: TestClient, zone: TestZone, day: Int) -> Text {
-  json.parse(morning_of(person, zone, day)).at("verdict").text()
-}
-
-// Makes a choice, and returns the morning's verdict, which the reply and the list have to agree on.
-fn verdict_after(manager: TestClient, zone: TestZone, day: Int, counts: Bool) -> Text {
-  reply = choose(manager, zone, day, counts)
-  expect reply.status() == 200 and reply.body == morning_of(manager, zone, day)
-  reply.text_at("verdict")
-}
-
-fn is_on(reading: Reading, day: Int) -> Bool { midnight(day) <= reading.at < midnight(day + 1) }
-
 // It holds 20 °C all day, and so has no warm-up.
 const warm_day = Sample { indoor: 20.0 }
 
@@ -2355,19 +2054,11 @@ const slow_day = Sample { indoor: 16.0, minutes_per_degree: 75.0, heats_from: 3h
 
 const slow_days = [-2, -3, -4]
 
-data Named is json.Json { zone: Text }
-
 // As in "02:30 slower", for a zone that's in `slower_zones`.
 fn standing(manager: TestClient, site: Str, zone: TestZone) -> Text {
   slower = json.decode<List<Named>>(manager.get("{site}/alerts").json_at("slower_zones"))
   begins = start_of(manager, zone).text_at("local_start")
   if slower.has(Named { zone: zone.id }) { "{begins} slower" } else { begins }
-}
-
-fn leave_out(manager: TestClient, zone: TestZone, days: [Int]) {
-  for day in days {
-    expect verdict_after(manager, zone, day, counts: false) == "left_out"
-  }
 }
 
 test "as slow mornings are left out, a zone is planned like a twin that never had them" {
@@ -2705,12 +2396,6 @@ fn ten_through(points: [(Int, F64)], last_day: Int = 0) -> List<Reading> {
   List.filled_by(10, i => traced(midnight(last_day + i - 9), points)).join([])
 }
 
-fn minutes_in_time(manager: TestClient, zone: TestZone, basis: Str = "learned") -> Int {
-  given = start_of(manager, zone)
-  expect given.text_at("heating.basis") == basis and given.json_at("late") == "false"
-  warmup_minutes(given)
-}
-
 test "a zone that cools in a pause is given the whole time that it takes, with or without readings" {
   with_server(() => {
     (ann, site) = evening_site()
@@ -2753,11 +2438,6 @@ test "a zone that levels off short of its target doesn't creep back to midnight"
 }
 
 // ## Failing heaters
-
-// The zones that an alert lists.
-fn listed_in(manager: TestClient, site: Str, alert: Str) -> Set<Text> {
-  Set.of(json.decode<List<Named>>(manager.get("{site}/alerts").json_at(alert)).map(it => it.zone))
-}
 
 const failing = Room { minutes_per_degree: 150.0 }
 

@@ -15,9 +15,9 @@ import ./rooms { traced, Followed, Room }
 import ./samples { Sample }
 import ./scenes/actions {
   add_controller, add_daily, add_script, add_shop, add_site, add_supply, add_zone, choose, collect,
-  evening_site, every_day, forecast_of, from_monday, leave_out, let_to, log_in, put_on, report,
-  seat_of, send, sign_up, supply_form, teach, verdict_after, weekdays, Sent, SentPoint, TestZone,
-  ZoneForm,
+  evening_site, every_day, forecast_of, from_monday, leave_out, let_to, log_in, new_site, put_on,
+  report, seat_of, send, set_hours, sign_up, supply_form, teach, verdict_after, weekdays, Sent,
+  SentPoint, TestZone, ZoneForm,
 }
 import ./scenes/days {
   date_of, days_like, evening, hall_day, held_at, is_on, losing, midnight, office_on, past_week,
@@ -25,7 +25,7 @@ import ./scenes/days {
 }
 import ./scenes/replies {
   drawn_at, failed_sensors, listed_in, minutes_in_time, moment_at, morning_of, start_of, summary,
-  verdict_of, warmup_minutes, warning, Listed, Named, Told,
+  verdict_of, warmup_minutes, warning, Listed, Told,
 }
 import ./weather
 
@@ -122,8 +122,7 @@ test "a site outlasts a crash, and only its people see or delete it" {
 
 test "a manager adds, changes and deletes a supply" {
   with_server(() => {
-    ann = sign_up("ann")
-    site = add_site(ann)
+    (ann, site) = new_site()
     supply = "{site}/supplies/{add_supply(ann, site, 15_000)}"
     expect ann.put(supply, supply_form(ann, -1)).status() == 400
     expect ann.put(supply, supply_form(ann, 20_000)).status() == 200
@@ -137,8 +136,7 @@ test "a manager adds, changes and deletes a supply" {
 
 test "a zone's settings have to make sense" {
   with_server(() => {
-    ann = sign_up("ann")
-    site = add_site(ann)
+    (ann, site) = new_site()
     zone = add_zone(ann, site)
     bad_forms = [
       ZoneForm { target_c: 70 },
@@ -160,8 +158,7 @@ test "a zone's settings have to make sense" {
 
 test "a supply or a site can't be deleted while a zone uses it" {
   with_server(() => {
-    ann = sign_up("ann")
-    site = add_site(ann)
+    (ann, site) = new_site()
     supply = add_supply(ann, site, 15_000)
     zone = add_zone(ann, site, ZoneForm { supply })
     expect ann.delete("{site}/supplies/{supply}").status() == 409
@@ -322,8 +319,7 @@ test "a morning outlasts its readings, and is forgotten after 400 days" {
 
 test "a report forgets only its own zone's old readings and mornings" {
   with_server(() => {
-    ann = sign_up("ann")
-    site = add_site(ann)
+    (ann, site) = new_site()
     shops = List.filled_by(3, _ => add_shop(ann, site))
     for (_, controller) in shops { _ = report(controller, sample_on(0).readings()) }
     move_clock(24h * 401)
@@ -358,18 +354,18 @@ test "a zone has its default start until five mornings have taught it a later on
     ann = sign_up("ann")
     (zone, controller) = add_shop(ann, add_site(ann))
     for days in past_week {
-      default = ann.get("{zone.path}/start")
+      default = start_of(ann, zone)
       expect default.text_at("heating.start_at") == "2027-03-02T05:00:00.000Z"
       expect default.text_at("heating.basis") == "too_little_history"
       _ = report(controller, sample_on(days).readings())
     }
 
-    learned = ann.get("{zone.path}/start")
+    learned = start_of(ann, zone)
     expect learned.text_at("local_start") == "05:45" and learned.json_at("late") == "false"
     expect learned.text_at("heating.basis") == "learned"
 
     wait(24h)
-    expect ann.get("{zone.path}/start").text_at("heating.basis") == "no_recent_readings"
+    expect start_of(ann, zone).text_at("heating.basis") == "no_recent_readings"
   })
 }
 
@@ -378,7 +374,7 @@ test "a spoiled morning changes nothing, however slow it was, and doesn't count 
     ann = sign_up("ann")
     (zone, controller) = add_shop(ann, add_site(ann))
     teach(controller)
-    before = ann.get("{zone.path}/start").body
+    before = start_of(ann, zone).body
     for days in [-13, -12, -11, -10] {
       var slow =
         Sample { midnight: midnight(days), indoor: 2.0, minutes_per_degree: 90.0 }.readings()
@@ -386,11 +382,11 @@ test "a spoiled morning changes nothing, however slow it was, and doesn't count 
       expect report(controller, slow).status() == 204
     }
 
-    expect ann.get("{zone.path}/start").body == before
+    expect start_of(ann, zone).body == before
 
     first = sample_on(-6).readings()[0]
     _ = report(controller, [Reading { ..first, at: first.at + 1m, is_overridden: true }])
-    expect ann.get("{zone.path}/start").text_at("heating.basis") == "too_little_history"
+    expect start_of(ann, zone).text_at("heating.basis") == "too_little_history"
   })
 }
 
@@ -402,11 +398,11 @@ test "a zone learns from its latest 20 mornings, and not from those before" {
     _ = report(controller, slow.readings())
     for days in -26..=0 { _ = report(controller, sample_on(days).readings()) }
     expect ann.get("{zone.path}/mornings").int_at("mornings.size") == 20
-    expect warmup_minutes(ann.get("{zone.path}/start")) > 140
+    expect warmup_minutes(start_of(ann, zone)) > 140
 
     wait(24h)
     _ = report(controller, sample_on(1).readings())
-    expect warmup_minutes(ann.get("{zone.path}/start")) == 132
+    expect warmup_minutes(start_of(ann, zone)) == 132
   })
 }
 
@@ -430,15 +426,14 @@ test "a zone whose heater pauses as it warms is given the whole time that it tak
       expect report(controller, readings).status() == 204
     }
 
-    given = ann.get("{zone.path}/start")
+    given = start_of(ann, zone)
     expect given.text_at("heating.basis") == "learned" and 255 <= warmup_minutes(given) <= 300
   })
 }
 
 test "zones that share a supply take turns, and one that has no room is reported late" {
   with_server(() => {
-    ann = sign_up("ann")
-    site = add_site(ann)
+    (ann, site) = new_site()
     supply = add_supply(ann, site, 12_000)
     forms = [
       ZoneForm { supply },
@@ -464,7 +459,7 @@ test "on the night that the clocks go forward, a warm-up keeps its length" {
     ann = sign_up("ann")
     site = add_site(ann, "Europe/London")
     zone = add_zone(ann, site, ZoneForm { supply: add_supply(ann, site, 10_000) })
-    _ = ann.put("{zone.path}/hours", `{"sunday":{"opens":"04:00","closes":"23:59"}}`)
+    set_hours(ann, zone, `{"sunday":{"opens":"04:00","closes":"23:59"}}`)
     plan = ann.get("{site}/plan")
     expect plan.text_at("starts.0.local_start") == "00:00"
       and plan.json_at("starts.0.late") == "false"
@@ -479,8 +474,7 @@ data Office { manager: TestClient, site: Text, zone: TestZone }
 // Moves on to 19:00 on the day `today`, and reports the office's last 28 days.
 fn add_office(today: Int, readings_on: fn(Int) -> List<Reading>) -> Office {
   move_clock(24h * today + 10h)
-  manager = sign_up("ann")
-  site = add_site(manager)
+  (manager, site) = new_site()
   (zone, controller) = add_shop(manager, site, ZoneForm { default_warmup_minutes: 420 })
   for days in today - 27..=today {
     past = readings_on(days).filter(reading => reading.at <= midnight(today) + 19h)
@@ -490,7 +484,7 @@ fn add_office(today: Int, readings_on: fn(Int) -> List<Reading>) -> Office {
   Office { manager, site, zone }
 }
 
-fn Office.next_start(self) -> Reply { @manager.get("{@zone.path}/start") }
+fn Office.next_start(self) -> Reply { start_of(@manager, @zone) }
 
 test "a Monday is given as long as Mondays take, and is reported late if that doesn't fit" {
   with_server(() => {
@@ -500,7 +494,7 @@ test "a Monday is given as long as Mondays take, and is reported late if that do
     expect 320 <= warmup_minutes(usual) <= 380
 
     hours = weekdays("08:00").replace(`"monday":{"opens":"08:00"`, `"monday":{"opens":"05:00"`)
-    expect office.manager.put("{office.zone.path}/hours", hours).status() == 200
+    set_hours(office.manager, office.zone, hours)
     early = office.next_start()
     expect early.text_at("local_start") == "00:00" and early.json_at("late") == "true"
     expect early.int_at("heating.late_minutes") == warmup_minutes(early) - 300
@@ -546,26 +540,22 @@ test "a zone whose Mondays were all overridden has its default on Monday" {
 
 test "a zone that's colder than usual is given longer, and a warmer one no less" {
   with_server(() => {
-    wait(10h)
-    ann = sign_up("ann")
-    site = add_site(ann)
-    cold = ann.get("{add_daily(ann, site, shop_cooled_to(8.0)).0.path}/start")
+    (ann, site) = evening_site()
+    cold = start_of(ann, add_daily(ann, site, shop_cooled_to(8.0)).0)
     expect 300 <= warmup_minutes(cold) <= 360
     expect cold.text_at("heating.basis") == "learned" and cold.json_at("late") == "false"
     for indoor in [16.0, 20.0] {
       (shop, _) = add_daily(ann, site, shop_cooled_to(indoor))
-      expect ann.get("{shop.path}/start").text_at("local_start") == "06:00"
+      expect start_of(ann, shop).text_at("local_start") == "06:00"
     }
   })
 }
 
 test "a zone that's too cold to be warm in time is late, unless its start was final before" {
   with_server(() => {
-    wait(10h)
-    ann = sign_up("ann")
-    site = add_site(ann)
+    (ann, site) = evening_site()
     (frozen, _) = add_daily(ann, site, shop_cooled_to(-2.0))
-    given = ann.get("{frozen.path}/start")
+    given = start_of(ann, frozen)
     expect given.text_at("local_start") == "00:00" and given.json_at("late") == "true"
     expect given.int_at("heating.late_minutes") >= 70
     expect ann.get("{site}/alerts").text_at("predicted_late.0.zone") == frozen.id
@@ -584,8 +574,8 @@ test "a cold night lengthens today's warm-up, and not tomorrow's" {
     ann = sign_up("ann")
     night = held_at(8.0, midnight(1), midnight(1) + 20m)
     (shop, _) = add_daily(ann, add_site(ann), days_like(shop_day, -14, midnight(1) - 5m) + night)
-    expect 300 <= warmup_minutes(ann.get("{shop.path}/start?day=today")) <= 360
-    expect ann.get("{shop.path}/start").text_at("local_start") == "06:00"
+    expect 300 <= warmup_minutes(start_of(ann, shop, "today")) <= 360
+    expect start_of(ann, shop).text_at("local_start") == "06:00"
   })
 }
 
@@ -612,13 +602,13 @@ test "at any hour, a warm-up allows for the latest reading, unless the zone will
       + held_at(F64(latest), now, now)
     expect report(controller, readings).status() == 204
     hours = weekdays("{opens.zero_pad(2)}:00", "23:59")
-    expect ann.put("{shop.path}/hours", hours).status() == 200
+    set_hours(ann, shop, hours)
 
     for ahead, day in ["today", "tomorrow"] {
       if (weekday + ahead) % 7 >= 5 { continue }
       opens_before = day == "tomorrow" and weekday < 5 and hour < opens
       degrees = 20 - if opens_before { 16 } else { min(latest, 16) }
-      expect 25 * degrees <= warmup_minutes(ann.get("{shop.path}/start?day={day}")) <= 30 * degrees
+      expect 25 * degrees <= warmup_minutes(start_of(ann, shop, day)) <= 30 * degrees
     }
   })
 }
@@ -627,11 +617,10 @@ test "at any hour, a warm-up allows for the latest reading, unless the zone will
 
 test "a zone with a dead sensor gets the longer of its default and what its mornings needed" {
   with_server(() => {
-    wait(10h)
-    ann = sign_up("ann")
-    (site, sensor) = (add_site(ann), each("indoor", "outdoor"))
+    (ann, site) = evening_site()
+    sensor = each("indoor", "outdoor")
     given = [hall_day, shop_day].map(usual => {
-      ann.get("{add_daily(ann, site, losing(sensor, usual)).0.path}/start")
+      start_of(ann, add_daily(ann, site, losing(sensor, usual)).0)
     })
 
     expect 300 <= warmup_minutes(given[0]) <= 360 and warmup_minutes(given[1]) == 180
@@ -642,19 +631,17 @@ test "a zone with a dead sensor gets the longer of its default and what its morn
 
 test "a silent zone gets what its mornings needed, unless it has too few of them" {
   with_server(() => {
-    wait(10h)
-    ann = sign_up("ann")
-    site = add_site(ann)
+    (ann, site) = evening_site()
     (hall, _) = add_daily(ann, site, days_like(hall_day, -16, evening - 48h))
-    given = ann.get("{hall.path}/start")
+    given = start_of(ann, hall)
     expect 300 <= warmup_minutes(given) <= 360
 
-    expect ann.put("{hall.path}/hours", every_day("04:00")).status() == 200
+    set_hours(ann, hall, every_day("04:00"))
     late = ann.get("{site}/alerts").int_at("predicted_late.0.late_minutes")
     expect late == warmup_minutes(given) - 240
 
     (newcomer, _) = add_daily(ann, site, days_like(hall_day, -5, evening - 48h))
-    default = ann.get("{newcomer.path}/start")
+    default = start_of(ann, newcomer)
     expect warmup_minutes(default) == 180
     expect default.text_at("heating.basis") == "too_little_history"
   })
@@ -662,9 +649,8 @@ test "a silent zone gets what its mornings needed, unless it has too few of them
 
 test "a dead sensor is an alert until one reading has it, and a silent controller is only silent" {
   with_server(() => {
-    wait(10h)
-    ann = sign_up("ann")
-    (site, sensor) = (add_site(ann), each("indoor", "outdoor"))
+    (ann, site) = evening_site()
+    sensor = each("indoor", "outdoor")
     zones = [hall_day, shop_day].map(usual => add_daily(ann, site, losing(sensor, usual)))
     (silent, _) = add_daily(ann, site, days_like(hall_day, -16, evening - 48h))
     listed = zones.map(((zone, _)) => Listed { zone: zone.id, name: "Shop", sensor })
@@ -689,8 +675,7 @@ test "whichever temperatures the last hour lacks, a manager is told of just thos
   set_time_limit(120s)
   with_server(() => {
     wait(15h + 1m * minutes)
-    ann = sign_up("ann")
-    site = add_site(ann)
+    (ann, site) = new_site()
     var readings = List<Reading>()
     for i, age in [90m, 61m, 59m, 30m, 1m, -4m] {
       sensors = sent[i] else continue
@@ -716,8 +701,7 @@ test "whichever temperatures the last hour lacks, a manager is told of just thos
 
 test "a start is final from six in the evening, and later changes don't move it" {
   with_server(() => {
-    ann = sign_up("ann")
-    site = add_site(ann)
+    (ann, site) = new_site()
     supply = add_supply(ann, site, 12_000)
     (shop, controller) = add_shop(ann, site, ZoneForm { supply })
     wait(8h + 59m)
@@ -725,7 +709,7 @@ test "a start is final from six in the evening, and later changes don't move it"
     wait(1m)
     expect collect(controller).json_at("final") == "true"
 
-    _ = ann.put("{shop.path}/hours", weekdays("07:00"))
+    set_hours(ann, shop, weekdays("07:00"))
     expect collect(controller).text_at("local_start") == "05:00"
     expect collect(controller).int_at("heating.late_minutes") == 60
 
@@ -755,15 +739,14 @@ test "a controller that missed the evening starts as soon as it can, and is told
 
 test "a zone is late if its new hours begin after its final heating has ended" {
   with_server(() => {
-    ann = sign_up("ann")
-    site = add_site(ann)
+    (ann, site) = new_site()
     (shop, controller) = add_shop(ann, site)
     wait(9h)
     expect collect(controller).text_at("heating.hold_until") == "2027-03-02T18:00:00.000Z"
-    _ = ann.put("{shop.path}/hours", weekdays("18:00", "23:00"))
+    set_hours(ann, shop, weekdays("18:00", "23:00"))
     expect collect(controller).json_at("late") == "false"
 
-    _ = ann.put("{shop.path}/hours", weekdays("21:00", "23:00"))
+    set_hours(ann, shop, weekdays("21:00", "23:00"))
     expect collect(controller).json_at("late") == "true"
     alert = ann.get("{site}/alerts").json_at("predicted_late.1")  // The first is for tonight.
     expect alert.contains("2027-03-02") and not alert.contains("late_minutes")
@@ -772,8 +755,7 @@ test "a zone is late if its new hours begin after its final heating has ended" {
 
 test "a zone that's moved keeps its final start, and its new supply leaves room for it" {
   with_server(() => {
-    ann = sign_up("ann")
-    site = add_site(ann)
+    (ann, site) = new_site()
     supply = add_supply(ann, site, 12_000)
     (moved, first) = add_shop(ann, site)
     (_, second) = add_shop(ann, site, ZoneForm { supply })
@@ -787,8 +769,7 @@ test "a zone that's moved keeps its final start, and its new supply leaves room 
 
 test "a controller makes final the starts on its own supply, and no others" {
   with_server(() => {
-    ann = sign_up("ann")
-    site = add_site(ann)
+    (ann, site) = new_site()
     supply = add_supply(ann, site, 20_000)
     supplies: [Text?; 4] = [supply, supply, none, none]
     shops = supplies.map(on => add_shop(ann, site, ZoneForm { supply: on }))
@@ -813,8 +794,7 @@ test "a manager chooses when starts become final" {
 
 test "a lower limit says when it applies, if final starts need the old one" {
   with_server(() => {
-    ann = sign_up("ann")
-    site = add_site(ann)
+    (ann, site) = new_site()
     supply = add_supply(ann, site, 30_000)
     (_, controller) = add_shop(ann, site, ZoneForm { supply })
     _ = add_shop(ann, site, ZoneForm { supply })
@@ -833,8 +813,7 @@ test "a lower limit says when it applies, if final starts need the old one" {
 
 test "the plan shows a supply's new limit, though no zone is left on it" {
   with_server(() => {
-    ann = sign_up("ann")
-    site = add_site(ann)
+    (ann, site) = new_site()
     supply = add_supply(ann, site, 30_000)
     (shop, controller) = add_shop(ann, site, ZoneForm { supply })
     wait(9h)
@@ -853,8 +832,7 @@ test "the plan shows a supply's new limit, though no zone is left on it" {
 
 test "whatever fails, controllers that ask while the hours change never overload their supply" {
   with_server(() => {
-    ann = sign_up("ann")
-    site = add_site(ann)
+    (ann, site) = new_site()
     form = ZoneForm { supply: add_supply(ann, site, 14_000), default_warmup_minutes: 60 }
     shops = List.filled_by(3, _ => add_shop(ann, site, form))
     wait(9h)
@@ -892,9 +870,8 @@ fn gap(zone: TestZone, from: Moment, until: Moment) -> Gap {
 
 test "everyone is told if new hours run past a final start's heating" {
   with_server(() => {
-    wait(10h)
-    (ann, tom) = (sign_up("ann"), sign_up("tom"))
-    site = add_site(ann)
+    (ann, site) = evening_site()
+    tom = sign_up("tom")
     (shop, controller) = add_daily(ann, site, shop_cooled_to(20.0))
     _ = let_to(ann, site, tom, shop)
     heating = collect(controller).json_at("heating")
@@ -904,16 +881,16 @@ test "everyone is told if new hours run past a final start's heating" {
       ("18:00", 18h, false),
       ("19:00", 19h, true),
     ] {
-      expect tom.put("{shop.path}/hours", every_day(opens, "23:00")).status() == 200
+      set_hours(tom, shop, every_day(opens, "23:00"))
       given = collect(controller)
       expect given.json_at("heating") == heating and given.json_at("late") == "{late}"
       expect moment_at(given, "unheated_from") == midnight(1) + from
-      expect tom.get("{shop.path}/start").body == given.body
+      expect start_of(tom, shop).body == given.body
       expect ann.get("{site}/plan").json_at("starts.0") == given.body
       expect unheated_hours(ann, site) == [gap(shop, midnight(1) + from, midnight(1) + 23h)]
     }
 
-    expect tom.put("{shop.path}/hours", each(every_day("08:00"), "\{}")).status() == 200
+    set_hours(tom, shop, each(every_day("08:00"), "\{}"))
     expect not collect(controller).contains("unheated_from")
     expect unheated_hours(ann, site).is_empty()
   })
@@ -922,17 +899,16 @@ test "everyone is told if new hours run past a final start's heating" {
 test "today's unheated hours are an alert until closing, and a zone with no room isn't listed" {
   with_server(() => {
     wait(16h)
-    ann = sign_up("ann")
-    site = add_site(ann)
+    (ann, site) = new_site()
     (shop, controller) = add_shop(ann, site)
     _ = add_shop(ann, site, ZoneForm { supply: add_supply(ann, site, 9000) })
     expect collect(controller, "today").json_at("final") == "true"
     expect not ann.get("{site}/plan?day=today").contains("unheated_from")
 
-    expect ann.put("{shop.path}/hours", weekdays("08:00", "23:00")).status() == 200
+    set_hours(ann, shop, weekdays("08:00", "23:00"))
     wait(18h)
     expect unheated_hours(ann, site) == [gap(shop, midnight(1) + 18h, midnight(1) + 23h)]
-    expect ann.put("{shop.path}/hours", weekdays("08:00", "18:30")).status() == 200
+    set_hours(ann, shop, weekdays("08:00", "18:30"))
     expect unheated_hours(ann, site).is_empty()
     expect moment_at(collect(controller, "today"), "unheated_from") == midnight(1) + 18h
   })
@@ -955,14 +931,12 @@ test "however the hours change, those after the heating ends are shown, and list
 ) {
   set_time_limit(120s)
   with_server(() => {
-    wait(10h)
-    ann = sign_up("ann")
-    site = add_site(ann)
+    (ann, site) = evening_site()
     (shop, controller) = add_shop(ann, site)
-    expect ann.put("{shop.path}/hours", booked.on_tuesday()).status() == 200
+    set_hours(ann, shop, booked.on_tuesday())
     given = collect(controller)
     expect given.json_at("final") == "true" and not given.contains("unheated_from")
-    expect ann.put("{shop.path}/hours", changed.on_tuesday()).status() == 200
+    set_hours(ann, shop, changed.on_tuesday())
 
     now = if asked_at is some(minute) { midnight(1) + 1m * minute } else { evening }
     move_clock(now - evening)
@@ -996,8 +970,7 @@ fn add_settled_shops(manager: TestClient, site: Str, supplies: [Text?; 2]) -> Li
 
 test "a zone can't be put on a supply that its final start would overload, until that's over" {
   with_server(() => {
-    ann = sign_up("ann")
-    site = add_site(ann)
+    (ann, site) = new_site()
     supply = add_supply(ann, site, 12_000)
     b = add_settled_shops(ann, site, [supply, none])[1]
     renamed = json.encode(ZoneForm { name: "Loft", supply })
@@ -1025,8 +998,7 @@ test "a zone can't be put on a supply that its final start would overload, until
 
 test "a zone that just fits is counted once on its new supply, and holds back a lower limit" {
   with_server(() => {
-    ann = sign_up("ann")
-    site = add_site(ann)
+    (ann, site) = new_site()
     supply = add_supply(ann, site, 20_000)
     shops = add_settled_shops(ann, site, [supply, none])
     expect put_on(ann, shops[1], supply).status() == 200
@@ -1047,8 +1019,7 @@ test "a zone that just fits is counted once on its new supply, and holds back a 
 
 test "a new supply counts the zones that are put on it" {
   with_server(() => {
-    ann = sign_up("ann")
-    site = add_site(ann)
+    (ann, site) = new_site()
     shops = add_settled_shops(ann, site, [none, none])
     supply = add_supply(ann, site, 12_000)
     expect put_on(ann, shops[0], supply).status() == 200
@@ -1060,8 +1031,7 @@ test "a new supply counts the zones that are put on it" {
 
 test "a moved zone that's deleted still counts on its supply, for as long as it was told to heat" {
   with_server(() => {
-    ann = sign_up("ann")
-    site = add_site(ann)
+    (ann, site) = new_site()
     moved = add_settled_shops(ann, site, [none, none])
     supply = add_supply(ann, site, 12_000)
     expect put_on(ann, moved[0], supply).status() == 200
@@ -1080,8 +1050,7 @@ test "a moved zone that's deleted still counts on its supply, for as long as it 
 
 test "a deleted zone's supply and site can be deleted too" {
   with_server(() => {
-    ann = sign_up("ann")
-    site = add_site(ann)
+    (ann, site) = new_site()
     shops = add_settled_shops(ann, site, [none, none])
     supply = add_supply(ann, site, 12_000)
     expect put_on(ann, shops[0], supply).status() == 200
@@ -1094,8 +1063,7 @@ test "a deleted zone's supply and site can be deleted too" {
 
 test "after a limit is lowered, the plan shows the one that moved zones were let in under" {
   with_server(() => {
-    ann = sign_up("ann")
-    site = add_site(ann)
+    (ann, site) = new_site()
     shops = add_settled_shops(ann, site, [none, none])
     supply = add_supply(ann, site, 30_000)
     for shop in shops { expect put_on(ann, shop, supply).status() == 200 }
@@ -1109,8 +1077,7 @@ test "after a limit is lowered, the plan shows the one that moved zones were let
 
 test "whatever fails, moves and a start that race for a supply's room never overload it" {
   with_server(() => {
-    ann = sign_up("ann")
-    site = add_site(ann)
+    (ann, site) = new_site()
     moved = add_settled_shops(ann, site, [none, none])
     supply = add_supply(ann, site, 12_000)
     (resident, controller) = add_shop(ann, site, ZoneForm { supply })
@@ -1123,7 +1090,7 @@ test "whatever fails, moves and a start that race for a supply's room never over
     zones = ann.get("{site}/zones")
     var told = List<Reply>()
     for i, zone in moved + [resident] {
-      if zones.json_at("zones.{i}").contains(supply) { told.push(ann.get("{zone.path}/start")) }
+      if zones.json_at("zones.{i}").contains(supply) { told.push(start_of(ann, zone)) }
     }
 
     for quarter in 0..96 { expect drawn_at(midnight(1) + 15m * quarter, told) <= 12_000 }
@@ -1334,7 +1301,7 @@ fn Ledger.take_step(edit self, step: Step) {
     :set_hours(shop, is_open) => {
       zone = (@shops.get(shop) else return).zone
       hours = if is_open { weekdays("12:00", "23:00") } else { "\{}" }
-      expect @manager.put("{zone.path}/hours", hours).status() == 200
+      set_hours(@manager, zone, hours)
     }
     :pause(pause) => {
       wait(pause.length)
@@ -1352,8 +1319,7 @@ test "however zones come, go and move, only an overload is refused, and the plan
 ) {
   set_time_limit(120s)
   with_server(() => {
-    manager = sign_up("ann")
-    site = add_site(manager)
+    (manager, site) = new_site()
     limits = ratings.map(rating => rating.watts)
     supplies = limits.map(limit => add_supply(manager, site, limit))
     var ledger = Ledger { manager, site, supplies, limits }
@@ -1522,12 +1488,12 @@ test "each zone goes by the forecast up to its own opening, or is listed as unco
     (ann, site) = evening_site()
     shops = ["08:00", "09:00", "12:01"].map(opens => {
       (shop, _) = add_daily(ann, site, shop_cooled_to(16.0))
-      expect ann.put("{shop.path}/hours", every_day(opens)).status() == 200
+      set_hours(ann, shop, every_day(opens))
       shop
     })
 
     closed_tomorrow = add_zone(ann, site)
-    expect ann.put("{closed_tomorrow.path}/hours", from_monday(1, "20:00", "23:00")).status() == 200
+    set_hours(ann, closed_tomorrow, from_monday(1, "20:00", "23:00"))
     expect are_uncovered(ann, site, [])
 
     for stale in [deepening_frost(3h, evening - 25h), deepening_frost(3h + 1m, evening)] {
@@ -1767,7 +1733,7 @@ test "the warning goes on after midnight, until the zone opens or is closed for 
     wait(12h + 59m)
     expect report(controller, held_at(16.0, midnight(1), midnight(1) + 6h)).status() == 204
     expect warning(ann, site, shop, controller, "today") == some(114)
-    if each(true, false) { wait(1m) } else { _ = ann.put("{shop.path}/hours", "\{}") }
+    if each(true, false) { wait(1m) } else { set_hours(ann, shop, "\{}") }
     expect warning(ann, site, shop, controller, "today") is none
   })
 }
@@ -2056,9 +2022,8 @@ const slow_days = [-2, -3, -4]
 
 // As in "02:30 slower", for a zone that's in `slower_zones`.
 fn standing(manager: TestClient, site: Str, zone: TestZone) -> Text {
-  slower = json.decode<List<Named>>(manager.get("{site}/alerts").json_at("slower_zones"))
   begins = start_of(manager, zone).text_at("local_start")
-  if slower.has(Named { zone: zone.id }) { "{begins} slower" } else { begins }
+  if listed_in(manager, site, "slower_zones").has(zone.id) { "{begins} slower" } else { begins }
 }
 
 test "as slow mornings are left out, a zone is planned like a twin that never had them" {
@@ -2483,8 +2448,7 @@ test "one morning with a dead heater doesn't lengthen starts" {
 
 test "a zone that's doing well has no alerts, until its controller goes quiet" {
   with_server(() => {
-    ann = sign_up("ann")
-    site = add_site(ann)
+    (ann, site) = new_site()
     teach(add_shop(ann, site).1)
     for kind in [
       "predicted_late", "missed_comfort", "forgotten_overrides", "slower_zones",
@@ -2522,11 +2486,10 @@ test "managers see missed comfort and slower warming, and tenants don't see aler
 
 test "a zone isn't called slower for mornings after a day off that are as slow as ever" {
   with_server(() => {
-    ann = sign_up("ann")
-    site = add_site(ann)
+    (ann, site) = new_site()
     (zone, controller) = add_shop(ann, site)
     four_days = weekdays("08:00").replace(`"wednesday":{"opens":"08:00","closes":"18:00"},`, "")
-    expect ann.put("{zone.path}/hours", four_days).status() == 200
+    set_hours(ann, zone, four_days)
     for days in -20..=0 {
       like = if days.floor_mod(7) is 0 | 3 { office_on(0) } else { office_on(1) }
       expect report(controller, Sample { ..like, midnight: midnight(days) }.readings()).status()
@@ -2539,8 +2502,7 @@ test "a zone isn't called slower for mornings after a day off that are as slow a
 
 test "a zone that's still warming hasn't missed comfort before it opens" {
   with_server(() => {
-    ann = sign_up("ann")
-    site = add_site(ann)
+    (ann, site) = new_site()
     (_, controller) = add_shop(ann, site)
     readings = sample_on(1).readings()
     wait(22h + 45m)
@@ -2555,8 +2517,7 @@ test "a zone that's still warming hasn't missed comfort before it opens" {
 
 test "an override is forgotten once the zone closes, and until it's switched off" {
   with_server(() => {
-    ann = sign_up("ann")
-    site = add_site(ann)
+    (ann, site) = new_site()
     (_, controller) = add_shop(ann, site)
     on = Reading { ..sample_on(0).readings()[36], is_overridden: true }
     _ = report(controller, [on])
@@ -2575,8 +2536,7 @@ test "an override is forgotten once the zone closes, and until it's switched off
 
 test "predicted lateness is an alert until the zone opens" {
   with_server(() => {
-    ann = sign_up("ann")
-    site = add_site(ann)
+    (ann, site) = new_site()
     (_, controller) = add_shop(ann, site, ZoneForm { default_warmup_minutes: 500 })
     _ = add_shop(ann, site, ZoneForm { supply: add_supply(ann, site, 9000) })
     alerts = ann.get("{site}/alerts")
@@ -2622,7 +2582,7 @@ fn add_neighbors(
 fn Neighbors.upset_loft(self, supply: Text?) -> Reply {
   form = ZoneForm { name: "Attic", target_c: 22, heater_watts: 11_000, supply }
   expect @ann.put(@loft.path, json.encode(form)).status() == 200
-  expect @ann.put("{@loft.path}/hours", weekdays("01:00")).status() == 200
+  set_hours(@ann, @loft, weekdays("01:00"))
   expect report(@loft_controller, sample_on(0).readings()[32..33]).status() == 204
   expect choose(@ann, @loft, 0, counts: false).status() == 200
   collect(@loft_controller)
@@ -2644,8 +2604,7 @@ test "a tenant and their controller learn nothing of a zone that shares no suppl
   set_time_limit(120s)
   are_on_supplies = each(true, false)
   two_worlds.run(with_server, worlds => {
-    ann = sign_up("ann")
-    site = add_site(ann)
+    (ann, site) = new_site()
     supplies: List<Text?> =
       List.filled_by(2, _ => if are_on_supplies { add_supply(ann, site, 12_000) } else { none })
     it = add_neighbors(
@@ -2670,8 +2629,7 @@ test "a tenant and their controller learn nothing of a zone that shares no suppl
 test "of a zone on the same supply, they learn only the room that it leaves" {
   set_time_limit(120s)
   two_worlds.run(with_server, worlds => {
-    ann = sign_up("ann")
-    site = add_site(ann)
+    (ann, site) = new_site()
     supply = add_supply(ann, site, 12_000)
     loft = ZoneForm { supply, holding_watts: 3000 }
     it = add_neighbors(ann, site, ZoneForm { supply }, loft)
@@ -2682,7 +2640,7 @@ test "of a zone on the same supply, they learn only the room that it leaves" {
       () => {
         form = ZoneForm { ..loft, name: "Attic", target_c: 22, default_warmup_minutes: 170 }
         _ = ann.put(it.loft.path, json.encode(form))
-        _ = ann.put("{it.loft.path}/hours", weekdays("07:55", "17:50"))
+        set_hours(ann, it.loft, weekdays("07:55", "17:50"))
         report(it.loft_controller, [Reading { ..sample_on(0).readings()[9], is_overridden: true }])
       },
     )

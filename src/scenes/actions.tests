@@ -22,11 +22,16 @@ pub fn add_site(manager: TestClient, time_zone: Str = "UTC") -> Text {
   "/sites/{manager.post("/sites", body).text_at("id")}"
 }
 
-// Moves on to 19:00, and returns a manager and her site.
-pub fn evening_site() -> (TestClient, Text) {
-  wait(10h)
+// Returns a manager and her site.
+pub fn new_site() -> (TestClient, Text) {
   ann = sign_up("ann")
   (ann, add_site(ann))
+}
+
+// Moves on to 19:00 first.
+pub fn evening_site() -> (TestClient, Text) {
+  wait(10h)
+  new_site()
 }
 
 pub fn seat_of(person: TestClient, site: Str) -> Text {
@@ -72,6 +77,10 @@ pub fn put_on(manager: TestClient, zone: TestZone, supply: Text?) -> Reply {
   manager.put(zone.path, json.encode(ZoneForm { supply }))
 }
 
+pub fn set_hours(person: TestClient, zone: TestZone, hours: Str) {
+  expect person.put("{zone.path}/hours", hours).status() == 200
+}
+
 // The same hours from Monday to Friday.
 pub fn weekdays(opens: Str, closes: Str = "18:00") -> Text { from_monday(5, opens, closes) }
 
@@ -94,7 +103,7 @@ pub fn add_shop(
   form: ZoneForm = ZoneForm {},
 ) -> (TestZone, TestClient) {
   zone = add_zone(manager, site, form)
-  expect manager.put("{zone.path}/hours", weekdays("08:00")).status() == 200
+  set_hours(manager, zone, weekdays("08:00"))
   (zone, add_controller(manager, zone))
 }
 
@@ -106,7 +115,7 @@ pub fn add_daily(
   form: ZoneForm = ZoneForm {},
 ) -> (TestZone, TestClient) {
   zone = add_zone(manager, site, form)
-  expect manager.put("{zone.path}/hours", every_day("08:00")).status() == 200
+  set_hours(manager, zone, every_day("08:00"))
   controller = add_controller(manager, zone)
   expect report(controller, readings).status() == 204
   (zone, controller)

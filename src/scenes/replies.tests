@@ -7,7 +7,10 @@ import ./days { date_of, midnight }
 
 // ## Starts
 
-pub fn start_of(manager: TestClient, zone: TestZone) -> Reply { manager.get("{zone.path}/start") }
+// Unlike a controller's `collect`, this never makes it final. With no `day`, it's tomorrow's.
+pub fn start_of(person: TestClient, zone: TestZone, day: Str? = none) -> Reply {
+  person.get("{zone.path}/start" + (day.map(it => "?day={it}") else ""))
+}
 
 pub fn moment_at(reply: Reply, path: Str) -> Moment {
   time.parse(reply.text_at(path)) else panic("that's a time")
@@ -64,7 +67,7 @@ pub fn verdict_of(person: TestClient, zone: TestZone, day: Int) -> Text {
 
 // ## Alerts
 
-pub data Named is json.Json { zone: Text }
+data Named is json.Json { zone: Text }
 
 // The zones that an alert lists.
 pub fn listed_in(manager: TestClient, site: Str, alert: Str) -> Set<Text> {
@@ -90,7 +93,7 @@ pub fn warning(
   day: Str = "tomorrow",
 ) -> Int? {
   given = collect(controller, day)
-  expect manager.get("{zone.path}/start?day={day}").body == given.body
+  expect start_of(manager, zone, day).body == given.body
   expect manager.get("{site}/plan?day={day}").json_at("starts.0") == given.body
   minutes = json.decode<Warned>(given.body).forecast_late_minutes
   listed = json.decode_strict<List<Warning>>(manager.get("{site}/alerts").json_at("forecast_late"))

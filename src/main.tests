@@ -20,8 +20,9 @@ import ./scenes/actions {
   SentPoint, TestZone, ZoneForm,
 }
 import ./scenes/days {
-  date_of, days_like, evening, hall_day, held_at, is_on, losing, midnight, office_on, past_week,
-  sample_on, shop_cooled_to, shop_day, sunday, whole_day, without, Indoor,
+  date_of, days_like, evening, hall_room, held_at, is_on, losing, midnight, office_on, past_week,
+  sample_on, shop_cooled_to, shop_days, shop_mornings, shop_with, slow_room, sunday, without,
+  Indoor,
 }
 import ./scenes/replies {
   drawn_at, failed_sensors, listed_in, minutes_in_time, moment_at, morning_of, start_of, summary,
@@ -488,7 +489,7 @@ fn Office.next_start(self) -> Reply { start_of(@manager, @zone) }
 
 test "a Monday is given as long as Mondays take, and is reported late if that doesn't fit" {
   with_server(() => {
-    office = add_office(sunday, days => whole_day(office_on(days)))
+    office = add_office(sunday, days => office_on(days).whole_day(midnight(days)))
     usual = office.next_start()
     expect usual.text_at("heating.basis") == "learned" and usual.json_at("late") == "false"
     expect 320 <= warmup_minutes(usual) <= 380
@@ -505,7 +506,7 @@ test "a Monday is given as long as Mondays take, and is reported late if that do
 
 test "other mornings don't pay for slow Mondays" {
   with_server(() => {
-    given = add_office(each(0, 2), days => whole_day(office_on(days))).next_start()
+    given = add_office(each(0, 2), days => office_on(days).whole_day(midnight(days))).next_start()
     expect given.text_at("heating.basis") == "learned" and 80 <= warmup_minutes(given) <= 100
   })
 }
@@ -514,8 +515,8 @@ test "a slow Thursday and Friday lengthen Monday's warm-up" {
   with_server(() => {
     office = add_office(sunday, days => {
       usual = office_on(days)
-      slow = Sample { ..usual, minutes_per_degree: 30.0, heats_from: 6h }
-      whole_day(if days is 3 | 4 { slow } else { usual })
+      room = if days is 3 | 4 { Room { ..usual, minutes_per_degree: 30.0 } } else { usual }
+      room.whole_day(midnight(days))
     })
 
     expect warmup_minutes(office.next_start()) > 380  // the most that a usual Monday may get
@@ -525,7 +526,7 @@ test "a slow Thursday and Friday lengthen Monday's warm-up" {
 test "a zone whose Mondays were all overridden has its default on Monday" {
   with_server(() => {
     office = add_office(sunday, days => {
-      var readings = whole_day(office_on(days))
+      var readings = office_on(days).whole_day(midnight(days))
       readings[12].is_overridden = days.floor_mod(7) == 0
       readings
     })
@@ -573,7 +574,7 @@ test "a cold night lengthens today's warm-up, and not tomorrow's" {
     wait(15h + 20m)
     ann = sign_up("ann")
     night = held_at(8.0, midnight(1), midnight(1) + 20m)
-    (shop, _) = add_daily(ann, add_site(ann), days_like(shop_day, -14, midnight(1) - 5m) + night)
+    (shop, _) = add_daily(ann, add_site(ann), shop_days(-14, midnight(1) - 5m) + night)
     expect 300 <= warmup_minutes(start_of(ann, shop, "today")) <= 360
     expect start_of(ann, shop).text_at("local_start") == "06:00"
   })
@@ -595,9 +596,7 @@ test "at any hour, a warm-up allows for the latest reading, unless the zone will
     move_clock(now - (midnight(0) + 9h))
     ann = sign_up("ann")
     (shop, controller) = add_shop(ann, add_site(ann))
-    readings = past_week.flat_map(
-      days => Sample { ..shop_day, midnight: midnight(days) }.readings()
-    )
+    readings = shop_mornings(past_week)
       + held_at(F64(earlier), now - 24h, now - 5m)
       + held_at(F64(latest), now, now)
     expect report(controller, readings).status() == 204
@@ -619,8 +618,8 @@ test "a zone with a dead sensor gets the longer of its default and what its morn
   with_server(() => {
     (ann, site) = evening_site()
     sensor = each("indoor", "outdoor")
-    given = [hall_day, shop_day].map(usual => {
-      start_of(ann, add_daily(ann, site, losing(sensor, usual)).0)
+    given = [hall_room, Room {}].map(room => {
+      start_of(ann, add_daily(ann, site, losing(sensor, room)).0)
     })
 
     expect 300 <= warmup_minutes(given[0]) <= 360 and warmup_minutes(given[1]) == 180
@@ -632,7 +631,7 @@ test "a zone with a dead sensor gets the longer of its default and what its morn
 test "a silent zone gets what its mornings needed, unless it has too few of them" {
   with_server(() => {
     (ann, site) = evening_site()
-    (hall, _) = add_daily(ann, site, days_like(hall_day, -16, evening - 48h))
+    (hall, _) = add_daily(ann, site, days_like(hall_room, -16, evening - 48h))
     given = start_of(ann, hall)
     expect 300 <= warmup_minutes(given) <= 360
 
@@ -640,7 +639,7 @@ test "a silent zone gets what its mornings needed, unless it has too few of them
     late = ann.get("{site}/alerts").int_at("predicted_late.0.late_minutes")
     expect late == warmup_minutes(given) - 240
 
-    (newcomer, _) = add_daily(ann, site, days_like(hall_day, -5, evening - 48h))
+    (newcomer, _) = add_daily(ann, site, days_like(hall_room, -5, evening - 48h))
     default = start_of(ann, newcomer)
     expect warmup_minutes(default) == 180
     expect default.text_at("heating.basis") == "too_little_history"
@@ -651,8 +650,8 @@ test "a dead sensor is an alert until one reading has it, and a silent controlle
   with_server(() => {
     (ann, site) = evening_site()
     sensor = each("indoor", "outdoor")
-    zones = [hall_day, shop_day].map(usual => add_daily(ann, site, losing(sensor, usual)))
-    (silent, _) = add_daily(ann, site, days_like(hall_day, -16, evening - 48h))
+    zones = [hall_room, Room {}].map(room => add_daily(ann, site, losing(sensor, room)))
+    (silent, _) = add_daily(ann, site, days_like(hall_room, -16, evening - 48h))
     listed = zones.map(((zone, _)) => Listed { zone: zone.id, name: "Shop", sensor })
     alerts = ann.get("{site}/alerts")
     expect failed_sensors(alerts) == listed.list()
@@ -679,7 +678,7 @@ test "whichever temperatures the last hour lacks, a manager is told of just thos
     var readings = List<Reading>()
     for i, age in [90m, 61m, 59m, 30m, 1m, -4m] {
       sensors = sent[i] else continue
-      var reading = Reading { ..shop_day.reading_at(0s), at: midnight(1) + 1m * minutes - age }
+      var reading = Sample { midnight: midnight(1) + 1m * minutes - age }.reading_at(0s)
       if not sensors.has_indoor { reading = without("indoor", reading) }
       if not sensors.has_outdoor { reading = without("outdoor", reading) }
       readings.push(reading)
@@ -1416,12 +1415,8 @@ test "a frost that's forecast is planned for like one that was read, until it's 
   with_server(() => {
     (ann, site) = evening_site()
     (shop, _) = add_daily(ann, site, shop_cooled_to(16.0))
-    (hall, _) = add_daily(
-      ann,
-      site,
-      days_like(hall_day, -14, evening - 65m) + held_at(14.0, evening - 1h, evening),
-    )
-    (newcomer, _) = add_daily(ann, site, days_like(shop_day, -3, evening))
+    (hall, _) = add_daily(ann, site, days_like(Room { ..hall_room, evening: 14.0 }, -14, evening))
+    (newcomer, _) = add_daily(ann, site, shop_days(-3, evening))
     var frosty = shop_cooled_to(16.0)
     for edit reading in frosty {
       if reading.at == evening - 2h { reading.outdoor = -10.0 }
@@ -1560,7 +1555,7 @@ test "a zone with a dead sensor gets longer if the forecast calls for it, and ne
   with_server(() => {
     (ann, site) = evening_site()
     sensor = each("indoor", "outdoor")
-    (shop, _) = add_daily(ann, site, losing(sensor, shop_day))
+    (shop, _) = add_daily(ann, site, losing(sensor, Room {}))
     expect summary(start_of(ann, shop)) == "05:00 no_recent_readings - -"
     expect warmup_minutes(start_of(ann, shop)) == 180
 
@@ -1579,9 +1574,7 @@ test "a zone with a dead sensor gets longer if the forecast calls for it, and ne
 test "with no outdoor sensor, a cold reading counts only on a covered morning" {
   with_server(() => {
     (ann, site) = evening_site()
-    readings = losing("outdoor", shop_day).filter(reading => reading.at < evening - 1h)
-      + held_at(8.0, evening - 1h, evening).map(reading => without("outdoor", reading))
-    (shop, _) = add_daily(ann, site, readings)
+    (shop, _) = add_daily(ann, site, losing("outdoor", Room { evening: 8.0 }))
     expect warmup_minutes(start_of(ann, shop)) == 180
 
     send(ann, site, forecast_of(5.0))
@@ -1661,7 +1654,7 @@ test "whatever fails, a forecast that's sent as its key is revoked is saved only
 test "the store's rules let a forecast key save its site's forecast, and no history" {
   with_server(() => {
     (ann, path) = evening_site()
-    (shop, _) = add_daily(ann, path, [shop_day.reading_at(evening - Moment.epoch())])
+    (shop, _) = add_daily(ann, path, held_at(20.0, evening, evening))
     expect add_script(ann, path).put("/forecast", forecast_of(-10.0).json()).status() == 200
     other: Text = add_site(ann).trim_prefix("/sites/")
     site: Text = path.trim_prefix("/sites/")
@@ -1772,13 +1765,13 @@ test "a final start with no outdoor_c is warned of too, unless it had too little
     (ann, site) = evening_site()
     has_history = each(true, false)
     (shop, controller) =
-      add_daily(ann, site, days_like(shop_day, if has_history { -16 } else { -5 }, evening - 48h))
+      add_daily(ann, site, shop_days(if has_history { -16 } else { -5 }, evening - 48h))
     expect summary(collect(controller)).ends_with(" - -")
     send(ann, site, forecast_of(15.0))
     expect warning(ann, site, shop, controller) is none
 
     // The missing mornings arrive, so that both zones could now be planned for the frost.
-    expect report(controller, days_like(shop_day, -16, evening - 48h)).status() == 204
+    expect report(controller, shop_days(-16, evening - 48h)).status() == 204
     send(ann, site, forecast_of(-10.0))
     expect warning(ann, site, shop, controller) == if has_history { some(54) } else { none }
     expect summary(collect(controller)).ends_with(" - -")
@@ -1788,7 +1781,7 @@ test "a final start with no outdoor_c is warned of too, unless it had too little
 test "only a forecast that covers its morning has such a start worked out afresh" {
   with_server(() => {
     (ann, site) = evening_site()
-    (shop, controller) = add_daily(ann, site, days_like(shop_day, -16, evening - 48h))
+    (shop, controller) = add_daily(ann, site, shop_days(-16, evening - 48h))
     expect summary(collect(controller)) == "05:00 no_recent_readings - -"
     expect report(controller, held_at(8.0, midnight(0), evening)).status() == 204
     expect warning(ann, site, shop, controller) is none
@@ -1810,9 +1803,7 @@ test "whatever forecast follows another, a final start stands, and is warned of 
   set_time_limit(120s)
   with_server(() => {
     (ann, site) = evening_site()
-    readings = [-4, -3, -2, -1, 0].flat_map(
-      days => Sample { ..shop_day, midnight: midnight(days) }.readings()
-    ) + held_at(F64(indoor), evening, evening)
+    readings = shop_mornings([-4, -3, -2, -1, 0]) + held_at(F64(indoor), evening, evening)
     (shop, controller) = add_daily(ann, site, readings)
     (twin, _) = add_daily(ann, site, readings)
     if first is some(outdoor) { send(ann, site, forecast_of(F64(outdoor))) }
@@ -1835,9 +1826,7 @@ test "whatever forecast follows another, a final start stands, and is warned of 
 test "whatever fails, a frost that's sent as a start is made final is planned for or warned of" {
   with_server(() => {
     (ann, site) = evening_site()
-    readings = [-4, -3, -2, -1, 0].flat_map(
-      days => Sample { ..shop_day, midnight: midnight(days) }.readings()
-    )
+    readings = shop_mornings([-4, -3, -2, -1, 0])
     (shop, controller) = add_daily(ann, site, readings)
     script = add_script(ann, site)
     frost = forecast_of(-10.0, hours: 9).json()
@@ -1861,19 +1850,13 @@ test "whatever fails, a frost that's sent as a start is made final is planned fo
 // ## Choosing mornings
 
 // It holds 20 °C all day, and so has no warm-up.
-const warm_day = Sample { indoor: 20.0 }
-
-// The shop's fifteen days, of which some went another way.
-fn shop_with(odd: Sample, days: [Int]) -> List<Reading> {
-  usual = shop_cooled_to(16.0).filter(reading => not days.any(day => is_on(reading, day)))
-  usual + days.flat_map(day => whole_day(Sample { ..odd, midnight: midnight(day) }))
-}
+const warm_room = Room { evening: 20.0, night: 20.0 }
 
 test "a choice that's refused saves nothing" {
   with_server(() => {
     (ann, site) = evening_site()
     (shop, controller) = add_shop(ann, site)  // It's closed at weekends.
-    expect report(controller, shop_with(warm_day, [-3])).status() == 204
+    expect report(controller, shop_with(warm_room, [-3])).status() == 204
     before = ann.get("{shop.path}/mornings").body
     for counts in [false, true] {
       refusal = choose(ann, shop, -3, counts)
@@ -1910,8 +1893,8 @@ test "a tenant sees a choice, only a manager makes one, and it's of just that zo
   with_server(() => {
     (ann, site) = evening_site()
     (tom, bo) = (sign_up("tom"), sign_up("bo"))
-    (shop, controller) = add_daily(ann, site, days_like(shop_day, -2, evening))
-    (loft, _) = add_daily(ann, site, days_like(shop_day, -2, evening))
+    (shop, controller) = add_daily(ann, site, shop_days(-2, evening))
+    (loft, _) = add_daily(ann, site, shop_days(-2, evening))
     _ = let_to(ann, site, tom, shop)
     (script, via_own_site) =
       (add_script(ann, site), TestZone { ..shop, path: "{add_site(bo)}/zones/{shop.id}" })
@@ -1933,7 +1916,7 @@ test "a spoiled morning can be left out, and is as spoiled once it counts again"
   with_server(() => {
     (ann, site) = evening_site()
     spoiled = each("overridden", "missing_readings")
-    var readings = days_like(shop_day, -4, evening)
+    var readings = shop_days(-4, evening)
     if spoiled == "overridden" {
       readings[3].is_overridden = true
     } else {
@@ -1951,7 +1934,7 @@ test "a spoiled morning can be left out, and is as spoiled once it counts again"
 test "a late override spoils a morning that was chosen to count" {
   with_server(() => {
     (ann, site) = evening_site()
-    readings = days_like(shop_day, -4, evening)
+    readings = shop_days(-4, evening)
     (zone, controller) = add_daily(ann, site, readings)
     expect verdict_after(ann, zone, -4, counts: true) == "learned"
     late = Reading { ..readings[0], at: midnight(-4) + 2m, is_overridden: true }
@@ -1964,7 +1947,7 @@ test "a late override spoils a morning that was chosen to count" {
 test "a morning stays left out though late readings show no warm-up, until it's chosen again" {
   with_server(() => {
     (ann, site) = evening_site()
-    readings = days_like(warm_day, 0, evening)
+    readings = days_like(warm_room, 0, evening)
     (zone, controller) = add_daily(ann, site, readings[10..])
     expect verdict_after(ann, zone, 0, counts: false) == "left_out"
     expect report(controller, readings).status() == 204
@@ -1978,11 +1961,11 @@ test "a morning stays left out though late readings show no warm-up, until it's 
 test "a choice outlasts its morning's readings, and can still be changed" {
   with_server(() => {
     (ann, site) = evening_site()
-    (zone, controller) = add_daily(ann, site, days_like(shop_day, -27, evening))
+    (zone, controller) = add_daily(ann, site, shop_days(-27, evening))
     leave_out(ann, zone, [-27])
     for week in 0..5 {
       move_clock(24h * 7)
-      readings = days_like(shop_day, 7 * week, evening + 24h * 7 * (week + 1))
+      readings = shop_days(7 * week, evening + 24h * 7 * (week + 1))
       expect report(controller, readings).status() == 204
     }
 
@@ -1996,13 +1979,13 @@ test "a choice outlasts its morning's readings, and can still be changed" {
 test "the choices of forgotten mornings and deleted zones don't stay in the store" {
   with_server(() => {
     (ann, site) = evening_site()
-    shops = List.filled_by(2, _ => add_daily(ann, site, days_like(shop_day, -1, evening)))
+    shops = List.filled_by(2, _ => add_daily(ann, site, shop_days(-1, evening)))
     for (zone, _) in shops { leave_out(ann, zone, [-1, 0]) }
     expect ann.delete(shops[0].0.path).status() == 204
 
     move_clock(24h * 400)
     (manager, (zone, controller)) = (log_in("ann"), shops[1])
-    expect report(controller, days_like(shop_day, 400, evening + 24h * 400)).status() == 204
+    expect report(controller, shop_days(400, evening + 24h * 400)).status() == 204
     expect choose(manager, zone, -1, counts: true).status() == 404
     leave_out(manager, zone, [400])
     kill()
@@ -2015,9 +1998,6 @@ test "the choices of forgotten mornings and deleted zones don't stay in the stor
 
 // ## Learning from the mornings that count
 
-// It reaches 20 °C at 08:00, in 300 minutes.
-const slow_day = Sample { indoor: 16.0, minutes_per_degree: 75.0, heats_from: 3h }
-
 const slow_days = [-2, -3, -4]
 
 // As in "02:30 slower", for a zone that's in `slower_zones`.
@@ -2029,7 +2009,7 @@ fn standing(manager: TestClient, site: Str, zone: TestZone) -> Text {
 test "as slow mornings are left out, a zone is planned like a twin that never had them" {
   with_server(() => {
     (ann, site) = evening_site()
-    var readings = shop_with(slow_day, slow_days)
+    var readings = shop_with(slow_room, slow_days)
     (shop, _) = add_daily(ann, site, readings)
     expect standing(ann, site, shop) == "02:30 slower"
     for (day, expected) in [(-2, "02:30"), (-3, "05:45"), (-4, "06:00")] {
@@ -2048,7 +2028,7 @@ test "as slow mornings are left out, a zone is planned like a twin that never ha
 test "a choice outlasts a restart and late readings, until it's taken back" {
   with_server(() => {
     (ann, site) = evening_site()
-    readings = shop_with(slow_day, slow_days)
+    readings = shop_with(slow_room, slow_days)
     (shop, controller) = add_daily(ann, site, readings)
     leave_out(ann, shop, slow_days)
     power_loss()
@@ -2074,7 +2054,7 @@ test "a choice outlasts a restart and late readings, until it's taken back" {
 test "a morning that's left out isn't one of the five that a zone needs" {
   with_server(() => {
     (ann, site) = evening_site()
-    (zone, _) = add_daily(ann, site, days_like(shop_day, -4, evening))
+    (zone, _) = add_daily(ann, site, shop_days(-4, evening))
     expect summary(start_of(ann, zone)) == "06:00 learned 5.0 readings"
     leave_out(ann, zone, [-1])
     default = start_of(ann, zone)
@@ -2087,8 +2067,8 @@ test "a morning that's left out isn't one of the five that a zone needs" {
 test "nor is it one of the last 20, so an older one takes its place" {
   with_server(() => {
     (ann, site) = evening_site()
-    oldest = whole_day(Sample { ..slow_day, midnight: midnight(-20) })
-    (zone, _) = add_daily(ann, site, oldest + days_like(shop_day, -19, evening))
+    oldest = slow_room.whole_day(midnight(-20))
+    (zone, _) = add_daily(ann, site, oldest + shop_days(-19, evening))
     expect standing(ann, site, zone) == "06:00"
     leave_out(ann, zone, [-7])
     expect standing(ann, site, zone) == "05:45"
@@ -2100,8 +2080,8 @@ test "once a slow Monday is left out, Mondays start as they used to" {
     (ann, site) = evening_site()
     (shop, controller) = add_shop(ann, site)
     wait(24h * sunday)
-    door_open = whole_day(Sample { ..slow_day, midnight: midnight(-7) })
-    usual = days_like(shop_day, -21, evening + 24h * sunday).filter(it => not is_on(it, -7))
+    door_open = slow_room.whole_day(midnight(-7))
+    usual = shop_days(-21, evening + 24h * sunday).filter(it => not is_on(it, -7))
     expect report(controller, usual + door_open).status() == 204
     expect standing(ann, site, shop) == "02:30"
     leave_out(ann, shop, [-7])
@@ -2112,7 +2092,7 @@ test "once a slow Monday is left out, Mondays start as they used to" {
 test "a zone with a dead sensor isn't given what a morning that's left out needed" {
   with_server(() => {
     (ann, site) = evening_site()
-    readings = shop_with(slow_day, [-3]).filter(reading => reading.at < midnight(-1))
+    readings = shop_with(slow_room, [-3]).filter(reading => reading.at < midnight(-1))
     (zone, _) = add_daily(ann, site, readings)
     expect summary(start_of(ann, zone)) == "02:30 no_recent_readings - -"
     leave_out(ann, zone, [-3])
@@ -2123,7 +2103,7 @@ test "a zone with a dead sensor isn't given what a morning that's left out neede
 test "a final start stands when mornings are left out, but a frost is judged without them" {
   with_server(() => {
     (ann, site) = evening_site()
-    (shop, controller) = add_daily(ann, site, shop_with(slow_day, slow_days))
+    (shop, controller) = add_daily(ann, site, shop_with(slow_room, slow_days))
     before = collect(controller)
     expect before.text_at("local_start") == "02:30" and before.json_at("final") == "true"
     leave_out(ann, shop, slow_days)
@@ -2142,7 +2122,7 @@ test "a final start stands when mornings are left out, but a frost is judged wit
 test "a morning that's left out keeps its other fields, and its missed comfort" {
   with_server(() => {
     (ann, site) = evening_site()
-    var readings = shop_with(Sample { ..slow_day, minutes_per_degree: 150.0 }, [-2])
+    var readings = shop_with(Room { minutes_per_degree: 150.0 }, [-2], starts: 3 * 60)
     is_overridden = each(false, true)
     readings[readings.size - 288].is_overridden = is_overridden  // That's at the day's midnight.
     (zone, _) = add_daily(ann, site, readings)
@@ -2168,7 +2148,7 @@ test "whatever is chosen or sent late, a zone is like a twin with just the morni
   set_time_limit(120s)
   with_server(() => {
     (ann, site) = evening_site()
-    readings = shop_with(slow_day, slow_days).filter(reading => {
+    readings = shop_with(slow_room, slow_days).filter(reading => {
       reading.at >= midnight(-8) and (reading.at - midnight(-8)).seconds() % 900 == 0
     })
 
@@ -2219,8 +2199,7 @@ test "whatever is chosen or sent late, a zone is like a twin with just the morni
 test "whatever fails, a choice that races a late reading and a final start undoes neither" {
   with_server(() => {
     (ann, site) = evening_site()
-    readings =
-      [-4, -3, -2, -1, 0].flat_map(day => Sample { ..shop_day, midnight: midnight(day) }.readings())
+    readings = shop_mornings([-4, -3, -2, -1, 0])
     (zone, controller) = add_daily(ann, site, readings)
     late = Reading { ..readings[0], at: midnight(-4) + 2m }
     replies = simulate(() => tasks.map_index(3, i => match i {
@@ -2439,7 +2418,7 @@ test "one morning with a dead heater doesn't lengthen starts" {
     (ann, site) = evening_site()
     var dead = traced(midnight(-2), [(0, 16.0)])
     for edit reading in dead { reading.is_heating = reading.at >= midnight(-2) + 6h }
-    usual = days_like(shop_day, -12, evening).filter(reading => not is_on(reading, -2))
+    usual = shop_days(-12, evening).filter(reading => not is_on(reading, -2))
     expect 100 <= minutes_in_time(ann, add_daily(ann, site, usual + dead).0) <= 120
   })
 }
@@ -2492,8 +2471,7 @@ test "a zone isn't called slower for mornings after a day off that are as slow a
     set_hours(ann, zone, four_days)
     for days in -20..=0 {
       like = if days.floor_mod(7) is 0 | 3 { office_on(0) } else { office_on(1) }
-      expect report(controller, Sample { ..like, midnight: midnight(days) }.readings()).status()
-        == 204
+      expect report(controller, like.morning(midnight(days))).status() == 204
     }
 
     expect ann.get("{site}/alerts").int_at("slower_zones.size") == 0

@@ -1,8 +1,9 @@
-// A made-up zone that cools and warms the same way every day, for tests that follow its starts.
+// A made-up zone that cools and warms the same way every day, for tests that need whole days.
 import ./mornings { Reading }
 import ./samples { celsius }
 
-// It's open from 08:00 to 18:00, and it's always 5 °C outside. Times are minutes from midnight.
+// It's open from 08:00 to 18:00, and it's always 5 °C outside. Times are minutes from midnight. By
+// default it's the usual shop, which takes 100 minutes to warm from 16 °C to 20 °C.
 pub data Room {
   target: Int = 20,
   evening: F64 = 16.0,        // from closing until midnight
@@ -24,8 +25,24 @@ pub data Pause { after: Int, minutes: Int, falls: F64 }
 
 // Its readings for the 24 hours until 19:00, if its controller begins to heat at `starts`.
 pub fn Room.day(self, midnight: Moment, starts: Int) -> List<Reading> {
-  List.filled_by(288, i => {
-    minute = 5 * i - 295
+  @readings_at(List.filled_by(288, i => 5 * i - 295), midnight, starts)
+}
+
+// Its readings from midnight to midnight. With no `starts`, it's warm just as it opens.
+pub fn Room.whole_day(self, midnight: Moment, starts: Int? = none) -> List<Reading> {
+  @readings_at(List.filled_by(288, i => 5 * i), midnight, starts else @latest_start())
+}
+
+// For slow tests, just a reading every quarter hour, from midnight to 09:00.
+pub fn Room.morning(self, midnight: Moment) -> List<Reading> {
+  @readings_at(List.filled_by(37, i => 15 * i), midnight, @latest_start())
+}
+
+fn Room.latest_start(self) -> Int { 8 * 60 - @minutes_needed() }
+
+fn Room.readings_at(self, minutes: [Int], midnight: Moment, starts: Int) -> List<Reading> {
+  List.filled_by(minutes.size, i => {
+    minute = minutes[i]
     (indoor, is_heating) = @state_at(minute, starts)
     Reading {
       at: midnight + 1m * minute,

@@ -1,66 +1,77 @@
 // The days of a scene, and made-up readings for them. Day 0 is its first, Monday 2027-03-01.
 import time
 import ../mornings { Reading }
+import ../rooms { Room }
 import ../samples { Sample }
 
-// Midnight UTC, this many days after the scene's first.
-pub fn midnight(days: Int) -> Moment {
-  (time.parse("2027-03-01T00:00:00Z") else panic("that's a time")) + 24h * days
+// In UTC.
+pub fn midnight(day: Int) -> Moment {
+  (time.parse("2027-03-01T00:00:00Z") else panic("that's a time")) + 24h * day
 }
 
 pub fn date_of(day: Int) -> time.Date { time.date(midnight(day)) }
 
 pub const evening = midnight(0) + 19h
-
 pub const sunday = 6
+
+// Each weekday from last Tuesday to today.
+pub const past_week = [-6, -5, -4, -3, 0]
 
 pub fn is_on(reading: Reading, day: Int) -> Bool { midnight(day) <= reading.at < midnight(day + 1) }
 
-// Each weekday from last Tuesday to today, the zone takes two hours to warm.
-pub const past_week = [-6, -5, -4, -3, 0]
+// A morning that takes two hours to warm, and is warm just as it opens.
+pub fn sample_on(day: Int) -> Sample { Sample { midnight: midnight(day), heats_from: 6h } }
 
-pub fn sample_on(days: Int) -> Sample { Sample { midnight: midnight(days), heats_from: 6h } }
+// ## Whole days
 
-// These reach 20 °C at 08:00, in 100 and 300 minutes.
-pub const shop_day = Sample { indoor: 16.0, minutes_per_degree: 25.0, heats_from: 6h + 20m }
+// The usual shop is `Room {}`. These two take 300 minutes, and stay warm until midnight.
+pub const hall_room = Room { evening: 20.0, night: 14.0, minutes_per_degree: 50.0 }
+pub const slow_room = Room { evening: 20.0, minutes_per_degree: 75.0 }
 
-pub const hall_day = Sample { indoor: 14.0, minutes_per_degree: 50.0, heats_from: 3h }
-
-// An office with heavy walls, which takes 320 minutes to warm on Mondays and 80 on other weekdays.
-pub fn office_on(days: Int) -> Sample {
-  day = Sample { midnight: midnight(days), indoor: 12.0 }
-  match days.floor_mod(7) {
-    0 => Sample { ..day, minutes_per_degree: 40.0, heats_from: 2h + 40m }
-    1..=4 => Sample { ..day, indoor: 16.0, minutes_per_degree: 20.0, heats_from: 6h + 40m }
-    else => Sample { ..day, heats_from: 24h }
-  }
+// From the midnight of `first_day` until `last`. Each morning is warm just as it opens.
+pub fn days_like(room: Room, first_day: Int, last: Moment) -> List<Reading> {
+  count = (last - midnight(first_day)).seconds() / 86_400 + 1
+  days = List.filled_by(count, i => room.whole_day(midnight(first_day + i)))
+  days.join([]).filter(reading => reading.at <= last)
 }
 
-// A reading every five minutes, all day.
-pub fn whole_day(sample: Sample) -> List<Reading> {
-  List.filled_by(288, i => sample.reading_at(5m * i))
-}
-
-// A reading every five minutes, from the first of these days until `last`.
-pub fn days_like(usual: Sample, first_day: Int, last: Moment) -> List<Reading> {
-  days = List.filled_by((last - midnight(first_day)).seconds() / 86_400 + 1, i => Sample {
-    ..usual,
-    midnight: midnight(first_day + i),
-  })
-
-  days.flat_map(day => whole_day(day)).filter(reading => reading.at <= last)
-}
-
-pub fn held_at(indoor: F64, from: Moment, until: Moment) -> List<Reading> {
-  unheated = Sample { midnight: from, indoor, heats_from: 24h }
-  whole_day(unheated)
-    .filter(reading => reading.at <= until)
-    .map(reading => { Reading { ..reading, indoor: samples.celsius(indoor) } })
+// Its evenings are warm, so that its start comes of its mornings, and not of its latest reading.
+pub fn shop_days(first_day: Int, last: Moment) -> List<Reading> {
+  days_like(Room { evening: 20.0 }, first_day, last)
 }
 
 // Fifteen of the shop's days, until it has read `indoor` from 18:00 to 19:00.
 pub fn shop_cooled_to(indoor: F64) -> List<Reading> {
-  days_like(shop_day, -14, evening - 65m) + held_at(indoor, evening - 1h, evening)
+  days_like(Room { evening: indoor }, -14, evening)
+}
+
+pub fn shop_mornings(days: [Int]) -> List<Reading> {
+  days.flat_map(day => Room {}.morning(midnight(day)))
+}
+
+// The shop's fifteen days, of which some went another way.
+pub fn shop_with(odd: Room, days: [Int], starts: Int? = none) -> List<Reading> {
+  usual = shop_cooled_to(16.0).filter(reading => not days.any(day => is_on(reading, day)))
+  usual + days.flat_map(day => odd.whole_day(midnight(day), starts))
+}
+
+// An office with heavy walls, which takes 320 minutes to warm on Mondays and 80 on other weekdays.
+pub fn office_on(day: Int) -> Room {
+  match day.floor_mod(7) {
+    0 => Room { evening: 20.0, night: 12.0, minutes_per_degree: 40.0 }
+    1..=4 => Room { evening: 20.0, minutes_per_degree: 20.0 }
+    else => Room { target: 12, evening: 12.0, night: 12.0 }
+  }
+}
+
+// ## Odd readings
+
+pub type Indoor = Int where -10 <= it <= 25
+
+// A reading every five minutes, for up to a day, with the heating off.
+pub fn held_at(indoor: F64, from: Moment, until: Moment) -> List<Reading> {
+  unheated = Room { target: -100, evening: indoor, night: indoor }
+  unheated.whole_day(from).filter(reading => reading.at <= until)
 }
 
 pub fn without(sensor: Str, reading: Reading) -> Reading {
@@ -71,10 +82,8 @@ pub fn without(sensor: Str, reading: Reading) -> Reading {
   }
 }
 
-// Fifteen such days, and then yesterday and today without one of the temperatures.
-pub fn losing(sensor: Str, usual: Sample) -> List<Reading> {
-  days_like(usual, -16, midnight(-1) - 5m)
-    + days_like(usual, -1, evening).map(reading => without(sensor, reading))
+// Fifteen of the room's days, and then yesterday and today without one of the temperatures.
+pub fn losing(sensor: Str, room: Room) -> List<Reading> {
+  days_like(room, -16, midnight(-1) - 5m)
+    + days_like(room, -1, evening).map(reading => without(sensor, reading))
 }
-
-pub type Indoor = Int where -10 <= it <= 25

@@ -14,15 +14,15 @@ import ./mornings { Reading }
 import ./rooms { traced, Followed, Room }
 import ./samples { Sample }
 import ./scenes/actions {
-  add_controller, add_daily, add_script, add_shop, add_site, add_supply, add_zone, choose, collect,
-  evening_site, every_day, forecast_of, from_monday, leave_out, let_to, log_in, new_site, put_on,
-  report, seat_of, send, set_hours, sign_up, supply_form, teach, verdict_after, weekdays, Sent,
-  SentPoint, TestZone, ZoneForm,
+  add_controller, add_script, add_shop, add_site, add_supply, add_zone, choose, collect, daily,
+  evening_site, every_day, forecast_of, from_monday, leave_out, let_to, log_in, new_site,
+  on_weekdays, put_on, report, seat_of, send, set_hours, sign_up, supply_form, teach, verdict_after,
+  weekdays, Sent, SentPoint, TestZone, ZoneForm,
 }
 import ./scenes/days {
   date_of, days_like, evening, hall_room, held_at, is_on, losing, midnight, office_on, past_week,
-  sample_on, shop_cooled_to, shop_days, shop_mornings, shop_with, slow_room, sunday, without,
-  Indoor,
+  sample_on, shop_cooled_to, shop_days, shop_mornings, shop_with, slow_room, sunday, ten_days,
+  without, Indoor,
 }
 import ./scenes/replies {
   drawn_at, failed_sensors, listed_in, minutes_in_time, moment_at, morning_of, start_of, summary,
@@ -223,9 +223,9 @@ test "a tenant enters the hours of their own zone" {
     site = add_site(ann)
     (shop, loft) = (add_zone(ann, site), add_zone(ann, site))
     _ = let_to(ann, site, tom, shop)
-    expect tom.put("{shop.path}/hours", weekdays("08:00")).status() == 200
+    expect tom.put("{shop.path}/hours", on_weekdays).status() == 200
     expect ann.get("{shop.path}/hours").text_at("friday.opens") == "08:00:00"
-    expect tom.put("{loft.path}/hours", weekdays("08:00")).status() == 403
+    expect tom.put("{loft.path}/hours", on_weekdays).status() == 403
     expect tom.get("{loft.path}/hours").status() == 403
 
     expect tom.put("{shop.path}/hours", weekdays("18:00", "02:00")).status() == 400
@@ -442,7 +442,7 @@ test "zones that share a supply take turns, and one that has no room is reported
       ZoneForm { supply, heater_watts: 13_000 },
       ZoneForm {},
     ]
-    for form in forms { _ = add_shop(ann, site, form) }
+    for form in forms { _ = add_shop(ann, site, form: form) }
     _ = add_zone(ann, site, ZoneForm { supply })
 
     plan = ann.get("{site}/plan")
@@ -468,70 +468,66 @@ test "on the night that the clocks go forward, a warm-up keeps its length" {
   })
 }
 
-// ## Mondays
+// ## Mornings after a day off
 
-data Office { manager: TestClient, site: Text, zone: TestZone }
+const office_form = ZoneForm { default_warmup_minutes: 420 }
 
-// Moves on to 19:00 on the day `today`, and reports the office's last 28 days.
-fn add_office(today: Int, readings_on: fn(Int) -> List<Reading>) -> Office {
-  move_clock(24h * today + 10h)
-  (manager, site) = new_site()
-  (zone, controller) = add_shop(manager, site, ZoneForm { default_warmup_minutes: 420 })
-  for days in today - 27..=today {
-    past = readings_on(days).filter(reading => reading.at <= midnight(today) + 19h)
-    expect report(controller, past).status() == 204
-  }
-
-  Office { manager, site, zone }
+// The 28 days until 19:00 on the day `today`.
+fn four_weeks(today: Int, room_on: fn(Int) -> Room) -> List<Reading> {
+  days = List.filled_by(28, i => room_on(today - 27 + i).whole_day(midnight(today - 27 + i)))
+  days.join([]).filter(reading => reading.at <= midnight(today) + 19h)
 }
-
-fn Office.next_start(self) -> Reply { start_of(@manager, @zone) }
 
 test "a Monday is given as long as Mondays take, and is reported late if that doesn't fit" {
   with_server(() => {
-    office = add_office(sunday, days => office_on(days).whole_day(midnight(days)))
-    usual = office.next_start()
+    (ann, site) = evening_site(sunday)
+    (office, _) = add_shop(ann, site, on_weekdays, four_weeks(sunday, office_on), office_form)
+    usual = start_of(ann, office)
     expect usual.text_at("heating.basis") == "learned" and usual.json_at("late") == "false"
     expect 320 <= warmup_minutes(usual) <= 380
 
-    hours = weekdays("08:00").replace(`"monday":{"opens":"08:00"`, `"monday":{"opens":"05:00"`)
-    set_hours(office.manager, office.zone, hours)
-    early = office.next_start()
+    hours = on_weekdays.replace(`"monday":{"opens":"08:00"`, `"monday":{"opens":"05:00"`)
+    set_hours(ann, office, hours)
+    early = start_of(ann, office)
     expect early.text_at("local_start") == "00:00" and early.json_at("late") == "true"
     expect early.int_at("heating.late_minutes") == warmup_minutes(early) - 300
-    alerts = office.manager.get("{office.site}/alerts")
-    expect alerts.text_at("predicted_late.0.zone") == office.zone.id
+    expect ann.get("{site}/alerts").text_at("predicted_late.0.zone") == office.id
   })
 }
 
 test "other mornings don't pay for slow Mondays" {
   with_server(() => {
-    given = add_office(each(0, 2), days => office_on(days).whole_day(midnight(days))).next_start()
+    today = each(0, 2)
+    (ann, site) = evening_site(today)
+    (office, _) = add_shop(ann, site, on_weekdays, four_weeks(today, office_on), office_form)
+    given = start_of(ann, office)
     expect given.text_at("heating.basis") == "learned" and 80 <= warmup_minutes(given) <= 100
   })
 }
 
 test "a slow Thursday and Friday lengthen Monday's warm-up" {
   with_server(() => {
-    office = add_office(sunday, days => {
-      usual = office_on(days)
-      room = if days is 3 | 4 { Room { ..usual, minutes_per_degree: 30.0 } } else { usual }
-      room.whole_day(midnight(days))
+    (ann, site) = evening_site(sunday)
+    readings = four_weeks(sunday, day => {
+      usual = office_on(day)
+      if day is 3 | 4 { Room { ..usual, minutes_per_degree: 30.0 } } else { usual }
     })
 
-    expect warmup_minutes(office.next_start()) > 380  // the most that a usual Monday may get
+    (office, _) = add_shop(ann, site, on_weekdays, readings, office_form)
+    expect warmup_minutes(start_of(ann, office)) > 380  // the most that a usual Monday may get
   })
 }
 
 test "a zone whose Mondays were all overridden has its default on Monday" {
   with_server(() => {
-    office = add_office(sunday, days => {
-      var readings = office_on(days).whole_day(midnight(days))
-      readings[12].is_overridden = days.floor_mod(7) == 0
-      readings
-    })
+    (ann, site) = evening_site(sunday)
+    var readings = four_weeks(sunday, office_on)
+    for edit reading in readings {
+      reading.is_overridden = [-21, -14, -7, 0].any(monday => reading.at == midnight(monday) + 1h)
+    }
 
-    given = office.next_start()
+    (office, _) = add_shop(ann, site, on_weekdays, readings, office_form)
+    given = start_of(ann, office)
     expect given.text_at("heating.basis") == "too_little_history"
     expect given.text_at("local_start") == "01:00"
   })
@@ -542,11 +538,11 @@ test "a zone whose Mondays were all overridden has its default on Monday" {
 test "a zone that's colder than usual is given longer, and a warmer one no less" {
   with_server(() => {
     (ann, site) = evening_site()
-    cold = start_of(ann, add_daily(ann, site, shop_cooled_to(8.0)).0)
+    cold = start_of(ann, add_shop(ann, site, daily, shop_cooled_to(8.0)).0)
     expect 300 <= warmup_minutes(cold) <= 360
     expect cold.text_at("heating.basis") == "learned" and cold.json_at("late") == "false"
     for indoor in [16.0, 20.0] {
-      (shop, _) = add_daily(ann, site, shop_cooled_to(indoor))
+      (shop, _) = add_shop(ann, site, daily, shop_cooled_to(indoor))
       expect start_of(ann, shop).text_at("local_start") == "06:00"
     }
   })
@@ -555,13 +551,13 @@ test "a zone that's colder than usual is given longer, and a warmer one no less"
 test "a zone that's too cold to be warm in time is late, unless its start was final before" {
   with_server(() => {
     (ann, site) = evening_site()
-    (frozen, _) = add_daily(ann, site, shop_cooled_to(-2.0))
+    (frozen, _) = add_shop(ann, site, daily, shop_cooled_to(-2.0))
     given = start_of(ann, frozen)
     expect given.text_at("local_start") == "00:00" and given.json_at("late") == "true"
     expect given.int_at("heating.late_minutes") >= 70
     expect ann.get("{site}/alerts").text_at("predicted_late.0.zone") == frozen.id
 
-    (_, controller) = add_daily(ann, site, shop_cooled_to(16.0))
+    (_, controller) = add_shop(ann, site, daily, shop_cooled_to(16.0))
     expect collect(controller).json_at("final") == "true"
     wait(1h)
     expect report(controller, held_at(-2.0, evening + 5m, evening + 1h)).status() == 204
@@ -574,7 +570,7 @@ test "a cold night lengthens today's warm-up, and not tomorrow's" {
     wait(15h + 20m)
     ann = sign_up("ann")
     night = held_at(8.0, midnight(1), midnight(1) + 20m)
-    (shop, _) = add_daily(ann, add_site(ann), shop_days(-14, midnight(1) - 5m) + night)
+    (shop, _) = add_shop(ann, add_site(ann), daily, shop_days(-14, midnight(1) - 5m) + night)
     expect 300 <= warmup_minutes(start_of(ann, shop, "today")) <= 360
     expect start_of(ann, shop).text_at("local_start") == "06:00"
   })
@@ -619,7 +615,7 @@ test "a zone with a dead sensor gets the longer of its default and what its morn
     (ann, site) = evening_site()
     sensor = each("indoor", "outdoor")
     given = [hall_room, Room {}].map(room => {
-      start_of(ann, add_daily(ann, site, losing(sensor, room)).0)
+      start_of(ann, add_shop(ann, site, daily, losing(sensor, room)).0)
     })
 
     expect 300 <= warmup_minutes(given[0]) <= 360 and warmup_minutes(given[1]) == 180
@@ -631,7 +627,7 @@ test "a zone with a dead sensor gets the longer of its default and what its morn
 test "a silent zone gets what its mornings needed, unless it has too few of them" {
   with_server(() => {
     (ann, site) = evening_site()
-    (hall, _) = add_daily(ann, site, days_like(hall_room, -16, evening - 48h))
+    (hall, _) = add_shop(ann, site, daily, days_like(hall_room, -16, evening - 48h))
     given = start_of(ann, hall)
     expect 300 <= warmup_minutes(given) <= 360
 
@@ -639,7 +635,7 @@ test "a silent zone gets what its mornings needed, unless it has too few of them
     late = ann.get("{site}/alerts").int_at("predicted_late.0.late_minutes")
     expect late == warmup_minutes(given) - 240
 
-    (newcomer, _) = add_daily(ann, site, days_like(hall_room, -5, evening - 48h))
+    (newcomer, _) = add_shop(ann, site, daily, days_like(hall_room, -5, evening - 48h))
     default = start_of(ann, newcomer)
     expect warmup_minutes(default) == 180
     expect default.text_at("heating.basis") == "too_little_history"
@@ -650,8 +646,8 @@ test "a dead sensor is an alert until one reading has it, and a silent controlle
   with_server(() => {
     (ann, site) = evening_site()
     sensor = each("indoor", "outdoor")
-    zones = [hall_room, Room {}].map(room => add_daily(ann, site, losing(sensor, room)))
-    (silent, _) = add_daily(ann, site, days_like(hall_room, -16, evening - 48h))
+    zones = [hall_room, Room {}].map(room => add_shop(ann, site, daily, losing(sensor, room)))
+    (silent, _) = add_shop(ann, site, daily, days_like(hall_room, -16, evening - 48h))
     listed = zones.map(((zone, _)) => Listed { zone: zone.id, name: "Shop", sensor })
     alerts = ann.get("{site}/alerts")
     expect failed_sensors(alerts) == listed.list()
@@ -684,7 +680,7 @@ test "whichever temperatures the last hour lacks, a manager is told of just thos
       readings.push(reading)
     }
 
-    _ = add_daily(ann, site, readings)
+    _ = add_shop(ann, site, daily, readings)
     alerts = ann.get("{site}/alerts")
     failed = failed_sensors(alerts).map(alert => alert.sensor)
     last_hour = sent[2..].filter_map(sensors => sensors)
@@ -702,7 +698,7 @@ test "a start is final from six in the evening, and later changes don't move it"
   with_server(() => {
     (ann, site) = new_site()
     supply = add_supply(ann, site, 12_000)
-    (shop, controller) = add_shop(ann, site, ZoneForm { supply })
+    (shop, controller) = add_shop(ann, site, form: ZoneForm { supply })
     wait(8h + 59m)
     expect collect(controller).json_at("final") == "false"
     wait(1m)
@@ -712,7 +708,7 @@ test "a start is final from six in the evening, and later changes don't move it"
     expect collect(controller).text_at("local_start") == "05:00"
     expect collect(controller).int_at("heating.late_minutes") == 60
 
-    (_, latecomer) = add_shop(ann, site, ZoneForm { supply })
+    (_, latecomer) = add_shop(ann, site, form: ZoneForm { supply })
     expect collect(latecomer).text_at("local_start") == "02:00"
 
     power_loss()
@@ -757,7 +753,7 @@ test "a zone that's moved keeps its final start, and its new supply leaves room 
     (ann, site) = new_site()
     supply = add_supply(ann, site, 12_000)
     (moved, first) = add_shop(ann, site)
-    (_, second) = add_shop(ann, site, ZoneForm { supply })
+    (_, second) = add_shop(ann, site, form: ZoneForm { supply })
     wait(9h)
     _ = collect(first)
     expect ann.put(moved.path, json.encode(ZoneForm { supply })).status() == 200
@@ -771,7 +767,7 @@ test "a controller makes final the starts on its own supply, and no others" {
     (ann, site) = new_site()
     supply = add_supply(ann, site, 20_000)
     supplies: [Text?; 4] = [supply, supply, none, none]
-    shops = supplies.map(on => add_shop(ann, site, ZoneForm { supply: on }))
+    shops = supplies.map(on => add_shop(ann, site, form: ZoneForm { supply: on }))
     wait(9h)
     for i in [0, 2] { _ = collect(shops[i].1) }
     plan = ann.get("{site}/plan")
@@ -795,8 +791,8 @@ test "a lower limit says when it applies, if final starts need the old one" {
   with_server(() => {
     (ann, site) = new_site()
     supply = add_supply(ann, site, 30_000)
-    (_, controller) = add_shop(ann, site, ZoneForm { supply })
-    _ = add_shop(ann, site, ZoneForm { supply })
+    (_, controller) = add_shop(ann, site, form: ZoneForm { supply })
+    _ = add_shop(ann, site, form: ZoneForm { supply })
     wait(9h)
     _ = collect(controller)
     path = "{site}/supplies/{supply}"
@@ -814,7 +810,7 @@ test "the plan shows a supply's new limit, though no zone is left on it" {
   with_server(() => {
     (ann, site) = new_site()
     supply = add_supply(ann, site, 30_000)
-    (shop, controller) = add_shop(ann, site, ZoneForm { supply })
+    (shop, controller) = add_shop(ann, site, form: ZoneForm { supply })
     wait(9h)
     _ = collect(controller)
     expect put_on(ann, shop, none).status() == 200
@@ -833,7 +829,7 @@ test "whatever fails, controllers that ask while the hours change never overload
   with_server(() => {
     (ann, site) = new_site()
     form = ZoneForm { supply: add_supply(ann, site, 14_000), default_warmup_minutes: 60 }
-    shops = List.filled_by(3, _ => add_shop(ann, site, form))
+    shops = List.filled_by(3, _ => add_shop(ann, site, form: form))
     wait(9h)
     replies = simulate(() => tasks.map_index(4, i => {
       if i == 3 {
@@ -871,7 +867,7 @@ test "everyone is told if new hours run past a final start's heating" {
   with_server(() => {
     (ann, site) = evening_site()
     tom = sign_up("tom")
-    (shop, controller) = add_daily(ann, site, shop_cooled_to(20.0))
+    (shop, controller) = add_shop(ann, site, daily, shop_cooled_to(20.0))
     _ = let_to(ann, site, tom, shop)
     heating = collect(controller).json_at("heating")
 
@@ -889,7 +885,7 @@ test "everyone is told if new hours run past a final start's heating" {
       expect unheated_hours(ann, site) == [gap(shop, midnight(1) + from, midnight(1) + 23h)]
     }
 
-    set_hours(tom, shop, each(every_day("08:00"), "\{}"))
+    set_hours(tom, shop, each(daily, "\{}"))
     expect not collect(controller).contains("unheated_from")
     expect unheated_hours(ann, site).is_empty()
   })
@@ -900,7 +896,7 @@ test "today's unheated hours are an alert until closing, and a zone with no room
     wait(16h)
     (ann, site) = new_site()
     (shop, controller) = add_shop(ann, site)
-    _ = add_shop(ann, site, ZoneForm { supply: add_supply(ann, site, 9000) })
+    _ = add_shop(ann, site, form: ZoneForm { supply: add_supply(ann, site, 9000) })
     expect collect(controller, "today").json_at("final") == "true"
     expect not ann.get("{site}/plan?day=today").contains("unheated_from")
 
@@ -957,7 +953,7 @@ test "however the hours change, those after the heating ends are shown, and list
 
 // Two shops on these supplies, whose controllers are both told at 19:00 to start at 05:00.
 fn add_settled_shops(manager: TestClient, site: Str, supplies: [Text?; 2]) -> List<TestZone> {
-  shops = supplies.map(supply => add_shop(manager, site, ZoneForm { supply }))
+  shops = supplies.map(supply => add_shop(manager, site, form: ZoneForm { supply }))
   wait(10h)
   for (_, controller) in shops {
     given = collect(controller)
@@ -1038,7 +1034,7 @@ test "a moved zone that's deleted still counts on its supply, for as long as it 
     kill()
     start([])
     expect put_on(ann, moved[1], supply).status() == 409
-    (_, newcomer) = add_shop(ann, site, ZoneForm { supply })
+    (_, newcomer) = add_shop(ann, site, form: ZoneForm { supply })
     expect collect(newcomer).text_at("local_start") == "02:00"
     expect ann.get("{site}/plan").int_at("supplies.0.peak_watts") == 12_000
 
@@ -1079,7 +1075,7 @@ test "whatever fails, moves and a start that race for a supply's room never over
     (ann, site) = new_site()
     moved = add_settled_shops(ann, site, [none, none])
     supply = add_supply(ann, site, 12_000)
-    (resident, controller) = add_shop(ann, site, ZoneForm { supply })
+    (resident, controller) = add_shop(ann, site, form: ZoneForm { supply })
     replies = simulate(() => tasks.map_index(3, i => {
       if i == 2 { collect(controller) } else { put_on(ann, moved[i], supply) }
     }))
@@ -1178,7 +1174,7 @@ fn Ledger.form(self, supply: SupplyNumber?, heater: Heater) -> ZoneForm {
 }
 
 fn Ledger.add(edit self, supply: SupplyNumber?, heater: Heater) {
-  (zone, controller) = add_shop(@manager, @site, @form(supply, heater))
+  (zone, controller) = add_shop(@manager, @site, form: @form(supply, heater))
   @shops.push(Shop { zone, controller, supply, heater })
 }
 
@@ -1414,15 +1410,16 @@ test "whatever fails, of forecasts that are sent at once and retried, the newest
 test "a frost that's forecast is planned for like one that was read, until it's deleted" {
   with_server(() => {
     (ann, site) = evening_site()
-    (shop, _) = add_daily(ann, site, shop_cooled_to(16.0))
-    (hall, _) = add_daily(ann, site, days_like(Room { ..hall_room, evening: 14.0 }, -14, evening))
-    (newcomer, _) = add_daily(ann, site, shop_days(-3, evening))
+    (shop, _) = add_shop(ann, site, daily, shop_cooled_to(16.0))
+    (hall, _) =
+      add_shop(ann, site, daily, days_like(Room { ..hall_room, evening: 14.0 }, -14, evening))
+    (newcomer, _) = add_shop(ann, site, daily, shop_days(-3, evening))
     var frosty = shop_cooled_to(16.0)
     for edit reading in frosty {
       if reading.at == evening - 2h { reading.outdoor = -10.0 }
     }
 
-    (twin, _) = add_daily(ann, add_site(ann), frosty)
+    (twin, _) = add_shop(ann, add_site(ann), daily, frosty)
     learned = ann.get("{shop.path}/mornings").body
     expect summary(start_of(ann, shop)) == "06:00 learned 5.0 readings"
 
@@ -1450,8 +1447,8 @@ test "a frost that's forecast is planned for like one that was read, until it's 
 test "a mild forecast is trusted halfway, and a cold reading still counts" {
   with_server(() => {
     (ann, site) = evening_site()
-    (warm, _) = add_daily(ann, site, shop_cooled_to(20.0))
-    (cold, _) = add_daily(ann, site, shop_cooled_to(8.0))
+    (warm, _) = add_shop(ann, site, daily, shop_cooled_to(20.0))
+    (cold, _) = add_shop(ann, site, daily, shop_cooled_to(8.0))
     send(ann, site, forecast_of(15.0))
     expect summary(start_of(ann, warm)) == "06:45 learned 10.0 forecast"
     expect 300 <= warmup_minutes(start_of(ann, cold)) <= 360
@@ -1482,7 +1479,7 @@ test "each zone goes by the forecast up to its own opening, or is listed as unco
   with_server(() => {
     (ann, site) = evening_site()
     shops = ["08:00", "09:00", "12:01"].map(opens => {
-      (shop, _) = add_daily(ann, site, shop_cooled_to(16.0))
+      (shop, _) = add_shop(ann, site, daily, shop_cooled_to(16.0))
       set_hours(ann, shop, every_day(opens))
       shop
     })
@@ -1524,7 +1521,7 @@ test "the stretch that counts begins at the site's own midnight" {
     (ann, _) = evening_site()
     site = add_site(ann, "Europe/Berlin")
     (shop, _) =
-      add_daily(ann, site, shop_cooled_to(16.0).map(it => Reading { ..it, at: it.at - 1h }))
+      add_shop(ann, site, daily, shop_cooled_to(16.0).map(it => Reading { ..it, at: it.at - 1h }))
     var sent = forecast_of(0.0)
     sent.points.push(SentPoint { at: midnight(1) - 1h, outdoor_c: -10.0 })
     sent.points.push(SentPoint { at: midnight(1) - 61m, outdoor_c: -20.0 })
@@ -1538,7 +1535,7 @@ test "in a frost, zones that share a supply still take turns" {
     (ann, site) = evening_site()
     supply = add_supply(ann, site, 12_000)
     for _ in 0..2 {
-      expect put_on(ann, add_daily(ann, site, shop_cooled_to(16.0)).0, supply).status() == 200
+      expect put_on(ann, add_shop(ann, site, daily, shop_cooled_to(16.0)).0, supply).status() == 200
     }
 
     usual = ann.get("{site}/plan")
@@ -1555,7 +1552,7 @@ test "a zone with a dead sensor gets longer if the forecast calls for it, and ne
   with_server(() => {
     (ann, site) = evening_site()
     sensor = each("indoor", "outdoor")
-    (shop, _) = add_daily(ann, site, losing(sensor, Room {}))
+    (shop, _) = add_shop(ann, site, daily, losing(sensor, Room {}))
     expect summary(start_of(ann, shop)) == "05:00 no_recent_readings - -"
     expect warmup_minutes(start_of(ann, shop)) == 180
 
@@ -1574,7 +1571,7 @@ test "a zone with a dead sensor gets longer if the forecast calls for it, and ne
 test "with no outdoor sensor, a cold reading counts only on a covered morning" {
   with_server(() => {
     (ann, site) = evening_site()
-    (shop, _) = add_daily(ann, site, losing("outdoor", Room { evening: 8.0 }))
+    (shop, _) = add_shop(ann, site, daily, losing("outdoor", Room { evening: 8.0 }))
     expect warmup_minutes(start_of(ann, shop)) == 180
 
     send(ann, site, forecast_of(5.0))
@@ -1590,8 +1587,8 @@ test "a forecast key sends its own site's forecast, and can do nothing else" {
   with_server(() => {
     (ann, site) = evening_site()
     other_site = add_site(ann)
-    (shop, controller) = add_daily(ann, site, shop_cooled_to(16.0))
-    (other_shop, _) = add_daily(ann, other_site, shop_cooled_to(16.0))
+    (shop, controller) = add_shop(ann, site, daily, shop_cooled_to(16.0))
+    (other_shop, _) = add_shop(ann, other_site, daily, shop_cooled_to(16.0))
     script = add_script(ann, site)
     expect script.put("/forecast", forecast_of(-10.0).json()).status() == 200
     expect script.put("/forecast", forecast_of(15.0, evening - 1m).json()).status() == 409
@@ -1654,7 +1651,7 @@ test "whatever fails, a forecast that's sent as its key is revoked is saved only
 test "the store's rules let a forecast key save its site's forecast, and no history" {
   with_server(() => {
     (ann, path) = evening_site()
-    (shop, _) = add_daily(ann, path, held_at(20.0, evening, evening))
+    (shop, _) = add_shop(ann, path, daily, held_at(20.0, evening, evening))
     expect add_script(ann, path).put("/forecast", forecast_of(-10.0).json()).status() == 200
     other: Text = add_site(ann).trim_prefix("/sites/")
     site: Text = path.trim_prefix("/sites/")
@@ -1685,7 +1682,7 @@ test "a final start stands in a frost, and everyone is told how late that makes 
   with_server(() => {
     (ann, site) = evening_site()
     tom = sign_up("tom")
-    (shop, controller) = add_daily(ann, site, shop_cooled_to(16.0))
+    (shop, controller) = add_shop(ann, site, daily, shop_cooled_to(16.0))
     _ = let_to(ann, site, tom, shop)
     before = collect(controller)
     expect summary(before) == "06:00 learned 5.0 readings" and before.json_at("final") == "true"
@@ -1706,7 +1703,7 @@ test "a final start stands in a frost, and everyone is told how late that makes 
 test "a start that was made final for a frost stays early if it turns mild" {
   with_server(() => {
     (ann, site) = evening_site()
-    (shop, controller) = add_daily(ann, site, shop_cooled_to(16.0))
+    (shop, controller) = add_shop(ann, site, daily, shop_cooled_to(16.0))
     send(ann, site, forecast_of(-10.0))
     expect collect(controller).json_at("final") == "true"
     send(ann, site, forecast_of(15.0, evening + 1m))
@@ -1720,7 +1717,7 @@ test "a start that was made final for a frost stays early if it turns mild" {
 test "the warning goes on after midnight, until the zone opens or is closed for the day" {
   with_server(() => {
     (ann, site) = evening_site()
-    (shop, controller) = add_daily(ann, site, shop_cooled_to(16.0))
+    (shop, controller) = add_shop(ann, site, daily, shop_cooled_to(16.0))
     _ = collect(controller)
     send(ann, site, forecast_of(-10.0))
     wait(12h + 59m)
@@ -1734,7 +1731,7 @@ test "the warning goes on after midnight, until the zone opens or is closed for 
 test "only a forecast that's colder than was planned for has a start worked out afresh" {
   with_server(() => {
     (ann, site) = evening_site()
-    (shop, controller) = add_daily(ann, site, shop_cooled_to(16.0))
+    (shop, controller) = add_shop(ann, site, daily, shop_cooled_to(16.0))
     _ = collect(controller)
     wait(5m)
     expect report(controller, held_at(8.0, evening + 5m, evening + 5m)).status() == 204
@@ -1751,7 +1748,7 @@ test "only a forecast that's colder than was planned for has a start worked out 
 test "a start that's late already is warned of only if it will be later still" {
   with_server(() => {
     (ann, site) = evening_site()
-    (shop, controller) = add_daily(ann, site, shop_cooled_to(-2.0))
+    (shop, controller) = add_shop(ann, site, daily, shop_cooled_to(-2.0))
     late = collect(controller).int_at("heating.late_minutes")
     send(ann, site, forecast_of(-10.0))  // It has read colder than even that would leave it.
     expect late > 0 and warning(ann, site, shop, controller) is none
@@ -1765,7 +1762,7 @@ test "a final start with no outdoor_c is warned of too, unless it had too little
     (ann, site) = evening_site()
     has_history = each(true, false)
     (shop, controller) =
-      add_daily(ann, site, shop_days(if has_history { -16 } else { -5 }, evening - 48h))
+      add_shop(ann, site, daily, shop_days(if has_history { -16 } else { -5 }, evening - 48h))
     expect summary(collect(controller)).ends_with(" - -")
     send(ann, site, forecast_of(15.0))
     expect warning(ann, site, shop, controller) is none
@@ -1781,7 +1778,7 @@ test "a final start with no outdoor_c is warned of too, unless it had too little
 test "only a forecast that covers its morning has such a start worked out afresh" {
   with_server(() => {
     (ann, site) = evening_site()
-    (shop, controller) = add_daily(ann, site, shop_days(-16, evening - 48h))
+    (shop, controller) = add_shop(ann, site, daily, shop_days(-16, evening - 48h))
     expect summary(collect(controller)) == "05:00 no_recent_readings - -"
     expect report(controller, held_at(8.0, midnight(0), evening)).status() == 204
     expect warning(ann, site, shop, controller) is none
@@ -1804,8 +1801,8 @@ test "whatever forecast follows another, a final start stands, and is warned of 
   with_server(() => {
     (ann, site) = evening_site()
     readings = shop_mornings([-4, -3, -2, -1, 0]) + held_at(F64(indoor), evening, evening)
-    (shop, controller) = add_daily(ann, site, readings)
-    (twin, _) = add_daily(ann, site, readings)
+    (shop, controller) = add_shop(ann, site, daily, readings)
+    (twin, _) = add_shop(ann, site, daily, readings)
     if first is some(outdoor) { send(ann, site, forecast_of(F64(outdoor))) }
     before = collect(controller)
     send(ann, site, forecast_of(F64(second)))
@@ -1827,7 +1824,7 @@ test "whatever fails, a frost that's sent as a start is made final is planned fo
   with_server(() => {
     (ann, site) = evening_site()
     readings = shop_mornings([-4, -3, -2, -1, 0])
-    (shop, controller) = add_daily(ann, site, readings)
+    (shop, controller) = add_shop(ann, site, daily, readings)
     script = add_script(ann, site)
     frost = forecast_of(-10.0, hours: 9).json()
     replies = simulate(() => tasks.map_index(2, i => {
@@ -1893,8 +1890,8 @@ test "a tenant sees a choice, only a manager makes one, and it's of just that zo
   with_server(() => {
     (ann, site) = evening_site()
     (tom, bo) = (sign_up("tom"), sign_up("bo"))
-    (shop, controller) = add_daily(ann, site, shop_days(-2, evening))
-    (loft, _) = add_daily(ann, site, shop_days(-2, evening))
+    (shop, controller) = add_shop(ann, site, daily, shop_days(-2, evening))
+    (loft, _) = add_shop(ann, site, daily, shop_days(-2, evening))
     _ = let_to(ann, site, tom, shop)
     (script, via_own_site) =
       (add_script(ann, site), TestZone { ..shop, path: "{add_site(bo)}/zones/{shop.id}" })
@@ -1923,7 +1920,7 @@ test "a spoiled morning can be left out, and is as spoiled once it counts again"
       readings[3].indoor = none
     }
 
-    (zone, _) = add_daily(ann, site, readings)
+    (zone, _) = add_shop(ann, site, daily, readings)
     for counts in [true, false, true] {
       expect verdict_after(ann, zone, -4, counts) == if counts { spoiled } else { "left_out" }
       expect start_of(ann, zone).text_at("heating.basis") == "too_little_history"
@@ -1935,7 +1932,7 @@ test "a late override spoils a morning that was chosen to count" {
   with_server(() => {
     (ann, site) = evening_site()
     readings = shop_days(-4, evening)
-    (zone, controller) = add_daily(ann, site, readings)
+    (zone, controller) = add_shop(ann, site, daily, readings)
     expect verdict_after(ann, zone, -4, counts: true) == "learned"
     late = Reading { ..readings[0], at: midnight(-4) + 2m, is_overridden: true }
     expect report(controller, [late]).status() == 204
@@ -1948,7 +1945,7 @@ test "a morning stays left out though late readings show no warm-up, until it's 
   with_server(() => {
     (ann, site) = evening_site()
     readings = days_like(warm_room, 0, evening)
-    (zone, controller) = add_daily(ann, site, readings[10..])
+    (zone, controller) = add_shop(ann, site, daily, readings[10..])
     expect verdict_after(ann, zone, 0, counts: false) == "left_out"
     expect report(controller, readings).status() == 204
     expect verdict_of(ann, zone, 0) == "left_out"
@@ -1961,7 +1958,7 @@ test "a morning stays left out though late readings show no warm-up, until it's 
 test "a choice outlasts its morning's readings, and can still be changed" {
   with_server(() => {
     (ann, site) = evening_site()
-    (zone, controller) = add_daily(ann, site, shop_days(-27, evening))
+    (zone, controller) = add_shop(ann, site, daily, shop_days(-27, evening))
     leave_out(ann, zone, [-27])
     for week in 0..5 {
       move_clock(24h * 7)
@@ -1979,7 +1976,7 @@ test "a choice outlasts its morning's readings, and can still be changed" {
 test "the choices of forgotten mornings and deleted zones don't stay in the store" {
   with_server(() => {
     (ann, site) = evening_site()
-    shops = List.filled_by(2, _ => add_daily(ann, site, shop_days(-1, evening)))
+    shops = List.filled_by(2, _ => add_shop(ann, site, daily, shop_days(-1, evening)))
     for (zone, _) in shops { leave_out(ann, zone, [-1, 0]) }
     expect ann.delete(shops[0].0.path).status() == 204
 
@@ -2010,13 +2007,13 @@ test "as slow mornings are left out, a zone is planned like a twin that never ha
   with_server(() => {
     (ann, site) = evening_site()
     var readings = shop_with(slow_room, slow_days)
-    (shop, _) = add_daily(ann, site, readings)
+    (shop, _) = add_shop(ann, site, daily, readings)
     expect standing(ann, site, shop) == "02:30 slower"
     for (day, expected) in [(-2, "02:30"), (-3, "05:45"), (-4, "06:00")] {
       leave_out(ann, shop, [day])
       expect standing(ann, site, shop) == expected
       readings.retain(reading => not is_on(reading, day))
-      (twin, _) = add_daily(ann, site, readings)
+      (twin, _) = add_shop(ann, site, daily, readings)
       expect start_of(ann, shop).json_at("heating") == start_of(ann, twin).json_at("heating")
     }
 
@@ -2029,7 +2026,7 @@ test "a choice outlasts a restart and late readings, until it's taken back" {
   with_server(() => {
     (ann, site) = evening_site()
     readings = shop_with(slow_room, slow_days)
-    (shop, controller) = add_daily(ann, site, readings)
+    (shop, controller) = add_shop(ann, site, daily, readings)
     leave_out(ann, shop, slow_days)
     power_loss()
     start([])
@@ -2054,7 +2051,7 @@ test "a choice outlasts a restart and late readings, until it's taken back" {
 test "a morning that's left out isn't one of the five that a zone needs" {
   with_server(() => {
     (ann, site) = evening_site()
-    (zone, _) = add_daily(ann, site, shop_days(-4, evening))
+    (zone, _) = add_shop(ann, site, daily, shop_days(-4, evening))
     expect summary(start_of(ann, zone)) == "06:00 learned 5.0 readings"
     leave_out(ann, zone, [-1])
     default = start_of(ann, zone)
@@ -2068,7 +2065,7 @@ test "nor is it one of the last 20, so an older one takes its place" {
   with_server(() => {
     (ann, site) = evening_site()
     oldest = slow_room.whole_day(midnight(-20))
-    (zone, _) = add_daily(ann, site, oldest + shop_days(-19, evening))
+    (zone, _) = add_shop(ann, site, daily, oldest + shop_days(-19, evening))
     expect standing(ann, site, zone) == "06:00"
     leave_out(ann, zone, [-7])
     expect standing(ann, site, zone) == "05:45"
@@ -2093,7 +2090,7 @@ test "a zone with a dead sensor isn't given what a morning that's left out neede
   with_server(() => {
     (ann, site) = evening_site()
     readings = shop_with(slow_room, [-3]).filter(reading => reading.at < midnight(-1))
-    (zone, _) = add_daily(ann, site, readings)
+    (zone, _) = add_shop(ann, site, daily, readings)
     expect summary(start_of(ann, zone)) == "02:30 no_recent_readings - -"
     leave_out(ann, zone, [-3])
     expect summary(start_of(ann, zone)) == "05:00 no_recent_readings - -"
@@ -2103,7 +2100,7 @@ test "a zone with a dead sensor isn't given what a morning that's left out neede
 test "a final start stands when mornings are left out, but a frost is judged without them" {
   with_server(() => {
     (ann, site) = evening_site()
-    (shop, controller) = add_daily(ann, site, shop_with(slow_room, slow_days))
+    (shop, controller) = add_shop(ann, site, daily, shop_with(slow_room, slow_days))
     before = collect(controller)
     expect before.text_at("local_start") == "02:30" and before.json_at("final") == "true"
     leave_out(ann, shop, slow_days)
@@ -2125,7 +2122,7 @@ test "a morning that's left out keeps its other fields, and its missed comfort" 
     var readings = shop_with(Room { minutes_per_degree: 150.0 }, [-2], starts: 3 * 60)
     is_overridden = each(false, true)
     readings[readings.size - 288].is_overridden = is_overridden  // That's at the day's midnight.
-    (zone, _) = add_daily(ann, site, readings)
+    (zone, _) = add_shop(ann, site, daily, readings)
     before = morning_of(ann, zone, -2)
     expect before.contains(`"indoor_at_opening_c":18.0,"missed_comfort":true`)
 
@@ -2152,7 +2149,7 @@ test "whatever is chosen or sent late, a zone is like a twin with just the morni
       reading.at >= midnight(-8) and (reading.at - midnight(-8)).seconds() % 900 == 0
     })
 
-    (shop, controller) = add_daily(ann, site, readings)
+    (shop, controller) = add_shop(ann, site, daily, readings)
     var left_out = Set<Int>(), overridden = Set<Int>()
     for event in events {
       match event {
@@ -2190,7 +2187,7 @@ test "whatever is chosen or sent late, a zone is like a twin with just the morni
       if verdict != "learned" { counted.retain(reading => not is_on(reading, day)) }
     }
 
-    (twin, _) = add_daily(ann, site, counted)
+    (twin, _) = add_shop(ann, site, daily, counted)
     expect start_of(ann, shop).json_at("heating") == start_of(ann, twin).json_at("heating")
     expect standing(ann, site, shop) == standing(ann, site, twin)
   })
@@ -2200,7 +2197,7 @@ test "whatever fails, a choice that races a late reading and a final start undoe
   with_server(() => {
     (ann, site) = evening_site()
     readings = shop_mornings([-4, -3, -2, -1, 0])
-    (zone, controller) = add_daily(ann, site, readings)
+    (zone, controller) = add_shop(ann, site, daily, readings)
     late = Reading { ..readings[0], at: midnight(-4) + 2m }
     replies = simulate(() => tasks.map_index(3, i => match i {
       0 => choose(ann, zone, -4, counts: false)
@@ -2221,11 +2218,6 @@ test "whatever fails, a choice that races a late reading and a final start undoe
 }
 
 // ## Following starts for weeks
-
-// A zone that opens at 08:00 every day, and has gone like `room` for ten mornings.
-fn add_room(manager: TestClient, site: Str, room: Room, starts: Int) -> (TestZone, TestClient) {
-  add_daily(manager, site, List.filled_by(10, i => room.day(midnight(i - 9), starts)).join([]))
-}
 
 fn minute_of(given: Reply, day: Int) -> Int {
   (moment_at(given, "heating.start_at") - midnight(day)).seconds() / 60
@@ -2256,7 +2248,7 @@ test "an office whose target is lowered is soon warm in time again" {
   with_server(() => {
     (ann, site) = evening_site()
     before = Room { evening: 20.0, night: 18.0, minutes_per_degree: 35.0 }
-    (office, controller) = add_room(ann, site, before, 6 * 60 + 50)
+    (office, controller) = add_shop(ann, site, daily, ten_days(before))
     expect ann.put(office.path, json.encode(ZoneForm { target_c: 18 })).status() == 200
 
     after = Room { ..before, target: 18, evening: 18.0, night: 16.0 }
@@ -2269,7 +2261,7 @@ test "an office whose target is lowered is soon warm in time again" {
 test "a morning with no warm-up shows how cold a lowered zone gets, unless it's spoiled or left out" {
   with_server(() => {
     (ann, site) = evening_site()
-    (shop, controller) = add_room(ann, site, Room {}, 6 * 60 + 20)
+    (shop, controller) = add_shop(ann, site, daily, ten_days(Room {}))
     expect ann.put(shop.path, json.encode(ZoneForm { target_c: 17 })).status() == 200
     guessed = warmup_minutes(start_of(ann, shop))
     expect 100 <= guessed <= 120
@@ -2292,7 +2284,7 @@ test "a morning with no warm-up shows how cold a lowered zone gets, unless it's 
 }
 
 fn minutes_after_ten(manager: TestClient, site: Str, room: Room, starts: Int) -> Int {
-  minutes_in_time(manager, add_room(manager, site, room, starts).0)
+  minutes_in_time(manager, add_shop(manager, site, daily, ten_days(room, starts)).0)
 }
 
 test "an early start lengthens a warm-up only if the zone was still cooling" {
@@ -2307,7 +2299,7 @@ test "an early start lengthens a warm-up only if the zone was still cooling" {
 test "a six-hour zone doesn't creep back to midnight" {
   with_server(() => {
     (ann, site) = evening_site()
-    hall = add_daily(ann, site, [], ZoneForm { default_warmup_minutes: 360 })
+    hall = add_shop(ann, site, daily, form: ZoneForm { default_warmup_minutes: 360 })
     followed = follow([hall], Room { minutes_per_degree: 90.0 }, 30)
     expect followed.all(morning => 360 <= morning.minutes <= 420 and not morning.is_late)
   })
@@ -2316,9 +2308,8 @@ test "a six-hour zone doesn't creep back to midnight" {
 test "a zone that's started at midnight goes by the evening before, in whatever order that comes" {
   with_server(() => {
     (ann, site) = evening_site()
-    days = List.filled_by(10, i => Room { minutes_per_degree: 90.0 }.day(midnight(i - 9), 0))
-    readings = days.join([])
-    (hall, _) = add_daily(ann, site, each(readings, readings.reversed()))
+    readings = ten_days(Room { minutes_per_degree: 90.0 }, 0)
+    (hall, _) = add_shop(ann, site, daily, each(readings, readings.reversed()))
     expect 360 <= warmup_minutes(start_of(ann, hall)) <= 420
   })
 }
@@ -2327,7 +2318,7 @@ test "three zones that fit their supply go on fitting it" {
   with_server(() => {
     (ann, site) = evening_site()
     form = ZoneForm { default_warmup_minutes: 135, supply: add_supply(ann, site, 14_000) }
-    shops = List.filled_by(3, _ => add_daily(ann, site, [], form))
+    shops = List.filled_by(3, _ => add_shop(ann, site, daily, form: form))
     followed = follow(shops, Room { minutes_per_degree: 30.0 }, 30)
     expect followed.all(it => it.minutes <= 150 and not it.is_late and not it.missed_comfort)
   })
@@ -2344,11 +2335,11 @@ test "a zone that cools in a pause is given the whole time that it takes, with o
   with_server(() => {
     (ann, site) = evening_site()
     points = [(360, 16.0), (390, 18.0), (420, each(16.5, 16.0)), (480, 20.0)]
-    (shop, _) = add_daily(ann, site, ten_through(points))
+    (shop, _) = add_shop(ann, site, daily, ten_through(points))
     expect 120 <= minutes_in_time(ann, shop) <= 150
 
     form = ZoneForm { default_warmup_minutes: 60 }
-    (silent, _) = add_daily(ann, site, ten_through(points, last_day: -2), form)
+    (silent, _) = add_shop(ann, site, daily, ten_through(points, last_day: -2), form)
     expect 120 <= minutes_in_time(ann, silent, "no_recent_readings") <= 150
   })
 }
@@ -2358,7 +2349,7 @@ test "of a thermostat that cycles all night, just the last cycle may be counted"
     (ann, site) = evening_site()
     (low, high) = each((15.5, 16.5), (15.0, 17.0))
     cycles = List.filled_by(13, i => (30 * i, if i % 2 == 0 { low } else { high }))
-    (shop, _) = add_daily(ann, site, ten_through(cycles + [(480, 20.0)]))
+    (shop, _) = add_shop(ann, site, daily, ten_through(cycles + [(480, 20.0)]))
     expect 120 <= minutes_in_time(ann, shop) <= 215
   })
 }
@@ -2376,7 +2367,7 @@ test "holding a temperature isn't warm-up, though the heating never goes off" {
 test "a zone that levels off short of its target doesn't creep back to midnight" {
   with_server(() => {
     (ann, site) = evening_site()
-    followed = follow([add_daily(ann, site, [])], levelling, 30)
+    followed = follow([add_shop(ann, site, daily)], levelling, 30)
     expect followed[5..].all(morning => 100 <= morning.minutes <= 135)
   })
 }
@@ -2388,7 +2379,7 @@ const failing = Room { minutes_per_degree: 150.0 }
 test "a failing heater is given longer within a week, and is called slower and late" {
   with_server(() => {
     (ann, site) = evening_site()
-    (shop, controller) = add_room(ann, site, Room {}, 6 * 60 + 20)
+    (shop, controller) = add_shop(ann, site, daily, ten_days(Room {}))
     _ = follow([(shop, controller)], failing, 7)
     expect start_of(ann, shop).text_at("local_start") == "00:00"
     expect listed_in(ann, site, "slower_zones").has(shop.id)
@@ -2399,7 +2390,7 @@ test "a failing heater is given longer within a week, and is called slower and l
 test "but not if each of those mornings had an override" {
   with_server(() => {
     (ann, site) = evening_site()
-    (shop, controller) = add_room(ann, site, Room {}, 6 * 60 + 20)
+    (shop, controller) = add_shop(ann, site, daily, ten_days(Room {}))
     for day in 1..=7 {
       var readings = failing.day(midnight(day), minute_of(collect(controller), day))
       for edit reading in readings { reading.is_overridden = reading.at == midnight(day) + 1h }
@@ -2419,7 +2410,7 @@ test "one morning with a dead heater doesn't lengthen starts" {
     var dead = traced(midnight(-2), [(0, 16.0)])
     for edit reading in dead { reading.is_heating = reading.at >= midnight(-2) + 6h }
     usual = shop_days(-12, evening).filter(reading => not is_on(reading, -2))
-    expect 100 <= minutes_in_time(ann, add_daily(ann, site, usual + dead).0) <= 120
+    expect 100 <= minutes_in_time(ann, add_shop(ann, site, daily, usual + dead).0) <= 120
   })
 }
 
@@ -2467,7 +2458,7 @@ test "a zone isn't called slower for mornings after a day off that are as slow a
   with_server(() => {
     (ann, site) = new_site()
     (zone, controller) = add_shop(ann, site)
-    four_days = weekdays("08:00").replace(`"wednesday":{"opens":"08:00","closes":"18:00"},`, "")
+    four_days = on_weekdays.replace(`"wednesday":{"opens":"08:00","closes":"18:00"},`, "")
     set_hours(ann, zone, four_days)
     for days in -20..=0 {
       like = if days.floor_mod(7) is 0 | 3 { office_on(0) } else { office_on(1) }
@@ -2515,8 +2506,8 @@ test "an override is forgotten once the zone closes, and until it's switched off
 test "predicted lateness is an alert until the zone opens" {
   with_server(() => {
     (ann, site) = new_site()
-    (_, controller) = add_shop(ann, site, ZoneForm { default_warmup_minutes: 500 })
-    _ = add_shop(ann, site, ZoneForm { supply: add_supply(ann, site, 9000) })
+    (_, controller) = add_shop(ann, site, form: ZoneForm { default_warmup_minutes: 500 })
+    _ = add_shop(ann, site, form: ZoneForm { supply: add_supply(ann, site, 9000) })
     alerts = ann.get("{site}/alerts")
     expect alerts.int_at("predicted_late.size") == 2
     expect alerts.int_at("predicted_late.0.late_minutes") == 20
@@ -2550,8 +2541,8 @@ fn add_neighbors(
   loft_form: ZoneForm,
 ) -> Neighbors {
   tom = sign_up("tom")
-  (shop, controller) = add_shop(ann, site, shop_form)
-  (loft, loft_controller) = add_shop(ann, site, loft_form)
+  (shop, controller) = add_shop(ann, site, form: shop_form)
+  (loft, loft_controller) = add_shop(ann, site, form: loft_form)
   _ = let_to(ann, site, tom, shop)
   Neighbors { ann, site, tom, shop, controller, loft, loft_controller }
 }
@@ -2650,7 +2641,7 @@ fn set_up_customer(name: Str) -> Customer {
   _ = owner.put(seat_of(tenant, site), both)
   holidays = `{"special_days":[{"date":"2027-03-08"},{"date":"2027-03-09"}]}`
   _ = tenant.put("{loft.path}/hours", holidays)
-  _ = tenant.put("{zone.path}/hours", weekdays("08:00"))
+  _ = tenant.put("{zone.path}/hours", on_weekdays)
   controller = add_controller(owner, zone)
   _ = report(controller, Sample { midnight: midnight(0), heats_from: 8h }.readings()[31..33])
   _ = choose(owner, zone, 0, counts: false)

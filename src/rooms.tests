@@ -23,12 +23,13 @@ pub type Noise = Int where -1 <= it <= 1  // tenths of a degree
 // The heater stops `after` this many minutes of heating.
 pub data Pause { after: Int, minutes: Int, falls: F64 }
 
-// Its readings for the 24 hours until 19:00, if its controller begins to heat at `starts`.
-pub fn Room.day(self, midnight: Moment, starts: Int) -> List<Reading> {
-  @readings_at(List.filled_by(288, i => 5 * i - 295), midnight, starts)
+// Its readings for the 24 hours until 19:00, if its controller begins to heat at `starts`. With
+// none, it's warm just as it opens.
+pub fn Room.day(self, midnight: Moment, starts: Int? = none) -> List<Reading> {
+  @readings_at(List.filled_by(288, i => 5 * i - 295), midnight, starts else @latest_start())
 }
 
-// Its readings from midnight to midnight. With no `starts`, it's warm just as it opens.
+// The same, from midnight to midnight.
 pub fn Room.whole_day(self, midnight: Moment, starts: Int? = none) -> List<Reading> {
   @readings_at(List.filled_by(288, i => 5 * i), midnight, starts else @latest_start())
 }

@@ -1,6 +1,6 @@
 // What people, controllers and weather scripts do in a scene.
 import json
-import server/scenarios { anonymous, as_user, wait, Reply, TestClient }
+import server/scenarios { anonymous, as_user, move_clock, wait, Reply, TestClient }
 import ../mornings { Reading }
 import ./days { date_of, evening, midnight, past_week, sample_on }
 import ./replies { morning_of }
@@ -28,8 +28,9 @@ pub fn new_site() -> (TestClient, Text) {
   (ann, add_site(ann))
 }
 
-// Moves on to 19:00 first.
-pub fn evening_site() -> (TestClient, Text) {
+// Moves on to 19:00 on this day first.
+pub fn evening_site(day: Int = 0) -> (TestClient, Text) {
+  if day > 0 { move_clock(24h * day) }
   wait(10h)
   new_site()
 }
@@ -96,28 +97,21 @@ pub fn from_monday(count: Size, opens: Str, closes: Str) -> Text {
   hours.finish()
 }
 
-// A zone that opens at 08:00 on weekdays, and its controller.
+pub const on_weekdays = weekdays("08:00")
+pub const daily = every_day("08:00")
+
+// A zone with these hours, and its controller, which has sent these readings.
 pub fn add_shop(
   manager: TestClient,
   site: Str,
+  hours: Str = on_weekdays,
+  readings: [Reading] = [],
   form: ZoneForm = ZoneForm {},
 ) -> (TestZone, TestClient) {
   zone = add_zone(manager, site, form)
-  set_hours(manager, zone, weekdays("08:00"))
-  (zone, add_controller(manager, zone))
-}
-
-// A zone that opens at 08:00 every day, and its controller, which has sent these readings.
-pub fn add_daily(
-  manager: TestClient,
-  site: Str,
-  readings: [Reading],
-  form: ZoneForm = ZoneForm {},
-) -> (TestZone, TestClient) {
-  zone = add_zone(manager, site, form)
-  set_hours(manager, zone, every_day("08:00"))
+  set_hours(manager, zone, hours)
   controller = add_controller(manager, zone)
-  expect report(controller, readings).status() == 204
+  if not readings.is_empty() { expect report(controller, readings).status() == 204 }
   (zone, controller)
 }
 

@@ -2,7 +2,7 @@
 import time
 import ../mornings { Reading }
 import ../rooms { Room }
-import ../samples { Sample }
+import ../samples { celsius, Sample }
 
 // In UTC.
 pub fn midnight(day: Int) -> Moment {
@@ -49,6 +49,11 @@ pub fn shop_mornings(days: [Int]) -> List<Reading> {
   days.flat_map(day => Room {}.morning(midnight(day)))
 }
 
+// Ten mornings until this evening, on each of which its heating began at the minute `starts`.
+pub fn ten_days(room: Room, starts: Int? = none) -> List<Reading> {
+  List.filled_by(10, i => room.day(midnight(i - 9), starts)).join([])
+}
+
 // The shop's fifteen days, of which some went another way.
 pub fn shop_with(odd: Room, days: [Int], starts: Int? = none) -> List<Reading> {
   usual = shop_cooled_to(16.0).filter(reading => not days.any(day => is_on(reading, day)))
@@ -68,10 +73,15 @@ pub fn office_on(day: Int) -> Room {
 
 pub type Indoor = Int where -10 <= it <= 25
 
-// A reading every five minutes, for up to a day, with the heating off.
+// A reading every five minutes, with the heating off.
 pub fn held_at(indoor: F64, from: Moment, until: Moment) -> List<Reading> {
-  unheated = Room { target: -100, evening: indoor, night: indoor }
-  unheated.whole_day(from).filter(reading => reading.at <= until)
+  List.filled_by((until - from).seconds() / 300 + 1, i => Reading {
+    at: from + 5m * i,
+    indoor: celsius(indoor),
+    outdoor: 5.0,
+    is_heating: false,
+    is_overridden: false,
+  })
 }
 
 pub fn without(sensor: Str, reading: Reading) -> Reading {

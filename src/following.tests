@@ -159,10 +159,13 @@ test "however far a thermostat swings all night, a zone is warm in time, and one
   pace: BriskPace,
   swing: Swing,
 ) {
-  room = Room { minutes_per_degree: F64(pace), swing: F64(swing) / 10.0 }
-  var follower = Follower { default_minutes: 180 }
-  for morning in follower.follow(room, 40)[5..] {
-    expect not morning.missed_comfort and morning.minutes <= (4 * pace + 60 + 30) * 5 / 4
+  // With a valve, it says that the heating is always on.
+  for has_valve in [false, true] {
+    room = Room { minutes_per_degree: F64(pace), swing: F64(swing) / 10.0, has_valve }
+    var follower = Follower { default_minutes: 180 }
+    for morning in follower.follow(room, 40)[5..] {
+      expect not morning.missed_comfort and morning.minutes <= (4 * pace + 60 + 30) * 5 / 4
+    }
   }
 }
 
@@ -198,17 +201,6 @@ test "however a zone is held before its rise or after it, it settles near the ti
   (short, long) = if noise == [0; 7] { (0, 10) } else { (pace / 2, 150) }
   for morning in follower.follow(room, 30).last_items(10) {
     expect needed - short <= morning.minutes <= needed * 5 / 4 + long
-  }
-}
-
-test "a thermostat's cycles are no warm-up either, if it says that the heating is always on" (
-  pace: BriskPace,
-  swing: Swing,
-) {
-  room = Room { minutes_per_degree: F64(pace), swing: F64(swing) / 10.0, has_valve: true }
-  var follower = Follower { default_minutes: 180 }
-  for morning in follower.follow(room, 40)[5..] {
-    expect not morning.missed_comfort and morning.minutes <= (4 * pace + 60 + 30) * 5 / 4
   }
 }
 

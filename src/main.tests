@@ -66,7 +66,7 @@ type Attempt = new_name | taken_name | not_json
 type Kept = Int where 0 <= it <= 11
 type Printable = u8 where '!' <= it <= '~'
 
-test "no other code makes an account, or tells a stranger which names are taken" (
+test "no wrong join code makes an account, or tells a stranger which names are taken" (
   kept: Kept,
   rest: List<Printable>,
   attempt: Attempt,
@@ -952,7 +952,7 @@ test "however the hours change, those after the heating ends are shown, and list
 // ## Moving a zone
 
 // Two shops on these supplies, whose controllers are both told at 19:00 to start at 05:00.
-fn add_settled_shops(manager: TestClient, site: Str, supplies: [Text?; 2]) -> List<TestZone> {
+fn add_final_shops(manager: TestClient, site: Str, supplies: [Text?; 2]) -> List<TestZone> {
   shops = supplies.map(supply => add_shop(manager, site, form: ZoneForm { supply }))
   wait(10h)
   for (_, controller) in shops {
@@ -967,7 +967,7 @@ test "a zone can't be put on a supply that its final start would overload, until
   with_server(() => {
     (ann, site) = new_site()
     supply = add_supply(ann, site, 12_000)
-    b = add_settled_shops(ann, site, [supply, none])[1]
+    b = add_final_shops(ann, site, [supply, none])[1]
     renamed = json.encode(ZoneForm { name: "Loft", supply })
     refused = ann.put(b.path, renamed)
     expect refused.status() == 409 and refused.text_at("error") == "over_limit"
@@ -995,7 +995,7 @@ test "a zone that just fits is counted once on its new supply, and holds back a 
   with_server(() => {
     (ann, site) = new_site()
     supply = add_supply(ann, site, 20_000)
-    shops = add_settled_shops(ann, site, [supply, none])
+    shops = add_final_shops(ann, site, [supply, none])
     expect put_on(ann, shops[1], supply).status() == 200
     plan = ann.get("{site}/plan")
     expect [0, 1].all(i => plan.text_at("starts.{i}.local_start") == "05:00")
@@ -1015,7 +1015,7 @@ test "a zone that just fits is counted once on its new supply, and holds back a 
 test "a new supply counts the zones that are put on it" {
   with_server(() => {
     (ann, site) = new_site()
-    shops = add_settled_shops(ann, site, [none, none])
+    shops = add_final_shops(ann, site, [none, none])
     supply = add_supply(ann, site, 12_000)
     expect put_on(ann, shops[0], supply).status() == 200
     expect ann.get("{site}/plan").int_at("supplies.0.peak_watts") == 10_000
@@ -1027,7 +1027,7 @@ test "a new supply counts the zones that are put on it" {
 test "a moved zone that's deleted still counts on its supply, for as long as it was told to heat" {
   with_server(() => {
     (ann, site) = new_site()
-    moved = add_settled_shops(ann, site, [none, none])
+    moved = add_final_shops(ann, site, [none, none])
     supply = add_supply(ann, site, 12_000)
     expect put_on(ann, moved[0], supply).status() == 200
     expect ann.delete(moved[0].path).status() == 204
@@ -1043,10 +1043,10 @@ test "a moved zone that's deleted still counts on its supply, for as long as it 
   })
 }
 
-test "a deleted zone's supply and site can be deleted too" {
+test "a supply and a site can be deleted while a deleted zone's start still counts" {
   with_server(() => {
     (ann, site) = new_site()
-    shops = add_settled_shops(ann, site, [none, none])
+    shops = add_final_shops(ann, site, [none, none])
     supply = add_supply(ann, site, 12_000)
     expect put_on(ann, shops[0], supply).status() == 200
     for shop in shops { expect ann.delete(shop.path).status() == 204 }
@@ -1059,7 +1059,7 @@ test "a deleted zone's supply and site can be deleted too" {
 test "after a limit is lowered, the plan shows the one that moved zones were let in under" {
   with_server(() => {
     (ann, site) = new_site()
-    shops = add_settled_shops(ann, site, [none, none])
+    shops = add_final_shops(ann, site, [none, none])
     supply = add_supply(ann, site, 30_000)
     for shop in shops { expect put_on(ann, shop, supply).status() == 200 }
     lowered = ann.put("{site}/supplies/{supply}", supply_form(ann, 12_000))
@@ -1073,7 +1073,7 @@ test "after a limit is lowered, the plan shows the one that moved zones were let
 test "whatever fails, moves and a start that race for a supply's room never overload it" {
   with_server(() => {
     (ann, site) = new_site()
-    moved = add_settled_shops(ann, site, [none, none])
+    moved = add_final_shops(ann, site, [none, none])
     supply = add_supply(ann, site, 12_000)
     (resident, controller) = add_shop(ann, site, form: ZoneForm { supply })
     replies = simulate(() => tasks.map_index(3, i => {
@@ -1134,7 +1134,7 @@ table Pause | length: Duration {
 data Shop { zone: TestZone, controller: TestClient, supply: SupplyNumber?, heater: Heater = :usual }
 
 // A final start, and the supply that its zone was on when it was made.
-data Held { zone: Text, told: Told, booked_on: SupplyNumber? }
+data FinalStart { zone: Text, told: Told, booked_on: SupplyNumber? }
 
 // A site with two supplies and up to four shops, and what a manager could write down about it.
 type Ledger {
@@ -1144,7 +1144,7 @@ type Ledger {
   limits: List<Int>,
   shops: List<Shop> = [],
   deleted: List<Shop> = [],
-  held: List<Held> = [],
+  finals: List<FinalStart> = [],
   now: Moment = midnight(0) + 9h,
 }
 
@@ -1155,7 +1155,7 @@ fn Ledger.is_on(self, zone: Str, supply: SupplyNumber) -> Bool {
 
 // The final starts of the zones that are on the supply, or were booked on it.
 fn Ledger.counted_at(self, supply: SupplyNumber, moment: Moment) -> Int {
-  @held
+  @finals
     .filter(start => @is_on(start.zone, supply) or start.booked_on == some(supply))
     .sum(start => start.told.drawn_at(moment))
 }
@@ -1185,7 +1185,7 @@ fn Ledger.change(edit self, shop: Int, to: SupplyNumber?, heater: Heater) {
   today = time.date(@now).start_of_day()
   if to != before.supply and to is some(supply) {
     for moment in @quarters_left(today) + @quarters_left(today + 24h) {
-      heats = @held.any(start => start.zone == before.zone.id and start.told.drawn_at(moment) > 0)
+      heats = @finals.any(start => start.zone == before.zone.id and start.told.drawn_at(moment) > 0)
       if heats and @counted_at(supply, moment) > @limits[supply] {
         expect reply.status() == 409 and reply.text_at("message").contains("{time.date(moment)}")
         @shops[shop] = before
@@ -1209,17 +1209,17 @@ fn Ledger.note_starts(edit self, plan: ShownPlan) -> List<(SupplyNumber?, Told)>
   expect plan.starts.map(start => start.zone) == @shops.map(shop => shop.zone.id)
   var drafts = List<(SupplyNumber?, Told)>()
   for i, start in plan.starts {
-    known = @held.find_where(it => {
+    known = @finals.find_where(it => {
       it.zone == start.zone and time.date(it.told.start_at) == time.date(plan.begins_at)
     })
 
     if known is some(at) {
-      expect start.final and start.heating == some(@held[at].told)
+      expect start.final and start.heating == some(@finals[at].told)
     } else if start.heating is some(told) {
       Shop { supply, heater, .. } = @shops[i]
       expect told.heater_watts == heater.watts and told.holding_watts == heater.holding
       if start.final {
-        @held.push(Held { zone: start.zone, told, booked_on: supply })
+        @finals.push(FinalStart { zone: start.zone, told, booked_on: supply })
       } else {
         drafts.push((supply, told))
       }
@@ -1516,7 +1516,7 @@ test "a day after the script dies, tomorrow is uncovered, however far its last f
   })
 }
 
-test "the stretch that counts begins at the site's own midnight" {
+test "the stretch of a forecast that counts begins at the site's own midnight" {
   with_server(() => {
     (ann, _) = evening_site()
     site = add_site(ann, "Europe/Berlin")
@@ -1714,7 +1714,7 @@ test "a start that was made final for a frost stays early if it turns mild" {
   })
 }
 
-test "the warning goes on after midnight, until the zone opens or is closed for the day" {
+test "a frost's warning goes on after midnight, until the zone opens or is closed for the day" {
   with_server(() => {
     (ann, site) = evening_site()
     (shop, controller) = add_shop(ann, site, daily, shop_cooled_to(16.0))
@@ -1745,7 +1745,7 @@ test "only a forecast that's colder than was planned for has a start worked out 
   })
 }
 
-test "a start that's late already is warned of only if it will be later still" {
+test "a final start that's late already is warned of only if a frost makes it later still" {
   with_server(() => {
     (ann, site) = evening_site()
     (shop, controller) = add_shop(ann, site, daily, shop_cooled_to(-2.0))
@@ -1757,7 +1757,7 @@ test "a start that's late already is warned of only if it will be later still" {
   })
 }
 
-test "a final start with no outdoor_c is warned of too, unless it had too little history" {
+test "a frost is warned of for a final start with no outdoor_c, unless it had too little history" {
   with_server(() => {
     (ann, site) = evening_site()
     has_history = each(true, false)
@@ -1775,7 +1775,7 @@ test "a final start with no outdoor_c is warned of too, unless it had too little
   })
 }
 
-test "only a forecast that covers its morning has such a start worked out afresh" {
+test "a final start with no outdoor_c is worked out afresh only if a forecast covers its morning" {
   with_server(() => {
     (ann, site) = evening_site()
     (shop, controller) = add_shop(ann, site, daily, shop_days(-16, evening - 48h))
@@ -2061,7 +2061,7 @@ test "a morning that's left out isn't one of the five that a zone needs" {
   })
 }
 
-test "nor is it one of the last 20, so an older one takes its place" {
+test "a morning that's left out isn't one of the last 20, so an older one takes its place" {
   with_server(() => {
     (ann, site) = evening_site()
     oldest = slow_room.whole_day(midnight(-20))
@@ -2387,7 +2387,7 @@ test "a failing heater is given longer within a week, and is called slower and l
   })
 }
 
-test "but not if each of those mornings had an override" {
+test "a failing heater isn't found out from mornings that each had an override" {
   with_server(() => {
     (ann, site) = evening_site()
     (shop, controller) = add_shop(ann, site, daily, ten_days(Room {}))
@@ -2595,7 +2595,7 @@ test "a tenant and their controller learn nothing of a zone that shares no suppl
 }
 
 // Both lofts draw 10 kW from 05:00 to 08:00, and then 3 kW until 18:00, so the shop goes first.
-test "of a zone on the same supply, they learn only the room that it leaves" {
+test "of a zone on their supply, a tenant and their controller learn only the room that it leaves" {
   set_time_limit(120s)
   two_worlds.run(with_server, worlds => {
     (ann, site) = new_site()
@@ -2663,7 +2663,7 @@ fn set_up_customer(name: Str) -> Customer {
   }
 }
 
-// The next test can't recognize a leak of hours or mornings, since they hold no names.
+// `access_test` can't recognize a leak of hours or mornings, since they hold no names.
 test "a zone's hours, mornings and start are hidden from strangers and from other tenants" {
   with_server(() => {
     (ann, bo, tom) = (sign_up("ann"), sign_up("bo"), sign_up("tom"))

@@ -226,7 +226,7 @@ test "whatever the history and the sensors, a colder forecast never shortens a w
   expect given.all(it => it.basis == estimate(history, outlook, goal, default_minutes).basis)
 }
 
-test "without a sensor, a zone gets the longer of what it would, and a learned warm-up for the forecast" (
+test "with a dead sensor, a forecast lengthens a warm-up to the learned one, and never shortens it" (
   days: Mornings,
   last: (Bool, Seen, Seen, Pace),
   outlook: Outlook,

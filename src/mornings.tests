@@ -75,7 +75,7 @@ test "a thermostat that cycles at a setback all night isn't warming the zone up"
   expect warmup_in(readings).started == usual.midnight + if dips { 3h + 30m } else { 4h }
 }
 
-test "nor is one that cycles short of the target until opening" {
+test "a thermostat that cycles short of the target until opening isn't warming the zone up" {
   var readings = usual.readings()
   for i in 23..37 {
     readings[i].is_heating = i % 2 == 0
@@ -135,7 +135,7 @@ test "a warm-up that's cut short after a pause counts the pause, though it hasn'
   expect warmup.minutes() == 75.0 and warmup.rise() == 2.0
 }
 
-test "so does one that's cut short after two" {
+test "a warm-up that's cut short after two pauses counts them both" {
   points = [(375, 14.0), (405, 16.0), (420, 13.6), (440, 14.9), (450, 14.5), (480, 16.5)]
   expect warmup_in(traced(usual.midnight, points)).minutes() == 105.0
 }
@@ -145,7 +145,7 @@ test "spells that get further each time aren't a thermostat's, though the zone f
   expect warmup_in(traced(usual.midnight, points)).minutes() == 180.0
 }
 
-test "nor are they if the last is still under way at opening" {
+test "three spells aren't a thermostat's if the last is still under way at opening" {
   points = [(315, 14.0), (350, 15.5), (385, 14.4), (425, 16.0), (430, 13.9), (480, 16.0)]
   expect warmup_in(traced(usual.midnight, points)).minutes() == 165.0
 }

@@ -4,14 +4,14 @@ fn at_pace(count: Size, minutes_per_degree: F64, outdoor: F64 = 5.0) -> List<War
   List.filled(count, Sample { minutes_per_degree, outdoor }.warmup())
 }
 
-test "it takes three slow mornings of the last five" {
+test "a zone is slower once three of its last five mornings were slow" {
   expect slowdown_percent(at_pace(10, 20.0) + at_pace(2, 30.0)) is none
   expect slowdown_percent(at_pace(10, 20.0) + at_pace(3, 30.0)) == some(50)
   expect slowdown_percent(at_pace(10, 20.0) + at_pace(5, 24.0)) is none
   expect slowdown_percent(at_pace(10, 20.0) + at_pace(5, 30.0) + at_pace(3, 20.0)) is none
 }
 
-test "a short history shows nothing" {
+test "a zone with a short history isn't called slower" {
   expect slowdown_percent([]) is none
   expect slowdown_percent(at_pace(2, 20.0) + at_pace(5, 30.0)) is none
 }

@@ -9,7 +9,7 @@ fn issued(issued_at: Moment, points: [(Duration, Celsius)]) -> Forecast {
   }
 }
 
-test "both ends of the stretch count, and nothing beyond them" {
+test "a forecast's points count from midnight through the opening, and no others do" {
   frost = issued(evening, [(-1s, -30.0), (0h, -2.0), (3h, 0.0), (6h, -10.0), (6h + 1s, -20.0)])
   expect frost.temperature_for(midnight, midnight + 5h, evening) == some(-2.0)
   expect frost.temperature_for(midnight, midnight + 6h, evening) == some(-10.0)
@@ -21,7 +21,7 @@ test "a forecast covers nothing once it's over 24 hours old" {
   expect frost.temperature_for(midnight, midnight + 6h, evening + 24h + 1us) is none
 }
 
-test "one that's issued in the night needs points only from then on" {
+test "a forecast that's issued in the night needs points only from then on" {
   now = midnight + 4h
   frost = issued(now, [(1h, -20.0), (7h, -5.0)])
   expect frost.temperature_for(midnight, midnight + 8h, now) == some(-5.0)

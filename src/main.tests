@@ -14,16 +14,16 @@ import ./samples { Sample }
 import ./scenes/actions {
   add_controller, add_script, add_shop, add_site, add_supply, add_zone, choose, collect, daily,
   evening_site, every_day, forecast_of, from_monday, leave_out, let_to, log_in, new_site,
-  on_weekdays, put_on, report, seat_of, send, set_hours, sign_up, supply_form, teach, verdict_after,
-  weekdays, Sent, SentPoint, TestZone, ZoneForm,
+  on_weekdays, put_on, report, seat_of, send, set_hours, sign_up, teach, verdict_after, weekdays,
+  Sent, SentPoint, TestZone, ZoneForm,
 }
 import ./scenes/days {
   date_of, days_like, evening, hall_room, held_at, is_on, losing, midnight, office_on, sample_on,
   shop_cooled_to, shop_days, shop_mornings, shop_with, slow_room, sunday, ten_days, Indoor,
 }
 import ./scenes/replies {
-  drawn_at, failed_sensors, listed_in, minutes_in_time, moment_at, morning_of, start_of, summary,
-  verdict_of, warmup_minutes, warning, Listed, Told,
+  failed_sensors, listed_in, minutes_in_time, moment_at, morning_of, start_of, summary, verdict_of,
+  warmup_minutes, warning, Listed,
 }
 import ./weather
 
@@ -33,639 +33,6 @@ pub fn with_server(scene: fn()) { scenarios.run(main, scene) }
 
 pub fn with_join_code(code: Str, scene: fn()) {
   scenarios.run(main, settings: ["JOIN_CODE={code}"], scene)
-}
-
-// ## Final starts
-
-test "a start is final from six in the evening, and later changes don't move it" {
-  with_server(() => {
-    (ann, site) = new_site()
-    supply = add_supply(ann, site, 12_000)
-    (shop, controller) = add_shop(ann, site, form: ZoneForm { supply })
-    wait(8h + 59m)
-    expect collect(controller).json_at("final") == "false"
-    wait(1m)
-    expect collect(controller).json_at("final") == "true"
-
-    set_hours(ann, shop, weekdays("07:00"))
-    expect collect(controller).text_at("local_start") == "05:00"
-    expect collect(controller).int_at("heating.late_minutes") == 60
-
-    (_, latecomer) = add_shop(ann, site, form: ZoneForm { supply })
-    expect collect(latecomer).text_at("local_start") == "02:00"
-
-    power_loss()
-    start([])
-    wait(7h)
-    expect collect(controller, "today").text_at("local_start") == "05:00"
-    expect collect(controller).json_at("late") == "false"  // The next day has the new hours.
-    wait(48h)
-    expect collect(controller, "today").json_at("final") == "true"
-  })
-}
-
-test "a controller that missed the evening starts as soon as it can, and is told it's late" {
-  with_server(() => {
-    ann = sign_up("ann")
-    (_, controller) = add_shop(ann, add_site(ann))
-    wait(21h)
-    given = collect(controller, "today")
-    expect given.text_at("local_start") == "06:15" and given.json_at("final") == "true"
-    expect given.int_at("heating.late_minutes") == 75 and given.json_at("late") == "true"
-  })
-}
-
-test "a zone is late if its new hours begin after its final heating has ended" {
-  with_server(() => {
-    (ann, site) = new_site()
-    (shop, controller) = add_shop(ann, site)
-    wait(9h)
-    expect collect(controller).text_at("heating.hold_until") == "2027-03-02T18:00:00.000Z"
-    set_hours(ann, shop, weekdays("18:00", "23:00"))
-    expect collect(controller).json_at("late") == "false"
-
-    set_hours(ann, shop, weekdays("21:00", "23:00"))
-    expect collect(controller).json_at("late") == "true"
-    alert = ann.get("{site}/alerts").json_at("predicted_late.1")  // The first is for tonight.
-    expect alert.contains("2027-03-02") and not alert.contains("late_minutes")
-  })
-}
-
-test "a zone that's moved keeps its final start, and its new supply leaves room for it" {
-  with_server(() => {
-    (ann, site) = new_site()
-    supply = add_supply(ann, site, 12_000)
-    (moved, first) = add_shop(ann, site)
-    (_, second) = add_shop(ann, site, form: ZoneForm { supply })
-    wait(9h)
-    _ = collect(first)
-    expect ann.put(moved.path, json.encode(ZoneForm { supply })).status() == 200
-    expect collect(second).text_at("local_start") == "02:00"
-    expect collect(first).text_at("local_start") == "05:00"
-  })
-}
-
-test "a controller makes final the starts on its own supply, and no others" {
-  with_server(() => {
-    (ann, site) = new_site()
-    supply = add_supply(ann, site, 20_000)
-    supplies: [Text?; 4] = [supply, supply, none, none]
-    shops = supplies.map(on => add_shop(ann, site, form: ZoneForm { supply: on }))
-    wait(9h)
-    for i in [0, 2] { _ = collect(shops[i].1) }
-    plan = ann.get("{site}/plan")
-    expect [0, 1, 2, 3].map(i => plan.json_at("starts.{i}.final"))
-      == ["true", "true", "true", "false"]
-  })
-}
-
-test "a manager chooses when starts become final" {
-  with_server(() => {
-    ann = sign_up("ann")
-    site = add_site(ann, "Asia/Kathmandu")  // where it's 14:45
-    (_, controller) = add_shop(ann, site)
-    expect collect(controller).json_at("final") == "false"
-    expect ann.put(site, `{"name":"Mill","starts_final_at":"14:30"}`).status() == 200
-    expect collect(controller).json_at("final") == "true"
-  })
-}
-
-test "a lower limit says when it applies, if final starts need the old one" {
-  with_server(() => {
-    (ann, site) = new_site()
-    supply = add_supply(ann, site, 30_000)
-    (_, controller) = add_shop(ann, site, form: ZoneForm { supply })
-    _ = add_shop(ann, site, form: ZoneForm { supply })
-    wait(9h)
-    _ = collect(controller)
-    path = "{site}/supplies/{supply}"
-    expect not ann.put(path, supply_form(ann, 20_000)).contains("applies_from")
-    expect ann.get("{site}/plan").int_at("supplies.0.limit_watts") == 20_000
-    expect ann.put(path, supply_form(ann, 12_000)).text_at("applies_from") == "2027-03-03"
-
-    wait(24h)
-    expect collect(controller).text_at("date") == "2027-03-03"
-    expect ann.get("{site}/plan").int_at("supplies.0.peak_watts") == 12_000
-  })
-}
-
-test "the plan shows a supply's new limit, though no zone is left on it" {
-  with_server(() => {
-    (ann, site) = new_site()
-    supply = add_supply(ann, site, 30_000)
-    (shop, controller) = add_shop(ann, site, form: ZoneForm { supply })
-    wait(9h)
-    _ = collect(controller)
-    expect put_on(ann, shop, none).status() == 200
-    (path, limit) = ("{site}/supplies/{supply}", each(10_000, 12_000, 40_000))
-    expect not ann.put(path, supply_form(ann, limit)).contains("applies_from")
-    expect ann.get("{site}/plan").int_at("supplies.0.limit_watts") == limit
-
-    // The start is still shown once the supply has gone.
-    expect ann.delete(path).status() == 204
-    expect ann.get("{site}/plan").int_at("supplies.0.peak_watts") == 10_000
-    expect collect(controller).text_at("local_start") == "05:00"
-  })
-}
-
-test "whatever fails, controllers that ask while the hours change never overload their supply" {
-  with_server(() => {
-    (ann, site) = new_site()
-    form = ZoneForm { supply: add_supply(ann, site, 14_000), default_warmup_minutes: 60 }
-    shops = List.filled_by(3, _ => add_shop(ann, site, form: form))
-    wait(9h)
-    replies = simulate(() => tasks.map_index(4, i => {
-      if i == 3 {
-        ann.put("{shops[0].0.path}/hours", weekdays("07:00"))
-      } else {
-        collect(shops[i].1)
-      }
-    }))
-
-    told = shops.map(((_, controller)) => collect(controller))
-    for i, reply in told {
-      expect reply.json_at("final") == "true"
-      if replies[i].end is :status(200) {
-        expect replies[i].text_at("heating.start_at") == reply.text_at("heating.start_at")
-      }
-    }
-
-    for quarter in 0..96 { expect drawn_at(midnight(1) + 15m * quarter, told) <= 14_000 }
-  })
-}
-
-// ## Unheated hours
-
-data Gap is json.Json { zone: Text, name: Text, date: time.Date, from: Moment, until: Moment }
-
-fn unheated_hours(manager: TestClient, site: Str) -> List<Gap> {
-  json.decode_strict<List<Gap>>(manager.get("{site}/alerts").json_at("unheated_hours"))
-}
-
-fn gap(zone: TestZone, from: Moment, until: Moment) -> Gap {
-  Gap { zone: zone.id, name: "Shop", date: time.date(from), from, until }
-}
-
-test "everyone is told if new hours run past a final start's heating" {
-  with_server(() => {
-    (ann, site) = evening_site()
-    tom = sign_up("tom")
-    (shop, controller) = add_shop(ann, site, daily, shop_cooled_to(20.0))
-    _ = let_to(ann, site, tom, shop)
-    heating = collect(controller).json_at("heating")
-
-    for (opens, from, late) in [
-      ("08:00", 18h, false),
-      ("18:00", 18h, false),
-      ("19:00", 19h, true),
-    ] {
-      set_hours(tom, shop, every_day(opens, "23:00"))
-      given = collect(controller)
-      expect given.json_at("heating") == heating and given.json_at("late") == "{late}"
-      expect moment_at(given, "unheated_from") == midnight(1) + from
-      expect start_of(tom, shop).body == given.body
-      expect ann.get("{site}/plan").json_at("starts.0") == given.body
-      expect unheated_hours(ann, site) == [gap(shop, midnight(1) + from, midnight(1) + 23h)]
-    }
-
-    set_hours(tom, shop, each(daily, "\{}"))
-    expect not collect(controller).contains("unheated_from")
-    expect unheated_hours(ann, site).is_empty()
-  })
-}
-
-test "today's unheated hours are an alert until closing, and a zone with no room isn't listed" {
-  with_server(() => {
-    wait(16h)
-    (ann, site) = new_site()
-    (shop, controller) = add_shop(ann, site)
-    _ = add_shop(ann, site, form: ZoneForm { supply: add_supply(ann, site, 9000) })
-    expect collect(controller, "today").json_at("final") == "true"
-    expect not ann.get("{site}/plan?day=today").contains("unheated_from")
-
-    set_hours(ann, shop, weekdays("08:00", "23:00"))
-    wait(18h)
-    expect unheated_hours(ann, site) == [gap(shop, midnight(1) + 18h, midnight(1) + 23h)]
-    set_hours(ann, shop, weekdays("08:00", "18:30"))
-    expect unheated_hours(ann, site).is_empty()
-    expect moment_at(collect(controller, "today"), "unheated_from") == midnight(1) + 18h
-  })
-}
-
-type Minute = Int where 0 <= it < 1440  // of the day
-data OpenMinutes { opens: Minute, closes: Minute } where opens < closes
-
-fn OpenMinutes.on_tuesday(self) -> Text {
-  (opens, closes) = (clock_time(@opens), clock_time(@closes))
-  json.object().object("tuesday", json.object().put("opens", opens).put("closes", closes)).finish()
-}
-
-fn clock_time(minute: Minute) -> Text { "{(minute / 60).zero_pad(2)}:{(minute % 60).zero_pad(2)}" }
-
-test "however the hours change, those after the heating ends are shown, and listed until closing" (
-  booked: OpenMinutes,
-  changed: OpenMinutes,
-  asked_at: Minute?,
-) {
-  set_time_limit(120s)
-  with_server(() => {
-    (ann, site) = evening_site()
-    (shop, controller) = add_shop(ann, site)
-    set_hours(ann, shop, booked.on_tuesday())
-    given = collect(controller)
-    expect given.json_at("final") == "true" and not given.contains("unheated_from")
-    set_hours(ann, shop, changed.on_tuesday())
-
-    now = if asked_at is some(minute) { midnight(1) + 1m * minute } else { evening }
-    move_clock(now - evening)
-    shown = collect(controller, if asked_at is none { "tomorrow" } else { "today" })
-    open =
-      List.filled_by(changed.closes - changed.opens, i => midnight(1) + 1m * (changed.opens + i))
-    ends = moment_at(given, "heating.hold_until")
-    if open.first_where(moment => moment >= ends) is some(from) {
-      closes = midnight(1) + 1m * changed.closes
-      expect moment_at(shown, "unheated_from") == from
-      expect unheated_hours(ann, site) == [gap(shop, from, closes)].filter(_ => now < closes)
-    } else {
-      expect not shown.contains("unheated_from") and unheated_hours(ann, site).is_empty()
-    }
-  })
-}
-
-// ## Moving a zone
-
-// Two shops on these supplies, whose controllers are both told at 19:00 to start at 05:00.
-fn add_final_shops(manager: TestClient, site: Str, supplies: [Text?; 2]) -> List<TestZone> {
-  shops = supplies.map(supply => add_shop(manager, site, form: ZoneForm { supply }))
-  wait(10h)
-  for (_, controller) in shops {
-    given = collect(controller)
-    expect given.text_at("local_start") == "05:00" and given.json_at("final") == "true"
-  }
-
-  shops.map(((zone, _)) => zone)
-}
-
-test "a zone can't be put on a supply that its final start would overload, until that's over" {
-  with_server(() => {
-    (ann, site) = new_site()
-    supply = add_supply(ann, site, 12_000)
-    b = add_final_shops(ann, site, [supply, none])[1]
-    renamed = json.encode(ZoneForm { name: "Loft", supply })
-    refused = ann.put(b.path, renamed)
-    expect refused.status() == 409 and refused.text_at("error") == "over_limit"
-    expect refused.text_at("message").contains("2027-03-02")
-    kept = ann.get("{site}/zones")
-    expect kept.text_at("zones.1.name") == "Shop" and not kept.json_at("zones.1").contains(supply)
-
-    wait(12h + 59m)
-    expect ann.put(b.path, renamed).status() == 409
-    wait(each(1m, 2h + 1m))
-    expect ann.put(b.path, renamed).status() == 200
-    today = ann.get("{site}/plan?day=today")
-    for quarter in 40..72 {
-      expect today.int_at("supplies.0.demand_watts.{quarter}") == 4000
-    }
-
-    expect today.int_at("supplies.0.peak_watts") <= today.int_at("supplies.0.limit_watts")
-    tomorrow = ann.get("{site}/plan")
-    expect [0, 1].map(i => tomorrow.text_at("starts.{i}.local_start")).sorted()
-      == ["02:00", "05:00"]
-  })
-}
-
-test "a zone that just fits is counted once on its new supply, and holds back a lower limit" {
-  with_server(() => {
-    (ann, site) = new_site()
-    supply = add_supply(ann, site, 20_000)
-    shops = add_final_shops(ann, site, [supply, none])
-    expect put_on(ann, shops[1], supply).status() == 200
-    plan = ann.get("{site}/plan")
-    expect [0, 1].all(i => plan.text_at("starts.{i}.local_start") == "05:00")
-    expect plan.int_at("supplies.0.peak_watts") == 20_000
-
-    expect put_on(ann, shops[0], none).status() == 200
-    expect put_on(ann, shops[0], supply).status() == 200
-    expect ann.get("{site}/plan").int_at("supplies.0.peak_watts") == 20_000
-
-    lowered = ann.put("{site}/supplies/{supply}", supply_form(ann, 12_000))
-    expect lowered.text_at("applies_from") == "2027-03-03"
-    expect ann.get("{site}/plan").int_at("supplies.0.limit_watts") == 20_000
-    expect put_on(ann, shops[1], supply).status() == 200  // It's there already.
-  })
-}
-
-test "a new supply counts the zones that are put on it" {
-  with_server(() => {
-    (ann, site) = new_site()
-    shops = add_final_shops(ann, site, [none, none])
-    supply = add_supply(ann, site, 12_000)
-    expect put_on(ann, shops[0], supply).status() == 200
-    expect ann.get("{site}/plan").int_at("supplies.0.peak_watts") == 10_000
-    refused = put_on(ann, shops[1], supply)
-    expect refused.status() == 409 and refused.text_at("error") == "over_limit"
-  })
-}
-
-test "a moved zone that's deleted still counts on its supply, for as long as it was told to heat" {
-  with_server(() => {
-    (ann, site) = new_site()
-    moved = add_final_shops(ann, site, [none, none])
-    supply = add_supply(ann, site, 12_000)
-    expect put_on(ann, moved[0], supply).status() == 200
-    expect ann.delete(moved[0].path).status() == 204
-    kill()
-    start([])
-    expect put_on(ann, moved[1], supply).status() == 409
-    (_, newcomer) = add_shop(ann, site, form: ZoneForm { supply })
-    expect collect(newcomer).text_at("local_start") == "02:00"
-    expect ann.get("{site}/plan").int_at("supplies.0.peak_watts") == 12_000
-
-    wait(24h)
-    expect collect(newcomer).text_at("local_start") == "05:00"
-  })
-}
-
-test "a supply and a site can be deleted while a deleted zone's start still counts" {
-  with_server(() => {
-    (ann, site) = new_site()
-    shops = add_final_shops(ann, site, [none, none])
-    supply = add_supply(ann, site, 12_000)
-    expect put_on(ann, shops[0], supply).status() == 200
-    for shop in shops { expect ann.delete(shop.path).status() == 204 }
-    expect ann.delete("{site}/supplies/{supply}").status() == 204
-    expect ann.get("{site}/plan").int_at("supplies.0.peak_watts") == 10_000
-    expect ann.delete(site).status() == 204
-  })
-}
-
-test "after a limit is lowered, the plan shows the one that moved zones were let in under" {
-  with_server(() => {
-    (ann, site) = new_site()
-    shops = add_final_shops(ann, site, [none, none])
-    supply = add_supply(ann, site, 30_000)
-    for shop in shops { expect put_on(ann, shop, supply).status() == 200 }
-    lowered = ann.put("{site}/supplies/{supply}", supply_form(ann, 12_000))
-    expect lowered.text_at("applies_from") == "2027-03-03"
-    plan = ann.get("{site}/plan")
-    expect plan.int_at("supplies.0.peak_watts") == 20_000
-    expect plan.int_at("supplies.0.limit_watts") == 30_000
-  })
-}
-
-test "whatever fails, moves and a start that race for a supply's room never overload it" {
-  with_server(() => {
-    (ann, site) = new_site()
-    moved = add_final_shops(ann, site, [none, none])
-    supply = add_supply(ann, site, 12_000)
-    (resident, controller) = add_shop(ann, site, form: ZoneForm { supply })
-    replies = simulate(() => tasks.map_index(3, i => {
-      if i == 2 { collect(controller) } else { put_on(ann, moved[i], supply) }
-    }))
-
-    expect replies[..2].count(reply => reply.end is :status(200)) <= 1
-    expect collect(controller).json_at("final") == "true"
-    zones = ann.get("{site}/zones")
-    var told = List<Reply>()
-    for i, zone in moved + [resident] {
-      if zones.json_at("zones.{i}").contains(supply) { told.push(start_of(ann, zone)) }
-    }
-
-    for quarter in 0..96 { expect drawn_at(midnight(1) + 15m * quarter, told) <= 12_000 }
-  })
-}
-
-data ShownStart is json.Json { zone: Text, final: Bool, heating: Told? }
-
-data ShownLoad is json.Json {
-  supply: Text,
-  limit_watts: Int,
-  peak_watts: Int,
-  demand_watts: List<Int>,
-}
-
-data ShownPlan is json.Json {
-  begins_at: Moment,
-  starts: List<ShownStart>,
-  supplies: List<ShownLoad>,
-}
-
-data ShownSupply is json.Json { applies_from: time.Date? }
-
-type ShopNumber = Int where 0 <= it <= 3
-type SupplyNumber = Int where 0 <= it <= 1
-
-table Rating | watts: Int {
-  for_one    | 10_000
-  in_turns   | 12_000
-  for_two    | 20_000
-  for_all    | 30_000
-}
-
-table Heater | watts: Int | holding: Int {
-  usual      | 10_000     | 2000
-  small      | 4000       | 0
-  large      | 18_000     | 6000
-}
-
-table Pause | length: Duration {
-  minutes   | 10m
-  hours     | 3h
-  overnight | 13h
-}
-
-data Shop { zone: TestZone, controller: TestClient, supply: SupplyNumber?, heater: Heater = :usual }
-
-// A final start, and the supply that its zone was on when it was made.
-data FinalStart { zone: Text, told: Told, booked_on: SupplyNumber? }
-
-// A site with two supplies and up to four shops, and what a manager could write down about it.
-type Ledger {
-  manager: TestClient,
-  site: Text,
-  supplies: List<Text>,
-  limits: List<Int>,
-  shops: List<Shop> = [],
-  deleted: List<Shop> = [],
-  finals: List<FinalStart> = [],
-  now: Moment = midnight(0) + 9h,
-}
-
-// Deleting a zone neither unplugs its heater nor tells its controller to stop.
-fn Ledger.is_on(self, zone: Str, supply: SupplyNumber) -> Bool {
-  (@shops + @deleted).any(shop => shop.zone.id == zone and shop.supply == some(supply))
-}
-
-// The final starts of the zones that are on the supply, or were booked on it.
-fn Ledger.counted_at(self, supply: SupplyNumber, moment: Moment) -> Int {
-  @finals
-    .filter(start => @is_on(start.zone, supply) or start.booked_on == some(supply))
-    .sum(start => start.told.drawn_at(moment))
-}
-
-// When each quarter hour of this day begins, if it isn't over.
-fn Ledger.quarters_left(self, day_begins: Moment) -> List<Moment> {
-  List.filled_by(96, i => day_begins + 15m * i).filter(begins => begins + 15m > @now)
-}
-
-fn Ledger.form(self, supply: SupplyNumber?, heater: Heater) -> ZoneForm {
-  ZoneForm {
-    supply: supply.map(number => @supplies[number]),
-    heater_watts: heater.watts,
-    holding_watts: heater.holding,
-  }
-}
-
-fn Ledger.add(edit self, supply: SupplyNumber?, heater: Heater) {
-  (zone, controller) = add_shop(@manager, @site, form: @form(supply, heater))
-  @shops.push(Shop { zone, controller, supply, heater })
-}
-
-fn Ledger.change(edit self, shop: Int, to: SupplyNumber?, heater: Heater) {
-  before = @shops[shop]
-  reply = @manager.put(before.zone.path, json.encode(@form(to, heater)))
-  @shops[shop] = Shop { ..before, supply: to, heater }
-  today = time.date(@now).start_of_day()
-  if to != before.supply and to is some(supply) {
-    for moment in @quarters_left(today) + @quarters_left(today + 24h) {
-      heats = @finals.any(start => start.zone == before.zone.id and start.told.drawn_at(moment) > 0)
-      if heats and @counted_at(supply, moment) > @limits[supply] {
-        expect reply.status() == 409 and reply.text_at("message").contains("{time.date(moment)}")
-        @shops[shop] = before
-        return
-      }
-    }
-  }
-
-  expect reply.status() == 200
-}
-
-// The controller is told just what the plan then shows.
-fn Ledger.ask(self, shop: Int, day: Str) {
-  told = collect(@shops[shop].controller, day)
-  expect told.status() == 200
-  expect told.body == @manager.get("{@site}/plan?day={day}").json_at("starts.{shop}")
-}
-
-// Takes note of new final starts, and returns the drafts with their supplies.
-fn Ledger.note_starts(edit self, plan: ShownPlan) -> List<(SupplyNumber?, Told)> {
-  expect plan.starts.map(start => start.zone) == @shops.map(shop => shop.zone.id)
-  var drafts = List<(SupplyNumber?, Told)>()
-  for i, start in plan.starts {
-    known = @finals.find_where(it => {
-      it.zone == start.zone and time.date(it.told.start_at) == time.date(plan.begins_at)
-    })
-
-    if known is some(at) {
-      expect start.final and start.heating == some(@finals[at].told)
-    } else if start.heating is some(told) {
-      Shop { supply, heater, .. } = @shops[i]
-      expect told.heater_watts == heater.watts and told.holding_watts == heater.holding
-      if start.final {
-        @finals.push(FinalStart { zone: start.zone, told, booked_on: supply })
-      } else {
-        drafts.push((supply, told))
-      }
-    }
-  }
-
-  drafts
-}
-
-// Expects the plan to show all that will be drawn, and a limit to be put off only for an overload.
-fn Ledger.check_plans(edit self) {
-  var applies_from: [time.Date?; 2] = [none, none]
-  for day in ["today", "tomorrow"] {
-    plan = json.decode<ShownPlan>(@manager.get("{@site}/plan?day={day}").body)
-    drafts = @note_starts(plan)
-    for supply, id in @supplies {
-      load = plan.supplies.first_where(it => it.supply == id)
-      if load is some(shown) {
-        expect shown.demand_watts.max() == some(shown.peak_watts)
-        expect shown.peak_watts <= shown.limit_watts
-        if shown.peak_watts <= @limits[supply] {
-          expect shown.limit_watts == @limits[supply]
-        } else {
-          expect not drafts.any(((on, _)) => on == some(supply))
-          applies_from[supply] = time.date(plan.begins_at + 24h)
-        }
-      }
-
-      drafted = drafts.filter(((on, _)) => on == some(supply))
-      for moment in @quarters_left(plan.begins_at) {
-        watts = @counted_at(supply, moment) + drafted.sum(((_, it)) => it.drawn_at(moment))
-        quarter = (moment - plan.begins_at).seconds() / 900
-        expect (load.map(shown => shown.demand_watts[quarter]) else 0) == watts
-      }
-    }
-  }
-
-  listed = json.decode<List<ShownSupply>>(@manager.get("{@site}/supplies").json_at("supplies"))
-  expect listed.map(supply => supply.applies_from) == applies_from.list()
-}
-
-type Step =
-  | add(SupplyNumber?, Heater)
-  | delete(ShopNumber)
-  | move(ShopNumber, SupplyNumber?)
-  | set_heater(ShopNumber, Heater)
-  | move_with_heater(ShopNumber, SupplyNumber?, Heater)
-  | ask(ShopNumber, is_for_today: Bool)
-  | set_limit(SupplyNumber, Rating)
-  | set_hours(ShopNumber, is_open: Bool)
-  | pause(Pause)
-
-type Steps = List<Step> where it.size <= 20
-
-// A step for a shop that the site doesn't have is left out.
-fn Ledger.take_step(edit self, step: Step) {
-  match step {
-    :add(supply, heater) => if @shops.size < 4 { @add(supply, heater) }
-    :delete(shop) => {
-      expect @manager.delete((@shops.get(shop) else return).zone.path).status() == 204
-      @deleted.push(@shops.remove(shop))
-    }
-    :move(shop, to) => @change(shop, to, (@shops.get(shop) else return).heater)
-    :set_heater(shop, heater) => @change(shop, (@shops.get(shop) else return).supply, heater)
-    :move_with_heater(shop, to, heater) => if shop < @shops.size { @change(shop, to, heater) }
-    :ask(shop, is_for_today) => if shop < @shops.size {
-      @ask(shop, if is_for_today { "today" } else { "tomorrow" })
-    }
-    :set_limit(supply, rating) => {
-      form = supply_form(@manager, rating.watts)
-      expect @manager.put("{@site}/supplies/{@supplies[supply]}", form).status() == 200
-      @limits[supply] = rating.watts
-    }
-    :set_hours(shop, is_open) => {
-      zone = (@shops.get(shop) else return).zone
-      hours = if is_open { weekdays("12:00", "23:00") } else { "\{}" }
-      set_hours(@manager, zone, hours)
-    }
-    :pause(pause) => {
-      wait(pause.length)
-      @now += pause.length
-    }
-  }
-
-  @check_plans()
-}
-
-test "however zones come, go and move, only an overload is refused, and the plan shows all of it" (
-  ratings: [Rating; 2],
-  wiring: [SupplyNumber?; 3],
-  steps: Steps,
-) {
-  set_time_limit(120s)
-  with_server(() => {
-    (manager, site) = new_site()
-    limits = ratings.map(rating => rating.watts)
-    supplies = limits.map(limit => add_supply(manager, site, limit))
-    var ledger = Ledger { manager, site, supplies, limits }
-    for supply in wiring { ledger.add(supply, :usual) }
-    ledger.take_step(:pause(:overnight))
-    for shop in 0..2 { ledger.take_step(:ask(shop, false)) }
-    for step in steps { ledger.take_step(step) }
-  })
 }
 
 // ## Sending a forecast

@@ -9,6 +9,7 @@ import ./actions {
   sign_up, teach, ZoneForm,
 }
 import ./days { midnight, office_on, sample_on }
+import ./replies { alert_kinds }
 
 with scenarios
 
@@ -16,13 +17,7 @@ test "a zone that's doing well has no alerts, until its controller goes quiet" {
   with_server(() => {
     (ann, site) = new_site()
     teach(add_shop(ann, site).1)
-    for kind in [
-      "predicted_late", "missed_comfort", "forgotten_overrides", "slower_zones",
-      "silent_controllers", "failed_sensors", "unheated_hours", "forecast_late",
-      "uncovered_mornings",
-    ] {
-      expect ann.get("{site}/alerts").int_at("{kind}.size") == 0
-    }
+    for kind in alert_kinds { expect ann.get("{site}/alerts").int_at("{kind}.size") == 0 }
 
     wait(1h)
     expect ann.get("{site}/alerts").int_at("silent_controllers.size") == 1

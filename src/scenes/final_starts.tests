@@ -4,12 +4,13 @@ import tasks
 import time
 import server/scenarios { move_clock, power_loss, start, wait, TestClient }
 import ../main { with_server }
+import ../rooms { Room }
 import ./actions {
-  add_shop, add_site, add_supply, collect, daily, evening_site, every_day, let_to, new_site, put_on,
-  set_hours, sign_up, supply_form, weekdays, TestZone, ZoneForm,
+  add_controller, add_shop, add_site, add_supply, add_zone, collect, daily, evening_site, every_day,
+  let_to, new_site, put_on, set_hours, sign_up, supply_form, weekdays, TestZone, ZoneForm,
 }
-import ./days { evening, midnight, shop_cooled_to }
-import ./replies { drawn_at, moment_at, start_of }
+import ./days { evening, midnight, shop_cooled_to, ten_days }
+import ./replies { alerts_of, drawn_at, listed_in, moment_at, start_of }
 
 with scenarios
 
@@ -97,6 +98,41 @@ test "a controller makes final the starts on its own supply, and no others" {
   })
 }
 
+test "a controller whose zone is closed or has no room makes nothing final" {
+  with_server(() => {
+    (ann, site) = evening_site()
+    form = ZoneForm { supply: add_supply(ann, site, 12_000) }
+    closed = add_controller(ann, add_zone(ann, site, form))
+    (_, too_large) = add_shop(ann, site, daily, form: ZoneForm { ..form, heater_watts: 13_000 })
+    (shop, controller) = add_shop(ann, site, daily, form: form)
+    expect collect(closed).text_at("status") == "closed"
+    expect collect(too_large).text_at("status") == "no_room"
+    expect start_of(ann, shop).json_at("final") == "false"
+
+    given = collect(controller)
+    expect given.text_at("local_start") == "05:00" and given.json_at("final") == "true"
+  })
+}
+
+test "a higher target or a holiday leaves a final start's heating as it was, and raises no alert" {
+  with_server(() => {
+    (ann, site) = evening_site()
+    (shop, controller) = add_shop(ann, site, daily, ten_days(Room {}))
+    before = collect(controller)
+    expect before.text_at("local_start") == "06:00" and before.json_at("final") == "true"
+    expect ann.put(shop.path, json.encode(ZoneForm { target_c: 24 })).status() == 200
+    expect collect(controller).body == before.body and alerts_of(ann, site, shop).is_empty()
+
+    holiday = `{"special_days":[{"date":"2027-03-02"}],`
+    set_hours(ann, shop, holiday + daily.trim_prefix("\{"))
+    given = collect(controller)
+    expect given.text_at("status") == "planned"
+    expect given.json_at("heating") == before.json_at("heating")
+    expect not given.contains("opens_at") and given.json_at("late") == "false"
+    expect alerts_of(ann, site, shop).is_empty()
+  })
+}
+
 test "a manager chooses when starts become final" {
   with_server(() => {
     ann = sign_up("ann")
@@ -124,6 +160,22 @@ test "a lower limit says when it applies, if final starts need the old one" {
     wait(24h)
     expect collect(controller).text_at("date") == "2027-03-03"
     expect ann.get("{site}/plan").int_at("supplies.0.peak_watts") == 12_000
+  })
+}
+
+test "a lower limit that a final start exceeds leaves no room for another zone that day" {
+  with_server(() => {
+    (ann, site) = evening_site()
+    supply = add_supply(ann, site, 12_000)
+    given = collect(add_shop(ann, site, daily, form: ZoneForm { supply }).1)
+    expect given.text_at("local_start") == "05:00" and given.json_at("final") == "true"
+    lowered = ann.put("{site}/supplies/{supply}", supply_form(ann, 9000))
+    expect lowered.text_at("applies_from") == "2027-03-03"
+
+    small = ZoneForm { supply, heater_watts: 3000, holding_watts: 1000 }
+    (cafe, _) = add_shop(ann, site, every_day("14:00"), form: small)
+    expect start_of(ann, cafe).text_at("status") == "no_room"
+    expect listed_in(ann, site, "predicted_late").has(cafe.id)
   })
 }
 

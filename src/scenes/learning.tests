@@ -1,4 +1,5 @@
 // Scenes in which a zone is given a start for what it has reported.
+import time
 import server/scenarios { move_clock, wait }
 import ../main { with_server }
 import ../mornings { Reading }
@@ -10,9 +11,9 @@ import ./actions {
 }
 import ./days {
   days_like, evening, hall_room, held_at, losing, midnight, office_on, past_week, sample_on,
-  shop_cooled_to, shop_days, shop_mornings, sunday, without, Indoor,
+  shop_cooled_to, shop_days, shop_mornings, sunday, ten_days, without, Indoor,
 }
-import ./replies { failed_sensors, start_of, warmup_minutes, Listed }
+import ./replies { count_learned, failed_sensors, start_of, warmup_minutes, Listed }
 
 with scenarios
 
@@ -56,6 +57,19 @@ test "a spoiled morning changes nothing, however slow it was, and doesn't count 
     first = sample_on(-6).readings()[0]
     _ = report(controller, [Reading { ..first, at: first.at + 1m, is_overridden: true }])
     expect start_of(ann, zone).text_at("heating.basis") == "too_little_history"
+  })
+}
+
+test "an override that ends by midnight doesn't spoil the next morning" {
+  with_server(() => {
+    (ann, site) = evening_site()
+    var readings = ten_days(Room {})
+    for edit reading in readings {
+      reading.is_overridden = time.time_of_day(reading.at).hour >= 20
+    }
+
+    (shop, _) = add_shop(ann, site, daily, readings)
+    expect count_learned(ann, shop) == 10 and start_of(ann, shop).text_at("local_start") == "06:00"
   })
 }
 

@@ -65,6 +65,10 @@ pub fn verdict_of(person: TestClient, zone: TestZone, day: Int) -> Text {
   json.parse(morning_of(person, zone, day)).at("verdict").text()
 }
 
+pub fn count_learned(person: TestClient, zone: TestZone) -> Int {
+  person.get("{zone.path}/mornings").body.count(`"verdict":"learned"`)
+}
+
 // ## Alerts
 
 data Named is json.Json { zone: Text }
@@ -72,6 +76,16 @@ data Named is json.Json { zone: Text }
 // The zones that an alert lists.
 pub fn listed_in(manager: TestClient, site: Str, alert: Str) -> Set<Text> {
   Set.of(json.decode<List<Named>>(manager.get("{site}/alerts").json_at(alert)).map(it => it.zone))
+}
+
+pub const alert_kinds = [
+  "predicted_late", "missed_comfort", "forgotten_overrides", "slower_zones", "silent_controllers",
+  "failed_sensors", "unheated_hours", "forecast_late", "uncovered_mornings",
+]
+
+// The alerts that list a zone.
+pub fn alerts_of(manager: TestClient, site: Str, zone: TestZone) -> List<Str> {
+  alert_kinds.filter(kind => listed_in(manager, site, kind).has(zone.id))
 }
 
 pub data Listed is json.Json { zone: Text, name: Text, sensor: Text }

@@ -109,6 +109,16 @@ test "a manager adds, changes and deletes a supply" {
   })
 }
 
+test "a site has at most 200 supplies" {
+  with_server(() => {
+    (ann, site) = new_site()
+    for _ in 0..200 { _ = add_supply(ann, site, 15_000) }
+    refused = ann.post("{site}/supplies", supply_form(ann, 15_000))
+    expect refused.status() == 409 and refused.text_at("error") == "too_many_supplies"
+    expect ann.get("{site}/supplies").int_at("supplies.size") == 200
+  })
+}
+
 // ## Zones
 
 test "a zone's settings have to make sense" {

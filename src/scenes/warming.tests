@@ -8,7 +8,10 @@ import ./actions {
   add_shop, add_supply, collect, daily, evening_site, leave_out, report, TestZone, ZoneForm,
 }
 import ./days { evening, is_on, midnight, shop_days, ten_days }
-import ./replies { listed_in, minutes_in_time, moment_at, start_of, verdict_of, warmup_minutes }
+import ./replies {
+  alerts_of, count_learned, listed_in, minutes_in_time, moment_at, start_of, verdict_of,
+  warmup_minutes,
+}
 
 with scenarios
 
@@ -167,6 +170,17 @@ test "a zone that levels off short of its target doesn't creep back to midnight"
   })
 }
 
+test "a zone that levels off well short of its target has missed comfort, and isn't late" {
+  with_server(() => {
+    (ann, site) = evening_site()
+    (shop, _) = add_shop(ann, site, daily, ten_days(Room { levels_off_at: 18.0 }, 6 * 60))
+    given = start_of(ann, shop)
+    expect count_learned(ann, shop) == 10
+    expect given.text_at("local_start") == "06:00" and given.json_at("late") == "false"
+    expect alerts_of(ann, site, shop) == ["missed_comfort"]
+  })
+}
+
 // ## Failing heaters
 
 const failing = Room { minutes_per_degree: 150.0 }
@@ -206,5 +220,30 @@ test "one morning with a dead heater doesn't lengthen starts" {
     for edit reading in dead { reading.is_heating = reading.at >= midnight(-2) + 6h }
     usual = shop_days(-12, evening).filter(reading => not is_on(reading, -2))
     expect 100 <= minutes_in_time(ann, add_shop(ann, site, daily, usual + dead).0) <= 120
+  })
+}
+
+// Ten usual mornings, one that gains 0.8 °C from 06:00 to 08:00, and two more usual ones.
+fn with_one_faint_morning(last_day: Int) -> List<Reading> {
+  faint = Room { ..failing, levels_off_at: 16.8 }
+  days = List.filled_by(13, i => {
+    begins = midnight(last_day - 12 + i)
+    if i == 10 { faint.day(begins, 6 * 60) } else { Room {}.day(begins) }
+  })
+
+  days.join([])
+}
+
+test "one faint morning doesn't lengthen a learned start, but a silent zone allows for it" {
+  with_server(() => {
+    (ann, site) = evening_site()
+    (shop, _) = add_shop(ann, site, daily, with_one_faint_morning(0))
+    expect count_learned(ann, shop) == 13
+    expect start_of(ann, shop).text_at("local_start") == "06:00"
+
+    (twin, _) = add_shop(ann, site, daily, with_one_faint_morning(-2))
+    given = start_of(ann, twin)
+    expect warmup_minutes(given) == 660 and given.text_at("heating.basis") == "no_recent_readings"
+    expect given.text_at("local_start") == "00:00" and given.json_at("late") == "true"
   })
 }

@@ -36,7 +36,7 @@ README.md explains the terms that are used here.
 
 ## Other rules
 
-**Finding a morning's warm-up,** step by step
+**Finding a morning's warm-up,** in the steps that src/rises.stet takes
 1. *Spells.* A spell of heating lasts until the heating is off, or the zone is warm or only held.
    It was held if it ends a stretch as cold as at any time in it, give or take 0.2 °C in the lower
    half of its rise. The stretch has to last over 40 minutes, and longer than half a degree took on

@@ -1,6 +1,6 @@
 // The warming model. It fits two straight lines against the outdoor temperature: how cold the zone
-// is when its heating starts, and how many minutes each degree then takes. A Monday, which here is
-// any morning after a day off, has lines of its own, since the zone's walls have cooled too.
+// is when its heating starts, and how many minutes each degree then takes. Mornings that follow a
+// day off have lines of their own, since the zone's walls have cooled too.
 import json { Json }
 import zone
 import ./mornings { to_float, Goal, Morning, Reading, Warmup }
@@ -97,7 +97,8 @@ pub fn estimate(
     }
   }
 
-  // A Monday can't be guessed from Tuesdays, since the zone has cooled for longer.
+  // A morning after a day off can't be guessed from the others, since the zone has cooled for
+  // longer.
   recent = history.last_items(max_warmups)
   alike = of_kind(recent, goal.follows_day_off)
   if recent.size < min_warmups or alike.is_empty() {
@@ -159,8 +160,8 @@ fn with_margin(needed: Duration) -> Minutes {
   rounded_up(needed.float_seconds() / 60.0 * safety_margin)
 }
 
-fn of_kind(warmups: [Warmup], is_monday: Bool) -> List<Warmup> {
-  warmups.filter(warmup => warmup.goal.follows_day_off == is_monday)
+fn of_kind(warmups: [Warmup], follows_day_off: Bool) -> List<Warmup> {
+  warmups.filter(warmup => warmup.goal.follows_day_off == follows_day_off)
 }
 
 fn starting_indoor(alike: [Warmup], outlook: Outlook, target: Celsius, outdoor: Celsius) -> F64 {
@@ -203,30 +204,34 @@ fn indoor_if_on_time(warmup: Warmup) -> F64 {
 }
 
 // Returns minutes per degree.
-fn cautious_pace(recent: [Warmup], is_monday: Bool, outdoor: Celsius) -> F64 {
-  (mondays, others) = (of_kind(recent, true), of_kind(recent, false))
-  pace = if is_monday { monday_pace(mondays, others, outdoor) } else { usual_pace(others, outdoor) }
+fn cautious_pace(recent: [Warmup], follows_day_off: Bool, outdoor: Celsius) -> F64 {
+  (after_days_off, others) = (of_kind(recent, true), of_kind(recent, false))
+  pace = if follows_day_off {
+    pace_after_day_off(after_days_off, others, outdoor)
+  } else {
+    usual_pace(others, outdoor)
+  }
 
   // One slow morning may be an open window, but two of the last five are believed at once.
-  var overruns = recent.last_items(5).map(warmup => overrun(warmup, mondays, others))
+  var overruns = recent.last_items(5).map(warmup => overrun(warmup, after_days_off, others))
   overruns.sort_by(ratio => -ratio)
   pace * max(overruns[1], 1.0) * safety_margin
 }
 
-// A few Mondays say little about the weather, so this also takes the other mornings' pace, and
-// stretches it by as much as the worst Monday did.
-fn monday_pace(mondays: [Warmup], others: [Warmup], outdoor: Celsius) -> F64 {
-  own = usual_pace(mondays, outdoor)
+// The few mornings after a day off say little about the weather, so this also takes the other
+// mornings' pace, and stretches it by as much as the worst of those few did.
+fn pace_after_day_off(after_days_off: [Warmup], others: [Warmup], outdoor: Celsius) -> F64 {
+  own = usual_pace(after_days_off, outdoor)
   if others.is_empty() { return own }
-  worst = mondays.map(monday => slowness(monday, others)).max() else panic("there are Mondays")
+  worst = after_days_off.map(it => slowness(it, others)).max() else panic("there are warm-ups")
   max(own, usual_pace(others, outdoor) * max(worst, 1.0))
 }
 
-// How slow a morning was for its kind. Mondays are so few that a slow one would drag their pace
-// along, so each is measured against the rest.
-fn overrun(warmup: Warmup, mondays: [Warmup], others: [Warmup]) -> F64 {
+// How slow a morning was for its kind. Those after a day off are so few that a slow one would drag
+// their pace along, so each is measured against the rest.
+fn overrun(warmup: Warmup, after_days_off: [Warmup], others: [Warmup]) -> F64 {
   if not warmup.goal.follows_day_off { return slowness(warmup, others) }
-  rest = mondays.filter(monday => monday != warmup)
+  rest = after_days_off.filter(other => other != warmup)
   if rest.is_empty() { 1.0 } else { slowness(warmup, rest) }
 }
 

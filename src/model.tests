@@ -152,16 +152,16 @@ fn timely(follows_day_off: Bool, indoor: Seen, outdoor: Seen, pace: Pace) -> Sam
 fn in_weather_of(sample: Sample) -> Outlook { Outlook { ..mild, outdoor: celsius(sample.outdoor) } }
 
 test "mornings of a kind that all went alike get the time they took, however the others went" (
-  is_monday: Bool,
+  follows_day_off: Bool,
   indoor: Seen,
   outdoor: Seen,
   pace: Pace,
   earlier: Mornings,
 ) {
-  steady = timely(is_monday, indoor, outdoor, pace)
+  steady = timely(follows_day_off, indoor, outdoor, pace)
   history = earlier.map(((kind, other_indoor, other_outdoor, other_pace)) => {
     other = timely(kind, other_indoor, other_outdoor, other_pace)
-    if kind == is_monday { steady.warmup() } else { other.warmup() }
+    if kind == follows_day_off { steady.warmup() } else { other.warmup() }
   })
 
   given = minutes(history + [steady.warmup()], in_weather_of(steady), steady)
@@ -209,7 +209,7 @@ type Colder = Int where 1 <= it <= 200
 
 test "whatever the history and the sensors, a colder forecast never shortens a warm-up" (
   days: Mornings,
-  is_monday: Bool,
+  follows_day_off: Bool,
   outlook: Outlook,
   target: Target,
   default_minutes: Minutes,
@@ -217,7 +217,7 @@ test "whatever the history and the sensors, a colder forecast never shortens a w
   colder_by: Colder,
 ) {
   history = days.map(day => timely(day.0, day.1, day.2, day.3).warmup())
-  goal = Goal { ..usual.goal(), target: celsius(F64(target)), follows_day_off: is_monday }
+  goal = Goal { ..usual.goal(), target: celsius(F64(target)), follows_day_off }
   given = [tenths, tenths - 1, tenths - colder_by].map(forecast => {
     estimate(history, outlook, goal, default_minutes, celsius(F64(forecast) / 10.0))
   })
@@ -293,11 +293,12 @@ test "steady Mondays cost the other mornings nothing, however slow or frequent t
   indoors: (Seen, Seen),
   paces: (Pace, Pace),
   outdoor: Seen,
-  are_mondays: [Bool; 12],
+  kinds: [Bool; 12],
 ) {
   monday = timely(true, indoors.0, outdoor, paces.0)
   other = timely(false, indoors.1, outdoor, paces.1)
-  history = are_mondays.map(is_monday => if is_monday { monday.warmup() } else { other.warmup() })
+  history =
+    kinds.map(follows_day_off => if follows_day_off { monday.warmup() } else { other.warmup() })
   without_mondays = minutes(repeated(5, other), in_weather_of(other))
   expect (minutes(repeated(1, other) + history, in_weather_of(other)) - without_mondays).abs() <= 1
 }
@@ -307,7 +308,7 @@ test "steady Mondays cost the other mornings nothing, however slow or frequent t
 data Building { cooling_hours: F64, degrees_per_hour: F64, wall_hours: F64? = none }
 
 // How a morning with a learned start went. One that hardly needed heating has no `minutes_early`.
-data Outcome { is_monday: Bool, was_cold: Bool, was_warned: Bool, minutes_early: F64? }
+data Outcome { follows_day_off: Bool, was_cold: Bool, was_warned: Bool, minutes_early: F64? }
 
 // Each morning the heating starts when the model says, from the day before's weather.
 fn winter(building: Building, seed: u64, default_minutes: Minutes) -> List<Outcome> {
@@ -346,7 +347,7 @@ fn winter(building: Building, seed: u64, default_minutes: Minutes) -> List<Outco
     if warmup is some(usable) { history.push(usable) }
     if planned.basis is :learned {
       outcomes.push(Outcome {
-        is_monday: goal.follows_day_off,
+        follows_day_off: goal.follows_day_off,
         was_cold: morning.missed_comfort(),
         was_warned: planned.minutes > 480,
         minutes_early: warmup.map(it => (goal.opens - it.ended).float_seconds() / 60.0),
@@ -377,8 +378,8 @@ test "through a simulated winter, a building is nearly always warm in time, and 
 test "with heavy walls, four Mondays in five are warm in time or known to be late" {
   heavy = Building { cooling_hours: 15.0, degrees_per_hour: 5.0, wall_hours: 8.0 }
   learned = [1, 2, 3, 4, 5, 6].flat_map(seed => winter(heavy, u64(seed), 420))
-  mondays = learned.filter(outcome => outcome.is_monday)
-  others = learned.filter(outcome => not outcome.is_monday)
+  mondays = learned.filter(outcome => outcome.follows_day_off)
+  others = learned.filter(outcome => not outcome.follows_day_off)
   expect mondays.size >= 100 and mean_minutes_early(mondays) <= 120.0
   expect mondays.count(outcome => outcome.was_cold and not outcome.was_warned) <= mondays.size / 5
   expect others.count(outcome => outcome.was_cold) <= others.size / 50

@@ -251,14 +251,21 @@ pub fn Pass.hours(self, state: State, zone: Str) -> Hours {
 
 // Oldest first. A morning is saved from its first reading, but until the zone opens, it's too soon
 // to say how it went.
-pub fn Pass.past_mornings(self, state: State, zone: Str, now: Moment) -> List<(Date, Morning)> {
+pub fn Pass.past_mornings(
+  self,
+  state: State,
+  zone: Str,
+  now: Moment,
+  since: Date? = none,
+) -> List<(Date, Morning)> {
   proved require @reaches(zone)
   claim every (date, morning) in result {
     @morning_at(state, zone, date) == some(morning) and morning.goal.opens <= now
   }
 
-  var found = List<(Date, Morning)>()
-  for row in state.mornings.all().under((@site_id(), zone)) {
+  var rows = state.mornings.all().under((@site_id(), zone)), found = List<(Date, Morning)>()
+  if since is some(first) { rows = rows.from((@site_id(), zone, first)) }
+  for row in take rows {
     invariant every (date, morning) in found {
       @morning_at(state, zone, date) == some(morning) and morning.goal.opens <= now
     }
@@ -296,50 +303,45 @@ pub fn Pass.left_out(self, state: State, zone: Str) -> Set<Date> {
   found
 }
 
-// The zone's last `count` usable mornings, newest first.
-pub fn Pass.latest_warmups(self, state: State, zone: Str, count: Size) -> List<(Date, Warmup)> {
+// Returns what `pick` finds in the zone's mornings that aren't left out, newest first. It stops
+// once it has the `most` that are wanted.
+pub fn Pass.counted_mornings<T: Copy + Equal>(
+  self,
+  state: State,
+  zone: Str,
+  most: Size?,
+  pick: pure fn(Morning) -> T?,
+) -> List<(Date, T)> {
   proved require @reaches(zone)
-  claim every (date, warmup) in result { @warmup_at(state, zone, date) == some(warmup) }
+  claim every (date, picked) in result {
+    @morning_at(state, zone, date) is some(morning) and pick(morning) == some(picked)
+  }
+
   claim result.all_distinct(((date, _)) => date)
 
   // Nothing is learned from a morning while it's left out.
   claim every (date, _) in result { @choice_at(state, zone, date)?.counts != some(false) }
 
   left_out = @left_out(state, zone)
-  var found = List<(Date, Warmup)>()
+  var found = List<(Date, T)>()
   for row in state.mornings.all().under((@site_id(), zone)).reversed() {
-    invariant every (date, warmup) in found {
-      @warmup_at(state, zone, date) == some(warmup)
+    invariant every (date, picked) in found {
+      @morning_at(state, zone, date) is some(morning)
+        and pick(morning) == some(picked)
+        and not left_out.has(date)
         and not _rest.rows_left().has((@reader.owner, zone, date))
     }
 
     invariant found.all_distinct(((date, _)) => date)
 
-    if found.size == count { break }
+    if most == some(found.size) { break }
     (_, of_zone, date) = row.key()
     if of_zone != zone { panic("the walk is of one zone's mornings") }
     if left_out.has(date) { continue }
-    if @open(row.value()).verdict is :usable(warmup) { found.push((date, warmup)) }
+    if pick(@open(row.value())) is some(picked) { found.push((date, picked)) }
   }
 
   found
-}
-
-// The zone's last morning of this kind that's neither spoiled nor left out.
-pub fn Pass.last_morning(self, state: State, zone: Str, follows_day_off: Bool) -> Morning? {
-  proved require @reaches(zone)
-  claim if result is some(morning) { @is_trusted(state, zone, morning) }
-
-  left_out = @left_out(state, zone)
-  for row in state.mornings.all().under((@site_id(), zone)).reversed() {
-    (_, of_zone, date) = row.key()
-    if of_zone != zone { panic("the walk is of one zone's mornings") }
-    if left_out.has(date) { continue }
-    morning = @open(row.value())
-    if morning.is_unspoiled() and morning.goal.follows_day_off == follows_day_off { return morning }
-  }
-
-  none
 }
 
 // Oldest first.

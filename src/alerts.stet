@@ -6,6 +6,7 @@ import server/http { Request, SignedIn }
 import server/verbs { Verbs }
 import ./access { Pass }
 import ./calendar
+import ./history
 import ./planning { Start, Which }
 import ./state { database, State }
 import ./symptoms { Sensor }
@@ -228,9 +229,8 @@ fn Alerts.add_from_mornings(
   claim were_missed(@missed_comfort, state, pass, now)
   claim before symptoms.slowdown_percent(judged) { pass.are_usable(state, zone, judged) }
 
-  history = pass.past_mornings(state, zone, now)
-  for (date, morning) in history {
-    if date >= since and morning.missed_comfort() {
+  for (date, morning) in pass.past_mornings(state, zone, now, since) {
+    if morning.missed_comfort() {
       @missed_comfort.push(Missed {
         zone,
         name,
@@ -242,11 +242,7 @@ fn Alerts.add_from_mornings(
     }
   }
 
-  left_out = pass.left_out(state, zone)
-  warmups = history.filter_map(((date, morning)) => {
-    if morning.verdict is :usable(warmup) and not left_out.has(date) { warmup } else { none }
-  })
-
+  warmups = history.past_warmups(state, pass, zone, now)
   if symptoms.slowdown_percent(warmups) is some(percent_slower) {
     @slower_zones.push(Slower { zone, name, percent_slower })
   }

@@ -1,9 +1,9 @@
 // Adds to a day's final starts the best ones for the zones that have none yet.
-import time { Date }
 import zone as time_zones
 import ./access { Pass }
 import ./calendar { Day }
 import ./finals { booking_in, Finals }
+import ./history
 import ./model { Estimate, Outlook }
 import ./mornings { Goal }
 import ./plans { Booking, Load, Wish }
@@ -31,18 +31,9 @@ pub fn known(limit: Size?) -> Size {
   limit else panic("a supply can't be deleted while it has zones")
 }
 
-// Whether the zone has usable mornings on five different dates.
-pub spec fn has_history(state: State, pass: Pass, zone: Str) -> Bool {
-  any dates: List<Date> {
-    dates.size >= 5
-      and dates.all_distinct(date => date)
-      and every date in dates { pass.warmup_at(state, zone, date) is not none }
-  }
-}
-
 // A zone with too little history is given its default warm-up.
 pub spec fn is_cautious(state: State, pass: Pass, id: Str, estimate: Estimate) -> Bool {
-  has_history(state, pass, id)
+  history.is_enough(state, pass, id)
     or (pass.zone_at(state, id) is some(zone)
       and estimate.minutes == zone.default_minutes
       and estimate.basis is :too_little_history)
@@ -68,9 +59,9 @@ pub fn wish_of(
     is_cautious(state, pass, id, wish.estimate)
   }
 
-  claim before model.estimate(taught, shown, _, _, _) {
-    pass.are_usable(state, id, taught)
-      and if shown.last_morning is some(morning) { pass.is_trusted(state, id, morning) }
+  claim before model.estimate(taught, _, _, _, _) {
+    pass.are_usable(state, id, taught.warmups)
+      and if taught.last_morning is some(morning) { pass.is_trusted(state, id, morning) }
   }
 
   hours = pass.hours(state, id)
@@ -81,24 +72,11 @@ pub fn wish_of(
     follows_day_off: opening.follows_day_off,
   }
 
-  latest = pass.latest_warmups(state, id, model.max_warmups)
-  spec dates = latest.map(((date, _)) => date)
-  prove dates.all_distinct(date => date)
-
-  history = latest.reversed().map(((_, warmup)) => warmup)
+  past = history.for_model(state, pass, id, goal)
   readings = pass.readings_since(state, id, clocks.to_local(now - 24h).date)
-  was_lowered = history.any(warmup => warmup.goal.target > goal.target)
-  outlook = Outlook {
-    ..Outlook.of(readings, clocks, now, hours.opens_before(clocks, day, now)),
-    last_morning: if was_lowered {
-      pass.last_morning(state, id, goal.follows_day_off)
-    } else {
-      none
-    },
-  }
-
+  outlook = Outlook.of(readings, clocks, now, hours.opens_before(clocks, day, now))
   forecast = pass.forecast(state)?.temperature_for(day.begins, opening.opens, now)
-  estimate = model.estimate(history, outlook, goal, zone.default_minutes, forecast)
+  estimate = model.estimate(past, outlook, goal, zone.default_minutes, forecast)
   Wish { zone: id, opening, estimate, heater: zone.heater, holding: zone.holding }
 }
 

@@ -1,7 +1,7 @@
 // What zones are given over weeks, when each start shapes the morning that the next is learned
 // from.
 import zone
-import ./model { Estimate, Outlook }
+import ./model { Estimate, History, Outlook }
 import ./mornings { Goal, Morning, Reading, Warmup }
 import ./rooms { Followed, Noise, Pause, Room }
 import ./samples { celsius }
@@ -20,14 +20,12 @@ fn Follower.goal(self, room: Room) -> Goal {
   Goal { opens: @next_midnight() + 8h, target: celsius(F64(room.target)), follows_day_off: false }
 }
 
-fn Follower.history(self) -> List<Warmup> {
-  @past.filter_map(morning => if morning.verdict is :usable(it) { it } else { none })
-}
+fn Follower.warmups(self) -> List<Warmup> { @past.filter_map(morning => morning.warmup()) }
 
 fn Follower.estimate(self, room: Room, readings: [Reading]) -> Estimate {
   outlook = Outlook.of(readings, zone.Zone.new_utc(), @next_midnight() - 5h, false)
-  last_morning = @past.last()
-  model.estimate(@history(), Outlook { ..outlook, last_morning }, @goal(room), @default_minutes)
+  history = History { warmups: @warmups(), last_morning: @past.last() }
+  model.estimate(history, outlook, @goal(room), @default_minutes)
 }
 
 // A shared supply may have each start brought forward by some minutes.
@@ -234,7 +232,7 @@ test "a heater that gains over half a degree is given what it needs within a wee
 
   eighth = follower.follow(failing, 8)[7]
   expect eighth.minutes >= min(failing.minutes_needed(), 481)
-  expect symptoms.slowdown_percent(follower.history()) is not none
+  expect symptoms.slowdown_percent(follower.warmups()) is not none
 }
 
 type Drift = Int where 0 <= it <= 9  // tenths of a degree

@@ -18,16 +18,14 @@ const max_minutes = 2880
 
 pub type Minutes = Int where 1 <= it <= max_minutes
 
+// What a zone learns from. `warmups` are oldest first. `last_morning` is its latest unspoiled one
+// of the kind that's being planned, and is needed only if its target `was_lowered`.
+pub data History { warmups: List<Warmup>, last_morning: Morning? = none }
+
 // The latest indoor temperature, and the outdoor one that the readings suggest for the morning.
 // Each is none if the last 24 hours don't say. If the zone `opens_before` that morning, it will
-// have been heated again by then. `last_morning` is its latest unspoiled one of the same kind,
-// which matters only once its target has been lowered.
-pub data Outlook {
-  indoor: Celsius? = none,
-  outdoor: Celsius? = none,
-  opens_before: Bool = false,
-  last_morning: Morning? = none,
-}
+// have been heated again by then.
+pub data Outlook { indoor: Celsius? = none, outdoor: Celsius? = none, opens_before: Bool = false }
 
 // Expects the morning to be as cold as the last 24 hours were at their coldest. That takes a
 // night's reading, since an afternoon's would be too mild. `readings` are in order.
@@ -59,16 +57,16 @@ pub data Weather { outdoor: Celsius, source: Source }
 // `weather` is none if the warm-up doesn't depend on it, or was saved before there were forecasts.
 pub data Estimate { minutes: Minutes, basis: Basis, weather: Weather? = none }
 
-// Returns how long the zone needs to reach its goal. `history` is oldest first, and `forecast` is
-// the morning's forecast temperature, if it's covered.
+// Returns how long the zone needs to reach its goal. `forecast` is the morning's forecast
+// temperature, if it's covered.
 pub fn estimate(
-  history: [Warmup],
+  history: History,
   outlook: Outlook,
   goal: Goal,
   default_minutes: Minutes,
   forecast: Celsius? = none,
 ) -> Estimate {
-  claim if history.size < 5 { result.basis is :too_little_history }
+  claim if history.warmups.size < 5 { result.basis is :too_little_history }
   claim if outlook.indoor is none or outlook.outdoor is none { result.basis is not :learned }
   claim if result.basis is :too_little_history {
     result.minutes == default_minutes and result.weather is none
@@ -90,7 +88,7 @@ pub fn estimate(
 
   // Losing a sensor never leaves less than the default, or than a recent morning of this kind took.
   claim if result.basis is :no_recent_readings {
-    result.minutes >= default_minutes and every warmup in history.last_items(20) {
+    result.minutes >= default_minutes and every warmup in history.warmups.last_items(20) {
       if warmup.goal.follows_day_off == goal.follows_day_off {
         1m * result.minutes >= min(warmup.ended - warmup.started, 48h)
       }
@@ -99,7 +97,7 @@ pub fn estimate(
 
   // A morning after a day off can't be guessed from the others, since the zone has cooled for
   // longer.
-  recent = history.last_items(max_warmups)
+  recent = history.warmups.last_items(max_warmups)
   alike = of_kind(recent, goal.follows_day_off)
   if recent.size < min_warmups or alike.is_empty() {
     return Estimate { minutes: default_minutes, basis: :too_little_history }
@@ -107,23 +105,29 @@ pub fn estimate(
 
   if outlook.indoor is not none and outlook.outdoor is some(from_readings) {
     weather = expected_weather(from_readings, forecast)
-    minutes = learned_minutes(recent, outlook, goal, weather.outdoor)
+    minutes = learned_minutes(history, outlook, goal, weather.outdoor)
     return Estimate { minutes, basis: :learned, weather }
   }
 
   blind = max(default_minutes, longest_needed(alike, goal.target))
   outdoor = forecast else return Estimate { minutes: blind, basis: :no_recent_readings }
   Estimate {
-    minutes: max(blind, learned_minutes(recent, outlook, goal, outdoor)),
+    minutes: max(blind, learned_minutes(history, outlook, goal, outdoor)),
     basis: :no_recent_readings,
     weather: Weather { outdoor, source: :forecast },
   }
 }
 
-fn learned_minutes(usable: [Warmup], outlook: Outlook, goal: Goal, outdoor: Celsius) -> Minutes {
-  recent = believed(usable)
+fn learned_minutes(history: History, outlook: Outlook, goal: Goal, outdoor: Celsius) -> Minutes {
+  recent = believed(history.warmups.last_items(max_warmups))
   alike = of_kind(recent, goal.follows_day_off)
-  rise = to_float(goal.target) - starting_indoor(alike, outlook, goal.target, outdoor)
+  usual = if was_lowered(alike, goal.target) {
+    indoor_after_lowering(alike, history.last_morning, goal.target, outdoor)
+  } else {
+    fitted_indoor(alike, outdoor, indoor_if_on_time)
+  }
+
+  rise = to_float(goal.target) - starting_indoor(usual, outlook)
   rounded_up(rise * cautious_pace(recent, goal.follows_day_off, outdoor))
 }
 
@@ -164,27 +168,14 @@ fn of_kind(warmups: [Warmup], follows_day_off: Bool) -> List<Warmup> {
   warmups.filter(warmup => warmup.goal.follows_day_off == follows_day_off)
 }
 
-fn starting_indoor(alike: [Warmup], outlook: Outlook, target: Celsius, outdoor: Celsius) -> F64 {
-  // The zone is taken to cool as far below a lowered target as it did below the old one.
-  var indoor = fitted_indoor(alike, outdoor, warmup => {
-    indoor_if_on_time(warmup) - to_float(max(warmup.goal.target - target, 0))
-  })
+// ## How cold the zone is when its heating starts
 
-  // If it doesn't, it may never again warm by enough to be learned from. So a morning with no
-  // warm-up can take that guess back.
-  if outlook.last_morning is some(last)
-      and last.verdict is :no_warmup
-      and last.goal.target <= target
-      and last.coldest is some(coldest) {
-    as_before = fitted_indoor(alike, outdoor, indoor_if_on_time)
-    indoor = max(indoor, min(as_before, to_float(coldest)))
-  }
-
-  // After a long holiday or a day without heat, it may already be colder than it usually gets.
+// After a long holiday or a day without heat, it may already be colder than it usually gets.
+fn starting_indoor(usual: F64, outlook: Outlook) -> F64 {
   if not outlook.opens_before and outlook.indoor is some(latest) {
-    min(indoor, to_float(latest))
+    min(usual, to_float(latest))
   } else {
-    indoor
+    usual
   }
 }
 
@@ -202,6 +193,33 @@ fn indoor_if_on_time(warmup: Warmup) -> F64 {
   per_hour = if warmup.hourly_fall is some(fall) { min(to_float(fall), fastest) } else { fastest }
   to_float(warmup.first_indoor) - per_hour * spare_hours
 }
+
+// ## A lowered target
+
+pub fn was_lowered(warmups: [Warmup], target: Celsius) -> Bool {
+  warmups.any(warmup => warmup.goal.target > target)
+}
+
+// The zone is taken to cool as far below a lowered target as it did below the old one. If it
+// doesn't, it may never again warm by enough to be learned from. So a `last_morning` with no
+// warm-up can take that guess back.
+fn indoor_after_lowering(
+  alike: [Warmup],
+  last_morning: Morning?,
+  target: Celsius,
+  outdoor: Celsius,
+) -> F64 {
+  guess = fitted_indoor(alike, outdoor, warmup => {
+    indoor_if_on_time(warmup) - to_float(max(warmup.goal.target - target, 0))
+  })
+
+  last = last_morning else return guess
+  if last.verdict is not :no_warmup or last.goal.target > target { return guess }
+  coldest = last.coldest else return guess
+  max(guess, min(fitted_indoor(alike, outdoor, indoor_if_on_time), to_float(coldest)))
+}
+
+// ## How many minutes each degree takes
 
 // Returns minutes per degree.
 fn cautious_pace(recent: [Warmup], follows_day_off: Bool, outdoor: Celsius) -> F64 {
@@ -248,6 +266,8 @@ fn usual_pace(warmups: [Warmup], outdoor: Celsius) -> F64 {
   (_, fastest) = points.min_by(((_, pace)) => pace) else panic("there are warm-ups")
   max(line.at(to_float(outdoor)), fastest)
 }
+
+// ## Fitting a line
 
 data Line { x: F64, y: F64, slope: F64 }
 

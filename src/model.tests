@@ -7,14 +7,18 @@ const mild = Outlook { indoor: 20.0, outdoor: 5.0 }
 
 fn repeated(count: Size, sample: Sample) -> List<Warmup> { List.filled(count, sample.warmup()) }
 
+fn taught(warmups: [Warmup], last_morning: Morning? = none) -> History {
+  History { warmups, last_morning }
+}
+
 fn minutes(history: [Warmup], outlook: Outlook = mild, like: Sample = usual) -> Int {
-  learned = estimate(history, outlook, like.goal(), 600)
+  learned = estimate(taught(history), outlook, like.goal(), 600)
   expect learned.basis is :learned
   learned.minutes
 }
 
 test "it takes five mornings to leave the default" {
-  expect estimate(repeated(each(0..5), usual), mild, usual.goal(), 600)
+  expect estimate(taught(repeated(each(0..5), usual)), mild, usual.goal(), 600)
     == Estimate { minutes: 600, basis: :too_little_history }
   expect minutes(repeated(5, usual)) == 132  // 6 degrees at 20 minutes each, and a tenth more
 }
@@ -37,13 +41,13 @@ test "a zone that was started early would have been colder by the right time, if
 }
 
 test "a zone that has gone quiet gets its default, if that's enough" {
-  expect estimate(repeated(5, usual), Outlook {}, usual.goal(), 600)
+  expect estimate(taught(repeated(5, usual)), Outlook {}, usual.goal(), 600)
     == Estimate { minutes: 600, basis: :no_recent_readings }
 }
 
 test "a morning after a day off is learned from others like it" {
   monday = Sample { indoor: 11.0, follows_day_off: true }
-  expect estimate(repeated(9, usual), mild, monday.goal(), 600).basis is :too_little_history
+  expect estimate(taught(repeated(9, usual)), mild, monday.goal(), 600).basis is :too_little_history
   history = repeated(19, usual) + [monday.warmup()]
   expect 190 <= minutes(history, mild, monday) <= 205 and 128 <= minutes(history) <= 136
   expect 255 <= minutes(history, Outlook { ..mild, indoor: 8.0 }, monday) <= 270
@@ -108,7 +112,8 @@ test "a colder forecast is believed, and a milder one halfway, rounded down" {
   ]
 
   for (outdoor, forecast, planned) in cases {
-    given = estimate(repeated(5, usual), Outlook { ..mild, outdoor }, usual.goal(), 600, forecast)
+    given =
+      estimate(taught(repeated(5, usual)), Outlook { ..mild, outdoor }, usual.goal(), 600, forecast)
     expect given.weather == some(Weather { outdoor: planned, source: :forecast })
     expect given.minutes == minutes(repeated(5, usual), Outlook { ..mild, outdoor: planned })
   }
@@ -194,7 +199,7 @@ test "with no readings, a zone gets its default or what its slowest morning of t
 ) {
   history = (days + [last]).map(day => timely(day.0, day.1, day.2, day.3).warmup())
   goal = Goal { ..usual.goal(), target: celsius(F64(target)), follows_day_off: last.0 }
-  given = estimate(history, Outlook {}, goal, default_minutes)
+  given = estimate(taught(history), Outlook {}, goal, default_minutes)
   expect given.basis is :no_recent_readings
 
   alike = (days + [last]).last_items(20).filter(day => day.0 == last.0)
@@ -210,13 +215,14 @@ type Colder = Int where 1 <= it <= 200
 test "whatever the history and the sensors, a colder forecast never shortens a warm-up" (
   days: Mornings,
   follows_day_off: Bool,
+  last_morning: Morning?,
   outlook: Outlook,
   target: Target,
   default_minutes: Minutes,
   tenths: Forecasted,
   colder_by: Colder,
 ) {
-  history = days.map(day => timely(day.0, day.1, day.2, day.3).warmup())
+  history = taught(days.map(day => timely(day.0, day.1, day.2, day.3).warmup()), last_morning)
   goal = Goal { ..usual.goal(), target: celsius(F64(target)), follows_day_off }
   given = [tenths, tenths - 1, tenths - colder_by].map(forecast => {
     estimate(history, outlook, goal, default_minutes, celsius(F64(forecast) / 10.0))
@@ -229,11 +235,13 @@ test "whatever the history and the sensors, a colder forecast never shortens a w
 test "with a dead sensor, a forecast lengthens a warm-up to the learned one, and never shortens it" (
   days: Mornings,
   last: (Bool, Seen, Seen, Pace),
+  last_morning: Morning?,
   outlook: Outlook,
   default_minutes: Minutes,
   forecast: Celsius,
 ) {
-  history = (days + [last]).map(day => timely(day.0, day.1, day.2, day.3).warmup())
+  warmups = (days + [last]).map(day => timely(day.0, day.1, day.2, day.3).warmup())
+  history = taught(warmups, last_morning)
   like = Sample { follows_day_off: last.0 }
   for partial in [Outlook { ..outlook, indoor: none }, Outlook { ..outlook, outdoor: none }] {
     blind = estimate(history, partial, like.goal(), default_minutes)
@@ -241,7 +249,7 @@ test "with a dead sensor, a forecast lengthens a warm-up to the learned one, and
     given = estimate(history, partial, like.goal(), default_minutes, forecast)
     expect given.basis is :no_recent_readings
 
-    expect given.minutes == max(blind.minutes, minutes(history, twin, like))
+    expect given.minutes == max(blind.minutes, minutes(warmups, twin, like))
   }
 }
 
@@ -318,7 +326,7 @@ fn winter(building: Building, seed: u64, default_minutes: Minutes) -> List<Outco
     midnight = Moment.epoch() + 24h * day
     goal = Goal { opens: midnight + 8h, target: 20.0, follows_day_off: day % 7 == 0 }
     outlook = Outlook { indoor: celsius(indoor), outdoor: celsius(outdoor) }
-    planned = estimate(history, outlook, goal, default_minutes)
+    planned = estimate(taught(history), outlook, goal, default_minutes)
     outdoor += 0.1 * (4.0 - outdoor) + 4.0 * (rng.float() - 0.5)
     starts = max(480 - planned.minutes, 0) / 15 * 15
     var readings = List<Reading>()

@@ -77,6 +77,10 @@ pub data Morning {
   coldest: Celsius? = none,
 }
 
+pub fn Morning.warmup(self) -> Warmup? {
+  if @verdict is :usable(warmup) { warmup } else { none }
+}
+
 // Whether it had neither an override nor missing readings.
 pub fn Morning.is_unspoiled(self) -> Bool { @verdict is :usable(_) | :no_warmup }
 

@@ -7,6 +7,7 @@ import ./access { Pass }
 import ./calendar { Day, Opening }
 import ./drafts { known, limit_of }
 import ./finals { booking_in, Finals }
+import ./history
 import ./plans { Booking, Heating, Load, Plan, Wish }
 import ./state { no_supply, Leftover, State, Zone }
 
@@ -74,7 +75,7 @@ spec fn Start.is_right(self, state: State, pass: Pass, finals: Finals) -> Bool {
       @final and @tells(booking, finals.day)
     } else {
       not @final
-        and if @heating is some(told) and not drafts.has_history(state, pass, @zone) {
+        and if @heating is some(told) and not history.is_enough(state, pass, @zone) {
           pass.zone_at(state, @zone) is some(settings)
             and told.warm_at == told.start_at + 1m * settings.default_minutes
             and told.basis is :too_little_history

@@ -7,7 +7,8 @@ import server/verbs { Verbs }
 import ./access { Pass }
 import ./calendar
 import ./history
-import ./planning { Start, Which }
+import ./planning { Start }
+import ./site_days { Which }
 import ./state { database, State }
 import ./symptoms { Sensor }
 import ./units { Celsius }
@@ -129,7 +130,7 @@ fn alerts_for(state: State, pass: Pass, days: Days, now: Moment) -> Alerts {
 
   claim if succeeds { were_missed(result.missed_comfort, state, pass, now) }
 
-  since = calendar.shifted(planning.day_of(state, pass, :today, now).date, 1 - days)
+  since = calendar.shifted(site_days.day_of(state, pass, :today, now).date, 1 - days)
   tomorrow = starts_on(state, pass, :tomorrow, now)
   starts = starts_on(state, pass, :today, now) + tomorrow
   var alerts = Alerts {
@@ -139,7 +140,7 @@ fn alerts_for(state: State, pass: Pass, days: Days, now: Moment) -> Alerts {
   }
 
   if pass.forecast(state) is some(forecast) {
-    midnight = planning.day_of(state, pass, :tomorrow, now).begins
+    midnight = site_days.day_of(state, pass, :tomorrow, now).begins
     alerts.uncovered_mornings = uncovered_mornings(tomorrow, forecast, midnight, now)
   }
 
@@ -159,7 +160,7 @@ fn starts_on(state: State, pass: Pass, which: Which, now: Moment) -> List<Start>
     }
   }
 
-  day = planning.day_of(state, pass, which, now)
+  day = site_days.day_of(state, pass, which, now)
   planning.plans_for(state, pass, day, pass.zones(state), now).starts
 }
 
@@ -270,7 +271,7 @@ fn Alerts.add_from_readings(
   }
 
   since = override_since(state, pass, zone) else return
-  today = planning.day_of(state, pass, :today, now)
+  today = site_days.day_of(state, pass, :today, now)
   opening = pass.hours(state, zone).opening(clocks, today)
   is_open = opening is some(open) and open.opens <= now < open.closes
   if symptoms.is_forgotten(now - since, is_open) {

@@ -1,10 +1,12 @@
 // The starts that are final on one day, and what they draw from each supply. A start counts on the
 // supply that it was booked on, and on the one that its zone is on now, or was on when it was
 // deleted.
+import time { Date }
 import ./access { Pass }
 import ./calendar { Day }
 import ./plans { Booking, Load, Plan }
 import ./schedule { max_quarters, Run }
+import ./site_days
 import ./state { Leftover, State }
 
 // The final start of a zone that has since been put on another supply.
@@ -155,4 +157,51 @@ pub spec fn Finals.leave_room_for(self, supply: Str, plan: Plan, now: Moment) ->
   count <= plan.bookings.size and every quarter in 0..max_quarters {
     @draw(supply, quarter, now) + plan.draw_after(count, quarter) <= plan.limit
   }
+}
+
+// ## Today and tomorrow
+
+// The starts that are final, for the two days that can have any.
+pub data FinalDays { today: Finals, tomorrow: Finals }
+
+pub fn FinalDays.of(state: State, pass: Pass, now: Moment) -> FinalDays {
+  proved require pass.reaches_all()
+
+  FinalDays {
+    today: Finals.of(state, pass, site_days.day_of(state, pass, :today, now)),
+    tomorrow: Finals.of(state, pass, site_days.day_of(state, pass, :tomorrow, now)),
+  }
+}
+
+// Returns the first date on which the zone's final start is too much for the supply.
+pub fn FinalDays.overload_by(self, zone: Str, supply: Str, limit: Size, now: Moment) -> Date? {
+  claim (result is none)
+    == not (@today.is_overloaded_by(zone, supply, limit, now)
+      or @tomorrow.is_overloaded_by(zone, supply, limit, now))
+
+  if @today.is_overloaded_by(zone, supply, limit, now) { return @today.day.date }
+  if @tomorrow.is_overloaded_by(zone, supply, limit, now) { return @tomorrow.day.date }
+  none
+}
+
+// Returns the first date of a supply's limit, if it isn't in force yet. It isn't while controllers
+// hold final starts that need a higher one.
+pub fn FinalDays.applies_from(self, supply: Str, limit: Size, now: Moment) -> Date? {
+  claim if not @tomorrow.fit(supply, limit, now) {
+    result == some(calendar.shifted(@tomorrow.day.date, 1))
+  } else if not @today.fit(supply, limit, now) {
+    result == some(calendar.shifted(@today.day.date, 1))
+  } else {
+    result is none
+  }
+
+  if not @tomorrow.load(supply, limit, now).is_within(limit) {
+    return calendar.shifted(@tomorrow.day.date, 1)
+  }
+
+  if not @today.load(supply, limit, now).is_within(limit) {
+    return calendar.shifted(@today.day.date, 1)
+  }
+
+  none
 }

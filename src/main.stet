@@ -15,6 +15,7 @@ import ./access
 import ./accounts
 import ./alerts
 import ./controllers
+import ./finalizing
 import ./forecasts
 import ./people
 import ./planning
@@ -35,7 +36,7 @@ claim never uses private_rows.read_as except [
 ]
 
 // A tenant's or a controller's request looks at other zones only to work out its own start.
-claim never uses access.Pass.for_planning except [planning.start_of, planning.settle]
+claim never uses access.Pass.for_planning except [planning.start_of, finalizing.make_final]
 
 // A forecast key is let in by just one route.
 claim never uses access.enter_by_forecast_key except [forecasts.send_by_key]

@@ -1,23 +1,14 @@
 // Works out a day's plans from what a site has stored.
-import error
 import json { Json }
 import time { Date }
 import zone as time_zones
 import ./access { Pass }
 import ./calendar { Day, Opening }
-import ./drafts { known, limit_of }
+import ./drafts
 import ./finals { booking_in, Finals }
 import ./history
-import ./plans { Booking, Heating, Load, Plan, Wish }
-import ./state { no_supply, Leftover, State, Zone }
-
-pub type Which = today | tomorrow
-
-pub fn day_of(state: State, pass: Pass, which: Which, now: Moment) -> Day {
-  clocks = pass.site(state).clocks()
-  today = clocks.to_local(now).date
-  calendar.day_of(clocks, if which is :today { today } else { calendar.shifted(today, 1) })
-}
+import ./plans { Booking, Heating, Load }
+import ./state { State, Zone }
 
 pub type Status = planned | closed | no_room
 
@@ -199,252 +190,6 @@ pub fn start_of(state: State, own: Pass, day: Day, zone: Str, now: Moment) -> St
   claim if succeeds { result.zone == zone }
 
   plans_for(state, own.for_planning(), day, [(zone, own.zone(state, zone))], now).starts[0]
-}
-
-// Until then, a tenant's new hours and the day's weather can still be taken in.
-pub fn is_time_to_settle(state: State, pass: Pass, day: Day, now: Moment) -> Bool {
-  site = pass.site(state)
-  now >= day.begins or site.clocks().to_local(now).time >= site.starts_final_at
-}
-
-// Whether `plan` may be saved for this date and supply: it has the supply's limit, keeps the
-// starts that are there, and adds none for a zone that has one.
-spec fn may_save(state: State, pass: Pass, date: Date, supply: Str, plan: Plan) -> Bool {
-  (supply == no_supply
-      or (pass.supply_at(state, supply) is some(stored) and stored.limit == plan.limit))
-    and if pass.plan_at(state, date, supply) is some(was) {
-      plan.day == was.day and was.bookings.is_prefix_of(plan.bookings)
-    }
-    and every other: Text {
-      if pass.plan_at(state, date, other) is some(saved) {
-        every i, booking in plan.bookings {
-          i < (pass.plan_at(state, date, supply)?.bookings.size else 0)
-            or not saved.has_booking_for(booking.zone)
-        }
-      }
-    }
-}
-
-// What `State.rules` needs to know of a change to the plans. One goes only once its day is over.
-spec fn plans_follow(before: State, after: State, pass: Pass, now: Moment) -> Bool {
-  every key: (Text, Date, Text) {
-    identical(after.plans.row(key), before.plans.row(key))
-      or (key.0 == pass.site_id()
-        and if after.plans.row(key) is none {
-          if pass.plan_at(before, key.1, key.2) is some(was) { was.day.ends <= now }
-        } else {
-          pass.plan_at(after, key.1, key.2) is some(plan)
-            and may_save(before, pass, key.1, key.2, plan)
-        })
-  }
-}
-
-// Makes final the starts of all the zones on this zone's supply. Their controllers ask at different
-// times, and would overload it if each acted on a different draft.
-pub fn settle(edit state: State, own: Pass, day: Day, zone: Str, now: Moment) {
-  proved require own.reaches(zone)
-  claim plans_follow(old state, state, own, now)
-
-  pass = own.for_planning()
-  if settled_plan(state, pass, day, zone, now) is some((supply, plan)) {
-    state.plans.put((pass.site_id(), day.date, supply), pass.seal(plan))
-  }
-
-  prove plans_follow(old state, state, pass, now)
-  forget_past(edit state, pass, now)
-}
-
-// Returns the zone's supply and its plan, unless that has no new starts.
-fn settled_plan(state: State, pass: Pass, day: Day, zone: Str, now: Moment) -> (Text, Plan)? {
-  proved require pass.reaches_all()
-  claim if succeeds and result is some((supply, plan)) {
-    may_save(state, pass, day.date, supply, plan)
-      and Finals.of(state, pass, day).leave_room_for(supply, plan, now)
-  }
-
-  settings = pass.zone(state, zone)
-  (clocks, supply) = (pass.site(state).clocks(), settings.supply_id())
-  finals = Finals.of(state, pass, day)
-  plan = drafts.draft(state, pass, clocks, finals, supply, [(zone, settings)], now).plan
-  if plan.bookings.size == (finals.plans.get(supply)?.bookings.size else 0) { return none }
-  (supply, plan)
-}
-
-fn forget_past(edit state: State, pass: Pass, now: Moment) {
-  proved require pass.reaches_all()
-  claim every key: (Text, Date, Text) {
-    identical(state.plans.row(key), (old state).plans.row(key))
-      or (key.0 == pass.site_id()
-        and state.plans.row(key) is none
-        and pass.plan_at(old state, key.1, key.2) is some(was)
-        and was.day.ends <= now)
-  }
-
-  (site, today) = (pass.site_id(), day_of(state, pass, :today, now).date)
-  for (_, date, supply) in state.plans.all().under(site).before((site, today)).keys() {
-    if pass.plan(state, date, supply) is some(past) and past.day.ends <= now {
-      state.plans.remove((site, date, supply))
-    }
-  }
-}
-
-// Saves a zone's new settings, and fails if they put it on a supply that has no room for its final
-// starts.
-pub fn change_zone(edit state: State, pass: Pass, id: Str, settings: Zone, now: Moment) {
-  proved require pass.reaches_all()
-  claim if succeeds { pass.zone_at(state, id) == some(settings) }
-  claim plans_follow(old state, state, pass, now)
-  claim state.zones.differs_only_at(old state.zones, (pass.site_id(), id)) or fails
-  claim if succeeds
-      and settings.supply is some(supply)
-      and pass.zone_at(old state, id)?.supply != settings.supply {
-    limit_of(state, pass, supply) is some(limit)
-      and Held.of(state, pass, now).overload_by(id, supply, limit, now) is none
-  }
-
-  before = pass.zone(state, id)
-  state.zones.put((pass.site_id(), id), pass.seal(settings))
-  if settings.supply == before.supply { return }
-  supply = settings.supply else return
-  note_limit(edit state, pass, day_of(state, pass, :today, now), id, supply, now)
-  note_limit(edit state, pass, day_of(state, pass, :tomorrow, now), id, supply, now)
-  limit = known(limit_of(state, pass, supply))
-  if Held.of(state, pass, now).overload_by(id, supply, limit, now) is some(date) {
-    fail over_limit(date)
-  }
-}
-
-// A plan records the limit that a moved start was let in under, in case it's lowered later.
-fn note_limit(edit state: State, pass: Pass, day: Day, zone: Str, supply: Str, now: Moment) {
-  proved require pass.reaches_all()
-  claim state.plans.differs_only_at(old state.plans, (pass.site_id(), day.date, supply))
-  claim identical(state.plans, old state.plans)
-    or (pass.plan_at(state, day.date, supply) is some(plan)
-      and plan.bookings.size == (pass.plan_at(old state, day.date, supply)?.bookings.size else 0)
-      and may_save(old state, pass, day.date, supply, plan))
-
-  finals = Finals.of(state, pass, day)
-  if booking_in(finals.plans, zone) is none { return }
-  limit = known(limit_of(state, pass, supply))
-  plan = finals.load(supply, limit, now).plan
-  if plan.limit == limit {
-    state.plans.put((pass.site_id(), day.date, supply), pass.seal(plan))
-  }
-}
-
-// What `State.rules` needs to know of a change to the leftovers. It's only to this site's.
-spec fn leftovers_follow(before: State, after: State, pass: Pass) -> Bool {
-  every key: (Text, Date, Text) {
-    identical(after.leftovers.row(key), before.leftovers.row(key))
-      or (key.0 == pass.site_id()
-        and (after.leftovers.row(key) is none or pass.leftover_at(after, key.1, key.2) is not none))
-  }
-}
-
-// Removes a zone's settings. Its controller can't be told, so its final starts go on counting on
-// its supply.
-pub fn delete_zone(edit state: State, pass: Pass, id: Str, now: Moment) {
-  proved require pass.reaches_all()
-  claim leftovers_follow(old state, state, pass)
-  claim state.zones.differs_only_at(old state.zones, (pass.site_id(), id))
-  claim if succeeds { state.zones.row((pass.site_id(), id)) is none }
-  claim if succeeds {
-    is_left_over(state, pass, Held.of(old state, pass, now).today, id)
-      and is_left_over(state, pass, Held.of(old state, pass, now).tomorrow, id)
-  }
-
-  held = Held.of(state, pass, now)
-  prove held.today.day.date != held.tomorrow.day.date
-  forget_leftovers(edit state, pass, held.today.day.date)
-  keep_move(edit state, pass, held.today, id)
-  keep_move(edit state, pass, held.tomorrow, id)
-  state.zones.remove((pass.site_id(), id))
-}
-
-// Whether the zone's final start, if it had been moved, is saved where `Finals.of` counts it.
-spec fn is_left_over(state: State, pass: Pass, finals: Finals, zone: Str) -> Bool {
-  every move in finals.moves {
-    if move.zone == zone {
-      pass.leftover_at(state, finals.day.date, zone)
-        == some(Leftover { supply: move.onto, run: move.run })
-    }
-  }
-}
-
-fn keep_move(edit state: State, pass: Pass, finals: Finals, zone: Str) {
-  claim state.leftovers.differs_only_at(
-    old state.leftovers,
-    (pass.site_id(), finals.day.date, zone),
-  )
-  claim leftovers_follow(old state, state, pass)
-  claim if finals.moves.all_distinct(move => move.zone) { is_left_over(state, pass, finals, zone) }
-
-  move = finals.moves.first_where(it => it.zone == zone) else return
-  left = Leftover { supply: move.onto, run: move.run }
-  state.leftovers.put((pass.site_id(), finals.day.date, zone), pass.seal(left))
-}
-
-fn forget_leftovers(edit state: State, pass: Pass, today: Date) {
-  claim every key: (Text, Date, Text) {
-    identical(state.leftovers.row(key), (old state).leftovers.row(key))
-      or (key.0 == pass.site_id() and key.1 < today and state.leftovers.row(key) is none)
-  }
-
-  for key in state.leftovers.keys_in(:under(pass.site_id())) {
-    if key.1 < today { state.leftovers.remove(key) }
-  }
-}
-
-// A message may hold numbers but no Date or text, so this pads the month and the day by digit.
-fn over_limit(date: Date) -> error.Error {
-  Date { year, month, day } = date
-  on: error.Sentence = "{year}-{month / 10}{month % 10}-{day / 10}{day % 10}"
-  error.conflict("the zone's final start on {on} would overload the supply", code: "over_limit")
-}
-
-// The starts that are final, for the two days that can have any.
-pub data Held { today: Finals, tomorrow: Finals }
-
-pub fn Held.of(state: State, pass: Pass, now: Moment) -> Held {
-  proved require pass.reaches_all()
-
-  Held {
-    today: Finals.of(state, pass, day_of(state, pass, :today, now)),
-    tomorrow: Finals.of(state, pass, day_of(state, pass, :tomorrow, now)),
-  }
-}
-
-// Returns the first date on which the zone's final start is too much for the supply.
-fn Held.overload_by(self, zone: Str, supply: Str, limit: Size, now: Moment) -> Date? {
-  claim (result is none)
-    == not (@today.is_overloaded_by(zone, supply, limit, now)
-      or @tomorrow.is_overloaded_by(zone, supply, limit, now))
-
-  if @today.is_overloaded_by(zone, supply, limit, now) { return @today.day.date }
-  if @tomorrow.is_overloaded_by(zone, supply, limit, now) { return @tomorrow.day.date }
-  none
-}
-
-// Returns the first date of a supply's limit, if it isn't in force yet. It isn't while controllers
-// hold final starts that need a higher one.
-pub fn Held.applies_from(self, supply: Str, limit: Size, now: Moment) -> Date? {
-  claim if not @tomorrow.fit(supply, limit, now) {
-    result == some(calendar.shifted(@tomorrow.day.date, 1))
-  } else if not @today.fit(supply, limit, now) {
-    result == some(calendar.shifted(@today.day.date, 1))
-  } else {
-    result is none
-  }
-
-  if not @tomorrow.load(supply, limit, now).is_within(limit) {
-    return calendar.shifted(@tomorrow.day.date, 1)
-  }
-
-  if not @today.load(supply, limit, now).is_within(limit) {
-    return calendar.shifted(@today.day.date, 1)
-  }
-
-  none
 }
 
 fn start_for(id: Str, zone: Zone, day: Day, opening: Opening?, booking: Booking?) -> Start {

@@ -6,10 +6,12 @@ import server/verbs { Verbs }
 import ./access { Pass }
 import ./calendar { Day }
 import ./controllers
+import ./finalizing
 import ./finals { Finals }
-import ./planning { Start, Which }
+import ./planning { Start }
 import ./plans { Load }
 import ./schedule
+import ./site_days { Which }
 import ./state { database, no_supply, State }
 
 pub fn add_routes(edit router: http.Router<Text>) {
@@ -30,7 +32,7 @@ fn show_start(
   now = Clock.now()
   database.read(request, state => {
     pass = access.enter(state, caller.id, site, :use_zone(zone))
-    day = planning.day_of(state, pass, wanted.day, now)
+    day = site_days.day_of(state, pass, wanted.day, now)
     planning.start_of(state, pass, day, zone, now)
   })
 }
@@ -40,19 +42,16 @@ fn collect(caller: SignedIn<Text>, request: Request, wanted: Wanted) -> Response
   (everyone, now) = (database.members(), Clock.now())
   (start, is_due) = database.read(request, state => {
     (pass, zone) = access.enter_by_key(everyone, caller)
-    day = planning.day_of(state, pass, wanted.day, now)
-    (
-      planning.start_of(state, pass, day, zone, now),
-      planning.is_time_to_settle(state, pass, day, now),
-    )
+    day = site_days.day_of(state, pass, wanted.day, now)
+    (planning.start_of(state, pass, day, zone, now), finalizing.is_due(state, pass, day, now))
   })
 
   if start.final or start.status is not :planned or not is_due { return http.json_of(200, start) }
   database.write(request, caller, (state, tx) => {
     (pass, zone) = access.enter_by_key(tx.members, caller)
-    day = planning.day_of(state, pass, wanted.day, tx.now)
-    if planning.is_time_to_settle(state, pass, day, tx.now) {
-      planning.settle(edit state, pass, day, zone, tx.now)
+    day = site_days.day_of(state, pass, wanted.day, tx.now)
+    if finalizing.is_due(state, pass, day, tx.now) {
+      finalizing.make_final(edit state, pass, day, zone, tx.now)
     }
 
     http.json_of(200, planning.start_of(state, pass, day, zone, tx.now))
@@ -90,7 +89,7 @@ fn show_plan(caller: SignedIn<Text>, request: Request, site: Str, wanted: Wanted
   now = Clock.now()
   database.read(request, state => {
     pass = access.enter(state, caller.id, site, :manage)
-    day = planning.day_of(state, pass, wanted.day, now)
+    day = site_days.day_of(state, pass, wanted.day, now)
     plan_view(state, pass, day, now)
   })
 }

@@ -5,7 +5,7 @@ import time { Date }
 import server/http { Created, Reply, Request, Response, SignedIn }
 import server/verbs { Verbs }
 import ./access
-import ./planning
+import ./finals { FinalDays }
 import ./state { database, Name, Supply }
 import ./units { Watts }
 
@@ -45,10 +45,10 @@ fn list(caller: SignedIn<Text>, request: Request, site: Str) -> Supplies {
   now = Clock.now()
   database.read(request, state => {
     pass = access.enter(state, caller.id, site, :manage)
-    held = planning.Held.of(state, pass, now)
+    final_days = FinalDays.of(state, pass, now)
     Supplies {
       supplies: pass.supplies(state)
-        .map(((id, it)) => view(id, it, held.applies_from(id, it.limit, now))),
+        .map(((id, it)) => view(id, it, final_days.applies_from(id, it.limit, now))),
     }
   })
 }
@@ -64,8 +64,7 @@ fn change(
     pass = access.enter(state, tx.user_id, site, :manage)
     _ = pass.supply(state, supply)
     state.supplies.put((site, supply), pass.seal(form.supply()))
-    applies_from =
-      planning.Held.of(state, pass, tx.now).applies_from(supply, form.limit_watts, tx.now)
+    applies_from = FinalDays.of(state, pass, tx.now).applies_from(supply, form.limit_watts, tx.now)
     http.json_of(200, view(supply, form.supply(), applies_from))
   })
 }

@@ -7,7 +7,7 @@ import server/verbs { Verbs }
 import ./access { Pass }
 import ./calendar { Hours }
 import ./controllers
-import ./planning
+import ./moves
 import ./state { database, DefaultMinutes, Name, State, Target, Zone }
 import ./units { Watts }
 
@@ -114,7 +114,7 @@ fn change(
     pass = access.enter(state, tx.user_id, site, :manage)
     _ = pass.zone(state, zone)
     settings = form.zone(state, pass)
-    planning.change_zone(edit state, pass, zone, settings, tx.now)
+    moves.change_zone(edit state, pass, zone, settings, tx.now)
     http.json_of(200, view(zone, settings))
   })
 }
@@ -123,7 +123,7 @@ fn delete(caller: SignedIn<Text>, request: Request, site: Str, zone: Str) -> Res
   database.write(request, caller, (state, tx) => {
     pass = access.enter(state, tx.user_id, site, :manage)
     _ = pass.zone(state, zone)
-    planning.delete_zone(edit state, pass, zone, tx.now)
+    moves.delete_zone(edit state, pass, zone, tx.now)
     state.hours.remove((site, zone))
     _ = state.logs.remove_range(:under((site, zone)))
     _ = state.mornings.remove_range(:under((site, zone)))

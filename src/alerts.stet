@@ -7,8 +7,9 @@ import server/verbs { Verbs }
 import ./access { Pass }
 import ./calendar
 import ./history
-import ./planning { Start }
+import ./planning
 import ./site_days { Which }
+import ./start_replies { Start }
 import ./state { database, State }
 import ./symptoms { Sensor }
 import ./units { Celsius }

@@ -1,73 +1,24 @@
 // Works out a day's plans from what a site has stored.
-import json { Json }
-import time { Date }
 import zone as time_zones
 import ./access { Pass }
-import ./calendar { Day, Opening }
+import ./calendar { Day }
 import ./drafts
 import ./finals { booking_in, Finals }
 import ./history
-import ./plans { Booking, Heating, Load }
+import ./plans { Booking, Load }
+import ./start_replies { Standing, Start }
 import ./state { State, Zone }
-
-pub type Status = planned | closed | no_room
-
-// A zone's start, as every route shows it.
-pub type Start {
-  pub readonly zone: Text,
-  pub readonly name: Text,
-  pub readonly date: Date,
-  pub readonly status: Status,
-  pub readonly final: Bool,
-  pub readonly late: Bool,
-  pub readonly opens_at: Moment?,
-  pub readonly closes_at: Moment?,
-  pub readonly local_start: Text?,
-  pub readonly heating: Heating?,
-  pub readonly unheated_from: Moment?,
-  pub readonly forecast_late_minutes: Int?,
-}
-  // A zone that opens is called late unless it's warm by then, and is still being kept warm.
-  claim @late
-    == (@opens_at is some(opens)
-      and not (@heating is some(told) and told.warm_at <= opens <= told.hold_until))
-  // If its heating ends before it closes, it says from when it's open and unheated.
-  claim if @heating is some(told) and @closes_at is some(closes) and told.hold_until < closes {
-    @opens_at is some(opens) and @unheated_from == some(max(told.hold_until, opens))
-  } else {
-    @unheated_from is none
-  }
-
-pub Start is Json { skip closes_at }
-
-spec fn Start.has_hours(self, opening: Opening?) -> Bool {
-  @opens_at == opening?.opens and @closes_at == opening?.closes
-}
-
-// Whether the start tells a controller to draw just what was booked.
-spec fn Start.tells(self, booking: Booking, day: Day) -> Bool {
-  @heating is some(told)
-    and told.start_at == day.begins + 15m * booking.run.start
-    and told.full_power_until == day.begins + 15m * booking.run.holds
-    and told.hold_until == day.begins + 15m * booking.run.ends
-    and told.heater_watts == booking.run.heater
-    and told.holding_watts == booking.run.holding
-    and told.warm_at == told.start_at + 1m * booking.estimate.minutes
-    and told.basis == booking.estimate.basis
-    and told.outdoor_c == booking.estimate.weather?.outdoor
-    and told.weather == booking.estimate.weather?.source
-}
 
 // A final start is the one that's saved. Any other allows the zone its default warm-up, unless it
 // has enough history.
-spec fn Start.is_right(self, state: State, pass: Pass, finals: Finals) -> Bool {
-  @date == finals.day.date
-    and if booking_in(finals.plans, @zone) is some((_, booking)) {
-      @final and @tells(booking, finals.day)
+spec fn is_right(start: Start, state: State, pass: Pass, finals: Finals) -> Bool {
+  start.date == finals.day.date
+    and if booking_in(finals.plans, start.zone) is some((_, booking)) {
+      start.final and start.tells(booking, finals.day)
     } else {
-      not @final
-        and if @heating is some(told) and not history.is_enough(state, pass, @zone) {
-          pass.zone_at(state, @zone) is some(settings)
+      not start.final
+        and if start.heating is some(told) and not history.is_enough(state, pass, start.zone) {
+          pass.zone_at(state, start.zone) is some(settings)
             and told.warm_at == told.start_at + 1m * settings.default_minutes
             and told.basis is :too_little_history
         }
@@ -75,8 +26,8 @@ spec fn Start.is_right(self, state: State, pass: Pass, finals: Finals) -> Bool {
 }
 
 // Only a final start is made late by a forecast, since any other is planned again.
-spec fn Start.is_warned(
-  self,
+spec fn is_warned(
+  start: Start,
   state: State,
   pass: Pass,
   clocks: time_zones.Zone,
@@ -86,10 +37,11 @@ spec fn Start.is_warned(
 ) -> Bool {
   require pass.reaches_all()
 
-  if booking_in(finals.plans, @zone) is some((_, booking)) {
-    @forecast_late_minutes == forecast_lateness(state, pass, clocks, finals.day, zone, booking, now)
+  if booking_in(finals.plans, start.zone) is some((_, booking)) {
+    start.forecast_late_minutes
+      == forecast_lateness(state, pass, clocks, finals.day, zone, booking, now)
   } else {
-    @forecast_late_minutes is none
+    start.forecast_late_minutes is none
   }
 }
 
@@ -108,8 +60,9 @@ pub fn plans_for(
     result.starts.size == zones.size and every i, start in result.starts {
       start.zone == zones[i].0
         and start.has_hours(pass.hours(state, start.zone).opening(pass.site(state).clocks(), day))
-        and start.is_right(state, pass, Finals.of(state, pass, day))
-        and start.is_warned(
+        and is_right(start, state, pass, Finals.of(state, pass, day))
+        and is_warned(
+          start,
           state,
           pass,
           pass.site(state).clocks(),
@@ -132,21 +85,20 @@ pub fn plans_for(
     invariant starts.size == done and every i, start in starts {
       start.zone == zones[i].0
         and start.has_hours(pass.hours(state, start.zone).opening(clocks, day))
-        and start.is_right(state, pass, finals)
-        and start.is_warned(state, pass, clocks, finals, zones[i].1, now)
+        and is_right(start, state, pass, finals)
+        and is_warned(start, state, pass, clocks, finals, zones[i].1, now)
     }
 
     opening = pass.hours(state, id).opening(clocks, day)
-    final = booking_in(finals.plans, id)?.1
-    drafted = by_supply.get(zone.supply_id())?.plan.booking_for(id)
-    var start = start_for(id, zone, day, opening, final else drafted)
-    start.final = final is not none
-    start.local_start = start.heating.map(heating => clocks.format("%H:%M", heating.start_at))
-    if final is some(booking) {
-      start.forecast_late_minutes = forecast_lateness(state, pass, clocks, day, zone, booking, now)
+    standing: Standing = if booking_in(finals.plans, id) is some((_, booking)) {
+      :final(booking, forecast_lateness(state, pass, clocks, day, zone, booking, now))
+    } else if by_supply.get(zone.supply_id())?.plan.booking_for(id) is some(booking) {
+      :drafted(booking)
+    } else {
+      :unbooked
     }
 
-    starts.push(start)
+    starts.push(Start.of(id, zone.name, clocks, day, opening, standing))
   }
 
   DayPlans { by_supply, starts }
@@ -190,39 +142,4 @@ pub fn start_of(state: State, own: Pass, day: Day, zone: Str, now: Moment) -> St
   claim if succeeds { result.zone == zone }
 
   plans_for(state, own.for_planning(), day, [(zone, own.zone(state, zone))], now).starts[0]
-}
-
-fn start_for(id: Str, zone: Zone, day: Day, opening: Opening?, booking: Booking?) -> Start {
-  // A zone that opens is called late unless it has a start that leaves its whole warm-up time, and
-  // is kept warm from then until it opens.
-  claim result.late
-    == (opening is some(open)
-      and not (booking is some(booked)
-        and day.begins + 15m * booked.run.start + 1m * booked.estimate.minutes <= open.opens
-        and open.opens <= day.begins + 15m * booked.run.ends))
-
-  claim result.zone == id and result.date == day.date and result.has_hours(opening)
-  claim if booking is some(booked) { result.tells(booked, day) } else { result.heating is none }
-
-  heating = booking.map(booked => booked.heating(day, opening))
-  Start {
-    zone: id,
-    name: zone.name,
-    date: day.date,
-    status: if booking is not none {
-      :planned
-    } else if opening is none {
-      :closed
-    } else {
-      :no_room
-    },
-    final: false,
-    late: opening is some(open) and not (heating is some(told) and told.is_warm_at(open.opens)),
-    opens_at: opening?.opens,
-    closes_at: opening?.closes,
-    local_start: none,
-    heating,
-    unheated_from: if opening is some(open) { heating?.unheated_from(open) } else { none },
-    forecast_late_minutes: none,
-  }
 }

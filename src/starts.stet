@@ -8,10 +8,11 @@ import ./calendar { Day }
 import ./controllers
 import ./finalizing
 import ./finals { Finals }
-import ./planning { Start }
+import ./planning
 import ./plans { Load }
 import ./schedule
 import ./site_days { Which }
+import ./start_replies { Start }
 import ./state { database, no_supply, State }
 
 pub fn add_routes(edit router: http.Router<Text>) {

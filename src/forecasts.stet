@@ -1,25 +1,19 @@
-// The routes for a site's weather forecast, and for the one key that a script may send it with.
+// The routes for a site's weather forecast.
 import error
 import json { Json }
-import server/account
-import server/api_keys
 import server/http { Request, Response, SignedIn }
-import server/members
 import server/verbs { Verbs }
 import ./access { Pass }
-import ./controllers
-import ./readings { max_clock_error }
+import ./keys
 import ./state { database, State }
-import ./units { rounded, Celsius, Measured }
+import ./units { max_clock_error, rounded, Celsius, Measured }
 import ./weather { Forecast, Point }
 
 pub fn add_routes(edit router: http.Router<Text>) {
   router.write("PUT /sites/:site/forecast", send)
   router.read("GET /sites/:site/forecast", show)
   router.write("DELETE /sites/:site/forecast", delete)
-  router.with(members.slow, group => group.write("POST /sites/:site/forecast/key", issue_key))
-  router.write("DELETE /sites/:site/forecast/key", revoke_key)
-  router.with(controllers.only, group => group.write("PUT /forecast", send_by_key))
+  router.with(keys.only, group => group.write("PUT /forecast", send_by_key))
 }
 
 data PointForm is Json { at: Moment, outdoor_c: Measured }
@@ -89,38 +83,6 @@ fn delete(caller: SignedIn<Text>, request: Request, site: Str) -> Response {
   database.write(request, caller, (state, tx) => {
     _ = access.enter(state, tx.user_id, site, :manage)
     state.forecasts.remove(site)
-    http.empty(204)
-  })
-}
-
-data Issued is Json { site: Text }
-
-// As for a controller's key, this needs the password again ten minutes after logging in.
-fn issue_key(caller: SignedIn<Text>, request: Request, site: Str) -> Response {
-  api_keys.create(
-    request,
-    caller,
-    account.password_if_sent(request),
-    "forecast",
-    database,
-    password_grace: 10m,
-    (state, tx, key) => {
-      claim if succeeds { state.seats.row((site, tx.user_id)) is some(:manager) }
-
-      _ = access.enter(state, tx.user_id, site, :manage)
-      controllers.revoke_others(edit tx, site, key)
-      http.json_of(201, Issued { site })
-    },
-    rights: :team(site),
-  )
-}
-
-fn revoke_key(caller: SignedIn<Text>, request: Request, site: Str) -> Response {
-  database.write(request, caller, (state, tx) => {
-    claim if succeeds { state.seats.row((site, tx.user_id)) is some(:manager) }
-
-    _ = access.enter(state, tx.user_id, site, :manage)
-    api_keys.revoke_team_keys(edit tx, site)
     http.empty(204)
   })
 }

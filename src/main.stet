@@ -14,9 +14,9 @@ import server/saved_state
 import ./access
 import ./accounts
 import ./alerts
-import ./controllers
 import ./finalizing
 import ./forecasts
+import ./keys
 import ./people
 import ./planning
 import ./readings
@@ -50,7 +50,7 @@ fn add_routes(edit router: http.Router<Text>) {
   supplies.add_routes(edit router)
   zones.add_routes(edit router)
   people.add_routes(edit router)
-  controllers.add_routes(edit router)
+  keys.add_routes(edit router)
   readings.add_routes(edit router)
   forecasts.add_routes(edit router)
   starts.add_routes(edit router)

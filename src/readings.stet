@@ -7,11 +7,11 @@ import server/http { Request, Response, SignedIn }
 import server/verbs { Verbs }
 import ./access { Pass }
 import ./calendar
-import ./controllers
+import ./keys
 import ./logs { DayLog }
 import ./mornings { Goal, Morning, Reading }
 import ./state { database, is_unspoiled, Choice, State }
-import ./units { rounded, Celsius, Measured }
+import ./units { max_clock_error, rounded, Celsius, Measured }
 
 // A reading is accepted only while the rest of its day is kept, so that its morning is always
 // judged on all that was sent.
@@ -20,10 +20,8 @@ const days_of_readings = 30
 // Over a year, so that a winter can be compared with the one before.
 const days_of_mornings = 400
 
-pub const max_clock_error = 5m
-
 pub fn add_routes(edit router: http.Router<Text>) {
-  router.with(http.Options { ..controllers.only, max_body: 1 << 20 }, group => {
+  router.with(http.Options { ..keys.only, max_body: 1 << 20 }, group => {
     group.write("POST /controller/readings", report)
   })
 

@@ -5,9 +5,9 @@ import server/http { Request, Response, SignedIn }
 import server/verbs { Verbs }
 import ./access { Pass }
 import ./calendar { Day }
-import ./controllers
 import ./finalizing
 import ./finals { Finals }
+import ./keys
 import ./planning
 import ./plans { Load }
 import ./schedule
@@ -18,7 +18,7 @@ import ./state { database, no_supply, State }
 pub fn add_routes(edit router: http.Router<Text>) {
   router.read("GET /sites/:site/plan", show_plan)
   router.read("GET /sites/:site/zones/:zone/start", show_start)
-  router.with(controllers.only, group => group.write("POST /controller/start", collect))
+  router.with(keys.only, group => group.write("POST /controller/start", collect))
 }
 
 data Wanted is http.Query { day: Which = :tomorrow }

@@ -13,3 +13,6 @@ pub type Measured = F64 where -100.0 <= it <= 100.0
 pub fn rounded(value: Measured) -> Celsius {
   Degrees.from_float(value, :half_even) else panic("a measurement is in range")
 }
+
+// How far ahead of the server's clock a time may be when it's sent.
+pub const max_clock_error = 5m

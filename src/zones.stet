@@ -6,7 +6,7 @@ import server/http { Created, Reply, Request, Response, SignedIn }
 import server/verbs { Verbs }
 import ./access { Pass }
 import ./calendar { Hours }
-import ./controllers
+import ./keys
 import ./moves
 import ./state { database, DefaultMinutes, Name, State, Target, Zone }
 import ./units { Watts }
@@ -22,7 +22,7 @@ pub fn add_routes(edit router: http.Router<Text>) {
 
   // allow(mass-assignment): every field of Hours is the tenant's to set.
   router.write("PUT /sites/:site/zones/:zone/hours", set_hours)
-  router.with(controllers.only, group => group.read("GET /controller/zone", show_own))
+  router.with(keys.only, group => group.read("GET /controller/zone", show_own))
 }
 
 data ZoneForm is Json {

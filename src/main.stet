@@ -14,6 +14,7 @@ import server/saved_state
 import ./access
 import ./accounts
 import ./alerts
+import ./choices
 import ./finalizing
 import ./forecasts
 import ./keys
@@ -52,6 +53,7 @@ fn add_routes(edit router: http.Router<Text>) {
   people.add_routes(edit router)
   keys.add_routes(edit router)
   readings.add_routes(edit router)
+  choices.add_routes(edit router)
   forecasts.add_routes(edit router)
   starts.add_routes(edit router)
   alerts.add_routes(edit router)

@@ -69,8 +69,6 @@ README.md explains the terms that are used here.
   its past readings.
 - Besides five usable mornings, a zone needs one of the same kind among the last 20, or it has too
   little history.
-- A morning that no forecast covers is taken to be as cold as the coldest outdoor reading of the
-  last day.
 - A zone has `no_recent_readings` if the last 24 hours have no indoor reading, or no outdoor one
   from before 09:00. Until then it's `learned`, and may get less than its default. What its mornings
   needed is worked out for its present target, or their own if that was higher, each at its own
@@ -119,24 +117,22 @@ README.md explains the terms that are used here.
 - A final start's lateness is reported against the zone's present hours. If those begin after its
   heating has ended, the zone is `late`, its start's `late_minutes` is 0, and its alert has none.
 - A lowered limit applies from the first day that the final starts allow, which the supply shows as
-  `applies_from`. On a day that exceeds it, no more zones are booked, and the plan shows the limit
-  that the starts were accepted under, or what they need if that's more. A zone that's put on the
-  supply is judged against the lowered limit.
+  `applies_from`. On a day that exceeds it, the plan shows the limit that the starts were accepted
+  under, or what they need if that's more. A zone that's put on the supply is judged against the
+  lowered limit.
 - A final start keeps counting on the supply that it was booked on, even once its zone is taken off.
   On a supply that the zone is put on later, it counts only in quarter hours that aren't over. Both
   go on if the zone is deleted, since its controller may still follow the start.
 
 **Alerts**
-- Comfort is missed if the reading nearest opening is over 0.5 °C below target. With none within 20
-  minutes it's unknown, and isn't listed as missed. Its `overridden` goes by the readings, even if
-  the morning is left out.
+- Missed comfort goes by the reading nearest opening. With none within 20 minutes it's unknown, and
+  isn't listed. The alert's `overridden` goes by the readings, even if the morning is left out.
 - An override is forgotten after 2 hours if the zone is closed now, and after 12 if it's open.
 - A zone is slower if three of its last five usable mornings took at least a quarter longer per
   degree than its oldest mornings of the same kind, in weather within 3 °C. It takes three such to
   compare with.
-- A controller is silent after an hour, and is then listed only as silent. Otherwise `failed_sensors`
-  lists a zone's `indoor` or `outdoor` sensor, or both, if none of the last hour's readings has that
-  temperature.
+- `failed_sensors` names the `indoor` or the `outdoor` sensor, or has an entry for each. A silent
+  controller is listed only as silent.
 - A zone with `no_room` has no start, so it's listed as late, and not in `unheated_hours`.
 
 **Readings and sizes**
@@ -144,8 +140,8 @@ README.md explains the terms that are used here.
   days old, over 5 minutes ahead, beyond ±100 °C, or differs from another at the same instant.
 - Temperatures are kept to 0.1 °C. Readings are kept for 30 days, and mornings for 400. Older ones
   go at their zone's next report. A choice stands for as long as its morning is kept.
-- A member may found 200 sites. A site may have 200 zones, 200 supplies and 1,000 people. A zone may
-  have 1,600 readings a day and 400 special days. Targets are 5 to 35 °C.
+- A member may found 200 sites. A site may have 200 supplies and 1,000 people. A zone may have 1,600
+  readings a day and 400 special days. Targets are 5 to 35 °C.
 
 **People**
 - Anyone but a site's last manager may leave it. Accounts can't be deleted.

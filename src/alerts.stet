@@ -2,6 +2,7 @@
 // itself once its cause has.
 import json { Json }
 import time { Date }
+import zone as time_zones
 import server/http { Request, SignedIn }
 import server/verbs { Verbs }
 import ./access { Pass }
@@ -145,9 +146,10 @@ fn alerts_for(state: State, pass: Pass, days: Days, now: Moment) -> Alerts {
     alerts.uncovered_mornings = uncovered_mornings(tomorrow, forecast, midnight, now)
   }
 
+  clocks = pass.site(state).clocks()
   for (zone, settings) in pass.zones(state) {
     alerts.add_from_mornings(state, pass, zone, settings.name, since, now)
-    alerts.add_from_readings(state, pass, zone, settings.name, now)
+    alerts.add_from_readings(state, pass, clocks, zone, settings.name, now)
   }
 
   alerts
@@ -254,6 +256,7 @@ fn Alerts.add_from_readings(
   edit self,
   state: State,
   pass: Pass,
+  clocks: time_zones.Zone,
   zone: Str,
   name: Str,
   now: Moment,
@@ -265,7 +268,6 @@ fn Alerts.add_from_readings(
     @silent_controllers.push(Silent { zone, name, last_reading_at })
   }
 
-  clocks = pass.site(state).clocks()
   readings = pass.readings_since(state, zone, clocks.to_local(now - max_silence).date)
   for sensor in symptoms.failed_sensors(readings, now - max_silence) {
     @failed_sensors.push(Failed { zone, name, sensor })

@@ -242,3 +242,15 @@ test "a key works only on a controller's routes, until it's replaced, revoked or
     expect second.get("/controller/zone").status() == 401
   })
 }
+
+test "a new key's reply names its zone, or its site if it's a forecast key" {
+  with_server(() => {
+    (ann, site) = new_site()
+    zone = add_zone(ann, site)
+    for_zone = ann.post("{zone.path}/key", "\{}")
+    expect for_zone.text_at("zone") == zone.id and not for_zone.body.contains(`"site"`)
+    for_site = ann.post("{site}/forecast/key", "\{}")
+    expect "/sites/{for_site.text_at("site")}" == site and not for_site.body.contains(`"zone"`)
+    expect ann.post("{site}/zones/nowhere/key", "\{}").status() == 404
+  })
+}
